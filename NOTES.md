@@ -1,0 +1,19 @@
+# Notes
+
+## Open questions
+- **What makes a reference "cheapest", and which trees are "recent"?** I took the fewest clades
+  dropped plus added, and not the fewest bits, among the last 64 trees of the same block. A tie goes
+  to the later tree. A block is the trees in up to 16 MiB of input. Blocks are coded side by side,
+  so each starts with no references and no past lengths.
+- **Which file format?** The spec names none, so it's Newick. NEXUS is refused.
+- **May an ancestor have only one child?** Then one group would have two lengths, so it's refused.
+- **Should comments and the labels of ancestors come back?** The spec promises only groups and
+  lengths, so they're left out, and `pack` says how many it left out.
+
+## Rules that must always hold
+1. Every tree comes back, in its place, with the same groups and the same branch lengths.
+2. The order in which I wrote a tree's children makes no difference to anything that comes out.
+3. Each distinct group of species is stored once.
+4. No recent tree would have described a tree in fewer changes than the one that was used.
+5. A clade's count is exactly the number of my trees that have it.
+6. A tree that can't be stored, or a damaged file, is refused, and costs me no file that I had.
