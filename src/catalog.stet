@@ -1,0 +1,121 @@
+// The distinct clades of a sample of trees, and how many trees have each.
+//
+// A clade is identified by the bitset of its species. A lone species is a clade too, so a tree is
+// just a set of clades, and the trees of a sample needn't all have the same species.
+import ./bitsets
+
+pub type CladeId = bitsets.Id
+
+// Each clade comes after the clades inside it, so the root is last. `lengths[i]` is the length of
+// the branch above `clades[i]`. If the root has no length, `lengths` is one shorter.
+pub data Tree { clades: List<CladeId>, lengths: List<Int> }
+
+pub data Clade {
+  size: u32,  // How many species it has.
+  lowest_species: u32,
+  tree_count: Size,
+  parts_end: Size,  // Where its parts end in the catalog's list of parts.
+}
+
+pub data RepeatedSpecies { name: List<u8> }
+
+pub type Catalog {
+  leaves: Map<List<u8>, CladeId>,  // A name's position here is the number of its species.
+  pub readonly sets: bitsets.Table,
+  pub readonly clades: List<Clade>,
+  all_parts: List<CladeId>,
+}
+
+pub fn Catalog.new() -> Catalog {
+  Catalog { leaves: Map(), sets: bitsets.Table.new(), clades: [], all_parts: [] }
+}
+
+pub fn Catalog.species_count(self) -> Size { @leaves.size }
+
+pub fn Catalog.name(self, species: Int) -> [u8] { @leaves.key_at(species) }
+
+// Returns the clade of one species, and adds it if it's new.
+pub fn Catalog.leaf(edit self, name: [u8]) -> CladeId {
+  if @leaves.get(name) is some(known) { return known }
+
+  species = @leaves.size
+  id = @sets.singleton(species)
+  @leaves.put(name, id)
+  @add_clade(1, u32(species))
+  id
+}
+
+// Returns the clade that two or more clades form together, and adds it if it's new.
+pub fn Catalog.join(edit self, parts: [CladeId]) -> CladeId fails RepeatedSpecies {
+  require parts.size >= 2
+
+  id = @sets.union(parts) catch overlap { fail RepeatedSpecies { name: @name(overlap.member) } }
+  if id == @clades.size {
+    @all_parts.extend(parts)
+    lowest = bitsets.lowest_member(@sets.row(id)) else panic("a clade has species")
+    @add_clade(u32(parts.sum(part => @clades[part].size)), u32(lowest))
+  }
+
+  id
+}
+
+fn Catalog.add_clade(edit self, size: u32, lowest_species: u32) {
+  @clades.push(Clade { size, lowest_species, tree_count: 0, parts_end: @all_parts.size })
+}
+
+// Returns the clades that this one was first made of, which all have lower ids. A leaf has none.
+pub fn Catalog.parts(self, id: CladeId) -> [CladeId] {
+  start = if id == 0 { 0 } else { @clades[id - 1].parts_end }
+  @all_parts[start..@clades[id].parts_end]
+}
+
+// Records that this many more trees have the clade.
+pub fn Catalog.tally(edit self, id: CladeId, tree_count: Size) {
+  @clades[id].tree_count += tree_count
+}
+
+// Returns the names of a clade's species, in order.
+pub fn Catalog.names(self, id: CladeId) -> List<[u8]> {
+  bitsets.members(@sets.row(id)).map(species => @name(species)).sorted()
+}
+
+// Returns, for each clade, the place that its first name has among all the names in order.
+pub fn Catalog.name_ranks(self) -> List<u32> {
+  var ranks = List.filled(@clades.size, u32(0))
+  by_name = List.filled_by(@leaves.size, species => species).sorted_by(species => @name(species))
+  for rank, species in by_name { ranks[@leaves.value_at(species)] = u32(rank) }
+  for id in 0..@clades.size {
+    first = @parts(u32(id)).min_by(part => ranks[part]) else continue
+    ranks[id] = ranks[first]
+  }
+
+  ranks
+}
+
+// Adds the clades and counts of another catalog, and returns the id here for each id there.
+pub fn Catalog.merge(edit self, other: Catalog) -> List<CladeId> {
+  var ids = List.filled(other.clades.size, u32(0))
+  for theirs in other.standard_order() {
+    clade = other.clades[theirs]
+    ours = if clade.size == 1 {
+      @leaf(other.name(clade.lowest_species))
+    } else {
+      parts = other.parts(theirs).map(part => ids[part]).sorted()
+      @join(parts) catch _ { panic("the parts were disjoint in the other catalog") }
+    }
+
+    @tally(ours, clade.tree_count)
+    ids[theirs] = ours
+  }
+
+  ids
+}
+
+// Orders the clades by size, and then by first name. Two that tie can't be in one tree, so they
+// stay in the order of the trees that first had them, and the order of children plays no part.
+fn Catalog.standard_order(self) -> List<CladeId> {
+  ranks = @name_ranks()
+  var ids = List.filled_by(@clades.size, id => u32(id))
+  ids.sort_by_int(id => Int(@clades[id].size) * @leaves.size + ranks[id])
+  ids
+}
