@@ -1,0 +1,172 @@
+// Reads trees in Newick format, such as `((Indri:4,Avahi:4):3,Lemur:7);`.
+//
+// Each clade goes into a catalog as its parenthesis closes, so no tree of nodes is ever built.
+import ./catalog { Catalog, CladeId, Tree }
+
+const blanks = ascii_set(" \t\r\n")
+
+// A name without quotes ends at any of these.
+pub const delimiters = ascii_set_where(c => is_control(c) or " ()[]':;,".has(c))
+
+pub data Sample {
+  catalog: Catalog,
+  trees: List<Tree>,
+  annotation_count: Int,  // How many comments and labels of ancestors were passed over.
+}
+
+pub data SyntaxError { offset: Int, problem: Problem }
+
+pub type Problem =
+  | expected_name
+  | expected_length
+  | bad_length
+  | expected_sibling
+  | expected_semicolon
+  | only_child
+  | repeated_species(List<u8>)
+  | unclosed_quote
+  | unclosed_comment
+
+pub fn Problem.message(self) -> Text {
+  match self {
+    :expected_name => "expected '(' or the name of a species"
+    :expected_length => "expected ':' and a branch length"
+    :bad_length => "a branch length must be an integer that fits in 64 bits"
+    :expected_sibling => "expected ',' or ')'"
+    :expected_semicolon => "expected ';' at the end of the tree"
+    :only_child => "an ancestor must have at least two children"
+    :repeated_species(name) => "the group that ends here has {name.utf8_lossy()} twice"
+    :unclosed_quote => "a quoted name must end before any line break or control character"
+    :unclosed_comment => "this comment never ends"
+  }
+}
+
+pub fn parse(text: [u8]) -> Sample fails SyntaxError {
+  var parser = Parser { text }, catalog = Catalog.new(), trees = List<Tree>()
+  loop {
+    parser.skip_filler()
+    if parser.at == text.size { break }
+    tree = parser.tree(edit catalog)
+    for id in tree.clades { catalog.tally(id, 1) }
+    trees.push(tree)
+  }
+
+  Sample { catalog, trees, annotation_count: parser.annotation_count }
+}
+
+type Parser { text: [u8], at: Size = 0, annotation_count: Int = 0 }
+
+// The stacks are explicit, so that a tree may be of any depth.
+fn Parser.tree(edit self, edit catalog: Catalog) -> Tree {
+  var tree = Tree { clades: [], lengths: [] }
+  var children = List<CladeId>()  // The finished children of all the open groups.
+  var open_groups = List<Size>()  // Where each open group starts in `children`.
+  loop {
+    while @eat('(') { open_groups.push(children.size) }
+    var clade = @species(edit catalog)
+
+    // Each pass finishes one clade, and goes on to its parent if it was the last child.
+    loop {
+      tree.clades.push(clade)
+      has_length = @eat(':')
+      if has_length { tree.lengths.push(@length()) }
+      first_child = open_groups.last() else {
+        if not @eat(';') { fail @error(:expected_semicolon) }
+        return tree
+      }
+
+      if not has_length { fail @error(:expected_length) }
+      children.push(clade)
+      if @eat(',') { break }
+      clade = @close_group(children[first_child..], edit catalog)
+      children.truncate(first_child)
+      open_groups.pop()
+    }
+  }
+}
+
+fn Parser.species(edit self, edit catalog: Catalog) -> CladeId {
+  start = @at
+  if @text.get(@at) == '\'' {
+    name = @quoted_name()
+    if not name.is_empty() { return catalog.leaf(name) }
+  } else {
+    @skip_word()
+    if @at > start { return catalog.leaf(@text[start..@at]) }
+  }
+
+  fail SyntaxError { offset: start, problem: :expected_name }
+}
+
+// Reads a closing parenthesis, and passes over any label after it.
+fn Parser.close_group(edit self, children: [CladeId], edit catalog: Catalog) -> CladeId {
+  if not @eat(')') { fail @error(:expected_sibling) }
+  offset = @at - 1
+  if children.size < 2 { fail SyntaxError { offset, problem: :only_child } }
+  clade = catalog.join(children) catch repeated {
+    fail SyntaxError { offset, problem: :repeated_species(repeated.name) }
+  }
+
+  if @text.get(@at) != ':' { @skip_label() }
+  clade
+}
+
+fn Parser.skip_label(edit self) {
+  @skip_filler()
+  start = @at
+  if @text.get(@at) == '\'' { _ = @quoted_name() } else { @skip_word() }
+  if @at > start { @annotation_count += 1 }
+}
+
+fn Parser.length(edit self) -> Int {
+  @skip_filler()
+  start = @at
+  @skip_word()
+  @text[start..@at].to_int() else fail SyntaxError { offset: start, problem: :bad_length }
+}
+
+// Inside quotes, two quotes stand for one.
+fn Parser.quoted_name(edit self) -> List<u8> {
+  unclosed = @error(:unclosed_quote)
+  var name = List<u8>()
+  @at += 1
+  loop {
+    byte = @text.get(@at) else fail unclosed
+    if is_control(byte) { fail unclosed }
+    @at += 1
+    if byte == '\'' {
+      if @text.get(@at) != '\'' { return name }
+      @at += 1
+    }
+
+    name.push(byte)
+  }
+}
+
+fn Parser.skip_word(edit self) {
+  rest = @text[@at..]
+  @at += rest.find_in(delimiters) else rest.size
+}
+
+// Passes over any filler, and then over the symbol if that comes next.
+fn Parser.eat(edit self, symbol: u8) -> Bool {
+  @skip_filler()
+  is_next = @text.get(@at) == symbol
+  if is_next { @at += 1 }
+  is_next
+}
+
+// Passes over blanks and [comments].
+fn Parser.skip_filler(edit self) {
+  loop {
+    @at = @text.skip(@at, blanks)
+    if @text.get(@at) != '[' { return }
+    comment_size = @text[@at..].find(']') else fail @error(:unclosed_comment)
+    @at += comment_size + 1
+    @annotation_count += 1
+  }
+}
+
+fn Parser.error(self, take problem: Problem) -> SyntaxError { SyntaxError { offset: @at, problem } }
+
+pub fn is_control(byte: u8) -> Bool { byte < ' ' or byte == 127 }

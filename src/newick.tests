@@ -1,0 +1,51 @@
+// Lists each tree's groups with their lengths, as in "a=1 b=2 a+b".
+fn groups(text: Str) -> List<Text> {
+  sample = parse(text)
+  sample.trees.map(
+    tree => List
+      .filled_by(tree.clades.size, i => {
+        group = sample.catalog.names(tree.clades[i]).map(name => name.utf8_lossy()).join("+")
+        if tree.lengths.get(i) is some(length) { "{group}={length}" } else { group }
+      })
+      .join(" ")
+  )
+}
+
+test "a tree is read as its groups and their lengths" {
+  expect groups("((b:1,a:2):3,c:4);") == ["b=1 a=2 a+b=3 c=4 a+b+c"]
+  expect groups("(a:0,b:-2,c:+007):5;x;y:1;") == ["a=0 b=-2 c=7 a+b+c=5", "x", "y=1"]
+  expect groups("('Coquerel''s; (sifaka)':1,é:2);")
+    == ["Coquerel's; (sifaka)=1 é=2 Coquerel's; (sifaka)+é"]
+  expect groups("") == [] and groups(" \r\n") == []
+}
+
+test "blanks, comments and labels are passed over, and the last two are counted" {
+  text = "[&R] ( (a [it's;] : [x] 1 ,\r\n b:2) 95 :3,\tc:4)'the root' ;\n[end]"
+  expect groups(text) == ["a=1 b=2 a+b=3 c=4 a+b+c"]
+  expect parse(text).annotation_count == 6
+}
+
+fn refusal(text: Str) -> (Int, Problem)? {
+  _ = parse(text) catch e { return (e.offset, e.problem) }
+  none
+}
+
+test refusal {
+  "(a:1,);"                => (5, :expected_name)
+  "('':1,b:1);"            => (1, :expected_name)
+  "a;;"                    => (2, :expected_name)
+  "(a,b);"                 => (2, :expected_length)
+  "((a:1,b:1),c:1);"       => (10, :expected_length)
+  "(a:1.5,b:1);"           => (3, :bad_length)
+  "(a:1e3,b:1);"           => (3, :bad_length)
+  "(a:,b:1);"              => (3, :bad_length)
+  "a:9223372036854775808;" => (2, :bad_length)
+  "(a:1,b:1;"              => (8, :expected_sibling)
+  "(a:1,b:1)"              => (9, :expected_semicolon)
+  "(a:1,b:1));"            => (9, :expected_semicolon)
+  "((a:1):1,b:1);"         => (5, :only_child)
+  "((a:1,b:1):1,a:1);"     => (16, :repeated_species(['a']))
+  "('a:1,b:1);\n'"         => (1, :unclosed_quote)
+  "'a"                     => (0, :unclosed_quote)
+  "a;[x"                   => (2, :unclosed_comment)
+}
