@@ -1,0 +1,126 @@
+// Codes the shapes of a run of trees, each as a change to a recent one:
+//
+//   number  the age of the reference
+//   bit     whether any clade is dropped, and if so, a bit for each clade of the reference
+//   bit     whether any clade is added, and if so, the set of their ids
+//
+// A set is coded by halving the range of ids, and saying which halves have members. Each clade and
+// each halving has its own odds, so the clades that often come and go are the cheapest.
+import ./catalog { CladeId }
+import ./range_coder { Damaged, NumberOdds, Odds }
+import ./window { Change, Window }
+
+// What the encoder and the decoder both know.
+type Model {
+  window: Window,
+  age: NumberOdds = NumberOdds {},
+  any_dropped: Odds = Odds {},
+  any_added: [Odds; 2] = [Odds {}; 2],  // By whether any were dropped.
+  is_dropped: List<Odds>,               // By clade.
+  halvings: List<Halving>,              // By the first id of the upper half.
+}
+
+type Halving { has_lower: Odds = Odds {}, has_both: Odds = Odds {} }
+
+fn Model.new(clade_count: Size) -> Model {
+  Model {
+    window: Window.new(clade_count),
+    is_dropped: List.filled(clade_count, Odds {}),
+    halvings: List.filled(clade_count, Halving {}),
+  }
+}
+
+pub type Encoder { model: Model, coder: range_coder.Encoder }
+
+pub fn Encoder.new(clade_count: Size) -> Encoder {
+  Encoder { model: Model.new(clade_count), coder: range_coder.Encoder.new() }
+}
+
+// Codes a tree whose clades are in any order.
+pub fn Encoder.put(edit self, clades: [CladeId]) {
+  change = @model.window.describe(clades)
+  @coder.number(edit @model.age, u64(change.age))
+
+  any_dropped = not change.dropped.is_empty()
+  @coder.bit(edit @model.any_dropped, any_dropped)
+  if any_dropped { @put_dropped(change) }
+
+  any_added = not change.added.is_empty()
+  @coder.bit(edit @model.any_added[Int(any_dropped)], any_added)
+  if any_added { @put_set(change.added, 0, @model.halvings.size) }
+
+  @model.window.apply(change)
+}
+
+pub fn Encoder.latest(self) -> [CladeId] { @model.window.shape(0) }
+
+pub fn Encoder.finish(take self) -> List<u8> { @coder.finish() }
+
+fn Encoder.put_dropped(edit self, change: Change) {
+  var next = 0
+  for clade in @model.window.shape(change.age) {
+    is_dropped = change.dropped.get(next) == clade
+    @coder.bit(edit @model.is_dropped[clade], is_dropped)
+    next += Int(is_dropped)
+  }
+}
+
+// The ids are in rising order and in `low..high`, and there's at least one.
+fn Encoder.put_set(edit self, ids: [CladeId], low: Size, high: Size) {
+  if high - low == 1 { return }
+
+  middle = (low + high) / 2
+  lower_count = ids.partition_point(id => id < middle)
+  (has_lower, has_upper) = (lower_count > 0, lower_count < ids.size)
+  @coder.bit(edit @model.halvings[middle].has_lower, has_lower)
+  if has_lower {
+    @coder.bit(edit @model.halvings[middle].has_both, has_upper)
+    @put_set(ids[..lower_count], low, middle)
+  }
+
+  if has_upper { @put_set(ids[lower_count..], middle, high) }
+}
+
+pub type Decoder { model: Model, coder: range_coder.Decoder }
+
+pub fn Decoder.new(input: [u8], clade_count: Size) -> Decoder fails Damaged {
+  if clade_count == 0 { fail Damaged {} }
+  Decoder { model: Model.new(clade_count), coder: range_coder.Decoder.new(input) }
+}
+
+// Reads one more tree's shape, which `latest` then gives.
+pub fn Decoder.advance(edit self) fails Damaged {
+  age = @coder.number_below(edit @model.age, @model.window.reference_count())
+  var change = Change { age, dropped: [], added: [] }
+
+  any_dropped = @coder.bit(edit @model.any_dropped)
+  if any_dropped {
+    for clade in @model.window.shape(age) {
+      if @coder.bit(edit @model.is_dropped[clade]) { change.dropped.push(clade) }
+    }
+  }
+
+  if @coder.bit(edit @model.any_added[Int(any_dropped)]) {
+    @read_set(edit change.added, 0, @model.halvings.size)
+    if change.added.any(clade => @model.window.has(age, clade)) { fail Damaged {} }
+  }
+
+  @model.window.apply(change)
+}
+
+pub fn Decoder.latest(self) -> [CladeId] { @model.window.shape(0) }
+
+pub fn Decoder.finish(self) fails Damaged { @coder.finish() }
+
+fn Decoder.read_set(edit self, edit ids: List<CladeId>, low: Size, high: Size) fails Damaged {
+  if high - low == 1 {
+    ids.push(u32(low))
+    return
+  }
+
+  middle = (low + high) / 2
+  has_lower = @coder.bit(edit @model.halvings[middle].has_lower)
+  has_upper = not has_lower or @coder.bit(edit @model.halvings[middle].has_both)
+  if has_lower { @read_set(edit ids, low, middle) }
+  if has_upper { @read_set(edit ids, middle, high) }
+}
