@@ -70,6 +70,7 @@ fn from_code(code: u64, prediction: Int) -> Int {
 // What the encoder and the decoder both know.
 type Model {
   histories: List<History>,  // By clade.
+  root_has_length: Odds = Odds {},
   first_length: NumberOdds = NumberOdds {},
   recent_repeats: RecentRepeats = 0,
   is_repeat: [Odds; 8] = [Odds {}; 8],         // By `recent_repeats`.
@@ -112,6 +113,12 @@ pub fn Encoder.put(edit self, clade: CladeId, length: Int) {
   history.learn(length, prediction)
 }
 
+// Only a root may go without a length.
+pub fn Encoder.put_root(edit self, clade: CladeId, length: Int?) {
+  @coder.bit(edit @model.root_has_length, length is not none)
+  if length is some(given) { @put(clade, given) }
+}
+
 pub fn Encoder.finish(take self) -> List<u8> { @coder.finish() }
 
 pub type Decoder { model: Model, coder: range_coder.Decoder }
@@ -136,6 +143,10 @@ pub fn Decoder.next(edit self, clade: CladeId) -> Int fails Damaged {
   length = from_code(code, prediction)
   history.learn(length, prediction)
   length
+}
+
+pub fn Decoder.next_root(edit self, clade: CladeId) -> Int? fails Damaged {
+  if @coder.bit(edit @model.root_has_length) { @next(clade) } else { none }
 }
 
 pub fn Decoder.finish(self) fails Damaged { @coder.finish() }

@@ -9,7 +9,7 @@ pub data NotATree {}
 
 // What printing needs to know about a catalog, worked out once.
 pub type Printer {
-  catalog: read Catalog,
+  pub readonly catalog: read Catalog,
   ranks: List<u32>,
   labels: List<List<u8>>,  // Each species' name, in quotes if it needs them.
 }

@@ -1,0 +1,112 @@
+// A block is a run of trees that can be coded and decoded by itself, given the catalog. It has
+// three range-coded streams, each after a varint of its size:
+//
+//   members  the ids in the catalog of the clades that its trees have, each as a gap from the last
+//   shapes   see shape_coding
+//   lengths  see length_coding. Each tree's are in the order of its shape
+//
+// Inside a block, a clade's id is its position among the members when they're ordered by size. So a
+// shape lists each clade after the clades inside it, and ends with the root.
+import cursor
+import ./catalog { Catalog, CladeId, Tree }
+import ./length_coding
+import ./printing { Outline, Printer }
+import ./range_coder { Damaged, NumberOdds }
+import ./shape_coding
+
+pub type Block { pub readonly tree_count: Size, members: [u8], shapes: [u8], lengths: [u8] }
+
+// The trees have ids of their own, and `catalog_ids` gives the catalog's id for each of those.
+pub fn encode(trees: [Tree], catalog_ids: [CladeId], catalog: Catalog) -> List<u8> {
+  members = catalog_ids.sorted()
+  block_ids = to_block_ids(catalog_ids, by_size(members, catalog))
+
+  var shapes = shape_coding.Encoder.new(members.size)
+  var lengths = length_coding.Encoder.new(members.size)
+  var length_of = List.filled(members.size, 0)
+  for tree in trees {
+    clades = tree.clades.map(id => block_ids[id])
+    for i, length in tree.lengths { length_of[clades[i]] = length }
+    shapes.put(clades)
+
+    shape = shapes.latest()
+    root = shape.size - 1
+    for clade in shape[..root] { lengths.put(clade, length_of[clade]) }
+    lengths.put_root(shape[root], tree.lengths.get(root))
+  }
+
+  var output = List<u8>()
+  cursor.put_length_prefixed(edit output, encode_members(members))
+  cursor.put_length_prefixed(edit output, shapes.finish())
+  cursor.put_length_prefixed(edit output, lengths.finish())
+  output
+}
+
+// Finds the streams of the block that comes next, without decoding them.
+pub fn Block.read(edit input: cursor.Cursor, tree_count: Size) -> Block fails cursor.Error {
+  members = input.length_prefixed()
+  shapes = input.length_prefixed()
+  lengths = input.length_prefixed()
+  Block { tree_count, members, shapes, lengths }
+}
+
+// Returns the block's trees in Newick format, one to a line.
+pub fn Block.unpack(self, printer: Printer) -> List<u8> fails Damaged {
+  members = @members_by_size(printer.catalog)
+  var shapes = shape_coding.Decoder.new(@shapes, members.size)
+  var lengths = length_coding.Decoder.new(@lengths, members.size)
+  var output = List<u8>(), tree_lengths = List<Int>()
+  for _ in 0..@tree_count {
+    shapes.advance()
+    shape = shapes.latest()
+    outline = printer.outline(shape.map(id => members[id])) catch _ { fail Damaged {} }
+
+    root = shape.size - 1
+    tree_lengths.clear()
+    for clade in shape[..root] { tree_lengths.push(lengths.next(clade)) }
+    if lengths.next_root(shape[root]) is some(length) { tree_lengths.push(length) }
+    printer.print(outline, tree_lengths, edit output)
+  }
+
+  shapes.finish()
+  lengths.finish()
+  output
+}
+
+// Members of one size stay in the order that they had.
+fn by_size(take members: List<CladeId>, catalog: Catalog) -> List<CladeId> {
+  members.sort_by_int(id => catalog.clades[id].size)
+  members
+}
+
+fn to_block_ids(catalog_ids: [CladeId], members_by_size: [CladeId]) -> List<CladeId> {
+  var positions = Map<CladeId, CladeId>()
+  for position, id in members_by_size { positions[id] = u32(position) }
+  catalog_ids.map(id => positions[id])
+}
+
+fn encode_members(members: [CladeId]) -> List<u8> {
+  var coder = range_coder.Encoder.new(), count_odds = NumberOdds {}, gap_odds = NumberOdds {}
+  coder.number(edit count_odds, u64(members.size))
+  var lowest = 0
+  for id in members {
+    coder.number(edit gap_odds, u64(id - lowest))
+    lowest = id + 1
+  }
+
+  coder.finish()
+}
+
+fn Block.members_by_size(self, catalog: Catalog) -> List<CladeId> {
+  var coder = range_coder.Decoder.new(@members)
+  var count_odds = NumberOdds {}, gap_odds = NumberOdds {}
+  var members = List<CladeId>(), lowest = 0
+  for _ in 0..coder.number_below(edit count_odds, catalog.clades.size + 1) {
+    id = lowest + coder.number_below(edit gap_odds, catalog.clades.size - lowest)
+    members.push(u32(id))
+    lowest = id + 1
+  }
+
+  coder.finish()
+  by_size(members, catalog)
+}
