@@ -3,7 +3,7 @@
 ## Open questions
 - **What makes a reference "cheapest", and which trees are "recent"?** I took the fewest clades
   dropped plus added, and not the fewest bits, among the last 64 trees of the same block. A tie goes
-  to the later tree. A block is the trees in up to 16 MiB of input. Blocks are coded side by side,
+  to the later tree. A block is the trees in about 16 MiB of input. Blocks are coded side by side,
   so each starts with no references and no past lengths.
 - **Which file format?** The spec names none, so it's Newick. NEXUS is refused.
 - **May an ancestor have only one child?** Then one group would have two lengths, so it's refused.
