@@ -1,0 +1,80 @@
+import random
+import ./helpers { pack }
+import ./model
+
+fn unpack(file: [u8]) -> Text {
+  var text = List<u8>()
+  open(file).unpack(2, part => text.extend(part))
+  text.into_text_lossy()
+}
+
+test "every tree comes back, in the standard order" (seed: Int, size: u8, piece_size: u16) {
+  trees = model.sample(seed, 1 + Int(size) % 70, 10)
+  expect unpack(pack(model.text_of(trees), piece_size)) == model.standard_text_of(trees)
+}
+
+test "a block of more trees than the window holds" {
+  trees = model.sample(each(1, 2, 3), 9, 300)
+  expect unpack(pack(model.text_of(trees), 1 << 20)) == model.standard_text_of(trees)
+}
+
+test "a sample may have no trees" { expect unpack(pack(each("", "\n", "[none]"), 10)) == "" }
+
+test "neither the order of children nor the number of cores changes a byte" (
+  seed: Int,
+  piece_size: u16,
+) {
+  var rng = random.new(seed)
+  trees = model.sample(seed, 12, 15)
+  shuffled = trees.map(tree => tree.shuffled(edit rng))
+  expect pack(model.text_of(trees), piece_size, 1) == pack(model.text_of(shuffled), piece_size, 4)
+}
+
+test "the first bad tree is reported by its place in the whole input" {
+  expect pack("a;\nb;\nc; (d:1,e);\n(f;", each(1, 5, 100)) fails BadTree {
+    position: Position { line: 3, column: 10 },
+    problem: :expected_length,
+  }
+}
+
+// In pieces of 60 bytes, this makes two blocks, and uses every part of the format.
+const small_sample = """
+  ((ab:10,ac:20):5,(d:7,'e f':8):9);
+  ((ab:10,d:6):4,(ac:25,'e f':-8):9):3;
+  ((ab:11,ac:20):5,(d:7,'e f':8):9);
+  (ab:1000000,d:7,g:0);
+  ((ab:12,ac:20):5,(d:7,'e f':8):9);
+
+  """
+
+test "a file that's cut short or has any bit flipped is refused before a tree is decoded" {
+  file = pack(small_sample, 60)
+  expect unpack(file) == small_sample
+  for at in 0..file.size {
+    expect open(file[..at]) fails
+    for bit in 0..8 {
+      var damaged = copy file
+      damaged[at] ^= u8(1) << bit
+      expect open(damaged) fails
+    }
+  }
+}
+
+test "other files and other versions are told apart from damage" {
+  expect open("(a:1,b:1);") fails WrongFormat.not_packed
+  expect open("TPAK9 and so on") fails WrongFormat.unknown_version('9')
+  expect open(pack("a;", 1).repeat(2)) fails Damaged {}
+}
+
+test "a forged file with a good checksum is refused, or else gives well-formed trees" {
+  file = pack(small_sample, 60)
+  for at in header_size..file.size - checksum_size {
+    for change in 1..256 by 7 {
+      var forged = copy file[..file.size - checksum_size]
+      forged[at] ^= u8(change)
+      forged.put_le32(crc.crc32(0, forged))
+      text = unpack(forged) catch Damaged {} { continue }
+      expect unpack(pack(text, 60)) == text
+    }
+  }
+}
