@@ -4,6 +4,7 @@ import cores
 import io
 import system
 import ./archive { Archive, BadTree, Packer, WrongFormat }
+import ./frequencies
 import ./pieces { Piece, Splitter }
 import ./range_coder { Damaged }
 
@@ -14,6 +15,7 @@ const block_text_size = 16 << 20
 type Command =
   | pack(Files)    // compress trees
   | unpack(Files)  // give the trees back, with their children in the standard order
+  | clades(Files)  // count the packed trees that have each clade
 
 data Files {
   input: cli.FileOrDash?,   // the file to read (standard input if left out)
@@ -47,6 +49,7 @@ fn run(command: Command) {
   match command {
     :pack(files) => pack(files.input?.path(), files.output_path())
     :unpack(files) => query(files, (packed, write) => packed.unpack(cores.count(), write))
+    :clades(files) => query(files, (packed, write) => frequencies.write_clades(packed, write))
   }
 }
 

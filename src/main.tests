@@ -39,6 +39,23 @@ test "pack says what it stored, and what it left out" with scenarios {
   })
 }
 
+test "clades lists each group with its count" with scenarios {
+  with_tool(() => {
+    expect run_command("clades packed").stdout.lines() == [
+      "trees\tfrequency\tclade",
+      "3\t1.000000\ta,b,c",
+      "3\t1.000000\ta",
+      "3\t1.000000\tb",
+      "3\t1.000000\tc",
+      "2\t0.666667\ta,b",
+      "1\t0.333333\tb,c",
+    ]
+
+    _ = run_command("pack -o packed", input: "'a,b';")
+    expect run_command("clades packed").stdout == "trees\tfrequency\tclade\n1\t1.000000\t'a,b'\n"
+  })
+}
+
 test "a refusal says why, and leaves the output file as it was" with scenarios {
   with_tool(() => {
     write_file("short", packed_bytes()[..30])

@@ -1,0 +1,28 @@
+// Tables of what a packed sample's trees have in common, with tabs between the columns.
+import ./archive { Archive }
+import ./printing
+
+// Lists every clade, from the catalog alone. The commonest come first, and then the largest. After
+// that they go by first name, and then by which appeared first.
+pub fn write_clades<E>(packed: Archive, write: fn([u8]) fails E) fails E {
+  catalog = packed.catalog
+  ranks = catalog.name_ranks()
+  var ids = List.filled_by(catalog.clades.size, id => u32(id))
+  ids.sort_by(id => (-catalog.clades[id].tree_count, -Int(catalog.clades[id].size), ranks[id]))
+
+  write("trees\tfrequency\tclade\n")
+  for id in ids {
+    var row = start_row(catalog.clades[id].tree_count, packed.tree_count)
+    for i, name in catalog.names(id) {
+      if i > 0 { row.push(',') }
+      row.extend(printing.label(name))
+    }
+
+    row.push('\n')
+    write(row)
+  }
+}
+
+fn start_row(count: Int, total: Int) -> List<u8> {
+  "{count}\t{(F64(count) / F64(total)).to_fixed(6)}\t".into_bytes()
+}
