@@ -10,7 +10,7 @@
 import cursor
 import ./catalog { Catalog, CladeId, Tree }
 import ./length_coding
-import ./printing { Outline, Printer }
+import ./printing { Printer }
 import ./range_coder { Damaged, NumberOdds }
 import ./shape_coding
 
@@ -71,6 +71,19 @@ pub fn Block.unpack(self, printer: Printer) -> List<u8> fails Damaged {
   shapes.finish()
   lengths.finish()
   output
+}
+
+// Passes on each tree's shape, without decoding any lengths. It's given as the catalog's ids, by
+// size and then by id, so a shape is the same list in every block.
+pub fn Block.each_shape(self, catalog: Catalog, visit: fn([CladeId])) fails Damaged {
+  members = @members_by_size(catalog)
+  var shapes = shape_coding.Decoder.new(@shapes, members.size)
+  for _ in 0..@tree_count {
+    shapes.advance()
+    visit(shapes.latest().map(id => members[id]))
+  }
+
+  shapes.finish()
 }
 
 // Members of one size stay in the order that they had.

@@ -1,6 +1,8 @@
 // Tables of what a packed sample's trees have in common, with tabs between the columns.
 import ./archive { Archive }
-import ./printing
+import ./catalog { CladeId }
+import ./printing { Printer }
+import ./range_coder { Damaged }
 
 // Lists every clade, from the catalog alone. The commonest come first, and then the largest. After
 // that they go by first name, and then by which appeared first.
@@ -19,6 +21,24 @@ pub fn write_clades<E>(packed: Archive, write: fn([u8]) fails E) fails E {
     }
 
     row.push('\n')
+    write(row)
+  }
+}
+
+// Lists every shape as a tree without lengths. The commonest come first, and then those that
+// appeared first.
+pub fn write_shapes<E>(packed: Archive, write: fn([u8]) fails E) fails E | Damaged {
+  var counts = Map<List<CladeId>, Int>()
+  for block in packed.blocks {
+    block.each_shape(packed.catalog, shape => counts.increment(shape))
+  }
+
+  printer = Printer.new(packed.catalog)
+  write("trees\tfrequency\tshape\n")
+  for (shape, count) in counts.into_list().sorted_by(entry => -entry.1) {
+    outline = printer.outline(shape) catch _ { fail Damaged {} }
+    var row = start_row(count, packed.tree_count)
+    printer.print(outline, [], edit row)
     write(row)
   }
 }

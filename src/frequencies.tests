@@ -21,3 +21,20 @@ test "each clade is listed once, with its exact count, even if the trees are tak
   write_clades(Archive { ..archive.open(file), blocks: [] }, row => output.extend(row))
   expect output.utf8_lossy() == "trees\tfrequency\tclade\n" + rows.join("")
 }
+
+test "each shape is listed once, with its exact count" (seed: Int, size: u8, piece_size: u16) {
+  trees = model.sample(seed, 1 + Int(size) % 70, 10)
+  var counts = Map<Text, Int>()
+  for tree in trees {
+    counts.increment(model.standard_text_of([tree.without_lengths()]))
+  }
+
+  rows = counts.into_list()
+    .sorted_by(((_, count)) => -count)
+    .map(((shape, count)) => plain_row(count, shape))
+
+  file = pack(model.text_of(trees), piece_size)
+  var output = List<u8>()
+  write_shapes(archive.open(file), row => output.extend(row))
+  expect output.utf8_lossy() == "trees\tfrequency\tshape\n" + rows.join("")
+}

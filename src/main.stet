@@ -16,6 +16,7 @@ type Command =
   | pack(Files)    // compress trees
   | unpack(Files)  // give the trees back, with their children in the standard order
   | clades(Files)  // count the packed trees that have each clade
+  | shapes(Files)  // count the packed trees that have each shape
 
 data Files {
   input: cli.FileOrDash?,   // the file to read (standard input if left out)
@@ -50,6 +51,7 @@ fn run(command: Command) {
     :pack(files) => pack(files.input?.path(), files.output_path())
     :unpack(files) => query(files, (packed, write) => packed.unpack(cores.count(), write))
     :clades(files) => query(files, (packed, write) => frequencies.write_clades(packed, write))
+    :shapes(files) => query(files, (packed, write) => frequencies.write_shapes(packed, write))
   }
 }
 

@@ -56,6 +56,13 @@ test "clades lists each group with its count" with scenarios {
   })
 }
 
+test "shapes counts trees together if they differ only in child order and lengths" with scenarios {
+  with_tool(() => {
+    expect run_command("shapes packed").stdout.lines()
+      == ["trees\tfrequency\tshape", "2\t0.666667\t((a,b),c);", "1\t0.333333\t(a,(b,c));"]
+  })
+}
+
 test "a refusal says why, and leaves the output file as it was" with scenarios {
   with_tool(() => {
     write_file("short", packed_bytes()[..30])
