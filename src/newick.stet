@@ -43,12 +43,13 @@ pub fn Problem.message(self) -> Text {
 
 pub fn parse(text: [u8]) -> Sample fails SyntaxError {
   var parser = Parser { text }, catalog = Catalog.new(), trees = List<Tree>()
+  var scratch = Scratch {}
   loop {
     parser.skip_filler()
     if parser.at == text.size { break }
-    tree = parser.tree(edit catalog)
-    for id in tree.clades { catalog.tally(id, 1) }
-    trees.push(tree)
+    parser.read_tree(edit catalog, edit scratch)
+    for id in scratch.tree.clades { catalog.tally(id, 1) }
+    trees.push(scratch.tree)
   }
 
   Sample { catalog, trees, annotation_count: parser.annotation_count }
@@ -56,11 +57,19 @@ pub fn parse(text: [u8]) -> Sample fails SyntaxError {
 
 type Parser { text: [u8], at: Size = 0, annotation_count: Int = 0 }
 
-// The stacks are explicit, so that a tree may be of any depth.
-fn Parser.tree(edit self, edit catalog: Catalog) -> Tree {
-  var tree = Tree { clades: [], lengths: [] }
-  var children = List<CladeId>()  // The finished children of all the open groups.
-  var open_groups = List<Size>()  // Where each open group starts in `children`.
+// Lists that are used again for each tree. The stacks are explicit, so a tree may be of any depth.
+type Scratch {
+  tree: Tree = Tree { clades: [], lengths: [] },
+  children: List<CladeId> = [],  // The finished children of all the open groups.
+  open_groups: List<Size> = [],  // Where each open group starts in `children`.
+}
+
+fn Parser.read_tree(edit self, edit catalog: Catalog, edit scratch: Scratch) {
+  edit tree = scratch.tree
+  edit children = scratch.children
+  edit open_groups = scratch.open_groups
+  tree.clades.clear()
+  tree.lengths.clear()
   loop {
     while @eat('(') { open_groups.push(children.size) }
     var clade = @species(edit catalog)
@@ -72,7 +81,7 @@ fn Parser.tree(edit self, edit catalog: Catalog) -> Tree {
       if has_length { tree.lengths.push(@length()) }
       first_child = open_groups.last() else {
         if not @eat(';') { fail @error(:expected_semicolon) }
-        return tree
+        return
       }
 
       if not has_length { fail @error(:expected_length) }
@@ -121,8 +130,28 @@ fn Parser.skip_label(edit self) {
 fn Parser.length(edit self) -> Int {
   @skip_filler()
   start = @at
+  if short_length(@text[start..]) is some((length, size)) {
+    @at += size
+    return length
+  }
+
   @skip_word()
   @text[start..@at].to_int() else fail SyntaxError { offset: start, problem: :bad_length }
+}
+
+// Reads the usual length, which is up to seven digits and then a comma or a closing parenthesis,
+// all in one word. Returns it with the number of its digits.
+inline fn short_length(text: [u8]) -> (Int, Size)? {
+  values = (try text.le64(0)) ^ 0x3030_3030_3030_3030
+  non_digits = ((values +% 0x7676_7676_7676_7676) | values) & 0x8080_8080_8080_8080
+  size = non_digits.trailing_zeros() / 8
+  if not 1 <= size <= 7 or ((text[size] != ',') & (text[size] != ')')) { return none }
+
+  // Neighbors are joined into numbers of two digits, then four, and then eight.
+  ones = values <<% (64 - 8 * size)
+  twos = (ones *% 10 +% (ones >> 8)) & 0x00ff_00ff_00ff_00ff
+  fours = (twos *% 100 +% (twos >> 16)) & 0x0000_ffff_0000_ffff
+  (Int(u32.wrap(fours *% 10_000 +% (fours >> 32))), size)
 }
 
 // Inside quotes, two quotes stand for one.
@@ -149,15 +178,19 @@ fn Parser.skip_word(edit self) {
 }
 
 // Passes over any filler, and then over the symbol if that comes next.
-fn Parser.eat(edit self, symbol: u8) -> Bool {
+inline fn Parser.eat(edit self, symbol: u8) -> Bool {
   @skip_filler()
   is_next = @text.get(@at) == symbol
   if is_next { @at += 1 }
   is_next
 }
 
-// Passes over blanks and [comments].
-fn Parser.skip_filler(edit self) {
+// Passes over blanks and [comments]. Most trees have none, so that case is kept to one test.
+inline fn Parser.skip_filler(edit self) {
+  if @text.get(@at) is some(byte) and (byte <= ' ' or byte == '[') { @skip_blanks_and_comments() }
+}
+
+fn Parser.skip_blanks_and_comments(edit self) {
   loop {
     @at = @text.skip(@at, blanks)
     if @text.get(@at) != '[' { return }

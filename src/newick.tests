@@ -49,3 +49,15 @@ test refusal {
   "'a"                     => (0, :unclosed_quote)
   "a;[x"                   => (2, :unclosed_comment)
 }
+
+test "the quick reading of a length agrees with a plain one, whatever byte follows the digits" {
+  digits = each("90817263", "00000000", "99999999")
+  for size in 0..=8 {
+    for follower in 0..256 {
+      text = concat([digits[..size], [u8(follower)], ",1234567"])
+      end = text.find_in(ascii_set(",)")) else panic("there's a comma")
+      plain = if end < 8 { text[..end].parse_digits(10) } else { none }
+      expect short_length(text) == plain.map(length => (length, Size(end)))
+    }
+  }
+}
