@@ -10,7 +10,7 @@
 import cursor
 import ./catalog { Catalog, CladeId, Tree }
 import ./length_coding
-import ./printing { Printer }
+import ./printing { Outline, Printer }
 import ./range_coder { Damaged, NumberOdds }
 import ./shape_coding
 
@@ -56,16 +56,23 @@ pub fn Block.unpack(self, printer: Printer) -> List<u8> fails Damaged {
   var shapes = shape_coding.Decoder.new(@shapes, members.size)
   var lengths = length_coding.Decoder.new(@lengths, members.size)
   var output = List<u8>(), tree_lengths = List<Int>()
+
+  // A run of trees with one shape shares one outline.
+  var outline: Outline? = none, outlined_shape = List<CladeId>()
   for _ in 0..@tree_count {
     shapes.advance()
     shape = shapes.latest()
-    outline = printer.outline(shape.map(id => members[id])) catch _ { fail Damaged {} }
+    if shape != outlined_shape {
+      outline = printer.outline(shape.map(id => members[id])) catch _ { fail Damaged {} }
+      outlined_shape = shape
+    }
 
+    current = outline else fail Damaged {}  // The first tree has no clades.
     root = shape.size - 1
     tree_lengths.clear()
     for clade in shape[..root] { tree_lengths.push(lengths.next(clade)) }
     if lengths.next_root(shape[root]) is some(length) { tree_lengths.push(length) }
-    printer.print(outline, tree_lengths, edit output)
+    printer.print(current, tree_lengths, edit output)
   }
 
   shapes.finish()
