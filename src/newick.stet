@@ -17,6 +17,7 @@ pub data Sample {
 pub data SyntaxError { offset: Int, problem: Problem }
 
 pub type Problem =
+  | nexus
   | expected_name
   | expected_length
   | bad_length
@@ -29,6 +30,7 @@ pub type Problem =
 
 pub fn Problem.message(self) -> Text {
   match self {
+    :nexus => "this is a NEXUS file, and only plain Newick trees can be packed"
     :expected_name => "expected '(' or the name of a species"
     :expected_length => "expected ':' and a branch length"
     :bad_length => "a branch length must be an integer that fits in 64 bits"
@@ -42,6 +44,10 @@ pub fn Problem.message(self) -> Text {
 }
 
 pub fn parse(text: [u8]) -> Sample fails SyntaxError {
+  if text.first_items(64).words().first() is some(word) and word.equals_no_case_ascii("#NEXUS") {
+    fail SyntaxError { offset: 0, problem: :nexus }
+  }
+
   var parser = Parser { text }, catalog = Catalog.new(), trees = List<Tree>()
   var scratch = Scratch {}
   loop {
