@@ -84,6 +84,8 @@ pub data Archive { tree_count: Size, catalog: Catalog, blocks: List<Block> }
 
 // Checks the whole file against its checksum, and decodes the catalog but none of the trees.
 pub fn open(file: [u8]) -> Archive fails WrongFormat | Damaged {
+  claim if succeeds { is_sealed(file) }
+
   var input = cursor.new(checked_body(file)), blocks = List<Block>(), tree_count: Size = 0
   while (read_block(edit input) catch _ { fail Damaged {} }) is some(next) {
     tree_count = Size.of(tree_count + next.tree_count) else fail Damaged {}
@@ -96,6 +98,7 @@ pub fn open(file: [u8]) -> Archive fails WrongFormat | Damaged {
 // Returns what's between the header and the checksum.
 fn checked_body(file: [u8]) -> [u8] fails WrongFormat | Damaged {
   claim never panics
+  claim succeeds == is_sealed(file)
 
   if not file.starts_with(magic) { fail WrongFormat.not_packed }
   if file.size < header_size + checksum_size { fail Damaged {} }
@@ -103,6 +106,29 @@ fn checked_body(file: [u8]) -> [u8] fails WrongFormat | Damaged {
   end = file.size - checksum_size
   if file.le32(end) != crc.crc32(0, file[..end]) { fail Damaged {} }
   file[header_size..end]
+}
+
+pub spec fn is_sealed(file: [u8]) -> Bool {
+  file.size >= 9
+    and file.starts_with("TPAK")
+    and file[4] == 1
+    and file.le32(file.size - 4) == crc.crc32_of(0, file[..file.size - 4])
+}
+
+// If a file opens, then it no longer does once any one of its bytes has changed.
+pub proof fn a_changed_byte_is_noticed(file: [u8], at: Int, byte: u8) {
+  require is_sealed(file), 0 <= at < file.size, byte != file[at]
+
+  claim not is_sealed(file.with_item_at(at, byte))
+
+  end = file.size - 4
+  damaged = file.with_item_at(at, byte)
+  if at < end {
+    crc.crc32_shows_change(0, file[..end], at, byte)
+    prove damaged[..end] == file[..end].with_item_at(at, byte)
+  } else {
+    prove damaged[..end] == file[..end]
+  }
 }
 
 fn read_block(edit input: cursor.Cursor) -> Block? {

@@ -109,6 +109,11 @@ pub fn Window.apply(edit self, change: Change) {
 }
 
 fn changed(reference: [CladeId], dropped: [CladeId], added: [CladeId]) -> List<CladeId> {
+  // No group is lost, and none is made up.
+  claim every clade in reference { result.has(clade) or dropped.has(clade) }
+  claim every clade in added { result.has(clade) }
+  claim every clade in result { reference.has(clade) or added.has(clade) }
+
   if dropped.is_empty() and added.is_empty() { return reference }
 
   var shape = List<CladeId>(), next_dropped = 0, next_added = 0
