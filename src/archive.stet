@@ -122,13 +122,7 @@ pub proof fn a_changed_byte_is_noticed(file: [u8], at: Int, byte: u8) {
   claim not is_sealed(file.with_item_at(at, byte))
 
   end = file.size - 4
-  damaged = file.with_item_at(at, byte)
-  if at < end {
-    crc.crc32_shows_change(0, file[..end], at, byte)
-    prove damaged[..end] == file[..end].with_item_at(at, byte)
-  } else {
-    prove damaged[..end] == file[..end]
-  }
+  if at < end { crc.crc32_shows_change(0, file[..end], at, byte) }
 }
 
 fn read_block(edit input: cursor.Cursor) -> Block? {
