@@ -1,4 +1,5 @@
 import random
+import ./frequencies
 import ./helpers { pack }
 import ./model
 
@@ -73,8 +74,20 @@ test "a forged file with a good checksum is refused, or else gives well-formed t
       var forged = copy file[..file.size - checksum_size]
       forged[at] ^= u8(change)
       forged.put_le32(crc.crc32(0, forged))
+      frequencies.write_clades(open(forged), _ => {}) catch Damaged {} {}
+      frequencies.write_shapes(open(forged), _ => {}) catch Damaged {} {}
       text = unpack(forged) catch Damaged {} { continue }
       expect unpack(pack(text, 60)) == text
     }
   }
+}
+
+const version1_trees: [u8] = embed "../test/golden/version1.nwk"
+const version1_file: [u8] = embed "../test/golden/version1.tpak"
+
+// A round trip would still pass if the encoder and the decoder changed together, while people's old
+// files stopped opening. A change that fails here needs a new format version.
+test "a file that version 1 wrote still gives its trees" {
+  expect unpack(version1_file).bytes == version1_trees
+  expect pack(version1_trees, 1 << 20) == version1_file
 }

@@ -79,6 +79,14 @@ test "a refusal says why, and leaves the output file as it was" with scenarios {
   })
 }
 
+test "packed bytes aren't sent to a terminal, and an unknown command is refused" with scenarios {
+  with_tool(() => {
+    expect run_command("pack in", has_terminal: true)
+      == refusal(2, "packed trees aren't text, so name a file with -o")
+    expect run_command("squeeze in").exit_code == 2
+  })
+}
+
 test "whatever fails, the output is the old file or the new one" with scenarios {
   with_tool(() => check_all_or_nothing("pack other -o packed", reads: ["unpack packed"]))
 }

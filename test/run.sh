@@ -11,3 +11,10 @@ code=0
 "$PROGRAM" pack in | head -c 30 | "$PROGRAM" unpack > out || code=$?
 test "$code" = 1
 test ! -s out
+
+# An input that comes by redirection isn't overwritten either.
+"$PROGRAM" pack in -o packed
+code=0
+"$PROGRAM" clades -o packed < packed || code=$?
+test "$code" = 2
+"$PROGRAM" unpack < packed | cmp - expected
