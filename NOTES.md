@@ -17,3 +17,17 @@
 4. No recent tree would have described a tree in fewer changes than the one that was used.
 5. A clade's count is exactly the number of my trees that have it.
 6. A tree that can't be stored, or a damaged file, is refused, and costs me no file that I had.
+
+## Other rules
+- Every branch needs a length, which is any signed 64-bit integer. The root's is optional, and kept.
+- An ancestor may have more than two children, and the trees needn't all have the same species. No
+  tree may have a species twice. A sample may have no trees.
+- Names are compared and ordered by their bytes, so `Z` comes before `a`, and `_` isn't a blank.
+  A name can't be empty or have control characters. It's printed in quotes only if it needs them.
+- A lone species counts as a clade, and so does a whole tree.
+- `clades` lists the commonest first, then the largest, then by first name, and then by first
+  appearance. `shapes` lists the commonest first, and then by first appearance.
+- A frequency is the count over all the trees, rounded to six places.
+- `pack` stops at the first bad tree, and gives its line, and its column in bytes.
+- `-o` replaces a file whole or not at all, and never replaces the input.
+- `pack` won't write packed bytes to a terminal.
