@@ -18,6 +18,7 @@ import ./newick
 import ./pieces { Piece, Position }
 import ./printing { Printer }
 import ./range_coder { Damaged }
+import ./tree_reader
 
 const magic = "TPAK"
 const version: u8 = 1
@@ -74,8 +75,8 @@ fn Packer.hand_out(edit self) -> List<u8> {
   @output.take()
 }
 
-fn parse(piece: Piece) -> newick.Sample fails BadTree {
-  newick.parse(piece.text) catch e {
+fn parse(piece: Piece) -> tree_reader.Sample fails BadTree {
+  tree_reader.read_sample(piece.text) catch e {
     fail BadTree { position: piece.start.after(piece.text[..e.offset]), problem: e.problem }
   }
 }

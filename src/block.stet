@@ -8,16 +8,17 @@
 // Inside a block, a clade's id is its position among the members when they're ordered by size. So a
 // shape lists each clade after the clades inside it, and ends with the root.
 import cursor
-import ./catalog { Catalog, CladeId, Tree }
+import ./catalog { Catalog, CladeId }
 import ./length_coding
 import ./printing { Outline, Printer }
 import ./range_coder { Damaged, NumberOdds }
 import ./shape_coding
+import ./tree_reader { KeptTree }
 
 pub type Block { pub readonly tree_count: Size, members: [u8], shapes: [u8], lengths: [u8] }
 
 // The trees have ids of their own, and `catalog_ids` gives the catalog's id for each of those.
-pub fn encode(trees: [Tree], catalog_ids: [CladeId], catalog: Catalog) -> List<u8> {
+pub fn encode(trees: [KeptTree], catalog_ids: [CladeId], catalog: Catalog) -> List<u8> {
   members = catalog_ids.sorted()
   block_ids = to_block_ids(catalog_ids, by_size(members, catalog))
 

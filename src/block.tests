@@ -1,16 +1,16 @@
 import ./model
-import ./newick
+import ./tree_reader { read_sample }
 
 test "a block's trees come back, from a catalog that has other clades too" (seed: Int, size: u8) {
   trees = model.sample(seed, 1 + Int(size) % 70, 12)
   (earlier, ours, later) = (trees[..3], trees[3..9], trees[9..])
-  sample = newick.parse(model.text_of(ours))
+  sample = read_sample(model.text_of(ours))
 
   var catalog = Catalog.new()
-  _ = catalog.merge(newick.parse(model.text_of(earlier)).catalog)
+  _ = catalog.merge(read_sample(model.text_of(earlier)).catalog)
   ids = catalog.merge(sample.catalog)
   bytes = encode(sample.trees, ids, catalog)
-  _ = catalog.merge(newick.parse(model.text_of(later)).catalog)
+  _ = catalog.merge(read_sample(model.text_of(later)).catalog)
 
   var input = cursor.new(bytes)
   text = Block.read(edit input, ours.size).unpack(Printer.new(catalog))

@@ -8,7 +8,11 @@ pub type CladeId = bitsets.Id
 
 // Each clade comes after the clades inside it, so the root is last. `lengths[i]` is the length of
 // the branch above `clades[i]`. If the root has no length, `lengths` is one shorter.
-pub data Tree { clades: List<CladeId>, lengths: List<Int> }
+pub data Tree { clades: [CladeId], lengths: [Int], forks: [Fork] }
+
+// An ancestor and its first child, as positions in a tree's clades. Its last child is just before
+// it.
+pub data Fork { node: u32, first_child: u32 }
 
 pub data Clade {
   size: u32,  // How many species it has.
@@ -33,6 +37,8 @@ pub fn Catalog.new() -> Catalog {
 pub fn Catalog.species_count(self) -> Size { @leaves.size }
 
 pub fn Catalog.name(self, species: Int) -> [u8] { @leaves.key_at(species) }
+
+pub fn Catalog.find_leaf(self, name: [u8]) -> CladeId? { @leaves.get(name) }
 
 // Returns the clade of one species, and adds it if it's new.
 pub fn Catalog.leaf(edit self, name: [u8]) -> CladeId {

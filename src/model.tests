@@ -97,3 +97,65 @@ fn Node.change(edit self, edit rng: random.Rng, unused_name: Str) {
     }
   }
 }
+
+// How a search over binary trees goes from one to the next.
+pub data Search { is_dated: Bool, renews: Renewal, shuffles: Bool }
+
+// Which lengths are new in each tree.
+pub type Renewal = one | all | sometimes_all
+
+pub fn search_sample(seed: Int, species_count: Int, tree_count: Int, search: Search) -> List<Node> {
+  var rng = random.new(seed)
+  var roots = List.filled_by(species_count, i => Node {
+    name: "{"Lemur_".repeat(i % 5)}{i}",
+    length: 7,
+    children: [],
+  })
+
+  while roots.size > 1 {
+    rng.shuffle(edit roots)
+    children = roots.split_off(roots.size - 2)
+    roots.push(Node { name: "", length: 500, children })
+  }
+
+  var tree = Node { ..roots[0], length: if rng.chance(0.3) { 0 } else { none } }
+  List.filled_by(tree_count, _ => {
+    for _ in 0..rng.below(3) { tree.swap_neighbors(edit rng) }
+    if search.renews == :all or (search.renews == :sometimes_all and rng.chance(0.7)) {
+      _ = tree.renew_all(edit rng, search.is_dated and rng.chance(0.97))
+    } else {
+      tree.renew_one(edit rng)
+    }
+
+    if search.shuffles { tree.shuffled(edit rng) } else { copy tree }
+  })
+}
+
+// Somewhere below, swaps a grandchild with its parent's sibling.
+fn Node.swap_neighbors(edit self, edit rng: random.Rng) {
+  (child, grandchild) = (rng.below(2), rng.below(2))
+  if @children[child].children.is_empty() { return }
+  if rng.chance(0.6) { return @children[child].swap_neighbors(edit rng) }
+  sibling = copy @children[1 - child]
+  @children[1 - child] = replace(edit @children[child].children[grandchild], sibling)
+}
+
+fn Node.renew_one(edit self, edit rng: random.Rng) {
+  if not @children.is_empty() and rng.chance(0.8) {
+    return @children[rng.below(2)].renew_one(edit rng)
+  }
+
+  if @length is not none { @length = rng.below(10.pow(1 + rng.below(8))) }
+}
+
+// Returns the node's age, which in a dated tree is its distance from each of its tips.
+fn Node.renew_all(edit self, edit rng: random.Rng, is_dated: Bool) -> Int {
+  if @children.is_empty() { return 0 }
+  ages = List.filled_by(2, i => @children[i].renew_all(edit rng, is_dated))
+  age = max(ages[0], ages[1]) + rng.below(1_000_000)
+  for i in 0..2 {
+    @children[i].length = if is_dated { age - ages[i] } else { rng.below(20_000) }
+  }
+
+  age
+}

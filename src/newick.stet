@@ -1,18 +1,13 @@
 // Reads trees in Newick format, such as `((Indri:4,Avahi:4):3,Lemur:7);`.
 //
 // Each clade goes into a catalog as its parenthesis closes, so no tree of nodes is ever built.
-import ./catalog { Catalog, CladeId, Tree }
+// This parser takes any tree, and explains any mistake. The scanner is quicker on the usual ones.
+import ./catalog { Catalog, CladeId, Fork, Tree }
 
-const blanks = ascii_set(" \t\r\n")
+pub const blanks = ascii_set(" \t\r\n")
 
 // A name without quotes ends at any of these.
 pub const delimiters = ascii_set_where(c => is_control(c) or " ()[]':;,".has(c))
-
-pub data Sample {
-  catalog: Catalog,
-  trees: List<Tree>,
-  annotation_count: Int,  // How many comments and labels of ancestors were passed over.
-}
 
 pub data SyntaxError { offset: Int, problem: Problem }
 
@@ -43,64 +38,69 @@ pub fn Problem.message(self) -> Text {
   }
 }
 
-pub fn parse(text: [u8]) -> Sample fails SyntaxError {
-  if text.first_items(64).words().first() is some(word) and word.equals_no_case_ascii("#NEXUS") {
-    fail SyntaxError { offset: 0, problem: :nexus }
-  }
-
-  var parser = Parser { text }, catalog = Catalog.new(), trees = List<Tree>()
-  var scratch = Scratch {}
-  loop {
-    parser.skip_filler()
-    if parser.at == text.size { break }
-    parser.read_tree(edit catalog, edit scratch)
-    for id in scratch.tree.clades { catalog.tally(id, 1) }
-    trees.push(scratch.tree)
-  }
-
-  Sample { catalog, trees, annotation_count: parser.annotation_count }
+pub fn is_nexus(start: [u8]) -> Bool {
+  start.first_items(64).words().first() is some(word) and word.equals_no_case_ascii("#NEXUS")
 }
 
-type Parser { text: [u8], at: Size = 0, annotation_count: Int = 0 }
-
-// Lists that are used again for each tree. The stacks are explicit, so a tree may be of any depth.
-type Scratch {
-  tree: Tree = Tree { clades: [], lengths: [] },
+// Its lists are used again for each tree. The stacks are explicit, so a tree may be of any depth.
+pub type Parser {
+  pub annotation_count: Int = 0,  // How many comments and labels of ancestors were passed over.
+  clades: List<CladeId> = [],
+  lengths: List<Int> = [],
+  forks: List<Fork> = [],
   children: List<CladeId> = [],  // The finished children of all the open groups.
+  child_nodes: List<u32> = [],   // Where each of those is in `clades`.
   open_groups: List<Size> = [],  // Where each open group starts in `children`.
 }
 
-fn Parser.read_tree(edit self, edit catalog: Catalog, edit scratch: Scratch) {
-  edit tree = scratch.tree
-  edit children = scratch.children
-  edit open_groups = scratch.open_groups
-  tree.clades.clear()
-  tree.lengths.clear()
+pub fn Parser.new() -> Parser { Parser {} }
+
+// Reads the first tree, and returns where it ends, or none if there are only blanks and comments.
+pub fn Parser.read(edit self, text: [u8], edit catalog: Catalog) -> Size? fails SyntaxError {
+  var input = Input { text }
+  input.skip_filler()
+  has_tree = input.at < text.size
+  if has_tree { @read_tree(edit input, edit catalog) }
+  @annotation_count += input.annotation_count
+  if has_tree { input.at } else { none }
+}
+
+pub fn Parser.tree(self) -> Tree { Tree { clades: @clades, lengths: @lengths, forks: @forks } }
+
+fn Parser.read_tree(edit self, edit input: Input, edit catalog: Catalog) {
+  @clades.clear()
+  @lengths.clear()
+  @forks.clear()
   loop {
-    while @eat('(') { open_groups.push(children.size) }
-    var clade = @species(edit catalog)
+    while input.eat('(') { @open_groups.push(@children.size) }
+    var clade = input.species(edit catalog)
 
     // Each pass finishes one clade, and goes on to its parent if it was the last child.
     loop {
-      tree.clades.push(clade)
-      has_length = @eat(':')
-      if has_length { tree.lengths.push(@length()) }
-      first_child = open_groups.last() else {
-        if not @eat(';') { fail @error(:expected_semicolon) }
+      @clades.push(clade)
+      has_length = input.eat(':')
+      if has_length { @lengths.push(input.length()) }
+      first = @open_groups.last() else {
+        if not input.eat(';') { fail input.error(:expected_semicolon) }
         return
       }
 
-      if not has_length { fail @error(:expected_length) }
-      children.push(clade)
-      if @eat(',') { break }
-      clade = @close_group(children[first_child..], edit catalog)
-      children.truncate(first_child)
-      open_groups.pop()
+      if not has_length { fail input.error(:expected_length) }
+      @children.push(clade)
+      @child_nodes.push(u32(@clades.size - 1))
+      if input.eat(',') { break }
+      clade = input.close_group(@children[first..], edit catalog)
+      @forks.push(Fork { node: u32(@clades.size), first_child: @child_nodes[first] })
+      @children.truncate(first)
+      @child_nodes.truncate(first)
+      @open_groups.pop()
     }
   }
 }
 
-fn Parser.species(edit self, edit catalog: Catalog) -> CladeId {
+type Input { text: [u8], at: Size = 0, annotation_count: Int = 0 }
+
+fn Input.species(edit self, edit catalog: Catalog) -> CladeId {
   start = @at
   if @text.get(@at) == '\'' {
     name = @quoted_name()
@@ -114,7 +114,7 @@ fn Parser.species(edit self, edit catalog: Catalog) -> CladeId {
 }
 
 // Reads a closing parenthesis, and passes over any label after it.
-fn Parser.close_group(edit self, children: [CladeId], edit catalog: Catalog) -> CladeId {
+fn Input.close_group(edit self, children: [CladeId], edit catalog: Catalog) -> CladeId {
   if not @eat(')') { fail @error(:expected_sibling) }
   offset = @at - 1
   if children.size < 2 { fail SyntaxError { offset, problem: :only_child } }
@@ -126,14 +126,14 @@ fn Parser.close_group(edit self, children: [CladeId], edit catalog: Catalog) -> 
   clade
 }
 
-fn Parser.skip_label(edit self) {
+fn Input.skip_label(edit self) {
   @skip_filler()
   start = @at
   if @text.get(@at) == '\'' { _ = @quoted_name() } else { @skip_word() }
   if @at > start { @annotation_count += 1 }
 }
 
-fn Parser.length(edit self) -> Int {
+fn Input.length(edit self) -> Int {
   @skip_filler()
   start = @at
   if short_length(@text[start..]) is some((length, size)) {
@@ -161,7 +161,7 @@ inline fn short_length(text: [u8]) -> (Int, Size)? {
 }
 
 // Inside quotes, two quotes stand for one.
-fn Parser.quoted_name(edit self) -> List<u8> {
+fn Input.quoted_name(edit self) -> List<u8> {
   unclosed = @error(:unclosed_quote)
   var name = List<u8>()
   @at += 1
@@ -178,13 +178,13 @@ fn Parser.quoted_name(edit self) -> List<u8> {
   }
 }
 
-fn Parser.skip_word(edit self) {
+fn Input.skip_word(edit self) {
   rest = @text[@at..]
   @at += rest.find_in(delimiters) else rest.size
 }
 
 // Passes over any filler, and then over the symbol if that comes next.
-inline fn Parser.eat(edit self, symbol: u8) -> Bool {
+inline fn Input.eat(edit self, symbol: u8) -> Bool {
   @skip_filler()
   is_next = @text.get(@at) == symbol
   if is_next { @at += 1 }
@@ -192,11 +192,11 @@ inline fn Parser.eat(edit self, symbol: u8) -> Bool {
 }
 
 // Passes over blanks and [comments]. Most trees have none, so that case is kept to one test.
-inline fn Parser.skip_filler(edit self) {
+inline fn Input.skip_filler(edit self) {
   if @text.get(@at) is some(byte) and (byte <= ' ' or byte == '[') { @skip_blanks_and_comments() }
 }
 
-fn Parser.skip_blanks_and_comments(edit self) {
+fn Input.skip_blanks_and_comments(edit self) {
   loop {
     @at = @text.skip(@at, blanks)
     if @text.get(@at) != '[' { return }
@@ -206,6 +206,6 @@ fn Parser.skip_blanks_and_comments(edit self) {
   }
 }
 
-fn Parser.error(self, take problem: Problem) -> SyntaxError { SyntaxError { offset: @at, problem } }
+fn Input.error(self, take problem: Problem) -> SyntaxError { SyntaxError { offset: @at, problem } }
 
 pub fn is_control(byte: u8) -> Bool { byte < ' ' or byte == 127 }

@@ -1,6 +1,8 @@
+import ./tree_reader { read_sample }
+
 // Lists each tree's groups with their lengths, as in "a=1 b=2 a+b".
 fn groups(text: Str) -> List<Text> {
-  sample = parse(text)
+  sample = read_sample(text)
   sample.trees.map(
     tree => List
       .filled_by(tree.clades.size, i => {
@@ -22,11 +24,11 @@ test "a tree is read as its groups and their lengths" {
 test "blanks, comments and labels are passed over, and the last two are counted" {
   text = "[&R] ( (a [it's;] : [x] 1 ,\r\n b:2) 95 :3,\tc:4)'the root' ;\n[end]"
   expect groups(text) == ["a=1 b=2 a+b=3 c=4 a+b+c"]
-  expect parse(text).annotation_count == 6
+  expect read_sample(text).annotation_count == 6
 }
 
 fn refusal(text: Str) -> (Int, Problem)? {
-  _ = parse(text) catch e { return (e.offset, e.problem) }
+  _ = read_sample(text) catch e { return (e.offset, e.problem) }
   none
 }
 

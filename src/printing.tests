@@ -1,7 +1,8 @@
 import ./model
+import ./tree_reader { read_sample }
 
 fn reprint(text: Str) -> Text {
-  sample = newick.parse(text)
+  sample = read_sample(text)
   printer = Printer.new(sample.catalog)
   var output = List<u8>()
   for tree in sample.trees {

@@ -1,0 +1,83 @@
+import random
+import ./model
+
+// A scanner and a parser that share a catalog, so that they give the same ids.
+type Pair { scanner: Scanner, catalog: Catalog }
+
+fn Pair.new() -> Pair { Pair { scanner: Scanner.new(), catalog: Catalog.new() } }
+
+// Returns whether the scanner read the text, having checked that the parser then reads the same.
+fn Pair.scans(edit self, text: [u8]) -> Bool {
+  padded = concat([text, "1:,(x)".repeat(30)])
+  scanned = @scanner.read(padded, edit @catalog)
+  var parser = newick.Parser.new()
+  parsed = parser.read(padded, edit @catalog) catch _ { none }
+  if scanned is none { return false }
+
+  (ours, theirs) = (@scanner.tree(), parser.tree())
+  expect scanned == parsed
+  expect ours.clades == theirs.clades
+    and ours.lengths == theirs.lengths
+    and ours.forks == theirs.forks
+  true
+}
+
+test "the trees of a search are all scanned, once the first has named the species" (
+  seed: Int,
+  size: u8,
+  search: model.Search,
+) {
+  var pair = Pair.new()
+  for i, tree in model.search_sample(seed, 2 + Int(size) % 80, 8, search) {
+    expect pair.scans(model.text_of([tree])) == (i > 0)
+  }
+}
+
+test "lengths of any size or sign, long names and deep ladders are scanned" {
+  var pair = Pair.new()
+  text = each(
+    "(a:123456789,(b:-5,c:+007):12345678):9223372036854775807;".repeat(1),
+    "({"x".repeat(31)}:1,({"x".repeat(32)}:2,{"x".repeat(200)}:3):4);",
+    "(z:0," + "(".repeat(12) + "a:1" + List.filled_by(12, i => ",s{i}:1):2").join("") + ");",
+  )
+
+  expect not pair.scans(text)
+  expect pair.scans(text) and pair.scans(text)
+}
+
+test "many names that differ only where the hash doesn't look" {
+  names = List.filled_by(40, i => "Genus_sp{i + 100}_with_a_long_tail_xx")
+  text = "(".repeat(40) + "a:1" + names.map(name => ",{name}:1):2").join("") + ";"
+  var pair = Pair.new()
+  expect not pair.scans(text)
+  expect pair.scans(text) and pair.scans(text)
+}
+
+test "a tree with a few bytes changed is declined, or read as the parser reads it" (seed: Int) {
+  symbols = "(((),,::;ab10-[]' \n".bytes
+  original = "((a:1,(b:22,c:3):12345678):5,((d:6,ab:7):8,(e:9,f:10):11):12);"
+  var rng = random.new(seed), pair = Pair.new()
+  for _ in 0..200 {
+    _ = pair.scans(original)
+    var text = copy original.bytes
+    for _ in 0..=rng.below(3) {
+      (at, symbol) = (rng.below(text.size), symbols[rng.below(symbols.size)])
+      match rng.below(4) {
+        0 => text[at] = symbol
+        1 => text.insert(at, symbol)
+        2 => text.remove(at)
+        else => text.swap(at, rng.below(text.size))
+      }
+    }
+
+    _ = pair.scans(text)
+  }
+}
+
+test "only a digit is read as a digit" {
+  var pair = Pair.new()
+  _ = pair.scans("(a:1,b:1);")
+  for byte in 0..256 {
+    expect pair.scans(concat(["(a:1", [u8(byte)], "2,b:1);"])) == u8(byte).is_digit()
+  }
+}
