@@ -13,10 +13,9 @@ import leb128
 import parallel
 import ./block { Block }
 import ./catalog { Catalog }
-import ./catalog_coding
+import ./catalog_coding { SortedCatalog }
 import ./newick
 import ./pieces { Piece, Position }
-import ./printing { Printer }
 import ./range_coder { Damaged }
 import ./tree_reader
 
@@ -81,7 +80,7 @@ fn parse(piece: Piece) -> tree_reader.Sample fails BadTree {
   }
 }
 
-pub data Archive { tree_count: Size, catalog: Catalog, blocks: List<Block> }
+pub data Archive { tree_count: Size, sorted: SortedCatalog, blocks: List<Block> }
 
 // Checks the whole file against its checksum, and decodes the catalog but none of the trees.
 pub fn open(file: [u8]) -> Archive fails WrongFormat | Damaged {
@@ -93,7 +92,7 @@ pub fn open(file: [u8]) -> Archive fails WrongFormat | Damaged {
     blocks.push(next)
   }
 
-  Archive { tree_count, catalog: catalog_coding.decode(input.rest, tree_count), blocks }
+  Archive { tree_count, sorted: catalog_coding.decode(input.rest, tree_count), blocks }
 }
 
 // Returns what's between the header and the checksum.
@@ -133,8 +132,7 @@ fn read_block(edit input: cursor.Cursor) -> Block? {
 
 // Passes on the text of all the trees, in order, decoding `batch_size` blocks side by side.
 pub fn Archive.unpack<E>(self, batch_size: Size, write: fn([u8]) fails E) fails E | Damaged {
-  printer = Printer.new(@catalog)
   for batch in @blocks.chunks(batch_size) {
-    for text in parallel.map(batch, next => next.unpack(printer)) { write(text) }
+    for page in parallel.map(batch, next => next.unpack(@sorted)) { write(page.text()) }
   }
 }

@@ -9,8 +9,10 @@
 // shape lists each clade after the clades inside it, and ends with the root.
 import cursor
 import ./catalog { Catalog, CladeId }
+import ./catalog_coding { SortedCatalog }
 import ./length_coding
-import ./printing { Outline, Printer }
+import ./page { Page }
+import ./printing { Printer }
 import ./range_coder { Damaged, NumberOdds }
 import ./shape_coding
 import ./tree_reader { KeptTree }
@@ -52,46 +54,61 @@ pub fn Block.read(edit input: cursor.Cursor, tree_count: Size) -> Block fails cu
 }
 
 // Returns the block's trees in Newick format, one to a line.
-pub fn Block.unpack(self, printer: Printer) -> List<u8> fails Damaged {
-  members = @members_by_size(printer.catalog)
+pub fn Block.unpack(self, sorted: SortedCatalog) -> Page fails Damaged {
+  members = @members_by_size(sorted)
   var shapes = shape_coding.Decoder.new(@shapes, members.size)
   var lengths = length_coding.Decoder.new(@lengths, members.size)
-  var output = List<u8>(), tree_lengths = List<Int>()
-
-  // A run of trees with one shape shares one outline.
-  var outline: Outline? = none, outlined_shape = List<CladeId>()
+  var printer = Printer.new(sorted.catalog), page = Page {}
+  var shown_shape: List<CladeId>? = none, nodes = List<u32>(), tree_lengths = List<Int>()
+  var node_of_leaf = List.filled(sorted.catalog.species_count(), u32(0))
   for _ in 0..@tree_count {
     shapes.advance()
     shape = shapes.latest()
-    if shape != outlined_shape {
-      outline = printer.outline(shape.map(id => members[id])) catch _ { fail Damaged {} }
-      outlined_shape = shape
+    if shown_shape != shape {
+      // The block orders its ancestors as the catalog does, but not always its leaves.
+      clades = catalog_shape(shape, members)
+      printer.set_shape(clades)
+      leaf_count = printer.outline.leaf_count
+      for node in 0..leaf_count { node_of_leaf[clades[node]] = u32(node) }
+      nodes = List.filled_by(shape.size, i => if i < leaf_count {
+        node_of_leaf[members[shape[i]]]
+      } else {
+        u32(i)
+      })
+
+      shown_shape = shape
     }
 
-    current = outline else fail Damaged {}  // The first tree has no clades.
     root = shape.size - 1
-    tree_lengths.clear()
-    for clade in shape[..root] { tree_lengths.push(lengths.next(clade)) }
+    tree_lengths.truncate(root)
+    tree_lengths.grow_to(root, 0)
+    for i, clade in shape[..root] { tree_lengths[nodes[i]] = lengths.next(clade) }
     if lengths.next_root(shape[root]) is some(length) { tree_lengths.push(length) }
-    printer.print(current, tree_lengths, edit output)
+    printer.print(tree_lengths, edit page)
   }
 
   shapes.finish()
   lengths.finish()
-  output
+  page
 }
 
-// Passes on each tree's shape, without decoding any lengths. It's given as the catalog's ids, by
-// size and then by id, so a shape is the same list in every block.
-pub fn Block.each_shape(self, catalog: Catalog, visit: fn([CladeId])) fails Damaged {
-  members = @members_by_size(catalog)
+// Passes on each tree's shape, without decoding any lengths.
+pub fn Block.each_shape(self, sorted: SortedCatalog, visit: fn([CladeId])) fails Damaged {
+  members = @members_by_size(sorted)
   var shapes = shape_coding.Decoder.new(@shapes, members.size)
   for _ in 0..@tree_count {
     shapes.advance()
-    visit(shapes.latest().map(id => members[id]))
+    visit(catalog_shape(shapes.latest(), members))
   }
 
   shapes.finish()
+}
+
+// Returns the sorted catalog's ids for a shape, in rising order.
+fn catalog_shape(shape: [CladeId], members: [CladeId]) -> List<CladeId> {
+  var clades = shape.map(id => members[id])
+  if not clades.is_sorted() { clades.sort() }
+  clades
 }
 
 // Members of one size stay in the order that they had.
@@ -118,13 +135,14 @@ fn encode_members(members: [CladeId]) -> List<u8> {
   coder.finish()
 }
 
-fn Block.members_by_size(self, catalog: Catalog) -> List<CladeId> {
+fn Block.members_by_size(self, sorted: SortedCatalog) -> List<CladeId> {
+  catalog = sorted.catalog
   var coder = range_coder.Decoder.new(@members)
   var count_odds = NumberOdds {}, gap_odds = NumberOdds {}
   var members = List<CladeId>(), lowest = 0
   for _ in 0..coder.number_below(edit count_odds, catalog.clades.size + 1) {
     id = lowest + coder.number_below(edit gap_odds, catalog.clades.size - lowest)
-    members.push(u32(id))
+    members.push(sorted.ids[id])
     lowest = id + 1
   }
 

@@ -12,8 +12,9 @@ test "a block's trees come back, from a catalog that has other clades too" (seed
   bytes = encode(sample.trees, ids, catalog)
   _ = catalog.merge(read_sample(model.text_of(later)).catalog)
 
+  sorted = catalog_coding.decode(catalog_coding.encode(catalog), trees.size)
   var input = cursor.new(bytes)
-  text = Block.read(edit input, ours.size).unpack(Printer.new(catalog))
-  expect text.utf8_lossy() == model.standard_text_of(ours)
+  page = Block.read(edit input, ours.size).unpack(sorted)
+  expect page.text().utf8_lossy() == model.standard_text_of(ours)
   expect input.is_at_end()
 }

@@ -43,31 +43,74 @@ pub fn encode(catalog: Catalog) -> List<u8> {
   coder.finish()
 }
 
+// A catalog whose clades are in order of size, so that each comes after all that could be inside
+// it. Species are in order of name, and a leaf's id is its species. Others that tie stay as they
+// were.
+pub data SortedCatalog {
+  catalog: Catalog,
+  ids: List<CladeId>,  // The id in this catalog for each id in the file.
+}
+
 // `tree_count` is the size of the whole sample, which no clade's count can exceed.
-pub fn decode(input: [u8], tree_count: Size) -> Catalog fails Damaged {
-  var coder = Decoder.new(input), model = Model {}, catalog = Catalog.new()
-  clade_count = coder.number_below(edit model.clade_count, u32.max_value())
-  for id in 0..clade_count {
-    part_count = coder.number_below(edit model.part_count, id + 1)
-    var parts = List<CladeId>(), lowest = 0
-    for i in 0..part_count {
-      part = lowest + coder.number_below(edit model.part_gap[min(i, 1)], id - lowest)
-      parts.push(u32(part))
-      lowest = part + 1
+pub fn decode(input: [u8], tree_count: Size) -> SortedCatalog fails Damaged {
+  listing = read_listing(input, tree_count)
+  var order = List.filled_by(listing.sizes.size, id => u32(id))
+  order.sort_by_int(id => listing.sizes[id])
+  order[..listing.names.size].sort_by(id => listing.names[id][..])
+
+  var catalog = Catalog.new(), ids = List.filled(order.size, u32(0)), parts = List<CladeId>()
+  for id, listed in order {
+    parts.clear()
+    for part in listing.parts[listing.starts[listed]..listing.starts[listed + 1]] {
+      parts.push(ids[part])
     }
 
-    found = match part_count {
-      0 => catalog.leaf(read_name(edit coder, edit model))
-      1 => fail Damaged {}
-      else => catalog.join(parts) catch _ { fail Damaged {} }
+    found = if parts.is_empty() {
+      catalog.leaf(listing.names[listed])
+    } else {
+      catalog.join(parts) catch _ { fail Damaged {} }
     }
 
     if found != id { fail Damaged {} }  // The clade is listed twice.
-    catalog.tally(found, coder.number_below(edit model.tree_count, tree_count + 1))
+    catalog.tally(found, listing.tree_counts[listed])
+    ids[listed] = found
+  }
+
+  SortedCatalog { catalog, ids }
+}
+
+// The clades as the file has them.
+type Listing {
+  names: Map<CladeId, List<u8>> = Map(),
+  sizes: List<u32> = [],
+  tree_counts: List<Size> = [],
+  parts: List<CladeId> = [],
+  starts: List<Size> = [0],  // Where each clade's parts start.
+}
+
+fn read_listing(input: [u8], tree_count: Size) -> Listing fails Damaged {
+  var coder = Decoder.new(input), model = Model {}, listing = Listing {}
+  clade_count = coder.number_below(edit model.clade_count, u32.max_value())
+  for id in 0..clade_count {
+    part_count = coder.number_below(edit model.part_count, id + 1)
+    if part_count == 1 { fail Damaged {} }
+    if part_count == 0 { listing.names[u32(id)] = read_name(edit coder, edit model) }
+
+    var lowest = 0, size = u32(part_count == 0)
+    for i in 0..part_count {
+      part = lowest + coder.number_below(edit model.part_gap[min(i, 1)], id - lowest)
+      listing.parts.push(u32(part))
+      size = size.checked_add(listing.sizes[part]) else fail Damaged {}
+      lowest = part + 1
+    }
+
+    listing.sizes.push(size)
+    listing.starts.push(listing.parts.size)
+    listing.tree_counts.push(coder.number_below(edit model.tree_count, tree_count + 1))
   }
 
   coder.finish()
-  catalog
+  listing
 }
 
 fn put_name(edit coder: Encoder, edit model: Model, name: [u8]) {

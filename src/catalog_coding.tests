@@ -1,18 +1,25 @@
 import ./model as plain
 import ./tree_reader { read_sample }
 
-fn listing(catalog: Catalog) -> List<Text> {
-  List.filled_by(catalog.clades.size, id => "{catalog.names(u32(id))} {catalog.clades[id]}")
+fn rows(catalog: Catalog) -> List<(Int, Text)> {
+  List.filled_by(catalog.clades.size, id => {
+    names = catalog.names(u32(id)).map(name => name.utf8_lossy())
+    (Int(catalog.clades[id].size), "{names.join(" ")} {catalog.clades[id].tree_count}")
+  })
 }
 
-test "decoding undoes encoding" (seed: Int, extra_species: u8) {
+test "decoding undoes encoding, and sorts species by name and the rest by size" (
+  seed: Int,
+  extra_species: u8,
+) {
   trees = plain.sample(seed, 1 + Int(extra_species) % 80, 5)
   original = read_sample(plain.text_of(trees)).catalog
-  expect listing(decode(encode(original), 5)) == listing(original)
+  expect rows(decode(encode(original), 5).catalog)
+    == rows(original).sorted_by(((size, row)) => (size, if size == 1 { row[..] } else { "" }))
 }
 
 test "a clade can't be in more trees than there are" {
   bytes = encode(read_sample("(a:1,b:1);(b:2,a:2);").catalog)
-  expect decode(bytes, 2).clades.size == 3
+  expect decode(bytes, 2).catalog.clades.size == 3
   expect decode(bytes, 1) fails Damaged {}
 }

@@ -1,23 +1,29 @@
 // Tables of what a packed sample's trees have in common, with tabs between the columns.
 import ./archive { Archive }
 import ./catalog { CladeId }
+import ./page { Page }
 import ./printing { Printer }
 import ./range_coder { Damaged }
 
 // Lists every clade, from the catalog alone. The commonest come first, and then the largest. After
 // that they go by first name, and then by which appeared first.
 pub fn write_clades<E>(packed: Archive, write: fn([u8]) fails E) fails E {
-  catalog = packed.catalog
-  ranks = catalog.name_ranks()
+  catalog = packed.sorted.catalog
   var ids = List.filled_by(catalog.clades.size, id => u32(id))
-  ids.sort_by(id => (-catalog.clades[id].tree_count, -Int(catalog.clades[id].size), ranks[id]))
+  ids.sort_by(
+    id => (
+      -catalog.clades[id].tree_count,
+      -Int(catalog.clades[id].size),
+      catalog.clades[id].lowest_species,
+    )
+  )
 
   write("trees\tfrequency\tclade\n")
   for id in ids {
     var row = start_row(catalog.clades[id].tree_count, packed.tree_count)
     for i, name in catalog.names(id) {
       if i > 0 { row.push(',') }
-      row.extend(printing.label(name))
+      printing.spell(name, edit row)
     }
 
     row.push('\n')
@@ -30,16 +36,17 @@ pub fn write_clades<E>(packed: Archive, write: fn([u8]) fails E) fails E {
 pub fn write_shapes<E>(packed: Archive, write: fn([u8]) fails E) fails E | Damaged {
   var counts = Map<List<CladeId>, Int>()
   for block in packed.blocks {
-    block.each_shape(packed.catalog, shape => counts.increment(shape))
+    block.each_shape(packed.sorted, shape => counts.increment(shape))
   }
 
-  printer = Printer.new(packed.catalog)
+  var printer = Printer.new(packed.sorted.catalog), page = Page {}
   write("trees\tfrequency\tshape\n")
   for (shape, count) in counts.into_list().sorted_by(entry => -entry.1) {
-    outline = printer.outline(shape) catch _ { fail Damaged {} }
-    var row = start_row(count, packed.tree_count)
-    printer.print(outline, [], edit row)
-    write(row)
+    page.clear()
+    page.add(start_row(count, packed.tree_count))
+    printer.set_shape(shape)
+    printer.print_shape(edit page)
+    write(page.text())
   }
 }
 

@@ -1,128 +1,170 @@
-// Rebuilds a tree from its set of clades, and prints it in Newick format.
+// Prints trees in Newick format, one to a line.
 //
-// Children are printed in the standard order, which is by the first of their species' names.
+// Each node is printed by the same three wide stores, which are for the comma and parentheses
+// before it, its label and its length. Each store overwrites what the last one had too much.
+import hint
+import cpu/simd512
 import ./catalog { Catalog, CladeId }
 import ./newick
+import ./outline { Outline }
+import ./page { Page }
+import ./range_coder { Damaged }
 
-// Two of the clades cross, or they leave a gap, or they don't have one root.
-pub data NotATree {}
+const max_lead = 16
+const max_label = 32
+const max_digits = 8
 
-// What printing needs to know about a catalog, worked out once.
+// The most that a node adds to its label: two parentheses, a comma, a colon, a sign and 19 digits.
+const max_node_size = 24
+const store_margin = 64
+
 pub type Printer {
   pub readonly catalog: read Catalog,
-  ranks: List<u32>,
-  labels: List<List<u8>>,  // Each species' name, in quotes if it needs them.
+  pub readonly outline: Outline,
+  leaves: List<CladeId> = [],  // The species that the labels are for.
+  labels: List<Label> = [],    // One for each leaf, and then one for all the ancestors.
+  labels_size: Size = 0,
+  digits: List<u64> = [],        // Each node's length as text, if that fits.
+  digit_counts: List<u32> = [],  // This is over `max_digits` if it doesn't.
+  scratch: List<u8> = [],
 }
 
-// The clades of a tree, linked in the order that their text ends. The numbers here are positions in
-// the tree's list of clades.
-pub type Outline { nodes: List<Node> }
+// The text has the label and a colon, if they fit. The size is without the colon.
+type Label { text: [u8; max_label], size: Size }
 
-type Node {
-  species: u32?,  // This is none for an ancestor.
-  first_leaf: u32,
-  next: u32 = 0,           // The root has no next node.
-  opened_groups: u32 = 0,  // How many parentheses open just before this leaf.
-  has_next_sibling: Bool = false,
+fn Label.of(spelling: [u8]) -> Label {
+  var text = [u8(':'); max_label]
+  if spelling.size < max_label { text[..spelling.size].copy_from(spelling) }
+  Label { text, size: spelling.size }
 }
 
+// The catalog has to be a sorted one.
 pub fn Printer.new(catalog: read Catalog) -> Printer {
-  labels = List.filled_by(catalog.species_count(), species => label(catalog.name(species)))
-  Printer { catalog, ranks: catalog.name_ranks(), labels }
+  Printer { catalog, outline: Outline.new(catalog) }
 }
 
-// Returns a name as Newick spells it.
-pub fn label(name: [u8]) -> List<u8> {
-  if name.find_in(newick.delimiters) is none { return name }
-  concat(["'", name.replace("'", "''"), "'"])
+// Appends a name as Newick spells it.
+pub fn spell(name: [u8], edit text: List<u8>) {
+  if name.find_in(newick.delimiters) is none { return text.extend(name) }
+  text.append(concat(["'", name.replace("'", "''"), "'"]))
 }
 
-// Works out how distinct clades nest. Each has to come after the clades inside it.
-pub fn Printer.outline(self, clades: [CladeId]) -> Outline fails NotATree {
-  var nodes = List<Node>(), children = List<u32>(), uncovered = List<u64>()
-  nodes.reserve(clades.size)
+// Sets the shape of the trees to be printed, given the ids of its clades in rising order.
+pub fn Printer.set_shape(edit self, clades: [CladeId]) fails Damaged {
+  @outline.arrange(clades, @catalog)
+  leaves = clades[..@outline.leaf_count]
+  if leaves == @leaves { return }
 
-  // The subtrees that have no parent yet, each under its lowest species.
-  var orphans = List<u32?>.filled(@catalog.species_count(), none), orphan_count = 0
-  for position, id in clades {
-    clade = @catalog.clades[id]
-    if clade.size == 1 {
-      nodes.push(Node { species: clade.lowest_species, first_leaf: u32(position) })
-    } else {
-      uncovered.clear()
-      uncovered.extend(@catalog.sets.row(id))
-      @find_children(clades, edit uncovered, edit orphans, edit children)
-      children.sort_by(child => @ranks[clades[child]])
-      add_parent(edit nodes, children)
-      orphan_count -= children.size
-    }
-
-    orphans[clade.lowest_species] = u32(position)
-    orphan_count += 1
+  @leaves = leaves
+  @labels.clear()
+  for leaf in leaves {
+    @scratch.clear()
+    spell(@catalog.name(leaf), edit @scratch)
+    @labels.push(Label.of(@scratch))
   }
 
-  if orphan_count != 1 { fail NotATree {} }
-  Outline { nodes }
+  @labels.push(Label.of(")"))
+  @labels_size = @labels.sum(label => label.size)
 }
 
-// Takes orphans until they cover a set of species. The lowest species that's still uncovered has to
-// be the lowest of the next child.
-fn Printer.find_children(
-  self,
-  clades: [CladeId],
-  edit uncovered: [u64],
-  edit orphans: [u32?],
-  edit children: List<u32>,
-) {
-  children.clear()
-  for column in 0..uncovered.size {
-    while uncovered[column] != 0 {
-      species = 64 * column + uncovered[column].trailing_zeros()
-      child = orphans[species].take() else fail NotATree {}
-      for i, word in @catalog.sets.row(clades[child]) {
-        if word & ~uncovered[i] != 0 { fail NotATree {} }
-        uncovered[i] ^= word
-      }
-
-      children.push(child)
-    }
-  }
+// The lengths are in the order of the shape's clades. If the root has none, they're one fewer.
+pub simd fn Printer.print(edit self, lengths: [Int], edit page: Page) {
+  @digits.grow_to(@outline.nodes.size, 0)
+  @digit_counts.grow_to(@outline.nodes.size, 0)
+  to_digits(lengths, edit @digits[..lengths.size], edit @digit_counts[..lengths.size])
+  @print_line(lengths, true, edit page)
 }
 
-fn add_parent(edit nodes: List<Node>, children: [u32]) {
-  for i in 1..children.size {
-    nodes[children[i - 1]].next = nodes[children[i]].first_leaf
-    nodes[children[i - 1]].has_next_sibling = true
-  }
+pub simd fn Printer.print_shape(edit self, edit page: Page) { @print_line([], false, edit page) }
 
-  first_leaf = nodes[children[0]].first_leaf
-  nodes[first_leaf].opened_groups += 1
-  nodes[children[children.size - 1]].next = u32(nodes.size)
-  nodes.push(Node { species: none, first_leaf })
-}
-
-// Appends one line. A clade whose position is past the end of `lengths` gets no length.
-pub fn Printer.print(self, outline: Outline, lengths: [Int], edit output: List<u8>) {
-  root = outline.nodes.size - 1
-  var position = outline.nodes[root].first_leaf
+inline fn Printer.print_line(edit self, lengths: [Int], has_lengths: Bool, edit page: Page) {
+  root = @outline.nodes.size - 1
+  page.make_room(@labels_size + @outline.nodes.size * max_node_size + store_margin)
+  var node = 0
   loop {
-    node = outline.nodes[position]
-    if node.species is some(species) {
-      for _ in 0..node.opened_groups { output.push('(') }
-      output.extend(@labels[species])
-    } else {
-      output.push(')')
-    }
-
-    if lengths.get(position) is some(length) {
-      output.push(':')
-      output.extend_number(length, 10)
-    }
-
-    if position == root { break }
-    if node.has_next_sibling { output.push(',') }
-    position = node.next
+    @print_any_node(node, lengths.get(node), edit page)
+    if node == root { break }
+    node = @print_small_nodes(@outline.nodes[node].next, has_lengths, edit page)
   }
 
-  output.extend(";\n")
+  page.add(";\n")
+}
+
+// Prints nodes until it comes to the root, or one that's too large for the stores, and returns
+// that.
+inline fn Printer.print_small_nodes(
+  edit self,
+  start: u32,
+  has_lengths: Bool,
+  edit page: Page,
+) -> u32 {
+  nodes = @outline.nodes[..@outline.nodes.size - 1]
+  digits = @digits[..if has_lengths { nodes.size } else { 0 }]
+  digit_counts = @digit_counts[..digits.size]
+  leaf_count = @outline.leaf_count
+  labels = @labels[..leaf_count + 1]
+  edit bytes = page.bytes[..]
+  var node = start, at = page.size
+  while node < nodes.size {
+    lead = nodes[node].lead
+    label = labels[min(Int(node), leaf_count)]
+    label_size = label.size
+    digit_count = if has_lengths { digit_counts[node] } else { 0 }
+    if lead > max_lead or label_size >= max_label or digit_count > max_digits { break }
+
+    edit room = bytes[at..at + store_margin]
+    room[..max_lead].copy_from(",(((((((((((((((")
+    room[lead..lead + max_label].copy_from(label.text)
+    if has_lengths { room.store_le64(lead + label_size + 1, digits[node]) }
+    at += lead + label_size + Int(has_lengths) + digit_count
+    node = nodes[node].next
+  }
+
+  page.size = at
+  node
+}
+
+fn Printer.print_any_node(edit self, node: Int, length: Int?, edit page: Page) {
+  hint.no_inline()
+  edit text = @scratch
+  text.clear()
+  if @leaves.get(node) is some(leaf) {
+    if node > 0 { text.push(',') }
+    text.grow_by(@outline.nodes[node].lead - 1, '(')
+    spell(@catalog.name(leaf), edit text)
+  } else {
+    text.push(')')
+  }
+
+  if length is some(given) {
+    text.push(':')
+    text.extend_number(given, 10)
+  }
+
+  page.add(text)
+}
+
+// Splits each length into two numbers of four digits, those into four of two, and those into eight.
+simd fn to_digits(lengths: [Int], edit digits: [u64], edit counts: [u32]) {
+  require digits.size == lengths.size, counts.size == lengths.size
+
+  simd512.enable()
+  for i, length in lengths {
+    fits = u64.wrap(length) < 100_000_000
+    whole = u64.wrap(length) & 0xffff_ffff
+    high = (whole * 109_951_163) >> 40
+    word = u64(four_digits(u32(high))) | (u64(four_digits(u32.wrap(whole -% high * 10_000))) << 32)
+    marked = word | (1 << 56)  // The last digit is printed even if it's 0.
+    zero_bits = ((marked -% 1) & ~marked).count_ones() & 56
+    digits[i] = (word | 0x3030_3030_3030_3030) >> zero_bits
+    counts[i] = if fits { u32(max_digits - zero_bits / 8) } else { max_digits + 1 }
+  }
+}
+
+// The first digit goes in the lowest byte. The products and shifts divide by 100, and then by 10.
+inline fn four_digits(number: u32) -> u32 {
+  hundreds = (number *% 5243) >> 19
+  pairs = (number <<% 16) -% hundreds *% ((100 << 16) - 1)
+  tens = ((pairs *% 103) >> 10) & 0x000f_000f
+  (pairs <<% 8) -% tens *% ((10 << 8) - 1)
 }

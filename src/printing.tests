@@ -1,15 +1,21 @@
+import ./catalog_coding
 import ./model
 import ./tree_reader { read_sample }
 
 fn reprint(text: Str) -> Text {
   sample = read_sample(text)
-  printer = Printer.new(sample.catalog)
-  var output = List<u8>()
+  sorted = catalog_coding.decode(catalog_coding.encode(sample.catalog), sample.trees.size)
+  var printer = Printer.new(sorted.catalog), page = Page {}
   for tree in sample.trees {
-    printer.print(printer.outline(tree.clades), tree.lengths, edit output)
+    ids = tree.clades.map(id => sorted.ids[id])
+    printer.set_shape(ids.sorted())
+    printer.print(
+      ids.sorted_indexes((a, b) => a < b).filter_map(i => copy tree.lengths.get(i)),
+      edit page,
+    )
   }
 
-  output.into_text_lossy()
+  page.text().utf8_lossy()
 }
 
 test reprint {
@@ -23,14 +29,30 @@ test "trees are printed as the model prints them" (seed: Int, extra_species: u8)
   expect reprint(model.text_of(trees)) == model.standard_text_of(trees)
 }
 
-test "clades that don't form a tree are refused" {
-  var catalog = Catalog.new()
-  (a, b, c) = (catalog.leaf("a"), catalog.leaf("b"), catalog.leaf("c"))
-  (ab, ac, abc) = (catalog.join([a, b]), catalog.join([a, c]), catalog.join([a, b, c]))
-  printer = Printer.new(catalog)
-  expect printer.outline([a, b, c, ab, abc]) succeeds
-  expect printer.outline([a, b, c, ab, ac, abc]) fails NotATree {}
-  expect printer.outline([a, b, abc]) fails NotATree {}
-  expect printer.outline([a, b, c, ab]) fails NotATree {}
-  expect printer.outline([]) fails NotATree {}
+test "so are the binary trees of a search" (seed: Int, size: u8, search: model.Search) {
+  trees = model.search_sample(seed, 2 + Int(size) % 40, 12, search)
+  expect reprint(model.text_of(trees)) == model.standard_text_of(trees)
+}
+
+test "names and runs of parentheses that are too long for one store" {
+  size = each(14..35)
+  text = "(a:1,"
+    + "(".repeat(size)
+    + "b".repeat(size)
+    + List.filled_by(size, i => ":2,c{i}:3)").join("")
+    + ":4);\n"
+  expect reprint(text + text) == text + text
+}
+
+test "a length's digits are those that the library prints" {
+  lengths = List.filled_by(10_000, i => i * 10_000)
+    + List.filled_by(10_001, i => i * 10_000 - 1)
+    + List.filled_by(10_000, i => i)
+    + [100_000_000, 1 << 32, Int.min_value()]
+  var digits = List.filled(lengths.size, u64(0)), counts = List.filled(lengths.size, u32(0))
+  to_digits(lengths, edit digits, edit counts)
+  for i, length in lengths {
+    expect (counts[i] <= 8) == (0 <= length <= 99_999_999)
+    if counts[i] <= 8 { expect digits[i].le_bytes()[..counts[i]] == "{length}".bytes }
+  }
 }
