@@ -11,7 +11,7 @@ import crc
 import cursor
 import leb128
 import parallel
-import ./block { Block }
+import ./version1/block { Block }
 import ./catalog { Catalog }
 import ./catalog_coding { SortedCatalog }
 import ./newick

@@ -1,5 +1,5 @@
-import ./model
-import ./tree_reader { read_sample }
+import ../model
+import ../tree_reader { read_sample }
 
 test "a block's trees come back, from a catalog that has other clades too" (seed: Int, size: u8) {
   trees = model.sample(seed, 1 + Int(size) % 70, 12)

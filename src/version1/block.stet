@@ -8,14 +8,14 @@
 // Inside a block, a clade's id is its position among the members when they're ordered by size. So a
 // shape lists each clade after the clades inside it, and ends with the root.
 import cursor
-import ./catalog { Catalog, CladeId }
-import ./catalog_coding { SortedCatalog }
+import ../catalog { Catalog, CladeId }
+import ../catalog_coding { SortedCatalog }
 import ./length_coding
-import ./page { Page }
-import ./printing { Printer }
-import ./range_coder { Damaged, NumberOdds }
+import ../page { Page }
+import ../printing { Printer }
+import ../range_coder { Damaged, NumberOdds }
 import ./shape_coding
-import ./tree_reader { KeptTree }
+import ../tree_reader { KeptTree }
 
 pub type Block { pub readonly tree_count: Size, members: [u8], shapes: [u8], lengths: [u8] }
 

@@ -1,7 +1,7 @@
 // The shapes of the latest trees, and the choice of one to describe the next tree against.
 //
 // A shape is a tree's clades in rising order of id, so the order of children is no part of it.
-import ./catalog { CladeId }
+import ../catalog { CladeId }
 
 // Each recent tree has one bit of a u64.
 pub const capacity = 64
