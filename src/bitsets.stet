@@ -2,6 +2,7 @@
 //
 // The sets are rows of equal width in one list, and are found through an open-addressed hash table,
 // so looking up a set that's already there allocates nothing.
+import masks
 
 pub type Id = u32
 
@@ -59,15 +60,17 @@ pub fn lowest_member(row: [u64]) -> Size? {
 // Returns the members in rising order.
 pub fn members(row: [u64]) -> List<Size> {
   var found = List<Size>()
-  for column, word in row {
-    var rest = word
-    while rest != 0 {
-      found.push(64 * column + rest.trailing_zeros())
-      rest &= rest - 1
-    }
-  }
-
+  for column, word in row { each_bit(word, bit => found.push(64 * column + bit)) }
   found
+}
+
+// Visits the bits that are set, lowest first.
+pub inline fn each_bit(word: u64, visit: fn(masks.Lane64)) {
+  var rest = word
+  while rest != 0 {
+    visit(rest.trailing_zeros())
+    rest = masks.clear_first_set_bit(rest)
+  }
 }
 
 fn Table.intern_candidate(edit self) -> Id {
