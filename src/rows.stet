@@ -1,0 +1,161 @@
+// Codes trees in which most lengths are new. Each is a *row* of values, one for each place of a
+// roster, and each value is coded as its miss from a prediction by the same clade's past.
+//
+// All that's known about the clades is kept in the order of their places, so a whole row is
+// predicted, and learned from, with vector instructions.
+import cpu/simd512
+import ./bit_stream { Noise, Reader, Writer, max_noise }
+import ./prediction { from_code, to_code }
+import ./roster { Member, Roster }
+
+// An average moves by 1/2^rate of each miss. The rate grows from 0 as a clade is seen more often.
+const max_rate = 4
+
+// Rates and widths are kept in fractions of this size.
+const one = 256
+
+// What a clade's values have been.
+data Past {
+  mean: Int = 0,
+  level: i32 = 0,     // The average width of its misses' codes.
+  maturity: i32 = 0,  // Its rate.
+}
+
+pub type Rows {
+  pub readonly roster: Roster,
+  pub readonly values: List<Int> = [],  // The latest row.
+
+  // These are by place too, and may be longer than a row.
+  means: List<Int> = [],
+  levels: List<i32> = [],
+  maturities: List<i32> = [],
+  codes: List<u64> = [],
+  last_codes: List<u64> = [],
+  noises: List<Noise> = [],
+
+  // By member, the run in which it last left its place, and its past.
+  absent: List<(Int, Past)> = [],
+  run: Int = 0,
+  first_noise: Noise = 0,  // For a clade with no past, whose prediction is 0.
+
+  // A limit on the means' rates. Values that drift are best predicted by the last one, at a rate of
+  // 0. They show themselves by misses that keep their sign from one row to the next.
+  inertia: Int = 0,
+}
+
+pub fn Rows.new() -> Rows { Rows { roster: Roster.new() } }
+
+// Allows for the members below this number.
+pub fn Rows.admit(edit self, member_count: Size) {
+  @roster.admit(member_count)
+  @absent.grow_to(member_count, (0, Past {}))
+}
+
+// Forgets every clade's past, so that a run of rows can be decoded by itself.
+pub fn Rows.restart(edit self, members: [Member], first_noise: Noise) {
+  @roster.restart(members)
+  @run += 1
+  @first_noise = first_noise
+  @inertia = max_rate * one
+  @make_room(members.size)
+  @values.fill(0)
+  @last_codes.fill(0)
+  @means.fill(0)
+  @levels.fill(i32(first_noise * one))
+  @maturities.fill(0)
+}
+
+fn Rows.make_room(edit self, size: Size) {
+  if @values.size >= size { return }
+  @values.grow_to(size, 0)
+  @means.grow_to(size, 0)
+  @levels.grow_to(size, 0)
+  @maturities.grow_to(size, 0)
+  @codes.grow_to(size, 0)
+  @last_codes.grow_to(size, 0)
+  @noises.grow_to(size, 0)
+}
+
+// Changes the roster, and tells `on_enter` of each member's new place.
+pub inline fn Rows.turn_over(edit self, turnover: [Member], on_enter: fn(u32, Member)) {
+  @make_room(@roster.members.size + turnover.size)
+  @roster.turn_over(turnover, (move, place, member) => match move {
+    :leave => {
+      @absent[member] =
+        (@run, Past { mean: @means[place], level: @levels[place], maturity: @maturities[place] })
+    }
+    :enter => {
+      (run, kept) = @absent[member]
+      past = if run == @run { kept } else { Past { level: i32(@first_noise * one) } }
+      @means[place] = past.mean
+      @levels[place] = past.level
+      @maturities[place] = past.maturity
+      on_enter(place, member)
+    }
+  })
+}
+
+// The first half of the row goes in one stream, and the rest in the other.
+pub simd fn Rows.put(edit self, row: [Int], edit first: Writer, edit second: Writer) {
+  require row.size == @roster.members.size
+
+  simd512.enable()
+  @predict_noises()
+  means = @means[..row.size]
+  edit codes = @codes[..row.size]
+  for i, value in row { codes[i] = to_code(value, means[i]) }
+
+  half = row.size / 2
+  first.rice_each(codes[..half], @noises[..half])
+  second.rice_each(codes[half..], @noises[half..row.size])
+  @learn()
+}
+
+// Reads the next row into `values`.
+pub fn Rows.read(edit self, edit first: Reader, edit second: Reader) {
+  size = @roster.members.size
+  @predict_noises()
+  bit_stream.read_halves(edit first, edit second, @noises[..size], edit @codes[..size])
+  @learn()
+}
+
+simd fn Rows.predict_noises(edit self) {
+  simd512.enable()
+  levels = @levels[..@roster.members.size]
+  edit noises = @noises[..levels.size]
+  for i, level in levels {
+    noises[i] = ((Int(level) + one / 4) >> 8).clamp(0, max_noise)
+  }
+}
+
+// Works out the row from its codes, and adds it to each clade's past.
+simd fn Rows.learn(edit self) {
+  simd512.enable()
+  size = @roster.members.size
+  codes = @codes[..size]
+  edit values = @values[..size]
+  edit means = @means[..size]
+  edit levels = @levels[..size]
+  edit maturities = @maturities[..size]
+  edit last_codes = @last_codes[..size]
+  max_mean_rate = i32(@inertia / one)
+  var sign_changes = u64(0)
+  for i, code in codes {
+    miss = from_code(code, 0)
+    maturity = maturities[i]
+    rate = (maturity >> 8) & 7
+    values[i] = means[i] +% miss
+    means[i] = means[i] +% (miss >> (min(rate, max_mean_rate) & 7))
+
+    // A first code is the whole value, so the misses to come are taken to be a few bits narrower.
+    width = i32(code.bit_width()) - if maturity == 0 { 3 } else { 0 }
+    levels[i] = levels[i] +% ((width * one -% levels[i]) >> rate)
+    maturities[i] = maturity +% ((max_rate * one + one / 4 -% maturity) >> 2)
+    sign_changes = sign_changes +% ((code ^ last_codes[i]) & 1)
+    last_codes[i] = code
+  }
+
+  // With a good rate, a little over half of the misses change their sign.
+  share = 1024 * Int(sign_changes) / max(size, 1)
+  @inertia = (@inertia + share - 520).clamp(0, (max_rate + 1) * one - 1)
+}
