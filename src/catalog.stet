@@ -14,9 +14,49 @@ pub data Tree { clades: [CladeId], lengths: [Int], forks: [Fork] }
 // it.
 pub data Fork { node: u32, first_child: u32 }
 
+pub inline fn Tree.length_or_zero(self, node: Int) -> Int { @lengths.get(node) else 0 }
+
+// Visits a node's children, from the last to the first.
+pub fn Tree.each_child(self, node: Int, visit: fn(Int)) {
+  first = @first_child(node) else return
+  var child = node - 1
+  loop {
+    visit(child)
+    if child == first { return }
+    while @first_child(child) is some(below) { child = below }
+    child -= 1
+  }
+}
+
+fn Tree.first_child(self, node: Int) -> Int? {
+  fork = try @forks.get(@forks.partition_point(fork => fork.node < node))
+  if fork.node == node { fork.first_child } else { none }
+}
+
+// Clades as a file has them, each as a name or as a union of earlier ones.
+pub data Listing {
+  names: Map<CladeId, List<u8>> = Map(),
+  parts: List<CladeId> = [],
+  starts: List<Size> = [0],  // Where each clade's parts start.
+  tree_counts: List<Size> = [],
+}
+
+pub fn Listing.parts_of(self, id: CladeId) -> [CladeId] { @parts[@starts[id]..@starts[id + 1]] }
+
+pub fn Listing.add_leaf(edit self, name: [u8]) {
+  @names[u32(@starts.size - 1)] = name
+  @starts.push(@parts.size)
+}
+
+pub fn Listing.add_union(edit self, parts: [CladeId]) {
+  @parts.extend(parts)
+  @starts.push(@parts.size)
+}
+
 pub data Clade {
   size: u32,  // How many species it has.
   lowest_species: u32,
+  first_named: u32,  // The species whose name comes first.
   tree_count: Size,
   parts_end: Size,  // Where its parts end in the catalog's list of parts.
 }
@@ -38,6 +78,14 @@ pub fn Catalog.species_count(self) -> Size { @leaves.size }
 
 pub fn Catalog.name(self, species: Int) -> [u8] { @leaves.key_at(species) }
 
+pub fn Catalog.first_name(self, id: CladeId) -> [u8] { @name(@clades[id].first_named) }
+
+// Orders clades by size, and then by first name.
+pub fn Catalog.is_before(self, a: CladeId, b: CladeId) -> Bool {
+  if @clades[a].size != @clades[b].size { return @clades[a].size < @clades[b].size }
+  @first_name(a) < @first_name(b)
+}
+
 pub fn Catalog.find_leaf(self, name: [u8]) -> CladeId? { @leaves.get(name) }
 
 // Returns the clade of one species, and adds it if it's new.
@@ -47,7 +95,7 @@ pub fn Catalog.leaf(edit self, name: [u8]) -> CladeId {
   species = @leaves.size
   id = @sets.singleton(species)
   @leaves.put(name, id)
-  @add_clade(1, u32(species))
+  @add_clade(1, u32(species), u32(species))
   id
 }
 
@@ -59,14 +107,21 @@ pub fn Catalog.join(edit self, parts: [CladeId]) -> CladeId fails RepeatedSpecie
   if id == @clades.size {
     @all_parts.extend(parts)
     lowest = bitsets.lowest_member(@sets.row(id)) else panic("a clade has species")
-    @add_clade(u32(parts.sum(part => @clades[part].size)), u32(lowest))
+    first = parts.min_by(part => @first_name(part)) else panic("it has parts")
+    @add_clade(u32(parts.sum(part => @clades[part].size)), u32(lowest), @clades[first].first_named)
   }
 
   id
 }
 
-fn Catalog.add_clade(edit self, size: u32, lowest_species: u32) {
-  @clades.push(Clade { size, lowest_species, tree_count: 0, parts_end: @all_parts.size })
+fn Catalog.add_clade(edit self, size: u32, lowest_species: u32, first_named: u32) {
+  @clades.push(Clade {
+    size,
+    lowest_species,
+    first_named,
+    tree_count: 0,
+    parts_end: @all_parts.size,
+  })
 }
 
 // Returns the clades that this one was first made of, which all have lower ids. A leaf has none.

@@ -7,7 +7,7 @@
 //
 // A clade's parts are earlier clades, and its bitset is their union. Two ids take far less room
 // than a bit for every species would.
-import ./catalog { Catalog, CladeId }
+import ./catalog { Catalog, CladeId, Listing }
 import ./newick
 import ./range_coder { Damaged, Decoder, Encoder, NumberOdds }
 
@@ -53,17 +53,15 @@ pub data SortedCatalog {
 
 // `tree_count` is the size of the whole sample, which no clade's count can exceed.
 pub fn decode(input: [u8], tree_count: Size) -> SortedCatalog fails Damaged {
-  listing = read_listing(input, tree_count)
-  var order = List.filled_by(listing.sizes.size, id => u32(id))
-  order.sort_by_int(id => listing.sizes[id])
+  (listing, sizes) = read_listing(input, tree_count)
+  var order = List.filled_by(sizes.size, id => u32(id))
+  order.sort_by_int(id => sizes[id])
   order[..listing.names.size].sort_by(id => listing.names[id][..])
 
   var catalog = Catalog.new(), ids = List.filled(order.size, u32(0)), parts = List<CladeId>()
   for id, listed in order {
     parts.clear()
-    for part in listing.parts[listing.starts[listed]..listing.starts[listed + 1]] {
-      parts.push(ids[part])
-    }
+    for part in listing.parts_of(listed) { parts.push(ids[part]) }
 
     found = if parts.is_empty() {
       catalog.leaf(listing.names[listed])
@@ -79,38 +77,36 @@ pub fn decode(input: [u8], tree_count: Size) -> SortedCatalog fails Damaged {
   SortedCatalog { catalog, ids }
 }
 
-// The clades as the file has them.
-type Listing {
-  names: Map<CladeId, List<u8>> = Map(),
-  sizes: List<u32> = [],
-  tree_counts: List<Size> = [],
-  parts: List<CladeId> = [],
-  starts: List<Size> = [0],  // Where each clade's parts start.
-}
-
-fn read_listing(input: [u8], tree_count: Size) -> Listing fails Damaged {
+// Returns the clades, and the size of each.
+fn read_listing(input: [u8], tree_count: Size) -> (Listing, List<u32>) fails Damaged {
   var coder = Decoder.new(input), model = Model {}, listing = Listing {}
+  var sizes = List<u32>(), parts = List<CladeId>()
   clade_count = coder.number_below(edit model.clade_count, u32.max_value())
   for id in 0..clade_count {
     part_count = coder.number_below(edit model.part_count, id + 1)
     if part_count == 1 { fail Damaged {} }
-    if part_count == 0 { listing.names[u32(id)] = read_name(edit coder, edit model) }
 
+    parts.clear()
     var lowest = 0, size = u32(part_count == 0)
     for i in 0..part_count {
       part = lowest + coder.number_below(edit model.part_gap[min(i, 1)], id - lowest)
-      listing.parts.push(u32(part))
-      size = size.checked_add(listing.sizes[part]) else fail Damaged {}
+      parts.push(u32(part))
+      size = size.checked_add(sizes[part]) else fail Damaged {}
       lowest = part + 1
     }
 
-    listing.sizes.push(size)
-    listing.starts.push(listing.parts.size)
+    sizes.push(size)
+    if parts.is_empty() {
+      listing.add_leaf(read_name(edit coder, edit model))
+    } else {
+      listing.add_union(parts)
+    }
+
     listing.tree_counts.push(coder.number_below(edit model.tree_count, tree_count + 1))
   }
 
   coder.finish()
-  listing
+  (listing, sizes)
 }
 
 fn put_name(edit coder: Encoder, edit model: Model, name: [u8]) {

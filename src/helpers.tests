@@ -1,5 +1,7 @@
 import ./archive
+import ./block_encoder { Encoded, Encoder, RunSize }
 import ./pieces
+import ./tree_reader { TreeReader }
 
 // Packs a text in memory. A small `piece_size` makes many blocks out of a few trees.
 pub fn pack(text: [u8], piece_size: Size, batch_size: Size = 3) -> List<u8> {
@@ -8,4 +10,16 @@ pub fn pack(text: [u8], piece_size: Size, batch_size: Size = 3) -> List<u8> {
   while splitter.next(() => unread.take()) is some(piece) { all.push(piece) }
   for batch in all.chunks(batch_size) { file.append(packer.add(batch)) }
   file + packer.finish()
+}
+
+pub const short_run = RunSize { trees: 5, nodes: 1 }
+
+pub fn encode_block(text: [u8], full_run: RunSize = short_run) -> Encoded {
+  var reader = TreeReader.new(), encoder = Encoder.new(full_run), at = 0
+  while reader.parse(text[at..]) is some(size) {
+    encoder.put(reader.tree(), reader.catalog)
+    at += size
+  }
+
+  encoder.finish()
 }

@@ -102,7 +102,7 @@ fn Node.change(edit self, edit rng: random.Rng, unused_name: Str) {
 pub data Search { is_dated: Bool, renews: Renewal, shuffles: Bool }
 
 // Which lengths are new in each tree.
-pub type Renewal = one | all | sometimes_all
+pub type Renewal = one | every_one | sometimes_all
 
 pub fn search_sample(seed: Int, species_count: Int, tree_count: Int, search: Search) -> List<Node> {
   var rng = random.new(seed)
@@ -121,7 +121,7 @@ pub fn search_sample(seed: Int, species_count: Int, tree_count: Int, search: Sea
   var tree = Node { ..roots[0], length: if rng.chance(0.3) { 0 } else { none } }
   List.filled_by(tree_count, _ => {
     for _ in 0..rng.below(3) { tree.swap_neighbors(edit rng) }
-    if search.renews == :all or (search.renews == :sometimes_all and rng.chance(0.7)) {
+    if search.renews == :every_one or (search.renews == :sometimes_all and rng.chance(0.7)) {
       _ = tree.renew_all(edit rng, search.is_dated and rng.chance(0.97))
     } else {
       tree.renew_one(edit rng)

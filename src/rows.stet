@@ -6,7 +6,7 @@
 import cpu/simd512
 import ./bit_stream { Noise, Reader, Writer, max_noise }
 import ./prediction { from_code, to_code }
-import ./roster { Member, Roster }
+import ./roster { Member, Move, Roster }
 
 // An average moves by 1/2^rate of each miss. The rate grows from 0 as a clade is seen more often.
 const max_rate = 4
@@ -36,7 +36,7 @@ pub type Rows {
   // By member, the run in which it last left its place, and its past.
   absent: List<(Int, Past)> = [],
   run: Int = 0,
-  first_noise: Noise = 0,  // For a clade with no past, whose prediction is 0.
+  pub readonly first_noise: Noise = 0,  // For a clade with no past, whose prediction is 0.
 
   // A limit on the means' rates. Values that drift are best predicted by the last one, at a rate of
   // 0. They show themselves by misses that keep their sign from one row to the next.
@@ -76,11 +76,12 @@ fn Rows.make_room(edit self, size: Size) {
   @noises.grow_to(size, 0)
 }
 
-// Changes the roster, and tells `on_enter` of each member's new place.
-pub inline fn Rows.turn_over(edit self, turnover: [Member], on_enter: fn(u32, Member)) {
+// Changes the roster, and tells `on_move` of each move.
+pub inline fn Rows.turn_over(edit self, turnover: [Member], on_move: fn(Move, u32, Member)) {
   @make_room(@roster.members.size + turnover.size)
   @roster.turn_over(turnover, (move, place, member) => match move {
     :leave => {
+      on_move(:leave, place, member)
       @absent[member] =
         (@run, Past { mean: @means[place], level: @levels[place], maturity: @maturities[place] })
     }
@@ -90,7 +91,7 @@ pub inline fn Rows.turn_over(edit self, turnover: [Member], on_enter: fn(u32, Me
       @means[place] = past.mean
       @levels[place] = past.level
       @maturities[place] = past.maturity
-      on_enter(place, member)
+      on_move(:enter, place, member)
     }
   })
 }

@@ -7,14 +7,14 @@ fn round_trip(member_count: Size, trees: [(List<Member>, List<Int>)]) -> Size {
   rows.admit(member_count)
   rows.restart([], 20)
   for (turnover, values) in trees {
-    rows.turn_over(turnover, (_, _) => {})
+    rows.turn_over(turnover, (_, _, _) => {})
     rows.put(rows.roster.members.map(member => values[member]), edit first, edit second)
   }
 
   var first_reader = Reader.new(first.written()), second_reader = Reader.new(second.written())
   rows.restart([], 20)
   for (turnover, values) in trees {
-    rows.turn_over(turnover, (_, _) => {})
+    rows.turn_over(turnover, (_, _, _) => {})
     rows.read(edit first_reader, edit second_reader)
     for place, member in rows.roster.members { expect rows.values[place] == values[member] }
   }

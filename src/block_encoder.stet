@@ -1,0 +1,377 @@
+// Codes trees as a block, one at a time. See block for the format.
+import masks
+import cpu/simd512
+import ./bit_stream { Scale, Writer, max_noise }
+import ./bitsets { each_bit }
+import ./block { Model, RunKind, root_length_place }
+import ./catalog { Catalog, CladeId, Listing, Tree }
+import ./members { Members }
+import ./prediction { History, to_code }
+import ./roster { Member, Roster, no_place }
+import ./rows { Rows }
+
+// A run ends once it has at least this many trees, and this many nodes.
+pub data RunSize { trees: Size, nodes: Size }
+
+// All of a block but its members' ids, which only the whole file's catalog can give.
+pub data Encoded {
+  tree_count: Size = 0,
+  members: Listing = Listing {},
+  script: List<u8> = [],
+  rows: List<u8> = [],
+}
+
+pub type Encoder {
+  full_run: RunSize,
+  model: Model = Model {},
+  members: Members = Members.new(),
+  rows: Rows = Rows.new(),
+  script: Writer = Writer.new(),
+  first_half: Writer = Writer.new(),
+  second_half: Writer = Writer.new(),
+  finished_rows: List<u8>,
+  tree_count: Size = 0,
+  root: CladeId = 0,  // The latest tree's.
+
+  kind: RunKind = :edits,
+  run: RunSize = RunSize { trees: 0, nodes: 0 },
+
+  // Edits give way to rows after this many trees in a row whose lengths were mostly new. It's
+  // costly to switch, so this grows each time that rows turn out to be a mistake.
+  patience: Int = 1,
+  renewed_trees: Int = 0,
+
+  // These are scratch space, for the tree that's being coded.
+  turnover: List<Member> = [],
+  edited: List<Member> = [],
+  places: List<u32> = [],
+  value_of: List<Int> = [],  // By member.
+  reach: List<Int> = [],     // By node, how far the top of its branch is above its tips.
+  ancestors: List<CladeId> = [],
+  values: List<Int> = [],
+  row: List<Int> = [],
+  is_kept: List<u8> = [],  // By place.
+}
+
+// The rows are written in the spare list, so that its room is used again.
+pub fn Encoder.new(full_run: RunSize, take spare: List<u8> = []) -> Encoder {
+  spare.clear()
+  Encoder { full_run, finished_rows: spare }
+}
+
+// The bytes depend only on the trees' groups and lengths, and not on their catalog's ids.
+pub fn Encoder.put(edit self, tree: Tree, catalog: Catalog) {
+  @members.cover(catalog)
+  if @run.trees >= @full_run.trees and @run.nodes >= @full_run.nodes {
+    @switch_to(if @kind is :edits { :edits } else { :ages })
+  }
+
+  while (if @kind is :edits { @try_edits(tree, catalog) } else { @try_row(tree, catalog) })
+      is some(better) {
+    @switch_to(better)
+  }
+
+  @root = tree.clades[tree.clades.size - 1]
+  @tree_count += 1
+  @run = RunSize { trees: @run.trees + 1, nodes: @run.nodes + tree.clades.size }
+}
+
+pub fn Encoder.finish(take self) -> Encoded {
+  @switch_to(:edits)
+  Encoded {
+    tree_count: @tree_count,
+    members: @members.finish(@tree_count),
+    script: @script.written(),
+    rows: @finished_rows,
+  }
+}
+
+pub fn encode_members(ids: [CladeId]) -> List<u8> {
+  var writer = Writer.new(), scale = Scale {}, expected = 0
+  writer.rice(u64(ids.size), 0)
+  for id in ids {
+    writer.number(edit scale, to_code(id, expected))
+    expected = id + 1
+  }
+
+  writer.written()
+}
+
+// Ends the run, if it has any trees.
+fn Encoder.switch_to(edit self, kind: RunKind) {
+  if @run.trees > 0 {
+    @script.bit(true)
+    @script.bit(true)
+    if @kind is not :edits {
+      for half in [@first_half.written(), @second_half.written()] {
+        @script.number(edit @model.scales.half_size, u64(half.size))
+        @finished_rows.extend(half)
+      }
+
+      @first_half.clear()
+      @second_half.clear()
+    }
+  }
+
+  @kind = kind
+  @run = RunSize { trees: 0, nodes: 0 }
+}
+
+// Codes the tree, or else returns a kind of run that suits it better.
+fn Encoder.try_edits(edit self, tree: Tree, catalog: Catalog) -> RunKind? {
+  if @run.trees == 0 { @model.roster.restart(@latest_members()) }
+  while not @find_edits(tree) { @admit_new(tree, catalog) }
+
+  is_renewed = 2 * (@edited.size + @turnover.size) > tree.clades.size
+  @renewed_trees = if is_renewed { @renewed_trees + 1 } else { 0 }
+  if @renewed_trees > @patience { return :ages }
+
+  if @model.roster.members.size + @turnover.size > tree.clades.size {
+    clear_marks(edit @is_kept, @model.roster)
+    spare_place = u32(@model.roster.members.size)
+    for clade in tree.clades {
+      @is_kept[min(@model.roster.places[@members.by_clade[clade]], spare_place)] = 1
+    }
+
+    add_unmarked(@is_kept, @model.roster, edit @turnover)
+  }
+
+  if @run.trees == 0 { @script.rice(u64(Int(@kind)), 1) }
+  @put_edits(@put_shape(tree))
+  none
+}
+
+// Lists the members that have come in `turnover`, and those whose lengths have changed in `edited`.
+// Returns false if a clade isn't a member yet.
+fn Encoder.find_edits(edit self, tree: Tree) -> Bool {
+  @turnover.clear()
+  @edited.clear()
+  for node, clade in tree.clades {
+    if not @find_edit(clade, tree.length_or_zero(node)) { return false }
+  }
+
+  true
+}
+
+inline fn Encoder.find_edit(edit self, clade: CladeId, length: Int) -> Bool {
+  member = @members.by_clade[clade]
+  place = @model.roster.places.get(member) else return false
+  if place == no_place or @model.histories[member].last != length {
+    if place == no_place { @turnover.push(member) } else { @edited.push(member) }
+    @value_of[member] = length
+  }
+
+  true
+}
+
+fn Encoder.put_edits(edit self, has_news: Bool) {
+  if has_news {
+    @model.roster.turn_over(@model.turnover, (_, _, _) => {})
+  }
+
+  for i in 0..@model.turnover.size {
+    member = @model.turnover[i]
+    if @model.roster.places[member] == no_place { continue }
+    history = @model.histories[member]
+    is_repeat = history.seen > 0 and history.last == @value_of[member]
+    if history.seen > 0 { @script.bit(is_repeat) }
+    if not is_repeat { @put_length(member) }
+  }
+
+  @places.clear()
+  for member in @edited { @places.push(@model.roster.places[member]) }
+  if @places.size > 1 { @places.sort() }
+  @script.number(
+    edit @model.scales.edit_count[Int(has_news)],
+    u64(block.edit_count_code(@places.size, has_news)),
+  )
+  @script.set(@places, @model.roster.members.size)
+  for i in 0..@places.size { @put_length(@model.roster.members[@places[i]]) }
+}
+
+fn Encoder.put_length(edit self, member: Member) {
+  length = @value_of[member]
+  edit history = @model.histories[member]
+  if history.seen == 0 {
+    @script.number(edit @model.scales.first_length, to_code(length, 0))
+    history = History.starting_at(length)
+  } else {
+    predicted = history.prediction()
+    @script.rice(to_code(length, predicted), block.noise_of(history))
+    history.learn(length, predicted)
+  }
+}
+
+// Codes the tree, or else returns a kind of run that suits it better.
+fn Encoder.try_row(edit self, tree: Tree, catalog: Catalog) -> RunKind? {
+  if @kind is :lengths {
+    @values.clear()
+    @values.extend(tree.lengths)
+    @values.grow_to(tree.clades.size, 0)
+  } else if tree.clades.last() != @root or not @find_ages(tree) {
+    return :lengths
+  }
+
+  if @run.trees == 0 { @restart_rows() }
+  while not @fill_row(tree) { @admit_new(tree, catalog) }
+
+  size = @rows.roster.members.size
+  if @run.trees > 0 and 2 * count_equal(@row[..size], @rows.values[..size]) > size {
+    @patience *= 4
+    @renewed_trees = 0
+    return :edits
+  }
+
+  if @run.trees == 0 {
+    @script.rice(u64(Int(@kind)), 1)
+    @script.rice(u64(@rows.first_noise), 5)
+  }
+
+  add_unmarked(@is_kept, @rows.roster, edit @turnover)
+  _ = @put_shape(tree)
+  @row.grow_to(size + @turnover.size, 0)
+  @rows.turn_over(@model.turnover, (move, place, member) => match move {
+    :leave => @value_of[member] = @row[place]
+    :enter => @row[place] = @value_of[member]
+  })
+
+  @rows.put(@row[..@rows.roster.members.size], edit @first_half, edit @second_half)
+  none
+}
+
+// Lists the ancestors and their ages, if the tree is binary and its tips are all level. A sum that
+// wraps does no harm, since the decoder's differences wrap back.
+fn Encoder.find_ages(edit self, tree: Tree) -> Bool {
+  if 2 * tree.forks.size + 1 != tree.clades.size { return false }
+
+  @reach.clear()
+  @reach.extend(tree.lengths)
+  @reach.grow_to(tree.clades.size, 0)
+  @values.truncate(tree.forks.size)
+  @values.grow_to(tree.forks.size, 0)
+  @ancestors.grow_to(tree.forks.size, 0)
+  edit reach = @reach[..tree.clades.size]
+  edit ages = @values[..tree.forks.size]
+  edit ancestors = @ancestors[..tree.forks.size]
+  for i, fork in tree.forks {
+    age = reach[fork.first_child]
+    if reach[fork.node - 1] != age { return false }
+    reach[fork.node] = reach[fork.node] +% age
+    ages[i] = age
+    ancestors[i] = tree.clades[fork.node]
+  }
+
+  true
+}
+
+fn Encoder.restart_rows(edit self) {
+  latest = @latest_members()
+  placed = if @kind is :ages {
+    block.with_ages(latest, member => @members.is_ancestor(member))
+  } else {
+    latest
+  }
+
+  usual_width = @values.sum(value => to_code(value, 0).bit_width()) / max(@values.size, 1)
+  @rows.restart(placed, min(usual_width, max_noise))
+}
+
+// Puts each of `values` in its clade's place, and marks that. Members that have no place go in
+// `turnover`. Returns false if a clade isn't a member yet.
+fn Encoder.fill_row(edit self, tree: Tree) -> Bool {
+  clades = (if @kind is :ages { @ancestors[..] } else { tree.clades })[..@values.size]
+  spare_place = u32(@rows.roster.members.size)
+  clear_marks(edit @is_kept, @rows.roster)
+  @row.grow_to(spare_place + 1, 0)
+  @places.grow_to(clades.size, 0)
+  edit row = @row[..=spare_place]
+  edit is_kept = @is_kept[..=spare_place]
+  edit placeless = @places[..clades.size]
+  var placeless_count = 0
+  for i, clade in clades {
+    place = @rows.roster.places.get(@members.by_clade[clade]) else return false
+    row[min(place, spare_place)] = @values[i]
+    is_kept[min(place, spare_place)] = 1
+    placeless[placeless_count] = u32.wrap(i)
+    placeless_count += Int(place == no_place)
+  }
+
+  if @kind is :ages {
+    row[root_length_place] = tree.length_or_zero(tree.clades.size - 1)
+    is_kept[root_length_place] = 1
+  }
+
+  @turnover.clear()
+  for i in placeless[..placeless_count] {
+    member = @members.by_clade[clades[i]]
+    @turnover.push(member)
+    @value_of[member] = @values[i]
+  }
+
+  true
+}
+
+simd fn count_equal(first: [Int], second: [Int]) -> Size {
+  require first.size == second.size
+
+  simd512.enable()
+  var count = 0
+  for i, value in first { count += Int(value == second[i]) }
+  count
+}
+
+// Makes a mark for each place, and enough more to test them 64 at a time.
+fn clear_marks(edit marks: List<u8>, roster: Roster) {
+  marks.clear()
+  marks.grow_to(roster.members.size, 0)
+  marks.grow_by(64, 1)
+}
+
+simd fn add_unmarked(marks: [u8], roster: Roster, edit members: List<Member>) {
+  for base in 0..roster.members.size by 64 {
+    chunk = marks[base..base + 64]
+    each_bit(masks.bitmask_x64(k => chunk[k] == 0), bit => members.push(roster.members[base + bit]))
+  }
+}
+
+// Codes the shape that `turnover` leads to. Returns whether there was any news.
+fn Encoder.put_shape(edit self, tree: Tree) -> Bool {
+  edit model = @model
+  has_root_length = tree.lengths.size == tree.clades.size
+  has_news = not @turnover.is_empty() or has_root_length != model.has_root_length
+  @script.bit(has_news)
+  if not has_news {
+    model.repeat_shape()
+    return false
+  }
+
+  @script.bit(false)
+  @script.bit(has_root_length)
+  model.has_root_length = has_root_length
+  model.references.describe(@turnover, edit model.change)
+  new_count = @members.take_new_count()
+  returning = model.change.unseated[..model.change.unseated.size - new_count]
+  @script.number(edit model.scales.age, u64(model.change.age))
+  @script.number(edit model.scales.seat_count, u64(model.change.seats.size))
+  @script.set(model.change.seats, model.references.seated.size)
+  @script.number(edit model.scales.unseated_count, u64(returning.size))
+  @script.set(returning, model.member_count() - new_count)
+  @script.number(edit model.scales.new_member_count, u64(new_count))
+
+  model.apply_change()
+  @members.turn_over(@turnover, @tree_count)
+  true
+}
+
+fn Encoder.admit_new(edit self, tree: Tree, catalog: Catalog) {
+  count = @members.add_new(tree, catalog)
+  @model.admit(count)
+  @rows.admit(count)
+  @value_of.grow_to(count, 0)
+}
+
+fn Encoder.latest_members(edit self) -> List<Member> {
+  var members = List<Member>()
+  @model.present.list_into(edit members)
+  members
+}

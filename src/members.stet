@@ -1,0 +1,71 @@
+// Numbers the clades of a block as they first appear, and counts the trees that have each.
+import ./catalog { Catalog, CladeId, Listing, Tree }
+import ./roster { Member }
+
+const no_member = u32.max_value()
+
+pub type Members {
+  // This is past every member for a clade that isn't one.
+  pub readonly by_clade: List<Member> = [],
+  listing: Listing = Listing {},
+  new_count: Size = 0,
+
+  // For a member that's absent, how many trees have had it. For one that's present, this is the
+  // complement of how many haven't. So neither changes until the member comes or goes.
+  tallies: List<Int> = [],
+}
+
+pub fn Members.new() -> Members { Members {} }
+
+// Allows for all the clades of the trees' catalog.
+pub fn Members.cover(edit self, catalog: Catalog) {
+  @by_clade.grow_to(catalog.clades.size, no_member)
+}
+
+pub fn Members.is_ancestor(self, member: Member) -> Bool {
+  not @listing.parts_of(member).is_empty()
+}
+
+// Makes members of all of a tree's clades, and returns how many the block then has. No two clades
+// of a tree have the same size and first name, so the order of children plays no part.
+pub fn Members.add_new(edit self, tree: Tree, catalog: Catalog) -> Size {
+  var nodes = List<Int>(), parts = List<Member>()
+  for node, clade in tree.clades {
+    if @by_clade[clade] == no_member { nodes.push(node) }
+  }
+
+  nodes.sort_with((a, b) => catalog.is_before(tree.clades[a], tree.clades[b]))
+  for node in nodes {
+    clade = tree.clades[node]
+    parts.clear()
+    tree.each_child(node, child => parts.push(@by_clade[tree.clades[child]]))
+    parts.sort()
+    @by_clade[clade] = u32(@tallies.size)
+    @tallies.push(0)
+    if parts.is_empty() {
+      @listing.add_leaf(catalog.first_name(clade))
+    } else {
+      @listing.add_union(parts)
+    }
+  }
+
+  @new_count += nodes.size
+  @tallies.size
+}
+
+// Returns how many members have been added since this was last called.
+pub fn Members.take_new_count(edit self) -> Size { replace(edit @new_count, 0) }
+
+// Records that these members come or go after this many trees.
+pub fn Members.turn_over(edit self, turnover: [Member], tree_count: Size) {
+  for member in turnover {
+    edit tally = @tallies[member]
+    tally = tally + if tally < 0 { tree_count + 1 } else { -tree_count - 1 }
+  }
+}
+
+pub fn Members.finish(take self, tree_count: Size) -> Listing {
+  @listing.tree_counts =
+    @tallies.map(tally => Size(if tally < 0 { tree_count - ~tally } else { tally }))
+  @listing
+}
