@@ -3,6 +3,7 @@
 // A clade is identified by the bitset of its species. A lone species is a clade too, so a tree is
 // just a set of clades, and the trees of a sample needn't all have the same species.
 import ./bitsets
+import ./memo { Memo }
 
 pub type CladeId = bitsets.Id
 
@@ -151,6 +152,31 @@ pub fn Catalog.name_ranks(self) -> List<u32> {
   }
 
   ranks
+}
+
+// Adds the clades and counts of a listing, and returns the id here for each id there. `unions`
+// remembers what this catalog's pairs of clades form.
+pub fn Catalog.add_listing(edit self, listing: Listing, edit unions: Memo) -> List<CladeId> {
+  var ids = List<CladeId>(), parts = List<CladeId>()
+  for listed, tree_count in listing.tree_counts {
+    parts.clear()
+    for part in listing.parts_of(u32(listed)) { parts.push(ids[part]) }
+    key = if parts.size == 2 { memo.pair(parts[0], parts[1]) } else { none }
+    id = if parts.is_empty() {
+      @leaf(listing.names[u32(listed)])
+    } else if key is some(pair) and unions.get(pair) is some(known) {
+      u32(known)
+    } else {
+      joined = @join(parts) catch _ { panic("a clade's parts are disjoint") }
+      if key is some(pair) { unions.put(pair, joined) }
+      joined
+    }
+
+    @tally(id, tree_count)
+    ids.push(id)
+  }
+
+  ids
 }
 
 // Adds the clades and counts of another catalog, and returns the id here for each id there.

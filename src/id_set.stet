@@ -34,11 +34,13 @@ pub fn IdSet.clear(edit self) {
   for index in @in_use { @words[index] = 0 }
 }
 
+pub inline fn IdSet.count(self) -> Size { @in_use.sum(index => @words[index].count_ones()) }
+
 // Replaces the list's ids with the set's, in rising order.
 pub simd fn IdSet.list_into(edit self, edit ids: List<u32>) {
   if @sorted_count < @in_use.size { @tidy() }
 
-  count = @in_use.sum(index => @words[index].count_ones())
+  count = @count()
   ids.truncate(count)
   ids.grow_to(count, 0)
   var at = 0

@@ -31,6 +31,11 @@ pub type References {
 
 pub fn References.new() -> References { References {} }
 
+pub inline fn References.seat(self, clade: u32) -> u32? {
+  seat = try @seat_of.get(clade)
+  if @seated.get(seat) == clade { seat } else { none }
+}
+
 // Describes a tree against its cheapest reference. `turnover` has the clades that are in only one
 // of that tree and the latest, in any order.
 pub simd fn References.describe(edit self, turnover: [u32], edit change: Change) {
@@ -39,7 +44,7 @@ pub simd fn References.describe(edit self, turnover: [u32], edit change: Change)
 
   change.unseated.clear()
   for clade in turnover {
-    if @seat_of.get(clade) is some(seat) and @seated.get(seat) == clade {
+    if @seat(clade) is some(seat) {
       @wanted[seat / 64] ^= u64(1) << (seat % 64)
     } else {
       change.unseated.push(clade)

@@ -1,0 +1,129 @@
+// Rebuilds the trees of a run, and prints them.
+import ./bit_stream { Reader }
+import ./block { root_length_place }
+import ./block_decoder { Run, Step }
+import ./catalog { Catalog, CladeId }
+import ./id_set { IdSet }
+import ./page { Page }
+import ./printing { Printer }
+import ./range_coder { Damaged }
+import ./roster { Member }
+import ./rows { Rows }
+
+// One of these can print runs from any blocks, in any order.
+pub type RunPrinter {
+  printer: Printer,
+  present: IdSet = IdSet.new(),  // The latest tree's clades.
+  shape: List<CladeId> = [],     // The same, in order.
+  slots: List<u32>,              // By clade, where its value is in the row or in `edited`.
+  rows: Rows = Rows.new(),
+  edited: List<Int> = [],   // Each member's length, in a run of edits.
+  ages: List<Int> = [],     // By node.
+  lengths: List<Int> = [],  // By node.
+}
+
+pub fn RunPrinter.new(catalog: read Catalog) -> RunPrinter {
+  RunPrinter { printer: Printer.new(catalog), slots: List.filled(catalog.clades.size, u32(0)) }
+}
+
+// `halves` has the run's part of its block's rows.
+pub fn RunPrinter.print(edit self, run: Run, halves: [u8], edit page: Page) fails Damaged {
+  @present.clear()
+  for member in run.start { @present.flip(run.clades[member]) }
+  if run.kind is :edits {
+    @print_edits(run, edit page)
+  } else {
+    @print_rows(run, halves, edit page)
+  }
+}
+
+fn RunPrinter.print_edits(edit self, run: Run, edit page: Page) fails Damaged {
+  @edited.grow_to(run.clades.size, 0)
+  var last = Step {}
+  for tree, step in run.steps {
+    turnover = run.turnovers[last.turnover_end..step.turnover_end]
+    edits = run.edits[last.edits_end..step.edits_end]
+    for (member, length) in edits {
+      @edited[member] = length
+      @slots[run.clades[member]] = member
+    }
+
+    if tree == 0 or not turnover.is_empty() { @change_shape(turnover, run.clades) }
+    gather(@edited, @slots, @shape, edit @lengths)
+    @print_tree(step, edit page)
+    last = step
+  }
+}
+
+fn RunPrinter.print_rows(edit self, run: Run, halves: [u8], edit page: Page) fails Damaged {
+  clades = run.clades[..]
+  species_count = @printer.catalog.species_count()
+  placed = if run.kind is :ages {
+    block.with_ages(run.start, member => clades[member] >= species_count)
+  } else {
+    copy run.start
+  }
+
+  @rows.admit(clades.size)
+  @rows.restart(placed, run.first_noise)
+  for place, member in placed { @slots[clades[member]] = u32(place) }
+
+  var first = Reader.new(halves[..run.half_sizes[0]])
+  var second = Reader.new(halves[run.half_sizes[0]..])
+  var last = Step {}
+  for tree, step in run.steps {
+    turnover = run.turnovers[last.turnover_end..step.turnover_end]
+    if run.kind is :ages and turnover.any(member => clades[member] < species_count) {
+      fail Damaged {}
+    }
+
+    if tree == 0 or not turnover.is_empty() { @change_shape(turnover, clades) }
+    @rows.turn_over(turnover, (move, place, member) => if move is :enter {
+      @slots[clades[member]] = place
+    })
+
+    @rows.read(edit first, edit second)
+    if run.kind is :ages {
+      @find_lengths_from_ages()
+    } else {
+      gather(@rows.values, @slots, @shape, edit @lengths)
+    }
+
+    @print_tree(step, edit page)
+    last = step
+  }
+
+  first.finish()
+  second.finish()
+}
+
+fn RunPrinter.change_shape(edit self, turnover: [Member], clades: [CladeId]) fails Damaged {
+  for member in turnover { @present.flip(clades[member]) }
+  @present.list_into(edit @shape)
+  @printer.set_shape(@shape)
+  @lengths.truncate(@shape.size)
+  @lengths.grow_to(@shape.size, 0)
+}
+
+fn gather(values: [Int], slots: [u32], clades: [CladeId], edit found: [Int]) {
+  require found.size == clades.size
+
+  for i, clade in clades { found[i] = values[slots[clade]] }
+}
+
+// The differences wrap if the encoder's sums did.
+fn RunPrinter.find_lengths_from_ages(edit self) {
+  nodes = @printer.outline.nodes[..]
+  (leaf_count, root) = (@printer.outline.leaf_count, nodes.size - 1)
+  @ages.grow_to(nodes.size, 0)
+  edit ages = @ages[..nodes.size]
+  edit lengths = @lengths[..nodes.size]
+  ages[..leaf_count].fill(0)
+  gather(@rows.values, @slots, @shape[leaf_count..], edit ages[leaf_count..])
+  for node in 0..root { lengths[node] = ages[nodes[node].parent] -% ages[node] }
+  lengths[root] = @rows.values[root_length_place]
+}
+
+fn RunPrinter.print_tree(edit self, step: Step, edit page: Page) {
+  @printer.print(@lengths[..@lengths.size - Int(not step.has_root_length)], edit page)
+}
