@@ -9,23 +9,21 @@
 // The catalog comes last, so that a sample can be packed in one pass, from a pipe into a pipe.
 import crc
 import cursor
+import io
 import leb128
 import parallel
 import ./version1/block { Block }
 import ./catalog { Catalog }
 import ./catalog_coding { SortedCatalog }
+import ./block_decoder { Decoder }
+import ./files { Source }
 import ./newick
 import ./pieces { Piece, Position }
 import ./range_coder { Damaged }
+import ./seal { WrongFormat }
 import ./tree_reader
 
-const magic = "TPAK"
-const version: u8 = 1
-const header_size = magic.size + 1
-const checksum_size = 4
-
 pub data BadTree { position: Position, problem: newick.Problem }
-pub type WrongFormat = not_packed | unknown_version(u8)
 
 pub type Packer {
   pub readonly catalog: Catalog,
@@ -38,7 +36,7 @@ pub type Packer {
 }
 
 pub fn Packer.new() -> Packer {
-  Packer { catalog: Catalog.new(), output: concat([magic, [version]]) }
+  Packer { catalog: Catalog.new(), output: concat([seal.magic, [1]]) }
 }
 
 // Packs each piece as a block, on all cores, and returns the next bytes of the file.
@@ -80,59 +78,84 @@ fn parse(piece: Piece) -> tree_reader.Sample fails BadTree {
   }
 }
 
-pub data Archive { tree_count: Size, sorted: SortedCatalog, blocks: List<Block> }
+pub data Archive {
+  file: Source,
+  version: u8,
+  tree_count: Size,
+  sorted: SortedCatalog,
+  blocks: List<Extent>,
+}
+
+// Where a block's three streams are in the file.
+pub data Extent { tree_count: Size, members: Span, shapes: Span, values: Span }
+pub data Span { at: Size, size: Size }
 
 // Checks the whole file against its checksum, and decodes the catalog but none of the trees.
-pub fn open(file: [u8]) -> Archive fails WrongFormat | Damaged {
-  claim if succeeds { is_sealed(file) }
+pub fn open(take file: Source) -> Archive fails WrongFormat | Damaged | io.Error {
+  version = seal.check(file)
+  var rest = Span {
+    at: seal.header_size,
+    size: file.size() - seal.header_size - seal.checksum_size,
+  }
 
-  var input = cursor.new(checked_body(file)), blocks = List<Block>(), tree_count: Size = 0
-  while (read_block(edit input) catch _ { fail Damaged {} }) is some(next) {
+  var blocks = List<Extent>(), tree_count: Size = 0
+  while read_extent(file, edit rest) is some(next) {
     tree_count = Size.of(tree_count + next.tree_count) else fail Damaged {}
     blocks.push(next)
   }
 
-  Archive { tree_count, sorted: catalog_coding.decode(input.rest, tree_count), blocks }
+  sorted = catalog_coding.decode(file.bytes(rest.at, rest.size), tree_count)
+  Archive { file, version, tree_count, sorted, blocks }
 }
 
-// Returns what's between the header and the checksum.
-fn checked_body(file: [u8]) -> [u8] fails WrongFormat | Damaged {
-  claim never panics
-  claim succeeds == is_sealed(file)
+fn read_extent(file: Source, edit rest: Span) -> Extent? {
+  tree_count = read_size(file, edit rest)
+  if tree_count == 0 { return none }
 
-  if not file.starts_with(magic) { fail WrongFormat.not_packed }
-  if file.size < header_size + checksum_size { fail Damaged {} }
-  if file[magic.size] != version { fail WrongFormat.unknown_version(file[magic.size]) }
-  end = file.size - checksum_size
-  if file.le32(end) != crc.crc32(0, file[..end]) { fail Damaged {} }
-  file[header_size..end]
+  members = skip_stream(file, edit rest)
+  shapes = skip_stream(file, edit rest)
+  Extent { tree_count, members, shapes, values: skip_stream(file, edit rest) }
 }
 
-pub spec fn is_sealed(file: [u8]) -> Bool {
-  file.size >= 9
-    and file.starts_with("TPAK")
-    and file[4] == 1
-    and file.le32(file.size - 4) == crc.crc32_of(0, file[..file.size - 4])
+fn skip_stream(file: Source, edit rest: Span) -> Span {
+  size = read_size(file, edit rest)
+  rest.split_first(size)
 }
 
-// If a file opens, then it no longer does once any one of its bytes has changed.
-pub proof fn a_changed_byte_is_noticed(file: [u8], at: Int, byte: u8) {
-  require is_sealed(file), 0 <= at < file.size, byte != file[at]
-
-  claim not is_sealed(file.with_item_at(at, byte))
-
-  end = file.size - 4
-  if at < end { crc.crc32_shows_change(0, file[..end], at, byte) }
+fn read_size(file: Source, edit rest: Span) -> Size {
+  bytes = file.bytes(rest.at, 10)
+  var input = cursor.new(bytes)
+  size = input.varint_size() catch _ { fail Damaged {} }
+  _ = rest.split_first(bytes.size - input.rest.size)
+  size
 }
 
-fn read_block(edit input: cursor.Cursor) -> Block? {
-  tree_count = input.varint_size()
-  if tree_count == 0 { none } else { Block.read(edit input, tree_count) }
+fn Span.split_first(edit self, size: Size) -> Span fails Damaged {
+  if size > @size { fail Damaged {} }
+  first = Span { at: @at, size }
+  self = Span { at: @at + size, size: @size - size }
+  first
 }
 
-// Passes on the text of all the trees, in order, decoding `batch_size` blocks side by side.
-pub fn Archive.unpack<E>(self, batch_size: Size, write: fn([u8]) fails E) fails E | Damaged {
-  for batch in @blocks.chunks(batch_size) {
-    for page in parallel.map(batch, next => next.unpack(@sorted)) { write(page.text()) }
+pub fn Archive.bytes(self, span: Span) -> List<u8> fails io.Error {
+  @file.bytes(span.at, span.size)
+}
+
+pub fn Archive.decoder(self, extent: Extent) -> Decoder fails Damaged | io.Error {
+  Decoder.new(
+    extent.tree_count,
+    @bytes(extent.members),
+    @bytes(extent.shapes),
+    extent.values.size,
+    @sorted,
+  )
+}
+
+pub fn Archive.version1_block(self, extent: Extent) -> Block fails io.Error {
+  Block {
+    tree_count: extent.tree_count,
+    members: @bytes(extent.members),
+    shapes: @bytes(extent.shapes),
+    lengths: @bytes(extent.values),
   }
 }

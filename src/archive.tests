@@ -1,13 +1,8 @@
 import random
-import ./frequencies
-import ./helpers { pack }
+import ./helpers { answer, pack }
 import ./model
 
-fn unpack(file: [u8]) -> Text {
-  var text = List<u8>()
-  open(file).unpack(2, part => text.extend(part))
-  text.into_text_lossy()
-}
+fn unpack(file: [u8]) -> Text { answer(:unpack, open(:memory(file))) }
 
 test "every tree comes back, in the standard order" (seed: Int, size: u8, piece_size: u16) {
   trees = model.sample(seed, 1 + Int(size) % 70, 10)
@@ -52,30 +47,30 @@ test "a file that's cut short or has any bit flipped is refused before a tree is
   file = pack(small_sample, 60)
   expect unpack(file) == small_sample
   for at in 0..file.size {
-    expect open(file[..at]) fails
+    expect helpers.open(file[..at]) fails
     for bit in 0..8 {
       var damaged = copy file
       damaged[at] ^= u8(1) << bit
-      expect open(damaged) fails
+      expect helpers.open(damaged) fails
     }
   }
 }
 
 test "other files and other versions are told apart from damage" {
-  expect open("(a:1,b:1);") fails WrongFormat.not_packed
-  expect open("TPAK9 and so on") fails WrongFormat.unknown_version('9')
-  expect open(pack("a;", 1).repeat(2)) fails Damaged {}
+  expect helpers.open("(a:1,b:1);") fails WrongFormat.not_packed
+  expect helpers.open("TPAK9 and so on") fails WrongFormat.unknown_version('9')
+  expect helpers.open(pack("a;", 1).repeat(2)) fails Damaged {}
 }
 
 test "a forged file with a good checksum is refused, or else gives well-formed trees" {
   file = pack(small_sample, 60)
-  for at in header_size..file.size - checksum_size {
+  for at in seal.header_size..file.size - seal.checksum_size {
     for change in 1..256 by 7 {
-      var forged = copy file[..file.size - checksum_size]
+      var forged = copy file[..file.size - seal.checksum_size]
       forged[at] ^= u8(change)
       forged.put_le32(crc.crc32(0, forged))
-      frequencies.write_clades(open(forged), _ => {}) catch Damaged {} {}
-      frequencies.write_shapes(open(forged), _ => {}) catch Damaged {} {}
+      _ = answer(:clades, helpers.open(forged)) catch Damaged {} { "" }
+      _ = answer(:shapes, helpers.open(forged)) catch Damaged {} { "" }
       text = unpack(forged) catch Damaged {} { continue }
       expect unpack(pack(text, 60)) == text
     }

@@ -1,13 +1,19 @@
 // Tables of what a packed sample's trees have in common, with tabs between the columns.
+import io
 import ./archive { Archive }
 import ./catalog { CladeId }
+import ./files { Output }
 import ./page { Page }
 import ./printing { Printer }
 import ./range_coder { Damaged }
 
 // Lists every clade, from the catalog alone. The commonest come first, and then the largest. After
 // that they go by first name, and then by which appeared first.
-pub fn write_clades<E>(packed: Archive, write: fn([u8]) fails E) fails E {
+pub fn write_clades(packed: Archive, output: Output) {
+  output.save(write => list_clades(packed, write))
+}
+
+fn list_clades<E>(packed: Archive, write: fn([u8]) fails E) fails E {
   catalog = packed.sorted.catalog
   var ids = List.filled_by(catalog.clades.size, id => u32(id))
   ids.sort_by(
@@ -33,10 +39,14 @@ pub fn write_clades<E>(packed: Archive, write: fn([u8]) fails E) fails E {
 
 // Lists every shape as a tree without lengths. The commonest come first, and then those that
 // appeared first.
-pub fn write_shapes<E>(packed: Archive, write: fn([u8]) fails E) fails E | Damaged {
+pub fn write_shapes(packed: Archive, output: Output) {
+  output.save(write => list_shapes(packed, write))
+}
+
+fn list_shapes<E>(packed: Archive, write: fn([u8]) fails E) fails E | Damaged | io.Error {
   var counts = Map<List<CladeId>, Int>()
   for block in packed.blocks {
-    block.each_shape(packed.sorted, shape => counts.increment(shape))
+    packed.version1_block(block).each_shape(packed.sorted, shape => counts.increment(shape))
   }
 
   var printer = Printer.new(packed.sorted.catalog), page = Page {}

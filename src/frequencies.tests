@@ -1,4 +1,4 @@
-import ./helpers { pack }
+import ./helpers { answer, open, pack }
 import ./model
 
 // The samples here have ten trees.
@@ -17,9 +17,8 @@ test "each clade is listed once, with its exact count, even if the trees are tak
     .map(((group, count)) => plain_row(count, group.join(",") + "\n"))
 
   file = pack(model.text_of(trees), piece_size)
-  var output = List<u8>()
-  write_clades(Archive { ..archive.open(file), blocks: [] }, row => output.extend(row))
-  expect output.utf8_lossy() == "trees\tfrequency\tclade\n" + rows.join("")
+  expect answer(:clades, Archive { ..open(file), blocks: [] })
+    == "trees\tfrequency\tclade\n" + rows.join("")
 }
 
 test "each shape is listed once, with its exact count" (seed: Int, size: u8, piece_size: u16) {
@@ -34,7 +33,5 @@ test "each shape is listed once, with its exact count" (seed: Int, size: u8, pie
     .map(((shape, count)) => plain_row(count, shape))
 
   file = pack(model.text_of(trees), piece_size)
-  var output = List<u8>()
-  write_shapes(archive.open(file), row => output.extend(row))
-  expect output.utf8_lossy() == "trees\tfrequency\tshape\n" + rows.join("")
+  expect answer(:shapes, open(file)) == "trees\tfrequency\tshape\n" + rows.join("")
 }

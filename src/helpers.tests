@@ -1,5 +1,8 @@
 import ./archive
 import ./block_encoder { Encoded, Encoder, RunSize }
+import ./files { Output }
+import ./frequencies
+import ./unpacking
 import ./pieces
 import ./tree_reader { TreeReader }
 
@@ -22,4 +25,35 @@ pub fn encode_block(text: [u8], full_run: RunSize = short_run) -> Encoded {
   }
 
   encoder.finish()
+}
+
+// Collects what's printed, on any core.
+pub locked type Printed { pub bytes: List<u8> = [] }
+
+pub Printed is Stdout {
+  fn write(edit self, data: [u8]) { @bytes.extend(data) }
+
+  fn flush(self) -> Stdout.flush { :done }
+
+  fn write_unbuffered(edit self, data: [u8], _more_ms: Int) -> Stdout.write_unbuffered {
+    @bytes.extend(data)
+    :done
+  }
+}
+
+pub fn open(file: [u8]) -> archive.Archive { archive.open(:memory(file)) }
+
+pub type Query = unpack | clades | shapes
+
+pub fn answer(query: Query, packed: archive.Archive) -> Text {
+  var printed = Printed {}
+  with Stdout = edit printed {
+    match query {
+      :unpack => unpacking.unpack(packed, Output {})
+      :clades => frequencies.write_clades(packed, Output {})
+      :shapes => frequencies.write_shapes(packed, Output {})
+    }
+  }
+
+  printed.bytes.utf8_lossy()
 }

@@ -1,12 +1,15 @@
-// The command line, files and messages. No other module reaches the outside world.
+// The command line and the messages.
 import cli
 import cores
 import io
 import system
-import ./archive { Archive, BadTree, Packer, WrongFormat }
+import ./archive { Archive, BadTree, Packer }
+import ./files { Input, Output, SameFile }
 import ./frequencies
 import ./pieces { Piece, Splitter }
 import ./range_coder { Damaged }
+import ./seal { WrongFormat }
+import ./unpacking
 
 // How much text goes into a block. Larger blocks pack a little tighter, and take more memory.
 const block_text_size = 16 << 20
@@ -26,7 +29,7 @@ data Files {
 Command is cli.Cli
 Files is cli.Cli { input as "FILE", output as "-o --output FILE" }
 
-type Misuse = output_is_input | binary_to_terminal
+data BinaryToTerminal {}
 
 fn main() -> u8 {
   command = cli.read<Command>("treepack") catch e { return cli.report(e) }
@@ -37,9 +40,10 @@ fn main() -> u8 {
       WrongFormat(:not_packed) => report(1, "this isn't a file of packed trees")
       WrongFormat(:unknown_version(version)) => report(1, "can't read format version {version}")
       Damaged(_) => report(1, "the packed file is damaged or incomplete")
-      Misuse(:output_is_input) => report(2, "the output would replace the input")
-      Misuse(:binary_to_terminal) => report(2, "packed trees aren't text, so name a file with -o")
+      SameFile(_) => report(2, "the output would replace the input")
+      BinaryToTerminal(_) => report(2, "packed trees aren't text, so name a file with -o")
       io.Error(error) => report(2, "{error}")
+      NoAnswer(_) => report(2, "interrupted")
     }
   }
 
@@ -48,32 +52,30 @@ fn main() -> u8 {
 
 fn run(command: Command) {
   match command {
-    :pack(files) => pack(files.input?.path(), files.output_path())
-    :unpack(files) => query(files, (packed, write) => packed.unpack(cores.count(), write))
-    :clades(files) => query(files, (packed, write) => frequencies.write_clades(packed, write))
-    :shapes(files) => query(files, (packed, write) => frequencies.write_shapes(packed, write))
+    :pack(names) => pack(names.open(), names.destination())
+    :unpack(names) => unpacking.unpack(names.open_packed(), names.destination())
+    :clades(names) => frequencies.write_clades(names.open_packed(), names.destination())
+    :shapes(names) => frequencies.write_shapes(names.open_packed(), names.destination())
   }
 }
 
-fn Files.output_path(self) -> Path? {
-  output = try @output?.path()
-  if @is_input(output) { fail Misuse.output_is_input }
-  output
-}
+fn Files.destination(self) -> Output { Output { path: @output?.path() } }
 
-// Standard input counts too, if it was redirected from a file.
-fn Files.is_input(self, path: Path) -> Bool {
-  existing = io.stat(path) else return false
-  input = if @input?.path() is some(named) { io.stat(named) } else { io.open_stdin()?.stat() }
-  input is some(found) and found.is_same_file(existing)
-}
+fn Files.open(self) -> Input { files.open(@input?.path(), @destination()) }
 
-fn pack(input: Path?, output: Path?) {
-  if output is none and Terminal.is_terminal(:output) { fail Misuse.binary_to_terminal }
+fn Files.open_packed(self) -> Archive { archive.open(@open().into_source()) }
 
-  var reader = io.reader_or_stdin(input)
+fn pack(take input: Input, output: Output) {
+  if output.path is none and Terminal.is_terminal(:output) { fail BinaryToTerminal {} }
+
+  var reader = match take input {
+    :stream(stream) => stream
+    :seekable(:file(file, _)) => file.into_reader()
+    :seekable(:memory(_)) => panic("nothing has been read yet")
+  }
+
   var splitter = Splitter.new(block_text_size), packer = Packer.new()
-  io.save_or_print(output, write => {
+  output.save(write => {
     var batch = List<Piece>()
     while splitter.next(() => reader.next()) is some(piece) {
       batch.push(piece)
@@ -85,14 +87,6 @@ fn pack(input: Path?, output: Path?) {
   })
 
   io.print_error(summary(packer))
-}
-
-// Opens a packed file, and saves or prints what `answer` writes about it.
-fn query<E>(files: Files, answer: fn(Archive, fn([u8]) fails io.Error) fails E) {
-  output = files.output_path()
-  file = io.reader_or_stdin(files.input?.path()).read_all()
-  packed = archive.open(file)
-  io.save_or_print(output, write => answer(packed, write))
 }
 
 fn summary(packer: Packer) -> Text {

@@ -18,3 +18,8 @@ code=0
 "$PROGRAM" clades -o packed < packed || code=$?
 test "$code" = 2
 "$PROGRAM" unpack < packed | cmp - expected
+
+# A redirected input is read whole even if the output already exists.
+"$PROGRAM" pack -o packed < in
+"$PROGRAM" unpack -o out < packed
+cmp out expected

@@ -17,7 +17,7 @@ import ../range_coder { Damaged, NumberOdds }
 import ./shape_coding
 import ../tree_reader { KeptTree }
 
-pub type Block { pub readonly tree_count: Size, members: [u8], shapes: [u8], lengths: [u8] }
+pub data Block { tree_count: Size, members: List<u8>, shapes: List<u8>, lengths: List<u8> }
 
 // The trees have ids of their own, and `catalog_ids` gives the catalog's id for each of those.
 pub fn encode(trees: [KeptTree], catalog_ids: [CladeId], catalog: Catalog) -> List<u8> {
@@ -45,20 +45,12 @@ pub fn encode(trees: [KeptTree], catalog_ids: [CladeId], catalog: Catalog) -> Li
   output
 }
 
-// Finds the streams of the block that comes next, without decoding them.
-pub fn Block.read(edit input: cursor.Cursor, tree_count: Size) -> Block fails cursor.Error {
-  members = input.length_prefixed()
-  shapes = input.length_prefixed()
-  lengths = input.length_prefixed()
-  Block { tree_count, members, shapes, lengths }
-}
-
-// Returns the block's trees in Newick format, one to a line.
-pub fn Block.unpack(self, sorted: SortedCatalog) -> Page fails Damaged {
+// Prints the block's trees in Newick format, one to a line.
+pub fn Block.unpack(self, sorted: SortedCatalog, edit page: Page) fails Damaged {
   members = @members_by_size(sorted)
   var shapes = shape_coding.Decoder.new(@shapes, members.size)
   var lengths = length_coding.Decoder.new(@lengths, members.size)
-  var printer = Printer.new(sorted.catalog), page = Page {}
+  var printer = Printer.new(sorted.catalog)
   var shown_shape: List<CladeId>? = none, nodes = List<u32>(), tree_lengths = List<Int>()
   var node_of_leaf = List.filled(sorted.catalog.species_count(), u32(0))
   for _ in 0..@tree_count {
@@ -89,7 +81,6 @@ pub fn Block.unpack(self, sorted: SortedCatalog) -> Page fails Damaged {
 
   shapes.finish()
   lengths.finish()
-  page
 }
 
 // Passes on each tree's shape, without decoding any lengths.

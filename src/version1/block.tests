@@ -14,7 +14,10 @@ test "a block's trees come back, from a catalog that has other clades too" (seed
 
   sorted = catalog_coding.decode(catalog_coding.encode(catalog), trees.size)
   var input = cursor.new(bytes)
-  page = Block.read(edit input, ours.size).unpack(sorted)
+  var page = Page {}
+  (members, shapes, lengths) =
+    (input.length_prefixed(), input.length_prefixed(), input.length_prefixed())
+  Block { tree_count: ours.size, members, shapes, lengths }.unpack(sorted, edit page)
   expect page.text().utf8_lossy() == model.standard_text_of(ours)
   expect input.is_at_end()
 }

@@ -1,0 +1,79 @@
+// The input and the output. No other module but main reaches a file.
+import io
+
+// A file of this size or less is simply read in order, as one in /proc has to be.
+const small_file_size = 4096
+
+pub type Input = seekable(Source) | stream(io.Reader)
+
+// The output would replace the input.
+pub data SameFile {}
+
+// Opens a file, or else standard input, which counts as a file if it was redirected from one.
+pub fn open(path: Path?, output: Output) -> Input fails SameFile | io.Error {
+  named = path else {
+    file = io.open_stdin() else return :stream(io.stdin())
+    return input_of(file, output)
+  }
+
+  stat = io.stat(named)
+  if stat?.kind == :file { return input_of(io.open(named), output) }
+  if stat is some(found) { output.refuse_if_same(found) }
+  :stream(io.reader(named))
+}
+
+fn input_of(take file: io.File, output: Output) -> Input {
+  stat = file.stat()
+  output.refuse_if_same(stat)
+  if stat.kind is :file and stat.size > small_file_size {
+    :seekable(:file(file, stat.size))
+  } else {
+    :stream(file.into_reader())
+  }
+}
+
+pub fn Input.into_source(take self) -> Source fails io.Error {
+  match take self {
+    :seekable(source) => source
+    :stream(reader) => :memory(reader.read_all())
+  }
+}
+
+// An input that any core can read, at any offset.
+pub type Source = file(io.File, Size) | memory(List<u8>)
+
+pub fn Source.size(self) -> Size {
+  match self {
+    :file(_, size) => size
+    :memory(bytes) => bytes.size
+  }
+}
+
+// The range has to be inside the source.
+pub fn Source.read(self, at: Size, edit into: [u8]) fails io.Error {
+  match self {
+    :file(file, _) => if file.read_at(at, edit into) < into.size { fail file.error(:busy) }
+    :memory(bytes) => into.copy_from(bytes[at..at + into.size])
+  }
+}
+
+// Returns `count` bytes, or as many as there are.
+pub fn Source.bytes(self, at: Size, count: Size) -> List<u8> fails io.Error {
+  var bytes = List.filled(min(count, @size() - at), u8(0))
+  @read(at, edit bytes)
+  bytes
+}
+
+// A file that's replaced whole or not at all, or else standard output.
+pub data Output { path: Path? = none }
+
+pub fn Output.save<E>(self, fill: fn(fn([u8]) fails io.Error) fails E | io.Error)
+    fails E | io.Error {
+  io.save_or_print(@path, fill)
+}
+
+fn Output.refuse_if_same(self, input: io.Stat) {
+  if @path is some(path) and io.stat(path) is some(existing) and existing.is_same_file(input) {
+    fail SameFile {}
+  }
+}

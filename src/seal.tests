@@ -1,0 +1,25 @@
+fn sealed(body: [u8]) -> List<u8> {
+  var file = concat([magic, [latest_version], body])
+  file.put_le32(crc.crc32(0, file))
+  file
+}
+
+test "adding up in parts gives the checksum of the whole" (bytes: List<u8>, part_size: u8) {
+  expect checksum_in_parts(:memory(bytes), bytes.size, 1 + Int(part_size) % 20)
+    == crc.crc32(0, bytes)
+}
+
+test "so it does when a part takes several reads" {
+  bytes = "not all the same".bytes.repeat(40_001)
+  expect checksum_in_parts(:memory(bytes), bytes.size, 300_000) == crc.crc32(0, bytes)
+}
+
+test "a changed byte is noticed in any part" {
+  file = sealed("a body that fills several parts")
+  expect check(:memory(file), 9) == latest_version
+  for at in 0..file.size {
+    var damaged = copy file
+    damaged[at] ^= 3
+    expect check(:memory(damaged), 9) fails
+  }
+}

@@ -1,0 +1,58 @@
+// Prints a packed file's trees, on all cores.
+import ./archive { Archive, Extent, Span }
+import ./block_decoder { Decoder, Run }
+import ./conveyor
+import ./files { Output }
+import ./page { Page }
+import ./run_printing { RunPrinter }
+
+// A tray has one run, or a whole block of version 1.
+data Tray { extent: Extent? = none, run: Run = Run {}, page: Page = Page {} }
+
+locked port Trays = conveyor.Belt<Tray>
+
+pub fn unpack(packed: Archive, output: Output) {
+  with Trays = conveyor.new<Tray>() {
+    conveyor.with_workers(
+      Trays,
+      packed.tree_count,
+      () => RunPrinter.new(packed.sorted.catalog),
+      (edit printer, edit tray) => print(packed, edit printer, edit tray),
+      () => output.save(write => {
+        var progress = Progress {}
+        conveyor.run(
+          Trays,
+          Tray {},
+          2,
+          (edit tray) => progress.load(packed, edit tray),
+          (edit tray) => write(tray.page.text()),
+        )
+      }),
+    )
+  }
+}
+
+type Progress { next_block: Size = 0, decoder: Decoder? = none }
+
+fn Progress.load(edit self, packed: Archive, edit tray: Tray) -> Bool {
+  while not (edit @decoder is some(decoder) and decoder.next(edit tray.run)) {
+    extent = packed.blocks.get(@next_block) else return false
+    @next_block += 1
+    if packed.version == 1 { break }
+    @decoder = packed.decoder(extent)
+  }
+
+  tray.extent = packed.blocks[@next_block - 1]
+  true
+}
+
+fn print(packed: Archive, edit printer: RunPrinter, edit tray: Tray) {
+  extent = tray.extent else panic("the tray was loaded")
+  tray.page.clear()
+  if packed.version == 1 {
+    return packed.version1_block(extent).unpack(packed.sorted, edit tray.page)
+  }
+
+  rows = Span { at: extent.values.at + tray.run.rows_at, size: tray.run.half_sizes.sum() }
+  printer.print(tray.run, packed.bytes(rows), edit tray.page)
+}
