@@ -24,7 +24,7 @@ pub fn new<T: Owned>() -> Belt<T> {
   }
 }
 
-// Calls `drive`, which calls `run`, while workers take the trays. There's no more of them than of
+// Calls `drive`, which calls `run`, while workers take the trays. There are no more of them than of
 // jobs, where that's known. If anything fails, so does this.
 pub inline fn with_workers<T: Owned, S, E: Copy>(
   belt: port Belt<T>,
@@ -49,13 +49,14 @@ pub inline fn with_workers<T: Owned, S, E: Copy>(
   })
 }
 
-// Loads trays until `load` returns false, and unloads them in that order. New trays are copies of
-// `empty`. There's at most one for each core and `spare_count` more.
+// Loads trays until `load`, which is given how many came before, returns false, and unloads them in
+// that order. New trays are copies of `empty`. There's at most one for each core and `spare_count`
+// more.
 pub fn run<T: Owned + Copy, E>(
   belt: port Belt<T>,
   empty: T,
   spare_count: Int,
-  load: fn(edit T) -> Bool fails E,
+  load: fn(Size, edit T) -> Bool fails E,
   unload: fn(edit T) fails E,
 ) fails E | NoAnswer {
   max_trays = cores.count() + spare_count
@@ -74,7 +75,7 @@ pub fn run<T: Owned + Copy, E>(
     }
 
     var tray = (take returned) else copy empty
-    has_more = has_more and load(edit tray)
+    has_more = has_more and load(loaded_count, edit tray)
     if has_more {
       belt.put((loaded_count, tray))
       loaded_count += 1

@@ -15,13 +15,13 @@ fn expect_squares(job_count: Int, unlucky: Int?) {
         tray *= tray
       },
       () => {
-        var next = 0, results = List<Int>()
+        var results = List<Int>()
         run(
           Numbers,
           0,
           2,
-          (edit tray) => {
-            (tray, next) = (next, next + 1)
+          (number, edit tray) => {
+            tray = number
             tray < job_count
           },
           (edit tray) => results.push(tray),

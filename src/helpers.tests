@@ -2,6 +2,7 @@ import ./archive
 import ./block_encoder { Encoded, Encoder, RunSize }
 import ./files { Output }
 import ./frequencies
+import ./shape_counts
 import ./unpacking
 import ./pieces
 import ./tree_reader { TreeReader }
@@ -51,7 +52,7 @@ pub fn answer(query: Query, packed: archive.Archive) -> Text {
     match query {
       :unpack => unpacking.unpack(packed, Output {})
       :clades => frequencies.write_clades(packed, Output {})
-      :shapes => frequencies.write_shapes(packed, Output {})
+      :shapes => shape_counts.write(packed, Output {})
     }
   }
 

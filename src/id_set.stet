@@ -58,6 +58,14 @@ pub simd fn IdSet.list_into(edit self, edit ids: List<u32>) {
   }
 }
 
+// Visits the words of the set's bitset that aren't empty, in order.
+pub inline fn IdSet.each_word(edit self, visit: fn(u32, u64)) {
+  if @sorted_count < @in_use.size { @tidy() }
+  for index in @in_use {
+    if @words[index] != 0 { visit(index, @words[index]) }
+  }
+}
+
 // A few empty words are kept, since their ids often come back.
 fn IdSet.tidy(edit self) {
   empty_count = @in_use.count(index => @words[index] == 0)

@@ -9,6 +9,7 @@ import ./frequencies
 import ./pieces { Piece, Splitter }
 import ./range_coder { Damaged }
 import ./seal { WrongFormat }
+import ./shape_counts
 import ./unpacking
 
 // How much text goes into a block. Larger blocks pack a little tighter, and take more memory.
@@ -55,7 +56,7 @@ fn run(command: Command) {
     :pack(names) => pack(names.open(), names.destination())
     :unpack(names) => unpacking.unpack(names.open_packed(), names.destination())
     :clades(names) => frequencies.write_clades(names.open_packed(), names.destination())
-    :shapes(names) => frequencies.write_shapes(names.open_packed(), names.destination())
+    :shapes(names) => shape_counts.write(names.open_packed(), names.destination())
   }
 }
 

@@ -24,7 +24,7 @@ pub fn unpack(packed: Archive, output: Output) {
           Trays,
           Tray {},
           2,
-          (edit tray) => progress.load(packed, edit tray),
+          (_, edit tray) => progress.load(packed, edit tray),
           (edit tray) => write(tray.page.text()),
         )
       }),

@@ -83,13 +83,14 @@ pub fn Block.unpack(self, sorted: SortedCatalog, edit page: Page) fails Damaged 
   lengths.finish()
 }
 
-// Passes on each tree's shape, without decoding any lengths.
-pub fn Block.each_shape(self, sorted: SortedCatalog, visit: fn([CladeId])) fails Damaged {
+// Passes on the clades that only one of each tree and the one before has. It decodes no lengths.
+pub fn Block.each_turnover<E>(self, sorted: SortedCatalog, visit: fn([CladeId]) fails E)
+    fails E | Damaged {
   members = @members_by_size(sorted)
   var shapes = shape_coding.Decoder.new(@shapes, members.size)
   for _ in 0..@tree_count {
     shapes.advance()
-    visit(catalog_shape(shapes.latest(), members))
+    visit(shapes.turnover().map(id => members[id]))
   }
 
   shapes.finish()

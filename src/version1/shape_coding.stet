@@ -110,6 +110,13 @@ pub fn Decoder.advance(edit self) fails Damaged {
 
 pub fn Decoder.latest(self) -> [CladeId] { @model.window.shape(0) }
 
+// Returns the clades that only one of the latest two trees has.
+pub fn Decoder.turnover(self) -> List<CladeId> {
+  recent = @model.window
+  recent.shape(0).filter(id => not recent.has(1, id))
+    + recent.shape(1).filter(id => not recent.has(0, id))
+}
+
 pub fn Decoder.finish(self) fails Damaged { @coder.finish() }
 
 fn Decoder.read_set(edit self, edit ids: List<CladeId>, low: Size, high: Size) fails Damaged {
