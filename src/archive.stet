@@ -7,75 +7,59 @@
 //   4 bytes  the CRC-32 of everything before it, lowest byte first
 //
 // The catalog comes last, so that a sample can be packed in one pass, from a pipe into a pipe.
+// Version 1 differs only inside its blocks. It's still read, but no longer written.
 import crc
 import cursor
 import io
 import leb128
-import parallel
-import ./version1/block { Block }
+import ./block_decoder { Decoder }
+import ./block_encoder { Encoded }
 import ./catalog { Catalog }
 import ./catalog_coding { SortedCatalog }
-import ./block_decoder { Decoder }
 import ./files { Source }
-import ./newick
-import ./pieces { Piece, Position }
+import ./memo { Memo }
 import ./range_coder { Damaged }
 import ./seal { WrongFormat }
-import ./tree_reader
+import ./version1/block { Block }
 
-pub data BadTree { position: Position, problem: newick.Problem }
-
-pub type Packer {
+pub type Writer {
   pub readonly catalog: Catalog,
-  pub readonly tree_count: Int = 0,
-  pub readonly annotation_count: Int = 0,
-  pub readonly text_size: Int = 0,
-  pub readonly packed_size: Int = 0,
+  pub readonly size: Int = 0,
+  unions: Memo,
   checksum: u32 = 0,
-  output: List<u8>,  // What hasn't been handed out yet.
+  pending: List<u8>,  // What hasn't been written yet.
 }
 
-pub fn Packer.new() -> Packer {
-  Packer { catalog: Catalog.new(), output: concat([seal.magic, [1]]) }
-}
-
-// Packs each piece as a block, on all cores, and returns the next bytes of the file.
-pub fn Packer.add(edit self, batch: [Piece]) -> List<u8> fails BadTree {
-  samples = parallel.map(batch, parse)
-  catalog_ids = samples.map(sample => @catalog.merge(sample.catalog))
-  blocks =
-    parallel.filled_by(samples.size, i => block.encode(samples[i].trees, catalog_ids[i], @catalog))
-
-  for i, sample in samples {
-    @text_size += batch[i].text.size
-    @tree_count += sample.trees.size
-    @annotation_count += sample.annotation_count
-    if sample.trees.is_empty() { continue }
-    leb128.put(edit @output, u64(sample.trees.size))
-    @output.extend(blocks[i])
+pub fn Writer.new() -> Writer {
+  Writer {
+    catalog: Catalog.new(),
+    unions: Memo.new(),
+    pending: concat([seal.magic, [seal.latest_version]]),
   }
-
-  @hand_out()
 }
 
-// Returns the last bytes of the file.
-pub fn Packer.finish(edit self) -> List<u8> {
-  @output.push(0)
-  @output.append(catalog_coding.encode(@catalog))
-  @output.put_le32(crc.crc32(@checksum, @output))
-  @hand_out()
+pub fn Writer.add<E>(edit self, encoded: Encoded, write: fn([u8]) fails E) fails E {
+  if encoded.tree_count == 0 { return }
+
+  ids = @catalog.add_listing(encoded.members, edit @unions)
+  leb128.put(edit @pending, u64(encoded.tree_count))
+  cursor.put_length_prefixed(edit @pending, block_encoder.encode_members(ids))
+  cursor.put_length_prefixed(edit @pending, encoded.script)
+  leb128.put(edit @pending, u64(encoded.rows.size))
+  @hand_out(@pending.take(), write)
+  @hand_out(encoded.rows, write)
 }
 
-fn Packer.hand_out(edit self) -> List<u8> {
-  @checksum = crc.crc32(@checksum, @output)
-  @packed_size += @output.size
-  @output.take()
+pub fn Writer.finish<E>(edit self, write: fn([u8]) fails E) fails E {
+  @hand_out(@pending.take() + [0], write)
+  @hand_out(catalog_coding.encode(@catalog), write)
+  @hand_out(@checksum.le_bytes(), write)
 }
 
-fn parse(piece: Piece) -> tree_reader.Sample fails BadTree {
-  tree_reader.read_sample(piece.text) catch e {
-    fail BadTree { position: piece.start.after(piece.text[..e.offset]), problem: e.problem }
-  }
+fn Writer.hand_out<E>(edit self, bytes: [u8], write: fn([u8]) fails E) fails E {
+  @checksum = crc.crc32(@checksum, bytes)
+  @size += bytes.size
+  write(bytes)
 }
 
 pub data Archive {

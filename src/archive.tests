@@ -1,6 +1,9 @@
 import random
 import ./helpers { answer, pack }
 import ./model
+import ./packing { Sizes }
+import ./pieces { Position }
+import ./block_packer { BadTree }
 
 fn unpack(file: [u8]) -> Text { answer(:unpack, open(:memory(file))) }
 
@@ -16,14 +19,15 @@ test "a block of more trees than the window holds" {
 
 test "a sample may have no trees" { expect unpack(pack(each("", "\n", "[none]"), 10)) == "" }
 
-test "neither the order of children nor the number of cores changes a byte" (
+test "neither the order of children nor the size of the reads changes a byte" (
   seed: Int,
   piece_size: u16,
 ) {
   var rng = random.new(seed)
   trees = model.sample(seed, 12, 15)
   shuffled = trees.map(tree => tree.shuffled(edit rng))
-  expect pack(model.text_of(trees), piece_size, 1) == pack(model.text_of(shuffled), piece_size, 4)
+  expect pack(model.text_of(trees), piece_size, 1)
+    == pack(model.text_of(shuffled), piece_size, 4000)
 }
 
 test "the first bad tree is reported by its place in the whole input" {
@@ -33,13 +37,18 @@ test "the first bad tree is reported by its place in the whole input" {
   }
 }
 
-// In pieces of 60 bytes, this makes two blocks, and uses every part of the format.
+// In blocks of 60 bytes, this makes several, and uses every part of the format.
 const small_sample = """
   ((ab:10,ac:20):5,(d:7,'e f':8):9);
   ((ab:10,d:6):4,(ac:25,'e f':-8):9):3;
   ((ab:11,ac:20):5,(d:7,'e f':8):9);
   (ab:1000000,d:7,g:0);
   ((ab:12,ac:20):5,(d:7,'e f':8):9);
+  ((ab:1,d:1):2,g:3);
+  ((ab:1,d:1):2,g:3);
+  ((ab:1,d:1):2,g:3);
+  ((ab:4,d:4):5,g:9);
+  (ab:8,(d:2,g:2):6);
 
   """
 
@@ -84,5 +93,12 @@ const version1_file: [u8] = embed "../test/golden/version1.tpak"
 // files stopped opening. A change that fails here needs a new format version.
 test "a file that version 1 wrote still gives its trees" {
   expect unpack(version1_file).bytes == version1_trees
-  expect pack(version1_trees, 1 << 20) == version1_file
+}
+
+const version2_trees: [u8] = embed "../test/golden/version2.nwk"
+const version2_file: [u8] = embed "../test/golden/version2.tpak"
+
+test "a file that version 2 wrote still gives its trees" {
+  expect unpack(version2_file).bytes == version2_trees
+  expect helpers.pack_with(version2_trees, Sizes {}) == version2_file
 }

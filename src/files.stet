@@ -1,4 +1,4 @@
-// The input and the output. No other module but main reaches a file.
+// The input and the output. No other module reaches a file.
 import io
 
 // A file of this size or less is simply read in order, as one in /proc has to be.
@@ -37,6 +37,14 @@ pub fn Input.into_source(take self) -> Source fails io.Error {
     :seekable(source) => source
     :stream(reader) => :memory(reader.read_all())
   }
+}
+
+// Appends the next bytes to the text. Returns false at the end of the input.
+pub fn read_more(edit reader: io.Reader, edit text: List<u8>) -> Bool fails io.Error {
+  if reader.fill(1) == 0 { return false }
+  text.extend(reader.buffered())
+  reader.skip(reader.buffered().size)
+  true
 }
 
 // An input that any core can read, at any offset.

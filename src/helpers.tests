@@ -4,16 +4,21 @@ import ./files { Output }
 import ./frequencies
 import ./shape_counts
 import ./unpacking
-import ./pieces
+import ./packing
 import ./tree_reader { TreeReader }
 
-// Packs a text in memory. A small `piece_size` makes many blocks out of a few trees.
-pub fn pack(text: [u8], piece_size: Size, batch_size: Size = 3) -> List<u8> {
-  var splitter = pieces.Splitter.new(piece_size), unread: List<u8>? = text.list()
-  var all = List<pieces.Piece>(), packer = archive.Packer.new(), file = List<u8>()
-  while splitter.next(() => unread.take()) is some(piece) { all.push(piece) }
-  for batch in all.chunks(batch_size) { file.append(packer.add(batch)) }
-  file + packer.finish()
+// Packs a text in memory. A small `block_size` makes many blocks out of a few trees.
+pub fn pack(text: [u8], block_size: Size, read_size: Size = 50) -> List<u8> {
+  pack_with(text, packing.Sizes { block: max(block_size, 1), read: read_size, run: short_run })
+}
+
+pub fn pack_with(text: [u8], sizes: packing.Sizes) -> List<u8> {
+  var printed = Printed {}
+  with Stdout = edit printed {
+    packing.pack_file(:memory(text), sizes, Output {}, _ => {})
+  }
+
+  printed.bytes
 }
 
 pub const short_run = RunSize { trees: 5, nodes: 1 }

@@ -1,19 +1,16 @@
 // The command line and the messages.
 import cli
-import cores
 import io
 import system
-import ./archive { Archive, BadTree, Packer }
+import ./archive { Archive }
+import ./block_packer { BadTree }
 import ./files { Input, Output, SameFile }
 import ./frequencies
-import ./pieces { Piece, Splitter }
+import ./packing { Sizes, Totals }
 import ./range_coder { Damaged }
 import ./seal { WrongFormat }
 import ./shape_counts
 import ./unpacking
-
-// How much text goes into a block. Larger blocks pack a little tighter, and take more memory.
-const block_text_size = 16 << 20
 
 // Packs large samples of rooted trees, in Newick format with integer branch lengths.
 type Command =
@@ -68,36 +65,16 @@ fn Files.open_packed(self) -> Archive { archive.open(@open().into_source()) }
 
 fn pack(take input: Input, output: Output) {
   if output.path is none and Terminal.is_terminal(:output) { fail BinaryToTerminal {} }
-
-  var reader = match take input {
-    :stream(stream) => stream
-    :seekable(:file(file, _)) => file.into_reader()
-    :seekable(:memory(_)) => panic("nothing has been read yet")
-  }
-
-  var splitter = Splitter.new(block_text_size), packer = Packer.new()
-  output.save(write => {
-    var batch = List<Piece>()
-    while splitter.next(() => reader.next()) is some(piece) {
-      batch.push(piece)
-      if batch.size >= cores.count() { write(packer.add(batch.take())) }
-    }
-
-    write(packer.add(batch))
-    write(packer.finish())
-  })
-
-  io.print_error(summary(packer))
+  packing.pack(input, Sizes {}, output, totals => io.print_error(summary(totals)))
 }
 
-fn summary(packer: Packer) -> Text {
-  trees = packer.tree_count.with_noun("tree", "trees")
-  species = packer.catalog.species_count().with_commas()
-  clades = packer.catalog.clades.size.with_noun("clade", "clades")
-  sizes = "{packer.text_size.with_commas()} -> {packer.packed_size.with_commas()} bytes"
-  var text = "{trees}, {species} species, {clades}: {sizes}"
-  if packer.annotation_count > 0 {
-    text += "\ncomments and labels of ancestors left out: {packer.annotation_count.with_commas()}"
+fn summary(totals: Totals) -> Text {
+  trees = totals.trees.with_noun("tree", "trees")
+  clades = totals.clades.with_noun("clade", "clades")
+  sizes = "{totals.text_size.with_commas()} -> {totals.packed_size.with_commas()} bytes"
+  var text = "{trees}, {totals.species.with_commas()} species, {clades}: {sizes}"
+  if totals.annotations > 0 {
+    text += "\ncomments and labels of ancestors left out: {totals.annotations.with_commas()}"
   }
 
   text

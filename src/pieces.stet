@@ -1,9 +1,5 @@
 // Cuts a stream of Newick text into pieces of whole trees, which can then be parsed side by side.
 
-const byte_order_mark: [u8] = [0xef, 0xbb, 0xbf]
-
-pub data Piece { text: List<u8>, start: Position }
-
 // Columns count bytes.
 pub data Position { line: Int = 1, column: Int = 1 }
 
@@ -12,8 +8,14 @@ pub fn Position.after(self, text: [u8]) -> Position {
   Position { line: @line + text.count(byte => byte == '\n'), column: text.size - last_break }
 }
 
+// Returns the position that's `relative` when counted from this one.
+pub fn Position.then(self, relative: Position) -> Position {
+  column = if relative.line == 1 { @column + relative.column - 1 } else { relative.column }
+  Position { line: @line + relative.line - 1, column }
+}
+
 // A semicolon ends a tree only where it's outside quotes and comments.
-type Context = tree | quote | comment
+pub type Context = tree | quote | comment
 
 const special_in_tree = ascii_set(";'[")
 
@@ -21,38 +23,50 @@ const special_in_tree = ascii_set(";'[")
 // apostrophe from drawing the rest of the input into memory.
 const special_in_quote = ascii_set("'\n")
 
-pub type Splitter { piece_size: Size, pending: List<u8> = [], start: Position = Position {} }
+pub type Splitter { piece_size: Size, pending: List<u8> = [], offset: Size = 0 }
 
-// Each piece ends with the first tree that brings it to at least this many bytes.
+// Each piece ends with the first tree that reaches the next multiple of this size.
 pub fn Splitter.new(piece_size: Size) -> Splitter { Splitter { piece_size } }
 
-// `read_chunk` returns none at the end of the input, and whenever it's called after that.
-pub fn Splitter.next<E>(edit self, read_chunk: fn() -> List<u8>? fails E) -> Piece? fails E {
-  var text = @pending.take(), scanned = 0, context = Context.tree
+// Replaces the text with the next piece, or returns false if there's none. `read_more` appends some
+// input. It returns false at the end of the input, and whenever it's called after that.
+pub fn Splitter.next<E>(
+  edit self,
+  edit text: List<u8>,
+  read_more: fn(edit List<u8>) -> Bool fails E,
+) -> Bool fails E {
+  text.clear()
+  text.extend(@pending)
+  var scanned = 0, context = Context.tree
   loop {
     if find_tree_end(text[scanned..], edit context) is some(size) {
       scanned += size
-      if scanned >= @piece_size { break }
+      if scanned >= @piece_size - @offset % @piece_size { break }
     } else {
       scanned = text.size
-      chunk = read_chunk() else break
-      text.extend(chunk)
+      if not read_more(edit text) { break }
     }
   }
 
-  if text.is_empty() { return none }
   @pending = text.split_off(scanned)
-  start = @start
-  if start == Position {} and text.starts_with(byte_order_mark) {
-    text.remove_range(0, byte_order_mark.size)
-  }
+  @offset += scanned
+  scanned > 0
+}
 
-  @start = start.after(text)
-  Piece { text, start }
+// Returns the context at the end of a text, if its last line starts outside any comment.
+pub fn context_after(text: [u8]) -> Context {
+  var context = Context.tree, at = text.find_last('\n') else 0
+  while find_tree_end(text[at..], edit context) is some(size) { at += size }
+  context
+}
+
+pub fn tree_end(text: [u8]) -> Size? {
+  var context = Context.tree
+  find_tree_end(text, edit context)
 }
 
 // Returns the offset just past the first semicolon that ends a tree.
-fn find_tree_end(text: [u8], edit context: Context) -> Size? {
+pub fn find_tree_end(text: [u8], edit context: Context) -> Size? {
   var at = 0
   loop {
     at += try match context {

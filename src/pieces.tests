@@ -1,8 +1,12 @@
 fn split(text: [u8], piece_size: Size, chunk_size: Size) -> List<(Text, Int, Int)> {
   var splitter = Splitter.new(piece_size), chunks = text.chunks(chunk_size)
-  var found = List<(Text, Int, Int)>()
-  while splitter.next(() => chunks.next().map(chunk => chunk.list())) is some(piece) {
-    found.push((piece.text.utf8_lossy(), piece.start.line, piece.start.column))
+  var found = List<(Text, Int, Int)>(), piece = List<u8>(), start = Position {}
+  while splitter.next(edit piece, (edit so_far) => {
+    so_far.extend(chunks.next() else return false)
+    true
+  }) {
+    found.push((piece.utf8_lossy(), start.line, start.column))
+    start = start.then(Position {}.after(piece))
   }
 
   found
@@ -18,8 +22,4 @@ test "pieces end only where trees do, however the input arrives" {
 
 test "a stray apostrophe doesn't swallow the later trees" {
   expect split("it's;\nb;\nc;", 1, 100) == [("it's;\nb;", 1, 1), ("\nc;", 2, 3)]
-}
-
-test "a byte order mark is dropped" {
-  expect split(concat([byte_order_mark, "a;b;"]), 1, 2) == [("a;", 1, 1), ("b;", 1, 3)]
 }

@@ -1,0 +1,128 @@
+// Packs a stretch of the input as one block. It reads through a buffer that's small enough to stay
+// in the processor's cache, and codes each tree as soon as it's read.
+import io
+import ./block_encoder { Encoded, Encoder, RunSize }
+import ./files { Source }
+import ./newick
+import ./pieces { Position }
+import ./scanner { margin }
+import ./tree_reader { TreeReader }
+
+const byte_order_mark: [u8] = [0xef, 0xbb, 0xbf]
+
+// The reader's catalog saves work in later blocks, so it's kept until it has about this many words.
+const max_kept_words = 1 << 19
+
+pub data BadTree { position: Position, problem: newick.Problem }
+
+pub data PackedBlock {
+  encoded: Encoded = Encoded {},
+  end: Size = 0,
+  text_size: Size = 0,
+  end_position: Position = Position {},  // This counts from the block's start.
+  annotation_count: Int = 0,
+}
+
+pub type BlockPacker { reader: TreeReader, buffer: Buffer, full_run: RunSize }
+
+pub fn BlockPacker.new(read_size: Size, full_run: RunSize) -> BlockPacker {
+  BlockPacker { reader: TreeReader.new(), buffer: Buffer { read_size }, full_run }
+}
+
+// Replaces the block with the trees from `start` up to the first that ends at `limit` or later. A
+// bad tree's position counts from `start`. `is_first` says that the whole input begins there.
+pub fn BlockPacker.pack(
+  edit self,
+  source: Source,
+  start: Size,
+  limit: Size,
+  is_first: Bool,
+  edit block: PackedBlock,
+) fails BadTree | io.Error {
+  text_start = if is_first { check_opening(source) } else { start }
+  var encoder = Encoder.new(@full_run, block.encoded.rows.take()), position = Position {}
+  edit buffer = @buffer
+  buffer.restart(text_start)
+  var last_size = 0
+  loop {
+    if buffer.text().size <= 2 * last_size { _ = buffer.read_more(source) }
+    blank_count = buffer.text().skip(0, newick.blanks)
+    position = position.after(buffer.text()[..blank_count])
+    buffer.at += blank_count
+    if @reader.scan(buffer.padded_text()) is some(size) {
+      position.column += size
+      last_size = size
+    } else {
+      while pieces.tree_end(buffer.text()) is none and buffer.read_more(source) {}
+      text = buffer.text()
+      parsed = @reader.parse(text) catch e {
+        fail BadTree { position: position.after(text[..e.offset]), problem: e.problem }
+      }
+
+      last_size = parsed else {
+        buffer.at += text.size
+        break
+      }
+
+      position = position.after(text[..last_size])
+    }
+
+    encoder.put(@reader.tree(), @reader.catalog)
+    buffer.at += last_size
+    if buffer.offset() >= limit { break }
+  }
+
+  block = PackedBlock {
+    encoded: encoder.finish(),
+    end: buffer.offset(),
+    text_size: buffer.offset() - text_start,
+    end_position: position,
+    annotation_count: @reader.take_annotation_count(),
+  }
+
+  sets = @reader.catalog.sets
+  if sets.size * (sets.width + 5) > max_kept_words { @reader = TreeReader.new() }
+}
+
+// Returns where the text starts, after any byte order mark.
+fn check_opening(source: Source) -> Size {
+  opening = source.bytes(0, 128)
+  text = opening.strip_prefix(byte_order_mark) else opening[..]
+  if newick.is_nexus(text) { fail BadTree { position: Position {}, problem: :nexus } }
+  opening.size - text.size
+}
+
+// Its unused text is `bytes[at..end]`, and the source's next byte is at `next`.
+type Buffer {
+  read_size: Size,
+  bytes: List<u8> = List.filled(margin, u8(0)),
+  at: Size = 0,
+  end: Size = 0,
+  next: Size = 0,
+}
+
+fn Buffer.restart(edit self, offset: Size) {
+  (@at, @end, @next) = (0, 0, offset)
+  @bytes[..margin].fill(0)
+}
+
+fn Buffer.offset(self) -> Size { @next - @text().size }
+
+fn Buffer.text(self) -> [u8] { @bytes[@at..@end] }
+
+fn Buffer.padded_text(self) -> [u8] { @bytes[@at..@end + margin] }
+
+// At least doubles the text, if the source has that much. Returns false if it has no more.
+fn Buffer.read_more(edit self, source: Source) -> Bool fails io.Error {
+  kept = @text().size
+  count = min(max(@read_size, 3 * kept), source.size() - @next)
+  if count == 0 { return false }
+
+  @bytes.copy_items(@at, 0, kept)
+  (@at, @end) = (0, kept + count)
+  @bytes.grow_to(@end + margin, 0)
+  source.read(@next, edit @bytes[kept..@end])
+  @bytes[@end..@end + margin].fill(0)
+  @next += count
+  true
+}

@@ -1,0 +1,204 @@
+// Packs a sample on all cores.
+//
+// A block ends with the first tree that reaches the next multiple of the block size in the input.
+// So the packed bytes don't depend on the number of cores, or on whether the input is a pipe.
+import io
+import ./archive { Writer }
+import ./block_encoder { RunSize }
+import ./block_packer { BadTree, BlockPacker, PackedBlock }
+import ./conveyor
+import ./files { Input, Output, Source }
+import ./pieces { Position, Splitter }
+
+pub data Sizes {
+  // A tree's reference is in its own block, so larger blocks pack a little tighter.
+  block: Size = 16 << 20,
+  read: Size = 128 << 10,
+
+  // Longer runs pack a little tighter, and take more memory to unpack.
+  run: RunSize = RunSize { trees: 32, nodes: 40_000 },
+}
+
+pub data Totals {
+  trees: Int = 0,
+  species: Int = 0,
+  clades: Int = 0,
+  annotations: Int = 0,
+  text_size: Int = 0,
+  packed_size: Int = 0,
+}
+
+data Tray {
+  number: Size = 0,
+  piece: List<u8> = [],  // The block's text, if the input has to be read in order.
+  start: Size? = none,   // Where the block starts in the file or the piece, if it was packed.
+  block: PackedBlock = PackedBlock {},
+}
+
+locked port Trays = conveyor.Belt<Tray>
+
+// A reader can't be shared, so the driver takes it from here.
+locked port Handover = Held { take_reader }
+
+type Held { reader: io.Reader? }
+
+fn Held.take_reader(edit self) -> io.Reader? { @reader.take() }
+
+// Calls `report` once the output is complete.
+pub fn pack(take input: Input, sizes: Sizes, output: Output, report: concurrent fn(Totals)) {
+  match take input {
+    :seekable(file) => pack_file(file, sizes, output, report)
+    :stream(reader) => with Handover = Held { reader } { pack_stream(sizes, output, report) }
+  }
+}
+
+pub fn pack_file(file: Source, sizes: Sizes, output: Output, report: concurrent fn(Totals)) {
+  block_count = file.size().ceil_div(sizes.block)
+  with Trays = conveyor.new<Tray>() {
+    conveyor.with_workers(
+      Trays,
+      block_count,
+      () => sizes.new_packer(),
+      (edit packer, edit tray) => {
+        tray.start = guess_start(file, tray.number * sizes.block, sizes)
+        try_to_pack(file, (tray.number + 1) * sizes.block, sizes, edit packer, edit tray)
+      },
+      () => {
+        var progress = Progress {}, offset: Size = 0
+        output.save(write => {
+          conveyor.run(
+            Trays,
+            Tray {},
+            1,
+            (number, edit tray) => {
+              tray.number = number
+              number < block_count
+            },
+            (edit tray) => {
+              limit = (tray.number + 1) * sizes.block
+
+              // The last block ran right past this one.
+              if offset >= min(limit, file.size()) { return }
+              progress.add(file, offset, limit, sizes, edit tray, write)
+              offset = tray.block.end
+            },
+          )
+
+          progress.finish(write)
+        })
+
+        report(progress.totals)
+      },
+    )
+  }
+}
+
+fn pack_stream(sizes: Sizes, output: Output, report: concurrent fn(Totals)) {
+  with Trays = conveyor.new<Tray>() {
+    conveyor.with_workers(
+      Trays,
+      Int.max_value(),
+      () => sizes.new_packer(),
+      (edit packer, edit tray) => {
+        tray.start = 0
+        piece = Source.memory(tray.piece.take())
+        try_to_pack(piece, piece.size(), sizes, edit packer, edit tray)
+        if take piece is :memory(text) { tray.piece = text }
+      },
+      () => {
+        var progress = Progress {}, splitter = Splitter.new(sizes.block)
+        var reader = Handover.take_reader() else panic("there is one driver")
+        output.save(write => {
+          conveyor.run(
+            Trays,
+            Tray {},
+            1,
+            (number, edit tray) => {
+              tray.number = number
+              splitter.next(edit tray.piece, (edit text) => files.read_more(edit reader, edit text))
+            },
+            (edit tray) => {
+              piece = Source.memory(tray.piece.take())
+              progress.add(piece, 0, piece.size(), sizes, edit tray, write)
+              if take piece is :memory(text) { tray.piece = text }
+            },
+          )
+
+          progress.finish(write)
+        })
+
+        report(progress.totals)
+      },
+    )
+  }
+}
+
+fn Sizes.new_packer(self) -> BlockPacker { BlockPacker.new(@read, @run) }
+
+// Returns where the first tree to reach this offset ends. That's a guess, since a comment might
+// have opened on an earlier line, and it's none if the tree seems to be longer than a block.
+fn guess_start(file: Source, offset: Size, sizes: Sizes) -> Size? {
+  if offset == 0 { return 0 }
+
+  look_back = min(offset - 1, sizes.read / 8)
+  var context = pieces.context_after(file.bytes(offset - 1 - look_back, look_back))
+  for at in offset - 1..min(offset + sizes.block, file.size()) by 4096 {
+    if pieces.find_tree_end(file.bytes(at, 4096), edit context) is some(size) { return at + size }
+  }
+
+  none
+}
+
+// A bad tree is left for the driver to find again, since it may only come of a wrong guess.
+fn try_to_pack(
+  source: Source,
+  limit: Size,
+  sizes: Sizes,
+  edit packer: BlockPacker,
+  edit tray: Tray,
+) {
+  start = tray.start else return
+  if start >= limit { return }
+
+  packer.pack(source, start, limit, tray.number == 0, edit tray.block) catch BadTree(_) {
+    tray.start = none
+    packer = sizes.new_packer()
+  }
+}
+
+type Progress {
+  writer: Writer = Writer.new(),
+  position: Position = Position {},
+  totals: Totals = Totals {},
+}
+
+// Writes the tray's block, after packing it again if it doesn't begin at `start`.
+fn Progress.add(
+  edit self,
+  source: Source,
+  start: Size,
+  limit: Size,
+  sizes: Sizes,
+  edit tray: Tray,
+  write: fn([u8]) fails io.Error,
+) {
+  if tray.start != start {
+    var packer = sizes.new_packer()
+    packer.pack(source, start, limit, tray.number == 0, edit tray.block) catch BadTree(bad) {
+      fail BadTree { ..bad, position: @position.then(bad.position) }
+    }
+  }
+
+  @writer.add(tray.block.encoded, write)
+  @position = @position.then(tray.block.end_position)
+  @totals.trees += tray.block.encoded.tree_count
+  @totals.annotations += tray.block.annotation_count
+  @totals.text_size += tray.block.text_size
+}
+
+fn Progress.finish(edit self, write: fn([u8]) fails io.Error) {
+  @writer.finish(write)
+  @totals.species = @writer.catalog.species_count()
+  @totals.clades = @writer.catalog.clades.size
+  @totals.packed_size = @writer.size
+}

@@ -1,0 +1,39 @@
+import ./helpers { answer, open }
+import ./model
+
+fn repack(text: [u8], block_size: Size, read_size: Size) -> Text {
+  answer(:unpack, open(helpers.pack(text, block_size, read_size)))
+}
+
+test "a search's trees come back, however the input is cut" (
+  seed: Int,
+  search: model.Search,
+  block_size: u16,
+  read_size: u8,
+) {
+  trees = model.search_sample(seed, 6, 16, search)
+  expect repack(model.text_of(trees), 100 + Int(block_size) % 2000, 1 + Int(read_size))
+    == model.standard_text_of(trees)
+}
+
+test "what looks like a tree in a comment or a name is never packed" {
+  text = "(a:1,b:2);[x;\n(c:1,d:1);\n(e:1,f:1);\n](b:3,'g;h;[':4);\n[;]\n"
+  file = helpers.pack(text, each(1..30), each(1, 500))
+  expect answer(:unpack, open(file)) == "(a:1,b:2);\n(b:3,'g;h;[':4);\n"
+  expect open(file).sorted.catalog.clades.size == 5
+}
+
+test "a byte order mark is dropped" {
+  expect repack(concat([[0xef, 0xbb, 0xbf], "a;b;"]), each(1..9), 2) == "a;\nb;\n"
+  expect helpers.pack(concat([[0xef, 0xbb, 0xbf], "a;;"]), 2) fails BadTree {
+    position: Position { line: 1, column: 3 },
+    ..,
+  }
+}
+
+test "a NEXUS file is named as such" {
+  expect helpers.pack("#NEXUS\nbegin trees;", each(3, 100)) fails BadTree {
+    position: Position { line: 1, column: 1 },
+    problem: :nexus,
+  }
+}
