@@ -3,6 +3,7 @@ import ./helpers { answer, pack }
 import ./model
 import ./packing { Sizes }
 import ./pieces { Position }
+import ./version1/writer
 import ./block_packer { BadTree }
 
 fn unpack(file: [u8]) -> Text { answer(:unpack, open(:memory(file))) }
@@ -93,6 +94,7 @@ const version1_file: [u8] = embed "../test/golden/version1.tpak"
 // files stopped opening. A change that fails here needs a new format version.
 test "a file that version 1 wrote still gives its trees" {
   expect unpack(version1_file).bytes == version1_trees
+  expect writer.pack([version1_trees.utf8_lossy()]) == version1_file
 }
 
 const version2_trees: [u8] = embed "../test/golden/version2.nwk"

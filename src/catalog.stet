@@ -136,24 +136,6 @@ pub fn Catalog.tally(edit self, id: CladeId, tree_count: Size) {
   @clades[id].tree_count += tree_count
 }
 
-// Returns the names of a clade's species, in order.
-pub fn Catalog.names(self, id: CladeId) -> List<[u8]> {
-  bitsets.members(@sets.row(id)).map(species => @name(species)).sorted()
-}
-
-// Returns, for each clade, the place that its first name has among all the names in order.
-pub fn Catalog.name_ranks(self) -> List<u32> {
-  var ranks = List.filled(@clades.size, u32(0))
-  by_name = List.filled_by(@leaves.size, species => species).sorted_by(species => @name(species))
-  for rank, species in by_name { ranks[@leaves.value_at(species)] = u32(rank) }
-  for id in 0..@clades.size {
-    first = @parts(u32(id)).min_by(part => ranks[part]) else continue
-    ranks[id] = ranks[first]
-  }
-
-  ranks
-}
-
 // Adds the clades and counts of a listing, and returns the id here for each id there. `unions`
 // remembers what this catalog's pairs of clades form.
 pub fn Catalog.add_listing(edit self, listing: Listing, edit unions: Memo) -> List<CladeId> {
@@ -176,33 +158,5 @@ pub fn Catalog.add_listing(edit self, listing: Listing, edit unions: Memo) -> Li
     ids.push(id)
   }
 
-  ids
-}
-
-// Adds the clades and counts of another catalog, and returns the id here for each id there.
-pub fn Catalog.merge(edit self, other: Catalog) -> List<CladeId> {
-  var ids = List.filled(other.clades.size, u32(0))
-  for theirs in other.standard_order() {
-    clade = other.clades[theirs]
-    ours = if clade.size == 1 {
-      @leaf(other.name(clade.lowest_species))
-    } else {
-      parts = other.parts(theirs).map(part => ids[part]).sorted()
-      @join(parts) catch _ { panic("the parts were disjoint in the other catalog") }
-    }
-
-    @tally(ours, clade.tree_count)
-    ids[theirs] = ours
-  }
-
-  ids
-}
-
-// Orders the clades by size, and then by first name. Two that tie can't be in one tree, so they
-// stay in the order of the trees that first had them, and the order of children plays no part.
-fn Catalog.standard_order(self) -> List<CladeId> {
-  ranks = @name_ranks()
-  var ids = List.filled_by(@clades.size, id => u32(id))
-  ids.sort_by_int(id => Int(@clades[id].size) * @leaves.size + ranks[id])
   ids
 }

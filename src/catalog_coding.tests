@@ -1,9 +1,9 @@
 import ./model as plain
-import ./tree_reader { read_sample }
+import ./helpers { names_in, read_sample }
 
 fn rows(catalog: Catalog) -> List<(Int, Text)> {
   List.filled_by(catalog.clades.size, id => {
-    names = catalog.names(u32(id)).map(name => name.utf8_lossy())
+    names = names_in(catalog, u32(id)).map(name => name.utf8_lossy())
     (Int(catalog.clades[id].size), "{names.join(" ")} {catalog.clades[id].tree_count}")
   })
 }

@@ -1,5 +1,8 @@
 import ./archive
 import ./block_encoder { Encoded, Encoder, RunSize }
+import ./bitsets
+import ./catalog { Catalog, CladeId }
+import ./newick { Parser, SyntaxError }
 import ./files { Output }
 import ./frequencies
 import ./shape_counts
@@ -62,4 +65,30 @@ pub fn answer(query: Query, packed: archive.Archive) -> Text {
   }
 
   printed.bytes.utf8_lossy()
+}
+
+pub data Sample { catalog: Catalog, trees: List<KeptTree>, annotation_count: Int }
+pub data KeptTree { clades: List<CladeId>, lengths: List<Int> }
+
+// Reads all the trees with the plain parser, and counts their clades.
+pub fn read_sample(text: [u8]) -> Sample fails SyntaxError {
+  if newick.is_nexus(text) { fail SyntaxError { offset: 0, problem: :nexus } }
+
+  var parser = Parser.new(), catalog = Catalog.new(), trees = List<KeptTree>(), at = 0
+  loop {
+    size = parser.read(text[at..], edit catalog) catch e {
+      fail SyntaxError { ..e, offset: at + e.offset }
+    }
+
+    at += size else break
+    for id in parser.tree().clades { catalog.tally(id, 1) }
+    trees.push(KeptTree { clades: parser.tree().clades, lengths: parser.tree().lengths })
+  }
+
+  Sample { catalog, trees, annotation_count: parser.annotation_count }
+}
+
+// Returns the names of a clade's species, in order.
+pub fn names_in(catalog: Catalog, id: CladeId) -> List<[u8]> {
+  bitsets.members(catalog.sets.row(id)).map(species => catalog.name(species)).sorted()
 }

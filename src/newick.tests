@@ -1,4 +1,4 @@
-import ./tree_reader { read_sample }
+import ./helpers { names_in, read_sample }
 
 // Lists each tree's groups with their lengths, as in "a=1 b=2 a+b".
 fn groups(text: Str) -> List<Text> {
@@ -6,7 +6,7 @@ fn groups(text: Str) -> List<Text> {
   sample.trees.map(
     tree => List
       .filled_by(tree.clades.size, i => {
-        group = sample.catalog.names(tree.clades[i]).map(name => name.utf8_lossy()).join("+")
+        group = names_in(sample.catalog, tree.clades[i]).map(name => name.utf8_lossy()).join("+")
         if tree.lengths.get(i) is some(length) { "{group}={length}" } else { group }
       })
       .join(" ")

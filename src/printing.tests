@@ -1,6 +1,6 @@
 import ./catalog_coding
 import ./model
-import ./tree_reader { read_sample }
+import ./helpers { read_sample }
 
 fn reprint(text: Str) -> Text {
   sample = read_sample(text)

@@ -62,14 +62,15 @@ pub simd fn References.describe(edit self, turnover: [u32], edit change: Change)
   }
 }
 
-// Returns the age of the shape that differs from the wanted one in the fewest seats.
+// Returns the age of the shape that differs from the wanted one in the fewest seats. Seats are
+// numbered by u32s, so no cost wraps.
 simd fn nearest(columns: [Column], wanted: [u64], latest: Age) -> Age {
   simd512.enable()
-  var costs = [0; capacity]
+  var costs: [u32; capacity] = [0; capacity]
   for i, column in columns {
     word = wanted[i]
     for slot in 0..capacity {
-      costs[slot] = costs[slot] +% (column[slot] ^ word).count_ones()
+      costs[slot] = costs[slot] +% u32((column[slot] ^ word).count_ones())
     }
   }
 
@@ -77,13 +78,21 @@ simd fn nearest(columns: [Column], wanted: [u64], latest: Age) -> Age {
 }
 
 // Returns the age of the lowest cost in a ring of them, and the least age of those that tie.
-inline fn cheapest(costs: [Int; capacity], latest: Age) -> Age {
-  var best = Int.max_value()
-  for slot in 0..capacity {
-    best = min(best, (costs[slot] <<% 6) | ((slot - latest) & 63))
+inline fn cheapest(costs: [u32; capacity], latest: Age) -> Age {
+  tested claim every age in 0..capacity {
+    costs[(latest + result) % capacity] <= costs[(latest + age) % capacity]
   }
 
-  best & 63
+  tested claim every age in 0..result {
+    costs[(latest + result) % capacity] < costs[(latest + age) % capacity]
+  }
+
+  var best = Int.max_value()
+  for slot in 0..capacity {
+    best = min(best, Int(costs[slot]) * capacity + (slot + capacity - latest) % capacity)
+  }
+
+  best % capacity
 }
 
 // Makes the described tree the latest, and lists the clades that are in only one of it and the tree

@@ -1,5 +1,5 @@
 // Reads one tree after another, with the scanner where it can, and otherwise with the parser.
-import ./catalog { Catalog, CladeId, Tree }
+import ./catalog { Catalog, Tree }
 import ./newick { Parser, SyntaxError }
 import ./scanner { Scanner }
 
@@ -32,28 +32,4 @@ pub fn TreeReader.tree(self) -> Tree {
 
 pub fn TreeReader.take_annotation_count(edit self) -> Int {
   replace(edit @parser.annotation_count, 0)
-}
-
-pub data Sample { catalog: Catalog, trees: List<KeptTree>, annotation_count: Int }
-pub data KeptTree { clades: List<CladeId>, lengths: List<Int> }
-
-pub fn read_sample(text: [u8]) -> Sample fails SyntaxError {
-  if newick.is_nexus(text) { fail SyntaxError { offset: 0, problem: :nexus } }
-
-  var reader = TreeReader.new(), trees = List<KeptTree>(), at: Size = 0
-  loop {
-    at = text.skip(at, newick.blanks)
-    size = (reader.scan(text[at..]) else reader.parse(text[at..])) catch e {
-      fail SyntaxError { ..e, offset: at + e.offset }
-    }
-
-    at += size else break
-    trees.push(KeptTree { clades: reader.tree().clades, lengths: reader.tree().lengths })
-  }
-
-  for tree in trees {
-    for id in tree.clades { reader.catalog.tally(id, 1) }
-  }
-
-  Sample { annotation_count: reader.take_annotation_count(), catalog: reader.catalog, trees }
 }

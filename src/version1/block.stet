@@ -1,4 +1,4 @@
-// A block is a run of trees that can be coded and decoded by itself, given the catalog. It has
+// In version 1, a block is a run of trees that can be decoded by itself, given the catalog. It has
 // three range-coded streams, each after a varint of its size:
 //
 //   members  the ids in the catalog of the clades that its trees have, each as a gap from the last
@@ -7,7 +7,6 @@
 //
 // Inside a block, a clade's id is its position among the members when they're ordered by size. So a
 // shape lists each clade after the clades inside it, and ends with the root.
-import cursor
 import ../catalog { Catalog, CladeId }
 import ../catalog_coding { SortedCatalog }
 import ./length_coding
@@ -15,35 +14,8 @@ import ../page { Page }
 import ../printing { Printer }
 import ../range_coder { Damaged, NumberOdds }
 import ./shape_coding
-import ../tree_reader { KeptTree }
 
 pub data Block { tree_count: Size, members: List<u8>, shapes: List<u8>, lengths: List<u8> }
-
-// The trees have ids of their own, and `catalog_ids` gives the catalog's id for each of those.
-pub fn encode(trees: [KeptTree], catalog_ids: [CladeId], catalog: Catalog) -> List<u8> {
-  members = catalog_ids.sorted()
-  block_ids = to_block_ids(catalog_ids, by_size(members, catalog))
-
-  var shapes = shape_coding.Encoder.new(members.size)
-  var lengths = length_coding.Encoder.new(members.size)
-  var length_of = List.filled(members.size, 0)
-  for tree in trees {
-    clades = tree.clades.map(id => block_ids[id])
-    for i, length in tree.lengths { length_of[clades[i]] = length }
-    shapes.put(clades)
-
-    shape = shapes.latest()
-    root = shape.size - 1
-    for clade in shape[..root] { lengths.put(clade, length_of[clade]) }
-    lengths.put_root(shape[root], tree.lengths.get(root))
-  }
-
-  var output = List<u8>()
-  cursor.put_length_prefixed(edit output, encode_members(members))
-  cursor.put_length_prefixed(edit output, shapes.finish())
-  cursor.put_length_prefixed(edit output, lengths.finish())
-  output
-}
 
 // Prints the block's trees in Newick format, one to a line.
 pub fn Block.unpack(self, sorted: SortedCatalog, edit page: Page) fails Damaged {
@@ -104,27 +76,9 @@ fn catalog_shape(shape: [CladeId], members: [CladeId]) -> List<CladeId> {
 }
 
 // Members of one size stay in the order that they had.
-fn by_size(take members: List<CladeId>, catalog: Catalog) -> List<CladeId> {
+pub fn by_size(take members: List<CladeId>, catalog: Catalog) -> List<CladeId> {
   members.sort_by_int(id => catalog.clades[id].size)
   members
-}
-
-fn to_block_ids(catalog_ids: [CladeId], members_by_size: [CladeId]) -> List<CladeId> {
-  var positions = Map<CladeId, CladeId>()
-  for position, id in members_by_size { positions[id] = u32(position) }
-  catalog_ids.map(id => positions[id])
-}
-
-fn encode_members(members: [CladeId]) -> List<u8> {
-  var coder = range_coder.Encoder.new(), count_odds = NumberOdds {}, gap_odds = NumberOdds {}
-  coder.number(edit count_odds, u64(members.size))
-  var lowest = 0
-  for id in members {
-    coder.number(edit gap_odds, u64(id - lowest))
-    lowest = id + 1
-  }
-
-  coder.finish()
 }
 
 fn Block.members_by_size(self, sorted: SortedCatalog) -> List<CladeId> {

@@ -1,23 +1,12 @@
+import ../helpers { Query, answer, open, pack }
 import ../model
-import ../tree_reader { read_sample }
+import ./writer
 
-test "a block's trees come back, from a catalog that has other clades too" (seed: Int, size: u8) {
+test "a file of version 1 gives its trees, and the same tables as a new one" (seed: Int, size: u8) {
   trees = model.sample(seed, 1 + Int(size) % 70, 12)
-  (earlier, ours, later) = (trees[..3], trees[3..9], trees[9..])
-  sample = read_sample(model.text_of(ours))
+  early = open(writer.pack([trees[..3], trees[3..9], trees[9..]].map(part => model.text_of(part))))
+  expect answer(:unpack, early) == model.standard_text_of(trees)
 
-  var catalog = Catalog.new()
-  _ = catalog.merge(read_sample(model.text_of(earlier)).catalog)
-  ids = catalog.merge(sample.catalog)
-  bytes = encode(sample.trees, ids, catalog)
-  _ = catalog.merge(read_sample(model.text_of(later)).catalog)
-
-  sorted = catalog_coding.decode(catalog_coding.encode(catalog), trees.size)
-  var input = cursor.new(bytes)
-  var page = Page {}
-  (members, shapes, lengths) =
-    (input.length_prefixed(), input.length_prefixed(), input.length_prefixed())
-  Block { tree_count: ours.size, members, shapes, lengths }.unpack(sorted, edit page)
-  expect page.text().utf8_lossy() == model.standard_text_of(ours)
-  expect input.is_at_end()
+  late = open(pack(model.text_of(trees), 1 << 20))
+  for query in [Query.clades, Query.shapes] { expect answer(query, early) == answer(query, late) }
 }

@@ -1,10 +1,11 @@
 import random
+import ./writer { LengthEncoder }
 
 type SmallId = u32 where it < 3
 
 // Returns the size of the coded branches, having checked that they come back.
 fn round_trip(branches: [(SmallId, Int)]) -> Size {
-  var encoder = Encoder.new(3)
+  var encoder = LengthEncoder.new(3)
   for (clade, length) in branches { encoder.put(clade, length) }
   bytes = encoder.finish()
 

@@ -11,7 +11,7 @@ import ../range_coder { Damaged, NumberOdds, Odds }
 import ./window { Change, Window }
 
 // What the encoder and the decoder both know.
-type Model {
+pub data Model {
   window: Window,
   age: NumberOdds = NumberOdds {},
   any_dropped: Odds = Odds {},
@@ -20,65 +20,14 @@ type Model {
   halvings: List<Halving>,              // By the first id of the upper half.
 }
 
-type Halving { has_lower: Odds = Odds {}, has_both: Odds = Odds {} }
+pub data Halving { has_lower: Odds = Odds {}, has_both: Odds = Odds {} }
 
-fn Model.new(clade_count: Size) -> Model {
+pub fn Model.new(clade_count: Size) -> Model {
   Model {
     window: Window.new(clade_count),
     is_dropped: List.filled(clade_count, Odds {}),
     halvings: List.filled(clade_count, Halving {}),
   }
-}
-
-pub type Encoder { model: Model, coder: range_coder.Encoder }
-
-pub fn Encoder.new(clade_count: Size) -> Encoder {
-  Encoder { model: Model.new(clade_count), coder: range_coder.Encoder.new() }
-}
-
-// Codes a tree whose clades are in any order.
-pub fn Encoder.put(edit self, clades: [CladeId]) {
-  change = @model.window.describe(clades)
-  @coder.number(edit @model.age, u64(change.age))
-
-  any_dropped = not change.dropped.is_empty()
-  @coder.bit(edit @model.any_dropped, any_dropped)
-  if any_dropped { @put_dropped(change) }
-
-  any_added = not change.added.is_empty()
-  @coder.bit(edit @model.any_added[Int(any_dropped)], any_added)
-  if any_added { @put_set(change.added, 0, @model.halvings.size) }
-
-  @model.window.apply(change)
-}
-
-pub fn Encoder.latest(self) -> [CladeId] { @model.window.shape(0) }
-
-pub fn Encoder.finish(take self) -> List<u8> { @coder.finish() }
-
-fn Encoder.put_dropped(edit self, change: Change) {
-  var next = 0
-  for clade in @model.window.shape(change.age) {
-    is_dropped = change.dropped.get(next) == clade
-    @coder.bit(edit @model.is_dropped[clade], is_dropped)
-    next += Int(is_dropped)
-  }
-}
-
-// The ids are in rising order and in `low..high`, and there's at least one.
-fn Encoder.put_set(edit self, ids: [CladeId], low: Size, high: Size) {
-  if high - low == 1 { return }
-
-  middle = (low + high) / 2
-  lower_count = ids.partition_point(id => id < middle)
-  (has_lower, has_upper) = (lower_count > 0, lower_count < ids.size)
-  @coder.bit(edit @model.halvings[middle].has_lower, has_lower)
-  if has_lower {
-    @coder.bit(edit @model.halvings[middle].has_both, has_upper)
-    @put_set(ids[..lower_count], low, middle)
-  }
-
-  if has_upper { @put_set(ids[lower_count..], middle, high) }
 }
 
 pub type Decoder { model: Model, coder: range_coder.Decoder }

@@ -1,7 +1,9 @@
+import ./writer { ShapeEncoder }
+
 type SmallId = u32 where it < 11
 
 fn encode(trees: [List<CladeId>]) -> List<u8> {
-  var encoder = Encoder.new(11)
+  var encoder = ShapeEncoder.new(11)
   for clades in trees { encoder.put(clades) }
   encoder.finish()
 }
@@ -25,7 +27,7 @@ test "shapes that take turns cost a fraction of a bit each" {
 }
 
 test "adding a clade that the reference already has is refused" {
-  var encoder = Encoder.new(1)
+  var encoder = ShapeEncoder.new(1)
   encoder.put([0])
   encoder.coder.number(edit encoder.model.age, 0)
   encoder.coder.bit(edit encoder.model.any_dropped, false)

@@ -1,4 +1,4 @@
-// The shapes of the latest trees, and the choice of one to describe the next tree against.
+// The shapes of the latest trees, any of which the next tree may be described against.
 //
 // A shape is a tree's clades in rising order of id, so the order of children is no part of it.
 import ../catalog { CladeId }
@@ -17,7 +17,6 @@ pub type Window {
   shapes: List<List<CladeId>>,  // A ring, in which each tree keeps its slot until it's too old.
   tree_count: Size,
   slots_with: List<u64>,  // For each clade, a bit for every slot whose tree has it.
-  is_marked: List<Bool>,  // Scratch space for `describe`, which leaves it all false.
 }
 
 // Starts with one tree that has no clades, so that the first real tree has a reference too.
@@ -26,7 +25,6 @@ pub fn Window.new(clade_count: Size) -> Window {
     shapes: List.filled(capacity, List<CladeId>()),
     tree_count: 1,
     slots_with: List.filled(clade_count, u64(0)),
-    is_marked: List.filled(clade_count, false),
   }
 }
 
@@ -42,59 +40,6 @@ fn Window.slot(self, age: Size) -> Int {
   require age < @reference_count()
 
   (@tree_count - 1 - age) % capacity
-}
-
-// Describes a tree against its cheapest reference. Its clades are distinct, and in any order.
-pub fn Window.describe(edit self, clades: [CladeId]) -> Change {
-  costs = @costs(clades)
-  age = cheapest(costs)
-  if costs[age] == 0 { return Change { age, dropped: [], added: [] } }
-
-  for clade in clades { @is_marked[clade] = true }
-  dropped = @shape(age).filter(clade => not @is_marked[clade])
-  for clade in clades { @is_marked[clade] = false }
-  Change { age, dropped, added: clades.filter(clade => not @has(age, clade)).sorted() }
-}
-
-// Returns the position of the lowest cost, and the first of those that tie.
-fn cheapest(costs: [Int]) -> Size {
-  require costs.size > 0
-  claim result < costs.size
-  claim every cost in costs { costs[result] <= cost }
-  claim every earlier in 0..result { costs[result] < costs[earlier] }
-
-  var best = 0
-  for age in 1..costs.size {
-    if costs[age] < costs[best] { best = age }
-  }
-
-  best
-}
-
-// Returns, by age, how many clades would be dropped or added against each reference.
-fn Window.costs(self, clades: [CladeId]) -> List<Int> {
-  in_common = count_by_bit(@slots_with, clades)
-  List.filled_by(@reference_count(), age => {
-    slot = @slot(age)
-    clades.size + @shapes[slot].size - 2 * in_common[slot]
-  })
-}
-
-// Counts how many of the chosen masks have each bit set, which compares a tree with all the recent
-// ones in a single pass. Byte b of lane k counts bit 8b + k, and is emptied before it can overflow.
-simd fn count_by_bit(masks: [u64], chosen: [CladeId]) -> [Int; 64] {
-  var counts = [0; 64]
-  for batch in chosen.chunks(255) {
-    var lanes = [u64(0); 8]
-    for clade in batch {
-      mask = masks[clade]
-      for k in 0..8 { lanes[k] += (mask >> k) & 0x0101_0101_0101_0101 }
-    }
-
-    for bit in 0..64 { counts[bit] += u8.wrap(lanes[bit % 8] >> (bit / 8 * 8)) }
-  }
-
-  counts
 }
 
 // Makes the described tree the latest. The reference has every dropped clade, and no added one.
