@@ -126,16 +126,7 @@ fn Encoder.try_edits(edit self, tree: Tree, catalog: Catalog) -> RunKind? {
   @renewed_trees = if is_renewed { @renewed_trees + 1 } else { 0 }
   if @renewed_trees > @patience { return :ages }
 
-  if @model.roster.members.size + @turnover.size > tree.clades.size {
-    clear_marks(edit @is_kept, @model.roster)
-    spare_place = u32(@model.roster.members.size)
-    for clade in tree.clades {
-      @is_kept[min(@model.roster.places[@members.by_clade[clade]], spare_place)] = 1
-    }
-
-    add_unmarked(@is_kept, @model.roster, edit @turnover)
-  }
-
+  if @model.roster.members.size + @turnover.size > tree.clades.size { @find_dropped(tree) }
   if @run.trees == 0 { @script.rice(u64(Int(@kind)), 1) }
   @put_edits(@put_shape(tree))
   none
@@ -146,6 +137,10 @@ fn Encoder.try_edits(edit self, tree: Tree, catalog: Catalog) -> RunKind? {
 fn Encoder.find_edits(edit self, tree: Tree) -> Bool {
   @turnover.clear()
   @edited.clear()
+  if @run.trees > 0 and tree.revision is some(revision) {
+    return revision.nodes.all(node => @find_edit(tree.clades[node], tree.length_or_zero(node)))
+  }
+
   for node, clade in tree.clades {
     if not @find_edit(clade, tree.length_or_zero(node)) { return false }
   }
@@ -162,6 +157,24 @@ inline fn Encoder.find_edit(edit self, clade: CladeId, length: Int) -> Bool {
   }
 
   true
+}
+
+// Adds the members that have gone to `turnover`.
+fn Encoder.find_dropped(edit self, tree: Tree) {
+  (places, by_clade) = (@model.roster.places[..], @members.by_clade[..])
+  spare_place = u32(@model.roster.members.size)
+  clear_marks(edit @is_kept, @model.roster)
+  if @run.trees > 0 and tree.revision is some(revision) {
+    @is_kept.fill(1)
+    for clade in revision.replaced { @is_kept[places[by_clade[clade]]] = 0 }
+    for node in revision.nodes {
+      @is_kept[min(places[by_clade[tree.clades[node]]], spare_place)] = 1
+    }
+  } else {
+    for clade in tree.clades { @is_kept[min(places[by_clade[clade]], spare_place)] = 1 }
+  }
+
+  add_unmarked(@is_kept, @model.roster, edit @turnover)
 }
 
 fn Encoder.put_edits(edit self, has_news: Bool) {

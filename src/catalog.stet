@@ -9,7 +9,14 @@ pub type CladeId = bitsets.Id
 
 // Each clade comes after the clades inside it, so the root is last. `lengths[i]` is the length of
 // the branch above `clades[i]`. If the root has no length, `lengths` is one shorter.
-pub data Tree { clades: [CladeId], lengths: [Int], forks: [Fork] }
+pub data Tree { clades: [CladeId], lengths: [Int], forks: [Fork], revision: Revision? = none }
+
+// How a tree differs from the one before, which had as many nodes.
+pub data Revision {
+  nodes: [u32],  // Any other node has the clade and the length that it had.
+  // Any other clade is still there. If one of these is, it's at one of `nodes`.
+  replaced: [CladeId],
+}
 
 // An ancestor and its first child, as positions in a tree's clades. Its last child is just before
 // it.

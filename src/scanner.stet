@@ -7,10 +7,14 @@
 import hint
 import masks
 import cpu/simd512
-import ./catalog { Catalog, CladeId, Fork, Tree }
+import ./bitsets { each_bit }
+import ./catalog { Catalog, CladeId, Fork, Revision, Tree }
 import ./memo { Memo }
 import ./names { Names }
 import ./newick
+import ./page { Page }
+
+part rescanning
 
 // How many bytes have to follow a tree, whatever they are, since the text is read in wide steps.
 pub const margin = 128
@@ -35,6 +39,11 @@ pub type Scanner {
   forks: List<Fork>,
   fork_bits: List<u64> = [],  // Scratch space, with a bit for each node that's an ancestor.
   has_long_lengths: Bool = false,
+  last_text: Page = Page {},  // This is empty unless the next tree is to be compared with the last.
+  is_revised: Bool = false,
+  changed: List<u32> = [],
+  replaced: List<CladeId> = [],
+  whole_reads: Int = 0,  // How many trees in a row have been read whole.
   names: Names,
   parents: Memo,  // The clade that each pair of clades forms.
 }
@@ -66,15 +75,33 @@ pub fn Scanner.tree(self) -> Tree {
     clades: @clades[..@node_count],
     lengths: @lengths[..@node_count - Int(not @has_root_length)],
     forks: @forks[..@node_count / 2],
+    revision: if @is_revised { Revision { nodes: @changed, replaced: @replaced } } else { none },
   }
 }
 
 // Reads the tree that starts the text, and returns its size. Every call gets the same catalog.
 pub fn Scanner.read(edit self, text: [u8], edit catalog: Catalog) -> Size? {
-  @read_whole(text.first_items(max_tree_size), edit catalog) catch Unusual {} {
+  usable = text.first_items(max_tree_size)
+  @is_revised = @last_text.size > 0
+  if @is_revised {
+    revised_size = @read_changes(usable, edit catalog) catch Unusual {} { none }
+    if revised_size is some(size) {
+      @whole_reads = 0
+      return size
+    }
+  }
+
+  @is_revised = false
+  @last_text.clear()
+  size = @read_whole(usable, edit catalog) catch Unusual {} {
     @has_long_lengths = true  // That may be why, so the next tree is checked for them.
     return none
   }
+
+  // While trees keep differing a lot, they're only compared now and then.
+  @whole_reads += 1
+  if @whole_reads < 8 or @whole_reads % 64 == 0 { @last_text.add(text[..size]) }
+  size
 }
 
 fn Scanner.read_whole(edit self, text: [u8], edit catalog: Catalog) -> Size fails Unusual {
@@ -84,7 +111,7 @@ fn Scanner.read_whole(edit self, text: [u8], edit catalog: Catalog) -> Size fail
   // A root with no length is given a colon in the semicolon's place.
   @has_root_length = text[semicolon - 1] != ')'
   @node_count = colon_count + Int(not @has_root_length)
-  @read_lengths(text, 0, colon_count)
+  @has_long_lengths = @read_lengths(text, 0, colon_count, @has_long_lengths)
   @colons[colon_count] = u32(semicolon)
   @ends[colon_count] = u32(semicolon)
   root = @node_count - 1
@@ -134,23 +161,27 @@ inline fn list_bits(mask: u64, base: u32, edit places: [u32]) {
   }
 }
 
-// Fills in `lengths` and `ends` for a range of nodes, given their colons.
-fn Scanner.read_lengths(edit self, text: [u8], first: Size, end: Size) fails Unusual {
+// Fills in `lengths` and `ends` for a range of nodes, given their colons. Returns whether any had a
+// sign or over eight digits. Without `may_be_long` a ninth digit is left, to be refused later.
+fn Scanner.read_lengths(edit self, text: [u8], first: Size, end: Size, may_be_long: Bool) -> Bool
+    fails Unusual {
   colons = @colons[first..end]
   edit lengths = @lengths[first..end]
   edit ends = @ends[first..end]
   all_have_digits = read_short_lengths(text, colons, edit lengths, edit ends)
-  if all_have_digits and not @has_long_lengths { return }
+  if all_have_digits and not may_be_long { return false }
 
-  @has_long_lengths = false
+  var any_long = false
   for i, colon in colons {
     if ends[i] > colon + 1 and not text[ends[i]].is_digit() { continue }
     rest = text[colon + 1..]
     size = rest.find_in_or_end(newick.delimiters)
     lengths[i] = rest[..size].to_int() else fail Unusual {}
     ends[i] = u32(colon + 1 + size)
-    @has_long_lengths = true
+    any_long = true
   }
+
+  any_long
 }
 
 // Reads up to eight digits after each colon. Returns false if one has none.
@@ -195,13 +226,18 @@ fn Scanner.read_clades(
   first_fork: Size,
   edit catalog: Catalog,
 ) fails Unusual {
-  start = if first == 0 { 0 } else { Int(@ends[first - 1]) + 1 }
+  start = @text_start(first)
   opened = count_opened(text, start)
   @links[first] = no_node_before + u32(opened) * one_open_group
   @clades[first] = @learn_name(text, start + opened, @colons[first], edit catalog)
   @mark_forks(first + 1, top + 1)
   @read_leaves(text, first + 1, top + 1, edit catalog)
   @join_forks(text, first + 1, first_fork, edit catalog)
+}
+
+// Returns where a leaf's text starts, with all the parentheses before it.
+inline fn Scanner.text_start(self, leaf: Size) -> Size {
+  if leaf == 0 { 0 } else { Int(@ends[leaf - 1]) + 1 }
 }
 
 fn count_opened(text: [u8], start: Size) -> Size fails Unusual {
@@ -235,7 +271,7 @@ simd fn Scanner.read_leaves(edit self, text: [u8], first: Size, end: Size, edit 
       if rest == 0 { break }
 
       node = base + rest.trailing_zeros()
-      start = Int(@ends[node - 1]) + 1
+      start = @text_start(node)
       if text[start - 1] != ',' { fail Unusual {} }
       opened = count_opened(text, start)
       @links[node] = u32(opened) * one_open_group + u32(node - 1)

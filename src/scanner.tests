@@ -9,6 +9,8 @@ fn Pair.new() -> Pair { Pair { scanner: Scanner.new(), catalog: Catalog.new() } 
 // Returns whether the scanner read the text, having checked that the parser then reads the same.
 fn Pair.scans(edit self, text: [u8]) -> Bool {
   padded = concat([text, "1:,(x)".repeat(30)])
+  before =
+    (@scanner.clades[..@scanner.node_count].list(), @scanner.lengths[..@scanner.node_count].list())
   scanned = @scanner.read(padded, edit @catalog)
   var parser = newick.Parser.new()
   parsed = parser.read(padded, edit @catalog) catch _ { none }
@@ -19,6 +21,16 @@ fn Pair.scans(edit self, text: [u8]) -> Bool {
   expect ours.clades == theirs.clades
     and ours.lengths == theirs.lengths
     and ours.forks == theirs.forks
+  if ours.revision is some(revision) {
+    expect Set.of(revision.nodes).size == revision.nodes.size
+    expect before.0.all(clade => ours.clades.has(clade) or revision.replaced.has(clade))
+    for node, length in ours.lengths {
+      if revision.nodes.has(u32(node)) { continue }
+      expect (ours.clades[node], length) == (before.0[node], before.1[node])
+      expect not revision.replaced.has(ours.clades[node])
+    }
+  }
+
   true
 }
 
@@ -58,6 +70,7 @@ test "a tree with a few bytes changed is declined, or read as the parser reads i
   original = "((a:1,(b:22,c:3):12345678):5,((d:6,ab:7):8,(e:9,f:10):11):12);"
   var rng = random.new(seed), pair = Pair.new()
   for _ in 0..200 {
+    pair.scanner.whole_reads = 0
     _ = pair.scans(original)
     var text = copy original.bytes
     for _ in 0..=rng.below(3) {
@@ -80,4 +93,11 @@ test "only a digit is read as a digit" {
   for byte in 0..256 {
     expect pair.scans(concat(["(a:1", [u8(byte)], "2,b:1);"])) == u8(byte).is_digit()
   }
+}
+
+test "a tree with a few new lengths and one new subtree is read as a revision" {
+  var pair = Pair.new()
+  for _ in 0..2 { _ = pair.scans("(a:1,(((b:2,c:3):4,d:5):6,e:7):8);") }
+  expect pair.scans("(a:100,((b:2,(c:3,d:5):4):6,e:77):8);")
+  expect pair.scanner.is_revised and pair.scanner.changed.sorted() == [0, 1, 2, 3, 4, 5, 6]
 }
