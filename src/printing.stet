@@ -24,8 +24,11 @@ pub type Printer {
   leaves: List<CladeId> = [],  // The species that the labels are for.
   labels: List<Label> = [],    // One for each leaf, and then one for all the ancestors.
   labels_size: Size = 0,
-  digits: List<u64> = [],        // Each node's length as text, if that fits.
+  digits: List<u64> = [],  // Each node's length as text, if that fits.
   digit_counts: List<u32> = [],  // This is over `max_digits` if it doesn't.
+  ends: List<Int> = [],  // Where each node's text ends in the last line, if that began at `origin`.
+  origin: Size = 0,
+  line_start: Size = 0,
   scratch: List<u8> = [],
 }
 
@@ -71,8 +74,33 @@ pub fn Printer.set_shape(edit self, clades: [CladeId]) fails Damaged {
 pub simd fn Printer.print(edit self, lengths: [Int], edit page: Page) {
   @digits.grow_to(@outline.nodes.size, 0)
   @digit_counts.grow_to(@outline.nodes.size, 0)
+  @ends.grow_to(@outline.nodes.size, 0)
+  (@origin, @line_start) = (page.size, page.size)
   to_digits(lengths, edit @digits[..lengths.size], edit @digit_counts[..lengths.size])
   @print_line(lengths, true, edit page)
+}
+
+// Prints the page's last line again. It has to be the last that was printed with lengths.
+pub fn Printer.repeat(edit self, edit page: Page) {
+  page.repeat_from(replace(edit @line_start, page.size))
+}
+
+// Changes a length in that line.
+pub simd fn Printer.revise(edit self, node: Size, length: Int, edit page: Page) {
+  simd512.enable()
+  old_end = @ends[node]
+  end = @line_start + old_end - @origin
+  var start = end - 1
+  while page.bytes[start - 1] != ':' { start -= 1 }
+
+  @scratch.clear()
+  @scratch.extend_number(length, 10)
+  page.replace(start, end, @scratch)
+  growth = start + @scratch.size - end
+  if growth == 0 { return }
+  for edit later in @ends[..@outline.nodes.size] {
+    later = later +% if later >= old_end { growth } else { 0 }
+  }
 }
 
 pub simd fn Printer.print_shape(edit self, edit page: Page) { @print_line([], false, edit page) }
@@ -83,6 +111,7 @@ inline fn Printer.print_line(edit self, lengths: [Int], has_lengths: Bool, edit 
   var node = 0
   loop {
     @print_any_node(node, lengths.get(node), edit page)
+    if has_lengths { @ends[node] = page.size }
     if node == root { break }
     node = @print_small_nodes(@outline.nodes[node].next, has_lengths, edit page)
   }
@@ -101,6 +130,7 @@ inline fn Printer.print_small_nodes(
   nodes = @outline.nodes[..@outline.nodes.size - 1]
   digits = @digits[..if has_lengths { nodes.size } else { 0 }]
   digit_counts = @digit_counts[..digits.size]
+  edit ends = @ends[..digits.size]
   leaf_count = @outline.leaf_count
   labels = @labels[..leaf_count + 1]
   edit bytes = page.bytes[..]
@@ -117,6 +147,7 @@ inline fn Printer.print_small_nodes(
     room[lead..lead + max_label].copy_from(label.text)
     if has_lengths { room.store_le64(lead + label_size + 1, digits[node]) }
     at += lead + label_size + Int(has_lengths) + digit_count
+    if has_lengths { ends[node] = at }
     node = nodes[node].next
   }
 

@@ -10,6 +10,9 @@ import ./range_coder { Damaged }
 import ./roster { Member }
 import ./rows { Rows }
 
+// A line is copied from the last and revised, if no more than this many lengths have changed.
+const max_revisions = 8
+
 // One of these can print runs from any blocks, in any order.
 pub type RunPrinter {
   printer: Printer,
@@ -48,9 +51,21 @@ fn RunPrinter.print_edits(edit self, run: Run, edit page: Page) fails Damaged {
       @slots[run.clades[member]] = member
     }
 
-    if tree == 0 or not turnover.is_empty() { @change_shape(turnover, run.clades) }
-    gather(@edited, @slots, @shape, edit @lengths)
-    @print_tree(step, edit page)
+    is_reshaped = tree == 0 or not turnover.is_empty()
+    if is_reshaped or step.has_root_length != last.has_root_length or edits.size > max_revisions {
+      if is_reshaped { @change_shape(turnover, run.clades) }
+      gather(@edited, @slots, @shape, edit @lengths)
+      @print_tree(step, edit page)
+    } else {
+      @printer.repeat(edit page)
+      for (member, length) in edits {
+        node = @shape.partition_point(clade => clade < run.clades[member])
+        if node < @shape.size - 1 or step.has_root_length {
+          @printer.revise(node, length, edit page)
+        }
+      }
+    }
+
     last = step
   }
 }
