@@ -52,6 +52,18 @@ pub fn Table.union(edit self, parts: [Id]) -> Id fails Overlap {
   @intern_candidate()
 }
 
+// Returns the id of the set that makes up the whole together with the part, if the table has one.
+pub fn Table.find_difference(self, whole: Id, part: Id) -> Id? {
+  var rest = @row(whole).list()
+  for column, word in @row(part) {
+    if word & ~rest[column] != 0 { return none }
+    rest[column] ^= word
+  }
+
+  found = @slots[@slot_for(rest)]
+  if found == no_id { none } else { found }
+}
+
 pub fn lowest_member(row: [u64]) -> Size? {
   column = try row.find_where(word => word != 0)
   64 * column + row[column].trailing_zeros()

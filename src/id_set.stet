@@ -13,13 +13,15 @@ pub type IdSet {
 pub fn IdSet.new() -> IdSet { IdSet {} }
 
 // Adds the id, or removes it if it's there.
-pub inline fn IdSet.flip(edit self, id: u32) {
-  if @is_in_use.get(id / 64) != true {
+pub inline fn IdSet.flip(edit self, id: u32) { @flip_word(id / 64, u64(1) << (id % 64)) }
+
+pub inline fn IdSet.flip_word(edit self, index: u32, bits: u64) {
+  if @is_in_use.get(index) != true {
     hint.cold_path()
-    @use_word(id / 64)
+    @use_word(index)
   }
 
-  @words[id / 64] ^= u64(1) << (id % 64)
+  @words[index] ^= bits
 }
 
 fn IdSet.use_word(edit self, index: u32) {

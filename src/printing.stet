@@ -5,6 +5,7 @@
 import hint
 import cpu/simd512
 import ./catalog { Catalog, CladeId }
+import ./id_set { IdSet }
 import ./newick
 import ./outline { Outline }
 import ./page { Page }
@@ -30,6 +31,7 @@ pub type Printer {
   origin: Size = 0,
   line_start: Size = 0,
   scratch: List<u8> = [],
+  differences: IdSet = IdSet.new(),  // Scratch space too.
 }
 
 // The text has the label and a colon, if they fit. The size is without the colon.
@@ -52,10 +54,24 @@ pub fn spell(name: [u8], edit text: List<u8>) {
   text.append(concat(["'", name.replace("'", "''"), "'"]))
 }
 
-// Sets the shape of the trees to be printed, given the ids of its clades in rising order.
+// Changes the shape to be printed, which starts with no clades. It drops each of these distinct
+// clades that the shape has, and adds the others.
+pub fn Printer.turn_over(edit self, turnover: [CladeId]) fails Damaged {
+  if @outline.turn_over(turnover, @catalog) { @update_labels() }
+}
+
+// Sets the shape to be printed. A clade that's listed twice is left out.
 pub fn Printer.set_shape(edit self, clades: [CladeId]) fails Damaged {
-  @outline.arrange(clades, @catalog)
-  leaves = clades[..@outline.leaf_count]
+  var turnover = List<CladeId>()
+  @differences.clear()
+  for clade in @outline.clades { @differences.flip(clade) }
+  for clade in clades { @differences.flip(clade) }
+  @differences.list_into(edit turnover)
+  @turn_over(turnover)
+}
+
+fn Printer.update_labels(edit self) {
+  leaves = @outline.clades[..@outline.leaf_count]
   if leaves == @leaves { return }
 
   @leaves = leaves
@@ -70,11 +86,11 @@ pub fn Printer.set_shape(edit self, clades: [CladeId]) fails Damaged {
   @labels_size = @labels.sum(label => label.size)
 }
 
-// The lengths are in the order of the shape's clades. If the root has none, they're one fewer.
+// The lengths are by the outline's nodes. If the root has none, they're one fewer.
 pub simd fn Printer.print(edit self, lengths: [Int], edit page: Page) {
-  @digits.grow_to(@outline.nodes.size, 0)
-  @digit_counts.grow_to(@outline.nodes.size, 0)
-  @ends.grow_to(@outline.nodes.size, 0)
+  @digits.grow_to(@outline.clades.size, 0)
+  @digit_counts.grow_to(@outline.clades.size, 0)
+  @ends.grow_to(@outline.clades.size, 0)
   (@origin, @line_start) = (page.size, page.size)
   to_digits(lengths, edit @digits[..lengths.size], edit @digit_counts[..lengths.size])
   @print_line(lengths, true, edit page)
@@ -98,7 +114,7 @@ pub simd fn Printer.revise(edit self, node: Size, length: Int, edit page: Page) 
   page.replace(start, end, @scratch)
   growth = start + @scratch.size - end
   if growth == 0 { return }
-  for edit later in @ends[..@outline.nodes.size] {
+  for edit later in @ends[..@outline.clades.size] {
     later = later +% if later >= old_end { growth } else { 0 }
   }
 }
@@ -106,14 +122,14 @@ pub simd fn Printer.revise(edit self, node: Size, length: Int, edit page: Page) 
 pub simd fn Printer.print_shape(edit self, edit page: Page) { @print_line([], false, edit page) }
 
 inline fn Printer.print_line(edit self, lengths: [Int], has_lengths: Bool, edit page: Page) {
-  root = @outline.nodes.size - 1
-  page.make_room(@labels_size + @outline.nodes.size * max_node_size + store_margin)
+  root = @outline.clades.size - 1
+  page.make_room(@labels_size + @outline.clades.size * max_node_size + store_margin)
   var node = 0
   loop {
     @print_any_node(node, lengths.get(node), edit page)
     if has_lengths { @ends[node] = page.size }
     if node == root { break }
-    node = @print_small_nodes(@outline.nodes[node].next, has_lengths, edit page)
+    node = @print_small_nodes(@outline.nexts[node], has_lengths, edit page)
   }
 
   page.add(";\n")
@@ -127,16 +143,17 @@ inline fn Printer.print_small_nodes(
   has_lengths: Bool,
   edit page: Page,
 ) -> u32 {
-  nodes = @outline.nodes[..@outline.nodes.size - 1]
-  digits = @digits[..if has_lengths { nodes.size } else { 0 }]
+  nexts = @outline.nexts[..@outline.nexts.size - 1]
+  leads = @outline.leads[..nexts.size]
+  digits = @digits[..if has_lengths { nexts.size } else { 0 }]
   digit_counts = @digit_counts[..digits.size]
   edit ends = @ends[..digits.size]
   leaf_count = @outline.leaf_count
   labels = @labels[..leaf_count + 1]
   edit bytes = page.bytes[..]
   var node = start, at = page.size
-  while node < nodes.size {
-    lead = nodes[node].lead
+  while node < nexts.size {
+    lead = leads[node]
     label = labels[min(Int(node), leaf_count)]
     label_size = label.size
     digit_count = if has_lengths { digit_counts[node] } else { 0 }
@@ -148,7 +165,7 @@ inline fn Printer.print_small_nodes(
     if has_lengths { room.store_le64(lead + label_size + 1, digits[node]) }
     at += lead + label_size + Int(has_lengths) + digit_count
     if has_lengths { ends[node] = at }
-    node = nodes[node].next
+    node = nexts[node]
   }
 
   page.size = at
@@ -161,7 +178,7 @@ fn Printer.print_any_node(edit self, node: Int, length: Int?, edit page: Page) {
   text.clear()
   if @leaves.get(node) is some(leaf) {
     if node > 0 { text.push(',') }
-    text.grow_by(@outline.nodes[node].lead - 1, '(')
+    text.grow_by(@outline.leads[node] - 1, '(')
     spell(@catalog.name(leaf), edit text)
   } else {
     text.push(')')

@@ -10,7 +10,9 @@ fn reprint(text: Str) -> Text {
     ids = tree.clades.map(id => sorted.ids[id])
     printer.set_shape(ids.sorted())
     printer.print(
-      ids.sorted_indexes((a, b) => a < b).filter_map(i => copy tree.lengths.get(i)),
+      ids
+        .sorted_indexes((a, b) => printer.outline.node(a) < printer.outline.node(b))
+        .filter_map(i => copy tree.lengths.get(i)),
       edit page,
     )
   }

@@ -3,7 +3,6 @@ import ./bit_stream { Reader }
 import ./block { root_length_place }
 import ./block_decoder { Run, Step }
 import ./catalog { Catalog, CladeId }
-import ./id_set { IdSet }
 import ./page { Page }
 import ./printing { Printer }
 import ./range_coder { Damaged }
@@ -16,9 +15,8 @@ const max_revisions = 8
 // One of these can print runs from any blocks, in any order.
 pub type RunPrinter {
   printer: Printer,
-  present: IdSet = IdSet.new(),  // The latest tree's clades.
-  shape: List<CladeId> = [],     // The same, in order.
-  slots: List<u32>,              // By clade, where its value is in the row or in `edited`.
+  turnover: List<CladeId> = [],
+  slots: List<u32>,  // By clade, where its value is in the row or in `edited`.
   rows: Rows = Rows.new(),
   edited: List<Int> = [],   // Each member's length, in a run of edits.
   ages: List<Int> = [],     // By node.
@@ -31,8 +29,6 @@ pub fn RunPrinter.new(catalog: read Catalog) -> RunPrinter {
 
 // `halves` has the run's part of its block's rows.
 pub fn RunPrinter.print(edit self, run: Run, halves: [u8], edit page: Page) fails Damaged {
-  @present.clear()
-  for member in run.start { @present.flip(run.clades[member]) }
   if run.kind is :edits {
     @print_edits(run, edit page)
   } else {
@@ -53,14 +49,14 @@ fn RunPrinter.print_edits(edit self, run: Run, edit page: Page) fails Damaged {
 
     is_reshaped = tree == 0 or not turnover.is_empty()
     if is_reshaped or step.has_root_length != last.has_root_length or edits.size > max_revisions {
-      if is_reshaped { @change_shape(turnover, run.clades) }
-      gather(@edited, @slots, @shape, edit @lengths)
+      if is_reshaped { @change_shape(run, tree, turnover) }
+      gather(@edited, @slots, @printer.outline.clades, edit @lengths)
       @print_tree(step, edit page)
     } else {
       @printer.repeat(edit page)
       for (member, length) in edits {
-        node = @shape.partition_point(clade => clade < run.clades[member])
-        if node < @shape.size - 1 or step.has_root_length {
+        node = @printer.outline.node(run.clades[member])
+        if node < @lengths.size - 1 or step.has_root_length {
           @printer.revise(node, length, edit page)
         }
       }
@@ -92,7 +88,7 @@ fn RunPrinter.print_rows(edit self, run: Run, halves: [u8], edit page: Page) fai
       fail Damaged {}
     }
 
-    if tree == 0 or not turnover.is_empty() { @change_shape(turnover, clades) }
+    if tree == 0 or not turnover.is_empty() { @change_shape(run, tree, turnover) }
     @rows.turn_over(turnover, (move, place, member) => if move is :enter {
       @slots[clades[member]] = place
     })
@@ -101,7 +97,7 @@ fn RunPrinter.print_rows(edit self, run: Run, halves: [u8], edit page: Page) fai
     if run.kind is :ages {
       @find_lengths_from_ages()
     } else {
-      gather(@rows.values, @slots, @shape, edit @lengths)
+      gather(@rows.values, @slots, @printer.outline.clades, edit @lengths)
     }
 
     @print_tree(step, edit page)
@@ -112,12 +108,18 @@ fn RunPrinter.print_rows(edit self, run: Run, halves: [u8], edit page: Page) fai
   second.finish()
 }
 
-fn RunPrinter.change_shape(edit self, turnover: [Member], clades: [CladeId]) fails Damaged {
-  for member in turnover { @present.flip(clades[member]) }
-  @present.list_into(edit @shape)
-  @printer.set_shape(@shape)
-  @lengths.truncate(@shape.size)
-  @lengths.grow_to(@shape.size, 0)
+fn RunPrinter.change_shape(edit self, run: Run, tree: Size, turnover: [Member]) fails Damaged {
+  clades = run.clades[..]
+  if tree == 0 {
+    @printer.set_shape((run.start + turnover).map(member => clades[member]))
+  } else {
+    @turnover.grow_to(turnover.size, 0)
+    for i, member in turnover { @turnover[i] = clades[member] }
+    @printer.turn_over(@turnover[..turnover.size])
+  }
+
+  @lengths.truncate(@printer.outline.clades.size)
+  @lengths.grow_to(@printer.outline.clades.size, 0)
 }
 
 fn gather(values: [Int], slots: [u32], clades: [CladeId], edit found: [Int]) {
@@ -128,14 +130,14 @@ fn gather(values: [Int], slots: [u32], clades: [CladeId], edit found: [Int]) {
 
 // The differences wrap if the encoder's sums did.
 fn RunPrinter.find_lengths_from_ages(edit self) {
-  nodes = @printer.outline.nodes[..]
-  (leaf_count, root) = (@printer.outline.leaf_count, nodes.size - 1)
-  @ages.grow_to(nodes.size, 0)
-  edit ages = @ages[..nodes.size]
-  edit lengths = @lengths[..nodes.size]
+  parents = @printer.outline.parents[..]
+  (leaf_count, root) = (@printer.outline.leaf_count, parents.size - 1)
+  @ages.grow_to(parents.size, 0)
+  edit ages = @ages[..parents.size]
+  edit lengths = @lengths[..parents.size]
   ages[..leaf_count].fill(0)
-  gather(@rows.values, @slots, @shape[leaf_count..], edit ages[leaf_count..])
-  for node in 0..root { lengths[node] = ages[nodes[node].parent] -% ages[node] }
+  gather(@rows.values, @slots, @printer.outline.clades[leaf_count..], edit ages[leaf_count..])
+  for node in 0..root { lengths[node] = ages[parents[node]] -% ages[node] }
   lengths[root] = @rows.values[root_length_place]
 }
 

@@ -141,7 +141,7 @@ fn print_all(packed: Archive, split: Split, shapes: Shapes, output: Output) {
     conveyor.with_workers(
       PageTrays,
       page_count,
-      () => RowPrinter.new(packed, split),
+      () => RowPrinter.new(packed),
       (edit printer, edit tray) => {
         tray.page.clear()
         for shape in order.chunk_up_to(tray.number, page_size) {
@@ -184,29 +184,28 @@ fn commonest_first(counts: [Size]) -> List<u32> {
 type RowPrinter {
   printer: Printer,
   row_start: RowStart,
-  present: IdSet,
-  varying: List<CladeId> = [],  // Those of the last shape.
-  clades: List<CladeId> = [],
+  last_shape: u32? = none,
+  differences: IdSet = IdSet.new(),
+  turnover: List<CladeId> = [],
 }
 
-fn RowPrinter.new(packed: read Archive, split: Split) -> RowPrinter {
-  var present = IdSet.new()
-  for clade in split.fixed { present.flip(clade) }
+fn RowPrinter.new(packed: read Archive) -> RowPrinter {
   RowPrinter {
     printer: Printer.new(packed.sorted.catalog),
     row_start: RowStart.new(packed.tree_count),
-    present,
   }
 }
 
-simd fn RowPrinter.print(edit self, shapes: Shapes, shape: u32, split: Split, edit page: Page) {
-  for clade in @varying { @present.flip(clade) }
-  @varying.clear()
-  shapes.each_id(shape, id => @varying.push(split.varying[id]))
-  for clade in @varying { @present.flip(clade) }
+fn RowPrinter.print(edit self, shapes: Shapes, shape: u32, split: Split, edit page: Page) {
+  last_shape = replace(edit @last_shape, shape)
+  @differences.clear()
+  shapes.flip_ids(shape, edit @differences)
+  if last_shape is some(last) { shapes.flip_ids(last, edit @differences) }
+  @differences.list_into(edit @turnover)
+  for edit id in @turnover { id = split.varying[id] }
+  if last_shape is none { @turnover.extend(split.fixed) }
 
-  @present.list_into(edit @clades)
-  @printer.set_shape(@clades)
+  @printer.turn_over(@turnover)
   page.add(@row_start.of(shapes.counts[shape]))
   @printer.print_shape(edit page)
 }

@@ -6,7 +6,6 @@
 import crc
 import cursor
 import leb128
-import ./bitsets { each_bit }
 import ./id_set { IdSet }
 
 const whole_word: u8 = 64
@@ -49,8 +48,7 @@ pub fn Shapes.push(edit self, edit clades: IdSet) {
 // Adds one more tree of the last shape.
 pub fn Shapes.repeat(edit self) { @counts[@counts.size - 1] += 1 }
 
-// Visits a shape's ids in rising order.
-pub inline fn Shapes.each_id(self, shape: Int, visit: fn(Int)) {
+pub fn Shapes.flip_ids(self, shape: Int, edit ids: IdSet) {
   key = @key(shape)
   var input = cursor.new(key), index = 0
   {
@@ -58,7 +56,7 @@ pub inline fn Shapes.each_id(self, shape: Int, visit: fn(Int)) {
       index += input.varint_size()
       form = input.u8()
       word = if form == whole_word { input.le64() } else { u64(1) << form }
-      each_bit(word, bit => visit(64 * index + bit))
+      ids.flip_word(u32(index), word)
       index += 1
     }
   } catch _ {

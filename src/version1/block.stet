@@ -23,30 +23,19 @@ pub fn Block.unpack(self, sorted: SortedCatalog, edit page: Page) fails Damaged 
   var shapes = shape_coding.Decoder.new(@shapes, members.size)
   var lengths = length_coding.Decoder.new(@lengths, members.size)
   var printer = Printer.new(sorted.catalog)
-  var shown_shape: List<CladeId>? = none, nodes = List<u32>(), tree_lengths = List<Int>()
-  var node_of_leaf = List.filled(sorted.catalog.species_count(), u32(0))
+  var tree_lengths = List<Int>()
   for _ in 0..@tree_count {
     shapes.advance()
     shape = shapes.latest()
-    if shown_shape != shape {
-      // The block orders its ancestors as the catalog does, but not always its leaves.
-      clades = catalog_shape(shape, members)
-      printer.set_shape(clades)
-      leaf_count = printer.outline.leaf_count
-      for node in 0..leaf_count { node_of_leaf[clades[node]] = u32(node) }
-      nodes = List.filled_by(shape.size, i => if i < leaf_count {
-        node_of_leaf[members[shape[i]]]
-      } else {
-        u32(i)
-      })
-
-      shown_shape = shape
-    }
+    printer.turn_over(shapes.turnover().map(id => members[id]))
 
     root = shape.size - 1
     tree_lengths.truncate(root)
     tree_lengths.grow_to(root, 0)
-    for i, clade in shape[..root] { tree_lengths[nodes[i]] = lengths.next(clade) }
+    for clade in shape[..root] {
+      tree_lengths[printer.outline.node(members[clade])] = lengths.next(clade)
+    }
+
     if lengths.next_root(shape[root]) is some(length) { tree_lengths.push(length) }
     printer.print(tree_lengths, edit page)
   }
@@ -66,13 +55,6 @@ pub fn Block.each_turnover<E>(self, sorted: SortedCatalog, visit: fn([CladeId]) 
   }
 
   shapes.finish()
-}
-
-// Returns the sorted catalog's ids for a shape, in rising order.
-fn catalog_shape(shape: [CladeId], members: [CladeId]) -> List<CladeId> {
-  var clades = shape.map(id => members[id])
-  if not clades.is_sorted() { clades.sort() }
-  clades
 }
 
 // Members of one size stay in the order that they had.

@@ -62,6 +62,7 @@ pub fn Decoder.latest(self) -> [CladeId] { @model.window.shape(0) }
 // Returns the clades that only one of the latest two trees has.
 pub fn Decoder.turnover(self) -> List<CladeId> {
   recent = @model.window
+  if recent.shape(0) == recent.shape(1) { return [] }
   recent.shape(0).filter(id => not recent.has(1, id))
     + recent.shape(1).filter(id => not recent.has(0, id))
 }
