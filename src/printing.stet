@@ -5,6 +5,7 @@
 import hint
 import cpu/simd512
 import ./catalog { Catalog, CladeId }
+import ./digits { Digits, max_digits }
 import ./id_set { IdSet }
 import ./newick
 import ./outline { Outline }
@@ -13,7 +14,6 @@ import ./range_coder { Damaged }
 
 const max_lead = 16
 const max_label = 32
-const max_digits = 8
 
 // The most that a node adds to its label: two parentheses, a comma, a colon, a sign and 19 digits.
 const max_node_size = 24
@@ -25,8 +25,8 @@ pub type Printer {
   leaves: List<CladeId> = [],  // The species that the labels are for.
   labels: List<Label> = [],    // One for each leaf, and then one for all the ancestors.
   labels_size: Size = 0,
-  digits: List<u64> = [],  // Each node's length as text, if that fits.
-  digit_counts: List<u32> = [],  // This is over `max_digits` if it doesn't.
+  lengths: List<Int> = [],  // By node.
+  digits: Digits = Digits {},
   ends: List<Int> = [],  // Where each node's text ends in the last line, if that began at `origin`.
   origin: Size = 0,
   line_start: Size = 0,
@@ -55,9 +55,17 @@ pub fn spell(name: [u8], edit text: List<u8>) {
 }
 
 // Changes the shape to be printed, which starts with no clades. It drops each of these distinct
-// clades that the shape has, and adds the others.
-pub fn Printer.turn_over(edit self, turnover: [CladeId]) fails Damaged {
-  if @outline.turn_over(turnover, @catalog) { @update_labels() }
+// clades that the shape has, and adds the others. Returns whether the clades that stay have lost
+// their lengths.
+pub fn Printer.turn_over(edit self, turnover: [CladeId]) -> ignorable Bool fails Damaged {
+  is_rearranged = @outline.turn_over(turnover, @catalog)
+  if is_rearranged {
+    @update_labels()
+    @lengths.truncate(@outline.clades.size)
+    @lengths.grow_to(@outline.clades.size, 0)
+  }
+
+  is_rearranged
 }
 
 // Sets the shape to be printed. A clade that's listed twice is left out.
@@ -86,17 +94,36 @@ fn Printer.update_labels(edit self) {
   @labels_size = @labels.sum(label => label.size)
 }
 
-// The lengths are by the outline's nodes. If the root has none, they're one fewer.
-pub simd fn Printer.print(edit self, lengths: [Int], edit page: Page) {
-  @digits.grow_to(@outline.clades.size, 0)
-  @digit_counts.grow_to(@outline.clades.size, 0)
-  @ends.grow_to(@outline.clades.size, 0)
-  (@origin, @line_start) = (page.size, page.size)
-  to_digits(lengths, edit @digits[..lengths.size], edit @digit_counts[..lengths.size])
-  @print_line(lengths, true, edit page)
+// Has `fill` give the length of each of the outline's nodes.
+pub inline fn Printer.set_lengths<E>(edit self, fill: fn(Outline, edit [Int]) fails E) fails E {
+  fill(@outline, edit @lengths)
+  @digits.set_all(@lengths)
 }
 
-// Prints the page's last line again. It has to be the last that was printed with lengths.
+// Changes one of them, and leaves its text in `scratch`.
+pub fn Printer.set_length(edit self, node: Size, length: Int) {
+  @scratch.clear()
+  @scratch.extend_number(length, 10)
+  @lengths[node] = length
+  @digits.set(node, length, @scratch)
+}
+
+pub simd fn Printer.print_shape(edit self, edit page: Page) {
+  @print_line(:shape, false, edit page)
+}
+
+pub simd fn Printer.print(edit self, has_root_length: Bool, edit page: Page) {
+  @print_line(:tree, has_root_length, edit page)
+}
+
+// Prints a line that can be repeated and revised.
+pub simd fn Printer.print_draft(edit self, has_root_length: Bool, edit page: Page) {
+  @ends.grow_to(@lengths.size, 0)
+  (@origin, @line_start) = (page.size, page.size)
+  @print_line(:draft, has_root_length, edit page)
+}
+
+// Prints the page's last line again. It has to be the latest draft, or a copy of that.
 pub fn Printer.repeat(edit self, edit page: Page) {
   page.repeat_from(replace(edit @line_start, page.size))
 }
@@ -106,11 +133,10 @@ pub simd fn Printer.revise(edit self, node: Size, length: Int, edit page: Page) 
   simd512.enable()
   old_end = @ends[node]
   end = @line_start + old_end - @origin
-  var start = end - 1
-  while page.bytes[start - 1] != ':' { start -= 1 }
+  var start = end - @digits.counts[node]
+  if @digits.counts[node] > max_digits { start = end - "{@lengths[node]}".size }
 
-  @scratch.clear()
-  @scratch.extend_number(length, 10)
+  @set_length(node, length)
   page.replace(start, end, @scratch)
   growth = start + @scratch.size - end
   if growth == 0 { return }
@@ -119,17 +145,18 @@ pub simd fn Printer.revise(edit self, node: Size, length: Int, edit page: Page) 
   }
 }
 
-pub simd fn Printer.print_shape(edit self, edit page: Page) { @print_line([], false, edit page) }
+type Line = shape | tree | draft
 
-inline fn Printer.print_line(edit self, lengths: [Int], has_lengths: Bool, edit page: Page) {
+inline fn Printer.print_line(edit self, line: Line, has_root_length: Bool, edit page: Page) {
   root = @outline.clades.size - 1
   page.make_room(@labels_size + @outline.clades.size * max_node_size + store_margin)
   var node = 0
   loop {
-    @print_any_node(node, lengths.get(node), edit page)
-    if has_lengths { @ends[node] = page.size }
+    has_length = if node == root { has_root_length } else { line is not :shape }
+    @print_any_node(node, if has_length { @lengths[node] } else { none }, edit page)
+    if line is :draft { @ends[node] = page.size }
     if node == root { break }
-    node = @print_small_nodes(@outline.nexts[node], has_lengths, edit page)
+    node = @print_small_nodes(@outline.nexts[node], line, edit page)
   }
 
   page.add(";\n")
@@ -137,17 +164,13 @@ inline fn Printer.print_line(edit self, lengths: [Int], has_lengths: Bool, edit 
 
 // Prints nodes until it comes to the root, or one that's too large for the stores, and returns
 // that.
-inline fn Printer.print_small_nodes(
-  edit self,
-  start: u32,
-  has_lengths: Bool,
-  edit page: Page,
-) -> u32 {
+inline fn Printer.print_small_nodes(edit self, start: u32, line: Line, edit page: Page) -> u32 {
   nexts = @outline.nexts[..@outline.nexts.size - 1]
   leads = @outline.leads[..nexts.size]
-  digits = @digits[..if has_lengths { nexts.size } else { 0 }]
-  digit_counts = @digit_counts[..digits.size]
-  edit ends = @ends[..digits.size]
+  has_lengths = line is not :shape
+  words = @digits.words[..if has_lengths { nexts.size } else { 0 }]
+  digit_counts = @digits.counts[..words.size]
+  edit ends = @ends[..if line is :draft { nexts.size } else { 0 }]
   leaf_count = @outline.leaf_count
   labels = @labels[..leaf_count + 1]
   edit bytes = page.bytes[..]
@@ -162,9 +185,9 @@ inline fn Printer.print_small_nodes(
     edit room = bytes[at..at + store_margin]
     room[..max_lead].copy_from(",(((((((((((((((")
     room[lead..lead + max_label].copy_from(label.text)
-    if has_lengths { room.store_le64(lead + label_size + 1, digits[node]) }
+    if has_lengths { room.store_le64(lead + label_size + 1, words[node]) }
     at += lead + label_size + Int(has_lengths) + digit_count
-    if has_lengths { ends[node] = at }
+    if line is :draft { ends[node] = at }
     node = nexts[node]
   }
 
@@ -190,29 +213,4 @@ fn Printer.print_any_node(edit self, node: Int, length: Int?, edit page: Page) {
   }
 
   page.add(text)
-}
-
-// Splits each length into two numbers of four digits, those into four of two, and those into eight.
-simd fn to_digits(lengths: [Int], edit digits: [u64], edit counts: [u32]) {
-  require digits.size == lengths.size, counts.size == lengths.size
-
-  simd512.enable()
-  for i, length in lengths {
-    fits = u64.wrap(length) < 100_000_000
-    whole = u64.wrap(length) & 0xffff_ffff
-    high = (whole * 109_951_163) >> 40
-    word = u64(four_digits(u32(high))) | (u64(four_digits(u32.wrap(whole -% high * 10_000))) << 32)
-    marked = word | (1 << 56)  // The last digit is printed even if it's 0.
-    zero_bits = ((marked -% 1) & ~marked).count_ones() & 56
-    digits[i] = (word | 0x3030_3030_3030_3030) >> zero_bits
-    counts[i] = if fits { u32(max_digits - zero_bits / 8) } else { max_digits + 1 }
-  }
-}
-
-// The first digit goes in the lowest byte. The products and shifts divide by 100, and then by 10.
-inline fn four_digits(number: u32) -> u32 {
-  hundreds = (number *% 5243) >> 19
-  pairs = (number <<% 16) -% hundreds *% ((100 << 16) - 1)
-  tens = ((pairs *% 103) >> 10) & 0x000f_000f
-  (pairs <<% 8) -% tens *% ((10 << 8) - 1)
 }

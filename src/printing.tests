@@ -9,12 +9,11 @@ fn reprint(text: Str) -> Text {
   for tree in sample.trees {
     ids = tree.clades.map(id => sorted.ids[id])
     printer.set_shape(ids.sorted())
-    printer.print(
-      ids
-        .sorted_indexes((a, b) => printer.outline.node(a) < printer.outline.node(b))
-        .filter_map(i => copy tree.lengths.get(i)),
-      edit page,
-    )
+    printer.set_lengths((outline, edit lengths) => {
+      for i, length in tree.lengths { lengths[outline.node(ids[i])] = length }
+    })
+
+    printer.print(tree.lengths.size == ids.size, edit page)
   }
 
   page.text().utf8_lossy()
@@ -44,17 +43,4 @@ test "names and runs of parentheses that are too long for one store" {
     + List.filled_by(size, i => ":2,c{i}:3)").join("")
     + ":4);\n"
   expect reprint(text + text) == text + text
-}
-
-test "a length's digits are those that the library prints" {
-  lengths = List.filled_by(10_000, i => i * 10_000)
-    + List.filled_by(10_001, i => i * 10_000 - 1)
-    + List.filled_by(10_000, i => i)
-    + [100_000_000, 1 << 32, Int.min_value()]
-  var digits = List.filled(lengths.size, u64(0)), counts = List.filled(lengths.size, u32(0))
-  to_digits(lengths, edit digits, edit counts)
-  for i, length in lengths {
-    expect (counts[i] <= 8) == (0 <= length <= 99_999_999)
-    if counts[i] <= 8 { expect digits[i].le_bytes()[..counts[i]] == "{length}".bytes }
-  }
 }

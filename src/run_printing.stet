@@ -3,6 +3,7 @@ import ./bit_stream { Reader }
 import ./block { root_length_place }
 import ./block_decoder { Run, Step }
 import ./catalog { Catalog, CladeId }
+import ./outline { Outline }
 import ./page { Page }
 import ./printing { Printer }
 import ./range_coder { Damaged }
@@ -18,9 +19,8 @@ pub type RunPrinter {
   turnover: List<CladeId> = [],
   slots: List<u32>,  // By clade, where its value is in the row or in `edited`.
   rows: Rows = Rows.new(),
-  edited: List<Int> = [],   // Each member's length, in a run of edits.
-  ages: List<Int> = [],     // By node.
-  lengths: List<Int> = [],  // By node.
+  edited: List<Int> = [],  // Each member's length, in a run of edits.
+  ages: List<Int> = [],    // By node.
 }
 
 pub fn RunPrinter.new(catalog: read Catalog) -> RunPrinter {
@@ -48,17 +48,24 @@ fn RunPrinter.print_edits(edit self, run: Run, edit page: Page) fails Damaged {
     }
 
     is_reshaped = tree == 0 or not turnover.is_empty()
-    if is_reshaped or step.has_root_length != last.has_root_length or edits.size > max_revisions {
-      if is_reshaped { @change_shape(run, tree, turnover) }
-      gather(@edited, @slots, @printer.outline.clades, edit @lengths)
-      @print_tree(step, edit page)
+    has_lost_lengths = is_reshaped and @change_shape(run, tree, turnover)
+    if has_lost_lengths or edits.size > max_revisions {
+      @printer.set_lengths(
+        (outline, edit lengths) => gather(@edited, @slots, outline.clades, edit lengths)
+      )
+      @printer.print_draft(step.has_root_length, edit page)
+    } else if is_reshaped or step.has_root_length != last.has_root_length {
+      for (member, length) in edits {
+        @printer.set_length(@printer.outline.node(run.clades[member]), length)
+      }
+
+      @printer.print_draft(step.has_root_length, edit page)
     } else {
       @printer.repeat(edit page)
       for (member, length) in edits {
         node = @printer.outline.node(run.clades[member])
-        if node < @lengths.size - 1 or step.has_root_length {
-          @printer.revise(node, length, edit page)
-        }
+        if node == @printer.outline.clades.size - 1 and not step.has_root_length { fail Damaged {} }
+        @printer.revise(node, length, edit page)
       }
     }
 
@@ -94,13 +101,13 @@ fn RunPrinter.print_rows(edit self, run: Run, halves: [u8], edit page: Page) fai
     })
 
     @rows.read(edit first, edit second)
-    if run.kind is :ages {
-      @find_lengths_from_ages()
+    @printer.set_lengths((outline, edit lengths) => if run.kind is :ages {
+      lengths_from_ages(@rows.values, @slots, outline, edit @ages, edit lengths)
     } else {
-      gather(@rows.values, @slots, @printer.outline.clades, edit @lengths)
-    }
+      gather(@rows.values, @slots, outline.clades, edit lengths)
+    })
 
-    @print_tree(step, edit page)
+    @printer.print(step.has_root_length, edit page)
     last = step
   }
 
@@ -108,18 +115,18 @@ fn RunPrinter.print_rows(edit self, run: Run, halves: [u8], edit page: Page) fai
   second.finish()
 }
 
-fn RunPrinter.change_shape(edit self, run: Run, tree: Size, turnover: [Member]) fails Damaged {
+// Returns whether the clades that stay have lost their lengths.
+fn RunPrinter.change_shape(edit self, run: Run, tree: Size, turnover: [Member]) -> ignorable Bool
+    fails Damaged {
   clades = run.clades[..]
   if tree == 0 {
     @printer.set_shape((run.start + turnover).map(member => clades[member]))
-  } else {
-    @turnover.grow_to(turnover.size, 0)
-    for i, member in turnover { @turnover[i] = clades[member] }
-    @printer.turn_over(@turnover[..turnover.size])
+    return true
   }
 
-  @lengths.truncate(@printer.outline.clades.size)
-  @lengths.grow_to(@printer.outline.clades.size, 0)
+  @turnover.grow_to(turnover.size, 0)
+  for i, member in turnover { @turnover[i] = clades[member] }
+  @printer.turn_over(@turnover[..turnover.size])
 }
 
 fn gather(values: [Int], slots: [u32], clades: [CladeId], edit found: [Int]) {
@@ -129,18 +136,19 @@ fn gather(values: [Int], slots: [u32], clades: [CladeId], edit found: [Int]) {
 }
 
 // The differences wrap if the encoder's sums did.
-fn RunPrinter.find_lengths_from_ages(edit self) {
-  parents = @printer.outline.parents[..]
-  (leaf_count, root) = (@printer.outline.leaf_count, parents.size - 1)
-  @ages.grow_to(parents.size, 0)
-  edit ages = @ages[..parents.size]
-  edit lengths = @lengths[..parents.size]
-  ages[..leaf_count].fill(0)
-  gather(@rows.values, @slots, @printer.outline.clades[leaf_count..], edit ages[leaf_count..])
-  for node in 0..root { lengths[node] = ages[parents[node]] -% ages[node] }
-  lengths[root] = @rows.values[root_length_place]
-}
-
-fn RunPrinter.print_tree(edit self, step: Step, edit page: Page) {
-  @printer.print(@lengths[..@lengths.size - Int(not step.has_root_length)], edit page)
+fn lengths_from_ages(
+  row: [Int],
+  slots: [u32],
+  outline: Outline,
+  edit scratch: List<Int>,
+  edit lengths: [Int],
+) {
+  (leaf_count, root) = (outline.leaf_count, lengths.size - 1)
+  scratch.grow_to(lengths.size, 0)
+  edit ages = scratch[..lengths.size]
+  parents = outline.parents[..lengths.size]
+  gather(row, slots, outline.clades[leaf_count..], edit ages[leaf_count..])
+  for node, parent in parents[..min(leaf_count, root)] { lengths[node] = ages[parent] }
+  for node in leaf_count..root { lengths[node] = ages[parents[node]] -% ages[node] }
+  lengths[root] = row[root_length_place]
 }

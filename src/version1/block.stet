@@ -23,21 +23,20 @@ pub fn Block.unpack(self, sorted: SortedCatalog, edit page: Page) fails Damaged 
   var shapes = shape_coding.Decoder.new(@shapes, members.size)
   var lengths = length_coding.Decoder.new(@lengths, members.size)
   var printer = Printer.new(sorted.catalog)
-  var tree_lengths = List<Int>()
   for _ in 0..@tree_count {
     shapes.advance()
     shape = shapes.latest()
     printer.turn_over(shapes.turnover().map(id => members[id]))
 
     root = shape.size - 1
-    tree_lengths.truncate(root)
-    tree_lengths.grow_to(root, 0)
-    for clade in shape[..root] {
-      tree_lengths[printer.outline.node(members[clade])] = lengths.next(clade)
-    }
+    var root_length: Int? = none
+    printer.set_lengths((outline, edit found) => {
+      for clade in shape[..root] { found[outline.node(members[clade])] = lengths.next(clade) }
+      root_length = lengths.next_root(shape[root])
+      if root_length is some(length) { found[root] = length }
+    })
 
-    if lengths.next_root(shape[root]) is some(length) { tree_lengths.push(length) }
-    printer.print(tree_lengths, edit page)
+    printer.print(root_length is not none, edit page)
   }
 
   shapes.finish()
