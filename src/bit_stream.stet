@@ -41,7 +41,7 @@ inline fn Tail.put(edit self, edit bytes: [u8], value: u64, width: Width) {
   word = @bits | (value <<% @bit_count)
   count = @bit_count + width
   bytes.store_le64(@at, word)
-  self = Tail { at: @at + count / 8, bits: word >> (count & 56), bit_count: count & 7 }
+  self = Tail { at: @at + (count >> 3), bits: word >> (count & 56), bit_count: count & 7 }
 }
 
 inline fn Tail.put_rice(edit self, edit bytes: [u8], number: u64, noise: Noise) {

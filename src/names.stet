@@ -1,12 +1,13 @@
 // A hash table of the short names that have been read, each of which can be compared with a text in
 // one step. A name that it doesn't keep has to be looked up in the catalog.
+import arrays
 import hint
 import masks
 import ./catalog { CladeId }
 
 const spelling_size = 32
 const slots_per_name = 8
-const max_slot_count = 1 << 18
+const min_shift = 46
 
 // A name is kept only if it finds room this near its first choice, so no search is ever long.
 const max_tries = 4
@@ -14,14 +15,19 @@ const max_tries = 4
 // A name, a colon and then zeros. A free slot is all zeros.
 type Spelling = [u8; spelling_size]
 
-pub type Names { spellings: List<Spelling>, clades: List<CladeId>, count: Size }
+pub type Names { spellings: List<Spelling>, clades: List<CladeId>, count: Size, shift: Shift }
   where spellings.size == clades.size
 
-pub fn Names.new(slot_count: Size = 256) -> Names {
+// A hash is shifted by this much to give a slot.
+type Shift = Int where min_shift <= it <= 56
+
+pub fn Names.new(shift: Int = 56) -> Names {
+  slot_count = (1 << (64 - shift)) + max_tries
   Names {
     spellings: List.filled(slot_count, [u8(0); spelling_size]),
     clades: List.filled(slot_count, u32(0)),
     count: 0,
+    shift,
   }
 }
 
@@ -31,7 +37,7 @@ pub inline fn Names.find(self, text: [u8], start: Size, colon: Size) -> CladeId?
   if not 0 < size < spelling_size { return none }
 
   bytes = text[start..start + spelling_size]
-  home = hash(bytes, size)
+  home = Int(@home(bytes, size))
   if @match_at(home, bytes, size) is some(clade) { return clade }
 
   hint.cold_path()
@@ -42,22 +48,22 @@ pub inline fn Names.find(self, text: [u8], start: Size, colon: Size) -> CladeId?
   none
 }
 
-inline fn Names.match_at(self, place: Size, bytes: [u8], size: Size) -> CladeId? {
-  slot = place & (@spellings.size - 1)
-  differences = ~masks.bitmask_x32(k => bytes[k] == @spellings[slot][k])
+inline fn Names.match_at(self, slot: Size, bytes: [u8], size: Size) -> CladeId? {
+  spelling = @spellings[slot][..]
+  differences = ~masks.bitmask_x32(k => bytes[k] == spelling[k])
   if differences.trailing_zeros() > size { @clades[slot] } else { none }
 }
 
 // The name isn't there yet, and has no colon or control character.
 pub fn Names.add(edit self, name: [u8], clade: CladeId) {
   if name.size >= spelling_size { return }
-  if @count * slots_per_name > @spellings.size and @spellings.size < max_slot_count { @grow() }
+  if @count * slots_per_name > @spellings.size and @shift > min_shift { @grow() }
 
   var spelling = [u8(0); spelling_size]
   spelling[..name.size].copy_from(name)
   spelling[name.size] = ':'
   for step in 0..max_tries {
-    slot = (hash(spelling, name.size) + step) & (@spellings.size - 1)
+    slot = Int(@home(spelling, name.size)) + step
     if @spellings[slot][0] != 0 { continue }
     @spellings[slot] = spelling
     @clades[slot] = clade
@@ -67,19 +73,30 @@ pub fn Names.add(edit self, name: [u8], clade: CladeId) {
 }
 
 fn Names.grow(edit self) {
-  small = replace(edit self, Names.new(2 * @spellings.size))
+  small = replace(edit self, Names.new(@shift - 1))
   for slot, spelling in small.spellings {
     if spelling.find(':') is some(size) { @add(spelling[..size], small.clades[slot]) }
   }
 }
 
-// Hashes the first, middle and last words of the name that starts the bytes. If it's shorter than a
-// word, the shift drops all that the later bytes added.
-inline fn hash(bytes: [u8], size: Int) -> Size {
+// A name's hash is a sum of products of its first, middle and last words. If it's shorter than a
+// word, the factors end in enough zeros to drop the bytes after it.
+data Recipe { factors: [u64; 3], middle: Offset, last: Offset }
+type Offset = u8 where it <= spelling_size - 8
+
+const recipes: List<Recipe> = List.filled_by(spelling_size, size => {
+  (last, shift) = (u8(max(size - 8, 0)), 8 * (8 - size).clamp(0, 7))
+  factors = [u64(0x9e37_79b9_7f4a_7c15), 0xbf58_476d_1ce4_e5b9, 0x94d0_49bb_1331_11eb]
+  Recipe { factors: arrays.map(factors, factor => factor <<% shift), middle: last / 2, last }
+})
+
+// Returns the first slot to try for the name that starts the bytes.
+inline fn Names.home(self, bytes: [u8], size: Int) -> u64 {
   require bytes.size == spelling_size, 0 < size < spelling_size
 
-  last = max(size - 8, 0)
-  ends = bytes.load_le64(0) +% bytes.load_le64(last) *% 0x5851_f42d
-  mixed = (ends +% bytes.load_le64(last / 2) *% 0x2545_f491) <<% (8 * (8 + last - size))
-  Int(((mixed ^ mixed.rotate_left(35)) *% 0x9e37_79b9_7f4a_7c15) >> 46)
+  recipe = recipes[size]
+  hash = bytes.load_le64(0) *% recipe.factors[0]
+    +% bytes.load_le64(recipe.middle) *% recipe.factors[1]
+    +% bytes.load_le64(recipe.last) *% recipe.factors[2]
+  hash >> @shift
 }
