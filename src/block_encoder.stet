@@ -56,6 +56,7 @@ pub type Encoder {
 // The rows are written in the spare list, so that its room is used again.
 pub fn Encoder.new(full_run: RunSize, take spare: List<u8> = []) -> Encoder {
   spare.clear()
+  spare.reserve_exact(3 << 19)  // That's usually enough, and growing would leave copies behind.
   Encoder { full_run, finished_rows: spare }
 }
 

@@ -157,7 +157,7 @@ pub fn Catalog.add_listing(edit self, listing: Listing, edit unions: Memo) -> Li
       u32(known)
     } else {
       joined = @join(parts) catch _ { panic("a clade's parts are disjoint") }
-      if key is some(pair) { unions.put(pair, joined) }
+      if key is some(pair) { unions.put(pair, joined, @species_count()) }
       joined
     }
 

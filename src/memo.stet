@@ -29,12 +29,15 @@ pub inline fn Memo.get(self, key: u64) -> u64? {
   }
 }
 
-// Replaces any answer that the key had.
-pub fn Memo.put(edit self, key: u64, answer: u64) {
+// Replaces any answer that the key had. The table grows until it has room for the rivals of every
+// clade, in a tree of this many species.
+pub fn Memo.put(edit self, key: u64, answer: u64, species_count: Size) {
   require key != no_key
 
   if @answer_count * slots_per_answer > @slots.size {
-    @slots = List.filled(min(2 * @slots.size, max_slot_count), Slot {})
+    may_grow = @slots.size < max_slot_count and @answer_count < 1000 + 8 * species_count
+    @slots.fill(Slot {})
+    if may_grow { @slots.grow_by(@slots.size, Slot {}) }
     @answer_count = 0
   }
 

@@ -2,7 +2,7 @@ test "an answer is the latest for its key, unless it was forgotten" (steps: List
   var memo = Memo.new(), model = Map<u64, u64>()
   for (key, answer) in steps {
     expect memo.get(key) is none or memo.get(key) == model.get(key)
-    memo.put(key, answer)
+    memo.put(key, answer, 1)
     model[key] = answer
     expect memo.get(key) == answer
   }
@@ -12,7 +12,7 @@ test "answers that are asked for again and again are soon all kept" {
   var memo = Memo.new()
   for _ in 0..5 {
     for id in 0..1000 {
-      if memo.get(pair(u32(id), 7)) is none { memo.put(pair(u32(id), 7), u64(id)) }
+      if memo.get(pair(u32(id), 7)) is none { memo.put(pair(u32(id), 7), u64(id), 100) }
     }
   }
 

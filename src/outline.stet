@@ -127,7 +127,7 @@ fn Outline.mend(edit self, count: Size, catalog: Catalog) -> Bool {
     rest = @second_children.get(key) else {
       hint.cold_path()
       found = catalog.sets.find_difference(@clades[node], @clades[first]) else return false
-      @second_children.put(key, found)
+      @second_children.put(key, found, catalog.species_count())
       u64(found)
     }
 

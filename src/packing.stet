@@ -112,7 +112,7 @@ fn pack_stream(sizes: Sizes, output: Output, report: concurrent fn(Totals)) {
           conveyor.run(
             Trays,
             Tray {},
-            1,
+            0,
             (number, edit tray) => {
               tray.number = number
               splitter.next(edit tray.piece, (edit text) => files.read_more(edit reader, edit text))

@@ -36,6 +36,7 @@ pub fn Splitter.next<E>(
   read_more: fn(edit List<u8>) -> Bool fails E,
 ) -> Bool fails E {
   text.clear()
+  text.reserve_exact(@piece_size + @piece_size / 16)
   text.extend(@pending)
   var scanned = 0, context = Context.tree
   loop {

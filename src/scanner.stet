@@ -19,9 +19,8 @@ part rescanning
 // How many bytes have to follow a tree, whatever they are, since the text is read in wide steps.
 pub const margin = 128
 
-// A list of this size can be indexed by any u16 without a check. Larger trees are declined.
-const node_slots = 1 << 16
-const max_nodes = node_slots - 128
+// A link has 16 bits for a node, so larger trees are declined.
+const max_nodes = (1 << 16) - 128
 const max_tree_size = 1 << 30
 
 // This isn't a tree of the usual kind.
@@ -31,12 +30,12 @@ data Unusual {}
 pub type Scanner {
   node_count: Size = 0,
   has_root_length: Bool = false,
-  colons: List<u32>,
-  ends: List<u32>,  // Where each node's length ends.
-  lengths: List<Int>,
-  clades: List<CladeId>,
-  links: List<Link>,
-  forks: List<Fork>,
+  colons: List<u32> = [],
+  ends: List<u32> = [],  // Where each node's length ends.
+  lengths: List<Int> = [],
+  clades: List<CladeId> = [],
+  links: List<Link> = [],
+  forks: List<Fork> = [],
   fork_bits: List<u64> = [],  // Scratch space, with a bit for each node that's an ancestor.
   has_long_lengths: Bool = false,
   last_text: Page = Page {},  // This is empty unless the next tree is to be compared with the last.
@@ -57,17 +56,16 @@ const one_open_group: Link = 1 << 16
 // The first subtree is given this many open groups more, so that it's never taken for a last child.
 const no_node_before: Link = 1 << 31
 
-pub fn Scanner.new() -> Scanner {
-  Scanner {
-    colons: List.filled(node_slots, u32(0)),
-    ends: List.filled(node_slots, u32(0)),
-    lengths: List.filled(node_slots, 0),
-    clades: List.filled(node_slots, u32(0)),
-    links: List.filled(node_slots, u32(0)),
-    forks: List.filled(node_slots, Fork { node: 0, first_child: 0 }),
-    names: Names.new(),
-    parents: Memo.new(),
-  }
+pub fn Scanner.new() -> Scanner { Scanner { names: Names.new(), parents: Memo.new() } }
+
+// The lists have 64 spare items, so that nodes can be taken 64 at a time.
+fn Scanner.make_room(edit self, node_count: Size) {
+  @colons.grow_to(node_count + 64, 0)
+  @ends.grow_to(node_count + 64, 0)
+  @lengths.grow_to(node_count + 64, 0)
+  @clades.grow_to(node_count + 64, 0)
+  @links.grow_to(node_count + 64, 0)
+  @forks.grow_to(node_count + 64, Fork { node: 0, first_child: 0 })
 }
 
 pub fn Scanner.tree(self) -> Tree {
@@ -105,7 +103,9 @@ pub fn Scanner.read(edit self, text: [u8], edit catalog: Catalog) -> Size? {
 }
 
 fn Scanner.read_whole(edit self, text: [u8], edit catalog: Catalog) -> Size fails Unusual {
-  (colon_count, semicolon) = find_colons(text, edit @colons[..max_nodes]) else fail Unusual {}
+  room = min(2 * catalog.species_count() + 64, max_nodes)
+  @make_room(room)
+  (colon_count, semicolon) = find_colons(text, edit @colons[..room]) else fail Unusual {}
   if colon_count < 2 { fail Unusual {} }
 
   // A root with no length is given a colon in the semicolon's place.
@@ -283,18 +283,19 @@ simd fn Scanner.read_leaves(edit self, text: [u8], first: Size, end: Size, edit 
 
 // Reads the leaves that have a bit, until one has a new name or many parentheses. Returns the rest.
 inline fn Scanner.read_known_leaves(edit self, text: [u8], base: Size, leaves: u64) -> u64 {
-  colons = @colons[..node_slots]
-  ends = @ends[..node_slots]
-  edit links = @links[..node_slots]
-  edit clades = @clades[..node_slots]
+  colons = @colons[base..base + 64]
+  commas = @ends[base - 1..base + 63]
+  edit links = @links[base..base + 64]
+  edit clades = @clades[base..base + 64]
+  node_before = u16(base - 1)
   var rest = leaves
   while rest != 0 {
-    node = u16.wrap(base + rest.trailing_zeros())
-    comma = Int(ends[node -% 1])
+    leaf = rest.trailing_zeros()
+    comma = Int(commas[leaf])
     opened = (text.load_le64(comma) ^ comma_and_parentheses).trailing_zeros() / 8 - 1
     if not 0 <= opened < 7 { break }
-    links[node] = u32(opened) * one_open_group + (node -% 1)
-    clades[node] = @names.find(text, comma + 1 + opened, colons[node]) else break
+    links[leaf] = u32(opened * one_open_group + node_before + leaf)
+    clades[leaf] = @names.find(text, comma + 1 + opened, colons[leaf]) else break
     rest = masks.clear_first_set_bit(rest)
   }
 
@@ -325,17 +326,17 @@ simd fn Scanner.join_forks(
   first_fork: Size,
   edit catalog: Catalog,
 ) fails Unusual {
-  ends = @ends[..node_slots]
-  edit links = @links[..node_slots]
-  edit clades = @clades[..node_slots]
-  edit forks = @forks[..node_slots]
-  var fork = u16(first_fork)
+  ends = @ends[..@colons.size]
+  edit links = @links[..@colons.size]
+  edit clades = @clades[..@colons.size]
+  edit forks = @forks[..@colons.size]
+  var fork = first_fork
   for word, bits in @fork_bits {
     base = first + 64 * word
     var rest = bits
     while rest != 0 {
-      node = u16.wrap(base + rest.trailing_zeros())
-      right = node -% 1
+      right = u16.wrap(base - 1 + rest.trailing_zeros())
+      node = u32(right) + 1
       left = u16.of(links[right]) else fail Unusual {}
       if links[left] < one_open_group or text[ends[right]] != ')' { fail Unusual {} }
       links[node] = links[left] - one_open_group
@@ -346,10 +347,10 @@ simd fn Scanner.join_forks(
       } else {
         hint.cold_path()
         clades[node] = catalog.join([clades[left], clades[right]]) catch _ { fail Unusual {} }
-        @parents.put(key, clades[node])
+        @parents.put(key, clades[node], catalog.species_count())
       }
 
-      fork = fork +% 1
+      fork += 1
       rest = masks.clear_first_set_bit(rest)
     }
   }
