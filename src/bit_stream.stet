@@ -3,7 +3,6 @@
 // A number is written in a Rice code. Its lowest bits are noise, and go as they are, after the rest
 // of it in unary, as that many zeros and a one. If that would be too long, the code is sixteen
 // zeros, the number's width and then its bits.
-import hint
 import ./range_coder { Damaged }
 
 const max_unary = 16
@@ -49,7 +48,6 @@ inline fn Tail.put_rice(edit self, edit bytes: [u8], number: u64, noise: Noise) 
   if high < max_unary {
     @put(edit bytes, (2 * low_bits(number, noise) + 1) <<% Int(high), Int(high) + 1 + noise)
   } else {
-    hint.cold_path()
     width = number.bit_width()
     @put(edit bytes, u64(width) << max_unary, max_unary + 7)
     @put(edit bytes, low_bits(number, width / 2), width / 2)
@@ -129,7 +127,6 @@ inline fn read_rice(bytes: [u8], edit at: Size, noise: Noise) -> u64 fails Damag
     return (u64(high) <<% noise) | low_bits(word >> (high + 1), noise)
   }
 
-  hint.cold_path()
   width = Int(low_bits(word >> max_unary, 7))
   if width > 64 { fail Damaged {} }
   lower = low_bits(word_at(bytes, at + max_unary + 7), width / 2)

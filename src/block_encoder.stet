@@ -1,6 +1,5 @@
 // Codes trees as a block, one at a time. See block for the format.
 import masks
-import cpu/simd512
 import ./bit_stream { Scale, Writer, max_noise }
 import ./bitsets { each_bit }
 import ./block { Model, RunKind, root_length_place }
@@ -328,7 +327,6 @@ fn Encoder.fill_row(edit self, tree: Tree) -> Bool {
 simd fn count_equal(first: [Int], second: [Int]) -> Size {
   require first.size == second.size
 
-  simd512.enable()
   var count = 0
   for i, value in first { count += Int(value == second[i]) }
   count

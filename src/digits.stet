@@ -1,5 +1,4 @@
 // Turns many numbers into decimal text at once, each in one word.
-import cpu/simd512
 
 pub const max_digits = 8
 
@@ -11,7 +10,6 @@ pub data Digits {
 
 // Splits each number into two of four digits, and those into single digits.
 pub simd fn Digits.set_all(edit self, numbers: [Int]) {
-  simd512.enable()
   @words.grow_to(numbers.size.round_up(8), 0)
   @counts.grow_to(numbers.size, 0)
   for i, edit word in @words[..numbers.size] {

@@ -1,5 +1,4 @@
 // A set of ids that's quick both to change and to list in order, however far apart the ids are.
-import hint
 import ./bitsets { each_bit }
 
 pub type IdSet {
@@ -16,16 +15,12 @@ pub fn IdSet.new() -> IdSet { IdSet {} }
 pub inline fn IdSet.flip(edit self, id: u32) { @flip_word(id / 64, u64(1) << (id % 64)) }
 
 pub inline fn IdSet.flip_word(edit self, index: u32, bits: u64) {
-  if @is_in_use.get(index) != true {
-    hint.cold_path()
-    @use_word(index)
-  }
+  if @is_in_use.get(index) != true { @use_word(index) }
 
   @words[index] ^= bits
 }
 
 fn IdSet.use_word(edit self, index: u32) {
-  hint.no_inline()
   @words.grow_to(index + 1, 0)
   @is_in_use.grow_to(index + 1, false)
   @is_in_use[index] = true

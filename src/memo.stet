@@ -1,6 +1,5 @@
 // Remembers the answers to a slow question, in a hash table that's kept so empty that the first
 // slot tried is nearly always the right one. It forgets them all whenever it fills up.
-import hint
 
 const first_slot_count = 1 << 8
 const max_slot_count = 1 << 18
@@ -23,7 +22,6 @@ pub inline fn Memo.get(self, key: u64) -> u64? {
   loop {
     at &= @slots.size - 1
     if @slots[at].key == key { return @slots[at].answer }
-    hint.cold_path()
     if @slots[at].key == no_key { return none }
     at += 1
   }

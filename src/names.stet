@@ -1,7 +1,5 @@
 // A hash table of the short names that have been read, each of which can be compared with a text in
 // one step. A name that it doesn't keep has to be looked up in the catalog.
-import arrays
-import hint
 import masks
 import ./catalog { CladeId }
 
@@ -40,7 +38,6 @@ pub inline fn Names.find(self, text: [u8], start: Size, colon: Size) -> CladeId?
   home = Int(@home(bytes, size))
   if @match_at(home, bytes, size) is some(clade) { return clade }
 
-  hint.cold_path()
   for step in 1..max_tries {
     if @match_at(home + step, bytes, size) is some(clade) { return clade }
   }
@@ -86,8 +83,9 @@ type Offset = u8 where it <= spelling_size - 8
 
 const recipes: List<Recipe> = List.filled_by(spelling_size, size => {
   (last, shift) = (u8(max(size - 8, 0)), 8 * (8 - size).clamp(0, 7))
-  factors = [u64(0x9e37_79b9_7f4a_7c15), 0xbf58_476d_1ce4_e5b9, 0x94d0_49bb_1331_11eb]
-  Recipe { factors: arrays.map(factors, factor => factor <<% shift), middle: last / 2, last }
+  var factors = [u64(0x9e37_79b9_7f4a_7c15), 0xbf58_476d_1ce4_e5b9, 0x94d0_49bb_1331_11eb]
+  for edit factor in factors { factor = factor <<% shift }
+  Recipe { factors, middle: last / 2, last }
 })
 
 // Returns the first slot to try for the name that starts the bytes.

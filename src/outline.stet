@@ -3,7 +3,6 @@
 // Children go in the standard order, which is by the first of their species' names. The catalog has
 // to be a sorted one, so that's the order of their lowest species. The nodes that have the same
 // lowest species form a *spine*, in which each is the first child of the one above.
-import hint
 import ./catalog { Catalog, CladeId }
 import ./id_set { IdSet }
 import ./memo { Memo }
@@ -125,7 +124,6 @@ fn Outline.mend(edit self, count: Size, catalog: Catalog) -> Bool {
     first = @spines[node].below
     key = memo.pair(@clades[node], @clades[first])
     rest = @second_children.get(key) else {
-      hint.cold_path()
       found = catalog.sets.find_difference(@clades[node], @clades[first]) else return false
       @second_children.put(key, found, catalog.species_count())
       u64(found)

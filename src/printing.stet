@@ -2,8 +2,6 @@
 //
 // Each node is printed by the same three wide stores, which are for the comma and parentheses
 // before it, its label and its length. Each store overwrites what the last one had too much.
-import hint
-import cpu/simd512
 import ./catalog { Catalog, CladeId }
 import ./digits { Digits, max_digits }
 import ./id_set { IdSet }
@@ -130,7 +128,6 @@ pub fn Printer.repeat(edit self, edit page: Page) {
 
 // Changes a length in that line.
 pub simd fn Printer.revise(edit self, node: Size, length: Int, edit page: Page) {
-  simd512.enable()
   old_end = @ends[node]
   end = @line_start + old_end - @origin
   var start = end - @digits.counts[node]
@@ -196,7 +193,6 @@ inline fn Printer.print_small_nodes(edit self, start: u32, line: Line, edit page
 }
 
 fn Printer.print_any_node(edit self, node: Int, length: Int?, edit page: Page) {
-  hint.no_inline()
   edit text = @scratch
   text.clear()
   if @leaves.get(node) is some(leaf) {

@@ -3,7 +3,6 @@
 // Most clades are in all the recent trees, or in none, and play no part in that choice. So only a
 // clade that has lately come or gone has a *seat*, and a shape is a bit for each seat. The bit says
 // whether the clade has come or gone an odd number of times since it was seated.
-import cpu/simd512
 import ./bitsets { each_bit }
 
 pub const capacity = 64
@@ -65,7 +64,6 @@ pub simd fn References.describe(edit self, turnover: [u32], edit change: Change)
 // Returns the age of the shape that differs from the wanted one in the fewest seats. Seats are
 // numbered by u32s, so no cost wraps.
 simd fn nearest(columns: [Column], wanted: [u64], latest: Age) -> Age {
-  simd512.enable()
   var costs: [u32; capacity] = [0; capacity]
   for i, column in columns {
     word = wanted[i]
@@ -131,7 +129,6 @@ pub fn References.repeat(edit self) {
 
 // Keeps only the seats that the recent trees disagree about.
 simd fn References.free_seats(edit self) {
-  simd512.enable()
   var kept = 0
   for i in 0..@columns.size {
     column = replace(edit @columns[i], [0; capacity])

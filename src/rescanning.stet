@@ -133,7 +133,6 @@ simd fn fill_with_colons(text: [u8], start: Size, end: Size, edit colons: [u32])
 }
 
 simd fn common_prefix_size(first: [u8], second: [u8]) -> Size {
-  simd512.enable()
   var same: Size = 0
   while same + 64 <= min(first.size, second.size) {
     found = differences(first[same..same + 64], second[same..same + 64])
@@ -145,7 +144,6 @@ simd fn common_prefix_size(first: [u8], second: [u8]) -> Size {
 }
 
 simd fn common_suffix_size(first: [u8], second: [u8]) -> Size {
-  simd512.enable()
   size = min(first.size, second.size)
   (ours, theirs) = (first.last_items(size), second.last_items(size))
   var end = size

@@ -3,7 +3,6 @@
 //
 // All that's known about the clades is kept in the order of their places, so a whole row is
 // predicted, and learned from, with vector instructions.
-import cpu/simd512
 import ./bit_stream { Noise, Reader, Writer, max_noise }
 import ./prediction { from_code, to_code }
 import ./roster { Member, Move, Roster }
@@ -100,7 +99,6 @@ pub inline fn Rows.turn_over(edit self, turnover: [Member], on_move: fn(Move, u3
 pub simd fn Rows.put(edit self, row: [Int], edit first: Writer, edit second: Writer) {
   require row.size == @roster.members.size
 
-  simd512.enable()
   @predict_noises()
   means = @means[..row.size]
   edit codes = @codes[..row.size]
@@ -121,7 +119,6 @@ pub fn Rows.read(edit self, edit first: Reader, edit second: Reader) {
 }
 
 simd fn Rows.predict_noises(edit self) {
-  simd512.enable()
   levels = @levels[..@roster.members.size]
   edit noises = @noises[..levels.size]
   for i, level in levels {
@@ -131,7 +128,6 @@ simd fn Rows.predict_noises(edit self) {
 
 // Works out the row from its codes, and adds it to each clade's past.
 simd fn Rows.learn(edit self) {
-  simd512.enable()
   size = @roster.members.size
   codes = @codes[..size]
   edit values = @values[..size]

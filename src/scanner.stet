@@ -4,9 +4,7 @@
 //
 // In such a tree each node has one colon, and the colons are in the order that the nodes end. So
 // the tree is read in several passes over its nodes, none of which branches on the tree's shape.
-import hint
 import masks
-import cpu/simd512
 import ./bitsets { each_bit }
 import ./catalog { Catalog, CladeId, Fork, Revision, Tree }
 import ./memo { Memo }
@@ -124,7 +122,6 @@ fn Scanner.read_whole(edit self, text: [u8], edit catalog: Catalog) -> Size fail
 
 // Lists the colons before the first semicolon, and returns their number and its offset.
 simd fn find_colons(text: [u8], edit colons: [u32]) -> (Size, Size)? {
-  simd512.enable()
   var count: Size = 0, at: Size = 0
   while at + margin <= text.size and count + 64 <= colons.size {
     bytes = text[at..at + 64]
@@ -193,7 +190,6 @@ simd fn read_short_lengths(
 ) -> Bool {
   require lengths.size == colons.size, ends.size == colons.size
 
-  simd512.enable()
   for i, colon in colons { lengths[i] = Int.wrap(text.load_le64(Int(colon) + 1)) }
 
   var all_non_digits = u64(0)
@@ -248,7 +244,6 @@ fn count_opened(text: [u8], start: Size) -> Size fails Unusual {
 
 // An ancestor's colon is just one byte after the end of the node before it.
 simd fn Scanner.mark_forks(edit self, first: Size, end: Size) {
-  simd512.enable()
   @fork_bits.clear()
   for base in first..end by 64 {
     colons = @colons[base..base + 64]
@@ -345,7 +340,6 @@ simd fn Scanner.join_forks(
       if @parents.get(key) is some(known) {
         clades[node] = u32.wrap(known)
       } else {
-        hint.cold_path()
         clades[node] = catalog.join([clades[left], clades[right]]) catch _ { fail Unusual {} }
         @parents.put(key, clades[node], catalog.species_count())
       }
