@@ -1,8 +1,9 @@
 """Makes up a sample of trees, in the way that a Bayesian search wanders among them.
 
-    python3 test/chain.py SPECIES TREES [thinned] > sample.nwk
+    python3 test/chain.py SPECIES TREES [thinned | dated] > sample.nwk
 
 Each tree is one move from the last. In a thinned sample it's 30 moves, and every length is new.
+A dated sample is a thinned one in years, with all its tips at the present.
 """
 import math
 import random
@@ -12,6 +13,7 @@ import sys
 class Node:
     def __init__(self, name=None, children=()):
         self.name, self.children, self.parent, self.length = name, list(children), None, None
+        self.age = 0
         self.refresh()
 
     def refresh(self):
@@ -52,14 +54,23 @@ class Chain:
         typical = self.typical_length.setdefault(node.clade, self.rng.uniform(200, 10000))
         node.length = round(self.rng.gauss(typical, typical / 10))
 
-    def redraw_all(self):
+    def redraw_all(self, is_dated=False):
         order = [self.root]
         for node in order:
             order.extend(node.children)
         for node in reversed(order):
-            if node.parent:
+            if is_dated:
+                self.redate(node)
+            elif node.parent:
                 self.redraw(node)
+        for node in reversed(order):
             node.refresh()
+
+    def redate(self, node):
+        if node.children:
+            node.age = max(child.age for child in node.children) + self.rng.randrange(3_000_000)
+        for child in node.children:
+            child.length = node.age - child.age
 
     def try_swap(self):
         """Proposes to swap a node's child with its sibling, and returns the node."""
@@ -74,11 +85,11 @@ class Chain:
             node.clade = clade
         return node
 
-    def advance(self, is_thinned):
-        if is_thinned:
+    def advance(self, kind):
+        if kind in ("thinned", "dated"):
             for _ in range(30):
                 self.try_swap()
-            self.redraw_all()
+            self.redraw_all(is_dated=kind == "dated")
             return
         node = self.try_swap() if self.rng.random() < 0.5 else self.rng.choice(self.branches)
         self.redraw(node)
@@ -91,5 +102,5 @@ class Chain:
 if __name__ == "__main__":
     chain = Chain(int(sys.argv[1]))
     for _ in range(int(sys.argv[2])):
-        chain.advance(is_thinned=sys.argv[3:] == ["thinned"])
+        chain.advance("".join(sys.argv[3:]))
         print(chain.root.text + ";")

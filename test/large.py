@@ -1,6 +1,7 @@
 #!/usr/bin/env python3
 """Runs samples of a realistic size through the built program, and checks every tree and count."""
 import collections
+import filecmp
 import hashlib
 import os
 import subprocess
@@ -10,9 +11,9 @@ from chain import Chain
 PROGRAM = os.environ["PROGRAM"]
 
 
-def run(*arguments, text=None):
+def run(*arguments, text=None, env=None):
     return subprocess.run(
-        [PROGRAM, *arguments], input=text, stdout=subprocess.PIPE, text=True, check=True
+        [PROGRAM, *arguments], input=text, stdout=subprocess.PIPE, text=True, check=True, env=env
     ).stdout
 
 
@@ -29,11 +30,11 @@ def unpacked_digest():
     return digest.digest()
 
 
-def check_chain(tree_count, is_thinned, max_bytes_per_tree):
+def check_chain(tree_count, kind, max_bytes_per_tree):
     chain, expected, counts = Chain(100), hashlib.sha1(), collections.Counter()
     with subprocess.Popen([PROGRAM, "pack", "-o", "packed"], stdin=subprocess.PIPE) as pack:
         for _ in range(tree_count):
-            chain.advance(is_thinned)
+            chain.advance(kind)
             pack.stdin.write(f"{chain.root.text};\n".encode())
             expected.update(f"{chain.root.standard_text};\n".encode())
             counts.update([node.clade for node in chain.nodes])
@@ -47,15 +48,33 @@ def check_chain(tree_count, is_thinned, max_bytes_per_tree):
     assert size < tree_count * max_bytes_per_tree, size
 
 
+def check_same_bytes(kind):
+    """Packs three blocks from a pipe, and from a file on one core and on several."""
+    chain, given, standard = Chain(100), [], []
+    for _ in range(2000):
+        chain.advance(kind)
+        given.append(f"{chain.root.text};\n")
+        standard.append(f"{chain.root.standard_text};\n")
+    run("pack", "-o", "packed", text="".join(given) * 8)
+    with open("standard", "w") as file:
+        file.write("".join(standard) * 8)
+    for cores in ["1", "3"]:
+        run("pack", "standard", "-o", "again", env={**os.environ, "STET_CORES": cores})
+        assert filecmp.cmp("packed", "again", shallow=False)
+
+
 def check_extreme_trees(species_count):
     names = [f"s{i:06}" for i in range(species_count)]
     ladder = "(" * (species_count - 1) + names[0] + "".join(f":1,{name}:2)" for name in names[1:])
     star = "(" + ",".join(f"{name}:3" for name in names) + ")"
-    text = f"{ladder};\n{star};\n"
+    text = f"{ladder};\n{star};\n{ladder};\n"
     run("pack", "-o", "packed", text=text)
     assert run("unpack", "packed") == text
 
 
-check_chain(200_000, is_thinned=False, max_bytes_per_tree=6)
-check_chain(10_000, is_thinned=True, max_bytes_per_tree=300)
+check_chain(200_000, kind="slow", max_bytes_per_tree=6)
+check_chain(10_000, kind="thinned", max_bytes_per_tree=300)
+check_chain(10_000, kind="dated", max_bytes_per_tree=300)
+check_same_bytes("slow")
+check_same_bytes("dated")
 check_extreme_trees(20_000)
