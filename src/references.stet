@@ -77,20 +77,29 @@ simd fn nearest(columns: [Column], wanted: [u64], latest: Age) -> Age {
 
 // Returns the age of the lowest cost in a ring of them, and the least age of those that tie.
 inline fn cheapest(costs: [u32; capacity], latest: Age) -> Age {
-  tested claim every age in 0..capacity {
+  claim every age in 0..capacity {
     costs[(latest + result) % capacity] <= costs[(latest + age) % capacity]
   }
 
-  tested claim every age in 0..result {
+  claim every age in 0..result {
     costs[(latest + result) % capacity] < costs[(latest + age) % capacity]
   }
 
-  var best = Int.max_value()
+  var best = rank(costs, latest, 0)
   for slot in 0..capacity {
-    best = min(best, Int(costs[slot]) * capacity + (slot + capacity - latest) % capacity)
+    invariant best >= 0 and best / capacity == costs[(latest + best % capacity) % capacity]
+    invariant every earlier in 0..slot { best <= rank(costs, latest, earlier) }
+
+    best = min(best, rank(costs, latest, slot))
   }
 
+  prove every age in 0..capacity { best <= rank(costs, latest, (latest + age) % capacity) }
   best % capacity
+}
+
+// Orders the slots by cost, and then by age.
+inline fn rank(costs: [u32; capacity], latest: Age, slot: Age) -> Int {
+  Int(costs[slot]) * capacity + (slot + capacity - latest) % capacity
 }
 
 // Makes the described tree the latest, and lists the clades that are in only one of it and the tree
