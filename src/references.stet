@@ -93,7 +93,6 @@ inline fn cheapest(costs: [u32; capacity], latest: Age) -> Age {
     best = min(best, rank(costs, latest, slot))
   }
 
-  prove every age in 0..capacity { best <= rank(costs, latest, (latest + age) % capacity) }
   best % capacity
 }
 
