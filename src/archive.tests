@@ -1,10 +1,10 @@
 import random
+import ./block_packer { BadTree }
 import ./helpers { answer, pack }
 import ./model
 import ./packing { Sizes }
 import ./pieces { Position }
 import ./version1/writer
-import ./block_packer { BadTree }
 
 fn unpack(file: [u8]) -> Text { answer(:unpack, open(:memory(file))) }
 

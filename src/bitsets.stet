@@ -69,13 +69,6 @@ pub fn lowest_member(row: [u64]) -> Size? {
   64 * column + row[column].trailing_zeros()
 }
 
-// Returns the members in rising order.
-pub fn members(row: [u64]) -> List<Size> {
-  var found = List<Size>()
-  for column, word in row { each_bit(word, bit => found.push(64 * column + bit)) }
-  found
-}
-
 // Visits the bits that are set, lowest first.
 pub inline fn each_bit(word: u64, visit: fn(masks.Lane64)) {
   var rest = word

@@ -1,3 +1,5 @@
+import ./helpers { members }
+
 test "a set has one id, however it was put together" {
   var sets = Table.new()
   (a, b, c) = (sets.singleton(0), sets.singleton(1), sets.singleton(2))

@@ -1,5 +1,5 @@
-import ./model as plain
 import ./helpers { names_in, read_sample }
+import ./model as plain
 
 fn rows(catalog: Catalog) -> List<(Int, Text)> {
   List.filled_by(catalog.clades.size, id => {

@@ -26,7 +26,7 @@ fn input_of(take file: io.File, output: Output) -> Input {
   stat = file.stat()
   output.refuse_if_same(stat)
   if stat.kind is :file and stat.size > small_file_size {
-    :seekable(:file(file, stat.size))
+    :seekable(:file(file, stat))
   } else {
     :stream(file.into_reader())
   }
@@ -48,11 +48,11 @@ pub fn read_more(edit reader: io.Reader, edit text: List<u8>) -> Bool fails io.E
 }
 
 // An input that any core can read, at any offset.
-pub type Source = file(io.File, Size) | memory(List<u8>)
+pub type Source = file(io.File, io.Stat) | memory(List<u8>)
 
 pub fn Source.size(self) -> Size {
   match self {
-    :file(_, size) => size
+    :file(_, opened) => opened.size
     :memory(bytes) => bytes.size
   }
 }
@@ -63,6 +63,12 @@ pub fn Source.read(self, at: Size, edit into: [u8]) fails io.Error {
     :file(file, _) => if file.read_at(at, edit into) < into.size { fail file.error(:busy) }
     :memory(bytes) => into.copy_from(bytes[at..at + into.size])
   }
+}
+
+// A packed file is read again after its checksum has been checked, so that only counts if nobody
+// has written to the file since it was opened.
+pub fn Source.check_unchanged(self) fails io.Error {
+  if self is :file(file, opened) and file.stat() != opened { fail file.error(:changed) }
 }
 
 // Returns `count` bytes, or as many as there are.

@@ -1,14 +1,14 @@
 import ./archive
-import ./block_encoder { Encoded, Encoder, RunSize }
 import ./bitsets
+import ./block_encoder { Encoded, Encoder, RunSize }
 import ./catalog { Catalog, CladeId }
-import ./newick { Parser, SyntaxError }
 import ./files { Output }
 import ./frequencies
-import ./shape_counts
-import ./unpacking
+import ./newick { Parser, SyntaxError }
 import ./packing
+import ./shape_counts
 import ./tree_reader { TreeReader }
+import ./unpacking
 
 // Packs a text in memory. A small `block_size` makes many blocks out of a few trees.
 pub fn pack(text: [u8], block_size: Size, read_size: Size = 50) -> List<u8> {
@@ -90,5 +90,12 @@ pub fn read_sample(text: [u8]) -> Sample fails SyntaxError {
 
 // Returns the names of a clade's species, in order.
 pub fn names_in(catalog: Catalog, id: CladeId) -> List<[u8]> {
-  bitsets.members(catalog.sets.row(id)).map(species => catalog.name(species)).sorted()
+  members(catalog.sets.row(id)).map(species => catalog.name(species)).sorted()
+}
+
+// Returns a bitset's members in rising order.
+pub fn members(row: [u64]) -> List<Size> {
+  var found = List<Size>()
+  for column, word in row { bitsets.each_bit(word, bit => found.push(64 * column + bit)) }
+  found
 }

@@ -1,3 +1,4 @@
+import random
 import ./helpers { answer, open }
 import ./model
 
@@ -36,4 +37,14 @@ test "a NEXUS file is named as such" {
     position: Position { line: 1, column: 1 },
     problem: :nexus,
   }
+}
+
+test "trees that are read as revisions are packed as they would be if read whole" (
+  seed: Int,
+  search: model.Search,
+) {
+  var rng = random.new(seed)
+  trees = model.search_sample(seed, 12, 16, model.Search { ..search, shuffles: false })
+  shuffled = trees.map(tree => tree.shuffled(edit rng))
+  expect helpers.pack(model.text_of(trees), 3000) == helpers.pack(model.text_of(shuffled), 3000)
 }

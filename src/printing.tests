@@ -1,6 +1,6 @@
 import ./catalog_coding
-import ./model
 import ./helpers { read_sample }
+import ./model
 
 fn reprint(text: Str) -> Text {
   sample = read_sample(text)

@@ -17,7 +17,9 @@ const species_per_page = 20_000
 
 pub fn write(packed: Archive, output: Output) {
   split = Split.of(packed)
-  print_all(packed, split, count_all(packed, split), output)
+  shapes = count_all(packed, split)
+  packed.file.check_unchanged()
+  print_all(packed, split, shapes, output)
 }
 
 // The clades that every tree has, and the others, which are what a shape's key has.

@@ -27,6 +27,8 @@ pub fn unpack(packed: Archive, output: Output) {
           (_, edit tray) => progress.load(packed, edit tray),
           (edit tray) => write(tray.page.text()),
         )
+
+        packed.file.check_unchanged()
       }),
     )
   }

@@ -63,6 +63,26 @@ def check_same_bytes(kind):
         assert filecmp.cmp("packed", "again", shallow=False)
 
 
+def check_late_mistake():
+    text = "(a:1,b:2);\n" * 2_000_000 + "(a:1,b);"
+    with open("mistaken", "w") as file:
+        file.write(text)
+    for name, given in [("mistaken", None), ("-", text)]:
+        command = [PROGRAM, "pack", name, "-o", "never"]
+        outcome = subprocess.run(command, input=given, capture_output=True, text=True)
+        assert outcome.returncode == 1 and "line 2000001, column 7:" in outcome.stderr
+        assert not os.path.exists("never")
+
+
+def check_change_while_unpacking():
+    with subprocess.Popen([PROGRAM, "unpack", "packed"], stdout=subprocess.PIPE) as unpack:
+        unpack.stdout.read(1)
+        with open("packed", "ab") as file:
+            file.write(b"more")
+        unpack.stdout.read()
+    assert unpack.returncode == 2
+
+
 def check_extreme_trees(species_count):
     names = [f"s{i:06}" for i in range(species_count)]
     ladder = "(" * (species_count - 1) + names[0] + "".join(f":1,{name}:2)" for name in names[1:])
@@ -77,4 +97,6 @@ check_chain(10_000, kind="thinned", max_bytes_per_tree=300)
 check_chain(10_000, kind="dated", max_bytes_per_tree=300)
 check_same_bytes("slow")
 check_same_bytes("dated")
+check_change_while_unpacking()
+check_late_mistake()
 check_extreme_trees(20_000)

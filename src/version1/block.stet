@@ -9,10 +9,10 @@
 // shape lists each clade after the clades inside it, and ends with the root.
 import ../catalog { Catalog, CladeId }
 import ../catalog_coding { SortedCatalog }
-import ./length_coding
 import ../page { Page }
 import ../printing { Printer }
 import ../range_coder { Damaged, NumberOdds }
+import ./length_coding
 import ./shape_coding
 
 pub data Block { tree_count: Size, members: List<u8>, shapes: List<u8>, lengths: List<u8> }
