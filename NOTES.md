@@ -5,6 +5,10 @@
   dropped plus added, and not the fewest bits, among the last 64 trees of the same block. A tie goes
   to the later tree. A block is the trees in about 16 MiB of input. Blocks are coded side by side,
   so each starts with no references and no past lengths.
+- **Does a clade's age count as its length's past?** I took it that it does. Where most lengths are
+  new and a binary tree's tips are all level, each clade's age is predicted from its earlier ages, and
+  the lengths follow. That halves the file. Where most lengths are new, dated or not, a clade's past
+  goes back only to the start of a run of about 40,000 branches, so runs can be unpacked side by side.
 - **Which file format?** The spec names none, so it's Newick. NEXUS is refused.
 - **May an ancestor have only one child?** Then one group would have two lengths, so it's refused.
 - **Should comments and the labels of ancestors come back?** The spec promises only groups and
@@ -17,6 +21,7 @@
 4. No recent tree would have described a tree in fewer changes than the one that was used.
 5. A clade's count is exactly the number of my trees that have it.
 6. A tree that can't be stored, or a damaged file, is refused, and costs me no file that I had.
+7. A file that an earlier version packed still opens.
 
 ## Other rules
 - Every branch needs a length, which is any signed 64-bit integer. The root's is optional, and kept.
@@ -29,5 +34,6 @@
   appearance. `shapes` lists the commonest first, and then by first appearance.
 - A frequency is the count over all the trees, rounded to six places.
 - `pack` stops at the first bad tree, and gives its line, and its column in bytes.
+- If a packed file is written to while it's being read, the command exits with 2.
 - `-o` replaces a file whole or not at all, and never replaces the input.
 - `pack` won't write packed bytes to a terminal.
