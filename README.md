@@ -64,8 +64,8 @@ if it comes from a pipe.
 ## What's proved, and what's tested
 
 Proved for every input:
-- If a packed file of up to 1 MiB opens, it's refused once any one of its bytes has changed. A larger
-  file has the same checksum, but it's added up in parts, which is only tested.
+- If a packed file's bytes pass their check, they fail it once any one of them has changed. Reading
+  those bytes is only tested, and so is adding up the same checksum in parts, for a file over 1 MiB.
 - Given the costs of the recent trees, the lowest is chosen, and the latest of those that tie.
   Working out those costs is only tested.
 - Any length or age can be recovered from its coded difference from any prediction.

@@ -29,6 +29,8 @@ pub fn RunPrinter.new(catalog: read Catalog) -> RunPrinter {
 
 // `halves` has the run's part of its block's rows.
 pub fn RunPrinter.print(edit self, run: Run, halves: [u8], edit page: Page) fails Damaged {
+  require halves.size == run.half_sizes[0] + run.half_sizes[1]
+
   if run.kind is :edits {
     @print_edits(run, edit page)
   } else {
