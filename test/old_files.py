@@ -1,0 +1,61 @@
+#!/usr/bin/env python3
+"""Checks that large and wide files which earlier versions packed still give their trees and counts.
+
+A change that fails here needs a new format version. Never make the files or the digests again with
+a later build. If `pack` is ever to write other bytes, first save the files that it writes now.
+"""
+import collections
+import hashlib
+import os
+import pathlib
+import subprocess
+
+from old_samples import SAMPLES, describe
+
+PROGRAM = os.environ["PROGRAM"]
+GOLDEN = pathlib.Path(__file__).parent / "golden"
+
+# Commit 8c2cb59 packed these as version 1, and commit 26d4976 as version 2.
+KEPT = ["long", "wide"]
+
+# The SHA-256 of what commit 26d4976 wrote. It stands in for a file that's too large to keep, since
+# a build that writes the same bytes can be given those to read.
+DIGESTS = {
+    "long": "ca2df94c25bdd39c261a8e0a4f67c40b7f7a0377dee9929de8e868d26a72e790",
+    "wide": "4a86d8026a97f14d0d753e309f7c54b24bf81d457e0df64063d84f82dcd5bc9e",
+    "varied": "2fd950ab96525081c52a8d4a297df6a462af211722d4e6b91aacdba69140e449",
+    "noisy": "472573c28a48e065c94c01923dd430692ade61b09054688a08cf163334ed9895",
+}
+
+
+def run(*arguments):
+    return subprocess.run([PROGRAM, *arguments], stdout=subprocess.PIPE, text=True, check=True).stdout
+
+
+def counts(command, file):
+    rows = [line.split("\t") for line in run(command, file).splitlines()[1:]]
+    return sorted((item, int(count)) for count, _, item in rows)
+
+
+def check(name):
+    texts, shapes, clades = [], collections.Counter(), collections.Counter()
+    for root in SAMPLES[name]():
+        text, shape, groups = describe(root)
+        texts.append(text)
+        shapes[shape] += 1
+        clades.update(groups)
+
+    sample, packed = "".join(texts), pathlib.Path("packed")
+    pathlib.Path("sample").write_text(sample)
+    run("pack", "sample", "-o", packed)
+    assert hashlib.sha256(packed.read_bytes()).hexdigest() == DIGESTS[name], name
+
+    kept = [GOLDEN / f"version{version}_{name}.tpak" for version in [1, 2] if name in KEPT]
+    for file in [packed, *kept]:
+        assert run("unpack", file) == sample, (name, file)
+        assert counts("clades", file) == sorted(clades.items()), (name, file)
+        assert counts("shapes", file) == sorted(shapes.items()), (name, file)
+
+
+for name in SAMPLES:
+    check(name)
