@@ -71,20 +71,29 @@ pub fn Decoder.next(edit self, edit run: Run) -> Bool fails Damaged {
   }
 
   @start_run(edit run)
-  loop {
-    has_news = @script.bit()
-    if has_news and @script.bit() { break }
-    @trees_left = Size.of(@trees_left - 1) else fail Damaged {}
-    if has_news { @read_news() } else { @model.repeat_shape() }
-    run.turnovers.extend(@model.turnover)
-    if run.kind is :edits { @read_edits(has_news, edit run.edits) }
-    run.steps.push(Step {
-      turnover_end: run.turnovers.size,
-      edits_end: run.edits.size,
-      has_root_length: @model.has_root_length,
-    })
-  }
+  while @read_tree(edit run) {}
+  @end_run(edit run)
+  true
+}
 
+// Adds a tree to the run. Returns false if the run has ended.
+inline fn Decoder.read_tree(edit self, edit run: Run) -> Bool fails Damaged {
+  has_news = @script.bit()
+  if has_news and @script.bit() { return false }
+  @trees_left = Size.of(@trees_left - 1) else fail Damaged {}
+  if has_news { @read_news() } else { @model.repeat_shape() }
+  run.turnovers.extend(@model.turnover)
+  if run.kind is :edits { @read_edits(has_news, edit run.edits) }
+  run.steps.push(Step {
+    turnover_end: run.turnovers.size,
+    edits_end: run.edits.size,
+    has_root_length: @model.has_root_length,
+  })
+
+  true
+}
+
+fn Decoder.end_run(edit self, edit run: Run) fails Damaged {
   run.rows_at = @rows_at
   for edit size in run.half_sizes {
     size = if run.kind is :edits {
@@ -95,8 +104,6 @@ pub fn Decoder.next(edit self, edit run: Run) -> Bool fails Damaged {
 
     @rows_at += size
   }
-
-  true
 }
 
 fn Decoder.start_run(edit self, edit run: Run) fails Damaged {
