@@ -26,6 +26,7 @@ import ./id_set { IdSet }
 import ./prediction { History }
 import ./references { Change, References }
 import ./roster { Member, Roster }
+import ./tallies { Tallies }
 
 pub type RunKind =
   | edits    // Most clades have the length that they last had, so the script lists the others.
@@ -41,6 +42,7 @@ pub data Model {
   present: IdSet = IdSet.new(),  // The members that the latest tree has.
   change: Change = Change {},
   turnover: List<Member> = [],  // Those that only one of the latest two trees has.
+  tallies: Tallies = Tallies.new(),
   has_root_length: Bool = false,
   roster: Roster = Roster.new(),  // This is only kept up in a run of edits.
   histories: List<History> = [],  // By member. Only edits add to them.
@@ -62,17 +64,20 @@ pub fn Model.member_count(self) -> Size { @histories.size }
 pub fn Model.admit(edit self, member_count: Size) {
   @histories.grow_to(member_count, History.new())
   @roster.admit(member_count)
+  @tallies.admit(member_count)
 }
 
 // Makes the tree that `change` describes the latest.
 pub fn Model.apply_change(edit self) {
   @references.apply(@change, edit @turnover)
   for member in @turnover { @present.flip(member) }
+  @tallies.add_tree(@turnover)
 }
 
 pub fn Model.repeat_shape(edit self) {
   @references.repeat()
   @turnover.clear()
+  @tallies.add_tree([])
 }
 
 // Returns the members that have places as a run of ages starts, given those of the tree before it

@@ -29,7 +29,6 @@ pub type Encoder {
   first_half: Writer = Writer.new(),
   second_half: Writer = Writer.new(),
   finished_rows: List<u8>,
-  tree_count: Size = 0,
   root: CladeId = 0,  // The latest tree's.
 
   kind: RunKind = :edits,
@@ -72,15 +71,14 @@ pub fn Encoder.put(edit self, tree: Tree, catalog: Catalog) {
   }
 
   @root = tree.clades[tree.clades.size - 1]
-  @tree_count += 1
   @run = RunSize { trees: @run.trees + 1, nodes: @run.nodes + tree.clades.size }
 }
 
 pub fn Encoder.finish(take self) -> Encoded {
   @switch_to(:edits)
   Encoded {
-    tree_count: @tree_count,
-    members: @members.finish(@tree_count),
+    tree_count: @model.tallies.tree_count,
+    members: @members.finish(@model.tallies.counts()),
     script: @script.written(),
     rows: @finished_rows,
   }
@@ -371,7 +369,6 @@ fn Encoder.put_shape(edit self, tree: Tree) -> Bool {
   @script.number(edit model.scales.new_member_count, u64(new_count))
 
   model.apply_change()
-  @members.turn_over(@turnover, @tree_count)
   true
 }
 

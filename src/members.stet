@@ -1,4 +1,4 @@
-// Numbers the clades of a block as they first appear, and counts the trees that have each.
+// Numbers the clades of a block as they first appear.
 import ./catalog { Catalog, CladeId, Listing, Tree }
 import ./roster { Member }
 
@@ -8,11 +8,8 @@ pub type Members {
   // This is past every member for a clade that isn't one.
   pub readonly by_clade: List<Member> = [],
   listing: Listing = Listing {},
+  count: Size = 0,
   new_count: Size = 0,
-
-  // For a member that's absent, how many trees have had it. For one that's present, this is the
-  // complement of how many haven't. So neither changes until the member comes or goes.
-  tallies: List<Int> = [],
 }
 
 pub fn Members.new() -> Members { Members {} }
@@ -40,8 +37,8 @@ pub fn Members.add_new(edit self, tree: Tree, catalog: Catalog) -> Size {
     parts.clear()
     tree.each_child(node, child => parts.push(@by_clade[tree.clades[child]]))
     parts.sort()
-    @by_clade[clade] = u32(@tallies.size)
-    @tallies.push(0)
+    @by_clade[clade] = u32(@count)
+    @count += 1
     if parts.is_empty() {
       @listing.add_leaf(catalog.first_name(clade))
     } else {
@@ -50,22 +47,14 @@ pub fn Members.add_new(edit self, tree: Tree, catalog: Catalog) -> Size {
   }
 
   @new_count += nodes.size
-  @tallies.size
+  @count
 }
 
 // Returns how many members have been added since this was last called.
 pub fn Members.take_new_count(edit self) -> Size { replace(edit @new_count, 0) }
 
-// Records that these members come or go after this many trees.
-pub fn Members.turn_over(edit self, turnover: [Member], tree_count: Size) {
-  for member in turnover {
-    edit tally = @tallies[member]
-    tally = tally + if tally < 0 { tree_count + 1 } else { -tree_count - 1 }
-  }
-}
-
-pub fn Members.finish(take self, tree_count: Size) -> Listing {
-  @listing.tree_counts =
-    @tallies.map(tally => Size(if tally < 0 { tree_count - ~tally } else { tally }))
+// `tree_counts` says how many trees have each member.
+pub fn Members.finish(take self, take tree_counts: List<Size>) -> Listing {
+  @listing.tree_counts = tree_counts
   @listing
 }
