@@ -3,6 +3,7 @@ import ./bit_stream { Noise, Reader, Scale }
 import ./block { Model, RunKind }
 import ./catalog { CladeId }
 import ./catalog_coding { SortedCatalog }
+import ./census { BlockCounts }
 import ./id_set { IdSet }
 import ./prediction { History, from_code }
 import ./range_coder { Damaged }
@@ -29,7 +30,7 @@ pub type Decoder {
   model: Model = Model {},
   script: Reader,
   clades: Frozen<List<CladeId>>,
-  trees_left: Size,
+  pub readonly trees_left: Size,
   rows_at: Size = 0,
   rows_size: Size,
   places: List<u32> = [],  // Scratch space.
@@ -74,6 +75,12 @@ pub fn Decoder.next(edit self, edit run: Run) -> Bool fails Damaged {
   while @read_tree(edit run) {}
   @end_run(edit run)
   true
+}
+
+// Counts the trees that have been read.
+pub fn Decoder.counts(self) -> BlockCounts {
+  counts = @model.tallies.counts()
+  List.filled_by(counts.size, member => (@clades[member], counts[member]))
 }
 
 // Adds a tree to the run. Returns false if the run has ended.

@@ -3,6 +3,7 @@
 import ./archive { Archive, Extent }
 import ./block_decoder { Run }
 import ./catalog { CladeId }
+import ./census { BlockCounts, Census }
 import ./conveyor
 import ./files { Output }
 import ./frequencies { RowStart }
@@ -18,7 +19,6 @@ const species_per_page = 20_000
 pub fn write(packed: Archive, output: Output) {
   split = Split.of(packed)
   shapes = count_all(packed, split)
-  packed.file.check_unchanged()
   print_all(packed, split, shapes, output)
 }
 
@@ -42,7 +42,7 @@ fn Split.of(packed: Archive) -> Split {
   split
 }
 
-data CountTray { block: Size = 0, shapes: Shapes = Shapes.new() }
+data CountTray { block: Size = 0, shapes: Shapes = Shapes.new(), counts: BlockCounts = [] }
 
 locked port CountTrays = conveyor.Belt<CountTray>
 
@@ -55,8 +55,11 @@ fn count_all(packed: Archive, split: Split) -> Shapes {
       CountTrays,
       packed.blocks.size,
       () => (),
-      (edit _, edit tray) => list_block(packed, packed.blocks[tray.block], split, edit tray.shapes),
+      (edit _, edit tray) => {
+        tray.counts = list_block(packed, packed.blocks[tray.block], split, edit tray.shapes)
+      },
       () => {
+        var census = Census.new(packed.sorted.catalog)
         conveyor.run(
           CountTrays,
           CountTray {},
@@ -65,8 +68,14 @@ fn count_all(packed: Archive, split: Split) -> Shapes {
             tray.block = number
             number < packed.blocks.size
           },
-          (edit tray) => Counted.add(tray.shapes),
+          (edit tray) => {
+            Counted.add(tray.shapes)
+            census.add(tray.counts)
+          },
         )
+
+        packed.file.check_unchanged()
+        census.check(packed.sorted.catalog)
       },
     )
 
@@ -104,7 +113,12 @@ inline fn Tracker.add(
   shapes.push(edit @varying)
 }
 
-simd fn list_block(packed: Archive, extent: Extent, split: Split, edit shapes: Shapes) {
+simd fn list_block(
+  packed: Archive,
+  extent: Extent,
+  split: Split,
+  edit shapes: Shapes,
+) -> BlockCounts {
   shapes.clear()
   var tracker = Tracker { varying: IdSet.new(), fixed: IdSet.new() }
   if packed.version == 1 {
@@ -128,6 +142,8 @@ simd fn list_block(packed: Archive, extent: Extent, split: Split, edit shapes: S
       start = step.turnover_end
     }
   }
+
+  decoder.counts()
 }
 
 data PageTray { number: Size = 0, page: Page = Page {} }

@@ -1,13 +1,19 @@
 // Prints a packed file's trees, on all cores.
 import ./archive { Archive, Extent, Span }
 import ./block_decoder { Decoder, Run }
+import ./census { BlockCounts, Census }
 import ./conveyor
 import ./files { Output }
 import ./page { Page }
 import ./run_printing { RunPrinter }
 
 // A tray has one run, or a whole block of version 1.
-data Tray { extent: Extent? = none, run: Run = Run {}, page: Page = Page {} }
+data Tray {
+  extent: Extent? = none,
+  run: Run = Run {},
+  page: Page = Page {},
+  counts: BlockCounts = [],  // This is empty unless the tray has the end of a block.
+}
 
 locked port Trays = conveyor.Belt<Tray>
 
@@ -19,16 +25,20 @@ pub fn unpack(packed: Archive, output: Output) {
       () => RunPrinter.new(packed.sorted.catalog),
       (edit printer, edit tray) => print(packed, edit printer, edit tray),
       () => output.save(write => {
-        var progress = Progress {}
+        var progress = Progress {}, census = Census.new(packed.sorted.catalog)
         conveyor.run(
           Trays,
           Tray {},
           2,
           (_, edit tray) => progress.load(packed, edit tray),
-          (edit tray) => write(tray.page.text()),
+          (edit tray) => {
+            census.add(tray.counts)
+            write(tray.page.text())
+          },
         )
 
         packed.file.check_unchanged()
+        census.check(packed.sorted.catalog)
       }),
     )
   }
@@ -45,6 +55,12 @@ fn Progress.load(edit self, packed: Archive, edit tray: Tray) -> Bool {
   }
 
   tray.extent = packed.blocks[@next_block - 1]
+  tray.counts = if @decoder is some(decoder) and decoder.trees_left == 0 {
+    decoder.counts()
+  } else {
+    []
+  }
+
   true
 }
 
@@ -52,7 +68,8 @@ fn print(packed: Archive, edit printer: RunPrinter, edit tray: Tray) {
   extent = tray.extent else panic("the tray was loaded")
   tray.page.clear()
   if packed.version == 1 {
-    return packed.version1_block(extent).unpack(packed.sorted, edit tray.page)
+    tray.counts = packed.version1_block(extent).unpack(packed.sorted, edit tray.page)
+    return
   }
 
   rows = Span { at: extent.values.at + tray.run.rows_at, size: tray.run.half_sizes.sum() }

@@ -9,24 +9,28 @@
 // shape lists each clade after the clades inside it, and ends with the root.
 import ../catalog { Catalog, CladeId }
 import ../catalog_coding { SortedCatalog }
+import ../census { BlockCounts }
 import ../page { Page }
 import ../printing { Printer }
 import ../range_coder { Damaged, NumberOdds }
+import ../tallies { Tallies }
 import ./length_coding
 import ./shape_coding
 
 pub data Block { tree_count: Size, members: List<u8>, shapes: List<u8>, lengths: List<u8> }
 
-// Prints the block's trees in Newick format, one to a line.
-pub fn Block.unpack(self, sorted: SortedCatalog, edit page: Page) fails Damaged {
+// Prints the block's trees in Newick format, one to a line, and counts their clades.
+pub fn Block.unpack(self, sorted: SortedCatalog, edit page: Page) -> BlockCounts fails Damaged {
   members = @members_by_size(sorted)
   var shapes = shape_coding.Decoder.new(@shapes, members.size)
   var lengths = length_coding.Decoder.new(@lengths, members.size)
-  var printer = Printer.new(sorted.catalog)
+  var printer = Printer.new(sorted.catalog), tallies = Tallies.new()
+  tallies.admit(members.size)
   for _ in 0..@tree_count {
     shapes.advance()
-    shape = shapes.latest()
-    printer.turn_over(shapes.turnover().map(id => members[id]))
+    (shape, turnover) = (shapes.latest(), shapes.turnover())
+    tallies.add_tree(turnover)
+    printer.turn_over(turnover.map(id => members[id]))
 
     root = shape.size - 1
     var root_length: Int? = none
@@ -41,19 +45,34 @@ pub fn Block.unpack(self, sorted: SortedCatalog, edit page: Page) fails Damaged 
 
   shapes.finish()
   lengths.finish()
+  counts_of(members, tallies)
 }
 
-// Passes on the clades that only one of each tree and the one before has. It decodes no lengths.
-pub fn Block.each_turnover<E>(self, sorted: SortedCatalog, visit: fn([CladeId]) fails E)
-    fails E | Damaged {
+// Passes on the clades that only one of each tree and the one before has, and counts them. It
+// decodes no lengths.
+pub fn Block.each_turnover<E>(
+  self,
+  sorted: SortedCatalog,
+  visit: fn([CladeId]) fails E,
+) -> BlockCounts fails E | Damaged {
   members = @members_by_size(sorted)
   var shapes = shape_coding.Decoder.new(@shapes, members.size)
+  var tallies = Tallies.new()
+  tallies.admit(members.size)
   for _ in 0..@tree_count {
     shapes.advance()
-    visit(shapes.turnover().map(id => members[id]))
+    turnover = shapes.turnover()
+    tallies.add_tree(turnover)
+    visit(turnover.map(id => members[id]))
   }
 
   shapes.finish()
+  counts_of(members, tallies)
+}
+
+fn counts_of(members: [CladeId], tallies: Tallies) -> BlockCounts {
+  counts = tallies.counts()
+  List.filled_by(members.size, id => (members[id], counts[id]))
 }
 
 // Members of one size stay in the order that they had.

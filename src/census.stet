@@ -1,0 +1,40 @@
+// Sets the counts that a catalog states against the trees that its file really has.
+import ./catalog { Catalog, CladeId }
+import ./range_coder { Damaged }
+
+// How many of one block's trees have each of its clades. The ids are the sorted catalog's.
+pub type BlockCounts = List<(CladeId, Size)>
+
+pub type Census { pub readonly counts: List<Int> }
+
+pub fn Census.new(catalog: Catalog) -> Census {
+  claim result.counts.size == catalog.clades.size and every count in result.counts { count == 0 }
+
+  Census { counts: List.filled(catalog.clades.size, 0) }
+}
+
+pub fn Census.add(edit self, block: BlockCounts) {
+  claim @counts.size == old @counts.size
+  claim every id, count in @counts { count == (old @counts)[id] + count_in(block, id) }
+
+  for i, (clade, tree_count) in block {
+    invariant @counts.size == old @counts.size
+    invariant every id, count in @counts { count == (old @counts)[id] + count_in(block[..i], id) }
+
+    @counts[clade] += tree_count
+  }
+}
+
+spec fn count_in(block: [(CladeId, Size)], id: Int) -> Int {
+  block.sum(entry => if entry.0 == id { entry.1 } else { 0 })
+}
+
+// Call this once every block has been added.
+pub fn Census.check(self, catalog: Catalog) fails Damaged {
+  require @counts.size == catalog.clades.size
+  claim succeeds == every id, clade in catalog.clades { clade.tree_count == @counts[id] }
+
+  for id, clade in catalog.clades {
+    if clade.tree_count != @counts[id] { fail Damaged {} }
+  }
+}
