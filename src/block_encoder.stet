@@ -4,6 +4,7 @@ import ./bit_stream { Scale, Writer, max_noise }
 import ./bitsets { each_bit }
 import ./block { Model, RunKind, root_length_place }
 import ./catalog { Catalog, CladeId, Listing, Tree }
+import ./census
 import ./members { Members }
 import ./prediction { History, to_code }
 import ./roster { Member, Roster, no_place }
@@ -29,7 +30,8 @@ pub type Encoder {
   first_half: Writer = Writer.new(),
   second_half: Writer = Writer.new(),
   finished_rows: List<u8>,
-  root: CladeId = 0,  // The latest tree's.
+  root: CladeId = 0,     // The latest tree's.
+  fingerprint: u32 = 0,  // Of all the trees as they were given, to check the counts by.
 
   kind: RunKind = :edits,
   run: RunSize = RunSize { trees: 0, nodes: 0 },
@@ -71,14 +73,22 @@ pub fn Encoder.put(edit self, tree: Tree, catalog: Catalog) {
   }
 
   @root = tree.clades[tree.clades.size - 1]
+  @fingerprint = @fingerprint +% census.fingerprint_of(tree.clades)
   @run = RunSize { trees: @run.trees + 1, nodes: @run.nodes + tree.clades.size }
 }
 
 pub fn Encoder.finish(take self) -> Encoded {
   @switch_to(:edits)
+
+  // The counts come of the changes that were coded, so a slip in finding those stops the command.
+  counts = @model.tallies.counts()
+  if census.fingerprint_of_counts(@members.by_clade, counts) != @fingerprint {
+    panic("the coded trees don't have the clades that were read")
+  }
+
   Encoded {
     tree_count: @model.tallies.tree_count,
-    members: @members.finish(@model.tallies.counts()),
+    members: @members.finish(counts),
     script: @script.written(),
     rows: @finished_rows,
   }

@@ -38,3 +38,27 @@ pub fn Census.check(self, catalog: Catalog) fails Damaged {
     if clade.tree_count != @counts[id] { fail Damaged {} }
   }
 }
+
+// Adds up a hash of each clade. Adding up these sums for some trees is far quicker than counting
+// their clades, and all but certain to give another total if any count is different.
+pub simd fn fingerprint_of(clades: [CladeId]) -> u32 {
+  var sum = u32(0)
+  for clade in clades { sum = sum +% hash(clade) }
+  sum
+}
+
+// Returns the total for trees that have these counts. `positions` says where each clade's count is,
+// and is past the end for a clade that has none.
+pub fn fingerprint_of_counts(positions: [u32], counts: [Size]) -> u32 {
+  var sum = u32(0)
+  for clade, position in positions {
+    if counts.get(position) is some(count) { sum = sum +% hash(u32(clade)) *% u32.wrap(count) }
+  }
+
+  sum
+}
+
+inline fn hash(clade: CladeId) -> u32 {
+  product = ~clade *% 0x9e37_79b1
+  product ^ (product >> 15)
+}

@@ -43,3 +43,16 @@ test "a count that's off by one is refused by each command that reads the trees"
     expect ask(query, miscounted(file, wrong, 1)) fails Damaged {}
   }
 }
+
+test "counts have their trees' fingerprint, until one is moved to another clade" {
+  trees: List<List<CladeId>> = [[0, 1, 3], [1, 0, 4, 5], [5, 3]]
+  positions = [4, 3, u32.max_value(), 2, 1, 0]
+  var total = u32(0), counts: List<Size> = [2, 1, 2, 2, 2]
+  for tree in trees { total = total +% fingerprint_of(tree) }
+  expect fingerprint_of_counts(positions, counts) == total
+
+  (from, to) = (each(0..5), each(0..5))
+  counts[from] -= 1
+  counts[to] += 1
+  expect (fingerprint_of_counts(positions, counts) == total) == (from == to)
+}
