@@ -76,6 +76,13 @@ pub data Span { at: Size, size: Size }
 
 // Checks the whole file against its checksum, and decodes the catalog but none of the trees.
 pub fn open(take file: Source) -> Archive fails WrongFormat | Damaged | io.Error {
+  // A file of any size opens only if its checksum is right, so long as nobody writes to it.
+  claim every contents: List<u8> {
+    if succeeds and (old file).holds(contents) { seal.is_sealed(contents) }
+  }
+
+  claim never uses files except [files.read]
+
   version = seal.check(file)
   var rest = Span {
     at: seal.header_size,

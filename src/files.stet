@@ -57,8 +57,22 @@ pub fn Source.size(self) -> Size {
   }
 }
 
+// Whether the source's size, and all that has been read from it, agree with these bytes.
+pub spec fn Source.holds(self, contents: [u8]) -> Bool {
+  match self {
+    :file(file, opened) => opened.size == contents.size and io.holds(file.name, contents)
+    :memory(bytes) => bytes == contents
+  }
+}
+
 // The range has to be inside the source.
 pub fn Source.read(self, at: Size, edit into: [u8]) fails io.Error {
+  claim every contents: List<u8> {
+    if succeeds and @holds(contents) and at <= contents.size {
+      at + into.size <= contents.size and into == contents[at..at + into.size]
+    }
+  }
+
   match self {
     :file(file, _) => if file.read_at(at, edit into) < into.size { fail file.error(:busy) }
     :memory(bytes) => into.copy_from(bytes[at..at + into.size])
@@ -73,6 +87,12 @@ pub fn Source.check_unchanged(self) fails io.Error {
 
 // Returns `count` bytes, or as many as there are.
 pub fn Source.bytes(self, at: Size, count: Size) -> List<u8> fails io.Error {
+  claim every contents: List<u8> {
+    if succeeds and @holds(contents) {
+      at <= contents.size and result == contents[at..min(at + count, contents.size)]
+    }
+  }
+
   var bytes = List.filled(min(count, @size() - at), u8(0))
   @read(at, edit bytes)
   bytes

@@ -49,6 +49,11 @@ fn main() -> u8 {
 }
 
 fn run(command: Command) {
+  // Nothing is printed or saved from a packed file until its checksum has passed.
+  claim before unpacking.unpack(_, _) { archive.open returned _ }
+  claim before frequencies.write_clades(_, _) { archive.open returned _ }
+  claim before shape_counts.write(_, _) { archive.open returned _ }
+
   match command {
     :pack(names) => pack(names.open(), names.destination())
     :unpack(names) => unpacking.unpack(names.open_packed(), names.destination())

@@ -2,6 +2,7 @@
 import cores
 import crc
 import io
+import ./checksums
 import ./files { Source }
 import ./range_coder { Damaged }
 
@@ -19,6 +20,17 @@ pub type WrongFormat = not_packed | unknown_version(u8)
 pub fn check(file: Source, part_size: Size = 1 << 20) -> u8 fails WrongFormat | Damaged | io.Error {
   require part_size >= header_size + checksum_size
 
+  // Whatever its size, a file passes only if it's sealed, and a sealed one isn't called damaged.
+  claim every contents: List<u8> {
+    if succeeds and file.holds(contents) { is_sealed(contents) and result == contents[4] }
+  }
+
+  claim every contents: List<u8> {
+    if file.holds(contents) and is_sealed(contents) { succeeds or fails io.Error }
+  }
+
+  claim never uses files except [files.read]
+
   if file.size() <= part_size { return check_whole(file.bytes(0, part_size)) }
 
   version = check_header(file.bytes(0, header_size + checksum_size))
@@ -33,6 +45,7 @@ pub fn check(file: Source, part_size: Size = 1 << 20) -> u8 fails WrongFormat | 
 fn check_whole(file: [u8]) -> u8 fails WrongFormat | Damaged {
   claim never panics
   claim succeeds == is_sealed(file)
+  claim if succeeds { result == file[4] }
 
   version = check_header(file)
   end = file.size - checksum_size
@@ -42,6 +55,7 @@ fn check_whole(file: [u8]) -> u8 fails WrongFormat | Damaged {
 
 fn check_header(start: [u8]) -> u8 fails WrongFormat | Damaged {
   claim succeeds == has_header(start)
+  claim if succeeds { result == start[4] }
 
   if not start.starts_with(magic) { fail WrongFormat.not_packed }
   if start.size < header_size + checksum_size { fail Damaged {} }
@@ -54,11 +68,11 @@ spec fn has_header(file: [u8]) -> Bool {
   file.size >= 9 and file.starts_with("TPAK") and 1 <= file[4] <= 2
 }
 
-spec fn is_sealed(file: [u8]) -> Bool {
+pub spec fn is_sealed(file: [u8]) -> Bool {
   has_header(file) and file.le32(file.size - 4) == crc.crc32_of(0, file[..file.size - 4])
 }
 
-// If a file opens, then it no longer does once any one of its bytes has changed.
+// A sealed file no longer is once any one of its bytes has changed.
 pub proof fn a_changed_byte_is_noticed(file: [u8], at: Int, byte: u8) {
   require is_sealed(file), 0 <= at < file.size, byte != file[at]
 
@@ -69,43 +83,66 @@ pub proof fn a_changed_byte_is_noticed(file: [u8], at: Int, byte: u8) {
 }
 
 fn checksum_in_parts(file: Source, end: Size, part_size: Size) -> u32 fails io.Error {
-  starts = List.filled_by(end.ceil_div(part_size), part => part * part_size)
-  shares = cores.map(starts, start => {
-    part_end = min(start + part_size, end)
-    var buffer = List.filled(min(read_size, part_size), u8(0)), checksum = u32(0)
-    for at in start..part_end by read_size {
-      edit chunk = buffer.first_items(part_end - at)
-      file.read(at, edit chunk)
-      checksum = crc.crc32(checksum, chunk)
+  require part_size > 0
+  claim every contents: List<u8> {
+    if succeeds and file.holds(contents) and end <= contents.size {
+      result == crc.crc32_of(0, contents[..end])
+    }
+  }
+
+  parts = List.filled_by(end.ceil_div(part_size), part => part)
+  shares = cores.map(parts, part => read_share(file, part, part_size, end))
+  prove every contents: List<u8> {
+    if file.holds(contents) and end <= contents.size {
+      checksums.are_shares(shares, contents, part_size, end)
+    }
+  }
+
+  checksums.add_up(shares, part_size, end)
+}
+
+fn read_share(file: Source, part: Size, part_size: Size, end: Size) -> u32 fails io.Error {
+  claim every contents: List<u8> {
+    if succeeds and file.holds(contents) and end <= contents.size {
+      result == checksums.share_of_part(contents, part, part_size, end)
+    }
+  }
+
+  (start, part_end) = (min(part * part_size, end), min((part + 1) * part_size, end))
+  checksums.carried(checksum_of_part(file, start, part_end), end - part_end)
+}
+
+fn checksum_of_part(file: Source, start: Size, end: Size) -> u32 fails io.Error {
+  require start <= end
+  claim every contents: List<u8> {
+    if succeeds and file.holds(contents) and end <= contents.size {
+      result == crc.crc32_of(0, contents[start..end])
+    }
+  }
+
+  var buffer = List.filled(min(read_size, end - start), u8(0)), checksum = u32(0), at = start
+  while at < end {
+    invariant start <= at <= end
+    invariant every contents: List<u8> {
+      if file.holds(contents) and end <= contents.size {
+        checksum == crc.crc32_of(0, contents[start..at])
+      }
     }
 
-    carried(checksum, end - part_end)
-  })
+    edit chunk = buffer.first_items(end - at)
+    file.read(at, edit chunk)
+    prove every contents: List<u8> {
+      if file.holds(contents) and end <= contents.size {
+        crc.crc32_of(checksum, chunk) == crc.crc32_of(0, contents[start..at + chunk.size])
+      }
+    } by {
+      prove contents[start..at] + chunk == contents[start..at + chunk.size]
+      crc.crc32_of_concatenation(0, contents[start..at], chunk)
+    }
 
-  var total = u32(0)
-  for share in shares { total ^= share }
-  total
-}
-
-// Returns what a part's CRC adds to the CRC of the whole, when this many bytes follow the part. A
-// CRC is a polynomial, and each of those bytes multiplies it by x^8.
-fn carried(checksum: u32, byte_count: Size) -> u32 {
-  var product = checksum, power = u32(1) << 23
-  for bit in 0..u64(byte_count).bit_width() {
-    if (byte_count >> bit) & 1 == 1 { product = times(product, power) }
-    power = times(power, power)
+    checksum = crc.crc32(checksum, chunk)
+    at += chunk.size
   }
 
-  product
-}
-
-// Multiplies modulo CRC-32's polynomial. The highest bit is the constant term.
-fn times(first: u32, second: u32) -> u32 {
-  var product = u32(0), shifted = second
-  for bit in reverse 0..32 {
-    product ^= shifted * ((first >> bit) & 1)
-    shifted = (shifted >> 1) ^ (0xedb8_8320 * (shifted & 1))
-  }
-
-  product
+  checksum
 }

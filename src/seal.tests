@@ -23,3 +23,10 @@ test "a changed byte is noticed in any part" {
     expect check(:memory(damaged), 9) fails
   }
 }
+
+test "a file of more than a mebibyte is refused if a byte at either end of any part has changed" {
+  var file = sealed("not all the same".bytes.repeat(140_000))
+  expect check(:memory(file)) == latest_version
+  file[each(5, (1 << 20) - 1, 1 << 20, 2 << 20, file.size - 5, file.size - 1)] ^= 1
+  expect check(:memory(file)) fails Damaged {}
+}
