@@ -77,6 +77,25 @@ pub type Catalog {
   pub readonly clades: List<Clade>,
   all_parts: List<CladeId>,
 }
+  // There's one clade for each set, and no two sets are the same (see bitsets).
+  claim @clades.size == @sets.size
+  claim every id in 0..@sets.size {
+    every species: Int { not @sets.has(id, species) or species < @leaves.size }
+  }
+  claim every species, entry in @leaves.entry_list() {
+    entry.value < @sets.size
+      and every other: Int { @sets.has(entry.value, other) == (other == species) }
+  }
+
+// A clade that isn't there yet has been in no trees.
+pub spec fn Catalog.trees_with(self, id: Int) -> Int {
+  if @clades.get(id) is some(clade) { clade.tree_count } else { 0 }
+}
+
+// Whether every clade of the earlier catalog still has its id, its species and its count.
+spec fn Catalog.keeps(self, earlier: Catalog) -> Bool {
+  @sets.keeps(earlier.sets) and every id: Int { @trees_with(id) == earlier.trees_with(id) }
+}
 
 pub fn Catalog.new() -> Catalog {
   Catalog { leaves: Map(), sets: bitsets.Table.new(), clades: [], all_parts: [] }
@@ -98,38 +117,43 @@ pub fn Catalog.find_leaf(self, name: [u8]) -> CladeId? { @leaves.get(name) }
 
 // Returns the clade of one species, and adds it if it's new.
 pub fn Catalog.leaf(edit self, name: [u8]) -> CladeId {
+  claim @keeps(old self) and @leaves.get(name) == result
+
   if @leaves.get(name) is some(known) { return known }
 
   species = @leaves.size
   id = @sets.singleton(species)
   @leaves.put(name, id)
-  @add_clade(1, u32(species), u32(species))
+  prove @sets.has(id, species) and id == @clades.size
+  @clades.push(Clade.unused(1, u32(species), u32(species), @all_parts.size))
   id
 }
 
 // Returns the clade that two or more clades form together, and adds it if it's new.
 pub fn Catalog.join(edit self, parts: [CladeId]) -> CladeId fails RepeatedSpecies {
   require parts.size >= 2
+  claim @keeps(old self)
+  claim if succeeds {
+    result < @clades.size and every species: Int {
+      @sets.has(result, species) == any part in parts { (old @sets).has(part, species) }
+    }
+  }
 
   id = @sets.union(parts) catch overlap { fail RepeatedSpecies { name: @name(overlap.member) } }
   if id == @clades.size {
     @all_parts.extend(parts)
     lowest = bitsets.lowest_member(@sets.row(id)) else panic("a clade has species")
-    first = parts.min_by(part => @first_name(part)) else panic("it has parts")
-    @add_clade(u32(parts.sum(part => @clades[part].size)), u32(lowest), @clades[first].first_named)
+    first =
+      parts.min_by(part => @leaves.key_at(@clades[part].first_named)[..]) else panic("it has parts")
+    size = u32(parts.sum(part => @clades[part].size))
+    @clades.push(Clade.unused(size, u32(lowest), @clades[first].first_named, @all_parts.size))
   }
 
   id
 }
 
-fn Catalog.add_clade(edit self, size: u32, lowest_species: u32, first_named: u32) {
-  @clades.push(Clade {
-    size,
-    lowest_species,
-    first_named,
-    tree_count: 0,
-    parts_end: @all_parts.size,
-  })
+fn Clade.unused(size: u32, lowest_species: u32, first_named: u32, parts_end: Size) -> Clade {
+  Clade { size, lowest_species, first_named, tree_count: 0, parts_end }
 }
 
 // Returns the clades that this one was first made of, which all have lower ids. A leaf has none.
@@ -140,14 +164,30 @@ pub fn Catalog.parts(self, id: CladeId) -> [CladeId] {
 
 // Records that this many more trees have the clade.
 pub fn Catalog.tally(edit self, id: CladeId, tree_count: Size) {
+  claim identical(@sets, old @sets)
+  claim every other: Int {
+    @trees_with(other) == (old self).trees_with(other) + if other == id { tree_count } else { 0 }
+  }
+
   @clades[id].tree_count += tree_count
 }
 
 // Adds the clades and counts of a listing, and returns the id here for each id there. `unions`
 // remembers what this catalog's pairs of clades form.
 pub fn Catalog.add_listing(edit self, listing: Listing, edit unions: Memo) -> List<CladeId> {
+  // Each of the listing's counts is added once, to the clade whose id is returned for it.
+  claim result.size == listing.tree_counts.size
+  claim every id: Int {
+    @trees_with(id) == (old self).trees_with(id) + total_for(id, result, listing.tree_counts)
+  }
+
   var ids = List<CladeId>(), parts = List<CladeId>()
   for listed, tree_count in listing.tree_counts {
+    invariant ids.size == listed
+    invariant every id: Int {
+      @trees_with(id) == (old self).trees_with(id) + total_for(id, ids, listing.tree_counts)
+    }
+
     parts.clear()
     for part in listing.parts_of(u32(listed)) { parts.push(ids[part]) }
     key = if parts.size == 2 { memo.pair(parts[0], parts[1]) } else { none }
@@ -166,4 +206,10 @@ pub fn Catalog.add_listing(edit self, listing: Listing, edit unions: Memo) -> Li
   }
 
   ids
+}
+
+spec fn total_for(id: Int, ids: [CladeId], counts: [Size]) -> Int {
+  last = ids.last() else return 0
+  before = ids[..ids.size - 1]
+  total_for(id, before, counts) + if last == id { counts.get(before.size) else 0 } else { 0 }
 }
