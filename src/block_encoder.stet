@@ -1,5 +1,6 @@
 // Codes trees as a block, one at a time. See block for the format.
 import masks
+import ./ages
 import ./bit_stream { Scale, Writer, max_noise }
 import ./bitsets { each_bit }
 import ./block { Model, RunKind, root_length_place }
@@ -260,9 +261,12 @@ fn Encoder.try_row(edit self, tree: Tree, catalog: Catalog) -> RunKind? {
   none
 }
 
-// Lists the ancestors and their ages, if the tree is binary and its tips are all level. A sum that
-// wraps does no harm, since the decoder's differences wrap back.
+// Lists the ancestors and their ages, if the tree is binary and its tips are all level.
 fn Encoder.find_ages(edit self, tree: Tree) -> Bool {
+  claim if result and ages.are_in_order(tree.forks) and tree.lengths.size <= tree.clades.size {
+    ages.are_ages(@values, tree.forks, tree.lengths)
+  }
+
   if 2 * tree.forks.size + 1 != tree.clades.size { return false }
 
   @reach.clear()
@@ -271,18 +275,11 @@ fn Encoder.find_ages(edit self, tree: Tree) -> Bool {
   @values.truncate(tree.forks.size)
   @values.grow_to(tree.forks.size, 0)
   @ancestors.grow_to(tree.forks.size, 0)
-  edit reach = @reach[..tree.clades.size]
-  edit ages = @values[..tree.forks.size]
-  edit ancestors = @ancestors[..tree.forks.size]
-  for i, fork in tree.forks {
-    age = reach[fork.first_child]
-    if reach[fork.node - 1] != age { return false }
-    reach[fork.node] = reach[fork.node] +% age
-    ages[i] = age
-    ancestors[i] = tree.clades[fork.node]
+  for i, edit ancestor in @ancestors[..tree.forks.size] {
+    ancestor = tree.clades[tree.forks[i].node]
   }
 
-  true
+  ages.find(tree.forks, edit @reach[..tree.clades.size], edit @values)
 }
 
 fn Encoder.restart_rows(edit self) {

@@ -1,4 +1,5 @@
 // Rebuilds the trees of a run, and prints them.
+import ./ages
 import ./bit_stream { Reader }
 import ./block { root_length_place }
 import ./block_decoder { Run, Step }
@@ -137,7 +138,6 @@ fn gather(values: [Int], slots: [u32], clades: [CladeId], edit found: [Int]) {
   for i, clade in clades { found[i] = values[slots[clade]] }
 }
 
-// The differences wrap if the encoder's sums did.
 fn lengths_from_ages(
   row: [Int],
   slots: [u32],
@@ -147,10 +147,8 @@ fn lengths_from_ages(
 ) {
   (leaf_count, root) = (outline.leaf_count, lengths.size - 1)
   scratch.grow_to(lengths.size, 0)
-  edit ages = scratch[..lengths.size]
-  parents = outline.parents[..lengths.size]
-  gather(row, slots, outline.clades[leaf_count..], edit ages[leaf_count..])
-  for node, parent in parents[..min(leaf_count, root)] { lengths[node] = ages[parent] }
-  for node in leaf_count..root { lengths[node] = ages[parents[node]] -% ages[node] }
+  edit by_node = scratch[..lengths.size]
+  gather(row, slots, outline.clades[leaf_count..], edit by_node[leaf_count..])
+  ages.to_lengths(by_node, outline.parents, leaf_count, edit lengths[..root])
   lengths[root] = row[root_length_place]
 }
