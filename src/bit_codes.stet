@@ -89,9 +89,25 @@ pub proof fn codes_follow_on(before: Reader, after: Reader, first: [Bool], rest:
 }
 
 // Whether each reader is at the codes of its half of the numbers.
-spec fn are_at_halves(first: Reader, second: Reader, numbers: [u64], noises: [Noise]) -> Bool {
+pub spec fn are_at_halves(first: Reader, second: Reader, numbers: [u64], noises: [Noise]) -> Bool {
   half = numbers.size / 2
   numbers.size == noises.size
     and first.is_at(rice_codes(numbers[..half], noises[..half], half))
     and second.is_at(rice_codes(numbers[half..], noises[half..], numbers.size - half))
+}
+
+// Whether each writer has had those same codes added.
+pub spec fn are_halves_added(
+  old_first: Writer,
+  first: Writer,
+  old_second: Writer,
+  second: Writer,
+  numbers: [u64],
+  noises: [Noise],
+) -> Bool {
+  half = numbers.size / 2
+  numbers.size == noises.size
+    and first.bits() == old_first.bits() + rice_codes(numbers[..half], noises[..half], half)
+    and second.bits()
+      == old_second.bits() + rice_codes(numbers[half..], noises[half..], numbers.size - half)
 }

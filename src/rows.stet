@@ -95,15 +95,34 @@ pub inline fn Rows.turn_over(edit self, turnover: [Member], on_move: fn(Move, u3
   })
 }
 
+// The number that's written for each value of a row, and how much of it is noise.
+spec fn Rows.codes_of(self, row: [Int]) -> [u64] {
+  range_list(0, row.size).map(place => to_code(row[place], @means.get(place) else 0))
+}
+
+spec fn Rows.expected_noises(self) -> [Noise] {
+  range_list(0, @roster.members.size).map(place => noise_at(@levels.get(place) else 0))
+}
+
 // The first half of the row goes in one stream, and the rest in the other.
 pub simd fn Rows.put(edit self, row: [Int], edit first: Writer, edit second: Writer) {
   require row.size == @roster.members.size
+  claim @values[..row.size] == row
+  claim bit_stream.are_halves_added(
+    old first,
+    first,
+    old second,
+    second,
+    (old self).codes_of(row),
+    (old self).expected_noises(),
+  )
 
   @predict_noises()
   means = @means[..row.size]
   edit codes = @codes[..row.size]
   for i, value in row { codes[i] = to_code(value, means[i]) }
 
+  prove codes == (old self).codes_of(row)
   half = row.size / 2
   first.rice_each(codes[..half], @noises[..half])
   second.rice_each(codes[half..], @noises[half..row.size])
@@ -112,6 +131,14 @@ pub simd fn Rows.put(edit self, row: [Int], edit first: Writer, edit second: Wri
 
 // Reads the next row into `values`.
 pub fn Rows.read(edit self, edit first: Reader, edit second: Reader) {
+  // A row comes back from what `put` wrote, if the clades' pasts are the same as they were then.
+  claim every row: List<Int> {
+    (codes, noises) = ((old self).codes_of(row), (old self).expected_noises())
+    if bit_stream.are_at_halves(old first, old second, codes, noises) {
+      succeeds and @values[..row.size] == row
+    }
+  }
+
   size = @roster.members.size
   @predict_noises()
   bit_stream.read_halves(edit first, edit second, @noises[..size], edit @codes[..size])
@@ -119,15 +146,22 @@ pub fn Rows.read(edit self, edit first: Reader, edit second: Reader) {
 }
 
 simd fn Rows.predict_noises(edit self) {
+  claim @noises[..@roster.members.size] == @expected_noises()
+
   levels = @levels[..@roster.members.size]
   edit noises = @noises[..levels.size]
-  for i, level in levels {
-    noises[i] = ((Int(level) + one / 4) >> 8).clamp(0, max_noise)
-  }
+  for i, level in levels { noises[i] = noise_at(level) }
 }
+
+inline fn noise_at(level: i32) -> Noise { ((Int(level) + one / 4) >> 8).clamp(0, max_noise) }
 
 // Works out the row from its codes, and adds it to each clade's past.
 simd fn Rows.learn(edit self) {
+  claim @roster.members.size <= @values.size
+  claim every place in 0..@roster.members.size {
+    @values[place] == from_code(@codes[place], (old @means)[place])
+  }
+
   size = @roster.members.size
   codes = @codes[..size]
   edit values = @values[..size]
@@ -138,6 +172,12 @@ simd fn Rows.learn(edit self) {
   max_mean_rate = i32(@inertia / one)
   var sign_changes = u64(0)
   for i, code in codes {
+    invariant every place in 0..i {
+      values[place] == from_code(codes[place], (old @means)[place])
+    }
+
+    invariant every place in i..size { means[place] == (old @means)[place] }
+
     miss = from_code(code, 0)
     maturity = maturities[i]
     rate = (maturity >> 8) & 7
