@@ -1,6 +1,11 @@
 import random
+import runtime
+import sim
+import tasks
+import ./catalog { Revision }
 import ./helpers { encode_block }
 import ./model
+import ./newick
 
 test "neither the order of children nor the catalog's ids changes a byte" (
   seed: Int,
@@ -31,4 +36,26 @@ test "only trees whose lengths are mostly new are coded as rows" (seed: Int, is_
   renews = each(model.Renewal.one, model.Renewal.every_one)
   trees = model.search_sample(seed, 30, 6, model.Search { is_dated, renews, shuffles: false })
   expect encode_block(model.text_of(trees)).rows.is_empty() == (renews == :one)
+}
+
+// Codes two trees, and says of the second that only these nodes differ from the first.
+fn encode_as_revision(changed_nodes: [u32]) -> Encoded {
+  var parser = newick.Parser.new(), catalog = Catalog.new()
+  var encoder = Encoder.new(helpers.short_run)
+  _ = parser.read("(((a:1,b:1):1,c:1):1,d:1);", edit catalog)
+  encoder.put(parser.tree(), catalog)
+  replaced = parser.tree().clades.filter(clade => changed_nodes.has(clade))
+  _ = parser.read("(((a:1,c:1):1,b:1):1,d:1);", edit catalog)
+  encoder.put(
+    Tree { ..parser.tree(), revision: Revision { nodes: changed_nodes, replaced } },
+    catalog,
+  )
+  encoder.finish()
+}
+
+test "a block isn't finished if a change of shape was missed" {
+  expect encode_as_revision([1, 2, 3]).members.tree_counts.sorted() == [1, 1, 2, 2, 2, 2, 2, 2]
+  sim.allow_panics(1)
+  expect tasks.isolated(() => encode_as_revision([1, 3])) fails tasks.StopReport { .. }
+  expect runtime.last_stop()?.message == "the coded trees don't have the clades that were read"
 }

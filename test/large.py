@@ -92,6 +92,18 @@ def check_extreme_trees(species_count):
     assert run("unpack", "packed") == text
 
 
+def check_scanner_limit(species_count):
+    """The quick scanner numbers nodes in 16 bits, and has to leave a larger tree to the parser."""
+    parts = [f"s{i:06}:{i}" for i in range(species_count)]
+    while len(parts) > 2:
+        pairs = [f"({left},{right}):1" for left, right in zip(parts[::2], parts[1::2])]
+        parts = pairs + parts[2 * len(pairs):]
+    tree = f"({parts[0]},{parts[1]});\n"
+    text = tree * 2 + tree.replace(f":{species_count - 1})", ":7)")
+    run("pack", "-o", "packed", text=text)
+    assert run("unpack", "packed") == text
+
+
 check_chain(200_000, kind="slow", max_bytes_per_tree=6)
 check_chain(10_000, kind="thinned", max_bytes_per_tree=300)
 check_chain(10_000, kind="dated", max_bytes_per_tree=300)
@@ -100,3 +112,5 @@ check_same_bytes("dated")
 check_change_while_unpacking()
 check_late_mistake()
 check_extreme_trees(20_000)
+check_scanner_limit(32_600)
+check_scanner_limit(32_800)
