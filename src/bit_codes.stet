@@ -84,8 +84,6 @@ pub proof fn codes_follow_on(before: Reader, after: Reader, first: [Bool], rest:
   require before.is_at(first + rest)
   claim before.is_at(first)
   claim if after.has_passed(before, first) { after.is_at(rest) }
-
-  code_splits(before.bytes, before.at, first, rest)
 }
 
 // Whether each reader is at the codes of its half of the numbers.

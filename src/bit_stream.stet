@@ -3,7 +3,6 @@
 // A number is written in a Rice code. Its lowest bits are noise, and go as they are, after the rest
 // of it in unary, as that many zeros and a one. If that would be too long, the code is sixteen
 // zeros, the number's width and then its bits.
-import masks
 import ./range_coder { Damaged }
 
 part bit_codes, proofs/bit_stream
@@ -51,11 +50,8 @@ inline fn Tail.put(edit self, edit bytes: [u8], value: u64, width: Width) {
   bytes.store_le64(@at, word)
   proof joining_keeps_bits(@bits, @bit_count, value, width)
   proof word_has_bytes(bytes, @at, word)
-  prove every at in 0..@position() { bit_of(bytes, at) == bit_of(old bytes, at) }
-  prove every k in 0..width { bit_of(bytes, @position() + k) == has_bit(value, k) }
   prove count & 56 == 8 * (count >> 3) and count == 8 * (count >> 3) + (count & 7)
   prove (word >> (count & 56)) >> (count & 7) == 0 and word >> (count & 56) < 256
-  prove bytes[@at + (count >> 3)] == word >> (count & 56)
   self = Tail { at: @at + (count >> 3), bits: word >> (count & 56), bit_count: count & 7 }
 }
 
@@ -183,7 +179,6 @@ inline fn word_at(bytes: [u8], at: Size) -> u64 fails Damaged {
 
   word = bytes.le64(at / 8) else fail Damaged {}
   proof word_has_bytes(bytes, at / 8, word)
-  prove every k in 0..57 { has_bit(word >> (at % 8), k) == has_bit(word, at % 8 + k) }
   word >> (at % 8)
 }
 
@@ -392,8 +387,6 @@ pub simd fn read_halves(
     if are_at_halves(first, second, written, noises) and 2 * half < written.size {
       has_code(second.bytes, second_at, rice_code(written[2 * half], noises[2 * half]))
     }
-  } by {
-    rice_codes_have_each(second.bytes, second.at, written[half..], noises[half..], half, half + 1)
   }
 
   (first.at, second.at) = (first_at, second_at)

@@ -58,7 +58,6 @@ pub proof fn a_set_has_one_id(sets: Table, first: Int, second: Int) {
   claim first == second
 
   (ours, theirs) = (row_of(sets.rows, sets.width, first), row_of(sets.rows, sets.width, second))
-  prove ours.size == sets.width and theirs.size == sets.width
   prove every column in 0..sets.width { ours[column] == theirs[column] } by {
     prove every k in 0..64 { has_bit(ours[column], k) == has_bit(theirs[column], k) } by {
       prove sets.has(first, 64 * column + k) == sets.has(second, 64 * column + k)
@@ -66,8 +65,6 @@ pub proof fn a_set_has_one_id(sets: Table, first: Int, second: Int) {
 
     same_bits(ours[column], theirs[column])
   }
-
-  prove ours == theirs
 }
 
 pub fn Table.new() -> Table {
@@ -109,7 +106,6 @@ pub fn Table.union(edit self, parts: [Id]) -> Id fails Overlap {
     for i, part in parts {
       invariant is_union(joined, @rows, @width, parts[..i], column)
 
-      proof word_of_row(@rows, @width, @size, part, column)
       word = @rows[Int(part) * @width + column]
       common = joined & word
       if common != 0 {
@@ -163,9 +159,7 @@ fn Table.intern_candidate(edit self) -> Id {
   id = u32(@size)
   if id == no_id { panic("there are too many sets to number") }
   proof extending_keeps_rows(@rows, @candidate, @width, @size)
-  proof index_ignores_other_rows(@slots, @rows, @rows + @candidate, @width, @size)
   @rows.extend(@candidate)
-  proof filling_keeps_index(@slots, @rows, @width, @size, slot)
   @slots[slot] = id
   @size += 1
   if 2 * @size > @slots.size { @slots = index_of(@rows, @width, @size, 2 * @slots.size) }
@@ -185,7 +179,6 @@ inline fn slot_for(row: [u64], slots: [Id], rows: [u64], width: Size, count: Siz
 
   var slot = home(row, slots.size)
   while slots[slot] != no_id and rows.chunk(slots[slot], width) != row {
-    invariant slot < slots.size and is_filled(slots, home(row, slots.size), slot)
     invariant every at, id in slots {
       if id != no_id and row_of(rows, width, id) == row {
         slot == at or is_between(home(row, slots.size), slot, at)
@@ -205,13 +198,8 @@ fn index_of(rows: [u64], width: Size, count: Size, slot_count: Size) -> List<Id>
 
   var slots = List.filled(slot_count, no_id)
   for id in 0..count {
-    invariant is_index(slots, rows, width, id)
-
     prove rows.chunk(id, width) == row_of(rows, width, id)
     slot = slot_for(rows.chunk(id, width), slots, rows, width, id)
-    prove slots[slot] == no_id or slots[slot] < id
-    prove slots[slot] == no_id or row_of(rows, width, slots[slot]) != row_of(rows, width, id)
-    proof filling_keeps_index(slots, rows, width, id, slot)
     slots[slot] = u32(id)
   }
 
@@ -226,7 +214,6 @@ fn Table.widen(edit self, width: Size) {
   }
 
   rows = padded(@rows, @width, @size, width)
-  proof padding_keeps_distinct(@rows, @width, rows, width, @size)
   @rows = rows
   @width = width
   @candidate.grow_to(width, 0)
@@ -243,16 +230,8 @@ fn padded(rows: [u64], width: Size, count: Size, new_width: Size) -> List<u64> {
   var wider = List<u64>()
   wider.reserve_exact(count * new_width)
   for id in 0..count {
-    invariant wider.size == id * new_width
-    invariant every done in 0..id {
-      is_padded(row_of(wider, new_width, done), row_of(rows, width, done))
-    }
-
-    spec before = wider
     wider.extend(rows.chunk(id, width))
     wider.grow_by(new_width - width, 0)
-    prove wider == before + wider[before.size..]
-    proof extending_keeps_rows(before, wider[before.size..], new_width, id)
   }
 
   wider

@@ -184,9 +184,6 @@ pub fn Catalog.add_listing(edit self, listing: Listing, edit unions: Memo) -> Li
   var ids = List<CladeId>(), parts = List<CladeId>()
   for listed, tree_count in listing.tree_counts {
     invariant ids.size == listed
-    invariant every id: Int {
-      @trees_with(id) == (old self).trees_with(id) + total_for(id, ids, listing.tree_counts)
-    }
 
     parts.clear()
     for part in listing.parts_of(u32(listed)) { parts.push(ids[part]) }

@@ -17,12 +17,7 @@ pub fn Census.add(edit self, block: BlockCounts) {
   claim @counts.size == old @counts.size
   claim every id, count in @counts { count == (old @counts)[id] + count_in(block, id) }
 
-  for i, (clade, tree_count) in block {
-    invariant @counts.size == old @counts.size
-    invariant every id, count in @counts { count == (old @counts)[id] + count_in(block[..i], id) }
-
-    @counts[clade] += tree_count
-  }
+  for (clade, tree_count) in block { @counts[clade] += tree_count }
 }
 
 spec fn count_in(block: [(CladeId, Size)], id: Int) -> Int {

@@ -19,7 +19,6 @@ pub fn carried(checksum: u32, byte_count: Size) -> u32 {
   var product = checksum, power = one >> 8, rest = byte_count
   spec var step = 8
   spec var done = 0
-  proof one_is_shifted(8)
   while rest > 0 {
     invariant step >= 0 and done >= 0 and done + rest * step == 8 * byte_count
     invariant power == raised(one, step) and product == raised(checksum, done)
@@ -187,8 +186,6 @@ proof fn shares_add_up(bytes: [u8], middle: Int, to: Int, end: Int) {
 
   (first, second) = (bytes[..middle], bytes[middle..to])
   before = crc.crc32_of(0, first)
-  prove first + second == bytes[..to]
-  crc.crc32_of_concatenation(0, first, second)
   prove ~before == before ^ ~u32(0)
   register_is_linear(before, ~u32(0), second, second.size)
   prove crc.crc32_of(before, second) == raised(before, 8 * second.size) ^ crc.crc32_of(0, second)

@@ -85,8 +85,6 @@ inline fn Encoder.digit(edit self, digit: u64, width: DigitWidth) {
   }
 
   share = @range >> width
-  prove share > 0 and share * (1 << width) <= @range by { cases width }
-  proof scaling_keeps_order(digit, 1 << width, share)
   @narrow(share * digit, share)
 }
 
@@ -126,7 +124,6 @@ pub fn Encoder.finish(take self) -> List<u8> {
 
   spec before = @output
   @output.put_be64(@low)
-  prove @output == before + @output[before.size..] and @output[..@output.size] == @output
   proof big_endian_of_last(before, @output[before.size..])
   @output
 }
@@ -143,15 +140,11 @@ inline fn Encoder.narrow(edit self, start: u64, range: u64) {
   if range < min_range {
     spec before = @output
     @output.put_be32(u32(@low >> 32))
-    prove @output == before + @output[before.size..]
     proof big_endian_of_word(before, @output[before.size..])
-    prove @low >> 32 == 0xffff_ffff or any byte in @output[before.size..] { byte != 255 }
     @low = @low <<% 32
     @range = range << 32
   }
 
-  prove @low + @range <= 1 << 64 or any byte in @output { byte != 255 }
-  prove is_narrowed(old self, self, start, range)
   prove every file: List<u8> {
     @reading(file) == (old self).reading(file).narrowed(start, range)
   } by {
@@ -164,9 +157,6 @@ fn carry(edit bytes: [u8]) {
   claim if any byte in old bytes { byte != 255 } { big_endian(bytes) == big_endian(old bytes) + 1 }
 
   for i in reverse 0..bytes.size {
-    invariant bytes[..i] == (old bytes)[..i]
-    invariant every k in i..bytes.size { (old bytes)[k] == 255 and bytes[k] == 0 }
-
     bytes[i] = bytes[i] +% 1
     if bytes[i] != 0 {
       proof carrying_adds_one(old bytes, bytes, i)
@@ -252,9 +242,6 @@ inline fn Decoder.digit(edit self, width: DigitWidth) -> u64 fails Damaged {
 
   share = @range >> width
   digit = @offset / share
-  prove every written: u64 {
-    not 0 <= @offset - share * written < share or written == digit
-  }
 
   if digit >> width != 0 { fail Damaged {} }
   @narrow(share * digit, share)

@@ -118,7 +118,6 @@ pub simd fn References.describe(edit self, turnover: [u32], edit change: Change)
   if change.unseated.size > 1 { change.unseated.sort() }
   change.age = nearest(@columns, @wanted, @latest)
   list_differences(@columns, (@latest + change.age) % capacity, @wanted, edit change.seats)
-  prove if is_distinct(turnover) { @wants(turnover) }
   prove every age in 0..capacity {
     if is_distinct(turnover) {
       cost = cost_of(@columns, @wanted, @latest, age)
@@ -127,8 +126,6 @@ pub simd fn References.describe(edit self, turnover: [u32], edit change: Change)
   } by {
     if is_distinct(turnover) { distance_counts_clades(self, age, turnover) }
   }
-
-  prove if is_distinct(turnover) { are_small(@columns, @wanted, @latest) }
 }
 
 // Flips the bit of each clade that has a seat, and lists the others.
@@ -144,10 +141,7 @@ inline fn sort_out(
   claim if is_distinct(clades) { is_flipped(shape, old shape, seated, clades) }
 
   unseated.clear()
-  for i, clade in clades {
-    invariant unseated == clades[..i].filter(done => seat_in(seated, seat_of, done) < 0)
-    invariant if is_distinct(clades) { is_flipped(shape, old shape, seated, clades[..i]) }
-
+  for clade in clades {
     if find_seat(seated, seat_of, clade) is some(seat) {
       flip_in_shape(edit shape, seat)
     } else {
@@ -189,10 +183,6 @@ simd fn nearest(columns: [Column], wanted: [u64], latest: Age) -> Age {
 
     word = wanted[i]
     for slot in 0..capacity {
-      invariant every other in 0..capacity {
-        costs[other] == distance(columns, other, wanted, i + Int(other < slot)) % (1 << 32)
-      }
-
       costs[slot] = costs[slot] +% u32((column[slot] ^ word).count_ones())
     }
   }
@@ -283,18 +273,6 @@ pub simd fn References.apply(edit self, change: Change, edit turnover: List<u32>
   list_differences(@columns, slot, @wanted, edit turnover)
   name_seats(edit turnover, @seated, @seat_of)
   prove every clade: u32 { turnover.has(clade) == @differs(1, clade) }
-  prove if is_distinct(change.seats) {
-    every clade: u32 {
-      turnover.has(clade)
-        == ((old self).differs(change.age, clade) != (old self).names(change, clade))
-    }
-  }
-
-  prove every age in 1..capacity {
-    every clade: u32 {
-      @differs(age, clade) == ((old self).differs(age - 1, clade) != turnover.has(clade))
-    }
-  }
 
   if slot == 0 { @free_seats() }
 }
@@ -303,9 +281,7 @@ inline fn give_seats(clades: [u32], edit seated: List<u32>, edit seat_of: List<u
   proved require are_seated(seated, seat_of)
   claim seated == old seated + clades and are_seated(seated, seat_of)
 
-  for i, clade in clades {
-    invariant seated == old seated + clades[..i] and are_seated(seated, seat_of)
-
+  for clade in clades {
     if find_seat(seated, seat_of, clade) is not none { panic("a clade has only one seat") }
     seat_of.grow_to(clade + 1, 0)
     seat_of[clade] = u32(seated.size)
@@ -335,9 +311,6 @@ pub fn References.repeat(edit self) {
   slot = (@latest + capacity - 1) % capacity
   copy_slot(edit @columns, @latest, slot)
   @latest = slot
-  prove every age in 1..capacity {
-    every clade: u32 { @differs(age, clade) == (old self).differs(age - 1, clade) }
-  }
 
   if slot == 0 { @free_seats() }
 }
@@ -350,16 +323,10 @@ simd fn References.free_seats(edit self) {
   }
 
   kept = disputed_seats(@columns)
-  prove every seat in kept { seat < @seated.size }
   proof pigeonhole_in_range(kept, seat => Int(seat), 0, @seated.size)
   @columns = gathered(@columns, kept)
   @seated = kept.map(seat => @seated[seat])
-  prove is_distinct(@seated)
-  for seat, clade in @seated {
-    invariant are_seated(@seated[..seat], @seat_of)
-
-    @seat_of[clade] = u32(seat)
-  }
+  for seat, clade in @seated { @seat_of[clade] = u32(seat) }
 
   prove every clade: u32 {
     (was, seat) = (seat_in(old @seated, old @seat_of, clade), seat_in(@seated, @seat_of, clade))

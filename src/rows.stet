@@ -172,12 +172,6 @@ simd fn Rows.learn(edit self) {
   max_mean_rate = i32(@inertia / one)
   var sign_changes = u64(0)
   for i, code in codes {
-    invariant every place in 0..i {
-      values[place] == from_code(codes[place], (old @means)[place])
-    }
-
-    invariant every place in i..size { means[place] == (old @means)[place] }
-
     miss = from_code(code, 0)
     maturity = maturities[i]
     rate = (maturity >> 8) & 7

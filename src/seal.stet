@@ -122,23 +122,15 @@ fn checksum_of_part(file: Source, start: Size, end: Size) -> u32 fails io.Error 
 
   var buffer = List.filled(min(read_size, end - start), u8(0)), checksum = u32(0), at = start
   while at < end {
-    invariant start <= at <= end
+    // The checksum is that of all that has been read.
     invariant every contents: List<u8> {
       if file.holds(contents) and end <= contents.size {
-        checksum == crc.crc32_of(0, contents[start..at])
+        start <= at <= end and checksum == crc.crc32_of(0, contents[start..at])
       }
     }
 
     edit chunk = buffer.first_items(end - at)
     file.read(at, edit chunk)
-    prove every contents: List<u8> {
-      if file.holds(contents) and end <= contents.size {
-        crc.crc32_of(checksum, chunk) == crc.crc32_of(0, contents[start..at + chunk.size])
-      }
-    } by {
-      prove contents[start..at] + chunk == contents[start..at + chunk.size]
-      crc.crc32_of_concatenation(0, contents[start..at], chunk)
-    }
 
     checksum = crc.crc32(checksum, chunk)
     at += chunk.size

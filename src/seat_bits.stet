@@ -64,9 +64,7 @@ inline fn flip(edit columns: [Column], slot: Age, seat: Size) {
 inline fn flip_each(edit columns: [Column], slot: Age, seats: [u32], limit: Size) {
   claim is_flipped_in(columns, old columns, slot, seats, limit)
 
-  for i, seat in seats {
-    invariant is_flipped_in(columns, old columns, slot, seats[..i], limit)
-
+  for seat in seats {
     if seat >= limit { panic("a change only names seats that are taken") }
     flip(edit columns, slot, seat)
   }
@@ -96,16 +94,7 @@ inline fn flip_range(edit columns: [Column], slot: Age, first: Size, end: Size) 
     }
   }
 
-  for seat in first..end {
-    invariant every at in 0..capacity {
-      every other: Int {
-        is_set(columns, other, at)
-          == (is_set(old columns, other, at) != (at == slot and first <= other < seat))
-      }
-    }
-
-    flip(edit columns, slot, seat)
-  }
+  for seat in first..end { flip(edit columns, slot, seat) }
 }
 
 inline fn add_columns(edit columns: List<Column>, seat_count: Size) {
@@ -186,7 +175,6 @@ inline fn list_differences(columns: [Column], slot: Age, shape: [u64], edit seat
       seats.has(seat) == (seat < 64 * i and is_set(columns, seat, slot) != shape_has(shape, seat))
     }
 
-    proof xor_has_differences(column[slot], shape[i])
     add_seats(edit seats, i, column[slot] ^ shape[i])
   }
 }
@@ -201,7 +189,6 @@ inline fn disputed_seats(columns: [Column]) -> List<u32> {
 
   var seats = List<u32>()
   for i, column in columns {
-    invariant rise_to(seats, 64 * i)
     invariant every seat: u32 {
       seats.has(seat) == (seat < 64 * i and is_disputed(columns, seat))
     }
@@ -245,7 +232,6 @@ inline fn gathered(columns: [Column], seats: [u32]) -> List<Column> {
 
   var kept = List<Column>.filled((seats.size + 63) / 64, [0; capacity])
   for to, from in seats {
-    invariant kept.size == (seats.size + 63) / 64
     invariant every slot in 0..capacity {
       every seat: Int {
         is_set(kept, seat, slot) == (0 <= seat < to and is_set(columns, seats[seat], slot))

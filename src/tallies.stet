@@ -49,17 +49,8 @@ pub inline fn Tallies.add_tree(edit self, turnover: [u32]) {
   }
 
   step = @tree_count + 1
-  for i, clade in turnover {
-    invariant @marks.size == old @marks.size
-    invariant every other: u32 {
-      if other < @marks.size {
-        ((@marks[other] < 0) != ((old @marks)[other] < 0))
-          == (turnover[..i].count_of(other) % 2 == 1)
-      } else {
-        turnover[..i].count_of(other) == 0
-      }
-    }
-
+  for clade in turnover {
+    // A flip changes a mark's sign, and not the count that it stands for.
     invariant every at, mark in @marks {
       -step <= mark < step and counted(mark, @tree_count) == counted((old @marks)[at], @tree_count)
     }

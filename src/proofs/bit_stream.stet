@@ -1,28 +1,10 @@
 // Why whole words that are stored and loaded have the bits of the codes.
 part of bit_stream
 
-proof fn code_splits(bytes: [u8], at: Int, first: [Bool], rest: [Bool]) {
-  require has_code(bytes, at, first + rest)
-  claim has_code(bytes, at, first) and has_code(bytes, at + first.size, rest)
-
-  prove every k, bit in first { (first + rest)[k] == bit }
-  prove every k, bit in rest { (first + rest)[first.size + k] == bit }
-}
-
 proof fn word_has_bytes(bytes: [u8], at: Int, word: u64) {
   require 0 <= at, at + 8 <= bytes.size, word == bytes.load_le64(at)
   claim every k in 0..64 { has_bit(word, k) == bit_of(bytes, 8 * at + k) }
   claim every k in 0..8 { bytes[at + k] == (word >> (8 * k)) & 255 }
-
-  prove every k in 0..8 { bytes[at + k] == (word >> (8 * k)) & 255 }
-  prove every k in 0..64 { has_bit(word, k) == bit_of(bytes, 8 * at + k) } by {
-    prove has_bit(word, k) == has_bit((word >> (8 * (k / 8))) & 255, k % 8) by bits
-  }
-}
-
-proof fn same_bits(first: u64, second: u64) {
-  require every k in 0..64 { has_bit(first, k) == has_bit(second, k) }
-  claim first == second by bits
 }
 
 proof fn joining_keeps_bits(bits: u64, bit_count: BitInByte, value: u64, width: Width) {
@@ -62,8 +44,6 @@ proof fn long_fields_are_code(number: u64, noise: Noise) {
 
   prove every k in 0..23 { has_bit(u64(width) << 16, k) == has_bit(u64(width), k - 16) }
   prove field(u64(width) << 16, 23) == field(0, 16) + field(u64(width), 7)
-  prove every k in 0..half { has_bit(low_bits(number, half), k) == has_bit(number, k) }
-  prove every k in 0..width - half { has_bit(number >> half, k) == has_bit(number, half + k) }
   prove field(low_bits(number, half), half) + field(number >> half, width - half)
     == field(number, width)
 }
@@ -78,10 +58,6 @@ proof fn field_is_in_word(word: u64, bytes: [u8], at: Int, value: u64, width: Wi
   claim low_bits(word, width) == value
 
   prove every k in 0..width { field(value, width)[k] == has_bit(value, k) }
-
-  masking_keeps_low_bits(word, width)
-  prove every k in width..64 { not has_bit(value, k) }
-  same_bits(low_bits(word, width), value)
 }
 
 proof fn short_code_is_read(word: u64, bytes: [u8], at: Int, number: u64, noise: Noise) {
@@ -95,21 +71,10 @@ proof fn short_code_is_read(word: u64, bytes: [u8], at: Int, number: u64, noise:
   prove rice_code(number, noise) == field(0, high) + [true] + field(number, noise)
   prove every k in 0..=high + noise { has_bit(word, k) == rice_code(number, noise)[k] }
   prove has_bit(word, high) and every k in 0..high { not has_bit(word, k) }
-  prove masks.first_set_bit(word) == high
 
   rest = word >> (high + 1)
-  prove every k in 0..noise { has_bit(rest, k) == has_bit(word, high + 1 + k) }
   prove every k in 0..noise { has_bit(rest, k) == has_bit(number, k) }
-  masking_keeps_low_bits(rest, noise)
-  masking_keeps_low_bits(number, noise)
-  same_bits(low_bits(rest, noise), low_bits(number, noise))
   halves_make_whole(number, noise)
-}
-
-proof fn masking_keeps_low_bits(word: u64, width: Width) {
-  claim every k in 0..64 {
-    has_bit(low_bits(word, width), k) == (k < width and has_bit(word, k))
-  }
 }
 
 proof fn halves_make_whole(number: u64, width: Width) {
@@ -127,10 +92,7 @@ proof fn long_code_is_read(word: u64, bytes: [u8], at: Int, number: u64, noise: 
   claim has_code(bytes, at + 23, field(low_bits(number, half), half))
   claim has_code(bytes, at + 23 + half, field(number >> half, width - half))
 
-  (head, lower) = (field(u64(width) << 16, 23), field(low_bits(number, half), half))
   long_fields_are_code(number, noise)
-  code_splits(bytes, at, head + lower, field(number >> half, width - half))
-  code_splits(bytes, at, head, lower)
   field_is_in_word(word, bytes, at, u64(width) << 16, 23)
 }
 
@@ -181,12 +143,6 @@ proof fn rice_codes_have_each(
     rice_code(numbers[index], noises[index]),
   )
 
-  code_splits(
-    bytes,
-    at,
-    rice_codes(numbers, noises, count - 1),
-    rice_code(numbers[count - 1], noises[count - 1]),
-  )
   if index < count - 1 {
     rice_codes_have_each(bytes, at, numbers, noises, index, count - 1)
   }
@@ -208,12 +164,6 @@ proof fn gap_codes_have_each(
     rice_code(gap_at(members, index), noise),
   )
 
-  code_splits(
-    bytes,
-    at,
-    gap_codes(members, noise, count - 1),
-    rice_code(gap_at(members, count - 1), noise),
-  )
   if index < count - 1 {
     gap_codes_have_each(bytes, at, members, noise, index, count - 1)
   }

@@ -33,39 +33,12 @@ proof fn extending_keeps_rows(rows: [u64], row: [u64], width: Int, count: Int) {
   claim row_of(rows + row, width, count) == row
 }
 
-proof fn index_ignores_other_rows(slots: [Id], rows: [u64], more: [u64], width: Int, count: Int) {
-  require is_index(slots, rows, width, count)
-  require every id in 0..count { row_of(more, width, id) == row_of(rows, width, id) }
-  claim if more.size <= 1 << 48 { is_index(slots, more, width, count) }
-}
-
-proof fn filling_keeps_index(slots: [Id], rows: [u64], width: Int, count: Int, slot: Int) {
-  require is_index(slots, rows, width, count), 0 <= count < no_id
-  require 0 <= slot < slots.size, slots[slot] == no_id
-  require is_filled(slots, home(row_of(rows, width, count), slots.size), slot)
-  claim is_index(slots.with_item_at(slot, u32(count)), rows, width, count + 1)
-}
-
-proof fn padding_keeps_distinct(rows: [u64], width: Int, wider: [u64], new_width: Int, count: Int) {
-  require are_distinct(rows, width, count), width >= 0, rows.size == count * width
-  require every id in 0..count {
-    is_padded(row_of(wider, new_width, id), row_of(rows, width, id))
-  }
-
-  claim are_distinct(wider, new_width, count)
-}
-
 // Whether the word has just the bits that some part has in this column.
 spec fn is_union(word: u64, rows: [u64], width: Int, parts: [Id], column: Int) -> Bool {
   every k in 0..64 {
     has_bit(word, k)
       == any part in parts { has_bit(row_of(rows, width, part).get(column) else 0, k) }
   }
-}
-
-proof fn word_of_row(rows: [u64], width: Int, count: Int, id: Int, column: Int) {
-  require rows.size == count * width, 0 <= id, 0 <= column < width
-  claim row_of(rows, width, id).get(column) == rows.get(id * width + column)
 }
 
 proof fn same_bits(first: u64, second: u64) {

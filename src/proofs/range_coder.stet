@@ -6,26 +6,9 @@ proof fn big_endian_of_word(bytes: [u8], word: [u8]) {
   claim big_endian(bytes + word) == big_endian(bytes) * (1 << 32) + big_endian(word)
 }
 
-proof fn big_endian_of_more(file: [u8], end: Int) {
-  require 0 <= end, end + 4 <= file.size
-  claim big_endian(file[..end + 4])
-    == big_endian(file[..end]) * (1 << 32) + big_endian(file[end..][..4])
-  claim 0 <= big_endian(file[end..][..4]) < 1 << 32
-
-  prove file[..end + 4] == file[..end] + file[end..][..4]
-
-  big_endian_of_word(file[..end], file[end..][..4])
-}
-
 proof fn big_endian_of_last(bytes: [u8], last: [u8]) {
   require last.size == 8
   claim big_endian(bytes + last) == big_endian(bytes) * (1 << 64) + big_endian(last)
-
-  prove bytes + last == (bytes + last[..4]) + last[4..] and last == last[..4] + last[4..]
-
-  big_endian_of_word(bytes, last[..4])
-  big_endian_of_word(bytes + last[..4], last[4..])
-  big_endian_of_word(last[..4], last[4..])
 }
 
 proof fn carrying_adds_one(before: [u8], after: [u8], at: Int) {
@@ -36,8 +19,6 @@ proof fn carrying_adds_one(before: [u8], after: [u8], at: Int) {
   claim big_endian(after) == big_endian(before) + 1
 
   last = before.size - 1
-  prove big_endian(before) == 256 * big_endian(before[..last]) + before[last]
-  prove big_endian(after) == 256 * big_endian(after[..last]) + after[last]
   if at < last { carrying_adds_one(before[..last], after[..last], at) }
 }
 
@@ -66,9 +47,6 @@ proof fn narrowing_moves_reading(
     start + range <= before.range,
     is_narrowed(before, after, start, range)
   claim after.reading(file) == before.reading(file).narrowed(start, range)
-
-  end = before.output.size + 8
-  if end + 4 <= file.size { big_endian_of_more(file, end) }
 }
 
 proof fn no_digit_was_lost(reading: Reading, value: u64, count: Int, done: Int, digit_count: Int) {
@@ -92,11 +70,9 @@ proof fn no_widening_was_lost(reading: Reading, odds: NumberOdds, done: Int, wid
 proof fn digits_join(value: u64, count: BitCount, index: Int) {
   require 0 <= index < 4, 16 * index < count
   claim low_bits(value, 16 * index) | (digit_of(value, count, index) <<% (16 * index))
-      == low_bits(value, min(16 * index + 16, count)) by {
-    cases index
-  }
+    == low_bits(value, min(16 * index + 16, count))
 
-  claim digit_of(value, count, index) >> digit_width(count, index) == 0 by { cases index }
+  claim digit_of(value, count, index) >> digit_width(count, index) == 0
 }
 
 // Whether the value is its raw bits below the one or two that lead.

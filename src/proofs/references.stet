@@ -6,12 +6,6 @@ proof fn clearing_counts_down(word: u64) {
   claim masks.clear_first_set_bit(word).count_ones() == word.count_ones() - 1
 }
 
-proof fn xor_has_differences(first: u64, second: u64) {
-  claim every k in 0..64 {
-    has_bit(first ^ second, k) == (has_bit(first, k) != has_bit(second, k))
-  }
-}
-
 // How many of the first seats differ between a shape and the one in a slot.
 spec fn differing(columns: [Column], slot: Int, shape: [u64], seat_count: Int) -> Int {
   decreases seat_count
@@ -33,7 +27,6 @@ proof fn shifting_counts_down(word: u64, bit: Int) {
 
   rest = word >> bit
   prove bits_from(word, bit + 1) == rest >> 1
-  prove rest.count_ones() == (rest >> 1).count_ones() + Int(rest & 1)
 }
 
 proof fn word_counts_seats(columns: [Column], slot: Int, shape: [u64], index: Int, bit: Int) {
@@ -46,7 +39,6 @@ proof fn word_counts_seats(columns: [Column], slot: Int, shape: [u64], index: In
   if bit > 0 {
     word_counts_seats(columns, slot, shape, index, bit - 1)
     shifting_counts_down(word, bit - 1)
-    xor_has_differences(word_at(columns, index, slot), shape.get(index) else 0)
   }
 }
 
