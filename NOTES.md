@@ -9,6 +9,9 @@
   new and a binary tree's tips are all level, each clade's age is predicted from its earlier ages, and
   the lengths follow. That halves the file. Where most lengths are new, dated or not, a clade's past
   goes back only to the start of a run of about 40,000 branches, so runs can be unpacked side by side.
+- **Should `clades` check its counts against the trees?** The spec has it work without rebuilding
+  them, so it reads only the catalog. Reading each tree's changes too would make it about five times
+  slower. `pack`, `unpack` and `shapes` check the counts in its place.
 - **Which file format?** The spec names none, so it's Newick. NEXUS is refused.
 - **May an ancestor have only one child?** Then one group would have two lengths, so it's refused.
 - **Should comments and the labels of ancestors come back?** The spec promises only groups and
@@ -34,6 +37,8 @@
   appearance. `shapes` lists the commonest first, and then by first appearance.
 - A frequency is the count over all the trees, rounded to six places.
 - `pack` stops at the first bad tree, and gives its line, and its column in bytes.
+- `unpack` and `shapes` exit with 1 if a file's counts aren't those of its trees. `unpack` only knows
+  at the end, so it has printed the trees by then, though it leaves a file named by `-o` as it was.
 - If a packed file is written to while it's being read, the command exits with 2.
 - `-o` replaces a file whole or not at all, and never replaces the input.
 - `pack` won't write packed bytes to a terminal.

@@ -63,28 +63,66 @@ if it comes from a pipe.
 
 ## What's proved, and what's tested
 
-Proved for every input:
-- If a packed file's bytes pass their check, they fail it once any one of them has changed. Reading
-  those bytes is only tested, and so is adding up the same checksum in parts, for a file over 1 MiB.
-- Given the costs of the recent trees, the lowest is chosen, and the latest of those that tie.
-  Working out those costs is only tested.
-- Any length or age can be recovered from its coded difference from any prediction.
-- Updating the odds that code the catalog never overflows, or makes an answer impossible.
+No one proof runs from the text that's packed to the text that comes back. The stages below are
+proved for every input, in calls that don't panic, and the code that joins them is tested.
+
+### Proved
+**A damaged file is refused.** A packed file of any size opens only if its checksum is right, and
+`unpack`, `clades` and `shapes` start only once it has opened. A right checksum passes the check, and
+is wrong once any one byte has changed. That covers reading the file and adding it up on all cores,
+and supposes that nobody writes to it meanwhile.
+
+**Each clade is stored once.** A catalog never has two clades with the same species. Joining clades
+gives the one that has just their species, and no clade ever changes. Which clades the readers join,
+and writing the catalog to the file and reading it back, are only tested.
+
+**The counts are exact.** Given the clades that come and go with each tree, a block counts each clade
+in just the trees that have it, and each of a block's counts is added to the catalog once. Finding
+what comes and goes, matching a block's clades with the catalog's, and printing the counts are only
+tested.
+
+**Each tree uses the cheapest recent reference.** Given the clades in which a tree differs from the
+last, each listed once, none of the last 64 trees needs fewer clades dropped and added than the one
+that's chosen, and no later one needs as few. The change names just those clades. Applying it gives
+that tree, and alters no other recent tree. Finding those differences, and the order in which a
+change's parts are written and read, are only tested.
+
+**What's coded comes back,** in these stages:
+- A bit stream gives back each bit, number and set, if it's read as it was written. That it's then
+  found to end in the right place is only tested.
+- So does the range coder, for each choice and number. It codes the catalog, and all of version 1.
+  Updating its odds never overflows, or makes an answer impossible.
+- Any length or age can be recovered from its coded difference from any prediction, and so can a whole
+  row of them. That both sides go on to make the same predictions is only tested.
+- If a tree is coded by its ages, they give back its lengths, even where sums wrap. That supposes that
+  each ancestor is read after its children, and that the tree is rebuilt with the same shape and each
+  age at its own clade. Those are only tested, and so is which trees are coded that way.
 - In a file of version 1, merging a change into a reference's clades loses none that wasn't dropped,
-  and makes none up. In version 2 that's only tested.
+  and makes none up.
 
-Only tested, against slow and plain versions, and on 200,000 trees through the built program:
+### Checked at run time
+- `pack` sets each block's counts against a 32-bit fingerprint of the clades that it read. If they
+  differ, which takes a bug, it panics and replaces no file.
+- `unpack` and `shapes` count every clade in the trees, and refuse a file whose catalog has other
+  counts. `clades` reads no trees, so it doesn't. Run `shapes` to confirm its counts.
+- A packed file's size and time stay the same while it's read.
+- Each decoded tree's clades really nest, and no clade is in the catalog twice.
+
+### Only tested
+Against slow and plain versions, and on 200,000 trees through the built program:
 - Every tree comes back with the same groups and lengths, in the standard order.
-- Each clade is stored once, and the counts of clades and shapes are exact.
+- `clades` and `shapes` list each clade or shape once, with its exact count.
 
-Only tested, on smaller samples:
+Against what earlier builds wrote:
+- Files of both versions still give their trees and counts, including ones of three blocks and of
+  1,130 species. `pack` still writes the same bytes for those samples, for one of 87,000 clades, and
+  for one that packs to over 1 MiB. No file of version 1 is pinned at those last two sizes.
+
+On smaller samples:
 - The quick scanner reads a tree just as the plain parser does, or leaves it to that parser.
-- Each tree uses the recent tree that needs the fewest changes.
+- The reference that a packed file names for each tree is the one that trying all 64 would choose.
 - No byte of the packed file depends on the order of children, on the number of cores, or on whether
   the input is a pipe.
 - A refusal, a kill or a power cut leaves the output file whole, either old or new.
-- A file that was forged to have a good checksum doesn't crash the program. It could still state
-  wrong counts, or unpack to more text than fits in memory.
-
-Checked at run time: the whole file's checksum, before any output; that the file's size and time stay
-the same while it's read; and that each decoded tree's clades really nest.
+- A file that was forged to have a good checksum doesn't crash the program. It could still give
+  `clades` wrong counts, or unpack to more text than fits in memory.
