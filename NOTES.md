@@ -10,7 +10,7 @@
   the lengths follow. That halves the file. Where most lengths are new, dated or not, a clade's past
   goes back only to the start of a run of about 40,000 branches, so runs can be unpacked side by side.
 - **Should `clades` check its counts against the trees?** The spec has it work without rebuilding
-  them, so it reads only the catalog. Reading each tree's changes too would make it about five times
+  them, so it reads only the catalog. Reading each tree's changes too would make it several times
   slower. `pack`, `unpack` and `shapes` check the counts in its place.
 - **Which file format?** The spec names none, so it's Newick. NEXUS is refused.
 - **May an ancestor have only one child?** Then one group would have two lengths, so it's refused.

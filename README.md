@@ -68,13 +68,13 @@ proved for every input, in calls that don't panic, and the code that joins them 
 
 ### Proved
 **A damaged file is refused.** A packed file of any size opens only if its checksum is right, and
-`unpack`, `clades` and `shapes` start only once it has opened. A right checksum passes the check, and
-is wrong once any one byte has changed. That covers reading the file and adding it up on all cores,
-and supposes that nobody writes to it meanwhile.
+`unpack`, `clades` and `shapes` start only once it has opened. A file with the right header and
+checksum passes that check, and fails it once any one byte has changed. That covers reading the file
+and adding it up on all cores, and supposes that nobody writes to it meanwhile.
 
 **Each clade is stored once.** A catalog never has two clades with the same species. Joining clades
-gives the one that has just their species, and no clade ever changes. Which clades the readers join,
-and writing the catalog to the file and reading it back, are only tested.
+gives the one that has just their species, and changes no other. Which clades the readers join, and
+writing the catalog to the file and reading it back, are only tested.
 
 **The counts are exact.** Given the clades that come and go with each tree, a block counts each clade
 in just the trees that have it, and each of a block's counts is added to the catalog once. Finding
