@@ -83,6 +83,37 @@ def check_change_while_unpacking():
     assert unpack.returncode == 2
 
 
+def run_while_overwritten(command, before, after):
+    """Overwrites the input in place, while the command waits for its output to be read."""
+    with open("busy", "wb") as file:
+        file.write(before)
+    with subprocess.Popen(
+        [PROGRAM, command, "busy"],
+        stdout=subprocess.PIPE,
+        stderr=subprocess.PIPE,
+        env={**os.environ, "STET_CORES": "1"},
+    ) as process:
+        process.stdout.read(1)
+        with open("busy", "r+b") as file:
+            file.write(after)
+        process.stdout.read()
+        return process.wait(), process.stderr.read()
+
+
+def check_overwritten_input():
+    chain, trees = Chain(100), []
+    for _ in range(200):
+        chain.advance("dated")
+        trees.append(f"{chain.root.text};\n")
+    text = "".join(trees).encode() * 120  # That's four blocks.
+    packed = subprocess.run([PROGRAM, "pack"], input=text, stdout=subprocess.PIPE, check=True).stdout
+    outcomes = [
+        run_while_overwritten("pack", text, text.replace(b"Indri", b"Other")),
+        run_while_overwritten("unpack", packed, bytes(len(packed))),
+    ]
+    assert outcomes == [(2, b'treepack: "busy": it has changed since it was read\n')] * 2, outcomes
+
+
 def check_extreme_trees(species_count):
     names = [f"s{i:06}" for i in range(species_count)]
     ladder = "(" * (species_count - 1) + names[0] + "".join(f":1,{name}:2)" for name in names[1:])
@@ -110,6 +141,7 @@ check_chain(10_000, kind="dated", max_bytes_per_tree=300)
 check_same_bytes("slow")
 check_same_bytes("dated")
 check_change_while_unpacking()
+check_overwritten_input()
 check_late_mistake()
 check_extreme_trees(20_000)
 check_scanner_limit(32_600)
