@@ -12,6 +12,9 @@
 - **Should `clades` check its counts against the trees?** The spec has it work without rebuilding
   them, so it reads only the catalog. Reading each tree's changes too would make it several times
   slower. `pack`, `unpack` and `shapes` check the counts in its place.
+- **Should `pack` take a file that a sampler is still adding to?** It exits with 2 if the file changes
+  while it's read, since it can't tell adding from overwriting. `cat FILE | treepack pack` takes
+  what's there, if that ends with a whole tree.
 - **Which file format?** The spec names none, so it's Newick. NEXUS is refused.
 - **May an ancestor have only one child?** Then one group would have two lengths, so it's refused.
 - **Should comments and the labels of ancestors come back?** The spec promises only groups and
@@ -39,6 +42,7 @@
 - `pack` stops at the first bad tree, and gives its line, and its column in bytes.
 - `unpack` and `shapes` exit with 1 if a file's counts aren't those of its trees. `unpack` only knows
   at the end, so it has printed the trees by then, though it leaves a file named by `-o` as it was.
-- If a packed file is written to while it's being read, the command exits with 2.
+- If a command's input file is written to while it's being read, the command exits with 2. That goes
+  by the file's size and time, and can't cover a pipe, or standard input that was already partly read.
 - `-o` replaces a file whole or not at all, and never replaces the input.
 - `pack` won't write packed bytes to a terminal.

@@ -105,7 +105,7 @@ change's parts are written and read, are only tested.
   differ, which takes a bug, it panics and replaces no file.
 - `unpack` and `shapes` count every clade in the trees, and refuse a file whose catalog has other
   counts. `clades` reads no trees, so it doesn't. Run `shapes` to confirm its counts.
-- A packed file's size and time stay the same while it's read.
+- The input file's size and time are compared after each read, and a command stops if they've changed.
 - Each decoded tree's clades really nest, and no clade is in the catalog twice.
 
 ### Only tested
@@ -123,6 +123,7 @@ On smaller samples:
 - The reference that a packed file names for each tree is the one that trying all 64 would choose.
 - No byte of the packed file depends on the order of children, on the number of cores, or on whether
   the input is a pipe.
+- A write to the input file, at any moment, never gives an answer that mixes its two versions.
 - A refusal, a kill or a power cut leaves the output file whole, either old or new.
 - A file that was forged to have a good checksum doesn't crash the program. It could still give
   `clades` wrong counts, or unpack to more text than fits in memory.

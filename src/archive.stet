@@ -96,7 +96,6 @@ pub fn open(take file: Source) -> Archive fails WrongFormat | Damaged | io.Error
   }
 
   sorted = catalog_coding.decode(file.bytes(rest.at, rest.size), tree_count)
-  file.check_unchanged()
   Archive { file, version, tree_count, sorted, blocks }
 }
 

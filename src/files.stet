@@ -1,7 +1,7 @@
 // The input and the output. No other module reaches a file.
 import io
 
-// A file of this size or less is simply read in order, as one in /proc has to be.
+// A file of this size or less is simply read whole, as one in /proc has to be.
 const small_file_size = 4096
 
 pub type Input = seekable(Source) | stream(io.Reader)
@@ -25,11 +25,12 @@ pub fn open(path: Path?, output: Output) -> Input fails SameFile | io.Error {
 fn input_of(take file: io.File, output: Output) -> Input {
   stat = file.stat()
   output.refuse_if_same(stat)
-  if stat.kind is :file and stat.size > small_file_size {
-    :seekable(:file(file, stat))
-  } else {
-    :stream(file.into_reader())
-  }
+  if stat.kind is not :file { return :stream(file.into_reader()) }
+  if stat.size > small_file_size { return :seekable(:file(file, stat)) }
+
+  bytes = file.read_all()
+  check_unchanged(file, stat)
+  :seekable(:memory(bytes))
 }
 
 pub fn Input.into_source(take self) -> Source fails io.Error {
@@ -65,7 +66,8 @@ pub spec fn Source.holds(self, contents: [u8]) -> Bool {
   }
 }
 
-// The range has to be inside the source.
+// The range has to be inside the source. Fails if the file has been written to since it was opened,
+// so that no caller ever sees parts of two versions.
 pub fn Source.read(self, at: Size, edit into: [u8]) fails io.Error {
   claim every contents: List<u8> {
     if succeeds and @holds(contents) and at <= contents.size {
@@ -74,15 +76,17 @@ pub fn Source.read(self, at: Size, edit into: [u8]) fails io.Error {
   }
 
   match self {
-    :file(file, _) => if file.read_at(at, edit into) < into.size { fail file.error(:busy) }
+    :file(file, opened) => {
+      count = file.read_at(at, edit into)
+      check_unchanged(file, opened)
+      if count < into.size { fail file.error(:changed) }
+    }
     :memory(bytes) => into.copy_from(bytes[at..at + into.size])
   }
 }
 
-// A packed file is read again after its checksum has been checked, so that only counts if nobody
-// has written to the file since it was opened.
-pub fn Source.check_unchanged(self) fails io.Error {
-  if self is :file(file, opened) and file.stat() != opened { fail file.error(:changed) }
+fn check_unchanged(file: io.File, opened: io.Stat) fails io.Error {
+  if file.stat() != opened { fail file.error(:changed) }
 }
 
 // Returns `count` bytes, or as many as there are.

@@ -74,7 +74,6 @@ fn count_all(packed: Archive, split: Split) -> Shapes {
           },
         )
 
-        packed.file.check_unchanged()
         census.check(packed.sorted.catalog)
       },
     )

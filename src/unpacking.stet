@@ -37,7 +37,6 @@ pub fn unpack(packed: Archive, output: Output) {
           },
         )
 
-        packed.file.check_unchanged()
         census.check(packed.sorted.catalog)
       }),
     )
