@@ -23,3 +23,16 @@ test "$code" = 2
 "$PROGRAM" pack -o packed < in
 "$PROGRAM" unpack -o out < packed
 cmp out expected
+
+# Nor is one whose first line has been passed over, or one that's standard output too.
+printf 'a header\n(a:1,b:2);\n' > headed
+cp headed kept
+code=0
+(read -r _; "$PROGRAM" pack -o headed) < headed || code=$?
+test "$code" = 2
+cmp headed kept
+cp packed kept
+code=0
+"$PROGRAM" unpack packed >> packed || code=$?
+test "$code" = 2
+cmp packed kept
