@@ -44,5 +44,7 @@
   at the end, so it has printed the trees by then, though it leaves a file named by `-o` as it was.
 - If a command's input file is written to while it's being read, the command exits with 2. That goes
   by the file's size and time, and can't cover a pipe, or standard input that was already partly read.
-- `-o` replaces a file whole or not at all, and never replaces the input.
+- `-o` replaces a file whole or not at all.
+- A command exits with 2 if its output is its input file, whether by a name or by a redirection. It
+  can't tell if the file comes through a pipe, and the shell's `>` has emptied it by then.
 - `pack` won't write packed bytes to a terminal.

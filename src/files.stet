@@ -12,13 +12,14 @@ pub data SameFile {}
 // Opens a file, or else standard input, which counts as a file if it was redirected from one.
 pub fn open(path: Path?, output: Output) -> Input fails SameFile | io.Error {
   named = path else {
-    file = io.open_stdin() else return :stream(io.stdin())
-    return input_of(file, output)
+    if io.open_stdin() is some(file) { return input_of(file, output) }
+    output.refuse_if_same(stat_of_stream("/dev/stdin"))
+    return :stream(io.stdin())
   }
 
   stat = io.stat(named)
   if stat?.kind == :file { return input_of(io.open(named), output) }
-  if stat is some(found) { output.refuse_if_same(found) }
+  output.refuse_if_same(stat)
   :stream(io.reader(named))
 }
 
@@ -110,8 +111,19 @@ pub fn Output.save<E>(self, fill: fn(fn([u8]) fails io.Error) fails E | io.Error
   io.save_or_print(@path, fill)
 }
 
-fn Output.refuse_if_same(self, input: io.Stat) {
-  if @path is some(path) and io.stat(path) is some(existing) and existing.is_same_file(input) {
-    fail SameFile {}
-  }
+fn Output.stat(self) -> io.Stat? {
+  if @path is some(path) { io.stat(path) } else { stat_of_stream("/dev/stdout") }
+}
+
+fn Output.refuse_if_same(self, input: io.Stat?) {
+  source = input else return
+
+  // What's written to a terminal or a socket doesn't touch what's read from it.
+  if source.kind is :char_device | :socket { return }
+  if @stat() is some(target) and target.is_same_file(source) { fail SameFile {} }
+}
+
+// A standard stream can still be used where the system won't say what it is.
+fn stat_of_stream(name: Path) -> io.Stat? {
+  io.stat(name) catch _ { none }
 }
