@@ -55,10 +55,19 @@ def check_socket(packed):
     assert ours.recv(100) == TREES
 
 
+def check_terminal():
+    """Packed bytes aren't printed on the terminal under any of standard output's names."""
+    _screen, terminal = os.openpty()
+    for name in ["-", "/dev/stdout", "/dev/fd/1", os.ttyname(terminal), "/dev/null", "other"]:
+        outcome = subprocess.run([PROGRAM, "pack", "-o", name], input=TREES, stdout=terminal)
+        assert outcome.returncode == (0 if name in ["/dev/null", "other"] else 2), name
+
+
 os.symlink("in", "link")
 packed = answer("pack", TREES)
 check_files("pack", TREES)
 for command in ["unpack", "clades", "shapes"]:
     check_files(command, packed)
 check_socket(packed)
+check_terminal()
 assert run('"$PROGRAM" pack < /dev/null > /dev/null').returncode == 0
