@@ -47,4 +47,5 @@
 - `-o` replaces a file whole or not at all.
 - A command exits with 2 if its output is its input file, whether by a name or by a redirection. It
   can't tell if the file comes through a pipe, and the shell's `>` has emptied it by then.
-- `pack` won't write packed bytes to a terminal.
+- `pack` won't write packed bytes to standard output, under any name, if that's a terminal. It
+  doesn't recognize `/dev/tty`, or some other terminal that `-o` names.

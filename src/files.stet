@@ -111,6 +111,13 @@ pub fn Output.save<E>(self, fill: fn(fn([u8]) fails io.Error) fails E | io.Error
   io.save_or_print(@path, fill)
 }
 
+// Whether this is standard output, by any name, and that's a terminal.
+pub fn Output.is_terminal(self) -> Bool fails io.Error {
+  if not Terminal.is_terminal(:output) { return false }
+  path = @path else return true
+  io.is_same_file(path, "/dev/stdout")
+}
+
 fn Output.stat(self) -> io.Stat? {
   if @path is some(path) { io.stat(path) } else { stat_of_stream("/dev/stdout") }
 }

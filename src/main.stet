@@ -69,7 +69,7 @@ fn Files.open(self) -> Input { files.open(@input?.path(), @destination()) }
 fn Files.open_packed(self) -> Archive { archive.open(@open().into_source()) }
 
 fn pack(take input: Input, output: Output) {
-  if output.path is none and Terminal.is_terminal(:output) { fail BinaryToTerminal {} }
+  if output.is_terminal() { fail BinaryToTerminal {} }
   packing.pack(input, Sizes {}, output, totals => io.print_error(summary(totals)))
 }
 
