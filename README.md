@@ -28,8 +28,8 @@ tree.
     1	0.250000	(Aye_aye,(((Indri,Sifaka),Mouse_lemur),Ring_tail));
 
 Each command reads a file or standard input, and writes to `-o FILE` or standard output. It exits
-with 1 for a bad tree or a bad packed file, and with 2 for a wrong command line or a file that it
-can't read or write.
+with 1 for a bad tree or a bad packed file, and with 2 for a wrong command line, a file that it
+can't read or write, or an input that changes while it's read.
 
 Children come back ordered by the first of their species' names. Comments and the labels of
 ancestors don't come back. [NOTES.md](NOTES.md) says just what's accepted, and the file format is
@@ -64,7 +64,8 @@ if it comes from a pipe.
 ## What's proved, and what's tested
 
 No one proof runs from the text that's packed to the text that comes back. The stages below are
-proved for every input, in calls that don't panic, and the code that joins them is tested.
+proved for every input, in calls that don't panic, and the code that joins them is tested. A *block*
+is the trees in about 16 MiB of input, and the *catalog* is the packed file's list of clades.
 
 ### Proved
 **A damaged file is refused.** A packed file of any size opens only if its checksum is right, and
@@ -82,10 +83,10 @@ what comes and goes, matching a block's clades with the catalog's, and printing 
 tested.
 
 **Each tree uses the cheapest recent reference.** Given the clades in which a tree differs from the
-last, each listed once, none of the last 64 trees needs fewer clades dropped and added than the one
-that's chosen, and no later one needs as few. The change names just those clades. Applying it gives
-that tree, and alters no other recent tree. Finding those differences, and the order in which a
-change's parts are written and read, are only tested.
+last, each listed once, none of the last 64 trees of its block needs fewer clades dropped and added
+than the one that's chosen, and no later one needs as few. The change names just those clades.
+Applying it gives that tree, and alters no other recent tree. Finding those differences, and the
+order in which a change's parts are written and read, are only tested.
 
 **What's coded comes back,** in these stages:
 - A bit stream gives back each bit, number and set, if it's read as it was written. That it's then
@@ -125,5 +126,6 @@ On smaller samples:
   the input is a pipe.
 - A write to the input file, at any moment, never gives an answer that mixes its two versions.
 - A refusal, a kill or a power cut leaves the output file whole, either old or new.
-- A file that was forged to have a good checksum doesn't crash the program. It could still give
-  `clades` wrong counts, or unpack to more text than fits in memory.
+- No command writes to its own input file, by a name, a link or a redirection.
+- A file that was forged to have a good checksum doesn't make the program panic. It could still give
+  `clades` wrong counts, or take more memory than there is, even to open.
