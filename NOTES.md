@@ -15,6 +15,15 @@
 - **Should `pack` take a file that a sampler is still adding to?** It exits with 2 if the file changes
   while it's read, since it can't tell adding from overwriting. `cat FILE | treepack pack` takes
   what's there, if that ends with a whole tree.
+- **Should an empty input replace a packed file?** It does, as a sample of no trees. So
+  `zcat missing.gz | treepack pack -o old.tpak` exits with 0, and the old sample is gone.
+- **Will samples have very many species?** The spec asks for bitsets, so memory grows with clades
+  times species. 5,000 trees of 20 tips, with no name in common, are 2 MB of text, and take 4 GB and
+  13 s to pack. Listing the species of small clades would avoid that.
+- **Should a tree that's marked `[&U]`, for unrooted, be refused?** That's read as a comment, so the
+  tree is rooted as it's written, and two ways of writing it count as two shapes.
+- **Should Ctrl-C clean up?** With `-o`, it leaves the unfinished output beside the old file, hidden,
+  as `.NAME.….saving~`. The next save to that name removes it.
 - **Which file format?** The spec names none, so it's Newick. NEXUS is refused.
 - **May an ancestor have only one child?** Then one group would have two lengths, so it's refused.
 - **Should comments and the labels of ancestors come back?** The spec promises only groups and
