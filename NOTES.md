@@ -1,33 +1,10 @@
 # Notes
 
 ## Open questions
-- **What makes a reference "cheapest", and which trees are "recent"?** I took the fewest clades
-  dropped plus added, and not the fewest bits, among the last 64 trees of the same block. A tie goes
-  to the later tree. A block is the trees in about 16 MiB of input. Blocks are coded side by side,
-  so each starts with no references and no past lengths.
-- **Does a clade's age count as its length's past?** I took it that it does. Where most lengths are
-  new and a binary tree's tips are all level, each clade's age is predicted from its earlier ages, and
-  the lengths follow. That halves the file. Where most lengths are new, dated or not, a clade's past
-  goes back only to the start of a run of about 40,000 branches, so runs can be unpacked side by side.
-- **Should `clades` check its counts against the trees?** The spec has it work without rebuilding
-  them, so it reads only the catalog. Reading each tree's changes too would make it several times
-  slower. `pack`, `unpack` and `shapes` check the counts in its place.
-- **Should `pack` take a file that a sampler is still adding to?** It exits with 2 if the file changes
-  while it's read, since it can't tell adding from overwriting. `cat FILE | treepack pack` takes
-  what's there, if that ends with a whole tree.
 - **Should an empty input replace a packed file?** It does, as a sample of no trees. So
   `zcat missing.gz | treepack pack -o old.tpak` exits with 0, and the old sample is gone.
-- **Will samples have very many species?** The spec asks for bitsets, so memory grows with clades
-  times species. 5,000 trees of 20 tips, with no name in common, are 2 MB of text, and take 4 GB and
-  13 s to pack. Listing the species of small clades would avoid that.
 - **Should a tree that's marked `[&U]`, for unrooted, be refused?** That's read as a comment, so the
   tree is rooted as it's written, and two ways of writing it count as two shapes.
-- **Should Ctrl-C clean up?** With `-o`, it leaves the unfinished output beside the old file, hidden,
-  as `.NAME.….saving~`. The next save to that name removes it.
-- **Which file format?** The spec names none, so it's Newick. NEXUS is refused.
-- **May an ancestor have only one child?** Then one group would have two lengths, so it's refused.
-- **Should comments and the labels of ancestors come back?** The spec promises only groups and
-  lengths, so they're left out, and `pack` says how many it left out.
 
 ## Rules that must always hold
 1. Every tree comes back, in its place, with the same groups and the same branch lengths.
@@ -39,12 +16,22 @@
 7. A file that an earlier version packed still opens.
 
 ## Other rules
+- The input is Newick. NEXUS is refused.
+- An ancestor with only one child is refused, since one group would have two lengths.
+- `pack` says how many comments and labels of ancestors it left out.
 - Every branch needs a length, which is any signed 64-bit integer. The root's is optional, and kept.
 - An ancestor may have more than two children, and the trees needn't all have the same species. No
   tree may have a species twice. A sample may have no trees.
 - Names are compared and ordered by their bytes, so `Z` comes before `a`, and `_` isn't a blank.
   A name can't be empty or have control characters. It's printed in quotes only if it needs them.
 - A lone species counts as a clade, and so does a whole tree.
+- A tree's reference is the one that needs the fewest clades dropped plus added, and not the fewest
+  bits, among the last 64 trees of its block. A tie goes to the later tree. A block is the trees in
+  about 16 MiB of input, and starts with no references and no past lengths.
+- Where most lengths are new and a binary tree's tips are all level, each clade's age is predicted
+  from its earlier ages, and the lengths follow. Where most lengths are new, dated or not, a clade's
+  past goes back only to the start of a run of about 40,000 branches.
+- `clades` reads only the catalog, so it doesn't check its counts against the trees.
 - `clades` lists the commonest first, then the largest, then by first name, and then by first
   appearance. `shapes` lists the commonest first, and then by first appearance.
 - A frequency is the count over all the trees, rounded to six places.
@@ -53,7 +40,10 @@
   at the end, so it has printed the trees by then, though it leaves a file named by `-o` as it was.
 - If a command's input file is written to while it's being read, the command exits with 2. That goes
   by the file's size and time, and can't cover a pipe, or standard input that was already partly read.
-- `-o` replaces a file whole or not at all.
+- So `pack` refuses a file that a sampler is adding to. `cat FILE | treepack pack` takes what's there,
+  if that ends with a whole tree.
+- `-o` replaces a file whole or not at all. Ctrl-C leaves the unfinished output beside it, hidden, as
+  `.NAME.….saving~`. The next save to that name removes it.
 - A command exits with 2 if its output is its input file, whether by a name or by a redirection. It
   can't tell if the file comes through a pipe, and the shell's `>` has emptied it by then.
 - `pack` won't write packed bytes to standard output, under any name, if that's a terminal. It

@@ -58,7 +58,8 @@ samples.
 takes at least three bits, even if it's the same as the last.
 
 Memory grows with the distinct clades times the species, since each clade is a bitset, so 100,000
-species take gigabytes. `shapes` also holds each distinct shape. A packed file is only held in memory
+species take gigabytes: 5,000 trees of 20 tips, with no name in common, are 2 MB of text, and take
+4 GB and 13 s to pack. `shapes` also holds each distinct shape. A packed file is only held in memory
 if it comes from a pipe.
 
 ## What's proved, and what's tested
