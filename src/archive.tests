@@ -104,3 +104,13 @@ test "a file that version 2 wrote still gives its trees" {
   expect unpack(version2_file).bytes == version2_trees
   expect helpers.pack_with(version2_trees, Sizes {}) == version2_file
 }
+
+const version1_empty: [u8] = embed "../test/golden/version1_empty.tpak"
+const version2_empty: [u8] = embed "../test/golden/version2_empty.tpak"
+
+test "a file of no trees that either version wrote still opens" {
+  file = each(version1_empty, version2_empty)
+  expect unpack(file) == ""
+  expect answer(:clades, helpers.open(file)) == "trees\tfrequency\tclade\n"
+  expect answer(:shapes, helpers.open(file)) == "trees\tfrequency\tshape\n"
+}
