@@ -82,6 +82,13 @@ test "a refusal says why, and leaves the output file as it was" with scenarios {
   })
 }
 
+test "an empty input doesn't replace a packed file" with scenarios {
+  with_tool(() => {
+    expect run_command("pack -o packed", input: "") == refusal(1, "the input has no trees")
+    expect run_command("unpack packed").stdout == standard_trees
+  })
+}
+
 test "packed bytes aren't sent to a terminal, and an unknown command is refused" with scenarios {
   with_tool(() => {
     expect run_command("pack in", has_terminal: true)
