@@ -6,6 +6,7 @@ import server/scenarios {
   write_file,
 }
 import ./helpers
+import ./model
 
 const trees = "(c:4,(b:2,a:1):3);\n((a:1,b:2):3,c:5);\n(a:1,(c:2,b:2):7);\n"
 const standard_trees = "((a:1,b:2):3,c:4);\n((a:1,b:2):3,c:5);\n(a:1,(b:2,c:2):7);\n"
@@ -87,6 +88,39 @@ test "an empty input doesn't replace a packed file" with scenarios {
     expect run_command("pack -o packed", input: "") == refusal(1, "the input has no trees")
     expect run_command("unpack packed").stdout == standard_trees
   })
+}
+
+// The input is named, and then piped. A refusal has to leave every kind of output alone.
+fn expect_verdict(input: model.Input) {
+  write_file("given", input.text())
+  for (command, piped) in [("pack given", ""), ("pack", input.text())] {
+    message = match input.verdict() {
+      :trees(expected) => {
+        expect run_command("{command} -o out", input: piped).exit_code == 0
+        expect run_command("unpack out") == CommandResult { stdout: expected }
+        continue
+      }
+      :no_trees => "the input has no trees"
+    }
+
+    before = packed_bytes()
+    for output in ["packed", "new", "-"] {
+      expect run_command("{command} -o {output}", input: piped) == refusal(1, message)
+    }
+
+    expect packed_bytes() == before and read_file_bytes("new") is none
+  }
+}
+
+test "an input's trees come back, or else it's refused and nothing is written" (input: model.Input)
+    with scenarios {
+  with_tool(() => expect_verdict(input))
+}
+
+test "so it is with every input of one part or none" with scenarios {
+  parts = [each(model.Part.all)][..each(0, 1)].list()
+  input = model.Input { has_byte_order_mark: each(false, true), parts }
+  with_tool(() => expect_verdict(input))
 }
 
 test "packed bytes aren't sent to a terminal, and an unknown command is refused" with scenarios {

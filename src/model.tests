@@ -159,3 +159,30 @@ fn Node.renew_all(edit self, edit rng: random.Rng, is_dated: Bool) -> Int {
 
   age
 }
+
+// What an input is made of, and what each part comes back as.
+pub table Part    | text: Str         | unpacked: Str {
+  blanks          | " \t"             | ""
+  line_break      | "\r\n"            | ""
+  empty_comment   | "[]"              | ""
+  rooted_mark     | "[&R]"            | ""
+  tree_in_comment | "[;\n(c:1,d:2);]" | ""
+  lone_species    | "a;"              | "a;\n"
+  tree            | "(a:1,b:2);"      | "(a:1,b:2);\n"
+}
+
+pub data Input { has_byte_order_mark: Bool, parts: Parts }
+type Parts = List<Part> where it.size <= 10
+
+pub fn Input.text(self) -> Text {
+  start = if @has_byte_order_mark { "\u{feff}" } else { "" }
+  start + @parts.map(part => part.text).join("")
+}
+
+pub type Verdict = trees(Text) | no_trees
+
+// Says what packing and unpacking the input should come to.
+pub fn Input.verdict(self) -> Verdict {
+  trees = @parts.map(part => part.unpacked).join("")
+  if trees.is_empty() { :no_trees } else { :trees(trees) }
+}

@@ -48,3 +48,13 @@ test "trees that are read as revisions are packed as they would be if read whole
   shuffled = trees.map(tree => tree.shuffled(edit rng))
   expect helpers.pack(model.text_of(trees), 3000) == helpers.pack(model.text_of(shuffled), 3000)
 }
+
+fn verdict_on(input: model.Input, block_size: Size, read_size: Size) -> model.Verdict {
+  :trees(repack(input.text(), block_size, read_size))
+}
+
+test "whether an input is refused doesn't depend on how it's cut" (input: model.Input) {
+  for (block_size, read_size) in [(1, 1), (3, 500), (7, 2), (20, 9), (1000, 500)] {
+    expect verdict_on(input, block_size, read_size) == input.verdict()
+  }
+}
