@@ -1,8 +1,6 @@
 # Notes
 
 ## Open questions
-- **Should an empty input replace a packed file?** It does, as a sample of no trees. So
-  `zcat missing.gz | treepack pack -o old.tpak` exits with 0, and the old sample is gone.
 - **Should a tree that's marked `[&U]`, for unrooted, be refused?** That's read as a comment, so the
   tree is rooted as it's written, and two ways of writing it count as two shapes.
 
@@ -14,6 +12,7 @@
 5. A clade's count is exactly the number of my trees that have it.
 6. A tree that can't be stored, or a damaged file, is refused, and costs me no file that I had.
 7. A file that an earlier version packed still opens.
+8. An input with no trees is refused, and costs me no file that I had.
 
 ## Other rules
 - The input is Newick. NEXUS is refused.
@@ -21,7 +20,9 @@
 - `pack` says how many comments and labels of ancestors it left out.
 - Every branch needs a length, which is any signed 64-bit integer. The root's is optional, and kept.
 - An ancestor may have more than two children, and the trees needn't all have the same species. No
-  tree may have a species twice. A sample may have no trees.
+  tree may have a species twice.
+- An input has no trees if it's empty, or has only blanks, comments or a byte order mark. `pack` then
+  writes nothing. A file of no trees that was packed earlier still opens.
 - Names are compared and ordered by their bytes, so `Z` comes before `a`, and `_` isn't a blank.
   A name can't be empty or have control characters. It's printed in quotes only if it needs them.
 - A lone species counts as a clade, and so does a whole tree.

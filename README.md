@@ -28,8 +28,8 @@ tree.
     1	0.250000	(Aye_aye,(((Indri,Sifaka),Mouse_lemur),Ring_tail));
 
 Each command reads a file or standard input, and writes to `-o FILE` or standard output. It exits
-with 1 for a bad tree or a bad packed file, and with 2 for a wrong command line, a file that it
-can't read or write, or an input that changes while it's read.
+with 1 for a bad tree, an input with no trees or a bad packed file, and with 2 for a wrong command
+line, a file that it can't read or write, or an input that changes while it's read.
 
 Children come back ordered by the first of their species' names. Comments and the labels of
 ancestors don't come back. [NOTES.md](NOTES.md) says just what's accepted, and the file format is

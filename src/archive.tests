@@ -2,7 +2,7 @@ import random
 import ./block_packer { BadTree }
 import ./helpers { answer, pack }
 import ./model
-import ./packing { Sizes }
+import ./packing { NoTrees, Sizes }
 import ./pieces { Position }
 import ./version1/writer
 
@@ -18,7 +18,7 @@ test "a block of more trees than the window holds" {
   expect unpack(pack(model.text_of(trees), 1 << 20)) == model.standard_text_of(trees)
 }
 
-test "a sample may have no trees" { expect unpack(pack(each("", "\n", "[none]"), 10)) == "" }
+test "a sample must have a tree" { expect pack(each("", "\n", "[none]"), 10) fails NoTrees {} }
 
 test "neither the order of children nor the size of the reads changes a byte" (
   seed: Int,

@@ -6,7 +6,7 @@ import ./archive { Archive }
 import ./block_packer { BadTree }
 import ./files { Input, Output, SameFile }
 import ./frequencies
-import ./packing { Sizes, Totals }
+import ./packing { NoTrees, Sizes, Totals }
 import ./range_coder { Damaged }
 import ./seal { WrongFormat }
 import ./shape_counts
@@ -35,6 +35,7 @@ fn main() -> u8 {
     return match e {
       BadTree(bad) =>
         report(1, "line {bad.position.line}, column {bad.position.column}: {bad.problem.message()}")
+      NoTrees(_) => report(1, "the input has no trees")
       WrongFormat(:not_packed) => report(1, "this isn't a file of packed trees")
       WrongFormat(:unknown_version(version)) => report(1, "can't read format version {version}")
       Damaged(_) => report(1, "the packed file is damaged or incomplete")

@@ -28,6 +28,9 @@ pub data Totals {
   packed_size: Int = 0,
 }
 
+// The input has nothing but blanks and comments.
+pub data NoTrees {}
+
 data Tray {
   number: Size = 0,
   piece: List<u8> = [],  // The block's text, if the input has to be read in order.
@@ -197,6 +200,9 @@ fn Progress.add(
 }
 
 fn Progress.finish(edit self, write: fn([u8]) fails io.Error) {
+  // The writer holds its header back until the first tree, so nothing has been written.
+  if @totals.trees == 0 { fail NoTrees {} }
+
   @writer.finish(write)
   @totals.species = @writer.catalog.species_count()
   @totals.clades = @writer.catalog.clades.size

@@ -50,7 +50,8 @@ test "trees that are read as revisions are packed as they would be if read whole
 }
 
 fn verdict_on(input: model.Input, block_size: Size, read_size: Size) -> model.Verdict {
-  :trees(repack(input.text(), block_size, read_size))
+  trees = repack(input.text(), block_size, read_size) catch NoTrees {} { return :no_trees }
+  :trees(trees)
 }
 
 test "whether an input is refused doesn't depend on how it's cut" (input: model.Input) {

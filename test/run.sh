@@ -12,6 +12,13 @@ code=0
 test "$code" = 1
 test ! -s out
 
+# One whose writer wrote nothing doesn't replace a packed file.
+"$PROGRAM" pack in -o packed
+code=0
+true | "$PROGRAM" pack -o packed || code=$?
+test "$code" = 1
+"$PROGRAM" unpack packed | cmp - expected
+
 # An input that comes by redirection isn't overwritten either.
 "$PROGRAM" pack in -o packed
 code=0

@@ -70,4 +70,7 @@ for command in ["unpack", "clades", "shapes"]:
     check_files(command, packed)
 check_socket(packed)
 check_terminal()
-assert run('"$PROGRAM" pack < /dev/null > /dev/null').returncode == 0
+
+# One device may be both streams too, so this gets as far as reading it.
+outcome = run('"$PROGRAM" pack < /dev/null > /dev/null')
+assert (outcome.returncode, outcome.stderr) == (1, b"treepack: the input has no trees\n")
