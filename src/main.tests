@@ -90,6 +90,19 @@ test "an empty input doesn't replace a packed file" with scenarios {
   })
 }
 
+const unrooted = "this tree is marked as unrooted, and only rooted trees can be packed"
+
+test "a tree that's marked as unrooted is refused" with scenarios {
+  with_tool(() => {
+    second_is_marked = "[&R](A:1,B:1);\n[run 2] [&U] (C:1,D:1,(A:1,B:1):1);\n"
+    expect run_command("pack -o packed", input: second_is_marked)
+      == refusal(1, "line 2, column 9: {unrooted}")
+    expect run_command("unpack packed").stdout == standard_trees
+    expect run_command("pack", input: "[&u](A:1,B:1,(C:1,D:1):1);\n")
+      == refusal(1, "line 1, column 1: {unrooted}")
+  })
+}
+
 // The input is named, and then piped. A refusal has to leave every kind of output alone.
 fn expect_verdict(input: model.Input) {
   write_file("given", input.text())
