@@ -114,6 +114,7 @@ fn expect_verdict(input: model.Input) {
         continue
       }
       :no_trees => "the input has no trees"
+      :unrooted(line, column) => "line {line}, column {column}: {unrooted}"
     }
 
     before = packed_bytes()

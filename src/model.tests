@@ -161,14 +161,19 @@ fn Node.renew_all(edit self, edit rng: random.Rng, is_dated: Bool) -> Int {
 }
 
 // What an input is made of, and what each part comes back as.
-pub table Part    | text: Str         | unpacked: Str {
-  blanks          | " \t"             | ""
-  line_break      | "\r\n"            | ""
-  empty_comment   | "[]"              | ""
-  rooted_mark     | "[&R]"            | ""
-  tree_in_comment | "[;\n(c:1,d:2);]" | ""
-  lone_species    | "a;"              | "a;\n"
-  tree            | "(a:1,b:2);"      | "(a:1,b:2);\n"
+pub table Part    | text: Str                     | unpacked: Str {
+  blanks          | " \t"                         | ""
+  line_break      | "\r\n"                        | ""
+  empty_comment   | "[]"                          | ""
+  tree_in_comment | "[;\n(c:1,d:2);]"             | ""
+  rooted_mark     | "[&R]"                        | ""
+  upper_mark      | "[&U]"                        | ""
+  lower_mark      | "[&u]"                        | ""
+  near_marks      | "[&U ][ &U][&Un][U][&][x[&U]" | ""
+  lone_species    | "a;"                          | "a;\n"
+  tree            | "(a:1,b:2);"                  | "(a:1,b:2);\n"
+  marks_in_tree   | "([&U]a:1,b[&u]:2)[&U];"      | "(a:1,b:2);\n"
+  mark_as_name    | "'[&U]';"                     | "'[&U]';\n"
 }
 
 pub data Input { has_byte_order_mark: Bool, parts: Parts }
@@ -176,13 +181,21 @@ type Parts = List<Part> where it.size <= 10
 
 pub fn Input.text(self) -> Text {
   start = if @has_byte_order_mark { "\u{feff}" } else { "" }
-  start + @parts.map(part => part.text).join("")
+  start + joined(@parts)
 }
 
-pub type Verdict = trees(Text) | no_trees
+fn joined(parts: [Part]) -> Text { parts.map(part => part.text).join("") }
+
+pub type Verdict = trees(Text) | no_trees | unrooted(line: Int, column: Int)
 
 // Says what packing and unpacking the input should come to.
 pub fn Input.verdict(self) -> Verdict {
-  trees = @parts.map(part => part.unpacked).join("")
-  if trees.is_empty() { :no_trees } else { :trees(trees) }
+  last_tree = @parts.find_last_where(part => part.unpacked != "") else return :no_trees
+  if @parts[..last_tree].find_where(part => part is :upper_mark | :lower_mark) is some(mark) {
+    before = joined(@parts[..mark])
+    lines = before.split('\n').list()
+    return :unrooted(lines.size, lines[lines.size - 1].size + 1)
+  }
+
+  :trees(@parts.map(part => part.unpacked).join(""))
 }

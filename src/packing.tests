@@ -50,12 +50,29 @@ test "trees that are read as revisions are packed as they would be if read whole
 }
 
 fn verdict_on(input: model.Input, block_size: Size, read_size: Size) -> model.Verdict {
-  trees = repack(input.text(), block_size, read_size) catch NoTrees {} { return :no_trees }
+  trees = repack(input.text(), block_size, read_size) catch e {
+    return match e {
+      NoTrees(_) => :no_trees
+      BadTree(bad) if bad.problem.message().contains("unrooted") =>
+        :unrooted(bad.position.line, bad.position.column)
+      else => fail e
+    }
+  }
+
   :trees(trees)
 }
 
-test "whether an input is refused doesn't depend on how it's cut" (input: model.Input) {
+fn expect_verdict(input: model.Input) {
   for (block_size, read_size) in [(1, 1), (3, 500), (7, 2), (20, 9), (1000, 500)] {
     expect verdict_on(input, block_size, read_size) == input.verdict()
   }
+}
+
+test "whether an input is refused doesn't depend on how it's cut" (input: model.Input) {
+  expect_verdict(input)
+}
+
+test "any two parts are judged rightly once the scanner has taken over" {
+  parts: List<model.Part> = [:tree, :tree, each(model.Part.all), each(model.Part.all), :tree]
+  expect_verdict(model.Input { has_byte_order_mark: false, parts })
 }
