@@ -1,9 +1,5 @@
 # Notes
 
-## Open questions
-- **Should a tree that's marked `[&U]`, for unrooted, be refused?** That's read as a comment, so the
-  tree is rooted as it's written, and two ways of writing it count as two shapes.
-
 ## Rules that must always hold
 1. Every tree comes back, in its place, with the same groups and the same branch lengths.
 2. The order in which I wrote a tree's children makes no difference to anything that comes out.
@@ -12,7 +8,8 @@
 5. A clade's count is exactly the number of my trees that have it.
 6. A tree that can't be stored, or a damaged file, is refused, and costs me no file that I had.
 7. A file that an earlier version packed still opens.
-8. An input with no trees is refused, and costs me no file that I had.
+8. An input with no trees, or with a tree that's marked as unrooted, is refused and costs me no file
+   that I had.
 
 ## Other rules
 - The input is Newick. NEXUS is refused.
@@ -23,6 +20,9 @@
   tree may have a species twice.
 - An input has no trees if it's empty, or has only blanks, comments or a byte order mark. `pack` then
   writes nothing. A file of no trees that was packed earlier still opens.
+- A tree is marked as unrooted if any comment ahead of it, since the last tree's semicolon, is exactly
+  `[&U]` or `[&u]`. It's a bad tree, whose place is the first such comment's `[`. Inside a tree, or
+  after the last one, that's an ordinary comment, as `[&R]` is anywhere.
 - Names are compared and ordered by their bytes, so `Z` comes before `a`, and `_` isn't a blank.
   A name can't be empty or have control characters. It's printed in quotes only if it needs them.
 - A lone species counts as a clade, and so does a whole tree.

@@ -29,7 +29,8 @@ tree.
 
 Each command reads a file or standard input, and writes to `-o FILE` or standard output. It exits
 with 1 for a bad tree, an input with no trees or a bad packed file, and with 2 for a wrong command
-line, a file that it can't read or write, or an input that changes while it's read.
+line, a file that it can't read or write, or an input that changes while it's read. A tree
+that's marked as unrooted, by `[&U]` or `[&u]` ahead of it, is a bad tree.
 
 Children come back ordered by the first of their species' names. Comments and the labels of
 ancestors don't come back. [NOTES.md](NOTES.md) says just what's accepted, and the file format is

@@ -13,6 +13,7 @@ pub data SyntaxError { offset: Int, problem: Problem }
 
 pub type Problem =
   | nexus
+  | unrooted
   | expected_name
   | expected_length
   | bad_length
@@ -26,6 +27,7 @@ pub type Problem =
 pub fn Problem.message(self) -> Text {
   match self {
     :nexus => "this is a NEXUS file, and only plain Newick trees can be packed"
+    :unrooted => "this tree is marked as unrooted, and only rooted trees can be packed"
     :expected_name => "expected '(' or the name of a species"
     :expected_length => "expected ':' and a branch length"
     :bad_length => "a branch length must be an integer that fits in 64 bits"
@@ -60,9 +62,23 @@ pub fn Parser.read(edit self, text: [u8], edit catalog: Catalog) -> Size? fails 
   var input = Input { text }
   input.skip_filler()
   has_tree = input.at < text.size
-  if has_tree { @read_tree(edit input, edit catalog) }
+  if has_tree {
+    refuse_unrooted(text[..input.at])
+    @read_tree(edit input, edit catalog)
+  }
+
   @annotation_count += input.annotation_count
   if has_tree { input.at } else { none }
+}
+
+// Takes the blanks and whole comments that are ahead of a tree.
+fn refuse_unrooted(filler: [u8]) fails SyntaxError {
+  var offset = filler.skip(0, blanks)
+  while filler[offset..].find(']') is some(last) {
+    comment = filler[offset..=offset + last]
+    if comment == "[&U]" or comment == "[&u]" { fail SyntaxError { offset, problem: :unrooted } }
+    offset = filler.skip(offset + comment.size, blanks)
+  }
 }
 
 pub fn Parser.tree(self) -> Tree { Tree { clades: @clades, lengths: @lengths, forks: @forks } }

@@ -53,8 +53,7 @@ fn verdict_on(input: model.Input, block_size: Size, read_size: Size) -> model.Ve
   trees = repack(input.text(), block_size, read_size) catch e {
     return match e {
       NoTrees(_) => :no_trees
-      BadTree(bad) if bad.problem.message().contains("unrooted") =>
-        :unrooted(bad.position.line, bad.position.column)
+      BadTree(bad) if bad.problem is :unrooted => :unrooted(bad.position.line, bad.position.column)
       else => fail e
     }
   }

@@ -63,14 +63,14 @@ def check_same_bytes(kind):
         assert filecmp.cmp("packed", "again", shallow=False)
 
 
-def check_late_mistake():
-    text = "(a:1,b:2);\n" * 2_000_000 + "(a:1,b);"
+def check_late_mistake(last_tree, complaint):
+    text = "(a:1,b:2);\n" * 2_000_000 + last_tree
     with open("mistaken", "w") as file:
         file.write(text)
     for name, given in [("mistaken", None), ("-", text)]:
         command = [PROGRAM, "pack", name, "-o", "never"]
         outcome = subprocess.run(command, input=given, capture_output=True, text=True)
-        assert outcome.returncode == 1 and "line 2000001, column 7:" in outcome.stderr
+        assert outcome.returncode == 1 and complaint in outcome.stderr
         assert not os.path.exists("never")
 
 
@@ -142,7 +142,8 @@ check_same_bytes("slow")
 check_same_bytes("dated")
 check_change_while_unpacking()
 check_overwritten_input()
-check_late_mistake()
+check_late_mistake("(a:1,b);", "line 2000001, column 7:")
+check_late_mistake(" [&U](a:1,b:2);", "line 2000001, column 2: this tree is marked as unrooted")
 check_extreme_trees(20_000)
 check_scanner_limit(32_600)
 check_scanner_limit(32_800)
