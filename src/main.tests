@@ -67,6 +67,29 @@ test "shapes counts trees together if they differ only in child order and length
   })
 }
 
+test "a frequency that ends in exactly a half is rounded up" with scenarios {
+  halves = "[&R](C:1,([&U]A:1,B:1):1);\n"
+    + "((A:1,B:1):1,C:1);\n".repeat(636)
+    + "((A:1,C:1):1,B:1);\n".repeat(3)
+    + "[&U]\n"
+
+  with_tool(() => {
+    expect run_command("pack -o packed", input: halves).exit_code == 0
+    expect run_command("clades packed").stdout.lines() == [
+      "trees\tfrequency\tclade",
+      "640\t1.000000\tA,B,C",
+      "640\t1.000000\tA",
+      "640\t1.000000\tB",
+      "640\t1.000000\tC",
+      "637\t0.995313\tA,B",
+      "3\t0.004688\tA,C",
+    ]
+
+    expect run_command("shapes packed").stdout.lines()
+      == ["trees\tfrequency\tshape", "637\t0.995313\t((A,B),C);", "3\t0.004688\t((A,C),B);"]
+  })
+}
+
 test "a refusal says why, and leaves the output file as it was" with scenarios {
   with_tool(() => {
     write_file("short", packed_bytes()[..30])
