@@ -35,3 +35,39 @@ test "each shape is listed once, with its exact count" (seed: Int, size: u8, pie
   file = pack(model.text_of(trees), piece_size)
   expect answer(:shapes, open(file)) == "trees\tfrequency\tshape\n" + rows.join("")
 }
+
+// Divides by hand, a digit at a time, and rounds up if the seventh place is 5 or more.
+fn plain_row_start(count: Int, total: Int) -> Text {
+  var digits = count / total, rest = count % total
+  for _ in 0..7 {
+    (digits, rest) = (10 * digits + 10 * rest / total, 10 * rest % total)
+  }
+
+  millionths = digits / 10 + Int(digits % 10 >= 5)
+  "{count}\t{millionths / 1_000_000}.{(millionths % 1_000_000).zero_pad(6)}\t"
+}
+
+fn expect_frequencies(counts: [Int], total: Size) {
+  var row_start = RowStart.new(total)
+  for count in counts { expect row_start.of(count) == plain_row_start(count, total) }
+}
+
+test "every frequency of a small sample is rounded as it would be by hand" {
+  total = each(1, 2, 3, 7, 128, 640, 1920, 3200)
+  expect_frequencies(List.filled_by(total + 1, count => count), total)
+}
+
+test "so is any frequency of any sample" (first: Size, second: Size) {
+  (count, total) = (min(first, second), max(max(first, second), 1))
+  expect_frequencies([count, count, total, 0, count], total)
+}
+
+test "so is each half, and the counts on either side of it, however many trees there are" (
+  drawn: u32,
+) {
+  halves = 2 * (Int(drawn) % 1_000_000) + 1
+  for doublings in 0..=35 {
+    count = halves << doublings
+    expect_frequencies([count - 1, count, count + 1], 2_000_000 << doublings)
+  }
+}
