@@ -10,6 +10,7 @@
 7. A file that an earlier version packed still opens.
 8. An input with no trees, or with a tree that's marked as unrooted, is refused and costs me no file
    that I had.
+9. A frequency is the exact count over the total, to six places, with a half rounded up.
 
 ## Other rules
 - The input is Newick. NEXUS is refused.
@@ -32,10 +33,10 @@
 - Where most lengths are new and a binary tree's tips are all level, each clade's age is predicted
   from its earlier ages, and the lengths follow. Where most lengths are new, dated or not, a clade's
   past goes back only to the start of a run of about 40,000 branches.
-- `clades` reads only the catalog, so it doesn't check its counts against the trees.
+- `clades` reads only the catalog, so it doesn't check its counts against the trees. It refuses as
+  damaged a file that has clades but no trees.
 - `clades` lists the commonest first, then the largest, then by first name, and then by first
   appearance. `shapes` lists the commonest first, and then by first appearance.
-- A frequency is the count over all the trees, rounded to six places.
 - `pack` stops at the first bad tree, and gives its line, and its column in bytes.
 - `unpack` and `shapes` exit with 1 if a file's counts aren't those of its trees. `unpack` only knows
   at the end, so it has printed the trees by then, though it leaves a file named by `-o` as it was.

@@ -1,3 +1,7 @@
+import crc
+import ./catalog { Catalog }
+import ./catalog_coding
+import ./seal
 import ./helpers { answer, open, pack }
 import ./model
 
@@ -70,4 +74,13 @@ test "so is each half, and the counts on either side of it, however many trees t
     count = halves << doublings
     expect_frequencies([count - 1, count, count + 1], 2_000_000 << doublings)
   }
+}
+
+test "a forged file that has a clade but no trees is refused" {
+  var catalog = Catalog.new()
+  _ = catalog.leaf("a")
+  var forged = concat([seal.magic, [seal.latest_version, 0], catalog_coding.encode(catalog)])
+  forged.put_le32(crc.crc32(0, forged))
+  packed = open(forged)
+  expect answer(:clades, packed) fails Damaged {}
 }
