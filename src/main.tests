@@ -33,6 +33,24 @@ test "packed trees are printed or saved in the standard order" with scenarios {
   })
 }
 
+test "species whose names are easily confused come back as themselves" with scenarios {
+  given = """
+    (Indri:1,(Lemur_9:2,Lemur_93:3):4);
+    (Indri:5,Lemur_93:6);
+    (Indri:7,Lemur_9:8);
+    (Avahi:1,(Microcebus_murinus_Kirindy_00017:2,Varecia:3):4);
+    (' Indri':1,Lemur:2);
+    ( Indri:3,Lemur:4);
+
+    """
+
+  with_tool(() => {
+    write_file("names", given)
+    expect run_command("pack names -o packed").exit_code == 0
+    expect run_command("unpack packed").stdout == given.replace("( Indri", "(Indri")
+  })
+}
+
 test "pack says what it stored, and what it left out" with scenarios {
   with_tool(() => {
     outcome = run_command("pack -o packed", input: "[&R] (b:1,a:2)root;")
