@@ -44,3 +44,20 @@ test "names and runs of parentheses that are too long for one store" {
     + ":4);\n"
   expect reprint(text + text) == text + text
 }
+
+// Returns a ladder whose middle species comes after this many parentheses.
+fn ladder_around(spelling: Str, opened: Size, length: Int) -> Text {
+  rungs = List.filled_by(opened, i => ",z{i + 10}:3):4").join("")
+  "(A:1,{"(".repeat(opened)}{spelling}:{length}{rungs});\n"
+}
+
+test "a name of any size is printed whole, after any run of parentheses and with any length" {
+  name = "Microcebus_murinus_Kirindy_0123456789".repeat(2)[..each(1..=70)].repeat(1)
+  spelling = each(name, "'{name} '")
+  var text = "{spelling};\n({spelling}:1,z:2);\n"
+  for opened in 0..=18 {
+    for length in [5, 12_345_678, 123_456_789] { text += ladder_around(spelling, opened, length) }
+  }
+
+  expect reprint(text) == text
+}

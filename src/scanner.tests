@@ -101,3 +101,34 @@ test "a tree with a few new lengths and one new subtree is read as a revision" {
   expect pair.scans("(a:100,((b:2,(c:3,d:5):4):6,e:77):8);")
   expect pair.scanner.is_revised and pair.scanner.changed.sorted() == [0, 1, 2, 3, 4, 5, 6]
 }
+
+fn in_quotes(name: [u8]) -> List<u8> { concat(["'", name.replace("'", "''"), "'"]) }
+
+// Has the catalog learn a name, and then puts its bytes in a tree without quotes, at each leaf.
+fn expect_no_false_name(name: [u8]) {
+  var pair = Pair.new()
+  _ = pair.scans(concat(["(", in_quotes(name), ":1,(x:2,y:3):4);"]))
+  for (before, after) in [("(", ":1,(x:2,y:3):4);"), ("(x:1,(", ":2,y:3):4);"), ("(x:1,", ":2);")] {
+    // The first is read whole, and the last is compared with the tree before it.
+    for leaf in [name, "a".bytes, "a".bytes, name] { _ = pair.scans(concat([before, leaf, after])) }
+  }
+}
+
+test "text that spells a quoted name is read as the parser reads it, whatever byte it has" {
+  byte = [u8(each(32..256))]
+  if byte == [127] { return }
+  expect_no_false_name(byte)
+  for size in [1, 40] {
+    word = "a".repeat(size)
+    expect_no_false_name(concat([byte, word]))
+    expect_no_false_name(concat([word, byte]))
+    expect_no_false_name(concat([word, byte, word]))
+  }
+}
+
+test "so is text with quotes, comments, marks or whole branches in it" {
+  bits = ["", " ", "'", "[x]", "[&U]", "(", ")", ",", ":1", ";"]
+  (before, after) = (bits[each(0..bits.size)], bits[each(0..bits.size)])
+  expect_no_false_name("{before}a{after}")
+  expect_no_false_name("a{before}{after}a")
+}
