@@ -11,6 +11,8 @@
 8. An input with no trees, or with a tree that's marked as unrooted, is refused and costs me no file
    that I had.
 9. A frequency is the exact count over the total, to six places, with a half rounded up.
+10. Every species comes back under its own name, however long it is, and whatever other names the
+    sample has.
 
 ## Other rules
 - The input is Newick. NEXUS is refused.

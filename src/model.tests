@@ -27,9 +27,14 @@ pub fn Node.shuffled(self, edit rng: random.Rng) -> Node {
   Node { ..self, children }
 }
 
+pub fn spelled(name: Str) -> Text {
+  needs_quotes = name.bytes.any(byte => " ()[]':;,".has(byte))
+  if needs_quotes { "'{name.replace("'", "''")}'" } else { name }
+}
+
 fn Node.newick(self) -> Text {
   inside = @children.map(child => child.newick()).join(",")
-  body = if @children.is_empty() { @name } else { "({inside})" }
+  body = if @children.is_empty() { spelled(@name) } else { "({inside})" }
   if @length is some(length) { "{body}:{length}" } else { body }
 }
 
@@ -96,6 +101,39 @@ fn Node.change(edit self, edit rng: random.Rng, unused_name: Str) {
       @children[chosen].change(edit rng, unused_name)
     }
   }
+}
+
+// Gives the species names that are easily confused. Each is a small change to an earlier one.
+pub fn with_confusing_names(trees: [Node], seed: Int) -> List<Node> {
+  var rng = random.new(seed), names = Map<Text, Text>()
+  var taken = Set.of(["a".repeat(1 + rng.below(70)), "b".repeat(28 + rng.below(6))])
+  for species in trees.flat_map(tree => tree.species()) {
+    while not names.has(species) {
+      name = name_like(taken.keys()[rng.below(taken.size)], edit rng)
+      if name != "" and taken.add(name) { names[species] = name }
+    }
+  }
+
+  trees.map(tree => tree.renamed(names))
+}
+
+fn name_like(name: Str, edit rng: random.Rng) -> Text {
+  symbols = if rng.chance(0.9) { "ab09_é" } else { " ()[]':;," }
+  var chars = name.char_list()
+  symbol = symbols.char_list()[rng.below(symbols.char_count())]
+  match rng.below(4) {
+    0 => chars.push(symbol)
+    1 => chars.insert(0, symbol)
+    2 => chars[rng.below(chars.size)] = symbol
+    else => chars.truncate(chars.size - 1)
+  }
+
+  chars.map(char => "{char}").join("")
+}
+
+fn Node.renamed(self, names: Map<Text, Text>) -> Node {
+  if @children.is_empty() { return Node { ..self, name: names[@name] } }
+  Node { ..self, children: @children.map(child => child.renamed(names)) }
 }
 
 // How a search over binary trees goes from one to the next.

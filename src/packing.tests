@@ -17,6 +17,30 @@ test "a search's trees come back, however the input is cut" (
     == model.standard_text_of(trees)
 }
 
+test "every species keeps its name in every command's answer, however alike the names are" (
+  seed: Int,
+  search: model.Search,
+) {
+  trees = model.with_confusing_names(
+    model.search_sample(seed, 16, 8, search) + model.sample(seed, 6, 3),
+    seed,
+  )
+
+  packed = open(helpers.pack(model.text_of(trees), 1 << 20))
+  expect answer(:unpack, packed) == model.standard_text_of(trees)
+
+  shapes = model.standard_text_of(trees.map(tree => tree.without_lengths()))
+  expect last_column(answer(:shapes, packed)) == Set.of(shapes.lines().map(line => "{line}"))
+
+  groups = trees.flat_map(tree => tree.groups())
+  expect last_column(answer(:clades, packed))
+    == Set.of(groups.map(group => group.map(name => model.spelled(name)).join(",")))
+}
+
+fn last_column(table_text: Str) -> Set<Text> {
+  Set.of(table_text.lines()[1..].map(row => "{row.split('\t').list()[2]}"))
+}
+
 test "what looks like a tree in a comment or a name is never packed" {
   text = "(a:1,b:2);[x;\n(c:1,d:1);\n(e:1,f:1);\n](b:3,'g;h;[':4);\n[;]\n"
   file = helpers.pack(text, each(1..30), each(1, 500))
