@@ -2,6 +2,7 @@
 // one step. A name that it doesn't keep has to be looked up in the catalog.
 import masks
 import ./catalog { CladeId }
+import ./newick
 
 const spelling_size = 32
 const slots_per_name = 8
@@ -15,11 +16,25 @@ type Spelling = [u8; spelling_size]
 
 pub type Names { spellings: List<Spelling>, clades: List<CladeId>, count: Size, shift: Shift }
   where spellings.size == clades.size
+  // It's searched with text that isn't in quotes, so it has no name that needs them.
+  claim every name: List<u8> {
+    every clade: CladeId {
+      if @has(name, clade) { needs_no_quotes(name) }
+    }
+  }
+
+spec fn needs_no_quotes(name: [u8]) -> Bool {
+  every byte in name { not newick.delimiters.has(byte) }
+}
 
 // A hash is shifted by this much to give a slot.
 type Shift = Int where min_shift <= it <= 56
 
 pub fn Names.new(shift: Int = 56) -> Names {
+  claim every name: List<u8> {
+    every clade: CladeId { not result.has(name, clade) }
+  }
+
   slot_count = (1 << (64 - shift)) + max_tries
   Names {
     spellings: List.filled(slot_count, [u8(0); spelling_size]),
@@ -29,8 +44,24 @@ pub fn Names.new(shift: Int = 56) -> Names {
   }
 }
 
+// Whether the table gives this clade for this name.
+spec fn Names.has(self, name: [u8], clade: CladeId) -> Bool {
+  any slot in 0..@spellings.size { @clades[slot] == clade and spells(@spellings[slot], name) }
+}
+
+spec fn spells(spelling: Spelling, name: [u8]) -> Bool {
+  name.size < spelling_size
+    and spelling[name.size] == ':'
+    and every k in 0..name.size { spelling[k] == name[k] and name[k] != ':' }
+}
+
 // Looks up the name that runs from `start` to the first colon after it, which is at `colon`.
 pub inline fn Names.find(self, text: [u8], start: Size, colon: Size) -> CladeId? {
+  // A name is never taken for another, even one that it begins.
+  claim if result is some(clade) and text[colon] == ':' and not text[start..colon].has(':') {
+    @has(text[start..colon], clade)
+  }
+
   size = colon - start
   if not 0 < size < spelling_size { return none }
 
@@ -51,8 +82,19 @@ inline fn Names.match_at(self, slot: Size, bytes: [u8], size: Size) -> CladeId? 
   if differences.trailing_zeros() > size { @clades[slot] } else { none }
 }
 
-// The name isn't there yet, and has no colon or control character.
+// The name isn't there yet.
 pub fn Names.add(edit self, name: [u8], clade: CladeId) {
+  proved require needs_no_quotes(name)
+
+  // The table gives nothing that it wasn't given.
+  claim every other: List<u8> {
+    every found: CladeId {
+      if @has(other, found) {
+        (old self).has(other, found) or (other == name and found == clade)
+      }
+    }
+  }
+
   if name.size >= spelling_size { return }
   if @count * slots_per_name > @spellings.size and @shift > min_shift { @grow() }
 
@@ -70,9 +112,17 @@ pub fn Names.add(edit self, name: [u8], clade: CladeId) {
 }
 
 fn Names.grow(edit self) {
+  claim every name: List<u8> {
+    every clade: CladeId {
+      if @has(name, clade) { (old self).has(name, clade) }
+    }
+  }
+
   small = replace(edit self, Names.new(@shift - 1))
   for slot, spelling in small.spellings {
-    if spelling.find(':') is some(size) { @add(spelling[..size], small.clades[slot]) }
+    size = spelling.find(':') else continue
+    prove small.has(spelling[..size], small.clades[slot])
+    @add(spelling[..size], small.clades[slot])
   }
 }
 
