@@ -186,7 +186,6 @@ proof fn shares_add_up(bytes: [u8], middle: Int, to: Int, end: Int) {
 
   (first, second) = (bytes[..middle], bytes[middle..to])
   before = crc.crc32_of(0, first)
-  prove ~before == before ^ ~u32(0)
   register_is_linear(before, ~u32(0), second, second.size)
   prove crc.crc32_of(before, second) == raised(before, 8 * second.size) ^ crc.crc32_of(0, second)
   crc.shift_bits_xor(

@@ -240,6 +240,8 @@ pub simd fn References.apply(edit self, change: Change, edit turnover: List<u32>
   (first_new, before) = (@seated.size, @latest)
   slot = (before + capacity - 1) % capacity
   give_seats(change.unseated, edit @seated, edit @seat_of)
+
+  // Each clade's seat is its old one renumbered, or else its old one wasn't kept.
   prove every clade: u32 {
     (was, seat) = (seat_in(old @seated, old @seat_of, clade), seat_in(@seated, @seat_of, clade))
     if was >= 0 {

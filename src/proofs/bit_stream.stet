@@ -74,6 +74,8 @@ proof fn short_code_is_read(word: u64, bytes: [u8], at: Int, number: u64, noise:
 
   rest = word >> (high + 1)
   prove every k in 0..noise { has_bit(rest, k) == has_bit(number, k) }
+
+  // The run of zeros gave the number's high part, and the field after it gave the low part.
   halves_make_whole(number, noise)
 }
 
