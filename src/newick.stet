@@ -60,25 +60,15 @@ pub fn Parser.new() -> Parser { Parser {} }
 // Reads the first tree, and returns where it ends, or none if there are only blanks and comments.
 pub fn Parser.read(edit self, text: [u8], edit catalog: Catalog) -> Size? fails SyntaxError {
   var input = Input { text }
-  input.skip_filler()
+  unrooted_mark = input.skip_to_tree()
   has_tree = input.at < text.size
   if has_tree {
-    refuse_unrooted(text[..input.at])
+    if unrooted_mark is some(offset) { fail SyntaxError { offset, problem: :unrooted } }
     @read_tree(edit input, edit catalog)
   }
 
   @annotation_count += input.annotation_count
   if has_tree { input.at } else { none }
-}
-
-// Takes the blanks and whole comments that are ahead of a tree.
-fn refuse_unrooted(filler: [u8]) fails SyntaxError {
-  var offset = filler.skip(0, blanks)
-  while filler[offset..].find(']') is some(last) {
-    comment = filler[offset..=offset + last]
-    if comment == "[&U]" or comment == "[&u]" { fail SyntaxError { offset, problem: :unrooted } }
-    offset = filler.skip(offset + comment.size, blanks)
-  }
 }
 
 pub fn Parser.tree(self) -> Tree { Tree { clades: @clades, lengths: @lengths, forks: @forks } }
@@ -216,10 +206,27 @@ fn Input.skip_blanks_and_comments(edit self) {
   loop {
     @at = @text.skip(@at, blanks)
     if @text.get(@at) != '[' { return }
-    comment_size = @text[@at..].find(']') else fail @error(:unclosed_comment)
-    @at += comment_size + 1
-    @annotation_count += 1
+    @skip_comment()
   }
+}
+
+// Passes over the filler ahead of a tree. Returns where a comment first marks it as unrooted.
+inline fn Input.skip_to_tree(edit self) -> Size? {
+  var mark: Size? = none
+  loop {
+    @at = @text.skip(@at, blanks)
+    if @text.get(@at) != '[' { return mark }
+    start = @at
+    @skip_comment()
+    comment = @text[start..@at]
+    if mark is none and (comment == "[&U]" or comment == "[&u]") { mark = start }
+  }
+}
+
+inline fn Input.skip_comment(edit self) {
+  comment_size = @text[@at..].find(']') else fail @error(:unclosed_comment)
+  @at += comment_size + 1
+  @annotation_count += 1
 }
 
 fn Input.error(self, take problem: Problem) -> SyntaxError { SyntaxError { offset: @at, problem } }
