@@ -84,6 +84,14 @@ in just the trees that have it, and each of a block's counts is added to the cat
 what comes and goes, matching a block's clades with the catalog's, and printing the counts are only
 tested.
 
+**A frequency is rounded exactly.** For any count out of any number of trees, it's the nearest
+millionth, with a half rounded up. Printing it in the right row is only tested.
+
+**The quick scanner's table of names never takes one for another.** For the text before a colon, it
+gives only a clade that was added under just that name, and it holds no name that needs quotes. It
+may give none, and the name is then looked up in the catalog. Finding where a name is in the text,
+adding it with the right clade, and printing it are only tested.
+
 **Each tree uses the cheapest recent reference.** Given the clades in which a tree differs from the
 last, each listed once, none of the last 64 trees of its block needs fewer clades dropped and added
 than the one that's chosen, and no later one needs as few. The change names just those clades.
@@ -120,8 +128,13 @@ Against what earlier builds wrote:
 - Files of both versions still give their trees and counts, including ones of three blocks and of
   1,130 species. `pack` still writes the same bytes for those samples, for one of 87,000 clades, and
   for one that packs to over 1 MiB. No file of version 1 is pinned at those last two sizes.
+- A file of no trees, of either version, still opens.
 
 On smaller samples:
+- Every species comes back under its own name, among names of 1 to 70 bytes that begin one another,
+  differ in one byte or need quotes.
+- An input with no trees, or with a tree that's marked as unrooted, is refused, from a file or a pipe,
+  and the output file stays as it was or isn't made.
 - The quick scanner reads a tree just as the plain parser does, or leaves it to that parser.
 - The reference that a packed file names for each tree is the one that trying all 64 would choose.
 - No byte of the packed file depends on the order of children, on the number of cores, or on whether
