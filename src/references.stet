@@ -240,8 +240,6 @@ pub simd fn References.apply(edit self, change: Change, edit turnover: List<u32>
   (first_new, before) = (@seated.size, @latest)
   slot = (before + capacity - 1) % capacity
   give_seats(change.unseated, edit @seated, edit @seat_of)
-
-  // Each clade's seat is its old one renumbered, or else its old one wasn't kept.
   prove every clade: u32 {
     (was, seat) = (seat_in(old @seated, old @seat_of, clade), seat_in(@seated, @seat_of, clade))
     if was >= 0 {
@@ -330,6 +328,7 @@ simd fn References.free_seats(edit self) {
   @seated = kept.map(seat => @seated[seat])
   for seat, clade in @seated { @seat_of[clade] = u32(seat) }
 
+  // Each clade's seat is its old one renumbered, or else its old one wasn't kept.
   prove every clade: u32 {
     (was, seat) = (seat_in(old @seated, old @seat_of, clade), seat_in(@seated, @seat_of, clade))
     if seat >= 0 { was == kept[seat] } else { was < 0 or not kept.has(u32(was)) }
