@@ -1,7 +1,13 @@
 # Notes
 
+## Open questions
+- Should comments nest in NEXUS, and should double quotes count as quotes there? The standard has
+  nested comments, and FigTree writes double quotes. For now both are as in Newick: a comment ends at
+  its first `]`, and only `'` quotes.
+
 ## Rules that must always hold
-1. Every tree comes back, in its place, with the same groups and the same branch lengths.
+1. Every tree comes back, in its place, with the same groups and the same branch lengths. With
+   `--places`, each length comes back as exactly the decimal that I wrote, rounded once to those places.
 2. The order in which I wrote a tree's children makes no difference to anything that comes out.
 3. Each distinct group of species is stored once.
 4. No recent tree would have described a tree in fewer changes than the one that was used.
@@ -13,17 +19,38 @@
 9. A frequency is the exact count over the total, to six places, with a half rounded up.
 10. Every species comes back under its own name, however long it is, and whatever other names the
     sample has.
+11. A NEXUS file gives the same trees, clades and shapes as those trees in Newick under their full
+    names, however its table is numbered or ordered.
 
 ## Other rules
-- The input is Newick. NEXUS is refused.
+- The input is NEXUS if its first word, after any blanks and comments, is `#NEXUS` in any case, and a
+  blank, a comment or the end follows that. Any other input is Newick.
+- NEXUS is a series of blocks, each from `begin NAME;` to `end;`, with keywords in any case. The file
+  may stop after any whole command. Text outside blocks and a second `trees` block are refused.
+- A block other than `trees` is passed over, up to a command that's just `end;`, so not `endblock;`.
+  A quote in it may run over several lines.
+- The `trees` block has at most one `translate` of one or more pairs, then `tree LABEL = TREE;`
+  commands, and nothing else. Keys, names and labels are written as names are, but `=` ends an
+  unquoted label.
+- With a table, a tip that's a key stands for that key's name, looked up once. Any other tip must be
+  one of the table's names. A name that no tree uses isn't a species. A table with a key or a name
+  twice is refused, at the second.
 - An ancestor with only one child is refused, since one group would have two lengths.
-- `pack` says how many comments and labels of ancestors it left out.
-- Every branch needs a length, which is any signed 64-bit integer. The root's is optional, and kept.
+- `pack` says how many comments and labels of ancestors it left out. That counts the comments in all of
+  a NEXUS file, but not the labels of its trees.
+- Every branch needs a length. The root's is optional, and kept. Without `--places`, it's any signed
+  64-bit integer, and the refusal of a decimal mentions that option.
+- With `pack --places N`, for N from 0 to 18, a length is a decimal with an optional sign, point and
+  exponent, of any number of digits. It's rounded to N places, with a half going away from zero, and
+  must then be a signed 64-bit integer when counted in its last place.
+- `pack` says how many lengths rounding changed, if any. Dropping zeros or the sign of a zero isn't a
+  change. `unpack` prints exactly N places, a digit before the point, and no minus on zero.
 - An ancestor may have more than two children, and the trees needn't all have the same species. No
   tree may have a species twice.
-- An input has no trees if it's empty, or has only blanks, comments or a byte order mark. `pack` then
-  writes nothing. A file of no trees that was packed earlier still opens.
-- A tree is marked as unrooted if any comment ahead of it, since the last tree's semicolon, is exactly
+- An input has no trees if it's empty, or has only blanks, comments or a byte order mark, or is
+  NEXUS with no `tree` command. `pack` then writes nothing, and for NEXUS gives the place where the
+  file ends. A file of no trees that was packed earlier still opens.
+- A tree is marked as unrooted if any comment ahead of it, since the last semicolon, is exactly
   `[&U]` or `[&u]`. It's a bad tree, whose place is the first such comment's `[`. Inside a tree, or
   after the last one, that's an ordinary comment, as `[&R]` is anywhere.
 - Names are compared and ordered by their bytes, so `Z` comes before `a`, and `_` isn't a blank.
@@ -35,17 +62,19 @@
 - Where most lengths are new and a binary tree's tips are all level, each clade's age is predicted
   from its earlier ages, and the lengths follow. Where most lengths are new, dated or not, a clade's
   past goes back only to the start of a run of about 40,000 branches.
+- With `--places`, so it is where the tips are only nearly level. Such a sample packs at most a quarter
+  larger than if they were level, and no length is adjusted for that.
 - `clades` reads only the catalog, so it doesn't check its counts against the trees. It refuses as
   damaged a file that has clades but no trees.
 - `clades` lists the commonest first, then the largest, then by first name, and then by first
   appearance. `shapes` lists the commonest first, and then by first appearance.
-- `pack` stops at the first bad tree, and gives its line, and its column in bytes.
+- `pack` stops at the first bad tree or NEXUS command, and gives its line, and its column in bytes.
 - `unpack` and `shapes` exit with 1 if a file's counts aren't those of its trees. `unpack` only knows
   at the end, so it has printed the trees by then, though it leaves a file named by `-o` as it was.
 - If a command's input file is written to while it's being read, the command exits with 2. That goes
   by the file's size and time, and can't cover a pipe, or standard input that was already partly read.
 - So `pack` refuses a file that a sampler is adding to. `cat FILE | treepack pack` takes what's there,
-  if that ends with a whole tree.
+  if that ends with a whole tree or NEXUS command.
 - `-o` replaces a file whole or not at all. Ctrl-C leaves the unfinished output beside it, hidden, as
   `.NAME.….saving~`. The next save to that name removes it.
 - A command exits with 2 if its output is its input file, whether by a name or by a redirection. It
