@@ -2,7 +2,7 @@ import random
 import ./block_packer { BadTree }
 import ./helpers { answer, pack }
 import ./model
-import ./packing { NoTrees, Sizes }
+import ./packing { NoTrees, Options }
 import ./pieces { Position }
 import ./version1/writer
 
@@ -102,7 +102,7 @@ const version2_file: [u8] = embed "../test/golden/version2.tpak"
 
 test "a file that version 2 wrote still gives its trees" {
   expect unpack(version2_file).bytes == version2_trees
-  expect helpers.pack_with(version2_trees, Sizes {}) == version2_file
+  expect helpers.pack_with(version2_trees, Options {}) == version2_file
 }
 
 const version1_empty: [u8] = embed "../test/golden/version1_empty.tpak"

@@ -12,13 +12,13 @@ import ./unpacking
 
 // Packs a text in memory. A small `block_size` makes many blocks out of a few trees.
 pub fn pack(text: [u8], block_size: Size, read_size: Size = 50) -> List<u8> {
-  pack_with(text, packing.Sizes { block: max(block_size, 1), read: read_size, run: short_run })
+  pack_with(text, packing.Options { block: max(block_size, 1), read: read_size, run: short_run })
 }
 
-pub fn pack_with(text: [u8], sizes: packing.Sizes) -> List<u8> {
+pub fn pack_with(text: [u8], options: packing.Options) -> List<u8> {
   var printed = Printed {}
   with Stdout = edit printed {
-    packing.pack_file(:memory(text), sizes, Output {}, _ => {})
+    packing.pack_file(:memory(text), options, Output {}, _ => {})
   }
 
   printed.bytes

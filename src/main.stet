@@ -6,7 +6,7 @@ import ./archive { Archive }
 import ./block_packer { BadTree }
 import ./files { Input, Output, SameFile }
 import ./frequencies
-import ./packing { NoTrees, Sizes, Totals }
+import ./packing { NoTrees, Options, Totals }
 import ./range_coder { Damaged }
 import ./seal { WrongFormat }
 import ./shape_counts
@@ -71,7 +71,7 @@ fn Files.open_packed(self) -> Archive { archive.open(@open().into_source()) }
 
 fn pack(take input: Input, output: Output) {
   if output.is_terminal() { fail BinaryToTerminal {} }
-  packing.pack(input, Sizes {}, output, totals => io.print_error(summary(totals)))
+  packing.pack(input, Options {}, output, totals => io.print_error(summary(totals)))
 }
 
 fn summary(totals: Totals) -> Text {

@@ -10,7 +10,7 @@ import ./conveyor
 import ./files { Input, Output, Source }
 import ./pieces { Position, Splitter }
 
-pub data Sizes {
+pub data Options {
   // A tree's reference is in its own block, so larger blocks pack a little tighter.
   block: Size = 16 << 20,
   read: Size = 128 << 10,
@@ -48,23 +48,23 @@ type Held { reader: io.Reader? }
 fn Held.take_reader(edit self) -> io.Reader? { @reader.take() }
 
 // Calls `report` once the output is complete.
-pub fn pack(take input: Input, sizes: Sizes, output: Output, report: concurrent fn(Totals)) {
+pub fn pack(take input: Input, options: Options, output: Output, report: concurrent fn(Totals)) {
   match take input {
-    :seekable(file) => pack_file(file, sizes, output, report)
-    :stream(reader) => with Handover = Held { reader } { pack_stream(sizes, output, report) }
+    :seekable(file) => pack_file(file, options, output, report)
+    :stream(reader) => with Handover = Held { reader } { pack_stream(options, output, report) }
   }
 }
 
-pub fn pack_file(file: Source, sizes: Sizes, output: Output, report: concurrent fn(Totals)) {
-  block_count = file.size().ceil_div(sizes.block)
+pub fn pack_file(file: Source, options: Options, output: Output, report: concurrent fn(Totals)) {
+  block_count = file.size().ceil_div(options.block)
   with Trays = conveyor.new<Tray>() {
     conveyor.with_workers(
       Trays,
       block_count,
-      () => sizes.new_packer(),
+      () => options.new_packer(),
       (edit packer, edit tray) => {
-        tray.start = guess_start(file, tray.number * sizes.block, sizes)
-        try_to_pack(file, (tray.number + 1) * sizes.block, sizes, edit packer, edit tray)
+        tray.start = guess_start(file, tray.number * options.block, options)
+        try_to_pack(file, (tray.number + 1) * options.block, options, edit packer, edit tray)
       },
       () => {
         var progress = Progress {}, offset: Size = 0
@@ -78,11 +78,11 @@ pub fn pack_file(file: Source, sizes: Sizes, output: Output, report: concurrent 
               number < block_count
             },
             (edit tray) => {
-              limit = (tray.number + 1) * sizes.block
+              limit = (tray.number + 1) * options.block
 
               // The last block ran right past this one.
               if offset >= min(limit, file.size()) { return }
-              progress.add(file, offset, limit, sizes, edit tray, write)
+              progress.add(file, offset, limit, options, edit tray, write)
               offset = tray.block.end
             },
           )
@@ -96,20 +96,20 @@ pub fn pack_file(file: Source, sizes: Sizes, output: Output, report: concurrent 
   }
 }
 
-fn pack_stream(sizes: Sizes, output: Output, report: concurrent fn(Totals)) {
+fn pack_stream(options: Options, output: Output, report: concurrent fn(Totals)) {
   with Trays = conveyor.new<Tray>() {
     conveyor.with_workers(
       Trays,
       Int.max_value(),
-      () => sizes.new_packer(),
+      () => options.new_packer(),
       (edit packer, edit tray) => {
         tray.start = 0
         piece = Source.memory(tray.piece.take())
-        try_to_pack(piece, piece.size(), sizes, edit packer, edit tray)
+        try_to_pack(piece, piece.size(), options, edit packer, edit tray)
         if take piece is :memory(text) { tray.piece = text }
       },
       () => {
-        var progress = Progress {}, splitter = Splitter.new(sizes.block)
+        var progress = Progress {}, splitter = Splitter.new(options.block)
         var reader = Handover.take_reader() else panic("there is one driver")
         output.save(write => {
           conveyor.run(
@@ -122,7 +122,7 @@ fn pack_stream(sizes: Sizes, output: Output, report: concurrent fn(Totals)) {
             },
             (edit tray) => {
               piece = Source.memory(tray.piece.take())
-              progress.add(piece, 0, piece.size(), sizes, edit tray, write)
+              progress.add(piece, 0, piece.size(), options, edit tray, write)
               if take piece is :memory(text) { tray.piece = text }
             },
           )
@@ -136,16 +136,16 @@ fn pack_stream(sizes: Sizes, output: Output, report: concurrent fn(Totals)) {
   }
 }
 
-fn Sizes.new_packer(self) -> BlockPacker { BlockPacker.new(@read, @run) }
+fn Options.new_packer(self) -> BlockPacker { BlockPacker.new(@read, @run) }
 
 // Returns where the first tree to reach this offset ends. That's a guess, since a comment might
 // have opened on an earlier line, and it's none if the tree seems to be longer than a block.
-fn guess_start(file: Source, offset: Size, sizes: Sizes) -> Size? {
+fn guess_start(file: Source, offset: Size, options: Options) -> Size? {
   if offset == 0 { return 0 }
 
-  look_back = min(offset - 1, sizes.read / 8)
+  look_back = min(offset - 1, options.read / 8)
   var context = pieces.context_after(file.bytes(offset - 1 - look_back, look_back))
-  for at in offset - 1..min(offset + sizes.block, file.size()) by 4096 {
+  for at in offset - 1..min(offset + options.block, file.size()) by 4096 {
     if pieces.find_tree_end(file.bytes(at, 4096), edit context) is some(size) { return at + size }
   }
 
@@ -156,7 +156,7 @@ fn guess_start(file: Source, offset: Size, sizes: Sizes) -> Size? {
 fn try_to_pack(
   source: Source,
   limit: Size,
-  sizes: Sizes,
+  options: Options,
   edit packer: BlockPacker,
   edit tray: Tray,
 ) {
@@ -165,7 +165,7 @@ fn try_to_pack(
 
   packer.pack(source, start, limit, tray.number == 0, edit tray.block) catch BadTree(_) {
     tray.start = none
-    packer = sizes.new_packer()
+    packer = options.new_packer()
   }
 }
 
@@ -181,12 +181,12 @@ fn Progress.add(
   source: Source,
   start: Size,
   limit: Size,
-  sizes: Sizes,
+  options: Options,
   edit tray: Tray,
   write: fn([u8]) fails io.Error,
 ) {
   if tray.start != start {
-    var packer = sizes.new_packer()
+    var packer = options.new_packer()
     packer.pack(source, start, limit, tray.number == 0, edit tray.block) catch BadTree(bad) {
       fail BadTree { ..bad, position: @position.then(bad.position) }
     }
