@@ -1,13 +1,15 @@
 // The packed file:
 //
 //   5 bytes  "TPAK", and the version of the format
+//   1 byte   in version 3, how many decimal places the lengths have
 //   blocks   for each, a varint of how many trees it has, and then the block (see block)
 //   1 byte   0
 //   catalog  see catalog_coding
 //   4 bytes  the CRC-32 of everything before it, lowest byte first
 //
 // The catalog comes last, so that a sample can be packed in one pass, from a pipe into a pipe.
-// Version 1 differs only inside its blocks. It's still read, but no longer written.
+// A sample of integers is written as version 2, and one that was given places as version 3.
+// Version 1 differs from 2 only inside its blocks. It's still read, but no longer written.
 import crc
 import cursor
 import io
@@ -16,6 +18,7 @@ import ./block_decoder { Decoder }
 import ./block_encoder { Encoded }
 import ./catalog { Catalog }
 import ./catalog_coding { SortedCatalog }
+import ./decimals { Places }
 import ./files { Source }
 import ./memo { Memo }
 import ./range_coder { Damaged }
@@ -30,11 +33,12 @@ pub type Writer {
   pending: List<u8>,  // What hasn't been written yet.
 }
 
-pub fn Writer.new() -> Writer {
+pub fn Writer.new(places: Places?) -> Writer {
+  version_and_places: List<u8> = if places is some(count) { [3, u8(count)] } else { [2] }
   Writer {
     catalog: Catalog.new(),
     unions: Memo.new(),
-    pending: concat([seal.magic, [seal.latest_version]]),
+    pending: concat([seal.magic, version_and_places]),
   }
 }
 
@@ -65,6 +69,7 @@ fn Writer.hand_out<E>(edit self, bytes: [u8], write: fn([u8]) fails E) fails E {
 pub data Archive {
   file: Source,
   version: u8,
+  places: Places,
   tree_count: Size,
   sorted: SortedCatalog,
   blocks: List<Extent>,
@@ -89,6 +94,7 @@ pub fn open(take file: Source) -> Archive fails WrongFormat | Damaged | io.Error
     size: file.size() - seal.header_size - seal.checksum_size,
   }
 
+  places = if version >= 3 { read_places(file, edit rest) } else { 0 }
   var blocks = List<Extent>(), tree_count: Size = 0
   while read_extent(file, edit rest) is some(next) {
     tree_count = Size.of(tree_count + next.tree_count) else fail Damaged {}
@@ -96,7 +102,11 @@ pub fn open(take file: Source) -> Archive fails WrongFormat | Damaged | io.Error
   }
 
   sorted = catalog_coding.decode(file.bytes(rest.at, rest.size), tree_count)
-  Archive { file, version, tree_count, sorted, blocks }
+  Archive { file, version, places, tree_count, sorted, blocks }
+}
+
+fn read_places(file: Source, edit rest: Span) -> Places {
+  Places.of(file.bytes(rest.split_first(1).at, 1)[0]) else fail Damaged {}
 }
 
 fn read_extent(file: Source, edit rest: Span) -> Extent? {

@@ -73,7 +73,7 @@ test "other files and other versions are told apart from damage" {
 }
 
 test "a forged file with a good checksum is refused, or else gives well-formed trees" {
-  file = pack(small_sample, 60)
+  file = pack(small_sample, 60, places: each(none, 2))
   for at in seal.header_size..file.size - seal.checksum_size {
     for change in 1..256 by 7 {
       var forged = copy file[..file.size - seal.checksum_size]
@@ -82,7 +82,8 @@ test "a forged file with a good checksum is refused, or else gives well-formed t
       _ = answer(:clades, helpers.open(forged)) catch Damaged {} { "" }
       _ = answer(:shapes, helpers.open(forged)) catch Damaged {} { "" }
       text = unpack(forged) catch Damaged {} { continue }
-      expect unpack(pack(text, 60)) == text
+      places = helpers.open(forged).places
+      expect unpack(pack(text, 60, places: if places > 0 { places } else { none })) == text
     }
   }
 }

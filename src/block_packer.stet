@@ -2,6 +2,7 @@
 // in the processor's cache, and codes each tree as soon as it's read.
 import io
 import ./block_encoder { Encoded, Encoder, RunSize }
+import ./decimals { Places }
 import ./files { Source }
 import ./newick
 import ./pieces { Position }
@@ -21,12 +22,13 @@ pub data PackedBlock {
   text_size: Size = 0,
   end_position: Position = Position {},  // This counts from the block's start.
   annotation_count: Int = 0,
+  rounded_count: Int = 0,
 }
 
-pub type BlockPacker { reader: TreeReader, buffer: Buffer, full_run: RunSize }
+pub type BlockPacker { reader: TreeReader, buffer: Buffer, full_run: RunSize, places: Places? }
 
-pub fn BlockPacker.new(read_size: Size, full_run: RunSize) -> BlockPacker {
-  BlockPacker { reader: TreeReader.new(), buffer: Buffer { read_size }, full_run }
+pub fn BlockPacker.new(read_size: Size, full_run: RunSize, places: Places?) -> BlockPacker {
+  BlockPacker { reader: TreeReader.new(places), buffer: Buffer { read_size }, full_run, places }
 }
 
 // Replaces the block with the trees from `start` up to the first that ends at `limit` or later. A
@@ -78,10 +80,11 @@ pub fn BlockPacker.pack(
     text_size: buffer.offset() - text_start,
     end_position: position,
     annotation_count: @reader.take_annotation_count(),
+    rounded_count: @reader.take_rounded_count(),
   }
 
   sets = @reader.catalog.sets
-  if sets.size * (sets.width + 5) > max_kept_words { @reader = TreeReader.new() }
+  if sets.size * (sets.width + 5) > max_kept_words { @reader = TreeReader.new(@places) }
 }
 
 // Returns where the text starts, after any byte order mark.

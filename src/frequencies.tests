@@ -79,7 +79,7 @@ test "so is each half, and the counts on either side of it, however many trees t
 test "a forged file that has a clade but no trees is refused" {
   var catalog = Catalog.new()
   _ = catalog.leaf("a")
-  var forged = concat([seal.magic, [seal.latest_version, 0], catalog_coding.encode(catalog)])
+  var forged = concat([seal.magic, [2, 0], catalog_coding.encode(catalog)])
   forged.put_le32(crc.crc32(0, forged))
   packed = open(forged)
   expect answer(:clades, packed) fails Damaged {}

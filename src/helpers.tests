@@ -2,6 +2,7 @@ import ./archive
 import ./bitsets
 import ./block_encoder { Encoded, Encoder, RunSize }
 import ./catalog { Catalog, CladeId }
+import ./decimals { Places }
 import ./files { Output }
 import ./frequencies
 import ./newick { Parser, SyntaxError }
@@ -11,8 +12,18 @@ import ./tree_reader { TreeReader }
 import ./unpacking
 
 // Packs a text in memory. A small `block_size` makes many blocks out of a few trees.
-pub fn pack(text: [u8], block_size: Size, read_size: Size = 50) -> List<u8> {
-  pack_with(text, packing.Options { block: max(block_size, 1), read: read_size, run: short_run })
+pub fn pack(
+  text: [u8],
+  block_size: Size,
+  read_size: Size = 50,
+  places: Places? = none,
+) -> List<u8> {
+  pack_with(text, packing.Options {
+    places,
+    block: max(block_size, 1),
+    read: read_size,
+    run: short_run,
+  })
 }
 
 pub fn pack_with(text: [u8], options: packing.Options) -> List<u8> {

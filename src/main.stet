@@ -4,6 +4,7 @@ import io
 import system
 import ./archive { Archive }
 import ./block_packer { BadTree }
+import ./decimals { Places }
 import ./files { Input, Output, SameFile }
 import ./frequencies
 import ./packing { NoTrees, Options, Totals }
@@ -12,9 +13,9 @@ import ./seal { WrongFormat }
 import ./shape_counts
 import ./unpacking
 
-// Packs large samples of rooted trees, in Newick format with integer branch lengths.
+// Packs large samples of rooted trees, in Newick format.
 type Command =
-  | pack(Files)    // compress trees
+  | pack(Pack)     // compress trees
   | unpack(Files)  // give the trees back, with their children in the standard order
   | clades(Files)  // count the packed trees that have each clade
   | shapes(Files)  // count the packed trees that have each shape
@@ -24,7 +25,18 @@ data Files {
   output: cli.FileOrDash?,  // the file to write (standard output if left out)
 }
 
+data Pack {
+  input: cli.FileOrDash?,   // the file to read (standard input if left out)
+  output: cli.FileOrDash?,  // the file to write (standard output if left out)
+  places: Places?,          // take decimal lengths, and round them to N places
+}
+
 Command is cli.Cli
+
+Pack is cli.Cli {
+  input as "FILE", output as "-o --output FILE", places as "--places N"
+}
+
 Files is cli.Cli { input as "FILE", output as "-o --output FILE" }
 
 data BinaryToTerminal {}
@@ -56,7 +68,7 @@ fn run(command: Command) {
   claim before shape_counts.write(_, _) { archive.open returned _ }
 
   match command {
-    :pack(names) => pack(names.open(), names.destination())
+    :pack(given) => pack(Files { input: given.input, output: given.output }, given.places)
     :unpack(names) => unpacking.unpack(names.open_packed(), names.destination())
     :clades(names) => frequencies.write_clades(names.open_packed(), names.destination())
     :shapes(names) => shape_counts.write(names.open_packed(), names.destination())
@@ -69,9 +81,11 @@ fn Files.open(self) -> Input { files.open(@input?.path(), @destination()) }
 
 fn Files.open_packed(self) -> Archive { archive.open(@open().into_source()) }
 
-fn pack(take input: Input, output: Output) {
+fn pack(names: Files, places: Places?) {
+  input = names.open()
+  output = names.destination()
   if output.is_terminal() { fail BinaryToTerminal {} }
-  packing.pack(input, Options {}, output, totals => io.print_error(summary(totals)))
+  packing.pack(input, Options { places }, output, totals => io.print_error(summary(totals)))
 }
 
 fn summary(totals: Totals) -> Text {
@@ -83,6 +97,7 @@ fn summary(totals: Totals) -> Text {
     text += "\ncomments and labels of ancestors left out: {totals.annotations.with_commas()}"
   }
 
+  if totals.rounded > 0 { text += "\nlengths rounded: {totals.rounded.with_commas()}" }
   text
 }
 

@@ -61,6 +61,36 @@ test "pack says what it stored, and what it left out" with scenarios {
   })
 }
 
+test "decimal lengths are rounded, and the packed file remembers the places" with scenarios {
+  given = "(b:-4E-3,a:1.005):2;\n".repeat(617)
+  (places, tree, last_line) = each(
+    (0, "(a:1,b:0):2;\n", "lengths rounded: 1,234"),
+    (2, "(a:1.01,b:0.00):2.00;\n", "lengths rounded: 1,234"),
+    (3, "(a:1.005,b:-0.004):2.000;\n", ""),
+  )
+
+  with_tool(() => {
+    outcome = run_command("pack --places {places} -o packed", input: given)
+    expect outcome.exit_code == 0 and outcome.stderr.lines()[1..].join("") == last_line
+    expect run_command("unpack packed") == CommandResult { stdout: tree.repeat(617) }
+    expect run_command("shapes packed").stdout.lines()[1] == "617\t1.000000\t(a,b);"
+  })
+}
+
+test "only pack takes places, and only from 0 to 18" with scenarios {
+  with_tool(() => {
+    for places in ["19", "-1", "1.5", "two", ""] {
+      expect run_command("pack in -o new --places {places}").exit_code == 2
+    }
+
+    for command in ["unpack", "clades", "shapes"] {
+      expect run_command("{command} packed -o new --places 2").exit_code == 2
+    }
+
+    expect read_file_bytes("new") is none
+  })
+}
+
 test "clades lists each group with its count" with scenarios {
   with_tool(() => {
     expect run_command("clades packed").stdout.lines() == [
@@ -111,8 +141,20 @@ test "a frequency that ends in exactly a half is rounded up" with scenarios {
 test "a refusal says why, and leaves the output file as it was" with scenarios {
   with_tool(() => {
     write_file("short", packed_bytes()[..30])
-    expect run_command("pack -o in", input: "a;\n(a:0.5,b:1);")
-      == refusal(1, "line 2, column 4: a branch length must be an integer that fits in 64 bits")
+    expect run_command("pack -o in", input: "a;\n(a:0.5,b:1);") == refusal(
+      1,
+      "line 2, column 4: a branch length must be an integer, unless pack is given --places",
+    )
+    expect run_command("pack -o in", input: "a:9223372036854775808;")
+      == refusal(1, "line 1, column 3: a branch length must be an integer that fits in 64 bits")
+    expect run_command("pack --places 18 -o in", input: "(a:1,b: 10);") == refusal(
+      1,
+      "line 1, column 9: this branch length doesn't fit in 64 bits with so many places",
+    )
+    expect run_command("pack --places 2 -o in", input: "(a:1,b:NaN);") == refusal(
+      1,
+      "line 1, column 8: a branch length must be a decimal number, such as 0.25 or 2.5E-4",
+    )
     expect run_command("unpack short -o in")
       == refusal(1, "the packed file is damaged or incomplete")
     expect run_command("unpack other -o in") == refusal(1, "this isn't a file of packed trees")

@@ -32,16 +32,25 @@ pub fn spelled(name: Str) -> Text {
   if needs_quotes { "'{name.replace("'", "''")}'" } else { name }
 }
 
-fn Node.newick(self) -> Text {
-  inside = @children.map(child => child.newick()).join(",")
+fn Node.newick(self, places: Int) -> Text {
+  inside = @children.map(child => child.newick(places)).join(",")
   body = if @children.is_empty() { spelled(@name) } else { "({inside})" }
-  if @length is some(length) { "{body}:{length}" } else { body }
+  if @length is some(length) { "{body}:{decimal(length, places)}" } else { body }
 }
 
-pub fn text_of(trees: [Node]) -> Text { trees.map(tree => "{tree.newick()};\n").join("") }
+// A length counts units of its last place.
+fn decimal(length: Int, places: Int) -> Text {
+  if places == 0 { return "{length}" }
+  unit = 10.pow(places)
+  "{if length < 0 { "-" } else { "" }}{(length / unit).abs()}.{(length % unit).abs().zero_pad(places)}"
+}
 
-pub fn standard_text_of(trees: [Node]) -> Text {
-  text_of(trees.map(tree => tree.in_standard_order()))
+pub fn text_of(trees: [Node], places: Int = 0) -> Text {
+  trees.map(tree => "{tree.newick(places)};\n").join("")
+}
+
+pub fn standard_text_of(trees: [Node], places: Int = 0) -> Text {
+  text_of(trees.map(tree => tree.in_standard_order()), places)
 }
 
 // Returns a sample in which each tree is a changed copy of some earlier one, with its children in a

@@ -3,6 +3,7 @@
 // Each clade goes into a catalog as its parenthesis closes, so no tree of nodes is ever built.
 // This parser takes any tree, and explains any mistake. The scanner is quicker on the usual ones.
 import ./catalog { Catalog, CladeId, Fork, Tree }
+import ./decimals { Places }
 
 pub const blanks = ascii_set(" \t\r\n")
 
@@ -17,6 +18,9 @@ pub type Problem =
   | expected_name
   | expected_length
   | bad_length
+  | needs_places
+  | bad_decimal
+  | decimal_too_large
   | expected_sibling
   | expected_semicolon
   | only_child
@@ -31,6 +35,9 @@ pub fn Problem.message(self) -> Text {
     :expected_name => "expected '(' or the name of a species"
     :expected_length => "expected ':' and a branch length"
     :bad_length => "a branch length must be an integer that fits in 64 bits"
+    :needs_places => "a branch length must be an integer, unless pack is given --places"
+    :bad_decimal => "a branch length must be a decimal number, such as 0.25 or 2.5E-4"
+    :decimal_too_large => "this branch length doesn't fit in 64 bits with so many places"
     :expected_sibling => "expected ',' or ')'"
     :expected_semicolon => "expected ';' at the end of the tree"
     :only_child => "an ancestor must have at least two children"
@@ -46,7 +53,10 @@ pub fn is_nexus(start: [u8]) -> Bool {
 
 // Its lists are used again for each tree. The stacks are explicit, so a tree may be of any depth.
 pub type Parser {
+  pub readonly places: Places?,
   pub annotation_count: Int = 0,  // How many comments and labels of ancestors were passed over.
+  pub rounded_count: Int = 0,     // How many lengths were changed by rounding.
+  digits: List<u8> = [],
   clades: List<CladeId> = [],
   lengths: List<Int> = [],
   forks: List<Fork> = [],
@@ -55,7 +65,8 @@ pub type Parser {
   open_groups: List<Size> = [],  // Where each open group starts in `children`.
 }
 
-pub fn Parser.new() -> Parser { Parser {} }
+// Without places, lengths have to be integers.
+pub fn Parser.new(places: Places? = none) -> Parser { Parser { places } }
 
 // Reads the first tree, and returns where it ends, or none if there are only blanks and comments.
 pub fn Parser.read(edit self, text: [u8], edit catalog: Catalog) -> Size? fails SyntaxError {
@@ -85,7 +96,16 @@ fn Parser.read_tree(edit self, edit input: Input, edit catalog: Catalog) {
     loop {
       @clades.push(clade)
       has_length = input.eat(':')
-      if has_length { @lengths.push(input.length()) }
+      if has_length {
+        length = if @places is some(places) {
+          @read_decimal(edit input, places)
+        } else {
+          input.integer()
+        }
+
+        @lengths.push(length)
+      }
+
       first = @open_groups.last() else {
         if not input.eat(';') { fail input.error(:expected_semicolon) }
         return
@@ -102,6 +122,21 @@ fn Parser.read_tree(edit self, edit input: Input, edit catalog: Catalog) {
       @open_groups.pop()
     }
   }
+}
+
+fn Parser.read_decimal(edit self, edit input: Input, places: Places) -> Int {
+  input.skip_filler()
+  offset = input.at
+  input.skip_word()
+  rounded = decimals.read(input.text[offset..input.at], places, edit @digits) catch e {
+    fail SyntaxError {
+      offset,
+      problem: if e is :too_large { :decimal_too_large } else { :bad_decimal },
+    }
+  }
+
+  @rounded_count += Int(rounded.is_changed)
+  rounded.units
 }
 
 type Input { text: [u8], at: Size = 0, annotation_count: Int = 0 }
@@ -139,7 +174,7 @@ fn Input.skip_label(edit self) {
   if @at > start { @annotation_count += 1 }
 }
 
-fn Input.length(edit self) -> Int {
+fn Input.integer(edit self) -> Int {
   @skip_filler()
   start = @at
   if short_length(@text[start..]) is some((length, size)) {
@@ -148,7 +183,14 @@ fn Input.length(edit self) -> Int {
   }
 
   @skip_word()
-  @text[start..@at].to_int() else fail SyntaxError { offset: start, problem: :bad_length }
+  word = @text[start..@at]
+  word.to_int() else {
+    is_decimal = word.find_in(ascii_set(".eE")) is not none and decimals.is_number(word)
+    fail SyntaxError {
+      offset: start,
+      problem: if is_decimal { :needs_places } else { :bad_length },
+    }
+  }
 }
 
 // Reads the usual length, which is up to seven digits and then a comma or a closing parenthesis,

@@ -40,8 +40,9 @@ test refusal {
   "a;;"                    => (2, :expected_name)
   "(a,b);"                 => (2, :expected_length)
   "((a:1,b:1),c:1);"       => (10, :expected_length)
-  "(a:1.5,b:1);"           => (3, :bad_length)
-  "(a:1e3,b:1);"           => (3, :bad_length)
+  "(a:1.5,b:1);"           => (3, :needs_places)
+  "(a:1e3,b:1);"           => (3, :needs_places)
+  "(a:1.5x,b:1);"          => (3, :bad_length)
   "(a:,b:1);"              => (3, :bad_length)
   "a:9223372036854775808;" => (2, :bad_length)
   "(a:1,b:1;"              => (8, :expected_sibling)

@@ -7,10 +7,13 @@ import ./archive { Writer }
 import ./block_encoder { RunSize }
 import ./block_packer { BadTree, BlockPacker, PackedBlock }
 import ./conveyor
+import ./decimals { Places }
 import ./files { Input, Output, Source }
 import ./pieces { Position, Splitter }
 
 pub data Options {
+  places: Places? = none,  // Without this, lengths have to be integers.
+
   // A tree's reference is in its own block, so larger blocks pack a little tighter.
   block: Size = 16 << 20,
   read: Size = 128 << 10,
@@ -24,6 +27,7 @@ pub data Totals {
   species: Int = 0,
   clades: Int = 0,
   annotations: Int = 0,
+  rounded: Int = 0,
   text_size: Int = 0,
   packed_size: Int = 0,
 }
@@ -67,7 +71,7 @@ pub fn pack_file(file: Source, options: Options, output: Output, report: concurr
         try_to_pack(file, (tray.number + 1) * options.block, options, edit packer, edit tray)
       },
       () => {
-        var progress = Progress {}, offset: Size = 0
+        var progress = Progress.new(options), offset: Size = 0
         output.save(write => {
           conveyor.run(
             Trays,
@@ -109,7 +113,7 @@ fn pack_stream(options: Options, output: Output, report: concurrent fn(Totals)) 
         if take piece is :memory(text) { tray.piece = text }
       },
       () => {
-        var progress = Progress {}, splitter = Splitter.new(options.block)
+        var progress = Progress.new(options), splitter = Splitter.new(options.block)
         var reader = Handover.take_reader() else panic("there is one driver")
         output.save(write => {
           conveyor.run(
@@ -136,7 +140,7 @@ fn pack_stream(options: Options, output: Output, report: concurrent fn(Totals)) 
   }
 }
 
-fn Options.new_packer(self) -> BlockPacker { BlockPacker.new(@read, @run) }
+fn Options.new_packer(self) -> BlockPacker { BlockPacker.new(@read, @run, @places) }
 
 // Returns where the first tree to reach this offset ends. That's a guess, since a comment might
 // have opened on an earlier line, and it's none if the tree seems to be longer than a block.
@@ -169,11 +173,9 @@ fn try_to_pack(
   }
 }
 
-type Progress {
-  writer: Writer = Writer.new(),
-  position: Position = Position {},
-  totals: Totals = Totals {},
-}
+type Progress { writer: Writer, position: Position = Position {}, totals: Totals = Totals {} }
+
+fn Progress.new(options: Options) -> Progress { Progress { writer: Writer.new(options.places) } }
 
 // Writes the tray's block, after packing it again if it doesn't begin at `start`.
 fn Progress.add(
@@ -196,6 +198,7 @@ fn Progress.add(
   @position = @position.then(tray.block.end_position)
   @totals.trees += tray.block.encoded.tree_count
   @totals.annotations += tray.block.annotation_count
+  @totals.rounded += tray.block.rounded_count
   @totals.text_size += tray.block.text_size
 }
 

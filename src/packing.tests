@@ -17,6 +17,22 @@ test "a search's trees come back, however the input is cut" (
     == model.standard_text_of(trees)
 }
 
+test "so do trees with decimal lengths" (
+  seed: Int,
+  search: model.Search,
+  places: Places,
+  block_size: u16,
+) {
+  trees = model.search_sample(seed, 6, 16, search) + model.sample(seed, 6, 4)
+  file = helpers.pack(model.text_of(trees, places), 100 + Int(block_size) % 4000, places: places)
+  expect answer(:unpack, open(file)) == model.standard_text_of(trees, places)
+}
+
+test "a whole number is scaled too, in trees that the scanner could read" {
+  file = helpers.pack("(a:1,b:2);".repeat(4), 1000, places: 1)
+  expect answer(:unpack, open(file)) == "(a:1.0,b:2.0);\n".repeat(4)
+}
+
 test "every species keeps its name in every command's answer, however alike the names are" (
   seed: Int,
   search: model.Search,

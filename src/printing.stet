@@ -1,8 +1,10 @@
 // Prints trees in Newick format, one to a line.
 //
 // Each node is printed by the same three wide stores, which are for the comma and parentheses
-// before it, its label and its length. Each store overwrites what the last one had too much.
+// before it, its label and its length. Each store overwrites what the last one had too much. A
+// length with a decimal point is printed the plain way.
 import ./catalog { Catalog, CladeId }
+import ./decimals { Places }
 import ./digits { Digits, max_digits }
 import ./id_set { IdSet }
 import ./newick
@@ -20,6 +22,7 @@ const store_margin = 64
 pub type Printer {
   pub readonly catalog: read Catalog,
   pub readonly outline: Outline,
+  places: Places,
   leaves: List<CladeId> = [],  // The species that the labels are for.
   labels: List<Label> = [],    // One for each leaf, and then one for all the ancestors.
   labels_size: Size = 0,
@@ -42,8 +45,8 @@ fn Label.of(spelling: [u8]) -> Label {
 }
 
 // The catalog has to be a sorted one.
-pub fn Printer.new(catalog: read Catalog) -> Printer {
-  Printer { catalog, outline: Outline.new(catalog) }
+pub fn Printer.new(catalog: read Catalog, places: Places = 0) -> Printer {
+  Printer { catalog, outline: Outline.new(catalog), places }
 }
 
 // Appends a name as Newick spells it.
@@ -101,7 +104,7 @@ pub inline fn Printer.set_lengths<E>(edit self, fill: fn(Outline, edit [Int]) fa
 // Changes one of them, and leaves its text in `scratch`.
 pub fn Printer.set_length(edit self, node: Size, length: Int) {
   @scratch.clear()
-  @scratch.extend_number(length, 10)
+  decimals.print(length, @places, edit @scratch)
   @lengths[node] = length
   @digits.set(node, length, @scratch)
 }
@@ -131,7 +134,11 @@ pub simd fn Printer.revise(edit self, node: Size, length: Int, edit page: Page) 
   old_end = @ends[node]
   end = @line_start + old_end - @origin
   var start = end - @digits.counts[node]
-  if @digits.counts[node] > max_digits { start = end - "{@lengths[node]}".size }
+  if @digits.counts[node] > max_digits or @places > 0 {
+    @scratch.clear()
+    decimals.print(@lengths[node], @places, edit @scratch)
+    start = end - @scratch.size
+  }
 
   @set_length(node, length)
   page.replace(start, end, @scratch)
@@ -153,7 +160,8 @@ inline fn Printer.print_line(edit self, line: Line, has_root_length: Bool, edit 
     @print_any_node(node, if has_length { @lengths[node] } else { none }, edit page)
     if line is :draft { @ends[node] = page.size }
     if node == root { break }
-    node = @print_small_nodes(@outline.nexts[node], line, edit page)
+    node = @outline.nexts[node]
+    if @places == 0 { node = @print_small_nodes(u32(node), line, edit page) }
   }
 
   page.add(";\n")
@@ -205,7 +213,7 @@ fn Printer.print_any_node(edit self, node: Int, length: Int?, edit page: Page) {
 
   if length is some(given) {
     text.push(':')
-    text.extend_number(given, 10)
+    decimals.print(given, @places, edit text)
   }
 
   page.add(text)

@@ -4,6 +4,7 @@ import ./bit_stream { Reader }
 import ./block { root_length_place }
 import ./block_decoder { Run, Step }
 import ./catalog { Catalog, CladeId }
+import ./decimals { Places }
 import ./outline { Outline }
 import ./page { Page }
 import ./printing { Printer }
@@ -24,8 +25,11 @@ pub type RunPrinter {
   ages: List<Int> = [],    // By node.
 }
 
-pub fn RunPrinter.new(catalog: read Catalog) -> RunPrinter {
-  RunPrinter { printer: Printer.new(catalog), slots: List.filled(catalog.clades.size, u32(0)) }
+pub fn RunPrinter.new(catalog: read Catalog, places: Places) -> RunPrinter {
+  RunPrinter {
+    printer: Printer.new(catalog, places),
+    slots: List.filled(catalog.clades.size, u32(0)),
+  }
 }
 
 // `halves` has the run's part of its block's rows.

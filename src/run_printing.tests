@@ -14,7 +14,7 @@ fn expect_round_trip(trees: [model.Node], full_run: RunSize = short_run) {
   sorted = catalog_coding.decode(catalog_coding.encode(catalog), trees.size + 1)
 
   var decoder = Decoder.new(trees.size, members, encoded.script, encoded.rows.size, sorted)
-  var next = Run {}, runs = List<Run>(), printer = RunPrinter.new(sorted.catalog)
+  var next = Run {}, runs = List<Run>(), printer = RunPrinter.new(sorted.catalog, 0)
   while decoder.next(edit next) { runs.push(next) }
   texts = runs.reversed().map(run => {
     var page = Page {}

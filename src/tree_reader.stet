@@ -1,5 +1,6 @@
 // Reads one tree after another, with the scanner where it can, and otherwise with the parser.
 import ./catalog { Catalog, Tree }
+import ./decimals { Places }
 import ./newick { Parser, SyntaxError }
 import ./scanner { Scanner }
 
@@ -10,12 +11,14 @@ pub type TreeReader {
   was_scanned: Bool = false,
 }
 
-pub fn TreeReader.new() -> TreeReader {
-  TreeReader { catalog: Catalog.new(), scanner: Scanner.new(), parser: Parser.new() }
+pub fn TreeReader.new(places: Places? = none) -> TreeReader {
+  TreeReader { catalog: Catalog.new(), scanner: Scanner.new(), parser: Parser.new(places) }
 }
 
-// Reads the tree that starts the text and returns its size, if the scanner can.
+// Reads the tree that starts the text and returns its size, if the scanner can. It only reads
+// integers.
 pub fn TreeReader.scan(edit self, text: [u8]) -> Size? {
+  if @parser.places is not none { return none }
   @was_scanned = true
   @scanner.read(text, edit @catalog)
 }
@@ -33,3 +36,5 @@ pub fn TreeReader.tree(self) -> Tree {
 pub fn TreeReader.take_annotation_count(edit self) -> Int {
   replace(edit @parser.annotation_count, 0)
 }
+
+pub fn TreeReader.take_rounded_count(edit self) -> Int { replace(edit @parser.rounded_count, 0) }

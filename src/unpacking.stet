@@ -22,7 +22,7 @@ pub fn unpack(packed: Archive, output: Output) {
     conveyor.with_workers(
       Trays,
       packed.tree_count,
-      () => RunPrinter.new(packed.sorted.catalog),
+      () => RunPrinter.new(packed.sorted.catalog, packed.places),
       (edit printer, edit tray) => print(packed, edit printer, edit tray),
       () => output.save(write => {
         var progress = Progress {}, census = Census.new(packed.sorted.catalog)
