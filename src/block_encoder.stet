@@ -10,6 +10,7 @@ import ./members { Members }
 import ./prediction { History, to_code }
 import ./roster { Member, Roster, no_place }
 import ./rows { Rows }
+import ./slacks
 
 // A run ends once it has at least this many trees, and this many nodes.
 pub data RunSize { trees: Size, nodes: Size }
@@ -24,6 +25,7 @@ pub data Encoded {
 
 pub type Encoder {
   full_run: RunSize,
+  dated_kind: RunKind,  // The kind of run that's tried first, where most lengths are new.
   model: Model = Model {},
   members: Members = Members.new(),
   rows: Rows = Rows.new(),
@@ -31,6 +33,7 @@ pub type Encoder {
   first_half: Writer = Writer.new(),
   second_half: Writer = Writer.new(),
   finished_rows: List<u8>,
+  slack_scale: Scale = Scale {},
   root: CladeId = 0,     // The latest tree's.
   fingerprint: u32 = 0,  // Of all the trees as they were given, to check the counts by.
 
@@ -50,22 +53,32 @@ pub type Encoder {
   reach: List<Int> = [],     // By node, how far the top of its branch is above its tips.
   ancestors: List<CladeId> = [],
   values: List<Int> = [],
+  is_first_lesser: List<Bool> = [],  // By fork.
+  slacks: List<Int> = [],            // By fork.
   row: List<Int> = [],
   is_kept: List<u8> = [],  // By place.
 }
 
 // The rows are written in the spare list, so that its room is used again.
-pub fn Encoder.new(full_run: RunSize, take spare: List<u8> = []) -> Encoder {
+pub fn Encoder.new(
+  full_run: RunSize,
+  is_rounded: Bool = false,
+  take spare: List<u8> = [],
+) -> Encoder {
   spare.clear()
   spare.reserve_exact(3 << 19)  // That's usually enough, and growing would leave copies behind.
-  Encoder { full_run, finished_rows: spare }
+  Encoder {
+    full_run,
+    dated_kind: if is_rounded { :rough_ages } else { :ages },
+    finished_rows: spare,
+  }
 }
 
 // The bytes depend only on the trees' groups and lengths, and not on their catalog's ids.
 pub fn Encoder.put(edit self, tree: Tree, catalog: Catalog) {
   @members.cover(catalog)
   if @run.trees >= @full_run.trees and @run.nodes >= @full_run.nodes {
-    @switch_to(if @kind is :edits { :edits } else { :ages })
+    @switch_to(if @kind is :edits { :edits } else { @dated_kind })
   }
 
   while (if @kind is :edits { @try_edits(tree, catalog) } else { @try_row(tree, catalog) })
@@ -133,7 +146,7 @@ fn Encoder.try_edits(edit self, tree: Tree, catalog: Catalog) -> RunKind? {
 
   is_renewed = 2 * (@edited.size + @turnover.size) > tree.clades.size
   @renewed_trees = if is_renewed { @renewed_trees + 1 } else { 0 }
-  if @renewed_trees > @patience { return :ages }
+  if @renewed_trees > @patience { return @dated_kind }
 
   if @model.roster.members.size + @turnover.size > tree.clades.size { @find_dropped(tree) }
   if @run.trees == 0 { @script.rice(u64(Int(@kind)), 1) }
@@ -230,7 +243,9 @@ fn Encoder.try_row(edit self, tree: Tree, catalog: Catalog) -> RunKind? {
     @values.clear()
     @values.extend(tree.lengths)
     @values.grow_to(tree.clades.size, 0)
-  } else if tree.clades.last() != @root or not @find_ages(tree) {
+  } else if tree.clades.last() != @root {
+    return :lengths
+  } else if not (if @kind is :ages { @find_ages(tree) } else { @find_rough_ages(tree, catalog) }) {
     return :lengths
   }
 
@@ -258,7 +273,17 @@ fn Encoder.try_row(edit self, tree: Tree, catalog: Catalog) -> RunKind? {
   })
 
   @rows.put(@row[..@rows.roster.members.size], edit @first_half, edit @second_half)
+  if @kind is :rough_ages { @put_slacks() }
   none
+}
+
+fn Encoder.put_slacks(edit self) {
+  edit row = @row[..@rows.roster.members.size]
+  for i, slack in @slacks {
+    row[@rows.roster.places[@members.by_clade[@ancestors[i]]]] = slack
+  }
+
+  slacks.put(row[root_length_place + 1..], edit @slack_scale, edit @first_half)
 }
 
 // Lists the ancestors and their ages, if the tree is binary and its tips are all level.
@@ -267,6 +292,28 @@ fn Encoder.find_ages(edit self, tree: Tree) -> Bool {
     ages.are_ages(@values, tree.forks, tree.lengths)
   }
 
+  @start_ages(tree) and ages.find(tree.forks, edit @reach[..tree.clades.size], edit @values)
+}
+
+// Lists the ancestors, their ages and their slacks, if the tree is binary and nearly level.
+fn Encoder.find_rough_ages(edit self, tree: Tree, catalog: Catalog) -> Bool {
+  if not @start_ages(tree) { return false }
+
+  @is_first_lesser.clear()
+  for fork in tree.forks {
+    @is_first_lesser.push(
+      catalog.is_before(tree.clades[fork.first_child], tree.clades[fork.node - 1])
+    )
+  }
+
+  @slacks.clear()
+  @slacks.grow_to(tree.forks.size, 0)
+  slacks.find(tree.forks, @is_first_lesser, edit @reach, edit @values, edit @slacks)
+  slacks.are_small(@slacks, @values)
+}
+
+// Lists the ancestors and makes room for their ages, if the tree is binary.
+inline fn Encoder.start_ages(edit self, tree: Tree) -> Bool {
   if 2 * tree.forks.size + 1 != tree.clades.size { return false }
 
   @reach.clear()
@@ -279,12 +326,12 @@ fn Encoder.find_ages(edit self, tree: Tree) -> Bool {
     ancestor = tree.clades[tree.forks[i].node]
   }
 
-  ages.find(tree.forks, edit @reach[..tree.clades.size], edit @values)
+  true
 }
 
 fn Encoder.restart_rows(edit self) {
   latest = @latest_members()
-  placed = if @kind is :ages {
+  placed = if @kind.has_ages() {
     block.with_ages(latest, member => @members.is_ancestor(member))
   } else {
     latest
@@ -292,12 +339,13 @@ fn Encoder.restart_rows(edit self) {
 
   usual_width = @values.sum(value => to_code(value, 0).bit_width()) / max(@values.size, 1)
   @rows.restart(placed, min(usual_width, max_noise))
+  @slack_scale = Scale {}
 }
 
 // Puts each of `values` in its clade's place, and marks that. Members that have no place go in
 // `turnover`. Returns false if a clade isn't a member yet.
 fn Encoder.fill_row(edit self, tree: Tree) -> Bool {
-  clades = (if @kind is :ages { @ancestors[..] } else { tree.clades })[..@values.size]
+  clades = (if @kind.has_ages() { @ancestors[..] } else { tree.clades })[..@values.size]
   spare_place = u32(@rows.roster.members.size)
   clear_marks(edit @is_kept, @rows.roster)
   @row.grow_to(spare_place + 1, 0)
@@ -314,7 +362,7 @@ fn Encoder.fill_row(edit self, tree: Tree) -> Bool {
     placeless_count += Int(place == no_place)
   }
 
-  if @kind is :ages {
+  if @kind.has_ages() {
     row[root_length_place] = tree.length_or_zero(tree.clades.size - 1)
     is_kept[root_length_place] = 1
   }

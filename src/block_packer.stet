@@ -42,7 +42,8 @@ pub fn BlockPacker.pack(
   edit block: PackedBlock,
 ) fails BadTree | io.Error {
   text_start = if is_first { check_opening(source) } else { start }
-  var encoder = Encoder.new(@full_run, block.encoded.rows.take()), position = Position {}
+  var encoder = Encoder.new(@full_run, @places is not none, block.encoded.rows.take())
+  var position = Position {}
   edit buffer = @buffer
   buffer.restart(text_start)
   var last_size = 0

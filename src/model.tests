@@ -207,6 +207,32 @@ fn Node.renew_all(edit self, edit rng: random.Rng, is_dated: Bool) -> Int {
   age
 }
 
+// Returns trees whose tips are level, and whose lengths are all new and about this long.
+pub fn dated_sample(seed: Int, species_count: Int, tree_count: Int, length: Int) -> List<Node> {
+  var rng = random.new(seed)
+  search = Search { is_dated: false, renews: :one, shuffles: true }
+  var trees = search_sample(seed, species_count, tree_count, search)
+  for edit tree in trees { _ = tree.redate(edit rng, length) }
+  trees
+}
+
+fn Node.redate(edit self, edit rng: random.Rng, length: Int) -> Int {
+  ages = List.filled_by(@children.size, i => @children[i].redate(edit rng, length))
+  age = (ages.max() else return 0) + rng.below(2 * length)
+  for i, edit child in @children { child.length = age - ages[i] }
+  age
+}
+
+// Moves each length by up to this much.
+pub fn Node.jittered(self, edit rng: random.Rng, most: Int) -> Node {
+  children = @children.map(child => child.jittered(edit rng, most))
+  Node {
+    name: @name,
+    length: @length.map(length => length +% (rng.below(2 * most + 1) - most)),
+    children,
+  }
+}
+
 // What an input is made of, and what each part comes back as.
 pub table Part    | text: Str                     | unpacked: Str {
   blanks          | " \t"                         | ""

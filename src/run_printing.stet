@@ -1,6 +1,6 @@
 // Rebuilds the trees of a run, and prints them.
 import ./ages
-import ./bit_stream { Reader }
+import ./bit_stream { Reader, Scale }
 import ./block { root_length_place }
 import ./block_decoder { Run, Step }
 import ./catalog { Catalog, CladeId }
@@ -11,6 +11,7 @@ import ./printing { Printer }
 import ./range_coder { Damaged }
 import ./roster { Member }
 import ./rows { Rows }
+import ./slacks
 
 // A line is copied from the last and revised, if no more than this many lengths have changed.
 const max_revisions = 8
@@ -23,6 +24,8 @@ pub type RunPrinter {
   rows: Rows = Rows.new(),
   edited: List<Int> = [],  // Each member's length, in a run of edits.
   ages: List<Int> = [],    // By node.
+  slack_row: List<Int> = [],
+  siblings: List<Int?> = [],
 }
 
 pub fn RunPrinter.new(catalog: read Catalog, places: Places) -> RunPrinter {
@@ -82,8 +85,9 @@ fn RunPrinter.print_edits(edit self, run: Run, edit page: Page) fails Damaged {
 
 fn RunPrinter.print_rows(edit self, run: Run, halves: [u8], edit page: Page) fails Damaged {
   clades = run.clades[..]
-  species_count = @printer.catalog.species_count()
-  placed = if run.kind is :ages {
+  catalog = @printer.catalog
+  species_count = catalog.species_count()
+  placed = if run.kind.has_ages() {
     block.with_ages(run.start, member => clades[member] >= species_count)
   } else {
     copy run.start
@@ -95,10 +99,10 @@ fn RunPrinter.print_rows(edit self, run: Run, halves: [u8], edit page: Page) fai
 
   var first = Reader.new(halves[..run.half_sizes[0]])
   var second = Reader.new(halves[run.half_sizes[0]..])
-  var last = Step {}
+  var last = Step {}, slack_scale = Scale {}
   for tree, step in run.steps {
     turnover = run.turnovers[last.turnover_end..step.turnover_end]
-    if run.kind is :ages and turnover.any(member => clades[member] < species_count) {
+    if run.kind.has_ages() and turnover.any(member => clades[member] < species_count) {
       fail Damaged {}
     }
 
@@ -108,10 +112,18 @@ fn RunPrinter.print_rows(edit self, run: Run, halves: [u8], edit page: Page) fai
     })
 
     @rows.read(edit first, edit second)
-    @printer.set_lengths((outline, edit lengths) => if run.kind is :ages {
+    @printer.set_lengths((outline, edit lengths) => {
+      if not run.kind.has_ages() {
+        return gather(@rows.values, @slots, outline.clades, edit lengths)
+      }
+
       lengths_from_ages(@rows.values, @slots, outline, edit @ages, edit lengths)
-    } else {
-      gather(@rows.values, @slots, outline.clades, edit lengths)
+      if run.kind is :rough_ages {
+        @slack_row.grow_to(@rows.roster.members.size, 0)
+        edit row = @slack_row[..@rows.roster.members.size]
+        slacks.read(edit first, edit slack_scale, edit row[root_length_place + 1..])
+        slacks.restore(clade => row[@slots[clade]], outline, catalog, edit @siblings, edit lengths)
+      }
     })
 
     @printer.print(step.has_root_length, edit page)
