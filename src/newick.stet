@@ -4,6 +4,7 @@
 // This parser takes any tree, and explains any mistake. The scanner is quicker on the usual ones.
 import ./catalog { Catalog, CladeId, Fork, Tree }
 import ./decimals { Places }
+import ./translation { Table }
 
 pub const blanks = ascii_set(" \t\r\n")
 
@@ -27,6 +28,16 @@ pub type Problem =
   | repeated_species(List<u8>)
   | unclosed_quote
   | unclosed_comment
+  | not_in_table(List<u8>)
+
+  // These are in the rest of a NEXUS file.
+  | expected(Text)
+  | outside_blocks
+  | second_trees_block
+  | wrong_command
+  | repeated_key(List<u8>)
+  | repeated_name(List<u8>)
+  | endless_quote
 
 pub fn Problem.message(self) -> Text {
   match self {
@@ -44,6 +55,14 @@ pub fn Problem.message(self) -> Text {
     :repeated_species(name) => "the group that ends here has {name.utf8_lossy()} twice"
     :unclosed_quote => "a quoted name must end before any line break or control character"
     :unclosed_comment => "this comment never ends"
+    :not_in_table(tip) => "this tip is not in the table: {tip.utf8_lossy()}"
+    :expected(what) => "expected {what}"
+    :outside_blocks => "expected 'begin', since text outside blocks could have trees"
+    :second_trees_block => "this is a second trees block, and only one can be packed"
+    :wrong_command => "a trees block can only have one translate, and then tree commands"
+    :repeated_key(key) => "the table has this key twice: {key.utf8_lossy()}"
+    :repeated_name(name) => "the table has this name twice: {name.utf8_lossy()}"
+    :endless_quote => "this quote never ends"
   }
 }
 
@@ -71,26 +90,25 @@ pub fn Parser.new(places: Places? = none) -> Parser { Parser { places } }
 // Reads the first tree, and returns where it ends, or none if there are only blanks and comments.
 pub fn Parser.read(edit self, text: [u8], edit catalog: Catalog) -> Size? fails SyntaxError {
   var input = Input { text }
-  unrooted_mark = input.skip_to_tree()
+  input.skip_to_tree()
   has_tree = input.at < text.size
-  if has_tree {
-    if unrooted_mark is some(offset) { fail SyntaxError { offset, problem: :unrooted } }
-    @read_tree(edit input, edit catalog)
-  }
-
+  if has_tree { @read_tree(edit input, Table.new(), edit catalog) }
   @annotation_count += input.annotation_count
   if has_tree { input.at } else { none }
 }
 
 pub fn Parser.tree(self) -> Tree { Tree { clades: @clades, lengths: @lengths, forks: @forks } }
 
-fn Parser.read_tree(edit self, edit input: Input, edit catalog: Catalog) {
+// The input has to be where the tree starts.
+pub fn Parser.read_tree(edit self, edit input: Input, keys: Table, edit catalog: Catalog) {
+  if input.unrooted_mark is some(offset) { fail SyntaxError { offset, problem: :unrooted } }
+
   @clades.clear()
   @lengths.clear()
   @forks.clear()
   loop {
     while input.eat('(') { @open_groups.push(@children.size) }
-    var clade = input.species(edit catalog)
+    var clade = input.species(keys, edit catalog)
 
     // Each pass finishes one clade, and goes on to its parent if it was the last child.
     loop {
@@ -139,19 +157,31 @@ fn Parser.read_decimal(edit self, edit input: Input, places: Places) -> Int {
   rounded.units
 }
 
-type Input { text: [u8], at: Size = 0, annotation_count: Int = 0 }
+// A text that starts just after a semicolon, or at the start of the file.
+pub data Input {
+  text: [u8],
+  at: Size = 0,
+  annotation_count: Int = 0,
+  unrooted_mark: Size? = none,  // Where the first one is, ahead of the tree.
+}
 
-fn Input.species(edit self, edit catalog: Catalog) -> CladeId {
+fn Input.species(edit self, keys: Table, edit catalog: Catalog) -> CladeId {
   start = @at
   if @text.get(@at) == '\'' {
     name = @quoted_name()
-    if not name.is_empty() { return catalog.leaf(name) }
+    if not name.is_empty() { return leaf_for(name, start, keys, edit catalog) }
   } else {
     @skip_word()
-    if @at > start { return catalog.leaf(@text[start..@at]) }
+    if @at > start {
+      return leaf_for(@text[start..@at], start, keys, edit catalog)
+    }
   }
 
   fail SyntaxError { offset: start, problem: :expected_name }
+}
+
+inline fn leaf_for(tip: [u8], offset: Size, keys: Table, edit catalog: Catalog) -> CladeId {
+  catalog.leaf(keys.name_of(tip) else fail SyntaxError { offset, problem: :not_in_table(tip) })
 }
 
 // Reads a closing parenthesis, and passes over any label after it.
@@ -209,7 +239,7 @@ inline fn short_length(text: [u8]) -> (Int, Size)? {
 }
 
 // Inside quotes, two quotes stand for one.
-fn Input.quoted_name(edit self) -> List<u8> {
+pub fn Input.quoted_name(edit self) -> List<u8> {
   unclosed = @error(:unclosed_quote)
   var name = List<u8>()
   @at += 1
@@ -232,7 +262,7 @@ fn Input.skip_word(edit self) {
 }
 
 // Passes over any filler, and then over the symbol if that comes next.
-inline fn Input.eat(edit self, symbol: u8) -> Bool {
+pub inline fn Input.eat(edit self, symbol: u8) -> Bool {
   @skip_filler()
   is_next = @text.get(@at) == symbol
   if is_next { @at += 1 }
@@ -240,7 +270,7 @@ inline fn Input.eat(edit self, symbol: u8) -> Bool {
 }
 
 // Passes over blanks and [comments]. Most trees have none, so that case is kept to one test.
-inline fn Input.skip_filler(edit self) {
+pub inline fn Input.skip_filler(edit self) {
   if @text.get(@at) is some(byte) and (byte <= ' ' or byte == '[') { @skip_blanks_and_comments() }
 }
 
@@ -252,16 +282,17 @@ fn Input.skip_blanks_and_comments(edit self) {
   }
 }
 
-// Passes over the filler ahead of a tree. Returns where a comment first marks it as unrooted.
-inline fn Input.skip_to_tree(edit self) -> Size? {
-  var mark: Size? = none
+// Passes over the filler ahead of a tree, and notes where a comment first marks it as unrooted.
+pub inline fn Input.skip_to_tree(edit self) {
   loop {
     @at = @text.skip(@at, blanks)
-    if @text.get(@at) != '[' { return mark }
+    if @text.get(@at) != '[' { return }
     start = @at
     @skip_comment()
     comment = @text[start..@at]
-    if mark is none and (comment == "[&U]" or comment == "[&u]") { mark = start }
+    if @unrooted_mark is none and (comment == "[&U]" or comment == "[&u]") {
+      @unrooted_mark = start
+    }
   }
 }
 
@@ -271,6 +302,8 @@ inline fn Input.skip_comment(edit self) {
   @annotation_count += 1
 }
 
-fn Input.error(self, take problem: Problem) -> SyntaxError { SyntaxError { offset: @at, problem } }
+pub fn Input.error(self, take problem: Problem) -> SyntaxError {
+  SyntaxError { offset: @at, problem }
+}
 
 pub fn is_control(byte: u8) -> Bool { byte < ' ' or byte == 127 }

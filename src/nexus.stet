@@ -1,0 +1,154 @@
+// Reads the commands of a NEXUS file, all but the Newick inside them:
+//
+//   #NEXUS
+//   begin trees;
+//     translate 1 Indri, 2 Avahi;
+//     tree first = [&R] (1:4,2:4);
+//   end;
+//
+// A *command* ends with a semicolon, as each tree of a Newick file does. So either kind of input
+// can be cut after any command, and read on from there, given its *stage*.
+import ./newick { Input, SyntaxError }
+import ./translation { Table }
+
+// What the commands so far mean for the next one.
+pub type Stage =
+  | opening  // Nothing has been read, so the input could be of either kind.
+  | newick
+  | between_blocks(had_trees_block: Bool)
+  | other_block(had_trees_block: Bool)
+  | before_table  // The trees block has just begun.
+  | trees(Frozen<Table>)
+
+pub type Next = tree | other_command | nothing
+
+// Reads the next command, but stops where its tree starts if it has one.
+pub fn Stage.advance(edit self, edit input: Input) -> Next fails SyntaxError {
+  input.skip_to_tree()
+  if self is :opening {
+    self = if eat_header(edit input) { :between_blocks(false) } else { :newick }
+    input.skip_to_tree()
+  }
+
+  if input.at == input.text.size { return :nothing }
+  match self {
+    :opening | :newick => return :tree
+    :between_blocks(had_trees_block) => self = begin_block(edit input, had_trees_block)
+    :other_block(had_trees_block) => {
+      if eat_keyword(edit input, "end") and input.eat(';') {
+        self = :between_blocks(had_trees_block)
+      } else {
+        skip_command(edit input)
+      }
+    }
+    :before_table | :trees(_) => return @advance_in_trees(edit input)
+  }
+
+  :other_command
+}
+
+fn Stage.advance_in_trees(edit self, edit input: Input) -> Next {
+  if eat_keyword(edit input, "tree") {
+    if self is :before_table { self = :trees(Frozen.of(Table.new())) }
+    skip_label(edit input)
+    return :tree
+  }
+
+  if eat_keyword(edit input, "end") {
+    require_symbol(edit input, ';', "';' after 'end'")
+    self = :between_blocks(true)
+  } else if self is :before_table and eat_keyword(edit input, "translate") {
+    self = :trees(Frozen.of(read_table(edit input)))
+  } else {
+    fail input.error(:wrong_command)
+  }
+
+  :other_command
+}
+
+// A Newick file may start with a species of this name, as in `#NEXUS:1;`.
+fn eat_header(edit input: Input) -> Bool {
+  follower = input.text.get(input.at + "#NEXUS".size) else u8(' ')
+  (follower == '[' or newick.blanks.has(follower)) and eat_keyword(edit input, "#NEXUS")
+}
+
+fn begin_block(edit input: Input, had_trees_block: Bool) -> Stage {
+  offset = input.at
+  if not eat_keyword(edit input, "begin") { fail input.error(:outside_blocks) }
+  is_trees = read_name(edit input, "the name of a block").0.equals_no_case_ascii("trees")
+  require_symbol(edit input, ';', "';' after the name of the block")
+  if not is_trees { return :other_block(had_trees_block) }
+  if had_trees_block { fail SyntaxError { offset, problem: :second_trees_block } }
+  :before_table
+}
+
+const special = ascii_set(";'[")
+
+// A quote may have line breaks here. Two quotes that stand for one are read as an end and a start.
+fn skip_command(edit input: Input) {
+  while not input.eat(';') {
+    rest = input.text[input.at..]
+    if rest.is_empty() { fail input.error(:expected("';' at the end of the command")) }
+    input.at += if rest[0] == '\'' {
+      2 + (rest[1..].find('\'') else fail input.error(:endless_quote))
+    } else {
+      rest.find_in_or_end(special)
+    }
+  }
+}
+
+fn read_table(edit input: Input) -> Table {
+  var pairs = Table.new()
+  loop {
+    (key, key_offset) = read_name(edit input, "a key")
+    (name, name_offset) = read_name(edit input, "the name of a species")
+    pairs.add(key, name) catch repeat {
+      fail match repeat {
+        :key => SyntaxError { offset: key_offset, problem: :repeated_key(key) }
+        :name => SyntaxError { offset: name_offset, problem: :repeated_name(name) }
+      }
+    }
+
+    if not input.eat(',') { break }
+  }
+
+  require_symbol(edit input, ';', "',' or ';'")
+  pairs
+}
+
+const label_delimiters = ascii_set_where(c => c == '=' or newick.delimiters.has(c))
+
+// Passes over the label and the equals sign, and notes any mark around them.
+fn skip_label(edit input: Input) {
+  input.skip_to_tree()
+  _ = read_name(edit input, "the tree's label", label_delimiters)
+  input.skip_to_tree()
+  require_symbol(edit input, '=', "'=' after the tree's label")
+  input.skip_to_tree()
+}
+
+// Returns the next name, and where it starts.
+fn read_name(edit input: Input, what: Str, ends: AsciiSet = newick.delimiters) -> (List<u8>, Size) {
+  input.skip_filler()
+  offset = input.at
+  name = if input.text.get(offset) == '\'' {
+    input.quoted_name()
+  } else {
+    input.at += input.text[offset..].find_in_or_end(ends)
+    copy input.text[offset..input.at]
+  }
+
+  if name.is_empty() { fail SyntaxError { offset, problem: :expected(what) } }
+  (name, offset)
+}
+
+fn eat_keyword(edit input: Input, keyword: Str) -> Bool {
+  rest = input.text[input.at..]
+  is_next = rest[..rest.find_in_or_end(newick.delimiters)].equals_no_case_ascii(keyword)
+  if is_next { input.at += keyword.size }
+  is_next
+}
+
+fn require_symbol(edit input: Input, symbol: u8, what: Str) {
+  if not input.eat(symbol) { fail input.error(:expected(what)) }
+}

@@ -1,0 +1,103 @@
+import ./catalog { Catalog }
+import ./newick { Parser, Problem }
+
+// Lists the species of each tree, in the order that they're written.
+fn species(text: Str) -> List<Text> fails SyntaxError {
+  var stage = Stage.opening, parser = Parser.new(), catalog = Catalog.new()
+  var found = List<Text>(), at = 0
+  loop {
+    var input = Input { text: text.bytes, at }
+    next = stage.advance(edit input)
+    if next is :nothing { return found }
+    if next is :tree {
+      keys = if stage is :trees(given) { given } else { Frozen.of(Table.new()) }
+      parser.read_tree(edit input, keys.value, edit catalog)
+      tips = parser.tree().clades.filter(clade => catalog.clades[clade].size == 1)
+      found.push(tips.map(tip => catalog.first_name(tip).utf8_lossy()).join(" "))
+    }
+
+    at = input.at
+  }
+}
+
+test "only a first word of #NEXUS makes an input NEXUS" {
+  start = each("#NEXUS ", "#nexus\r\n", "#Nexus[x]", " [;\n] #NEXUS\t", "{" ".repeat(200)}#NEXUS\n")
+  expect species("{start}begin trees;tree t=a;") == ["a"] and species("#NEXUS") == []
+  expect species("#NEXUS;#NEXUS;") == ["#NEXUS", "#NEXUS"] and species("#NEXUS2 ;") == ["#NEXUS2"]
+  expect species("#NEXUS:1;") == ["#NEXUS"] and species("'#NEXUS' ;") == ["#NEXUS"]
+}
+
+test "a key stands for its name, and is looked up once" {
+  trees = "tree a=(1:1,2:1);tree b=('1':1,'it''s':1);tree c=(3:1,(01:1,a=b:1):1);"
+  expect species("#NEXUS begin trees;translate 1 2,2 1,3'it''s','01' x,a=b 3;{trees}")
+    == ["2 1", "2 it's", "it's x 3"]
+  expect species("#NEXUS begin trees;{trees}") == ["1 2", "1 it's", "3 01 a=b"]
+}
+
+test "blanks and comments may come between any words, and keywords are in any case" {
+  words = "#NEXUS Begin x ; y ; END ; BEGIN Trees ; TransLate 1 a , 2 b ; TREE 'l;=' = 2 ; eNd ;"
+  expect species(words.replace(" ", each(" ", "\r\n\t", "[';]", " [][end;] "))) == ["b"]
+}
+
+test "other blocks are passed over, minding quotes and comments" {
+  body = each(
+    "",
+    ";;",
+    "taxlabels a end; end x; ending; 'end';",
+    "x 'a''; end;' [; end;] '[' ['];",
+    "x 'two\n; end; lines';",
+    "translate 1 b; tree t = [&U] b;",
+  )
+
+  other = "begin notes;{body}end;"
+  expect species("#NEXUS {other} begin trees; tree t = 1; end; {other}") == ["1"]
+}
+
+test "a file may stop after any whole command" {
+  commands = ["begin a;", "b c;", "end;", "begin trees;", "translate 1 x;", "tree t=1;", "end;"]
+  for count in 0..commands.size {
+    whole = "#NEXUS {commands[..count].join("")}"
+    expect species("{whole} [&U]\n").size == Int(count > 5)
+    for size in 1..commands[count].size { expect species(whole + commands[count][..size]) fails }
+  }
+}
+
+// Returns the text from where the mistake is.
+fn refusal(commands: Str) -> (Text, Problem)? {
+  text = "#NEXUS {commands.replace("…", "begin trees;")}"
+  _ = species(text) catch e { return (text[e.offset..], e.problem) }
+  none
+}
+
+test refusal {
+  "(a:1,b:1);"                       => ("(a:1,b:1);", :outside_blocks)
+  "…end;tree t=a;"                   => ("tree t=a;", :outside_blocks)
+  "…end;;"                           => (";", :outside_blocks)
+  "begin;"                           => (";", :expected("the name of a block"))
+  "begin a b;"                       => ("b;", :expected("';' after the name of the block"))
+  "begin a;b 'c;end;"                => ("'c;end;", :endless_quote)
+  "begin a;b [c;end;"                => ("[c;end;", :unclosed_comment)
+  "…end;begin a;end;begin 'TREES';"  => ("begin 'TREES';", :second_trees_block)
+  "…title x;"                        => ("title x;", :wrong_command)
+  "…utree t=a;"                      => ("utree t=a;", :wrong_command)
+  "…;"                               => (";", :wrong_command)
+  "…tree t=a;translate 1 a;"         => ("translate 1 a;", :wrong_command)
+  "…translate 1 a;translate 2 b;"    => ("translate 2 b;", :wrong_command)
+  "…end trees;"                      => ("trees;", :expected("';' after 'end'"))
+  "…translate;"                      => (";", :expected("a key"))
+  "…translate 1 a,;"                 => (";", :expected("a key"))
+  "…translate 1 '';"                 => ("'';", :expected("the name of a species"))
+  "…translate 1 a 2 b;"              => ("2 b;", :expected("',' or ';'"))
+  "…translate 1 a,'1' b;"            => ("'1' b;", :repeated_key(['1']))
+  "…translate 1 a,2 'a';"            => ("'a';", :repeated_name(['a']))
+  "…translate 1 a;tree t=01;"        => ("01;", :not_in_table(['0', '1']))
+  "…translate 1 a;tree t=(1:1,a:1);" => (");", :repeated_species(['a']))
+  "…tree =a;"                        => ("=a;", :expected("the tree's label"))
+  "…tree * t=a;"                     => ("t=a;", :expected("'=' after the tree's label"))
+  "…tree t=;"                        => (";", :expected_name)
+  "…[&U]tree[&u]t=a;"                => ("[&U]tree[&u]t=a;", :unrooted)
+  "…tree[&u]t=a;"                    => ("[&u]t=a;", :unrooted)
+  "…tree t[&U]=a;"                   => ("[&U]=a;", :unrooted)
+  "…tree t=[&R][&U]a;"               => ("[&U]a;", :unrooted)
+  "[&U]…[&U]translate 1[&U]a;tree'[&U]'=1[&U];[&U]end;" => none
+}
