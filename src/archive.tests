@@ -18,7 +18,9 @@ test "a block of more trees than the window holds" {
   expect unpack(pack(model.text_of(trees), 1 << 20)) == model.standard_text_of(trees)
 }
 
-test "a sample must have a tree" { expect pack(each("", "\n", "[none]"), 10) fails NoTrees {} }
+test "a sample must have a tree" {
+  expect pack(each("", "\n", "[none]"), 10) fails NoTrees { end: none }
+}
 
 test "neither the order of children nor the size of the reads changes a byte" (
   seed: Int,

@@ -42,10 +42,10 @@ test "only trees whose lengths are mostly new are coded as rows" (seed: Int, is_
 fn encode_as_revision(changed_nodes: [u32]) -> Encoded {
   var parser = newick.Parser.new(), catalog = Catalog.new()
   var encoder = Encoder.new(helpers.short_run)
-  _ = parser.read("(((a:1,b:1):1,c:1):1,d:1);", edit catalog)
+  _ = helpers.parse(edit parser, "(((a:1,b:1):1,c:1):1,d:1);", edit catalog)
   encoder.put(parser.tree(), catalog)
   replaced = parser.tree().clades.filter(clade => changed_nodes.has(clade))
-  _ = parser.read("(((a:1,c:1):1,b:1):1,d:1);", edit catalog)
+  _ = helpers.parse(edit parser, "(((a:1,c:1):1,b:1):1,d:1);", edit catalog)
   encoder.put(
     Tree { ..parser.tree(), revision: Revision { nodes: changed_nodes, replaced } },
     catalog,

@@ -5,11 +5,10 @@ import ./block_encoder { Encoded, Encoder, RunSize }
 import ./decimals { Places }
 import ./files { Source }
 import ./newick
+import ./nexus { Next, Stage }
 import ./pieces { Position }
 import ./scanner { margin }
 import ./tree_reader { TreeReader }
-
-const byte_order_mark: [u8] = [0xef, 0xbb, 0xbf]
 
 // The reader's catalog saves work in later blocks, so it's kept until it has about this many words.
 const max_kept_words = 1 << 19
@@ -21,6 +20,7 @@ pub data PackedBlock {
   end: Size = 0,
   text_size: Size = 0,
   end_position: Position = Position {},  // This counts from the block's start.
+  end_stage: Stage = :opening,
   annotation_count: Int = 0,
   rounded_count: Int = 0,
 }
@@ -31,19 +31,19 @@ pub fn BlockPacker.new(read_size: Size, full_run: RunSize, places: Places?) -> B
   BlockPacker { reader: TreeReader.new(places), buffer: Buffer { read_size }, full_run, places }
 }
 
-// Replaces the block with the trees from `start` up to the first that ends at `limit` or later. A
-// bad tree's position counts from `start`. `is_first` says that the whole input begins there.
+// Replaces the block with the trees from `start`, up to the first command that ends at `limit` or
+// later. A bad tree's position counts from `start`.
 pub fn BlockPacker.pack(
   edit self,
   source: Source,
   start: Size,
   limit: Size,
-  is_first: Bool,
+  start_stage: Stage,
   edit block: PackedBlock,
 ) fails BadTree | io.Error {
-  text_start = if is_first { check_opening(source) } else { start }
+  text_start = if start_stage is :opening { start_of_text(source) } else { start }
   var encoder = Encoder.new(@full_run, @places is not none, block.encoded.rows.take())
-  var position = Position {}
+  var position = Position {}, stage = start_stage
   edit buffer = @buffer
   buffer.restart(text_start)
   var last_size = 0
@@ -52,27 +52,23 @@ pub fn BlockPacker.pack(
     blank_count = buffer.text().skip(0, newick.blanks)
     position = position.after(buffer.text()[..blank_count])
     buffer.at += blank_count
-    if @reader.scan(buffer.padded_text()) is some(size) {
+    var next = Next.tree
+    if @reader.scan(buffer.padded_text(), stage) is some(size) {
       position.column += size
       last_size = size
     } else {
-      while pieces.tree_end(buffer.text()) is none and buffer.read_more(source) {}
+      while not pieces.has_whole_command(buffer.text(), stage) and buffer.read_more(source) {}
       text = buffer.text()
-      parsed = @reader.parse(text) catch e {
+      (next, last_size) = @reader.parse(text, edit stage) catch e {
         fail BadTree { position: position.after(text[..e.offset]), problem: e.problem }
-      }
-
-      last_size = parsed else {
-        buffer.at += text.size
-        break
       }
 
       position = position.after(text[..last_size])
     }
 
-    encoder.put(@reader.tree(), @reader.catalog)
+    if next is :tree { encoder.put(@reader.tree(), @reader.catalog) }
     buffer.at += last_size
-    if buffer.offset() >= limit { break }
+    if next is :nothing or buffer.offset() >= limit { break }
   }
 
   block = PackedBlock {
@@ -80,6 +76,7 @@ pub fn BlockPacker.pack(
     end: buffer.offset(),
     text_size: buffer.offset() - text_start,
     end_position: position,
+    end_stage: stage,
     annotation_count: @reader.take_annotation_count(),
     rounded_count: @reader.take_rounded_count(),
   }
@@ -89,11 +86,9 @@ pub fn BlockPacker.pack(
 }
 
 // Returns where the text starts, after any byte order mark.
-fn check_opening(source: Source) -> Size {
-  opening = source.bytes(0, 128)
-  text = opening.strip_prefix(byte_order_mark) else opening[..]
-  if newick.is_nexus(text) { fail BadTree { position: Position {}, problem: :nexus } }
-  opening.size - text.size
+fn start_of_text(source: Source) -> Size {
+  mark = nexus.byte_order_mark
+  if source.bytes(0, mark.size) == mark { mark.size } else { 0 }
 }
 
 // Its unused text is `bytes[at..end]`, and the source's next byte is at `next`.

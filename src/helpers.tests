@@ -6,6 +6,7 @@ import ./decimals { Places }
 import ./files { Output }
 import ./frequencies
 import ./newick { Parser, SyntaxError }
+import ./nexus { Stage }
 import ./packing
 import ./shape_counts
 import ./tree_reader { TreeReader }
@@ -39,7 +40,8 @@ pub const short_run = RunSize { trees: 5, nodes: 1 }
 
 pub fn encode_block(text: [u8], full_run: RunSize = short_run) -> Encoded {
   var reader = TreeReader.new(), encoder = Encoder.new(full_run), at = 0
-  while reader.parse(text[at..]) is some(size) {
+  var stage = Stage.newick
+  while reader.parse(text[at..], edit stage) is (:tree, size) {
     encoder.put(reader.tree(), reader.catalog)
     at += size
   }
@@ -81,13 +83,17 @@ pub fn answer(query: Query, packed: archive.Archive) -> Text {
 pub data Sample { catalog: Catalog, trees: List<KeptTree>, annotation_count: Int }
 pub data KeptTree { clades: List<CladeId>, lengths: List<Int> }
 
+// Reads the first Newick tree, and returns where it ends, or none if there's only filler.
+pub fn parse(edit parser: Parser, text: [u8], edit catalog: Catalog) -> Size? fails SyntaxError {
+  var stage = Stage.newick
+  if stage.read(text, edit parser, edit catalog) is (:tree, size) { size } else { none }
+}
+
 // Reads all the trees with the plain parser, and counts their clades.
 pub fn read_sample(text: [u8]) -> Sample fails SyntaxError {
-  if newick.is_nexus(text) { fail SyntaxError { offset: 0, problem: :nexus } }
-
   var parser = Parser.new(), catalog = Catalog.new(), trees = List<KeptTree>(), at = 0
   loop {
-    size = parser.read(text[at..], edit catalog) catch e {
+    size = parse(edit parser, text[at..], edit catalog) catch e {
       fail SyntaxError { ..e, offset: at + e.offset }
     }
 

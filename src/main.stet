@@ -8,12 +8,13 @@ import ./decimals { Places }
 import ./files { Input, Output, SameFile }
 import ./frequencies
 import ./packing { NoTrees, Options, Totals }
+import ./pieces { Position }
 import ./range_coder { Damaged }
 import ./seal { WrongFormat }
 import ./shape_counts
 import ./unpacking
 
-// Packs large samples of rooted trees, in Newick format.
+// Packs large samples of rooted trees, in Newick or NEXUS format.
 type Command =
   | pack(Pack)     // compress trees
   | unpack(Files)  // give the trees back, with their children in the standard order
@@ -45,9 +46,8 @@ fn main() -> u8 {
   command = cli.read<Command>("treepack") catch e { return cli.report(e) }
   run(command) catch e {
     return match e {
-      BadTree(bad) =>
-        report(1, "line {bad.position.line}, column {bad.position.column}: {bad.problem.message()}")
-      NoTrees(_) => report(1, "the input has no trees")
+      BadTree(bad) => refuse_input(bad.position, bad.problem.message())
+      NoTrees(empty) => refuse_input(empty.end, "the input has no trees")
       WrongFormat(:not_packed) => report(1, "this isn't a file of packed trees")
       WrongFormat(:unknown_version(version)) => report(1, "can't read format version {version}")
       Damaged(_) => report(1, "the packed file is damaged or incomplete")
@@ -99,6 +99,11 @@ fn summary(totals: Totals) -> Text {
 
   if totals.rounded > 0 { text += "\nlengths rounded: {totals.rounded.with_commas()}" }
   text
+}
+
+fn refuse_input(position: Position?, message: Str) -> u8 {
+  at = position else return report(1, message)
+  report(1, "line {at.line}, column {at.column}: {message}")
 }
 
 fn report(exit_code: u8, message: Str) -> u8 {

@@ -14,7 +14,6 @@ pub const delimiters = ascii_set_where(c => is_control(c) or " ()[]':;,".has(c))
 pub data SyntaxError { offset: Int, problem: Problem }
 
 pub type Problem =
-  | nexus
   | unrooted
   | expected_name
   | expected_length
@@ -41,7 +40,6 @@ pub type Problem =
 
 pub fn Problem.message(self) -> Text {
   match self {
-    :nexus => "this is a NEXUS file, and only plain Newick trees can be packed"
     :unrooted => "this tree is marked as unrooted, and only rooted trees can be packed"
     :expected_name => "expected '(' or the name of a species"
     :expected_length => "expected ':' and a branch length"
@@ -66,10 +64,6 @@ pub fn Problem.message(self) -> Text {
   }
 }
 
-pub fn is_nexus(start: [u8]) -> Bool {
-  start.first_items(64).words().first() is some(word) and word.equals_no_case_ascii("#NEXUS")
-}
-
 // Its lists are used again for each tree. The stacks are explicit, so a tree may be of any depth.
 pub type Parser {
   pub readonly places: Places?,
@@ -86,16 +80,6 @@ pub type Parser {
 
 // Without places, lengths have to be integers.
 pub fn Parser.new(places: Places? = none) -> Parser { Parser { places } }
-
-// Reads the first tree, and returns where it ends, or none if there are only blanks and comments.
-pub fn Parser.read(edit self, text: [u8], edit catalog: Catalog) -> Size? fails SyntaxError {
-  var input = Input { text }
-  input.skip_to_tree()
-  has_tree = input.at < text.size
-  if has_tree { @read_tree(edit input, Table.new(), edit catalog) }
-  @annotation_count += input.annotation_count
-  if has_tree { input.at } else { none }
-}
 
 pub fn Parser.tree(self) -> Tree { Tree { clades: @clades, lengths: @lengths, forks: @forks } }
 

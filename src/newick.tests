@@ -33,7 +33,6 @@ fn refusal(text: Str) -> (Int, Problem)? {
 }
 
 test refusal {
-  "#NEXUS\nbegin trees;"   => (0, :nexus)
   "a;[x] [&u][&U](a,b);"   => (6, :unrooted)
   "(a:1,);"                => (5, :expected_name)
   "('':1,b:1);"            => (1, :expected_name)

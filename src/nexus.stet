@@ -8,7 +8,8 @@
 //
 // A *command* ends with a semicolon, as each tree of a Newick file does. So either kind of input
 // can be cut after any command, and read on from there, given its *stage*.
-import ./newick { Input, SyntaxError }
+import ./catalog { Catalog }
+import ./newick { Input, Parser, SyntaxError }
 import ./translation { Table }
 
 // What the commands so far mean for the next one.
@@ -20,10 +21,40 @@ pub type Stage =
   | before_table  // The trees block has just begun.
   | trees(Frozen<Table>)
 
+pub const byte_order_mark: [u8] = [0xef, 0xbb, 0xbf]
+
 pub type Next = tree | other_command | nothing
 
+// Reads the first command, or else the blanks and comments that end the input, and returns its
+// size.
+pub fn Stage.read(edit self, text: [u8], edit parser: Parser, edit catalog: Catalog) -> (Next, Size)
+    fails SyntaxError {
+  var input = Input { text }
+  next = @advance(edit input)
+  if next is :tree {
+    if self is :trees(keys) {
+      parser.read_tree(edit input, keys.value, edit catalog)
+    } else {
+      parser.read_tree(edit input, Table.new(), edit catalog)
+    }
+  }
+
+  parser.annotation_count += input.annotation_count
+  (next, input.at)
+}
+
+// Follows a whole command without reading its tree. A mistake is left for `read` to find, and what
+// comes after it is taken for Newick, since it will never be packed.
+pub fn Stage.pass(edit self, command: [u8]) {
+  if self is :newick { return }
+
+  has_mark = self is :opening and command.starts_with(byte_order_mark)
+  var input = Input { text: command, at: if has_mark { byte_order_mark.size } else { 0 } }
+  _ = @advance(edit input) catch _ { self = :newick }
+}
+
 // Reads the next command, but stops where its tree starts if it has one.
-pub fn Stage.advance(edit self, edit input: Input) -> Next fails SyntaxError {
+fn Stage.advance(edit self, edit input: Input) -> Next fails SyntaxError {
   input.skip_to_tree()
   if self is :opening {
     self = if eat_header(edit input) { :between_blocks(false) } else { :newick }

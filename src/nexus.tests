@@ -1,22 +1,21 @@
-import ./catalog { Catalog }
-import ./newick { Parser, Problem }
+import ./newick { Problem }
 
 // Lists the species of each tree, in the order that they're written.
 fn species(text: Str) -> List<Text> fails SyntaxError {
   var stage = Stage.opening, parser = Parser.new(), catalog = Catalog.new()
   var found = List<Text>(), at = 0
   loop {
-    var input = Input { text: text.bytes, at }
-    next = stage.advance(edit input)
+    (next, size) = stage.read(text.bytes[at..], edit parser, edit catalog) catch e {
+      fail SyntaxError { ..e, offset: at + e.offset }
+    }
+
     if next is :nothing { return found }
     if next is :tree {
-      keys = if stage is :trees(given) { given } else { Frozen.of(Table.new()) }
-      parser.read_tree(edit input, keys.value, edit catalog)
       tips = parser.tree().clades.filter(clade => catalog.clades[clade].size == 1)
       found.push(tips.map(tip => catalog.first_name(tip).utf8_lossy()).join(" "))
     }
 
-    at = input.at
+    at += size
   }
 }
 

@@ -1,7 +1,8 @@
 // Packs a sample on all cores.
 //
-// A block ends with the first tree that reaches the next multiple of the block size in the input.
-// So the packed bytes don't depend on the number of cores, or on whether the input is a pipe.
+// A block ends with the first command (see nexus) that reaches the next multiple of the block size
+// in the input. So the packed bytes don't depend on the number of cores, or on whether the input is
+// a pipe.
 import io
 import ./archive { Writer }
 import ./block_encoder { RunSize }
@@ -9,6 +10,7 @@ import ./block_packer { BadTree, BlockPacker, PackedBlock }
 import ./conveyor
 import ./decimals { Places }
 import ./files { Input, Output, Source }
+import ./nexus { Stage }
 import ./pieces { Position, Splitter }
 
 pub data Options {
@@ -32,13 +34,15 @@ pub data Totals {
   packed_size: Int = 0,
 }
 
-// The input has nothing but blanks and comments.
-pub data NoTrees {}
+pub data NoTrees {
+  end: Position? = none,  // Where the input ends, if it's NEXUS.
+}
 
 data Tray {
   number: Size = 0,
-  piece: List<u8> = [],  // The block's text, if the input has to be read in order.
-  start: Size? = none,   // Where the block starts in the file or the piece, if it was packed.
+  piece: List<u8> = [],     // The block's text, if the input has to be read in order.
+  start: Size? = none,      // Where the block starts in the file or the piece, if it was packed.
+  stage: Stage = :opening,  // The stage that it was taken to start at.
   block: PackedBlock = PackedBlock {},
 }
 
@@ -61,13 +65,15 @@ pub fn pack(take input: Input, options: Options, output: Output, report: concurr
 
 pub fn pack_file(file: Source, options: Options, output: Output, report: concurrent fn(Totals)) {
   block_count = file.size().ceil_div(options.block)
+  usual_stage = guess_stage(file, options)
   with Trays = conveyor.new<Tray>() {
     conveyor.with_workers(
       Trays,
       block_count,
       () => options.new_packer(),
       (edit packer, edit tray) => {
-        tray.start = guess_start(file, tray.number * options.block, options)
+        tray.stage = if tray.number == 0 { :opening } else { usual_stage }
+        tray.start = guess_start(file, tray.number * options.block, tray.stage, options)
         try_to_pack(file, (tray.number + 1) * options.block, options, edit packer, edit tray)
       },
       () => {
@@ -122,6 +128,7 @@ fn pack_stream(options: Options, output: Output, report: concurrent fn(Totals)) 
             0,
             (number, edit tray) => {
               tray.number = number
+              tray.stage = splitter.stage
               splitter.next(edit tray.piece, (edit text) => files.read_more(edit reader, edit text))
             },
             (edit tray) => {
@@ -142,15 +149,32 @@ fn pack_stream(options: Options, output: Output, report: concurrent fn(Totals)) 
 
 fn Options.new_packer(self) -> BlockPacker { BlockPacker.new(@read, @run, @places) }
 
+// Returns the stage of the file's trees, which nearly every block starts at.
+fn guess_stage(file: Source, options: Options) -> Stage {
+  var splitter = Splitter.new(options.read), piece = List<u8>(), at = 0
+  while splitter.stage is not :newick | :trees(_) {
+    has_piece = splitter.next(edit piece, (edit text) => {
+      more = file.bytes(at, options.read)
+      text.extend(more)
+      at += more.size
+      more.size > 0
+    })
+
+    if not has_piece { break }
+  }
+
+  splitter.stage
+}
+
 // Returns where the first tree to reach this offset ends. That's a guess, since a comment might
 // have opened on an earlier line, and it's none if the tree seems to be longer than a block.
-fn guess_start(file: Source, offset: Size, options: Options) -> Size? {
+fn guess_start(file: Source, offset: Size, stage: Stage, options: Options) -> Size? {
   if offset == 0 { return 0 }
 
   look_back = min(offset - 1, options.read / 8)
-  var context = pieces.context_after(file.bytes(offset - 1 - look_back, look_back))
+  var context = pieces.context_after(file.bytes(offset - 1 - look_back, look_back), stage)
   for at in offset - 1..min(offset + options.block, file.size()) by 4096 {
-    if pieces.find_tree_end(file.bytes(at, 4096), edit context) is some(size) { return at + size }
+    if pieces.find_end(file.bytes(at, 4096), stage, edit context) is some(size) { return at + size }
   }
 
   none
@@ -167,17 +191,23 @@ fn try_to_pack(
   start = tray.start else return
   if start >= limit { return }
 
-  packer.pack(source, start, limit, tray.number == 0, edit tray.block) catch BadTree(_) {
+  packer.pack(source, start, limit, tray.stage, edit tray.block) catch BadTree(_) {
     tray.start = none
     packer = options.new_packer()
   }
 }
 
-type Progress { writer: Writer, position: Position = Position {}, totals: Totals = Totals {} }
+type Progress {
+  writer: Writer,
+  position: Position = Position {},
+  stage: Stage = :opening,
+  totals: Totals = Totals {},
+}
 
 fn Progress.new(options: Options) -> Progress { Progress { writer: Writer.new(options.places) } }
 
-// Writes the tray's block, after packing it again if it doesn't begin at `start`.
+// Writes the tray's block, after packing it again if it doesn't begin at `start`, or at the stage
+// that has been reached.
 fn Progress.add(
   edit self,
   source: Source,
@@ -187,15 +217,16 @@ fn Progress.add(
   edit tray: Tray,
   write: fn([u8]) fails io.Error,
 ) {
-  if tray.start != start {
+  if tray.start != start or tray.stage != @stage {
     var packer = options.new_packer()
-    packer.pack(source, start, limit, tray.number == 0, edit tray.block) catch BadTree(bad) {
+    packer.pack(source, start, limit, @stage, edit tray.block) catch BadTree(bad) {
       fail BadTree { ..bad, position: @position.then(bad.position) }
     }
   }
 
   @writer.add(tray.block.encoded, write)
   @position = @position.then(tray.block.end_position)
+  @stage = tray.block.end_stage
   @totals.trees += tray.block.encoded.tree_count
   @totals.annotations += tray.block.annotation_count
   @totals.rounded += tray.block.rounded_count
@@ -204,7 +235,9 @@ fn Progress.add(
 
 fn Progress.finish(edit self, write: fn([u8]) fails io.Error) {
   // The writer holds its header back until the first tree, so nothing has been written.
-  if @totals.trees == 0 { fail NoTrees {} }
+  if @totals.trees == 0 {
+    fail NoTrees { end: if @stage is :opening | :newick { none } else { @position } }
+  }
 
   @writer.finish(write)
   @totals.species = @writer.catalog.species_count()

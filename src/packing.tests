@@ -72,10 +72,9 @@ test "a byte order mark is dropped" {
   }
 }
 
-test "a NEXUS file is named as such" {
-  expect helpers.pack("#NEXUS\nbegin trees;", each(3, 100)) fails BadTree {
-    position: Position { line: 1, column: 1 },
-    problem: :nexus,
+test "a NEXUS file with no trees is refused where it ends" {
+  expect helpers.pack("#NEXUS\nbegin trees;\n[\n] ", each(3, 100)) fails NoTrees {
+    end: some(Position { line: 4, column: 3 }),
   }
 }
 

@@ -1,4 +1,6 @@
-// Cuts a stream of Newick text into pieces of whole trees, which can then be parsed side by side.
+// Cuts a stream of text into pieces of whole commands (see nexus), which can then be parsed side by
+// side.
+import ./nexus { Stage }
 
 // Columns count bytes.
 pub data Position { line: Int = 1, column: Int = 1 }
@@ -14,18 +16,24 @@ pub fn Position.then(self, relative: Position) -> Position {
   Position { line: @line + relative.line - 1, column }
 }
 
-// A semicolon ends a tree only where it's outside quotes and comments.
+// A semicolon ends a command only where it's outside quotes and comments.
 pub type Context = tree | quote | comment
 
 const special_in_tree = ascii_set(";'[")
 
 // The parser refuses a quote that's still open at a line break. Ending it there keeps one stray
-// apostrophe from drawing the rest of the input into memory.
+// apostrophe from drawing the rest of the input into memory. But in a NEXUS block that's passed
+// over, a quote may have line breaks.
 const special_in_quote = ascii_set("'\n")
 
-pub type Splitter { piece_size: Size, pending: List<u8> = [], offset: Size = 0 }
+pub type Splitter {
+  piece_size: Size,
+  pending: List<u8> = [],
+  offset: Size = 0,
+  pub readonly stage: Stage = :opening,  // Where the next piece starts.
+}
 
-// Each piece ends with the first tree that reaches the next multiple of this size.
+// Each piece ends with the first command that reaches the next multiple of this size.
 pub fn Splitter.new(piece_size: Size) -> Splitter { Splitter { piece_size } }
 
 // Replaces the text with the next piece, or returns false if there's none. `read_more` appends some
@@ -38,10 +46,12 @@ pub fn Splitter.next<E>(
   text.clear()
   text.reserve_exact(@piece_size + @piece_size / 16)
   text.extend(@pending)
-  var scanned = 0, context = Context.tree
+  var start = 0, scanned = 0, context = Context.tree
   loop {
-    if find_tree_end(text[scanned..], edit context) is some(size) {
+    if find_end(text[scanned..], @stage, edit context) is some(size) {
       scanned += size
+      @stage.pass(text[start..scanned])
+      start = scanned
       if scanned >= @piece_size - @offset % @piece_size { break }
     } else {
       scanned = text.size
@@ -55,23 +65,24 @@ pub fn Splitter.next<E>(
 }
 
 // Returns the context at the end of a text, if its last line starts outside any comment.
-pub fn context_after(text: [u8]) -> Context {
+pub fn context_after(text: [u8], stage: Stage) -> Context {
   var context = Context.tree, at = text.find_last('\n') else 0
-  while find_tree_end(text[at..], edit context) is some(size) { at += size }
+  while find_end(text[at..], stage, edit context) is some(size) { at += size }
   context
 }
 
-pub fn tree_end(text: [u8]) -> Size? {
+pub fn has_whole_command(text: [u8], stage: Stage) -> Bool {
   var context = Context.tree
-  find_tree_end(text, edit context)
+  find_end(text, stage, edit context) is not none
 }
 
-// Returns the offset just past the first semicolon that ends a tree.
-pub fn find_tree_end(text: [u8], edit context: Context) -> Size? {
+// Returns the offset just past the first semicolon that ends a command.
+pub fn find_end(text: [u8], stage: Stage, edit context: Context) -> Size? {
   var at = 0
   loop {
     at += try match context {
       :tree => text[at..].find_in(special_in_tree)
+      :quote if stage is :other_block(_) => text[at..].find('\'')
       :quote => text[at..].find_in(special_in_quote)
       :comment => text[at..].find(']')
     }

@@ -1,4 +1,5 @@
 import random
+import ./helpers
 import ./model
 
 // A scanner and a parser that share a catalog, so that they give the same ids.
@@ -13,7 +14,7 @@ fn Pair.scans(edit self, text: [u8]) -> Bool {
     (@scanner.clades[..@scanner.node_count].list(), @scanner.lengths[..@scanner.node_count].list())
   scanned = @scanner.read(padded, edit @catalog)
   var parser = newick.Parser.new()
-  parsed = parser.read(padded, edit @catalog) catch _ { none }
+  parsed = helpers.parse(edit parser, padded, edit @catalog) catch _ { none }
   if scanned is none { return false }
 
   (ours, theirs) = (@scanner.tree(), parser.tree())

@@ -2,6 +2,7 @@
 import ./catalog { Catalog, Tree }
 import ./decimals { Places }
 import ./newick { Parser, SyntaxError }
+import ./nexus { Next, Stage }
 import ./scanner { Scanner }
 
 pub type TreeReader {
@@ -16,17 +17,18 @@ pub fn TreeReader.new(places: Places? = none) -> TreeReader {
 }
 
 // Reads the tree that starts the text and returns its size, if the scanner can. It only reads
-// integers.
-pub fn TreeReader.scan(edit self, text: [u8]) -> Size? {
-  if @parser.places is not none { return none }
+// Newick, with integers.
+pub fn TreeReader.scan(edit self, text: [u8], stage: Stage) -> Size? {
+  if stage is not :newick or @parser.places is not none { return none }
   @was_scanned = true
   @scanner.read(text, edit @catalog)
 }
 
-// Reads the first tree, and returns where it ends, or none if there are only blanks and comments.
-pub fn TreeReader.parse(edit self, text: [u8]) -> Size? fails SyntaxError {
+// Reads whatever comes first, and returns where it ends.
+pub fn TreeReader.parse(edit self, text: [u8], edit stage: Stage) -> (Next, Size)
+    fails SyntaxError {
   @was_scanned = false
-  @parser.read(text, edit @catalog)
+  stage.read(text, edit @parser, edit @catalog)
 }
 
 pub fn TreeReader.tree(self) -> Tree {
