@@ -233,6 +233,43 @@ pub fn Node.jittered(self, edit rng: random.Rng, most: Int) -> Node {
   }
 }
 
+// Blocks that look as if they ended early, or had trees.
+const other_blocks: List<Text> = [
+  "",
+  "begin taxa; taxlabels a 'it''s; end;' end; end;",
+  "BEGIN notes; text 'one;\n[two;\nend; begin trees; tree t = z;' [';\nend;]; tree t = z; END;",
+]
+
+// Writes the trees in NEXUS. Its table is in any order, and has a name that no tree uses. The keys
+// are numbers, or else the names of other species.
+pub fn nexus_of(trees: [Node], places: Int, edit rng: random.Rng) -> Text {
+  var names = Set.of(trees.flat_map(tree => tree.species()) + ["unused"]).keys()
+  rng.shuffle(edit names)
+  var keys = if rng.chance(0.3) { copy names } else { List.filled_by(names.size, i => "{i}") }
+  rng.shuffle(edit keys)
+
+  has_table = rng.chance(0.8)
+  var words: List<Text> = ["#NEXUS", other_blocks[rng.below(3)], "Begin", "trees", ";"]
+  var tips = Map<Text, Text>()
+  for i, name in names {
+    is_keyed = has_table and (keys.has(name) or rng.chance(0.9))
+    tips[name] = if is_keyed { keys[i] } else { name }
+    if has_table {
+      words += [if i == 0 { "Translate" } else { "," }, spelled(keys[i]), spelled(name)]
+    }
+  }
+
+  if has_table { words.push(";") }
+  for tree in trees {
+    label = if rng.chance(0.8) { "STATE_0" } else { "'; ='" }
+    words += ["tree", label, "=", tree.renamed(tips).newick(places), ";"]
+  }
+
+  if rng.chance(0.7) { words += ["End", ";", other_blocks[rng.below(3)]] }
+  fillers = [" ", " ", "\r\n", "[&R]", "[;\ntree t = z;\nit's]"]
+  words.map(word => word + fillers[rng.below(fillers.size)]).join("")
+}
+
 // What an input is made of, and what each part comes back as.
 pub table Part    | text: Str                     | unpacked: Str {
   blanks          | " \t"                         | ""

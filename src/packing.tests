@@ -1,6 +1,8 @@
 import random
+import system { FakeStdin }
 import ./helpers { answer, open }
 import ./model
+import ./newick
 
 fn repack(text: [u8], block_size: Size, read_size: Size) -> Text {
   answer(:unpack, open(helpers.pack(text, block_size, read_size)))
@@ -113,4 +115,90 @@ test "whether an input is refused doesn't depend on how it's cut" (input: model.
 test "any two parts are judged rightly once the scanner has taken over" {
   parts: List<model.Part> = [:tree, :tree, each(model.Part.all), each(model.Part.all), :tree]
   expect_verdict(model.Input { has_byte_order_mark: false, parts })
+}
+
+fn small_options(block_size: u16, places: Places?) -> Options {
+  Options { places, block: 1 + Int(block_size) % 700, read: 1 + Int(block_size) % 90 }
+}
+
+fn pack_piped(text: [u8], options: Options) -> List<u8> {
+  var printed = helpers.Printed {}
+  with Stdin = FakeStdin { input: text }, Stdout = edit printed {
+    pack(:stream(io.stdin()), options, Output {}, _ => {})
+  }
+
+  printed.bytes
+}
+
+test "NEXUS gives the same answers as Newick does, whatever its table and however it's cut" (
+  seed: Int,
+  search: model.Search,
+  places: Places?,
+  block_size: u16,
+) {
+  var rng = random.new(seed)
+  trees = model.with_confusing_names(
+    model.search_sample(seed, 5, 5, search) + model.sample(seed, 4, 3),
+    seed,
+  )
+  text =
+    (if rng.chance(0.2) { "\u{feff}" } else { "" }) + model.nexus_of(trees, places else 0, edit rng)
+  file = helpers.pack_with(text, small_options(block_size, places))
+  expect pack_piped(text, small_options(block_size, places)) == file
+  expect answer(:unpack, open(file)) == model.standard_text_of(trees, places else 0)
+
+  plain = helpers.pack_with(model.text_of(trees, places else 0), Options { places })
+  for query in helpers.Query.all {
+    expect answer(query, open(file)) == answer(query, open(plain))
+  }
+
+  expect helpers.pack_with(text, Options { places }) == plain
+}
+
+// Returns the trees, or else the refusal.
+fn outcome_of(text: [u8], options: Options, is_piped: Bool) -> Text {
+  file = (if is_piped {
+    pack_piped(text, options)
+  } else {
+    helpers.pack_with(text, options)
+  }) catch e {
+    return match e {
+      NoTrees(empty) => "no trees by {empty.end else Position {}}"
+      BadTree(bad) => "{bad.position}: {bad.problem.message()}"
+      else => fail e
+    }
+  }
+
+  answer(:unpack, open(file))
+}
+
+test "a spoiled NEXUS file has the same trees or the same refusal, however it's cut" (
+  seed: Int,
+  block_size: u16,
+) {
+  var rng = random.new(seed)
+  var text = model.nexus_of(model.sample(seed, 3, 4), 1, edit rng).into_bytes()
+  insertions = ["'", "[", "]", ";", "\n", "[&U]", ";end;", ";end;begin trees;", ";end;begin x;"]
+  at = rng.below(text.size)
+  match rng.below(5) {
+    0 => text.truncate(at)
+    1 => text.remove(at)
+    else => text = concat([text[..at], insertions[rng.below(insertions.size)], text[at..]])
+  }
+
+  whole = outcome_of(text, Options { places: 1 }, false)
+  expect outcome_of(text, small_options(block_size, 1), false) == whole
+  expect outcome_of(text, small_options(block_size, 1), true) == whole
+}
+
+test "what follows the trees block is never taken for more of it, wherever a block starts" {
+  start = "#NEXUS begin trees;tree t=a;tree t=b;end;\n"
+  options = Options { block: each(1..50), read: 9 }
+  for is_piped in [false, true] {
+    expect outcome_of("{start}begin x;tree t=c;tree t=d;end;", options, is_piped) == "a;\nb;\n"
+    expect outcome_of("{start}tree t=c;", options, is_piped)
+      == "{Position { line: 2, column: 1 }}: {newick.Problem.outside_blocks.message()}"
+    expect outcome_of("{start} begin trees;tree t=c;", options, is_piped)
+      == "{Position { line: 2, column: 2 }}: {newick.Problem.second_trees_block.message()}"
+  }
 }

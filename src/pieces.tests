@@ -23,3 +23,9 @@ test "pieces end only where trees do, however the input arrives" {
 test "a stray apostrophe doesn't swallow the later trees" {
   expect split("it's;\nb;\nc;", 1, 100) == [("it's;\nb;", 1, 1), ("\nc;", 2, 3)]
 }
+
+test "a quote runs over line breaks only in a NEXUS block that's passed over" {
+  expect split("#NEXUS begin a;'b\n;[';end;begin trees;tree t=it's;\nb;c;", 1, each(1, 100))
+      .map(piece => piece.0)
+    == ["#NEXUS begin a;", "'b\n;[';", "end;", "begin trees;", "tree t=it's;\nb;", "c;"]
+}
