@@ -9,7 +9,7 @@ pub spec fn are_in_order(forks: [Fork]) -> Bool {
   }
 }
 
-spec fn age_at(forks: [Fork], ages: [Int], node: Int) -> Int {
+pub spec fn age_at(forks: [Fork], ages: [Int], node: Int) -> Int {
   if forks.find_where(fork => fork.node == node) is some(i) { ages.get(i) else 0 } else { 0 }
 }
 

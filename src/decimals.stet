@@ -1,6 +1,8 @@
 // Reads and prints decimal lengths. Everywhere else a length is an integer, which counts *units* of
 // its last place. No float is involved, so a length is rounded just once.
 
+part proofs/decimals
+
 pub type Places = Int where 0 <= it <= 18
 
 pub type Refusal = not_a_number | too_large
@@ -48,7 +50,17 @@ fn read_exponent(text: [u8]) -> Int? {
 // Rounds the digits times 10^exponent to an integer, with a half going away from zero. Returns none
 // if that doesn't fit.
 fn round(is_negative: Bool, digits: [u8], exponent: Int) -> Rounded? {
+  proved require are_digits(digits)
+  claim (result is none)
+    == not Int.min_value() <= nearest(is_negative, digits, exponent) <= Int.max_value()
+  claim if result is some(rounded) {
+    rounded.units == nearest(is_negative, digits, exponent)
+      and rounded.is_changed == not is_whole(digits, exponent)
+  }
+
   kept = (digits.size + exponent).clamp(0, digits.size)
+  proof one_digit_decides(digits, exponent, kept)
+  proof large_powers_never_fit(exponent)
   var magnitude = i128(if kept == 0 { 0 } else { try digits[..kept].parse_digits_u64(10) })
   if exponent > 0 and magnitude > 0 {
     if exponent > 18 { return none }

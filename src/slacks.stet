@@ -5,11 +5,30 @@
 // The ancestor's *slack* is how much longer the way through its other child is.
 //
 // A row's slacks are a bit for whether any isn't 0, and if so, a number for each.
+import ./ages { age_at, are_in_order }
 import ./bit_stream { Reader, Scale, Writer }
 import ./catalog { Catalog, CladeId, Fork }
 import ./outline { Outline }
 import ./prediction { from_code, to_code }
 import ./range_coder { Damaged }
+
+// Whether the branch to each of a fork's children is as long as the fork is older than it, once the
+// slack is added for the child that isn't the lesser.
+spec fn give_lengths(
+  found_ages: [Int],
+  slacks: [Int],
+  forks: [Fork],
+  is_first_lesser: [Bool],
+  lengths: [Int],
+) -> Bool {
+  every i, fork in forks {
+    (first, last) = (Int(fork.first_child), fork.node - 1)
+    (lesser, other) = if is_first_lesser.get(i) == true { (first, last) } else { (last, first) }
+    age = found_ages.get(i) else 0
+    lengths.get(lesser) == age -% age_at(forks, found_ages, lesser)
+      and lengths.get(other) == age -% age_at(forks, found_ages, other) +% (slacks.get(i) else 0)
+  }
+}
 
 // Finds the age and the slack of each fork of a binary tree. `reach` starts with each node's
 // length, and ends with how far the top of its branch is above the tip that it's measured from.
@@ -21,8 +40,37 @@ pub fn find(
   edit slacks: [Int],
 ) {
   require found_ages.size == forks.size, slacks.size == forks.size
+  claim if are_in_order(forks) {
+    give_lengths(found_ages, slacks, forks, is_first_lesser, old reach)
+  }
 
   for i, fork in forks {
+    invariant if are_in_order(forks) {
+      every node, top in reach {
+        top
+          == (old reach)[node]
+            +% if i < forks.size and node >= forks[i].node {
+              0
+            } else {
+              age_at(forks, found_ages, node)
+            }
+      }
+    }
+
+    invariant if are_in_order(forks) {
+      every done in 0..i {
+        (left, right) = (Int(forks[done].first_child), forks[done].node - 1)
+        (lesser, greater) = if is_first_lesser.get(done) == true {
+          (left, right)
+        } else {
+          (right, left)
+        }
+
+        reach.get(lesser) == found_ages[done]
+          and reach.get(greater) == found_ages[done] +% slacks[done]
+      }
+    }
+
     (first, last) = (reach[fork.first_child], reach[fork.node - 1])
     (age, other) = if is_first_lesser[i] { (first, last) } else { (last, first) }
     reach[fork.node] = reach[fork.node] +% age
