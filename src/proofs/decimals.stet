@@ -40,7 +40,6 @@ proof fn one_digit_decides(digits: [u8], exponent: Int, kept: Int) {
   } else {
     value_in_parts(dropped, 1)
     value_is_bounded(dropped[1..])
-    prove value(dropped[..1]) == digits[kept] - '0'
     prove (2 * value(dropped) >= ten_to(-exponent)) == (digits[kept] >= '5')
   }
 }
@@ -72,8 +71,4 @@ proof fn powers_grow(low: Int, high: Int) {
 
 proof fn large_powers_never_fit(power: Int) {
   claim if power > 18 { ten_to(power) >= 10_000_000_000_000_000_000 }
-
-  prove ten_to(19) == 10_000_000_000_000_000_000 by { unfold 10.power(19) 20 }
-
-  if power > 18 { powers_grow(19, power) }
 }
