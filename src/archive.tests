@@ -108,6 +108,37 @@ test "a file that version 2 wrote still gives its trees" {
   expect helpers.pack_with(version2_trees, Options {}) == version2_file
 }
 
+const version3_trees: [u8] = embed "../test/golden/version3.nwk"
+const version3_file: [u8] = embed "../test/golden/version3.tpak"
+
+test "a file that version 3 wrote still gives its trees" {
+  expect unpack(version3_file).bytes == version3_trees
+  expect helpers.pack_with(version3_trees, Options { places: 3 }) == version3_file
+}
+
+test "a forged file with over 18 places is refused" {
+  var forged = copy version3_file[..version3_file.size - seal.checksum_size]
+  forged[seal.header_size] = 19
+  forged.put_le32(crc.crc32(0, forged))
+  expect helpers.open(forged) fails Damaged {}
+}
+
+test "a forged run of rough ages is refused, or else gives well-formed trees" {
+  text = List
+    .filled_by(6, i => "((a:{100 * i},b:{100 * i + i % 3}):{50 + i},c:{101 * i + 49});")
+    .join("")
+  file = pack(text + "(a:90,(b:8,c:9):81);", 1000, places: 0)
+  for at in seal.header_size..file.size - seal.checksum_size {
+    for bit in 0..8 {
+      var forged = copy file[..file.size - seal.checksum_size]
+      forged[at] ^= u8(1) << bit
+      forged.put_le32(crc.crc32(0, forged))
+      trees = unpack(forged) catch Damaged {} { continue }
+      expect unpack(pack(trees, 1000, places: helpers.open(forged).places)) == trees
+    }
+  }
+}
+
 const version1_empty: [u8] = embed "../test/golden/version1_empty.tpak"
 const version2_empty: [u8] = embed "../test/golden/version2_empty.tpak"
 
