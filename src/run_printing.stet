@@ -121,6 +121,7 @@ fn RunPrinter.print_rows(edit self, run: Run, halves: [u8], edit page: Page) fai
       if run.kind is :rough_ages {
         @slack_row.grow_to(@rows.roster.members.size, 0)
         edit row = @slack_row[..@rows.roster.members.size]
+        if row.is_empty() { fail Damaged {} }
         slacks.read(edit first, edit slack_scale, edit row[root_length_place + 1..])
         slacks.restore(clade => row[@slots[clade]], outline, catalog, edit @siblings, edit lengths)
       }

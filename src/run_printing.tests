@@ -70,3 +70,21 @@ test "tips that are level only because their sums wrap" {
 
   expect_round_trip(trees)
 }
+
+test "a forged run of rough ages that leaves no place for the root's length is refused" {
+  catalog = helpers.read_sample("(a:1,b:1);").catalog
+  sorted = catalog_coding.decode(catalog_coding.encode(catalog), 1)
+
+  // Its first member is the ancestor, and not a species, and its one tree drops that.
+  run = Run {
+    kind: :rough_ages,
+    clades: Frozen.of([u32(2), 0].list()),
+    start: [0, 1],
+    steps: [Step { turnover_end: 1 }],
+    turnovers: [0],
+    half_sizes: [1, 0],
+  }
+
+  var printer = RunPrinter.new(sorted.catalog, 0), page = Page {}
+  expect printer.print(run, [0], edit page) fails Damaged {}
+}
