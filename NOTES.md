@@ -4,6 +4,9 @@
 - Should comments nest in NEXUS, and should double quotes count as quotes there? The standard has
   nested comments, and FigTree writes double quotes. For now both are as in Newick: a comment ends at
   its first `]`, and only `'` quotes.
+- Is the bound of a quarter meant for very coarse lengths too? Rounding's own errors take about a bit
+  for each ancestor, so it's missed where a level sample takes under about 5 bits for each, as when
+  branches are just a few units long. The lengths are kept exact.
 
 ## Rules that must always hold
 1. Every tree comes back, in its place, with the same groups and the same branch lengths. With
@@ -62,8 +65,8 @@
 - Where most lengths are new and a binary tree's tips are all level, each clade's age is predicted
   from its earlier ages, and the lengths follow. Where most lengths are new, dated or not, a clade's
   past goes back only to the start of a run of about 40,000 branches.
-- With `--places`, so it is where the tips are only nearly level. Such a sample packs at most a quarter
-  larger than if they were level, and no length is adjusted for that.
+- With `--places`, ages are predicted where the tips are only nearly level too. Such a sample packs at
+  most a quarter larger than if they were level (but see the open question), and no length is adjusted.
 - `clades` reads only the catalog, so it doesn't check its counts against the trees. It refuses as
   damaged a file that has clades but no trees.
 - `clades` lists the commonest first, then the largest, then by first name, and then by first

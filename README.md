@@ -1,11 +1,10 @@
 # treepack
 
-Compresses large samples of evolutionary trees. It reads rooted Newick trees with integer branch
-lengths, and stores each distinct clade (a group of species under one ancestor) once. Each tree is
-coded as the clades dropped and added against a recent tree, and each length against the same
-clade's past. Where all of a binary tree's tips are at the present, its lengths are coded as the ages
-of its clades, which are half as many. The packed file gives exact clade counts without rebuilding a
-tree.
+Compresses large samples of evolutionary trees. It reads rooted trees in Newick or NEXUS, and stores
+each distinct clade (a group of species under one ancestor) once. Each tree is coded as the clades
+dropped and added against a recent tree, and each length against the same clade's past. Where all of a
+binary tree's tips are at the present, its lengths are coded as the ages of its clades, which are half
+as many. The packed file gives exact clade counts without rebuilding a tree.
 
 ## Use
 
@@ -27,15 +26,27 @@ tree.
     3	0.750000	(Aye_aye,(((Indri,Sifaka),Ring_tail),Mouse_lemur));
     1	0.250000	(Aye_aye,(((Indri,Sifaka),Mouse_lemur),Ring_tail));
 
-Each command reads a file or standard input, and writes to `-o FILE` or standard output. It exits
-with 1 for a bad tree, an input with no trees or a bad packed file, and with 2 for a wrong command
-line, a file that it can't read or write, or an input that changes while it's read. A tree
+Branch lengths are integers, unless `pack` is given `--places N`, for N from 0 to 18. It then takes
+decimals, and rounds each to N places, with a half going away from zero. So a file from BEAST or
+MrBayes is packed as it comes, and comes back as Newick, under the species' full names:
+
+    $ tmp/treepack pack --places 2 demo/lemurs.trees -o tmp/beast.tpak
+    2 trees, 3 species, 5 clades: 244 -> 79 bytes
+    comments and labels of ancestors left out: 7
+    lengths rounded: 3
+
+    $ tmp/treepack unpack tmp/beast.tpak | head -n 1
+    (Aye_aye:55.00,(Indri:20.15,Sifaka:20.15):34.86);
+
+Each command reads a file or standard input, and writes to `-o FILE` or standard output. It exits with
+1 for a bad tree, bad NEXUS, an input with no trees or a bad packed file, and with 2 for a wrong
+command line, a file that it can't read or write, or an input that changes while it's read. A tree
 that's marked as unrooted, by `[&U]` or `[&u]` ahead of it, is a bad tree.
 
-Children come back ordered by the first of their species' names. Comments and the labels of
+Children come back ordered by the first of their species' names. Comments and the labels of trees and
 ancestors don't come back. [NOTES.md](NOTES.md) says just what's accepted, and the file format is
-described from the top of [src/archive.stet](src/archive.stet). `pack` writes version 2 of it, and
-files of version 1 still open.
+described from the top of [src/archive.stet](src/archive.stet). `pack` writes version 2 of it, or
+version 3 with `--places`, and files of version 1 still open.
 
 ## Size and speed
 
@@ -55,8 +66,18 @@ the others' output thrown away. Saving the unpacked text with `-o` takes 0.6 s, 
 limit. Packing from a pipe takes 0.6 s too, and 16 MB more for each core. test/chain.py makes similar
 samples.
 
-`pack` is quickest on binary trees with no blanks, quotes, comments or labels inside them. Every tree
-takes at least three bits, even if it's the same as the last.
+`pack` is quickest on binary Newick trees with integer lengths, and no blanks, quotes, comments or
+labels inside them. Every tree takes at least three bits, even if it's the same as the last.
+
+A gigabyte of BEAST's output (108,000 trees of 100 species, with a comment on every branch) packs with
+`--places 6` in 1.5 s and 13 MB from a file, or 1.9 s and 77 MB from a pipe. It unpacks in 0.5 s. A
+gigabyte of much shorter branches takes 3 to 5 s. test/beast.py makes the first kind. Each NEXUS
+command is held whole while it's read, even one that's passed over, such as a large matrix.
+
+With `--places`, a dated tree whose tips were put out of level by rounding costs about 1.3 bits more
+for each ancestor than a level one. In whole years that's 6% more, or 20% if every length is up to
+four units out. It's only over a quarter where a level sample would take under about 5 bits for each
+ancestor, as when so few places are kept that a branch is just a few units long.
 
 Memory grows with the distinct clades times the species, since each clade is a bitset, so 100,000
 species take gigabytes: 5,000 trees of 20 tips, with no name in common, are 2 MB of text, and take
@@ -87,6 +108,16 @@ tested.
 **A frequency is rounded exactly.** For any count out of any number of trees, it's the nearest
 millionth, with a half rounded up. Printing it in the right row is only tested.
 
+**A decimal is rounded exactly.** Given its sign, any number of digits and the power of ten that they
+count, the result is the nearest whole number of units, with a half going away from zero. It's refused
+just when that doesn't fit in 64 bits, and called changed just when it isn't exact. Finding the digits
+and the power in the text, adding up the changes, and printing the length are only tested.
+
+**A NEXUS table gives each tip its own name.** A key gives the name that it was added with, looked up
+once. Any other tip gives itself if it's one of the names or the table is empty, and is otherwise
+refused. A pair is refused just when its key or its name is there already. Reading the pairs from the
+text, and using that table in every block, are only tested.
+
 **The quick scanner's table of names never takes one for another.** For the text before a colon, it
 gives only a clade that was added under just that name, and it holds no name that needs quotes. It
 may give none, and the name is then looked up in the catalog. Finding where a name is in the text,
@@ -108,6 +139,9 @@ order in which a change's parts are written and read, are only tested.
 - If a tree is coded by its ages, they give back its lengths, even where sums wrap. That supposes that
   each ancestor is read after its children, and that the tree is rebuilt with the same shape and each
   age at its own clade. Those are only tested, and so is which trees are coded that way.
+- If its tips are only nearly level, the ages and the *slacks* that are found for it, which say how far
+  out of level each ancestor is, fix each length but the root's exactly. That too supposes that each
+  ancestor is read after its children. Coding the slacks, and putting them back, are only tested.
 - In a file of version 1, merging a change into a reference's clades loses none that wasn't dropped,
   and makes none up.
 
@@ -124,13 +158,22 @@ Against slow and plain versions, and on 200,000 trees through the built program:
 - Every tree comes back with the same groups and lengths, in the standard order.
 - `clades` and `shapes` list each clade or shape once, with its exact count.
 
+Against Python's decimals, on 4,000 trees like BEAST's through the built program:
+- Each length comes back rounded once, from a file or a pipe. On 12,000, rounding's unlevel tips add at
+  most a tenth to the size. A gigabyte packs from a pipe, and its time and memory were measured by hand.
+
 Against what earlier builds wrote:
-- Files of both versions still give their trees and counts, including ones of three blocks and of
+- Files of versions 1 and 2 still give their trees and counts, including ones of three blocks and of
   1,130 species. `pack` still writes the same bytes for those samples, for one of 87,000 clades, and
   for one that packs to over 1 MiB. No file of version 1 is pinned at those last two sizes.
-- A file of no trees, of either version, still opens.
+- A file of no trees, of version 1 or 2, still opens.
+- One small file of version 3 still gives its trees, and `pack` still writes the same bytes for it.
 
 On smaller samples:
+- A NEXUS file gives the same trees, clades and shapes as those trees in Newick, however its table is
+  numbered or ordered. A spoiled one gives the same trees or the same refusal, wherever its blocks are
+  cut, from a file or a pipe.
+- Decimals of every form are rounded as long division rounds them.
 - Every species comes back under its own name, among names of 1 to 70 bytes that begin one another,
   differ in one byte or need quotes.
 - An input with no trees, or with a tree that's marked as unrooted, is refused, from a file or a pipe,
