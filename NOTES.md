@@ -1,12 +1,7 @@
 # Notes
 
 ## Open questions
-- Should comments nest in NEXUS, and should double quotes count as quotes there? The standard has
-  nested comments, and FigTree writes double quotes. For now both are as in Newick: a comment ends at
-  its first `]`, and only `'` quotes.
-- Is the bound of a quarter meant for very coarse lengths too? Rounding's own errors take about a bit
-  for each ancestor, so it's missed where a level sample takes under about 5 bits for each, as when
-  branches are just a few units long. The lengths are kept exact.
+None.
 
 ## Rules that must always hold
 1. Every tree comes back, in its place, with the same groups and the same branch lengths. With
@@ -24,6 +19,8 @@
     sample has.
 11. A NEXUS file gives the same trees, clades and shapes as those trees in Newick under their full
     names, however its table is numbered or ordered.
+12. No row of `clades` names a species that I left out, and no group has two rows.
+13. Without `--without`, `clades` prints what it did before it had that option, and as quickly.
 
 ## Other rules
 - The input is NEXUS if its first word, after any blanks and comments, is `#NEXUS` in any case, and a
@@ -66,14 +63,23 @@
   from its earlier ages, and the lengths follow. Where most lengths are new, dated or not, a clade's
   past goes back only to the start of a run of about 40,000 branches.
 - With `--places`, ages are predicted where the tips are only nearly level too. Such a sample packs at
-  most a quarter larger than if they were level (but see the open question), and no length is adjusted.
-- `clades` reads only the catalog, so it doesn't check its counts against the trees. It refuses as
+  most a quarter larger than if they were level, unless its lengths are as coarse as README.md says.
+  No length is adjusted.
+- Plain `clades` reads only the catalog, so it doesn't check its counts against the trees. It refuses as
   damaged a file that has clades but no trees.
+- `clades --without NAME` takes that species out of every clade, and may be given for several. Clades
+  that are then the same group are one row, and a clade with no species left has none.
+- Such a row counts the trees that have any of its clades, each tree once. Its frequency is out of all
+  the trees, even those with no species left. It's ordered by the species that are left, and first
+  appears in the first tree that has it.
+- NAME is the next argument, byte for byte and without Newick's quotes, even if it starts with a dash.
+  If no tree has that species, `clades` exits with 2, gives the first such name, and writes nothing.
 - `clades` lists the commonest first, then the largest, then by first name, and then by first
   appearance. `shapes` lists the commonest first, and then by first appearance.
 - `pack` stops at the first bad tree or NEXUS command, and gives its line, and its column in bytes.
-- `unpack` and `shapes` exit with 1 if a file's counts aren't those of its trees. `unpack` only knows
-  at the end, so it has printed the trees by then, though it leaves a file named by `-o` as it was.
+- `unpack`, `shapes` and `clades --without` exit with 1 if a file's counts aren't those of its trees.
+  `unpack` only knows at the end, so it has printed the trees by then, though it leaves a file named by
+  `-o` as it was.
 - If a command's input file is written to while it's being read, the command exits with 2. That goes
   by the file's size and time, and can't cover a pipe, or standard input that was already partly read.
 - So `pack` refuses a file that a sampler is adding to. `cat FILE | treepack pack` takes what's there,

@@ -43,6 +43,9 @@ Each command reads a file or standard input, and writes to `-o FILE` or standard
 command line, a file that it can't read or write, or an input that changes while it's read. A tree
 that's marked as unrooted, by `[&U]` or `[&u]` ahead of it, is a bad tree.
 
+In NEXUS as in Newick, comments don't nest, so one ends at its first `]`. Only `'` quotes, so an
+apostrophe opens a quote even inside double quotes.
+
 Children come back ordered by the first of their species' names. Comments and the labels of trees and
 ancestors don't come back. [NOTES.md](NOTES.md) says just what's accepted, and the file format is
 described from the top of [src/archive.stet](src/archive.stet). `pack` writes version 2 of it, or
@@ -76,8 +79,9 @@ command is held whole while it's read, even one that's passed over, such as a la
 
 With `--places`, a dated tree whose tips were put out of level by rounding costs about 1.3 bits more
 for each ancestor than a level one. In whole years that's 6% more, or 20% if every length is up to
-four units out. It's only over a quarter where a level sample would take under about 5 bits for each
-ancestor, as when so few places are kept that a branch is just a few units long.
+four units out. The bound is a quarter, but it isn't meant for very coarse lengths, where a level
+sample would take under about 5 bits for each ancestor. That happens when so few places are kept that
+a branch is just a few units long, and it has cost 30%. The lengths are still exact.
 
 Memory grows with the distinct clades times the species, since each clade is a bitset, so 100,000
 species take gigabytes: 5,000 trees of 20 tips, with no name in common, are 2 MB of text, and take
