@@ -14,14 +14,16 @@ import crc
 import cursor
 import io
 import leb128
-import ./block_decoder { Decoder }
+import ./block_decoder { Decoder, Run }
 import ./block_encoder { Encoded }
-import ./catalog { Catalog }
+import ./catalog { Catalog, CladeId }
 import ./catalog_coding { SortedCatalog }
+import ./census { BlockCounts }
 import ./decimals { Places }
 import ./files { Source }
 import ./memo { Memo }
 import ./range_coder { Damaged }
+import ./roster { Member }
 import ./seal { WrongFormat }
 import ./version1/block { Block }
 
@@ -143,13 +145,11 @@ pub fn Archive.bytes(self, span: Span) -> List<u8> fails io.Error {
 }
 
 pub fn Archive.decoder(self, extent: Extent) -> Decoder fails Damaged | io.Error {
-  Decoder.new(
-    extent.tree_count,
-    @bytes(extent.members),
-    @bytes(extent.shapes),
-    extent.values.size,
-    @sorted,
-  )
+  @decoder_with(extent, @members(extent))
+}
+
+fn Archive.decoder_with(self, extent: Extent, take members: List<CladeId>) -> Decoder {
+  Decoder.new(extent.tree_count, members, @bytes(extent.shapes), extent.values.size)
 }
 
 pub fn Archive.version1_block(self, extent: Extent) -> Block fails io.Error {
@@ -159,4 +159,33 @@ pub fn Archive.version1_block(self, extent: Extent) -> Block fails io.Error {
     shapes: @bytes(extent.shapes),
     lengths: @bytes(extent.values),
   }
+}
+
+// Returns the id in the sorted catalog for each of a block's members.
+pub fn Archive.members(self, extent: Extent) -> List<CladeId> fails Damaged | io.Error {
+  bytes = @bytes(extent.members)
+  if @version == 1 { return block.decode_members(bytes, @sorted) }
+  block_decoder.decode_members(bytes, @sorted)
+}
+
+// For each of a block's trees, passes on the members that only it or the tree before has. For the
+// first tree, that's all of its own. Returns how many trees have each member.
+pub inline fn Archive.each_turnover<E>(
+  self,
+  extent: Extent,
+  members: [CladeId],
+  visit: fn([Member]) fails E,
+) -> BlockCounts fails E | Damaged | io.Error {
+  if @version == 1 { return @version1_block(extent).each_turnover(members, visit) }
+
+  var decoder = @decoder_with(extent, members), run = Run {}
+  while decoder.next(edit run) {
+    var start = 0
+    for step in run.steps {
+      visit(run.turnovers[start..step.turnover_end])
+      start = step.turnover_end
+    }
+  }
+
+  decoder.counts()
 }

@@ -38,16 +38,16 @@ pub type Decoder {
 
 pub fn Decoder.new(
   tree_count: Size,
-  take members: List<u8>,
+  take members: List<CladeId>,
   take script: List<u8>,
   rows_size: Size,
-  sorted: SortedCatalog,
-) -> Decoder fails Damaged {
-  clades = Frozen.of(decode_members(members, sorted))
+) -> Decoder {
+  clades = Frozen.of(members)
   Decoder { script: Reader.new(script), clades, trees_left: tree_count, rows_size }
 }
 
-fn decode_members(take bytes: List<u8>, sorted: SortedCatalog) -> List<CladeId> fails Damaged {
+// Returns each member's id in the sorted catalog.
+pub fn decode_members(take bytes: List<u8>, sorted: SortedCatalog) -> List<CladeId> fails Damaged {
   var reader = Reader.new(bytes), scale = Scale {}, expected = 0, clades = List<CladeId>()
   count = reader.rice(0)
   while clades.size < count {

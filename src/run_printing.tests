@@ -13,7 +13,8 @@ fn expect_round_trip(trees: [model.Node], full_run: RunSize = short_run) {
   members = encode_members(catalog.add_listing(encoded.members, edit unions))
   sorted = catalog_coding.decode(catalog_coding.encode(catalog), trees.size + 1)
 
-  var decoder = Decoder.new(trees.size, members, encoded.script, encoded.rows.size, sorted)
+  clades = block_decoder.decode_members(members, sorted)
+  var decoder = Decoder.new(trees.size, clades, encoded.script, encoded.rows.size)
   var next = Run {}, runs = List<Run>(), printer = RunPrinter.new(sorted.catalog, 0)
   while decoder.next(edit next) { runs.push(next) }
   texts = runs.reversed().map(run => {

@@ -1,7 +1,6 @@
 // Lists every shape of a packed sample, as a tree without lengths. The commonest come first, and
 // then those that appeared first. Both the counting and the printing are spread over the cores.
 import ./archive { Archive, Extent }
-import ./block_decoder { Run }
 import ./catalog { CladeId }
 import ./census { BlockCounts, Census }
 import ./conveyor
@@ -11,6 +10,7 @@ import ./id_set { IdSet }
 import ./page { Page }
 import ./printing { Printer }
 import ./range_coder { Damaged }
+import ./roster { Member }
 import ./shape_keys { Shapes, Table }
 
 // A page has shapes of about this many species in all.
@@ -85,19 +85,19 @@ fn count_all(packed: Archive, split: Split) -> Shapes {
 // Follows a block's shapes from one tree to the next.
 type Tracker { varying: IdSet, fixed: IdSet, fixed_count: Size = 0 }
 
-// Adds the tree that differs from the last in these clades.
+// Adds the tree that differs from the last in these members. `clades` has each member's clade.
 inline fn Tracker.add(
   edit self,
-  turnover: [u32],
-  clade_of: fn(u32) -> CladeId,
+  turnover: [Member],
+  clades: [CladeId],
   split: Split,
   edit shapes: Shapes,
 ) {
   if turnover.is_empty() and not shapes.counts.is_empty() { return shapes.repeat() }
 
   var has_fixed = false
-  for item in turnover {
-    clade = clade_of(item)
+  for member in turnover {
+    clade = clades[member]
     id = split.key_ids[clade]
     if id == not_in_key {
       @fixed.flip(clade)
@@ -120,29 +120,12 @@ simd fn list_block(
 ) -> BlockCounts {
   shapes.clear()
   var tracker = Tracker { varying: IdSet.new(), fixed: IdSet.new() }
-  if packed.version == 1 {
-    return packed.version1_block(extent).each_turnover(
-      packed.sorted,
-      turnover => tracker.add(turnover, clade => clade, split, edit shapes),
-    )
-  }
-
-  var decoder = packed.decoder(extent), run = Run {}
-  while decoder.next(edit run) {
-    clades = run.clades[..]
-    var start = 0
-    for step in run.steps {
-      tracker.add(
-        run.turnovers[start..step.turnover_end],
-        member => clades[member],
-        split,
-        edit shapes,
-      )
-      start = step.turnover_end
-    }
-  }
-
-  decoder.counts()
+  clades = packed.members(extent)
+  packed.each_turnover(
+    extent,
+    clades,
+    turnover => tracker.add(turnover, clades, split, edit shapes),
+  )
 }
 
 data PageTray { number: Size = 0, page: Page = Page {} }

@@ -21,7 +21,7 @@ pub data Block { tree_count: Size, members: List<u8>, shapes: List<u8>, lengths:
 
 // Prints the block's trees in Newick format, one to a line, and counts their clades.
 pub fn Block.unpack(self, sorted: SortedCatalog, edit page: Page) -> BlockCounts fails Damaged {
-  members = @members_by_size(sorted)
+  members = decode_members(@members, sorted)
   var shapes = shape_coding.Decoder.new(@shapes, members.size)
   var lengths = length_coding.Decoder.new(@lengths, members.size)
   var printer = Printer.new(sorted.catalog), tallies = Tallies.new()
@@ -48,14 +48,10 @@ pub fn Block.unpack(self, sorted: SortedCatalog, edit page: Page) -> BlockCounts
   counts_of(members, tallies)
 }
 
-// Passes on the clades that only one of each tree and the one before has, and counts them. It
+// Passes on the members that only one of each tree and the one before has, and counts them. It
 // decodes no lengths.
-pub fn Block.each_turnover<E>(
-  self,
-  sorted: SortedCatalog,
-  visit: fn([CladeId]) fails E,
-) -> BlockCounts fails E | Damaged {
-  members = @members_by_size(sorted)
+pub fn Block.each_turnover<E>(self, members: [CladeId], visit: fn([u32]) fails E) -> BlockCounts
+    fails E | Damaged {
   var shapes = shape_coding.Decoder.new(@shapes, members.size)
   var tallies = Tallies.new()
   tallies.admit(members.size)
@@ -63,7 +59,7 @@ pub fn Block.each_turnover<E>(
     shapes.advance()
     turnover = shapes.turnover()
     tallies.add_tree(turnover)
-    visit(turnover.map(id => members[id]))
+    visit(turnover)
   }
 
   shapes.finish()
@@ -81,9 +77,10 @@ pub fn by_size(take members: List<CladeId>, catalog: Catalog) -> List<CladeId> {
   members
 }
 
-fn Block.members_by_size(self, sorted: SortedCatalog) -> List<CladeId> {
+// Returns the members by size, as ids in the sorted catalog.
+pub fn decode_members(bytes: [u8], sorted: SortedCatalog) -> List<CladeId> fails Damaged {
   catalog = sorted.catalog
-  var coder = range_coder.Decoder.new(@members)
+  var coder = range_coder.Decoder.new(bytes)
   var count_odds = NumberOdds {}, gap_odds = NumberOdds {}
   var members = List<CladeId>(), lowest = 0
   for _ in 0..coder.number_below(edit count_odds, catalog.clades.size + 1) {
