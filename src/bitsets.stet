@@ -133,6 +133,29 @@ pub fn Table.find_difference(self, whole: Id, part: Id) -> Id? {
   if found == no_id { none } else { found }
 }
 
+// Takes the members out of every set. Returns a table of the distinct sets that are left, which may
+// include the empty one, and the id there for each id here.
+pub fn Table.without(self, members: [Size]) -> (Table, List<Id>) {
+  mask = row_with(members, @width)
+  var left = Table { width: @width, candidate: List.filled(@width, u64(0)) }, ids = List<Id>()
+  for id in 0..@size { ids.push(left.difference(@row(u32(id)), mask)) }
+  (left, ids)
+}
+
+// Returns the id of the set that has the row's members but not the mask's, and adds it if it's new.
+fn Table.difference(edit self, row: [u64], mask: [u64]) -> Id {
+  require row.size == @width, mask.size == @width
+
+  for column, edit word in @candidate { word = row[column] & ~mask[column] }
+  @intern_candidate()
+}
+
+fn row_with(members: [Size], width: Size) -> List<u64> {
+  var row = List.filled(width, u64(0))
+  for member in members { row[member / 64] |= u64(1) << (member % 64) }
+  row
+}
+
 pub fn lowest_member(row: [u64]) -> Size? {
   column = try row.find_where(word => word != 0)
   64 * column + row[column].trailing_zeros()

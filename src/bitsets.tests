@@ -44,3 +44,13 @@ test "the table agrees with a plain list of sets" (steps: List<Step>) {
 
   expect List.filled_by(sets.size, id => members(sets.row(u32(id)))) == model
 }
+
+test "sets that differ only in the members that are taken out become one" {
+  var sets = Table.new()
+  (a, b, c, d) = (sets.singleton(0), sets.singleton(63), sets.singleton(64), sets.singleton(200))
+  for parts in [[a, b], [a, c], [b, d], [c, d]] { _ = sets.union(parts) }
+
+  (left, ids) = sets.without([200, 63, 200])
+  expect ids == [0, 1, 2, 1, 0, 3, 1, 2]
+  expect List.filled_by(left.size, id => members(left.row(u32(id)))) == [[0], [], [64], [0, 64]]
+}
