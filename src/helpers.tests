@@ -72,9 +72,18 @@ pub fn answer(query: Query, packed: archive.Archive) -> Text {
   with Stdout = edit printed {
     match query {
       :unpack => unpacking.unpack(packed, Output {})
-      :clades => frequencies.write_clades(packed, Output {})
+      :clades => frequencies.write_clades(packed, [], Output {})
       :shapes => shape_counts.write(packed, Output {})
     }
+  }
+
+  printed.bytes.utf8_lossy()
+}
+
+pub fn clades_without(names: [Text], packed: archive.Archive) -> Text {
+  var printed = Printed {}
+  with Stdout = edit printed {
+    frequencies.write_clades(packed, names.map(name => name.bytes.list()), Output {})
   }
 
   printed.bytes.utf8_lossy()

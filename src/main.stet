@@ -7,6 +7,7 @@ import ./block_packer { BadTree }
 import ./decimals { Places }
 import ./files { Input, Output, SameFile }
 import ./frequencies
+import ./groups { NoSuchSpecies }
 import ./packing { NoTrees, Options, Totals }
 import ./pieces { Position }
 import ./range_coder { Damaged }
@@ -16,10 +17,10 @@ import ./unpacking
 
 // Packs large samples of rooted trees, in Newick or NEXUS format.
 type Command =
-  | pack(Pack)     // compress trees
-  | unpack(Files)  // give the trees back, with their children in the standard order
-  | clades(Files)  // count the packed trees that have each clade
-  | shapes(Files)  // count the packed trees that have each shape
+  | pack(Pack)      // compress trees
+  | unpack(Files)   // give the trees back, with their children in the standard order
+  | clades(Clades)  // count the packed trees that have each clade
+  | shapes(Files)   // count the packed trees that have each shape
 
 data Files {
   input: cli.FileOrDash?,   // the file to read (standard input if left out)
@@ -32,10 +33,20 @@ data Pack {
   places: Places?,          // take decimal lengths, and round them to N places
 }
 
+data Clades {
+  input: cli.FileOrDash?,      // the file to read (standard input if left out)
+  output: cli.FileOrDash?,     // the file to write (standard output if left out)
+  without: List<cli.AnyText>,  // take this species out of every clade (may be repeated)
+}
+
 Command is cli.Cli
 
 Pack is cli.Cli {
   input as "FILE", output as "-o --output FILE", places as "--places N"
+}
+
+Clades is cli.Cli {
+  input as "FILE", output as "-o --output FILE", without as "--without NAME"
 }
 
 Files is cli.Cli { input as "FILE", output as "-o --output FILE" }
@@ -51,6 +62,8 @@ fn main() -> u8 {
       WrongFormat(:not_packed) => report(1, "this isn't a file of packed trees")
       WrongFormat(:unknown_version(version)) => report(1, "can't read format version {version}")
       Damaged(_) => report(1, "the packed file is damaged or incomplete")
+      NoSuchSpecies(unknown) =>
+        report(2, "no tree has this species: {system.decode_file_name(unknown.name)}")
       SameFile(_) => report(2, "the output would replace the input")
       BinaryToTerminal(_) => report(2, "packed trees aren't text, so name a file with -o")
       io.Error(error) => report(2, "{error}")
@@ -64,13 +77,17 @@ fn main() -> u8 {
 fn run(command: Command) {
   // Nothing is printed or saved from a packed file until its checksum has passed.
   claim before unpacking.unpack(_, _) { archive.open returned _ }
-  claim before frequencies.write_clades(_, _) { archive.open returned _ }
+  claim before frequencies.write_clades(_, _, _) { archive.open returned _ }
   claim before shape_counts.write(_, _) { archive.open returned _ }
 
   match command {
     :pack(given) => pack(Files { input: given.input, output: given.output }, given.places)
     :unpack(names) => unpacking.unpack(names.open_packed(), names.destination())
-    :clades(names) => frequencies.write_clades(names.open_packed(), names.destination())
+    :clades(given) => {
+      names = Files { input: given.input, output: given.output }
+      without = given.without.map(name => system.raw_name_bytes(name.text()))
+      frequencies.write_clades(names.open_packed(), without, names.destination())
+    }
     :shapes(names) => shape_counts.write(names.open_packed(), names.destination())
   }
 }
