@@ -1,6 +1,7 @@
 import random
 import ./block_packer { BadTree }
-import ./helpers { answer, pack }
+import ./groups { NoSuchSpecies }
+import ./helpers { answer, clades_without, pack }
 import ./model
 import ./packing { NoTrees, Options }
 import ./pieces { Position }
@@ -82,6 +83,7 @@ test "a forged file with a good checksum is refused, or else gives well-formed t
       forged[at] ^= u8(change)
       forged.put_le32(crc.crc32(0, forged))
       _ = answer(:clades, helpers.open(forged)) catch Damaged {} { "" }
+      _ = clades_without(["d"], helpers.open(forged)) catch Damaged {} | NoSuchSpecies { .. } { "" }
       _ = answer(:shapes, helpers.open(forged)) catch Damaged {} { "" }
       text = unpack(forged) catch Damaged {} { continue }
       places = helpers.open(forged).places
@@ -147,4 +149,5 @@ test "a file of no trees that either version wrote still opens" {
   expect unpack(file) == ""
   expect answer(:clades, helpers.open(file)) == "trees\tfrequency\tclade\n"
   expect answer(:shapes, helpers.open(file)) == "trees\tfrequency\tshape\n"
+  expect clades_without(["a"], helpers.open(file)) fails NoSuchSpecies { .. }
 }

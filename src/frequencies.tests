@@ -83,4 +83,5 @@ test "a forged file that has a clade but no trees is refused" {
   forged.put_le32(crc.crc32(0, forged))
   packed = open(forged)
   expect answer(:clades, packed) fails Damaged {}
+  expect helpers.clades_without(["a"], packed) fails Damaged {}
 }
