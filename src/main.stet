@@ -36,7 +36,7 @@ data Pack {
 data Clades {
   input: cli.FileOrDash?,      // the file to read (standard input if left out)
   output: cli.FileOrDash?,     // the file to write (standard output if left out)
-  without: List<cli.AnyText>,  // take this species out of every clade (may be repeated)
+  without: List<cli.AnyText>,  // take this species out of every clade
 }
 
 Command is cli.Cli
