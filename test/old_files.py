@@ -32,18 +32,22 @@ def run(*arguments):
     return subprocess.run([PROGRAM, *arguments], stdout=subprocess.PIPE, text=True, check=True).stdout
 
 
-def counts(command, file):
-    rows = [line.split("\t") for line in run(command, file).splitlines()[1:]]
+def counts(command, file, *options):
+    rows = [line.split("\t") for line in run(command, file, *options).splitlines()[1:]]
     return sorted((item, int(count)) for count, _, item in rows)
 
 
 def check(name):
     texts, shapes, clades = [], collections.Counter(), collections.Counter()
+    strays, without_strays = None, collections.Counter()
     for root in SAMPLES[name]():
         text, shape, groups = describe(root)
         texts.append(text)
         shapes[shape] += 1
         clades.update(groups)
+        strays = strays or set(root.names[::7])
+        left = (",".join(n for n in group.split(",") if n not in strays) for group in groups)
+        without_strays.update(set(left) - {""})
 
     sample, packed = "".join(texts), pathlib.Path("packed")
     pathlib.Path("sample").write_text(sample)
@@ -54,6 +58,8 @@ def check(name):
     for file in [packed, *kept]:
         assert run("unpack", file) == sample, (name, file)
         assert counts("clades", file) == sorted(clades.items()), (name, file)
+        options = [f"--without={stray}" for stray in strays]
+        assert counts("clades", file, *options) == sorted(without_strays.items()), (name, file)
         assert counts("shapes", file) == sorted(shapes.items()), (name, file)
 
 

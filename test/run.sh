@@ -43,3 +43,8 @@ code=0
 "$PROGRAM" unpack packed >> packed || code=$?
 test "$code" = 2
 cmp packed kept
+
+# A species can be left out of a piped file, even if its name isn't UTF-8.
+printf 'trees\tfrequency\tclade\n1\t1.000000\tb\n' > expected
+printf '(caf\351:1,b:2);\n' | "$PROGRAM" pack | "$PROGRAM" clades --without "$(printf 'caf\351')" > out
+cmp out expected
