@@ -136,6 +136,18 @@ pub fn Table.find_difference(self, whole: Id, part: Id) -> Id? {
 // Takes the members out of every set. Returns a table of the distinct sets that are left, which may
 // include the empty one, and the id there for each id here.
 pub fn Table.without(self, members: [Size]) -> (Table, List<Id>) {
+  // Each set keeps just its other members, and no set that's left has any of these.
+  claim result.1.size == @size and every id, left_id in result.1 {
+    left_id < result.0.size and every member: Size {
+      result.0.has(left_id, member) == (@has(id, member) and not members.has(member))
+    }
+  }
+
+  claim every left_id in 0..result.0.size { result.1.has(u32(left_id)) }
+  claim every left_id in 0..result.0.size {
+    every member in members { not result.0.has(left_id, member) }
+  }
+
   mask = row_with(members, @width)
   var left = Table { width: @width, candidate: List.filled(@width, u64(0)) }, ids = List<Id>()
   for id in 0..@size { ids.push(left.difference(@row(u32(id)), mask)) }
@@ -145,12 +157,20 @@ pub fn Table.without(self, members: [Size]) -> (Table, List<Id>) {
 // Returns the id of the set that has the row's members but not the mask's, and adds it if it's new.
 fn Table.difference(edit self, row: [u64], mask: [u64]) -> Id {
   require row.size == @width, mask.size == @width
+  claim @keeps(old self) and @width == old @width and result < @size
+  claim @size == old @size or (result == old @size and @size == old @size + 1)
+  claim every member: Int {
+    @has(result, member) == (row_has(row, member) and not row_has(mask, member))
+  }
 
   for column, edit word in @candidate { word = row[column] & ~mask[column] }
   @intern_candidate()
 }
 
 fn row_with(members: [Size], width: Size) -> List<u64> {
+  claim result.size == width
+  claim every member: Size { row_has(result, member) == members.has(member) }
+
   var row = List.filled(width, u64(0))
   for member in members { row[member / 64] |= u64(1) << (member % 64) }
   row

@@ -45,3 +45,7 @@ proof fn same_bits(first: u64, second: u64) {
   require every k in 0..64 { has_bit(first, k) == has_bit(second, k) }
   claim first == second by bits
 }
+
+spec fn row_has(row: [u64], member: Int) -> Bool {
+  member >= 0 and has_bit(row.get(member / 64) else 0, member % 64)
+}
