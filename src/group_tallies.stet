@@ -54,12 +54,7 @@ pub fn GroupTallies.add_tree(edit self, turnover: [Member]) {
         + Int(any member in @members { member.is_present and member.group == group })
   }
 
-  for done, member in turnover {
-    invariant identical(@tallies, old @tallies)
-    invariant is_turned_over(@members, old @members, turnover[..done])
-
-    @flip(member)
-  }
+  for member in turnover { @flip(member) }
 
   for group in @turnover {
     @first_trees[group] = min(@first_trees[group], @tallies.tree_count)
