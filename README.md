@@ -26,6 +26,15 @@ as many. The packed file gives exact clade counts without rebuilding a tree.
     3	0.750000	(Aye_aye,(((Indri,Sifaka),Ring_tail),Mouse_lemur));
     1	0.250000	(Aye_aye,(((Indri,Sifaka),Mouse_lemur),Ring_tail));
 
+`clades --without NAME` takes a species out of every clade, so that a wanderer or an outgroup doesn't
+hide how firm the rest is. Give it once for each species, by its full name and without Newick's
+quotes. Clades that are then the same group are one row, which counts each tree once:
+
+    $ tmp/treepack clades tmp/lemurs.tpak --without Mouse_lemur | head -n 3
+    trees	frequency	clade
+    4	1.000000	Aye_aye,Indri,Ring_tail,Sifaka
+    4	1.000000	Indri,Ring_tail,Sifaka
+
 Branch lengths are integers, unless `pack` is given `--places N`, for N from 0 to 18. It then takes
 decimals, and rounds each to N places, with a half going away from zero. So a file from BEAST or
 MrBayes is packed as it comes, and comes back as Newick, under the species' full names:
@@ -40,8 +49,9 @@ MrBayes is packed as it comes, and comes back as Newick, under the species' full
 
 Each command reads a file or standard input, and writes to `-o FILE` or standard output. It exits with
 1 for a bad tree, bad NEXUS, an input with no trees or a bad packed file, and with 2 for a wrong
-command line, a file that it can't read or write, or an input that changes while it's read. A tree
-that's marked as unrooted, by `[&U]` or `[&u]` ahead of it, is a bad tree.
+command line, a name after `--without` that no tree has, a file that it can't read or write, or an
+input that changes while it's read. A tree that's marked as unrooted, by `[&U]` or `[&u]` ahead of it,
+is a bad tree.
 
 In NEXUS as in Newick, comments don't nest, so one ends at its first `]`. Only `'` quotes, so an
 apostrophe opens a quote even inside double quotes.
@@ -68,6 +78,11 @@ Those are the better times of a noisy four-core machine, with `pack` going from 
 the others' output thrown away. Saving the unpacked text with `-o` takes 0.6 s, which is the disk's
 limit. Packing from a pipe takes 0.6 s too, and 16 MB more for each core. test/chain.py makes similar
 samples.
+
+`clades --without` has to read every tree's shape. It takes under 0.1 s on samples like those, or
+0.3 s if they're in version 1, and 2 s on a gigabyte of trees of four species. A million unrelated trees
+of 100 species, with two million clades, take 8 s and 800 MB, or 20 s in version 1. It holds a second
+bitset for each group.
 
 `pack` is quickest on binary Newick trees with integer lengths, and no blanks, quotes, comments or
 labels inside them. Every tree takes at least three bits, even if it's the same as the last.
@@ -108,6 +123,13 @@ writing the catalog to the file and reading it back, are only tested.
 in just the trees that have it, and each of a block's counts is added to the catalog once. Finding
 what comes and goes, matching a block's clades with the catalog's, and printing the counts are only
 tested.
+
+**Leaving species out takes just those, and gives each group once.** Each clade becomes the group of
+just its other species, so no group has a species that was left out, and no two groups have the same
+species. Given the clades that come and go with each tree, and the group of each, a block counts a
+group once in each tree that has any of its clades, and in no other. Finding the species by name,
+matching a block's groups with the file's, adding up the blocks, and choosing, ordering and printing
+the rows are only tested.
 
 **A frequency is rounded exactly.** For any count out of any number of trees, it's the nearest
 millionth, with a half rounded up. Printing it in the right row is only tested.
@@ -152,15 +174,18 @@ order in which a change's parts are written and read, are only tested.
 ### Checked at run time
 - `pack` sets each block's counts against a 32-bit fingerprint of the clades that it read. If they
   differ, which takes a bug, it panics and replaces no file.
-- `unpack` and `shapes` count every clade in the trees, and refuse a file whose catalog has other
-  counts. `clades` reads no trees, so it doesn't. Run `shapes` to confirm its counts.
+- `unpack`, `shapes` and `clades --without` count every clade in the trees, and refuse a file whose
+  catalog has other counts. Plain `clades` reads no trees, so it doesn't. Run `shapes` to confirm its
+  counts.
 - The input file's size and time are compared after each read, and a command stops if they've changed.
-- Each decoded tree's clades really nest, and no clade is in the catalog twice.
+- The clades of each tree or shape that's printed really nest, and no clade is in the catalog twice.
 
 ### Only tested
 Against slow and plain versions, and on 200,000 trees through the built program:
 - Every tree comes back with the same groups and lengths, in the standard order.
 - `clades` and `shapes` list each clade or shape once, with its exact count.
+- `clades --without` lists each group once, with its exact count and in its place. That's on 360,000
+  trees, and on small samples in versions 1 and 2.
 
 Against Python's decimals, on 4,000 trees like BEAST's through the built program:
 - Each length comes back rounded once, from a file or a pipe. On 12,000, rounding's unlevel tips add at
@@ -182,6 +207,7 @@ On smaller samples:
   differ in one byte or need quotes.
 - An input with no trees, or with a tree that's marked as unrooted, is refused, from a file or a pipe,
   and the output file stays as it was or isn't made.
+- A name after `--without` that no tree has is refused, and nothing is written.
 - The quick scanner reads a tree just as the plain parser does, or leaves it to that parser.
 - The reference that a packed file names for each tree is the one that trying all 64 would choose.
 - No byte of the packed file depends on the order of children, on the number of cores, or on whether
