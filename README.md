@@ -105,71 +105,70 @@ if it comes from a pipe.
 
 ## What's proved, and what's tested
 
-No one proof runs from the text that's packed to the text that comes back. The stages below are
-proved for every input, in calls that don't panic, and the code that joins them is tested. A *block*
-is the trees in about 16 MiB of input, and the *catalog* is the packed file's list of clades.
+No one proof runs from the text that's packed to the text that comes back. The steps below are proved
+for every input, in calls that don't panic. For all of them, these are only tested: reading the text,
+passing one step's answers to the next, laying them out in the packed file, and ordering and printing
+the output.
+
+A *block* is the trees in about 16 MiB of input, and the *catalog* is the packed file's list of clades.
 
 ### Proved
-**A damaged file is refused.** A packed file of any size opens only if its checksum is right, and
-`unpack`, `clades` and `shapes` start only once it has opened. A file with the right header and
-checksum passes that check, and fails it once any one byte has changed. That covers reading the file
-and adding it up on all cores, and supposes that nobody writes to it meanwhile.
+**A file with a wrong checksum is refused.** `unpack`, `clades` and `shapes` start only once the
+checksum has passed, for a file of any size that nobody is writing to. A file with the right header
+and checksum passes, and fails once any one byte has changed. Wider damage, such as a file cut short,
+is only tested, and gets past a 32-bit checksum about once in four billion times.
 
-**Each clade is stored once.** A catalog never has two clades with the same species. Joining clades
-gives the one that has just their species, and changes no other. Which clades the readers join, and
-writing the catalog to the file and reading it back, are only tested.
+**Each clade is stored once.** A catalog never has two clades with the same species. When clades are
+joined under an ancestor, the result has just their species, and no other clade changes. The caches
+of earlier joins are only tested, and so is refusing just the trees that have a species twice.
 
-**The counts are exact.** Given the clades that come and go with each tree, a block counts each clade
-in just the trees that have it, and each of a block's counts is added to the catalog once. Finding
-what comes and goes, matching a block's clades with the catalog's, and printing the counts are only
-tested.
+**Within a block, the counts are exact.** Given the clades that come and go from one tree to the next,
+each clade is counted in just the trees that have it. Each of a block's counts is then added to the
+catalog once. Finding what comes and goes, and adding each count to the right clade, are only tested.
 
-**Leaving species out takes just those, and gives each group once.** Each clade becomes the group of
-just its other species, so no group has a species that was left out, and no two groups have the same
-species. Given the clades that come and go with each tree, and the group of each, a block counts a
-group once in each tree that has any of its clades, and in no other. Finding the species by name,
-matching a block's groups with the file's, adding up the blocks, and choosing, ordering and printing
-the rows are only tested.
+**`--without` takes out just those species, and makes each group once.** Each clade becomes the group
+of its other species, and no two groups are the same. Given the clades that come and go, a block
+counts a group once in each tree that has any of its clades, and in no other. Finding the species by
+name, matching a block's clades with their groups, adding up the blocks, and choosing which groups
+get a row are only tested.
 
 **A frequency is rounded exactly.** For any count out of any number of trees, it's the nearest
-millionth, with a half rounded up. Printing it in the right row is only tested.
+millionth, with a half rounded up.
 
-**A decimal is rounded exactly.** Given its sign, any number of digits and the power of ten that they
-count, the result is the nearest whole number of units, with a half going away from zero. It's refused
-just when that doesn't fit in 64 bits, and called changed just when it isn't exact. Finding the digits
-and the power in the text, adding up the changes, and printing the length are only tested.
+**A decimal length is rounded exactly.** However many digits it has, it goes to the nearest value
+with the places that you asked for, and a half goes away from zero. It's refused just when that
+doesn't fit in 64 bits, and reported as rounded just when its value changed. Working out where the
+point falls, from the text and `--places`, is only tested, and so is the total of rounded lengths.
 
-**A NEXUS table gives each tip its own name.** A key gives the name that it was added with, looked up
-once. Any other tip gives itself if it's one of the names or the table is empty, and is otherwise
-refused. A pair is refused just when its key or its name is there already. Reading the pairs from the
-text, and using that table in every block, are only tested.
+**A NEXUS table gives each tip its own name.** A tip that's a key gets that key's name, which isn't
+looked up again. Any other tip is kept if it's one of the table's names or there's no table, and is
+otherwise refused. A pair is refused just when the table already has its key or its name. That every
+block uses the file's table is only tested.
 
-**The quick scanner's table of names never takes one for another.** For the text before a colon, it
-gives only a clade that was added under just that name, and it holds no name that needs quotes. It
-may give none, and the name is then looked up in the catalog. Finding where a name is in the text,
-adding it with the right clade, and printing it are only tested.
+**The cache of names never takes one name for another.** `pack` reads plain Newick with a quick
+scanner, which keeps such a cache. A lookup gives only what was stored under exactly that name, or
+else nothing, and no name that needs quotes is stored. Storing the right species is only tested.
 
-**Each tree uses the cheapest recent reference.** Given the clades in which a tree differs from the
-last, each listed once, none of the last 64 trees of its block needs fewer clades dropped and added
-than the one that's chosen, and no later one needs as few. The change names just those clades.
-Applying it gives that tree, and alters no other recent tree. Finding those differences, and the
-order in which a change's parts are written and read, are only tested.
+**Each tree is coded against the recent tree that needs the fewest changes.** That counts clades
+dropped and added, and not bytes. None of the last 64 trees of its block needs fewer, and a tie goes
+to the later tree. Applying the changes gives the tree's clades, and alters no other recent tree. All
+of that starts from the clades in which a tree differs from the last, and finding those is only tested.
 
-**What's coded comes back,** in these stages:
-- A bit stream gives back each bit, number and set, if it's read as it was written. That it's then
-  found to end in the right place is only tested.
-- So does the range coder, for each choice and number. It codes the catalog, and all of version 1.
-  Updating its odds never overflows, or makes an answer impossible.
-- Any length or age can be recovered from its coded difference from any prediction, and so can a whole
-  row of them. That both sides go on to make the same predictions is only tested.
-- If a tree is coded by its ages, they give back its lengths, even where sums wrap. That supposes that
-  each ancestor is read after its children, and that the tree is rebuilt with the same shape and each
-  age at its own clade. Those are only tested, and so is which trees are coded that way.
-- If its tips are only nearly level, the ages and the *slacks* that are found for it, which say how far
-  out of level each ancestor is, fix each length but the root's exactly. That too supposes that each
-  ancestor is read after its children. Coding the slacks, and putting them back, are only tested.
-- In a file of version 1, merging a change into a reference's clades loses none that wasn't dropped,
-  and makes none up.
+**What's coded comes back,** in each of these steps:
+- Each bit, number and set in a block comes back, if it's read in the way that it was written. That
+  the reader then accepts the end of the data is only tested.
+- So does each choice and number in the catalog and in files of version 1, which use a range coder.
+  Updating that coder's odds never overflows, or makes an answer impossible.
+- A length or an age comes back from its difference from a prediction, one at a time or a whole tree's
+  at once. That `pack` and `unpack` make the same predictions is only tested.
+- If a binary tree's tips are level, the ages of its ancestors give back each length but the root's,
+  however large. If they're only nearly level, the ages fix those lengths together with the *slacks*,
+  which say how far out of level each ancestor is. Both suppose that each ancestor is read after its
+  children, and that the tree is rebuilt with the same shape and each age at its own clade. That's
+  only tested, as are the root's length, choosing which trees to code this way, and storing the slacks
+  and putting them back.
+- In a file of version 1, applying a tree's changes loses no clade that wasn't dropped, and makes none
+  up. That the dropped ones do go is only tested.
 
 ### Checked at run time
 - `pack` sets each block's counts against a 32-bit fingerprint of the clades that it read. If they
