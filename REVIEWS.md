@@ -44,3 +44,51 @@ The first four follow from limits that README.md or NOTES.md gives. The worst is
    15% larger than level ones with `--places 8`, 27% with 9, and 49% with 12. A user who wants no digit
    rounded would choose that many. The tips are then more than "a few units" out of level, which is
    all that the ticket asked for, but README.md and NOTES.md name only coarse lengths as an exception.
+
+## 2027-01-08, of bb208dc
+**One bug was found. It costs room, and loses no data.**
+
+### Bug: a few repeated trees double the packed size of a dated sample
+A search repeats a tree whenever it accepts no move between two samples. Here one tree in a hundred is
+written twice:
+
+    python3 test/chain.py 100 4000 dated > dated.nwk
+    treepack pack dated.nwk -o a.tpak
+    awk '{print} NR%100==0 {print}' dated.nwk | treepack pack -o b.tpak
+
+**The right answer** is two files of nearly the same size. The 40 copies say nothing new, and version 1
+took just 120 bytes for them. The other 4,000 trees are binary and level, with all their lengths new,
+so NOTES.md and README.md both say that they're coded by their ages, "which are half as many".
+
+**The program** wrote 1,143,841 bytes and then 2,251,553, which is what the sample takes when none of
+its trees is level. The trees all come back. It's the same with `--places 0`, and on a gigabyte, which
+goes from 103 MB to 206 MB. These also pack far larger than that rule gives:
+- Repeating only trees 3, 10, 30, 100, 360 and 1,400 of dated.nwk gives 2,336,219 bytes.
+- Adding 1 to one length in every hundredth tree, so that 99% are still level, gives 1,874,176 bytes.
+- 10,000 level trees of 20 species and one shape take 599,114 bytes if every age is drawn again for each
+  tree, but 1,013,558 if each has only a chance of 80% to be.
+
+### What else was tried, on the built program
+- 240 samples of 20 to 36 MiB against a separate model in Go, for all the commands, byte for byte, from
+  a file and a pipe. Each kept switching among slow, dated, nearly level and undated trees, ancestors of
+  many children and missing species.
+- 40 more such samples that 8c2cb59 packed as version 1, with up to 120,000 clades and over 6 MB. Those
+  are the sizes at which README.md says that none is pinned.
+- A text file of 5 GB with a mistake on its last line, a packed file of 7 GB, and 4.3 billion trees.
+- Series of trees around the quick scanner's limit of about 32,700 species, and ladders and stars of
+  20,000 or more. The slowest was `pack` at 4 s for 100 MB.
+- The bound of a quarter where 5% to 100% of the ages change in each tree. The worst was 11%.
+- 1 to 256 cores, 12,000 runs on an overloaded machine, and valgrind's processor, which has no AVX-512.
+- Named pipes, sockets, a terminal, streams that don't block or were partly read, odd file names and
+  options, and runs that were cut off inside a tree and then resumed.
+
+### For the owner to decide
+Each follows from a rule in NOTES.md. The first two give misleading frequencies with exit 0.
+
+1. **Unrooted trees with no `[&U]` are counted as rooted.** `(A:1,B:1,(C:1,D:1):1);` and
+   `(C:1,D:1,(A:1,B:1):1);` are one unrooted tree, and `shapes` lists two. Plain Newick often has no
+   mark. Should `pack` warn when every root has three children?
+2. **A tree's weight is dropped as a comment.** Trees marked `[&W 0.99]` and `[&W 0.01]` each get a
+   frequency of 0.500000, and the weights don't come back. Should such a tree be refused?
+3. **`tree * NAME = …;` is refused,** with "expected '=' after the tree's label". The star is standard
+   NEXUS for the default tree.
