@@ -183,6 +183,24 @@ test "a NEXUS file with an unrooted tree, or with none, is refused" with scenari
   })
 }
 
+test "a second trees block is refused, whatever comes before it" with scenarios {
+  figtree = "begin figtree; set a=\"Bob's\"; end;\n"
+  (between, after, place) = each(
+    ("begin notes; endblock;\n", "", "line 4, column 1:"),
+    ("begin notes;\n", "", "line 4, column 1:"),
+    ("{figtree}  ", figtree, "line 4, column 3:"),
+  )
+
+  given = "#NEXUS\nbegin trees; tree a=(A:1,B:1); end;\n"
+    + "{between}Begin  TREES; tree b=(A:2,C:2); end;\n{after}"
+
+  with_tool(() => {
+    outcome = run_command("pack -o never", input: given)
+    expect outcome.exit_code == 1 and outcome.stderr.starts_with("treepack: {place}")
+    expect read_file_bytes("never") is none
+  })
+}
+
 test "clades lists each group with its count" with scenarios {
   with_tool(() => {
     expect run_command("clades packed").stdout.lines() == [
