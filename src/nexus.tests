@@ -100,3 +100,49 @@ test refusal {
   "…tree t=[&R][&U]a;"               => ("[&U]a;", :unrooted)
   "[&U]…[&U]translate 1[&U]a;tree'[&U]'=1[&U];[&U]end;" => none
 }
+
+table Content | text: Str {
+  command     | "set a=1;"
+  half        | "set a"
+  apostrophe  | "set a=\"Bob's\";"
+  opening     | "["
+  closing     | "]"
+}
+
+table Ending | text: Str {
+  end        | "end;"
+  endblock   | "EndBlock ;"
+  unfinished | "end "
+  missing    | ""
+}
+
+type Block = trees(Ending) | other(List<Content>, Ending)
+type Blocks = List<Block> where it.size <= 5
+
+fn Block.text(self) -> Text {
+  match self {
+    :trees(ending) => "begin trees; tree t=a; {ending.text}\n"
+    :other(contents, ending) =>
+      "begin notes; {contents.map(content => content.text).join(" ")} {ending.text}\n"
+  }
+}
+
+fn Block.is_sound(self) -> Bool {
+  match self {
+    :trees(:end | :endblock) => true
+    :other(contents, :end | :endblock) => contents.all(content => content is :command)
+    else => false
+  }
+}
+
+test "every tree of a file is read or the file is refused, and a sound one is read" (
+  blocks: Blocks,
+) {
+  tree_count = blocks.count(block => block is :trees(_))
+  found = species("#NEXUS {blocks.map(block => block.text()).join("")}") catch _ {
+    expect tree_count > 1 or not blocks.all(block => block.is_sound())
+    return
+  }
+
+  expect found.size == tree_count
+}
