@@ -1,7 +1,9 @@
 # Notes
 
 ## Open questions
-None.
+- Should a block that's passed over also be refused for `begin 'trees'` or `begin [note] trees`?
+  Either would start a trees block, but the ticket's rule has only blanks between the words. They're
+  passed over, so such a block's trees are lost if the block before it doesn't end.
 
 ## Rules that must always hold
 1. Every tree comes back, in its place, with the same groups and the same branch lengths. With
@@ -21,14 +23,19 @@ None.
     names, however its table is numbered or ordered.
 12. No row of `clades` names a species that I left out, and no group has two rows.
 13. Without `--without`, `clades` prints what it did before it had that option, and as quickly.
+14. No block that's passed over hides a `begin trees` from me.
 
 ## Other rules
 - The input is NEXUS if its first word, after any blanks and comments, is `#NEXUS` in any case, and a
   blank, a comment or the end follows that. Any other input is Newick.
-- NEXUS is a series of blocks, each from `begin NAME;` to `end;`, with keywords in any case. The file
-  may stop after any whole command. Text outside blocks and a second `trees` block are refused.
-- A block other than `trees` is passed over, up to a command that's just `end;`, so not `endblock;`.
-  A quote in it may run over several lines.
+- NEXUS is a series of blocks, each from `begin NAME;` to `end;` or `endblock;`, with keywords in any
+  case. The file may stop after any whole command. Text outside blocks and a second `trees` block are
+  refused.
+- A block other than `trees` is passed over, up to a command that's just `end;` or `endblock;`. A quote
+  in it may run over several lines.
+- Such a block is refused if it has `begin`, one or more blanks and `trees`, in any case, anywhere
+  after its own `begin`. That's so in a quote, a comment or longer words, and in one that never ends.
+  The place given is that `begin`. A comment between blocks may hold anything.
 - The `trees` block has at most one `translate` of one or more pairs, then `tree LABEL = TREE;`
   commands, and nothing else. Keys, names and labels are written as names are, but `=` ends an
   unquoted label.

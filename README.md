@@ -56,6 +56,11 @@ is a bad tree.
 In NEXUS as in Newick, comments don't nest, so one ends at its first `]`. Only `'` quotes, so an
 apostrophe opens a quote even inside double quotes.
 
+A NEXUS block ends at `end;` or `endblock;`. One that's passed over is refused if it holds `begin`,
+blanks and `trees`, since a missing end or a stray apostrophe may have drawn your trees into it. So is
+one that only mentions those words in a quote or a comment. It isn't refused for `begin 'trees'`, or
+for a comment between the two words, so a trees block that starts in that way can still be missed.
+
 Children come back ordered by the first of their species' names. Comments and the labels of trees and
 ancestors don't come back. [NOTES.md](NOTES.md) says just what's accepted, and the file format is
 described from the top of [src/archive.stet](src/archive.stet). `pack` writes version 2 of it, or
@@ -201,6 +206,8 @@ On smaller samples:
 - A NEXUS file gives the same trees, clades and shapes as those trees in Newick, however its table is
   numbered or ordered. A spoiled one gives the same trees or the same refusal, wherever its blocks are
   cut, from a file or a pipe.
+- Whatever ends are missing and whatever quotes are stray, a block that starts `begin trees;` is read,
+  or else the file is refused.
 - Decimals of every form are rounded as long division rounds them.
 - Every species comes back under its own name, among names of 1 to 70 bytes that begin one another,
   differ in one byte or need quotes.

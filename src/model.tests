@@ -237,7 +237,7 @@ pub fn Node.jittered(self, edit rng: random.Rng, most: Int) -> Node {
 const other_blocks: List<Text> = [
   "",
   "begin taxa; taxlabels a 'it''s; end;' end; end;",
-  "BEGIN notes; text 'one;\n[two;\nend; begin trees; tree t = z;' [';\nend;]; tree t = z; END;",
+  "BEGIN notes; text 'one;\n[two;\nend; begin tree; tree t = z;' [';\nend;]; tree t = z; END;",
 ]
 
 // Writes the trees in NEXUS. Its table is in any order, and has a name that no tree uses. The keys

@@ -33,6 +33,7 @@ pub type Problem =
   | expected(Text)
   | outside_blocks
   | second_trees_block
+  | hidden_trees_block
   | wrong_command
   | repeated_key(List<u8>)
   | repeated_name(List<u8>)
@@ -57,6 +58,7 @@ pub fn Problem.message(self) -> Text {
     :expected(what) => "expected {what}"
     :outside_blocks => "expected 'begin', since text outside blocks could have trees"
     :second_trees_block => "this is a second trees block, and only one can be packed"
+    :hidden_trees_block => "this is inside a block that's passed over, so its trees would be lost"
     :wrong_command => "a trees block can only have one translate, and then tree commands"
     :repeated_key(key) => "the table has this key twice: {key.utf8_lossy()}"
     :repeated_name(name) => "the table has this name twice: {name.utf8_lossy()}"

@@ -55,6 +55,8 @@ pub fn Stage.pass(edit self, command: [u8]) {
 
 // Reads the next command, but stops where its tree starts if it has one.
 fn Stage.advance(edit self, edit input: Input) -> Next fails SyntaxError {
+  if self is :other_block(had_trees_block) { return @advance_in_other(edit input, had_trees_block) }
+
   input.skip_to_tree()
   if self is :opening {
     self = if eat_header(edit input) { :between_blocks(false) } else { :newick }
@@ -62,20 +64,52 @@ fn Stage.advance(edit self, edit input: Input) -> Next fails SyntaxError {
   }
 
   if input.at == input.text.size { return :nothing }
-  match self {
-    :opening | :newick => return :tree
-    :between_blocks(had_trees_block) => self = begin_block(edit input, had_trees_block)
-    :other_block(had_trees_block) => {
-      if eat_keyword(edit input, "end") and input.eat(';') {
-        self = :between_blocks(had_trees_block)
-      } else {
-        skip_command(edit input)
-      }
+  if self is :newick { return :tree }
+  :between_blocks(had_trees_block) = self else return @advance_in_trees(edit input)
+  self = begin_block(edit input, had_trees_block)
+  :other_command
+}
+
+fn Stage.advance_in_other(edit self, edit input: Input, had_trees_block: Bool) -> Next {
+  start = input.at
+  var next = Next.other_command
+  {
+    input.skip_filler()
+    if input.at == input.text.size {
+      next = :nothing
+    } else if eat_end(edit input) and input.eat(';') {
+      self = :between_blocks(had_trees_block)
+    } else {
+      skip_command(edit input)
     }
-    :before_table | :trees(_) => return @advance_in_trees(edit input)
+  } catch endless {
+    // The command, or a quote or a comment in it, has the rest of the input.
+    refuse_hidden_trees(input.text, start)
+    fail endless
   }
 
-  :other_command
+  refuse_hidden_trees(input.text[..input.at], start)
+  next
+}
+
+// A missing end or a stray quote can draw a trees block into one that's passed over. So this looks
+// in quotes and comments too.
+fn refuse_hidden_trees(text: [u8], start: Size) fails SyntaxError {
+  var at = start
+  while text[at..].find_in(ascii_set("bB")) is some(distance) {
+    offset = at + distance
+    at = offset + 1
+    if not starts_in_any_case(text[offset..], "begin") { continue }
+    gap = offset + "begin".size
+    name = text.skip(gap, newick.blanks)
+    if name > gap and starts_in_any_case(text[name..], "trees") {
+      fail SyntaxError { offset, problem: :hidden_trees_block }
+    }
+  }
+}
+
+fn starts_in_any_case(text: [u8], word: Str) -> Bool {
+  text.first_items(word.size).equals_no_case_ascii(word)
 }
 
 fn Stage.advance_in_trees(edit self, edit input: Input) -> Next {
@@ -85,7 +119,7 @@ fn Stage.advance_in_trees(edit self, edit input: Input) -> Next {
     return :tree
   }
 
-  if eat_keyword(edit input, "end") {
+  if eat_end(edit input) {
     require_symbol(edit input, ';', "';' after 'end'")
     self = :between_blocks(true)
   } else if self is :before_table and eat_keyword(edit input, "translate") {
@@ -108,7 +142,11 @@ fn begin_block(edit input: Input, had_trees_block: Bool) -> Stage {
   if not eat_keyword(edit input, "begin") { fail input.error(:outside_blocks) }
   is_trees = read_name(edit input, "the name of a block").0.equals_no_case_ascii("trees")
   require_symbol(edit input, ';', "';' after the name of the block")
-  if not is_trees { return :other_block(had_trees_block) }
+  if not is_trees {
+    refuse_hidden_trees(input.text[..input.at], offset + "begin".size)
+    return :other_block(had_trees_block)
+  }
+
   if had_trees_block { fail SyntaxError { offset, problem: :second_trees_block } }
   :before_table
 }
@@ -178,6 +216,10 @@ fn eat_keyword(edit input: Input, keyword: Str) -> Bool {
   is_next = rest[..rest.find_in_or_end(newick.delimiters)].equals_no_case_ascii(keyword)
   if is_next { input.at += keyword.size }
   is_next
+}
+
+fn eat_end(edit input: Input) -> Bool {
+  eat_keyword(edit input, "end") or eat_keyword(edit input, "endblock")
 }
 
 fn require_symbol(edit input: Input, symbol: u8, what: Str) {

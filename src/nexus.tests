@@ -46,10 +46,17 @@ test "other blocks are passed over, minding quotes and comments" {
     "x 'a''; end;' [; end;] '[' ['];",
     "x 'two\n; end; lines';",
     "translate 1 b; tree t = [&U] b;",
+    "endblock x; endblocks; 'endblock';",
+    "begintrees; begin tree; begin, trees; begin; trees; b;",
   )
 
   other = "begin notes;{body}end;"
   expect species("#NEXUS {other} begin trees; tree t = 1; end; {other}") == ["1"]
+}
+
+test "endblock ends any block" {
+  end = each("endblock;", "ENDBLOCK [x] ;")
+  expect species("#NEXUS begin a; {end} begin trees; tree t=1; {end} begin b; {end}") == ["1"]
 }
 
 test "a file may stop after any whole command" {
@@ -66,6 +73,27 @@ fn refusal(commands: Str) -> (Text, Problem)? {
   text = "#NEXUS {commands.replace("…", "begin trees;")}"
   _ = species(text) catch e { return (text[e.offset..], e.problem) }
   none
+}
+
+test "a block that's passed over can't hold the start of a trees block, anywhere" {
+  hidden = each("begin trees", "BEGIN\r\n\t tReEs")
+  (before, after) = each(
+    ("begin a;", ";tree t=a;end;"),
+    ("begin a;b 'xbe", "x';end;"),
+    ("begin a;[", "]end;"),
+    ("begin a;end[", "];"),
+    ("begin[", "]a;end;"),
+    ("begin a;b;[", "]"),
+    ("begin a;b [", ";end;"),
+    ("begin a;b '", ";end;"),
+    ("begin a;b ", ""),
+  )
+
+  expect refusal(before + hidden + after) == (hidden + after, :hidden_trees_block)
+}
+
+test "a comment outside such a block can, and a block's own name may start with 'trees'" {
+  expect refusal("[…]begin a;end;[…]…[…]tree t=a;end;[…]begin trees2;end;[…]") is none
 }
 
 test refusal {

@@ -178,7 +178,10 @@ test "a spoiled NEXUS file has the same trees or the same refusal, however it's 
 ) {
   var rng = random.new(seed)
   var text = model.nexus_of(model.sample(seed, 3, 4), 1, edit rng).into_bytes()
-  insertions = ["'", "[", "]", ";", "\n", "[&U]", ";end;", ";end;begin trees;", ";end;begin x;"]
+  insertions = [
+    "'", "[", "]", ";", "\n", "[&U]", ";end;", ";end;begin trees;", ";end;begin x;", ";endblock;",
+    " begin trees;",
+  ]
   at = rng.below(text.size)
   match rng.below(5) {
     0 => text.truncate(at)
@@ -200,5 +203,7 @@ test "what follows the trees block is never taken for more of it, wherever a blo
       == "{Position { line: 2, column: 1 }}: {newick.Problem.outside_blocks.message()}"
     expect outcome_of("{start} begin trees;tree t=c;", options, is_piped)
       == "{Position { line: 2, column: 2 }}: {newick.Problem.second_trees_block.message()}"
+    expect outcome_of("{start}begin x;a 'b;\n begin trees;tree t=c;';end;", options, is_piped)
+      == "{Position { line: 3, column: 2 }}: {newick.Problem.hidden_trees_block.message()}"
   }
 }

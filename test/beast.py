@@ -107,4 +107,5 @@ if __name__ == "__main__":
     check_size(sample)
     check_late_mistake(sample, b"tree t = (1:1,101:1);", "column 15: this tip is not in the table")
     check_late_mistake(sample, b"End; Begin trees;", "column 6: this is a second trees block")
+    check_late_mistake(sample, b"Endblock; Begin x; Begin trees;", "column 20: this is inside a block")
     check_gigabyte(sample, 2000)
