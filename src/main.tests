@@ -23,6 +23,9 @@ fn refusal(exit_code: u8, message: Str) -> CommandResult {
   CommandResult { exit_code, stderr: "treepack: {message}\n" }
 }
 
+const not_packed = "the output file isn't a packed file, so pack won't replace it"
+const is_packed = "the output file is a packed file, so it won't be replaced with text"
+
 fn packed_bytes() -> List<u8> { read_file_bytes("packed") else panic("with_tool made it") }
 
 test "packed trees are printed or saved in the standard order" with scenarios {
@@ -369,6 +372,19 @@ test "a refusal says why, and leaves the output file as it was" with scenarios {
     expect run_command("pack missing -o in") == refusal(2, "\"missing\": no such file or folder")
     expect run_command("pack in -o ./in") == refusal(2, "the output would replace the input")
     expect read_file("in") == trees
+  })
+}
+
+test "my original isn't replaced by its packed trees, nor a packed file by a table" with scenarios {
+  with_tool(() => {
+    write_file("run.trees", "(A:1.4,B:1.4);\n")
+    expect run_command("pack --places 0 -o run.trees", input: "(A:1.4,B:1.4);\n")
+      == refusal(2, not_packed)
+    expect read_file("run.trees") == "(A:1.4,B:1.4);\n"
+
+    write_file("copy", packed_bytes())
+    expect run_command("clades copy -o packed") == refusal(2, is_packed)
+    expect run_command("unpack packed").stdout == standard_trees
   })
 }
 
