@@ -388,6 +388,40 @@ test "my original isn't replaced by its packed trees, nor a packed file by a tab
   })
 }
 
+test "-o replaces a file only with one of its own kind, unless it's empty" (rest: List<u8>)
+    with scenarios {
+  with_tool(() => {
+    for start in ["", "T", "TPA", "tpak", " TPAK", "TPAK"] {
+      for had in [start.bytes.list(), concat([start, rest])] { expect_kind_is_kept(had) }
+    }
+  })
+}
+
+fn expect_kind_is_kept(had: [u8]) {
+  for command in ["pack in", "unpack packed", "clades packed", "shapes packed"] {
+    _ = run_command("{command} -o '{command}'")
+    wanted = read_file_bytes(command) else panic("the command makes a new file")
+    write_file("out", had)
+    outcome = run_command("{command} -o out")
+    if had.is_empty() or had.starts_with("TPAK") == wanted.starts_with("TPAK") {
+      expect outcome.exit_code == 0 and read_file_bytes("out") == wanted
+    } else {
+      expect outcome == refusal(2, if had.starts_with("TPAK") { is_packed } else { not_packed })
+      expect read_file_bytes("out") == had
+    }
+  }
+}
+
+test "that refusal comes first, whatever the input is" with scenarios {
+  given = each("", "(a:1,b);", "[&U]a;", "TPAK")
+  with_tool(() => {
+    expect run_command("pack -o in", input: given) == refusal(2, not_packed)
+    for command in ["unpack", "clades", "clades --without z", "shapes"] {
+      expect run_command("{command} -o packed", input: given) == refusal(2, is_packed)
+    }
+  })
+}
+
 test "an empty input doesn't replace a packed file" with scenarios {
   with_tool(() => {
     expect run_command("pack -o packed", input: "") == refusal(1, "the input has no trees")

@@ -46,6 +46,34 @@ def check_files(command, given):
             assert outcome.stderr == b"treepack: the output would replace the input\n", line
 
 
+def check_other_kind(command, given, had):
+    """A file of the other kind is never replaced, but a standard stream may still be added to it."""
+    other, expected = pathlib.Path("other"), answer(command, given)
+    pathlib.Path("in").write_bytes(given)
+    for writing in ["-o other", "-o alias", "-o other >> other"]:
+        other.write_bytes(had)
+        outcome = run(f'"$PROGRAM" {command} in {writing}')
+        assert outcome.returncode == 2 and b"a packed file" in outcome.stderr, (command, writing)
+        assert other.read_bytes() == had, (command, writing)
+    for writing in [">>", "-o - >>", "-o /dev/stdout >>", "-o /dev/fd/1 >>", "-o /dev/stderr 2>>"]:
+        other.write_bytes(had)
+        assert run(f'"$PROGRAM" {command} in {writing} other').returncode == 0, (command, writing)
+        assert other.read_bytes().startswith(had + expected), (command, writing)
+    piped = run(f'"$PROGRAM" {command} in -o fifo & cat fifo; wait $!')
+    assert (piped.returncode, piped.stdout) == (0, expected), command
+
+
+def check_output_filled_meanwhile():
+    """As in `sampler | tee run.trees | treepack pack -o run.trees`, which starts with no file."""
+    command = [PROGRAM, "pack", "-o", "late"]
+    with subprocess.Popen(command, stdin=subprocess.PIPE, stderr=subprocess.PIPE) as pack:
+        pack.stdin.write(TREES * 200_000)  # That's more than a pipe holds, so pack has begun.
+        pathlib.Path("late").write_bytes(TREES)
+        _, complaint = pack.communicate()
+    assert pack.returncode == 2 and b"isn't a packed file" in complaint
+    assert pathlib.Path("late").read_bytes() == TREES
+
+
 def check_socket(packed):
     """One socket may be both streams, as it is under ssh."""
     ours, theirs = socket.socketpair()
@@ -64,10 +92,15 @@ def check_terminal():
 
 
 os.symlink("in", "link")
+os.symlink("other", "alias")
+os.mkfifo("fifo")
 packed = answer("pack", TREES)
 check_files("pack", TREES)
+check_other_kind("pack", TREES, had=TREES)
 for command in ["unpack", "clades", "shapes"]:
     check_files(command, packed)
+    check_other_kind(command, packed, had=packed)
+check_output_filled_meanwhile()
 check_socket(packed)
 check_terminal()
 
