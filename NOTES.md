@@ -24,6 +24,7 @@
 12. No row of `clades` names a species that I left out, and no group has two rows.
 13. Without `--without`, `clades` prints what it did before it had that option, and as quickly.
 14. No block that's passed over hides a `begin trees` from me.
+15. `-o` never replaces my text with a packed file, or a packed file with text.
 
 ## Other rules
 - The input is NEXUS if its first word, after any blanks and comments, is `#NEXUS` in any case, and a
@@ -95,5 +96,10 @@
   `.NAME.….saving~`. The next save to that name removes it.
 - A command exits with 2 if its output is its input file, whether by a name or by a redirection. It
   can't tell if the file comes through a pipe, and the shell's `>` has emptied it by then.
+- `-o` exits with 2 if it names an ordinary file that isn't empty and is of the other kind, or that it
+  can't read. That comes before any fault in the input's trees, but after the refusal of an output that
+  is the input file. The file is looked at again once the output is ready.
+- A link to the file that standard output or standard error goes to, such as `/dev/stdout`, counts as
+  that stream, so it's written whatever the file holds.
 - `pack` won't write packed bytes to standard output, under any name, if that's a terminal. It
   doesn't recognize `/dev/tty`, or some other terminal that `-o` names.

@@ -53,6 +53,12 @@ command line, a name after `--without` that no tree has, a file that it can't re
 input that changes while it's read. A tree that's marked as unrooted, by `[&U]` or `[&u]` ahead of it,
 is a bad tree.
 
+`pack -o` won't replace a file that isn't a packed one, and the other commands' `-o` won't replace one
+that is. They exit with 2, and leave it as it was. Either may replace an empty file. A file counts as
+packed if it starts with `TPAK`, so text that starts that way isn't safe from `pack`. Text may still
+replace text, and nothing here guards against the shell's `>`, or a file that's written in the instant
+before it's replaced.
+
 In NEXUS as in Newick, comments don't nest, so one ends at its first `]`. Only `'` quotes, so an
 apostrophe opens a quote even inside double quotes.
 
@@ -221,5 +227,6 @@ On smaller samples:
 - A write to the input file, at any moment, never gives an answer that mixes its two versions.
 - A refusal, a kill or a power cut leaves the output file whole, either old or new.
 - No command writes to its own input file, by a name, a link or a redirection.
+- `-o` replaces text only with text, and a packed file only with a packed file.
 - A file that was forged to have a good checksum doesn't make the program panic. It could still give
   `clades` wrong counts, or take more memory than there is, even to open.

@@ -1,5 +1,7 @@
 // The input and the output. No other module reaches a file.
+import file_details
 import io
+import ./seal
 
 // A file of this size or less is simply read whole, as one in /proc has to be.
 const small_file_size = 4096
@@ -9,8 +11,21 @@ pub type Input = seekable(Source) | stream(io.Reader)
 // The output would replace the input.
 pub data SameFile {}
 
-// Opens a file, or else standard input, which counts as a file if it was redirected from one.
-pub fn open(path: Path?, output: Output) -> Input fails SameFile | io.Error {
+// The output would replace a file of the other kind.
+pub data OtherKind { found: Kind }
+
+// Any file counts as packed if it starts as one does.
+pub type Kind = packed | text
+
+// Opens a file, or else standard input, which counts as a file if it was redirected from one. An
+// output that mustn't be written is refused here, before any work is done.
+pub fn open(path: Path?, output: Output) -> Input fails SameFile | OtherKind | io.Error {
+  input = open_input(path, output)
+  output.refuse_if_other_kind()
+  input
+}
+
+fn open_input(path: Path?, output: Output) -> Input {
   named = path else {
     if io.open_stdin() is some(file) { return input_of(file, output) }
     output.refuse_if_same(stat_of_stream("/dev/stdin"))
@@ -104,11 +119,31 @@ pub fn Source.bytes(self, at: Size, count: Size) -> List<u8> fails io.Error {
 }
 
 // A file that's replaced whole or not at all, or else standard output.
-pub data Output { path: Path? = none }
+pub data Output { path: Path? = none, kind: Kind = :text }
 
 pub fn Output.save<E>(self, fill: fn(fn([u8]) fails io.Error) fails E | io.Error)
-    fails E | io.Error {
-  io.save_or_print(@path, fill)
+    fails E | OtherKind | io.Error {
+  io.save_or_print(@path, write => {
+    fill(write)
+    @refuse_if_other_kind()  // The file may have been filled since the command began.
+  })
+}
+
+fn Output.refuse_if_other_kind(self) fails OtherKind | io.Error {
+  path = @path else return
+  stat = io.stat(path) else return
+  if stat.kind is not :file or stat.size == 0 or is_link_to_stream(path, stat) { return }
+  start = io.open(path).read_exact(0, seal.magic.size) else []
+  found: Kind = if start == seal.magic { :packed } else { :text }
+  if found != @kind { fail OtherKind { found } }
+}
+
+// A link such as /dev/stdout is written as a stream, even if that was redirected to a file.
+fn is_link_to_stream(path: Path, target: io.Stat) -> Bool {
+  file_details.metadata(path, false)?.kind == :link
+    and [stat_of_stream("/dev/stdout"), stat_of_stream("/dev/stderr")].any(
+      stream => stream is some(stat) and stat.is_same_file(target)
+    )
 }
 
 // Whether this is standard output, by any name, and that's a terminal.

@@ -5,7 +5,7 @@ import system
 import ./archive { Archive }
 import ./block_packer { BadTree }
 import ./decimals { Places }
-import ./files { Input, Output, SameFile }
+import ./files { Kind, OtherKind, Output, SameFile }
 import ./frequencies
 import ./groups { NoSuchSpecies }
 import ./packing { NoTrees, Options, Totals }
@@ -65,6 +65,10 @@ fn main() -> u8 {
       NoSuchSpecies(unknown) =>
         report(2, "no tree has this species: {system.decode_file_name(unknown.name)}")
       SameFile(_) => report(2, "the output would replace the input")
+      OtherKind { found: :text } =>
+        report(2, "the output file isn't a packed file, so pack won't replace it")
+      OtherKind { found: :packed } =>
+        report(2, "the output file is a packed file, so it won't be replaced with text")
       BinaryToTerminal(_) => report(2, "packed trees aren't text, so name a file with -o")
       io.Error(error) => report(2, "{error}")
       NoAnswer(_) => report(2, "interrupted")
@@ -92,15 +96,15 @@ fn run(command: Command) {
   }
 }
 
-fn Files.destination(self) -> Output { Output { path: @output?.path() } }
+fn Files.destination(self, kind: Kind = :text) -> Output { Output { path: @output?.path(), kind } }
 
-fn Files.open(self) -> Input { files.open(@input?.path(), @destination()) }
-
-fn Files.open_packed(self) -> Archive { archive.open(@open().into_source()) }
+fn Files.open_packed(self) -> Archive {
+  archive.open(files.open(@input?.path(), @destination()).into_source())
+}
 
 fn pack(names: Files, places: Places?) {
-  input = names.open()
-  output = names.destination()
+  output = names.destination(:packed)
+  input = files.open(names.input?.path(), output)
   if output.is_terminal() { fail BinaryToTerminal {} }
   packing.pack(input, Options { places }, output, totals => io.print_error(summary(totals)))
 }

@@ -350,17 +350,17 @@ test "a frequency that ends in exactly a half is rounded up" with scenarios {
 test "a refusal says why, and leaves the output file as it was" with scenarios {
   with_tool(() => {
     write_file("short", packed_bytes()[..30])
-    expect run_command("pack -o in", input: "a;\n(a:0.5,b:1);") == refusal(
+    expect run_command("pack -o packed", input: "a;\n(a:0.5,b:1);") == refusal(
       1,
       "line 2, column 4: a branch length must be an integer, unless pack is given --places",
     )
-    expect run_command("pack -o in", input: "a:9223372036854775808;")
+    expect run_command("pack -o packed", input: "a:9223372036854775808;")
       == refusal(1, "line 1, column 3: a branch length must be an integer that fits in 64 bits")
-    expect run_command("pack --places 18 -o in", input: "(a:1,b: 10);") == refusal(
+    expect run_command("pack --places 18 -o packed", input: "(a:1,b: 10);") == refusal(
       1,
       "line 1, column 9: this branch length doesn't fit in 64 bits with so many places",
     )
-    expect run_command("pack --places 2 -o in", input: "(a:1,b:NaN);") == refusal(
+    expect run_command("pack --places 2 -o packed", input: "(a:1,b:NaN);") == refusal(
       1,
       "line 1, column 8: a branch length must be a decimal number, such as 0.25 or 2.5E-4",
     )
@@ -369,9 +369,10 @@ test "a refusal says why, and leaves the output file as it was" with scenarios {
     expect run_command("unpack other -o in") == refusal(1, "this isn't a file of packed trees")
     expect run_command("unpack -o in", input: "TPAK9....")
       == refusal(1, "can't read format version 57")
-    expect run_command("pack missing -o in") == refusal(2, "\"missing\": no such file or folder")
+    expect run_command("pack missing -o packed")
+      == refusal(2, "\"missing\": no such file or folder")
     expect run_command("pack in -o ./in") == refusal(2, "the output would replace the input")
-    expect read_file("in") == trees
+    expect read_file("in") == trees and run_command("unpack packed").stdout == standard_trees
   })
 }
 
@@ -522,9 +523,9 @@ fn before_and_after(command: Str, name_size: Size, write: Write) -> (List<u8>, L
   (before, after)
 }
 
-fn start_with(input: [u8]) {
+fn start_with(input: [u8], old_output: Str) {
   write_file("busy", input)
-  write_file("out", "old")
+  write_file("out", old_output)
   _ = tasks.sleep(1s)  // So a later write gives the input a later time.
 }
 
@@ -537,15 +538,16 @@ test "whenever the input is written to, a command answers for one version of it,
     with scenarios {
   command = each("pack", "unpack", "clades", "clades --without z", "shapes")
   (before, after) = before_and_after(command, each(10, 5000), each(Write.all))
+  old_output = if command == "pack" { "TPAK old" } else { "old" }
   scenarios.run(main, autostart: false, () => {
     var right = [after, before].map(input => {
-      start_with(input)
+      start_with(input, old_output)
       outcome_of(command)
     })
 
-    right.push((refusal(2, "\"busy\": it has changed since it was read"), "old".bytes.list()))
+    right.push((refusal(2, "\"busy\": it has changed since it was read"), old_output.bytes.list()))
     for operation in 1..Int.max_value() {
-      start_with(before)
+      start_with(before, old_output)
       (outcome, written) = sim.pause_at_file_operation(
         operation,
         1m,

@@ -86,9 +86,9 @@ def check_socket(packed):
 def check_terminal():
     """Packed bytes aren't printed on the terminal under any of standard output's names."""
     _screen, terminal = os.openpty()
-    for name in ["-", "/dev/stdout", "/dev/fd/1", os.ttyname(terminal), "/dev/null", "other"]:
+    for name in ["-", "/dev/stdout", "/dev/fd/1", os.ttyname(terminal), "/dev/null", "new"]:
         outcome = subprocess.run([PROGRAM, "pack", "-o", name], input=TREES, stdout=terminal)
-        assert outcome.returncode == (0 if name in ["/dev/null", "other"] else 2), name
+        assert outcome.returncode == (0 if name in ["/dev/null", "new"] else 2), name
 
 
 os.symlink("in", "link")
