@@ -443,6 +443,20 @@ test "a tree that's marked as unrooted is refused" with scenarios {
   })
 }
 
+const weighted = "this tree has a weight other than 1, and weighted trees can't be counted"
+
+test "a tree with a weight is refused, at the first bad mark" with scenarios {
+  with_tool(() => {
+    expect run_command("pack -o never", input: "[&W 0.99](A:1,B:1);\n[&W 0.01](A:1,C:1);\n")
+      == refusal(1, "line 1, column 1: {weighted}")
+    expect run_command(
+      "pack -o never",
+      input: "[&W 1.00](A:1,B:1);\n[&R] [&w 1/3] [&U] (A:1,C:1);\n",
+    ) == refusal(1, "line 2, column 6: {weighted}")
+    expect read_file_bytes("never") is none
+  })
+}
+
 // The input is named, and then piped. A refusal has to leave every kind of output alone.
 fn expect_verdict(input: model.Input) {
   write_file("given", input.text())
