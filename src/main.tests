@@ -469,6 +469,7 @@ fn expect_verdict(input: model.Input) {
       }
       :no_trees => "the input has no trees"
       :unrooted(line, column) => "line {line}, column {column}: {unrooted}"
+      :weighted(line, column) => "line {line}, column {column}: {weighted}"
     }
 
     before = packed_bytes()

@@ -54,6 +54,13 @@ test refusal {
   "a;[x"                   => (2, :unclosed_comment)
 }
 
+test "of all short weights, only those that spell 1 plainly are ordinary comments" {
+  symbols = ["", "0", "1", ".", " ", "e"]
+  value = "{each(symbols)}{each(symbols)}{each(symbols)}{each(symbols)}"
+  is_one = ["1", "1.", "1.0", "1.00"].has(value.trim())
+  expect refusal("a;[&W {value}]b;")?.0 == if is_one { none } else { 2 }
+}
+
 test "the quick reading of a length agrees with a plain one, whatever byte follows the digits" {
   digits = each("90817263", "00000000", "99999999")
   for size in 0..=8 {

@@ -92,6 +92,16 @@ test "a block that's passed over can't hold the start of a trees block, anywhere
   expect refusal(before + hidden + after) == (hidden + after, :hidden_trees_block)
 }
 
+test "a weight counts in just the places where [&U] does" {
+  words =
+    "begin a ; end ; begin trees ; translate 1 x ; tree t = 1 ; tree u = 1 : 2 ; end ;".words()
+      .list()
+  at = each(0..=words.size)
+  (before, after) = (words[..at].join(" "), words[at..].join(" "))
+  expect refusal("{before}[&W 2]{after}")?.0
+    == refusal("{before}[&U]{after}").map(_ => "[&W 2]{after}")
+}
+
 test "a comment outside such a block can, and a block's own name may start with 'trees'" {
   expect refusal("[…]begin a;end;[…]…[…]tree t=a;end;[…]begin trees2;end;[…]") is none
 }
