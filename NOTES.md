@@ -23,7 +23,8 @@
     names, however its table is numbered or ordered.
 12. No row of `clades` names a species that I left out, and no group has two rows.
 13. Without `--without`, `clades` prints what it did before it had that option, and as quickly.
-14. No block that's passed over hides a `begin trees` from me.
+14. No block that's passed over hides a `begin trees` from me, and no weighted tree is counted as a
+    plain one.
 15. `-o` never replaces my text with a packed file, or a packed file with text.
 
 ## Other rules
@@ -61,6 +62,9 @@
 - A tree is marked as unrooted if any comment ahead of it, since the last semicolon, is exactly
   `[&U]` or `[&u]`. It's a bad tree, whose place is the first such comment's `[`. Inside a tree, or
   after the last one, that's an ordinary comment, as `[&R]` is anywhere.
+- A comment in any such place is a weight if it starts with `[&W` or `[&w` and a blank. If the rest,
+  less the blanks around it, is `1`, or `1.` and any number of zeros or none, it's an ordinary comment.
+  Any other weight makes a bad tree. Of several bad marks of either kind, the first is reported.
 - Names are compared and ordered by their bytes, so `Z` comes before `a`, and `_` isn't a blank.
   A name can't be empty or have control characters. It's printed in quotes only if it needs them.
 - A lone species counts as a clade, and so does a whole tree.

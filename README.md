@@ -51,7 +51,9 @@ Each command reads a file or standard input, and writes to `-o FILE` or standard
 1 for a bad tree, bad NEXUS, an input with no trees or a bad packed file, and with 2 for a wrong
 command line, a name after `--without` that no tree has, a file that it can't read or write, or an
 input that changes while it's read. A tree that's marked as unrooted, by `[&U]` or `[&u]` ahead of it,
-is a bad tree.
+is a bad tree. So is one with a weight there, such as `[&W 0.99]`, unless that's written as `1`, or as
+`1.` and zeros. So `[&W 1/1]` and `[&W 1e0]` are refused too, while `[&W=0.5]`, which has no blank, and
+a weight inside a tree are ordinary comments.
 
 `pack -o` won't replace a file that isn't a packed one, and the other commands' `-o` won't replace one
 that is. They exit with 2, and leave it as it was. Either may replace an empty file. A file counts as
@@ -217,8 +219,8 @@ On smaller samples:
 - Decimals of every form are rounded as long division rounds them.
 - Every species comes back under its own name, among names of 1 to 70 bytes that begin one another,
   differ in one byte or need quotes.
-- An input with no trees, or with a tree that's marked as unrooted, is refused, from a file or a pipe,
-  and the output file stays as it was or isn't made.
+- An input with no trees, or with a tree that's weighted or marked as unrooted, is refused, from a file
+  or a pipe, and the output file stays as it was or isn't made.
 - A name after `--without` that no tree has is refused, and nothing is written.
 - The quick scanner reads a tree just as the plain parser does, or leaves it to that parser.
 - The reference that a packed file names for each tree is the one that trying all 64 would choose.

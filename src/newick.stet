@@ -15,6 +15,7 @@ pub data SyntaxError { offset: Int, problem: Problem }
 
 pub type Problem =
   | unrooted
+  | weighted
   | expected_name
   | expected_length
   | bad_length
@@ -42,6 +43,7 @@ pub type Problem =
 pub fn Problem.message(self) -> Text {
   match self {
     :unrooted => "this tree is marked as unrooted, and only rooted trees can be packed"
+    :weighted => "this tree has a weight other than 1, and weighted trees can't be counted"
     :expected_name => "expected '(' or the name of a species"
     :expected_length => "expected ':' and a branch length"
     :bad_length => "a branch length must be an integer that fits in 64 bits"
@@ -87,7 +89,7 @@ pub fn Parser.tree(self) -> Tree { Tree { clades: @clades, lengths: @lengths, fo
 
 // The input has to be where the tree starts.
 pub fn Parser.read_tree(edit self, edit input: Input, keys: Table, edit catalog: Catalog) {
-  if input.unrooted_mark is some(offset) { fail SyntaxError { offset, problem: :unrooted } }
+  if input.bad_mark is some(mark) { fail mark }
 
   @clades.clear()
   @lengths.clear()
@@ -148,7 +150,8 @@ pub data Input {
   text: [u8],
   at: Size = 0,
   annotation_count: Int = 0,
-  unrooted_mark: Size? = none,  // Where the first one is, ahead of the tree.
+  // For the first comment ahead of the tree that makes it a bad one.
+  bad_mark: SyntaxError? = none,
 }
 
 fn Input.species(edit self, keys: Table, edit catalog: Catalog) -> CladeId {
@@ -268,18 +271,28 @@ fn Input.skip_blanks_and_comments(edit self) {
   }
 }
 
-// Passes over the filler ahead of a tree, and notes where a comment first marks it as unrooted.
+// Passes over the filler ahead of a tree, and notes the first comment that makes it a bad one.
 pub inline fn Input.skip_to_tree(edit self) {
   loop {
     @at = @text.skip(@at, blanks)
     if @text.get(@at) != '[' { return }
     start = @at
     @skip_comment()
-    comment = @text[start..@at]
-    if @unrooted_mark is none and (comment == "[&U]" or comment == "[&u]") {
-      @unrooted_mark = start
+    if @bad_mark is none and problem_of_mark(@text[start + 1..@at - 1]) is some(problem) {
+      @bad_mark = SyntaxError { offset: start, problem }
     }
   }
+}
+
+// The comment comes without its brackets.
+fn problem_of_mark(comment: [u8]) -> Problem? {
+  if comment == "&U" or comment == "&u" { return :unrooted }
+
+  value = try (comment.strip_prefix("&W") else comment.strip_prefix("&w"))
+  if not blanks.has(try value.first()) { return none }
+  (whole, fraction) = value.trim_chars(blanks).cut('.')
+  is_one = whole == "1" and (fraction else []).all(digit => digit == '0')
+  if is_one { none } else { :weighted }
 }
 
 inline fn Input.skip_comment(edit self) {

@@ -95,8 +95,7 @@ fn verdict_on(input: model.Input, block_size: Size, read_size: Size) -> model.Ve
     return match e {
       NoTrees(_) => :no_trees
       BadTree(bad) if bad.problem is :unrooted => :unrooted(bad.position.line, bad.position.column)
-      BadTree(bad) if bad.problem.message().contains("weight") =>
-        :weighted(bad.position.line, bad.position.column)
+      BadTree(bad) if bad.problem is :weighted => :weighted(bad.position.line, bad.position.column)
       else => fail e
     }
   }

@@ -144,6 +144,7 @@ check_change_while_unpacking()
 check_overwritten_input()
 check_late_mistake("(a:1,b);", "line 2000001, column 7:")
 check_late_mistake(" [&U](a:1,b:2);", "line 2000001, column 2: this tree is marked as unrooted")
+check_late_mistake(" [&W 2](a:1,b:2);", "line 2000001, column 2: this tree has a weight")
 check_extreme_trees(20_000)
 check_scanner_limit(32_600)
 check_scanner_limit(32_800)
