@@ -457,6 +457,28 @@ test "a tree with a weight is refused, at the first bad mark" with scenarios {
   })
 }
 
+const warning = "every root has three or more children: are these trees unrooted?"
+
+test "trees that may be unrooted are packed, with a warning that no comment changes"
+    with scenarios {
+  given = """
+    #NEXUS
+    [begin trees; an old draft; end;]
+    begin taxa; taxlabels A B C D; EndBlock;
+    begin trees;
+    tree a = [&W 1] [&R] (A:1,B:1,(C:1,D:1):1);
+    tree b [&w  1.000 ] = [&Width 2] [&R] (D:2,[&W 0.5]C:1,(B:1,A:1):1);
+    endblock;
+
+    """
+
+  with_tool(() => {
+    outcome = run_command("pack -o packed", input: given)
+    expect outcome.exit_code == 0 and outcome.stderr.ends_with("left out: 7\n{warning}\n")
+    expect run_command("unpack packed").stdout == "(A:1,B:1,(C:1,D:1):1);\n((A:1,B:1):1,C:1,D:2);\n"
+  })
+}
+
 // The input is named, and then piped. A refusal has to leave every kind of output alone.
 fn expect_verdict(input: model.Input) {
   write_file("given", input.text())
