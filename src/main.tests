@@ -479,6 +479,25 @@ test "trees that may be unrooted are packed, with a warning that no comment chan
   })
 }
 
+table Root     | text: Str                              | child_count: Int {
+  lone         | "a;"                                   | 0
+  pair         | "(a:1,b:2);"                           | 2
+  over_three   | "((a:1,b:1,c:1):1,(d:1,e:1,f:1):1):1;" | 2
+  three        | "(a:1,b:1,c:1);"                       | 3
+  three_groups | "[&R]((a:1,b:1):1,c:1,(d:1,e:1):1):1;" | 3
+  four         | "(a:1,b:1,c:1,d:1);"                   | 4
+}
+
+type Roots = List<Root> where 1 <= it.size <= 5
+
+test "pack warns just when every root has three or more children" (roots: Roots) with scenarios {
+  with_tool(() => {
+    outcome = run_command("pack -o packed", input: roots.map(root => root.text).join("\n"))
+    expect outcome.exit_code == 0
+    expect outcome.stderr.contains(warning) == roots.all(root => root.child_count >= 3)
+  })
+}
+
 // The input is named, and then piped. A refusal has to leave every kind of output alone.
 fn expect_verdict(input: model.Input) {
   write_file("given", input.text())
