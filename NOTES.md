@@ -65,6 +65,9 @@
 - A comment in any such place is a weight if it starts with `[&W` or `[&w` and a blank. If the rest,
   less the blanks around it, is `1`, or `1.` and any number of zeros or none, it's an ordinary comment.
   Any other weight makes a bad tree. Of several bad marks of either kind, the first is reported.
+- If every tree's root has three or more children, `pack` packs them as rooted, exits with 0, and adds
+  a last line to its summary that asks whether they're unrooted. No comment changes that. A lone
+  species has no children.
 - Names are compared and ordered by their bytes, so `Z` comes before `a`, and `_` isn't a blank.
   A name can't be empty or have control characters. It's printed in quotes only if it needs them.
 - A lone species counts as a clade, and so does a whole tree.

@@ -55,6 +55,10 @@ is a bad tree. So is one with a weight there, such as `[&W 0.99]`, unless that's
 `1.` and zeros. So `[&W 1/1]` and `[&W 1e0]` are refused too, while `[&W=0.5]`, which has no blank, and
 a weight inside a tree are ordinary comments.
 
+Unrooted trees often have no mark. They're packed as rooted, so one of them can count as several
+shapes. If every root has three or more children, `pack` ends its summary by asking whether the trees
+are unrooted, even after `[&R]`. It doesn't if even one root has fewer.
+
 `pack -o` won't replace a file that isn't a packed one, and the other commands' `-o` won't replace one
 that is. They exit with 2, and leave it as it was. Either may replace an empty file. A file counts as
 packed if it starts with `TPAK`, so text that starts that way isn't safe from `pack`. Text may still

@@ -23,6 +23,7 @@ pub data PackedBlock {
   end_stage: Stage = :opening,
   annotation_count: Int = 0,
   rounded_count: Int = 0,
+  looks_unrooted: Bool = true,  // Whether every root has three or more children.
 }
 
 pub type BlockPacker { reader: TreeReader, buffer: Buffer, full_run: RunSize, places: Places? }
@@ -46,7 +47,7 @@ pub fn BlockPacker.pack(
   var position = Position {}, stage = start_stage
   edit buffer = @buffer
   buffer.restart(text_start)
-  var last_size = 0
+  var last_size = 0, looks_unrooted = true
   loop {
     if buffer.text().size <= 2 * last_size { _ = buffer.read_more(source) }
     blank_count = buffer.text().skip(0, newick.blanks)
@@ -66,7 +67,12 @@ pub fn BlockPacker.pack(
       position = position.after(text[..last_size])
     }
 
-    if next is :tree { encoder.put(@reader.tree(), @reader.catalog) }
+    if next is :tree {
+      tree = @reader.tree()
+      encoder.put(tree, @reader.catalog)
+      looks_unrooted = looks_unrooted and tree.root_child_count() >= 3
+    }
+
     buffer.at += last_size
     if next is :nothing or buffer.offset() >= limit { break }
   }
@@ -79,6 +85,7 @@ pub fn BlockPacker.pack(
     end_stage: stage,
     annotation_count: @reader.take_annotation_count(),
     rounded_count: @reader.take_rounded_count(),
+    looks_unrooted,
   }
 
   sets = @reader.catalog.sets

@@ -36,6 +36,12 @@ pub fn Tree.each_child(self, node: Int, visit: fn(Int)) {
   }
 }
 
+pub fn Tree.root_child_count(self) -> Int {
+  var count = 0
+  @each_child(@clades.size - 1, _ => count += 1)
+  count
+}
+
 fn Tree.first_child(self, node: Int) -> Int? {
   fork = try @forks.get(@forks.partition_point(fork => fork.node < node))
   if fork.node == node { fork.first_child } else { none }

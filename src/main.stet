@@ -119,6 +119,10 @@ fn summary(totals: Totals) -> Text {
   }
 
   if totals.rounded > 0 { text += "\nlengths rounded: {totals.rounded.with_commas()}" }
+  if totals.looks_unrooted {
+    text += "\nevery root has three or more children: are these trees unrooted?"
+  }
+
   text
 }
 

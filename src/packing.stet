@@ -30,6 +30,7 @@ pub data Totals {
   clades: Int = 0,
   annotations: Int = 0,
   rounded: Int = 0,
+  looks_unrooted: Bool = true,
   text_size: Int = 0,
   packed_size: Int = 0,
 }
@@ -230,6 +231,7 @@ fn Progress.add(
   @totals.trees += tray.block.encoded.tree_count
   @totals.annotations += tray.block.annotation_count
   @totals.rounded += tray.block.rounded_count
+  @totals.looks_unrooted = @totals.looks_unrooted and tray.block.looks_unrooted
   @totals.text_size += tray.block.text_size
 }
 

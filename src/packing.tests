@@ -208,3 +208,15 @@ test "what follows the trees block is never taken for more of it, wherever a blo
       == "{Position { line: 3, column: 2 }}: {newick.Problem.hidden_trees_block.message()}"
   }
 }
+
+test "one root with two children, in any block, shows that the trees are rooted" {
+  pair_at = each(0..=4)
+  trees = List.filled_by(4, i => if i == pair_at { "(a:1,b:1);" } else { "(a:1,b:1,c:1);" })
+  text = "#NEXUS begin trees;{trees.map(tree => "tree t={tree}").join("")}end;begin x;end;"
+  options = Options { block: each(1, 30, 1000) }
+  with Stdout = helpers.Printed {} {
+    pack_file(:memory(text.bytes), options, Output {}, totals => {
+      expect totals.looks_unrooted == (pair_at == 4)
+    })
+  }
+}
