@@ -6,6 +6,7 @@ import ./catalog { Revision }
 import ./helpers { encode_block }
 import ./model
 import ./newick
+import ./packing
 
 test "neither the order of children nor the catalog's ids changes a byte" (
   seed: Int,
@@ -36,6 +37,47 @@ test "only trees whose lengths are mostly new are coded as rows" (seed: Int, is_
   renews = each(model.Renewal.one, model.Renewal.every_one)
   trees = model.search_sample(seed, 30, 6, model.Search { is_dated, renews, shuffles: false })
   expect encode_block(model.text_of(trees)).rows.is_empty() == (renews == :one)
+}
+
+type Percent = Int where 0 <= it <= 100
+type Oddity = scattered_repeats | stretch_of_repeats | raised_lengths | chance_of_change(Percent)
+type Lengths = whole | whole_with_places | rounded
+
+fn with_oddity(trees: [model.Node], oddity: Oddity, edit rng: random.Rng) -> List<model.Node> {
+  var odd = trees.list()
+  (tenth, start) = (trees.size / 10, rng.below(2) * rng.below(trees.size / 2))
+  match oddity {
+    :scattered_repeats => for i in reverse 0..tenth {
+      at = 10 * i + rng.below(10)
+      odd.insert(at, trees[at])
+    }
+    :stretch_of_repeats => for at in reverse start..start + tenth { odd.insert(at, trees[at]) }
+    :raised_lengths => for at in start % 100..trees.size by 100 { odd[at].raise_a_length(edit rng) }
+    :chance_of_change(_) => {}
+  }
+
+  odd
+}
+
+test "odd trees, or ages that don't all change, add at most a quarter to a dated sample" (
+  seed: Int,
+  oddity: Oddity,
+  lengths: Lengths,
+  drifts: Bool,
+) {
+  set_time_limit(120s)
+  var rng = random.new(seed)
+  (species_count, spread) = (6 + rng.below(10), 100 << rng.below(30))
+  dating = model.Dating { spread, drifts, is_rounded: lengths is :rounded }
+  percent = if oddity is :chance_of_change(given) { given } else { 100 }
+  usual = model.redated_sample(seed, species_count, 200, dating)
+  changing = model.redated_sample(seed, species_count, 200, model.Dating { ..dating, percent })
+  odd = with_oddity(changing, oddity, edit rng)
+
+  options = packing.Options { places: if lengths is :whole { none } else { 0 } }
+  file = helpers.pack_with(model.text_of(odd), options)
+  expect helpers.answer(:unpack, helpers.open(file)) == model.standard_text_of(odd)
+  expect 4 * file.size <= 5 * helpers.pack_with(model.text_of(usual), options).size
 }
 
 // Codes two trees, and says of the second that only these nodes differ from the first.

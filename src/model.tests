@@ -223,6 +223,50 @@ fn Node.redate(edit self, edit rng: random.Rng, length: Int) -> Int {
   age
 }
 
+// How a search's ages go from one tree to the next.
+pub data Dating {
+  spread: Int,         // About how far a new age is from the last.
+  drifts: Bool,        // Whether it's drawn around the last, and not around the first.
+  is_rounded: Bool,    // Whether ages have fractions, so that rounded lengths leave tips unlevel.
+  percent: Int = 100,  // Each age's chance of being new.
+}
+
+// Returns dated trees of one shape.
+pub fn redated_sample(seed: Int, species_count: Int, tree_count: Int, dating: Dating) -> List<Node> {
+  var rng = random.new(seed)
+  var tree = copy dated_sample(seed, species_count, 1, 1)[0]
+
+  // These count tenths, and are in the order that the ancestors end.
+  first_ages = List.filled_by(species_count - 1, i => 1000 * dating.spread * (i + 1))
+  var ages = copy first_ages
+  List.filled_by(tree_count, _ => {
+    for i, edit age in ages {
+      if rng.below(100) >= dating.percent { continue }
+      step = 10 * (rng.below(2 * dating.spread) - dating.spread)
+      fraction = if dating.is_rounded { rng.below(10) } else { 0 }
+      age = (if dating.drifts { age } else { first_ages[i] }) + step + fraction
+    }
+
+    var unused = ages.reversed()
+    _ = tree.take_ages(edit unused)
+    copy tree
+  })
+}
+
+fn Node.take_ages(edit self, edit unused: List<Int>) -> Int {
+  if @children.is_empty() { return 0 }
+  ages = List.filled_by(@children.size, i => @children[i].take_ages(edit unused))
+  age = unused.pop() else panic("each ancestor has an age")
+  for i, edit child in @children { child.length = (age - ages[i] + 5) / 10 }
+  age
+}
+
+pub fn Node.raise_a_length(edit self, edit rng: random.Rng) {
+  edit child = @children[rng.below(@children.size)]
+  if not child.children.is_empty() and rng.chance(0.7) { return child.raise_a_length(edit rng) }
+  child.length = child.length.map(length => length + 1)
+}
+
 // Moves each length by up to this much.
 pub fn Node.jittered(self, edit rng: random.Rng, most: Int) -> Node {
   children = @children.map(child => child.jittered(edit rng, most))

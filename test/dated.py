@@ -13,6 +13,22 @@ def run(*arguments, given):
     return subprocess.run([PROGRAM, *arguments], input=given, capture_output=True, check=True).stdout
 
 
+class Drift(Chain):
+    """Each age has some chance of taking a step, while the shape changes as in any chain."""
+
+    def __init__(self, species_count, step, chance):
+        self.step, self.chance = step, chance
+        super().__init__(species_count)
+
+    def redate(self, node):
+        if node.children and node.age == 0:
+            node.age = max(child.age for child in node.children) + 1000 * self.step
+        elif node.children and self.rng.random() < self.chance:
+            node.age += self.rng.choice([-1, 1]) * self.rng.randint(1, self.step)
+        for child in node.children:
+            child.length = node.age - child.age
+
+
 def trees_of(chain, count):
     trees = []
     for _ in range(count):
@@ -43,3 +59,13 @@ assert len(run("pack", given=b"".join(usual))) <= 1_143_841
 check_growth("every hundredth", usual, repeated(usual, range(100, 4001, 100)))
 check_growth("six", usual, repeated(usual, [3, 10, 30, 100, 360, 1400]))
 check_growth("raised", usual, [tree if i % 100 else raised(tree) for i, tree in enumerate(usual, 1)])
+check_growth("every tenth", usual, repeated(usual, range(1, 4001, 10)))
+check_growth("first tenth", usual, repeated(usual, range(1, 401)))
+check_growth("three blocks", usual * 3, repeated(usual * 3, range(1, 12001, 10)))
+
+for step in [4, 1_000_000]:
+    usual = trees_of(Drift(20, step, chance=1), 2000)
+    check_growth(f"repeats, steps of {step}", usual, repeated(usual, range(1, 201)))
+    for chance in [0.02, 0.1, 0.3, 0.5, 0.8, 0.95]:
+        odd = trees_of(Drift(20, step, chance), 2000)
+        check_growth(f"chance of {chance}, steps of {step}", usual, odd)
