@@ -9,6 +9,7 @@ import hashlib
 import os
 import pathlib
 import subprocess
+import zlib
 
 from old_samples import SAMPLES, describe
 
@@ -18,8 +19,14 @@ GOLDEN = pathlib.Path(__file__).parent / "golden"
 # Commit 8c2cb59 packed these as version 1, and commit 26d4976 as version 2.
 KEPT = ["long", "wide"]
 
-# The SHA-256 of what commit 26d4976 wrote. It stands in for a file that's too large to keep, since
-# a build that writes the same bytes can be given those to read.
+# These files of version 2 are too large to keep. Each is rebuilt from its start, and the rest of
+# its size is taken from the end of what `pack` writes now.
+STARTS_AND_SIZES = {
+    "varied": (b"TPAK\x02", 800_810),
+    "noisy": ((GOLDEN / "version2_noisy.start").read_bytes(), 1_579_014),
+}
+
+# The SHA-256 of what commit 26d4976 wrote, which shows that a rebuilt file is just that.
 DIGESTS = {
     "long": "ca2df94c25bdd39c261a8e0a4f67c40b7f7a0377dee9929de8e868d26a72e790",
     "wide": "4a86d8026a97f14d0d753e309f7c54b24bf81d457e0df64063d84f82dcd5bc9e",
@@ -37,6 +44,14 @@ def counts(command, file, *options):
     return sorted((item, int(count)) for count, _, item in rows)
 
 
+def version2_file(name, packed):
+    if name in KEPT:
+        return (GOLDEN / f"version2_{name}.tpak").read_bytes()
+    start, size = STARTS_AND_SIZES[name]
+    body = start + packed[len(start) - size : -4]
+    return body + zlib.crc32(body).to_bytes(4, "little")
+
+
 def check(name):
     texts, shapes, clades = [], collections.Counter(), collections.Counter()
     strays, without_strays = None, collections.Counter()
@@ -52,10 +67,12 @@ def check(name):
     sample, packed = "".join(texts), pathlib.Path("packed")
     pathlib.Path("sample").write_text(sample)
     run("pack", "sample", "-o", packed)
-    assert hashlib.sha256(packed.read_bytes()).hexdigest() == DIGESTS[name], name
+    version2 = pathlib.Path("version2")
+    version2.write_bytes(version2_file(name, packed.read_bytes()))
+    assert hashlib.sha256(version2.read_bytes()).hexdigest() == DIGESTS[name], name
 
-    kept = [GOLDEN / f"version{version}_{name}.tpak" for version in [1, 2] if name in KEPT]
-    for file in [packed, *kept]:
+    version1 = [GOLDEN / f"version1_{name}.tpak"] if name in KEPT else []
+    for file in [packed, version2, *version1]:
         assert run("unpack", file) == sample, (name, file)
         assert counts("clades", file) == sorted(clades.items()), (name, file)
         options = [f"--without={stray}" for stray in strays]
