@@ -3,8 +3,14 @@
 //
 // All that's known about the clades is kept in the order of their places, so a whole row is
 // predicted, and learned from, with vector instructions.
+//
+// A value is *steady* if it's the last one in its place, give or take an error of rounding. It says
+// nothing of how far its clade's values move, and would spoil their predictions. So a row may begin
+// with a count and a set of places that are *held*. Each of those is predicted by its last value,
+// with no noise, and isn't added to its clade's past.
 import ./bit_stream { Noise, Reader, Writer, max_noise }
 import ./prediction { from_code, to_code }
+import ./range_coder { Damaged }
 import ./roster { Member, Move, Roster }
 
 // An average moves by 1/2^rate of each miss. The rate grows from 0 as a clade is seen more often.
@@ -31,6 +37,9 @@ pub type Rows {
   codes: List<u64> = [],
   last_codes: List<u64> = [],
   noises: List<Noise> = [],
+
+  held: List<u32> = [],
+  held_pasts: List<(Past, u64)> = [],  // With each one's last code.
 
   // By member, the run in which it last left its place, and its past.
   absent: List<(Int, Past)> = [],
@@ -143,6 +152,76 @@ pub fn Rows.read(edit self, edit first: Reader, edit second: Reader) {
   @predict_noises()
   bit_stream.read_halves(edit first, edit second, @noises[..size], edit @codes[..size])
   @learn()
+}
+
+// How many of a row's values are steady, and about how many bits it would save to hold them.
+pub data Steadiness { count: Int = 0, saving: Int = 0 }
+
+pub simd fn Rows.steadiness(self, row: [Int]) -> Steadiness {
+  (values, levels) = (@values[..row.size], @levels[..row.size])
+  var count = 0, noise_total = 0
+  for i, value in row {
+    noise = noise_at(levels[i])
+    steady = Int(is_steady(value, values[i], noise))
+    count = count +% steady
+    noise_total = noise_total +% (noise & -steady)
+  }
+
+  // The set takes up to a bit for each place.
+  Steadiness { count, saving: max(noise_total - row.size, 0) }
+}
+
+// One unit is only taken for an error of rounding if the clade's values move much further.
+inline fn is_steady(value: Int, last: Int, noise: Noise) -> Bool {
+  to_code(value, last) <= if noise > 4 { 2 } else { 0 }
+}
+
+// Writes a row that begins with its held places. They're the steady ones, or else there are none.
+pub fn Rows.put_held(edit self, row: [Int], holds: Bool, edit first: Writer, edit second: Writer) {
+  @held.clear()
+  if holds {
+    for place, value in row {
+      if is_steady(value, @values[place], noise_at(@levels[place])) { @held.push(u32(place)) }
+    }
+  }
+
+  first.rice(u64(@held.size), 0)
+  first.set(@held, row.size)
+  @hold()
+  @put(row, edit first, edit second)
+  @release()
+}
+
+pub fn Rows.read_held(edit self, edit first: Reader, edit second: Reader) fails Damaged {
+  size = @roster.members.size
+  count = first.rice(0)
+  if count > size { fail Damaged {} }
+  first.set(Size(count), size, edit @held)
+  @hold()
+  @read(edit first, edit second)
+  @release()
+}
+
+fn Rows.hold(edit self) {
+  @held_pasts.clear()
+  for i in 0..@held.size {
+    place = @held[i]
+    past = Past { mean: @means[place], level: @levels[place], maturity: @maturities[place] }
+    @held_pasts.push((past, @last_codes[place]))
+    @means[place] = @values[place]
+    @levels[place] = 0
+  }
+}
+
+fn Rows.release(edit self) {
+  for i in 0..@held.size {
+    place = @held[i]
+    (past, last_code) = @held_pasts[i]
+    @means[place] = past.mean
+    @levels[place] = past.level
+    @maturities[place] = past.maturity
+    @last_codes[place] = last_code
+  }
 }
 
 simd fn Rows.predict_noises(edit self) {
