@@ -26,6 +26,7 @@
 14. No block that's passed over hides a `begin trees` from me, and no weighted tree is counted as a
     plain one.
 15. `-o` never replaces my text with a packed file, or a packed file with text.
+16. Repeating a tenth of thousands of dated trees adds at most a quarter to their size.
 
 ## Other rules
 - The input is NEXUS if its first word, after any blanks and comments, is `#NEXUS` in any case, and a
@@ -78,8 +79,11 @@
   from its earlier ages, and the lengths follow. Where most lengths are new, dated or not, a clade's
   past goes back only to the start of a run of about 40,000 branches.
 - With `--places`, ages are predicted where the tips are only nearly level too. Such a sample packs at
-  most a quarter larger than if they were level, unless its lengths are as coarse as README.md says.
-  No length is adjusted.
+  most a quarter larger than if they were level, within the limits that README.md gives. Without it,
+  they're predicted where the tips are within a unit or so of level. No length is adjusted.
+- With or without `--places`, thousands of dated trees whose ages are all new grow by at most a quarter
+  if up to one in ten is written twice, anywhere, or one in a hundred has a length raised by 1, or each
+  age has only some chance of changing. README.md gives the limits of that.
 - Plain `clades` reads only the catalog, so it doesn't check its counts against the trees. It refuses as
   damaged a file that has clades but no trees.
 - `clades --without NAME` takes that species out of every clade, and may be given for several. Clades

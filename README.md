@@ -75,8 +75,8 @@ for a comment between the two words, so a trees block that starts in that way ca
 
 Children come back ordered by the first of their species' names. Comments and the labels of trees and
 ancestors don't come back. [NOTES.md](NOTES.md) says just what's accepted, and the file format is
-described from the top of [src/archive.stet](src/archive.stet). `pack` writes version 2 of it, or
-version 3 with `--places`, and files of version 1 still open.
+described from the top of [src/archive.stet](src/archive.stet). `pack` writes version 4 of it, or
+version 5 with `--places`, and files of all earlier versions still open.
 
 ## Size and speed
 
@@ -113,7 +113,16 @@ With `--places`, a dated tree whose tips were put out of level by rounding costs
 for each ancestor than a level one. In whole years that's 6% more, or 20% if every length is up to
 four units out. The bound is a quarter, but it isn't meant for very coarse lengths, where a level
 sample would take under about 5 bits for each ancestor. That happens when so few places are kept that
-a branch is just a few units long, and it has cost 30%. The lengths are still exact.
+a branch is just a few units long, and it has cost 30%. Nor does it cover keeping more places than the
+sampler wrote, which has cost 49%. The lengths are still exact.
+
+Thousands of dated trees grow by at most a quarter if up to a tenth are written twice, if one in a
+hundred has a length raised by 1, or if each age has only some chance of changing. For 4,000 trees of
+100 species, repeating a tenth adds 1%. That bound has limits:
+- It's for binary trees of the same species, with all their tips at the present. A tree that isn't like
+  that, or is far out of level, has the rest of its run of about 40,000 branches coded by lengths.
+- An odd tree adds two bits to each later tree of its block. That can be over a quarter where a tree
+  takes only about a byte, as with two species whose age varies by a few units.
 
 Memory grows with the distinct clades times the species, since each clade is a bitset, so 100,000
 species take gigabytes: 5,000 trees of 20 tips, with no name in common, are 2 MB of text, and take
@@ -177,7 +186,8 @@ of that starts from the clades in which a tree differs from the last, and findin
 - So does each choice and number in the catalog and in files of version 1, which use a range coder.
   Updating that coder's odds never overflows, or makes an answer impossible.
 - A length or an age comes back from its difference from a prediction, one at a time or a whole tree's
-  at once. That `pack` and `unpack` make the same predictions is only tested.
+  at once. That `pack` and `unpack` make the same predictions is only tested, also for ages that are
+  predicted to stay as they were.
 - If a binary tree's tips are level, the ages of its ancestors give back each length but the root's,
   however large. If they're only nearly level, the ages fix those lengths together with the *slacks*,
   which say how far out of level each ancestor is. Both suppose that each ancestor is read after its
@@ -207,12 +217,17 @@ Against Python's decimals, on 4,000 trees like BEAST's through the built program
 - Each length comes back rounded once, from a file or a pipe. On 12,000, rounding's unlevel tips add at
   most a tenth to the size. A gigabyte packs from a pipe, and its time and memory were measured by hand.
 
+On thousands of dated trees through the built program, and on smaller drawn samples:
+- Repeats, raised lengths and ages that only sometimes change add at most a quarter, with or without
+  `--places`, and the trees come back. No bound on size is proved.
+
 Against what earlier builds wrote:
 - Files of versions 1 and 2 still give their trees and counts, including ones of three blocks and of
-  1,130 species. `pack` still writes the same bytes for those samples, for one of 87,000 clades, and
-  for one that packs to over 1 MiB. No file of version 1 is pinned at those last two sizes.
+  1,130 species. So do files of version 2 with 87,000 clades, and of over 1 MiB. No file of version 1
+  is pinned at those last two sizes.
 - A file of no trees, of version 1 or 2, still opens.
-- One small file of version 3 still gives its trees, and `pack` still writes the same bytes for it.
+- One small file each of versions 3, 4 and 5 still gives its trees, and `pack` still writes the same
+  bytes for those of versions 4 and 5.
 
 On smaller samples:
 - A NEXUS file gives the same trees, clades and shapes as those trees in Newick, however its table is

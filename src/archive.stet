@@ -1,15 +1,16 @@
 // The packed file:
 //
 //   5 bytes  "TPAK", and the version of the format
-//   1 byte   in version 3, how many decimal places the lengths have
+//   1 byte   in versions 3 and 5, how many decimal places the lengths have
 //   blocks   for each, a varint of how many trees it has, and then the block (see block)
 //   1 byte   0
 //   catalog  see catalog_coding
 //   4 bytes  the CRC-32 of everything before it, lowest byte first
 //
 // The catalog comes last, so that a sample can be packed in one pass, from a pipe into a pipe.
-// A sample of integers is written as version 2, and one that was given places as version 3.
-// Version 1 differs from 2 only inside its blocks. It's still read, but no longer written.
+// A sample of integers is written as version 4, and one that was given places as version 5. The
+// earlier ones are still read. Versions 2 and 3 are those two without runs of irregular ages, and
+// version 1 differs from 2 only inside its blocks.
 import crc
 import cursor
 import io
@@ -36,7 +37,7 @@ pub type Writer {
 }
 
 pub fn Writer.new(places: Places?) -> Writer {
-  version_and_places: List<u8> = if places is some(count) { [3, u8(count)] } else { [2] }
+  version_and_places: List<u8> = if places is some(count) { [5, u8(count)] } else { [4] }
   Writer {
     catalog: Catalog.new(),
     unions: Memo.new(),
@@ -96,7 +97,7 @@ pub fn open(take file: Source) -> Archive fails WrongFormat | Damaged | io.Error
     size: file.size() - seal.header_size - seal.checksum_size,
   }
 
-  places = if version >= 3 { read_places(file, edit rest) } else { 0 }
+  places = if version is 3 | 5 { read_places(file, edit rest) } else { 0 }
   var blocks = List<Extent>(), tree_count: Size = 0
   while read_extent(file, edit rest) is some(next) {
     tree_count = Size.of(tree_count + next.tree_count) else fail Damaged {}

@@ -102,12 +102,15 @@ test "a file that version 1 wrote still gives its trees" {
   expect writer.pack([version1_trees.utf8_lossy()]) == version1_file
 }
 
+// Leaves out the version and the checksum.
+fn body(file: [u8]) -> [u8] { file[seal.header_size..file.size - seal.checksum_size] }
+
 const version2_trees: [u8] = embed "../test/golden/version2.nwk"
 const version2_file: [u8] = embed "../test/golden/version2.tpak"
 
 test "a file that version 2 wrote still gives its trees" {
   expect unpack(version2_file).bytes == version2_trees
-  expect helpers.pack_with(version2_trees, Options {}) == version2_file
+  expect body(helpers.pack_with(version2_trees, Options {})) == body(version2_file)
 }
 
 const version3_trees: [u8] = embed "../test/golden/version3.nwk"
@@ -115,7 +118,19 @@ const version3_file: [u8] = embed "../test/golden/version3.tpak"
 
 test "a file that version 3 wrote still gives its trees" {
   expect unpack(version3_file).bytes == version3_trees
-  expect helpers.pack_with(version3_trees, Options { places: 3 }) == version3_file
+  expect body(helpers.pack_with(version3_trees, Options { places: 3 })) == body(version3_file)
+}
+
+const version4_trees: [u8] = embed "../test/golden/version4.nwk"
+const version4_file: [u8] = embed "../test/golden/version4.tpak"
+const version5_file: [u8] = embed "../test/golden/version5.tpak"
+
+test "files that versions 4 and 5 wrote, with irregular ages, still give their trees" {
+  expect unpack(version4_file).bytes == version4_trees
+  expect unpack(version5_file).bytes == version4_trees
+  expect helpers.run_kinds(helpers.open(version4_file)).has(:irregular_ages)
+  expect helpers.pack_with(version4_trees, Options {}) == version4_file
+  expect helpers.pack_with(version4_trees, Options { places: 0 }) == version5_file
 }
 
 test "a forged file with over 18 places is refused" {
@@ -129,7 +144,19 @@ test "a forged run of rough ages is refused, or else gives well-formed trees" {
   text = List
     .filled_by(6, i => "((a:{100 * i},b:{100 * i + i % 3}):{50 + i},c:{101 * i + 49});")
     .join("")
-  file = pack(text + "(a:90,(b:8,c:9):81);", 1000, places: 0)
+  expect_forgeries_are_harmless(pack(text + "(a:90,(b:8,c:9):81);", 1000, places: 0))
+}
+
+test "so is one of irregular ages" {
+  text = [1, 2, 3, 4, 4, 5, 5]
+    .map(i => "((a:{1000 * i},b:{1000 * i + i % 2}):{50 + i},c:{1001 * i + 50});")
+    .join("")
+  file = helpers.pack_with(text + "(a:90,(b:8,c:9):81);", Options {})
+  expect helpers.run_kinds(helpers.open(file)).has(:irregular_ages)
+  expect_forgeries_are_harmless(file)
+}
+
+fn expect_forgeries_are_harmless(file: [u8]) {
   for at in seal.header_size..file.size - seal.checksum_size {
     for bit in 0..8 {
       var forged = copy file[..file.size - seal.checksum_size]

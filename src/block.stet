@@ -5,8 +5,9 @@
 //
 //   members  how many there are, and each one's id in the catalog, as a step from the last
 //   script   each run's kind, and then for each tree, its shape and any edits
-//   rows     for each run of rows, its two halves (see rows). In a run of rough ages, each
-//            row is followed in the first half by its ancestors' slacks, by place (see slacks)
+//   rows     for each run of rows, its two halves (see rows). In a run of rough or irregular
+//            ages, each row is followed in the first half by its ancestors' slacks, by place (see
+//            slacks)
 //
 // The script is quick to read, and has to be read in order. After that, each run can be rebuilt by
 // itself. In the script, a run of rows also begins with its first noise, and ends with the sizes of
@@ -33,9 +34,12 @@ pub type RunKind =
   | edits  // Most clades have the length that they last had, so the script lists the others.
   | lengths  // Each tree is a row, of every clade's length.
   | ages  // The trees have the same species, all at the present. A row has each ancestor's age.
-  | rough_ages  // The same, but the tips are only nearly level. It's only used in version 3.
+  | rough_ages  // The same, but the tips are only nearly level. It's only used with places.
+  | irregular_ages  // Like rough ages, but a row may hold some from the last. It came in version 4.
 
-pub fn RunKind.has_ages(self) -> Bool { self is :ages | :rough_ages }
+pub fn RunKind.has_ages(self) -> Bool { self is :ages or @has_slacks() }
+
+pub fn RunKind.has_slacks(self) -> Bool { self is :rough_ages | :irregular_ages }
 
 // A row of ages has the root's length too, in a place that's held by one of the species.
 pub const root_length_place = 0

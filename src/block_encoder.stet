@@ -9,7 +9,7 @@ import ./census
 import ./members { Members }
 import ./prediction { History, to_code }
 import ./roster { Member, Roster, no_place }
-import ./rows { Rows }
+import ./rows { Rows, Steadiness }
 import ./slacks
 
 // A run ends once it has at least this many trees, and this many nodes.
@@ -25,6 +25,7 @@ pub data Encoded {
 
 pub type Encoder {
   full_run: RunSize,
+  is_rounded: Bool,
   dated_kind: RunKind,  // The kind of run that's tried first, where most lengths are new.
   model: Model = Model {},
   members: Members = Members.new(),
@@ -41,9 +42,20 @@ pub type Encoder {
   run: RunSize = RunSize { trees: 0, nodes: 0 },
 
   // Edits give way to rows after this many trees in a row whose lengths were mostly new. It's
-  // costly to switch, so this grows each time that rows turn out to be a mistake.
+  // costly to switch, so this grows each time that rows of lengths turn out to be a mistake.
   patience: Int = 1,
   renewed_trees: Int = 0,
+
+  // One new age changes three lengths, so a dated sample also leaves edits once they've lately
+  // taken many more bits than rows would. This adds up the excess.
+  edit_waste: Int = 0,
+
+  // Rows of ages give way to edits after a stretch in which nearly every age was steady. One
+  // repeated tree is no reason to switch, and the stretch that's needed grows with each switch.
+  calm_rows: Int = 0,
+  calm_needed: Int = 16,
+
+  row_waste: Int = 0,  // The bits that holding steady ages would lately have saved.
 
   // These are scratch space, for the tree that's being coded.
   turnover: List<Member> = [],
@@ -69,6 +81,7 @@ pub fn Encoder.new(
   spare.reserve_exact(3 << 19)  // That's usually enough, and growing would leave copies behind.
   Encoder {
     full_run,
+    is_rounded,
     dated_kind: if is_rounded { :rough_ages } else { :ages },
     finished_rows: spare,
   }
@@ -135,6 +148,8 @@ fn Encoder.switch_to(edit self, kind: RunKind) {
     }
   }
 
+  // A sample that has been irregular once is likely to be so again.
+  if kind is :irregular_ages { @dated_kind = kind }
   @kind = kind
   @run = RunSize { trees: 0, nodes: 0 }
 }
@@ -144,13 +159,25 @@ fn Encoder.try_edits(edit self, tree: Tree, catalog: Catalog) -> RunKind? {
   if @run.trees == 0 { @model.roster.restart(@latest_members()) }
   while not @find_edits(tree) { @admit_new(tree, catalog) }
 
-  is_renewed = 2 * (@edited.size + @turnover.size) > tree.clades.size
+  size = tree.clades.size
+  is_renewed = 2 * (@edited.size + @turnover.size) > size
   @renewed_trees = if is_renewed { @renewed_trees + 1 } else { 0 }
   if @renewed_trees > @patience { return @dated_kind }
+  if @edit_waste > 16 * size * @patience {
+    @edit_waste = 0
+    if (if @is_rounded { @find_rough_ages(tree, catalog) } else { @find_ages(tree) }) {
+      return @dated_kind
+    }
+  }
 
-  if @model.roster.members.size + @turnover.size > tree.clades.size { @find_dropped(tree) }
+  if @model.roster.members.size + @turnover.size > size { @find_dropped(tree) }
   if @run.trees == 0 { @script.rice(u64(Int(@kind)), 1) }
+  start = @script.written().size
   @put_edits(@put_shape(tree))
+
+  // Where few ages change, a row takes under two bits for each node. No one tree counts for much.
+  bits = 8 * (@script.written().size - start)
+  @edit_waste = max(@edit_waste + min(bits - 2 * size, 4 * size), 0)
   none
 }
 
@@ -243,17 +270,17 @@ fn Encoder.try_row(edit self, tree: Tree, catalog: Catalog) -> RunKind? {
     @values.clear()
     @values.extend(tree.lengths)
     @values.grow_to(tree.clades.size, 0)
-  } else if tree.clades.last() != @root {
-    return :lengths
-  } else if not (if @kind is :ages { @find_ages(tree) } else { @find_rough_ages(tree, catalog) }) {
-    return :lengths
+  } else if @better_than_ages(tree, catalog) is some(better) {
+    return better
   }
 
   if @run.trees == 0 { @restart_rows() }
   while not @fill_row(tree) { @admit_new(tree, catalog) }
 
   size = @rows.roster.members.size
-  if @run.trees > 0 and 2 * count_equal(@row[..size], @rows.values[..size]) > size {
+  if @kind is :lengths
+      and @run.trees > 0
+      and 2 * count_equal(@row[..size], @rows.values[..size]) > size {
     @patience *= 4
     @renewed_trees = 0
     return :edits
@@ -272,9 +299,45 @@ fn Encoder.try_row(edit self, tree: Tree, catalog: Catalog) -> RunKind? {
     :enter => @row[place] = @value_of[member]
   })
 
-  @rows.put(@row[..@rows.roster.members.size], edit @first_half, edit @second_half)
-  if @kind is :rough_ages { @put_slacks() }
+  @put_row()
   none
+}
+
+// Finds the tree's ages, unless it returns another kind of run.
+fn Encoder.better_than_ages(edit self, tree: Tree, catalog: Catalog) -> RunKind? {
+  if @calm_rows >= @calm_needed {
+    @calm_needed *= 4
+    (@calm_rows, @renewed_trees, @edit_waste) = (0, 0, 0)
+    return :edits
+  }
+
+  if tree.clades.last() != @root { return :lengths }
+
+  // An age that's steady by chance wastes less than this.
+  if @kind is not :irregular_ages and @row_waste > 64 { return :irregular_ages }
+  if @kind is :ages and @find_ages(tree) { return none }
+  if not @find_rough_ages(tree, catalog) { return :lengths }
+  if @kind is :ages { :irregular_ages } else { none }
+}
+
+fn Encoder.put_row(edit self) {
+  row = @row[..@rows.roster.members.size]
+  var steady = Steadiness {}
+  if @kind.has_ages() and @run.trees > 0 {
+    steady = @rows.steadiness(row)
+    @calm_rows = if 16 * steady.count >= 15 * row.size { @calm_rows + 1 } else { 0 }
+
+    // Each row would also take a bit to say that it holds none.
+    @row_waste = max(@row_waste + steady.saving - 1, 0)
+  }
+
+  if @kind is :irregular_ages {
+    @rows.put_held(row, steady.saving > 0, edit @first_half, edit @second_half)
+  } else {
+    @rows.put(row, edit @first_half, edit @second_half)
+  }
+
+  if @kind.has_slacks() { @put_slacks() }
 }
 
 fn Encoder.put_slacks(edit self) {
@@ -309,7 +372,9 @@ fn Encoder.find_rough_ages(edit self, tree: Tree, catalog: Catalog) -> Bool {
   @slacks.clear()
   @slacks.grow_to(tree.forks.size, 0)
   slacks.find(tree.forks, @is_first_lesser, edit @reach, edit @values, edit @slacks)
-  slacks.are_small(@slacks, @values)
+
+  // Whole lengths weren't rounded, so large slacks would mean that the trees aren't dated.
+  slacks.are_tiny(@slacks) or (@is_rounded and slacks.are_small(@slacks, @values))
 }
 
 // Lists the ancestors and makes room for their ages, if the tree is binary.

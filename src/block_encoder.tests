@@ -3,6 +3,7 @@ import runtime
 import sim
 import tasks
 import ./catalog { Revision }
+import ./decimals { Places }
 import ./helpers { encode_block }
 import ./model
 import ./newick
@@ -78,6 +79,33 @@ test "odd trees, or ages that don't all change, add at most a quarter to a dated
   file = helpers.pack_with(model.text_of(odd), options)
   expect helpers.answer(:unpack, helpers.open(file)) == model.standard_text_of(odd)
   expect 4 * file.size <= 5 * helpers.pack_with(model.text_of(usual), options).size
+}
+
+test "irregular trees come back as their shapes change, and their children's order changes no byte" (
+  seed: Int,
+  places: Places?,
+  run_size: u8,
+) {
+  var rng = random.new(seed), trees = List<model.Node>()
+  for tree in model.dated_sample(seed, 2 + rng.below(10), 12, 10.pow(rng.below(16))) {
+    var odd = copy tree
+    if rng.chance(0.2) { odd.raise_a_length(edit rng) }
+    trees += List.filled(if rng.chance(0.1) { 20 } else { 1 + rng.below(2) }, odd)
+  }
+
+  options = packing.Options { places, run: RunSize { trees: 1 + Int(run_size) % 40, nodes: 1 } }
+  file = helpers.pack_with(model.text_of(trees, places else 0), options)
+  expect helpers.answer(:unpack, helpers.open(file)) == model.standard_text_of(trees, places else 0)
+
+  shuffled = trees.map(tree => tree.shuffled(edit rng))
+  expect helpers.pack_with(model.text_of(shuffled, places else 0), options) == file
+}
+
+test "a dated sample goes back to edits when it settles, and to ages when it stirs" {
+  trees = model.dated_sample(1, 30, 20, 1_000_000)
+  text = model.text_of(trees + [trees[19]].repeat(40) + trees)
+  expect helpers.run_kinds(helpers.open(helpers.pack_with(text, packing.Options {})))
+    == [:edits, :ages, :irregular_ages, :edits, :irregular_ages]
 }
 
 // Codes two trees, and says of the second that only these nodes differ from the first.

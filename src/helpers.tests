@@ -1,5 +1,7 @@
 import ./archive
 import ./bitsets
+import ./block { RunKind }
+import ./block_decoder { Run }
 import ./block_encoder { Encoded, Encoder, RunSize }
 import ./catalog { Catalog, CladeId }
 import ./decimals { Places }
@@ -64,6 +66,13 @@ pub Printed is Stdout {
 }
 
 pub fn open(file: [u8]) -> archive.Archive { archive.open(:memory(file)) }
+
+// Lists the kinds of run in the first block.
+pub fn run_kinds(packed: archive.Archive) -> List<RunKind> {
+  var decoder = packed.decoder(packed.blocks[0]), run = Run {}, kinds = List<RunKind>()
+  while decoder.next(edit run) { kinds.push(run.kind) }
+  kinds
+}
 
 pub type Query = unpack | clades | shapes
 

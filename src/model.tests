@@ -232,7 +232,12 @@ pub data Dating {
 }
 
 // Returns dated trees of one shape.
-pub fn redated_sample(seed: Int, species_count: Int, tree_count: Int, dating: Dating) -> List<Node> {
+pub fn redated_sample(
+  seed: Int,
+  species_count: Int,
+  tree_count: Int,
+  dating: Dating,
+) -> List<Node> {
   var rng = random.new(seed)
   var tree = copy dated_sample(seed, species_count, 1, 1)[0]
 

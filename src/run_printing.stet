@@ -111,14 +111,19 @@ fn RunPrinter.print_rows(edit self, run: Run, halves: [u8], edit page: Page) fai
       @slots[clades[member]] = place
     })
 
-    @rows.read(edit first, edit second)
+    if run.kind is :irregular_ages {
+      @rows.read_held(edit first, edit second)
+    } else {
+      @rows.read(edit first, edit second)
+    }
+
     @printer.set_lengths((outline, edit lengths) => {
       if not run.kind.has_ages() {
         return gather(@rows.values, @slots, outline.clades, edit lengths)
       }
 
       lengths_from_ages(@rows.values, @slots, outline, edit @ages, edit lengths)
-      if run.kind is :rough_ages {
+      if run.kind.has_slacks() {
         @slack_row.grow_to(@rows.roster.members.size, 0)
         edit row = @slack_row[..@rows.roster.members.size]
         if row.is_empty() { fail Damaged {} }

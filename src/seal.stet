@@ -7,7 +7,7 @@ import ./files { Source }
 import ./range_coder { Damaged }
 
 pub const magic = "TPAK"
-pub const latest_version: u8 = 3
+pub const latest_version: u8 = 5
 pub const header_size = magic.size + 1
 pub const checksum_size = 4
 
@@ -65,7 +65,7 @@ fn check_header(start: [u8]) -> u8 fails WrongFormat | Damaged {
 }
 
 spec fn has_header(file: [u8]) -> Bool {
-  file.size >= 9 and file.starts_with("TPAK") and 1 <= file[4] <= 3
+  file.size >= 9 and file.starts_with("TPAK") and 1 <= file[4] <= 5
 }
 
 pub spec fn is_sealed(file: [u8]) -> Bool {

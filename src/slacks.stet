@@ -85,6 +85,9 @@ pub fn are_small(slacks: [Int], found_ages: [Int]) -> Bool {
   2 * total_width(slacks) <= total_width(found_ages)
 }
 
+// Whether the slacks take about as few bits as any length could.
+pub fn are_tiny(slacks: [Int]) -> Bool { total_width(slacks) <= 2 * slacks.size }
+
 fn total_width(values: [Int]) -> Int { values.sum(value => to_code(value, 0).bit_width()) }
 
 // Turns the lengths of a level tree into those of the one that had these slacks. `siblings` is

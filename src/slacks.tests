@@ -1,5 +1,4 @@
 import random
-import ./block_decoder
 import ./helpers { answer, open }
 import ./model
 import ./packing
@@ -34,10 +33,7 @@ test "so they do where an age or a slack wraps" {
 }
 
 fn last_kind(trees: [model.Node]) -> Text {
-  packed = open(pack(trees, 0))
-  var decoder = packed.decoder(packed.blocks[0]), run = block_decoder.Run {}
-  while decoder.next(edit run) {}
-  run.kind.name
+  helpers.run_kinds(open(pack(trees, 0))).last()?.name else panic("a block has a run")
 }
 
 test "only trees that are nearly level are coded with slacks" (seed: Int) {
