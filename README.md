@@ -66,7 +66,8 @@ replace text, and nothing here guards against the shell's `>`, or a file that's 
 before it's replaced.
 
 In NEXUS as in Newick, comments don't nest, so one ends at its first `]`. Only `'` quotes, so an
-apostrophe opens a quote even inside double quotes.
+apostrophe opens a quote even inside double quotes, and double quotes are part of a name: `"A"` isn't
+the species `A`. A default tree, written `tree * NAME = …;`, is refused.
 
 A NEXUS block ends at `end;` or `endblock;`. One that's passed over is refused if it holds `begin`,
 blanks and `trees`, since a missing end or a stray apostrophe may have drawn your trees into it. So is
@@ -113,8 +114,8 @@ With `--places`, a dated tree whose tips were put out of level by rounding costs
 for each ancestor than a level one. In whole years that's 6% more, or 20% if every length is up to
 four units out. The bound is a quarter, but it isn't meant for very coarse lengths, where a level
 sample would take under about 5 bits for each ancestor. That happens when so few places are kept that
-a branch is just a few units long, and it has cost 30%. Nor does it cover keeping more places than the
-sampler wrote, which has cost 49%. The lengths are still exact.
+a branch is just a few units long, and it has cost 30%. Nor does the bound cover keeping more places
+than the sampler wrote, which has cost 49%. The lengths are still exact.
 
 Thousands of dated trees grow by at most a quarter if up to a tenth are written twice, if one in a
 hundred has a length raised by 1, or if each age has only some chance of changing. For 4,000 trees of
@@ -126,8 +127,8 @@ hundred has a length raised by 1, or if each age has only some chance of changin
 
 Memory grows with the distinct clades times the species, since each clade is a bitset, so 100,000
 species take gigabytes: 5,000 trees of 20 tips, with no name in common, are 2 MB of text, and take
-4 GB and 13 s to pack. `shapes` also holds each distinct shape. A packed file is only held in memory
-if it comes from a pipe.
+4 GB and 13 s to pack. One tree of that many species takes as much, and nothing warns of it. `shapes`
+also holds each distinct shape. A packed file is only held in memory if it comes from a pipe.
 
 ## What's proved, and what's tested
 
