@@ -1,32 +1,26 @@
 # Notes
 
 ## Open questions
-- Should a block that's passed over also be refused for `begin 'trees'` or `begin [note] trees`?
-  Either would start a trees block, but the ticket's rule has only blanks between the words. They're
-  passed over, so such a block's trees are lost if the block before it doesn't end.
+There are none.
 
 ## Rules that must always hold
-1. Every tree comes back, in its place, with the same groups and the same branch lengths. With
+1. Every tree comes back, in its place, with the same groups and the same branch lengths, and with
+   each species under its own name, however long that is and whatever other names the sample has. With
    `--places`, each length comes back as exactly the decimal that I wrote, rounded once to those places.
 2. The order in which I wrote a tree's children makes no difference to anything that comes out.
-3. Each distinct group of species is stored once.
-4. No recent tree would have described a tree in fewer changes than the one that was used.
-5. A clade's count is exactly the number of my trees that have it.
-6. A tree that can't be stored, or a damaged file, is refused, and costs me no file that I had.
-7. A file that an earlier version packed still opens.
-8. An input with no trees, or with a tree that's marked as unrooted, is refused and costs me no file
-   that I had.
-9. A frequency is the exact count over the total, to six places, with a half rounded up.
-10. Every species comes back under its own name, however long it is, and whatever other names the
-    sample has.
-11. A NEXUS file gives the same trees, clades and shapes as those trees in Newick under their full
-    names, however its table is numbered or ordered.
-12. No row of `clades` names a species that I left out, and no group has two rows.
-13. Without `--without`, `clades` prints what it did before it had that option, and as quickly.
-14. No block that's passed over hides a `begin trees` from me, and no weighted tree is counted as a
-    plain one.
-15. `-o` never replaces my text with a packed file, or a packed file with text.
-16. Repeating a tenth of thousands of dated trees adds at most a quarter to their size.
+3. A NEXUS file gives the same trees, clades and shapes as those trees in Newick under their full
+   names, however its table is numbered or ordered. No block that's passed over hides a `begin trees`
+   from me.
+4. Each distinct group of species is stored once.
+5. No recent tree would have described a tree in fewer changes than the one that was used.
+6. A clade's count is exactly the number of my trees that have it. Its frequency is that count over
+   the total, to six places, with a half rounded up.
+7. No row of `clades` names a species that I left out, and no group has two rows.
+8. A tree that can't be stored, one that's weighted or marked as unrooted, an input with no trees and
+   a damaged file are all refused, and cost me no file that I had.
+9. `-o` never replaces my text with a packed file, or a packed file with text.
+10. A file that an earlier version packed still opens.
+11. Repeating a tenth of thousands of dated trees adds at most a quarter to their size.
 
 ## Other rules
 - The input is NEXUS if its first word, after any blanks and comments, is `#NEXUS` in any case, and a
