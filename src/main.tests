@@ -54,6 +54,36 @@ test "species whose names are easily confused come back as themselves" with scen
   })
 }
 
+const mixed = "\u{feff}(b:2,'it''s':-3,Z:+007)95:0;\r\n"
+  + "((Z:1,b:9223372036854775807)inner:4,'it''s':5);\r\n"
+  + "[lone] b;\r\n"
+  + "('it''s':6,(b:1,Z:1):-9223372036854775808);\r\n"
+
+test "a sample with every oddity of Newick gives its trees, shapes and clades" with scenarios {
+  with_tool(() => {
+    write_file("mixed", mixed)
+    outcome = run_command("pack mixed -o packed")
+    expect outcome.exit_code == 0 and outcome.stdout == ""
+    expect outcome.stderr.ends_with("\ncomments and labels of ancestors left out: 3\n")
+    expect run_command("unpack packed").stdout.lines() == [
+      "(Z:7,b:2,'it''s':-3):0;",
+      "((Z:1,b:9223372036854775807):4,'it''s':5);",
+      "b;",
+      "((Z:1,b:1):-9223372036854775808,'it''s':6);",
+    ]
+
+    expect run_command("shapes packed").stdout.lines() == [
+      "trees\tfrequency\tshape",
+      "2\t0.500000\t((Z,b),'it''s');",
+      "1\t0.250000\t(Z,b,'it''s');",
+      "1\t0.250000\tb;",
+    ]
+
+    expect run_command("clades packed --without Z")
+      == clade_table(["4\t1.000000\tb", "3\t0.750000\tb,'it''s'", "3\t0.750000\t'it''s'"])
+  })
+}
+
 test "pack says what it stored, and what it left out" with scenarios {
   with_tool(() => {
     outcome = run_command("pack -o packed", input: "[&R] (b:1,a:2)root;")
@@ -364,6 +394,14 @@ test "a refusal says why, and leaves the output file as it was" with scenarios {
       1,
       "line 1, column 8: a branch length must be a decimal number, such as 0.25 or 2.5E-4",
     )
+    expect run_command("pack -o packed", input: "(a:1,b:1);\n((a:1):1,b:1);\n")
+      == refusal(1, "line 2, column 6: an ancestor must have at least two children")
+    expect run_command("pack -o packed", input: "((a:1,b:1):1,'a':1);\n")
+      == refusal(1, "line 1, column 19: the group that ends here has a twice")
+    expect run_command("clades", input: "TPAK\u{4} and then no checksum")
+      == refusal(1, "the packed file is damaged or incomplete")
+    expect run_command("unpack packed -o ./packed")
+      == refusal(2, "the output would replace the input")
     expect run_command("unpack short -o in")
       == refusal(1, "the packed file is damaged or incomplete")
     expect run_command("unpack other -o in") == refusal(1, "this isn't a file of packed trees")
