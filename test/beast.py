@@ -1,18 +1,11 @@
 #!/usr/bin/env python3
 """Runs samples like BEAST's, of a realistic size, through the built program."""
 import decimal
-import os
 import pathlib
 import subprocess
 
 from chain import Chain
-
-PROGRAM = os.environ["PROGRAM"]
-
-
-def run(*arguments, given=None, cores=None):
-    env = {**os.environ, "STET_CORES": cores} if cores else None
-    return subprocess.run([PROGRAM, *arguments], input=given, capture_output=True, check=True, env=env)
+from program import PROGRAM, check_late_mistake, rows, run
 
 
 def newick(node, tip, length):
@@ -66,27 +59,26 @@ def check_trees(sample):
     text = sample.header + sample.commands * 2 + b"End;\n"
     pathlib.Path("beast.trees").write_bytes(text)
     for places, trees in sample.expected.items():
-        packed = run("pack", "--places", str(places), given=text).stdout
-        assert run("unpack", given=packed).stdout.decode() == "".join(trees) * 2
-        for cores in ["1", "3"]:
-            assert run("pack", "--places", str(places), "beast.trees", cores=cores).stdout == packed
+        packed = run("pack", "--places", str(places), given=text)
+        assert run("unpack", given=packed).decode() == "".join(trees) * 2
+        for cores in [1, 3]:
+            assert run("pack", "--places", str(places), "beast.trees", cores=cores) == packed
 
 
 def check_size(sample):
-    level = run("pack", given=sample.level * 6).stdout
-    rough = run("pack", "--places", "0", given=sample.header + sample.commands * 6).stdout
+    level = run("pack", given=sample.level * 6)
+    rough = run("pack", "--places", "0", given=sample.header + sample.commands * 6)
     assert len(rough) <= 1.1 * len(level), (len(rough), len(level))
 
 
-def check_late_mistake(sample, ending, complaint):
+def check_late_mistakes(sample):
     start = sample.header + sample.commands * 2
-    line = start.count(b"\n") + 1
-    pathlib.Path("mistaken").write_bytes(start + ending)
-    for name, given in [("mistaken", None), ("-", start + ending)]:
-        command = [PROGRAM, "pack", "--places", "2", name, "-o", "never"]
-        outcome = subprocess.run(command, input=given, capture_output=True)
-        assert outcome.returncode == 1 and not os.path.exists("never")
-        assert f"line {line}, {complaint}" in outcome.stderr.decode(), outcome.stderr
+    for ending, complaint in [
+        (b"tree t = (1:1,101:1);", "column 15: this tip is not in the table"),
+        (b"End; Begin trees;", "column 6: this is a second trees block"),
+        (b"Endblock; Begin x; Begin trees;", "column 20: this is inside a block"),
+    ]:
+        check_late_mistake(start, ending, complaint, options=["--places", "2"])
 
 
 def check_gigabyte(sample, tree_count):
@@ -97,15 +89,12 @@ def check_gigabyte(sample, tree_count):
         for _ in range(repeats):
             pack.stdin.write(sample.commands)
     assert pack.returncode == 0
-    rows = run("shapes", "packed").stdout.splitlines()[1:]
-    assert sum(int(row.split(b"\t")[0]) for row in rows) == repeats * tree_count
+    assert sum(int(count) for count, _, _ in rows("shapes", "packed")) == repeats * tree_count
 
 
 if __name__ == "__main__":
     sample = Sample(2000)
     check_trees(sample)
     check_size(sample)
-    check_late_mistake(sample, b"tree t = (1:1,101:1);", "column 15: this tip is not in the table")
-    check_late_mistake(sample, b"End; Begin trees;", "column 6: this is a second trees block")
-    check_late_mistake(sample, b"Endblock; Begin x; Begin trees;", "column 20: this is inside a block")
+    check_late_mistakes(sample)
     check_gigabyte(sample, 2000)

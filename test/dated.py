@@ -1,16 +1,9 @@
 #!/usr/bin/env python3
 """Checks that a few odd trees, or ages that don't all change, add little to a dated sample's size."""
-import os
 import re
-import subprocess
 
 from chain import Chain
-
-PROGRAM = os.environ["PROGRAM"]
-
-
-def run(*arguments, given):
-    return subprocess.run([PROGRAM, *arguments], input=given, capture_output=True, check=True).stdout
+from program import run
 
 
 class Drift(Chain):

@@ -7,18 +7,7 @@ import os
 import subprocess
 
 from chain import Chain
-
-PROGRAM = os.environ["PROGRAM"]
-
-
-def run(*arguments, text=None, env=None):
-    return subprocess.run(
-        [PROGRAM, *arguments], input=text, stdout=subprocess.PIPE, text=True, check=True, env=env
-    ).stdout
-
-
-def rows(command):
-    return [line.split("\t") for line in run(command, "packed").splitlines()[1:]]
+from program import PROGRAM, check_late_mistake, on_cores, rows, run
 
 
 def unpacked_digest():
@@ -41,9 +30,10 @@ def check_chain(tree_count, kind, max_bytes_per_tree):
     assert pack.returncode == 0
 
     assert unpacked_digest() == expected.digest()
-    listed = [(frozenset(names.split(",")), int(count)) for count, _, names in rows("clades")]
+    clades = rows("clades", "packed")
+    listed = [(frozenset(names.split(",")), int(count)) for count, _, names in clades]
     assert len(listed) == len(counts) and dict(listed) == counts
-    assert sum(int(count) for count, _, _ in rows("shapes")) == tree_count
+    assert sum(int(count) for count, _, _ in rows("shapes", "packed")) == tree_count
     size = os.path.getsize("packed")
     assert size < tree_count * max_bytes_per_tree, size
 
@@ -55,23 +45,19 @@ def check_same_bytes(kind):
         chain.advance(kind)
         given.append(f"{chain.root.text};\n")
         standard.append(f"{chain.root.standard_text};\n")
-    run("pack", "-o", "packed", text="".join(given) * 8)
+    run("pack", "-o", "packed", given="".join(given).encode() * 8)
     with open("standard", "w") as file:
         file.write("".join(standard) * 8)
-    for cores in ["1", "3"]:
-        run("pack", "standard", "-o", "again", env={**os.environ, "STET_CORES": cores})
+    for cores in [1, 3]:
+        run("pack", "standard", "-o", "again", cores=cores)
         assert filecmp.cmp("packed", "again", shallow=False)
 
 
-def check_late_mistake(last_tree, complaint):
-    text = "(a:1,b:2);\n" * 2_000_000 + last_tree
-    with open("mistaken", "w") as file:
-        file.write(text)
-    for name, given in [("mistaken", None), ("-", text)]:
-        command = [PROGRAM, "pack", name, "-o", "never"]
-        outcome = subprocess.run(command, input=given, capture_output=True, text=True)
-        assert outcome.returncode == 1 and complaint in outcome.stderr
-        assert not os.path.exists("never")
+def check_late_mistakes():
+    start = b"(a:1,b:2);\n" * 2_000_000
+    check_late_mistake(start, b"(a:1,b);", "column 7:")
+    check_late_mistake(start, b" [&U](a:1,b:2);", "column 2: this tree is marked as unrooted")
+    check_late_mistake(start, b" [&W 2](a:1,b:2);", "column 2: this tree has a weight")
 
 
 def check_change_while_unpacking():
@@ -91,7 +77,7 @@ def run_while_overwritten(command, before, after):
         [PROGRAM, command, "busy"],
         stdout=subprocess.PIPE,
         stderr=subprocess.PIPE,
-        env={**os.environ, "STET_CORES": "1"},
+        env=on_cores(1),
     ) as process:
         process.stdout.read(1)
         with open("busy", "r+b") as file:
@@ -106,7 +92,7 @@ def check_overwritten_input():
         chain.advance("dated")
         trees.append(f"{chain.root.text};\n")
     text = "".join(trees).encode() * 120  # That's four blocks.
-    packed = subprocess.run([PROGRAM, "pack"], input=text, stdout=subprocess.PIPE, check=True).stdout
+    packed = run("pack", given=text)
     outcomes = [
         run_while_overwritten("pack", text, text.replace(b"Indri", b"Other")),
         run_while_overwritten("unpack", packed, bytes(len(packed))),
@@ -119,8 +105,8 @@ def check_extreme_trees(species_count):
     ladder = "(" * (species_count - 1) + names[0] + "".join(f":1,{name}:2)" for name in names[1:])
     star = "(" + ",".join(f"{name}:3" for name in names) + ")"
     text = f"{ladder};\n{star};\n{ladder};\n"
-    run("pack", "-o", "packed", text=text)
-    assert run("unpack", "packed") == text
+    run("pack", "-o", "packed", given=text.encode())
+    assert run("unpack", "packed").decode() == text
 
 
 def check_scanner_limit(species_count):
@@ -131,8 +117,8 @@ def check_scanner_limit(species_count):
         parts = pairs + parts[2 * len(pairs):]
     tree = f"({parts[0]},{parts[1]});\n"
     text = tree * 2 + tree.replace(f":{species_count - 1})", ":7)")
-    run("pack", "-o", "packed", text=text)
-    assert run("unpack", "packed") == text
+    run("pack", "-o", "packed", given=text.encode())
+    assert run("unpack", "packed").decode() == text
 
 
 check_chain(200_000, kind="slow", max_bytes_per_tree=6)
@@ -142,9 +128,7 @@ check_same_bytes("slow")
 check_same_bytes("dated")
 check_change_while_unpacking()
 check_overwritten_input()
-check_late_mistake("(a:1,b);", "line 2000001, column 7:")
-check_late_mistake(" [&U](a:1,b:2);", "line 2000001, column 2: this tree is marked as unrooted")
-check_late_mistake(" [&W 2](a:1,b:2);", "line 2000001, column 2: this tree has a weight")
+check_late_mistakes()
 check_extreme_trees(20_000)
 check_scanner_limit(32_600)
 check_scanner_limit(32_800)

@@ -17,14 +17,12 @@ still makes them whole, from which to save new starts:
 """
 import collections
 import hashlib
-import os
 import pathlib
-import subprocess
 import zlib
 
 from old_samples import SAMPLES, describe
+from program import rows, run
 
-PROGRAM = os.environ["PROGRAM"]
 GOLDEN = pathlib.Path(__file__).parent / "golden"
 
 # Commit 8c2cb59 packed these as version 1, and commit 26d4976 as version 2.
@@ -53,13 +51,8 @@ TODAYS_DIGESTS = {
 }
 
 
-def run(*arguments):
-    return subprocess.run([PROGRAM, *arguments], stdout=subprocess.PIPE, text=True, check=True).stdout
-
-
-def counts(command, file, *options):
-    rows = [line.split("\t") for line in run(command, file, *options).splitlines()[1:]]
-    return sorted((item, int(count)) for count, _, item in rows)
+def counts(*arguments):
+    return sorted((item, int(count)) for count, _, item in rows(*arguments))
 
 
 def digest(file):
@@ -97,7 +90,7 @@ def check(name):
 
     version1 = [GOLDEN / f"version1_{name}.tpak"] if name in KEPT else []
     for file in [packed, version2, *version1]:
-        assert run("unpack", file) == sample, (name, file)
+        assert run("unpack", file).decode() == sample, (name, file)
         assert counts("clades", file) == sorted(clades.items()), (name, file)
         options = [f"--without={stray}" for stray in strays]
         assert counts("clades", file, *options) == sorted(without_strays.items()), (name, file)

@@ -6,7 +6,8 @@ import pathlib
 import socket
 import subprocess
 
-PROGRAM = os.environ["PROGRAM"]
+from program import PROGRAM, run
+
 TREES = b"(a:1,b:2);\n"
 
 # In these shell lines, the input is "in", and the output is $OUT.
@@ -22,25 +23,21 @@ INPUTS = [
 OUTPUTS = ['-o "$OUT"', '>> "$OUT"', '1<> "$OUT"', '-o - >> "$OUT"', '-o /dev/stdout >> "$OUT"']
 
 
-def run(line, **variables):
+def shell(line, **variables):
     return subprocess.run(line, shell=True, capture_output=True, env={**os.environ, **variables})
-
-
-def answer(command, given):
-    return subprocess.run([PROGRAM, command], input=given, capture_output=True, check=True).stdout
 
 
 def check_files(command, given):
     """The input is never changed, and a command is refused only if its output is its input."""
-    source, other, expected = pathlib.Path("in"), pathlib.Path("other"), answer(command, given)
+    source, other, expected = pathlib.Path("in"), pathlib.Path("other"), run(command, given=given)
     for reading, writing in itertools.product(INPUTS, OUTPUTS):
         line = reading.format(f'"$PROGRAM" {command} {writing}')
         contents = b"a header\n" + given if "read" in reading else given
         source.write_bytes(contents)
         other.write_bytes(b"")
-        assert run(line, OUT="other").returncode == 0 and other.read_bytes() == expected, line
+        assert shell(line, OUT="other").returncode == 0 and other.read_bytes() == expected, line
         for name in ["in", "link"]:
-            outcome = run(line, OUT=name)
+            outcome = shell(line, OUT=name)
             assert source.read_bytes() == contents, f"{line} changed its input"
             assert outcome.returncode == 2, line
             assert outcome.stderr == b"treepack: the output would replace the input\n", line
@@ -48,18 +45,18 @@ def check_files(command, given):
 
 def check_other_kind(command, given, had):
     """A file of the other kind is never replaced, but a standard stream may still be added to it."""
-    other, expected = pathlib.Path("other"), answer(command, given)
+    other, expected = pathlib.Path("other"), run(command, given=given)
     pathlib.Path("in").write_bytes(given)
     for writing in ["-o other", "-o alias", "-o other >> other"]:
         other.write_bytes(had)
-        outcome = run(f'"$PROGRAM" {command} in {writing}')
+        outcome = shell(f'"$PROGRAM" {command} in {writing}')
         assert outcome.returncode == 2 and b"a packed file" in outcome.stderr, (command, writing)
         assert other.read_bytes() == had, (command, writing)
     for writing in [">>", "-o - >>", "-o /dev/stdout >>", "-o /dev/fd/1 >>", "-o /dev/stderr 2>>"]:
         other.write_bytes(had)
-        assert run(f'"$PROGRAM" {command} in {writing} other').returncode == 0, (command, writing)
+        assert shell(f'"$PROGRAM" {command} in {writing} other').returncode == 0, (command, writing)
         assert other.read_bytes().startswith(had + expected), (command, writing)
-    piped = run(f'"$PROGRAM" {command} in -o fifo & cat fifo; wait $!')
+    piped = shell(f'"$PROGRAM" {command} in -o fifo & cat fifo; wait $!')
     assert (piped.returncode, piped.stdout) == (0, expected), command
 
 
@@ -94,7 +91,7 @@ def check_terminal():
 os.symlink("in", "link")
 os.symlink("other", "alias")
 os.mkfifo("fifo")
-packed = answer("pack", TREES)
+packed = run("pack", given=TREES)
 check_files("pack", TREES)
 check_other_kind("pack", TREES, had=TREES)
 for command in ["unpack", "clades", "shapes"]:
@@ -105,5 +102,5 @@ check_socket(packed)
 check_terminal()
 
 # One device may be both streams too, so this gets as far as reading it.
-outcome = run('"$PROGRAM" pack < /dev/null > /dev/null')
+outcome = shell('"$PROGRAM" pack < /dev/null > /dev/null')
 assert (outcome.returncode, outcome.stderr) == (1, b"treepack: the input has no trees\n")

@@ -1,12 +1,11 @@
 #!/usr/bin/env python3
 """Leaves species out of a gigabyte of trees, and checks every row and its place."""
 import collections
-import os
 import subprocess
 
 from chain import Chain
+from program import PROGRAM, run
 
-PROGRAM = os.environ["PROGRAM"]
 TREES, REPEATS = 3000, 120
 
 
@@ -30,9 +29,9 @@ def check(kind):
         f"{counts[group] * REPEATS}\t{counts[group] / TREES:.6f}\t{','.join(sorted(group))}"
         for group in in_order
     ]
-    command = [PROGRAM, "clades", "packed", *[f"--without={name}" for name in strays]]
-    for cores in ["1", "3"]:
-        listed = subprocess.check_output(command, text=True, env={**os.environ, "STET_CORES": cores})
+    options = [f"--without={name}" for name in strays]
+    for cores in [1, 3]:
+        listed = run("clades", "packed", *options, cores=cores).decode()
         assert listed.splitlines() == expected, (kind, cores)
 
 
