@@ -1,6 +1,5 @@
 // Codes trees as a block, one at a time. See block for the format.
 import masks
-import ./ages
 import ./bit_stream { Scale, Writer, max_noise }
 import ./bitsets { each_bit }
 import ./block { Model, RunKind, root_length_place }
@@ -9,6 +8,7 @@ import ./census
 import ./members { Members }
 import ./prediction { History, to_code }
 import ./roster { Member, Roster, no_place }
+import ./row_values { RowValues, Tips }
 import ./rows { Rows, Steadiness }
 import ./slacks
 
@@ -25,7 +25,6 @@ pub data Encoded {
 
 pub type Encoder {
   full_run: RunSize,
-  is_rounded: Bool,
   dated_kind: RunKind,  // The kind of run that's tried first, where most lengths are new.
   model: Model = Model {},
   members: Members = Members.new(),
@@ -60,15 +59,12 @@ pub type Encoder {
   // These are scratch space, for the tree that's being coded.
   turnover: List<Member> = [],
   edited: List<Member> = [],
-  places: List<u32> = [],
+  edited_places: List<u32> = [],
   value_of: List<Int> = [],  // By member.
-  reach: List<Int> = [],     // By node, how far the top of its branch is above its tips.
-  ancestors: List<CladeId> = [],
-  values: List<Int> = [],
-  is_first_lesser: List<Bool> = [],  // By fork.
-  slacks: List<Int> = [],            // By fork.
+  found: RowValues,
   row: List<Int> = [],
-  is_kept: List<u8> = [],  // By place.
+  placeless: List<u32> = [],  // The positions of the values whose members have no place yet.
+  is_kept: List<u8> = [],     // By place.
 }
 
 // The rows are written in the spare list, so that its room is used again.
@@ -81,9 +77,9 @@ pub fn Encoder.new(
   spare.reserve_exact(3 << 19)  // That's usually enough, and growing would leave copies behind.
   Encoder {
     full_run,
-    is_rounded,
     dated_kind: if is_rounded { :rough_ages } else { :ages },
     finished_rows: spare,
+    found: RowValues.new(is_rounded),
   }
 }
 
@@ -165,9 +161,7 @@ fn Encoder.try_edits(edit self, tree: Tree, catalog: Catalog) -> RunKind? {
   if @renewed_trees > @patience { return @dated_kind }
   if @edit_waste > 16 * size * @patience {
     @edit_waste = 0
-    if (if @is_rounded { @find_rough_ages(tree, catalog) } else { @find_ages(tree) }) {
-      return @dated_kind
-    }
+    if @found.find_usual_ages(tree, catalog) { return @dated_kind }
   }
 
   if @model.roster.members.size + @turnover.size > size { @find_dropped(tree) }
@@ -240,15 +234,15 @@ fn Encoder.put_edits(edit self, has_news: Bool) {
     if not is_repeat { @put_length(member) }
   }
 
-  @places.clear()
-  for member in @edited { @places.push(@model.roster.places[member]) }
-  if @places.size > 1 { @places.sort() }
+  @edited_places.clear()
+  for member in @edited { @edited_places.push(@model.roster.places[member]) }
+  if @edited_places.size > 1 { @edited_places.sort() }
   @script.number(
     edit @model.scales.edit_count[Int(has_news)],
-    u64(block.edit_count_code(@places.size, has_news)),
+    u64(block.edit_count_code(@edited_places.size, has_news)),
   )
-  @script.set(@places, @model.roster.members.size)
-  for i in 0..@places.size { @put_length(@model.roster.members[@places[i]]) }
+  @script.set(@edited_places, @model.roster.members.size)
+  for i in 0..@edited_places.size { @put_length(@model.roster.members[@edited_places[i]]) }
 }
 
 fn Encoder.put_length(edit self, member: Member) {
@@ -267,11 +261,10 @@ fn Encoder.put_length(edit self, member: Member) {
 // Codes the tree, or else returns a kind of run that suits it better.
 fn Encoder.try_row(edit self, tree: Tree, catalog: Catalog) -> RunKind? {
   if @kind is :lengths {
-    @values.clear()
-    @values.extend(tree.lengths)
-    @values.grow_to(tree.clades.size, 0)
-  } else if @better_than_ages(tree, catalog) is some(better) {
-    return better
+    @found.find_lengths(tree)
+  } else {
+    tips = @found.find_ages(tree, catalog, @kind.has_slacks())
+    if @better_than_ages(tree, tips) is some(better) { return better }
   }
 
   if @run.trees == 0 { @restart_rows() }
@@ -303,8 +296,7 @@ fn Encoder.try_row(edit self, tree: Tree, catalog: Catalog) -> RunKind? {
   none
 }
 
-// Finds the tree's ages, unless it returns another kind of run.
-fn Encoder.better_than_ages(edit self, tree: Tree, catalog: Catalog) -> RunKind? {
+fn Encoder.better_than_ages(edit self, tree: Tree, tips: Tips) -> RunKind? {
   if @calm_rows >= @calm_needed {
     @calm_needed *= 4
     (@calm_rows, @renewed_trees, @edit_waste) = (0, 0, 0)
@@ -315,9 +307,11 @@ fn Encoder.better_than_ages(edit self, tree: Tree, catalog: Catalog) -> RunKind?
 
   // An age that's steady by chance wastes less than this.
   if @kind is not :irregular_ages and @row_waste > 64 { return :irregular_ages }
-  if @kind is :ages and @find_ages(tree) { return none }
-  if not @find_rough_ages(tree, catalog) { return :lengths }
-  if @kind is :ages { :irregular_ages } else { none }
+  match tips {
+    :level => none
+    :nearly_level => if @kind.has_slacks() { none } else { :irregular_ages }
+    :unlevel => :lengths
+  }
 }
 
 fn Encoder.put_row(edit self) {
@@ -342,56 +336,11 @@ fn Encoder.put_row(edit self) {
 
 fn Encoder.put_slacks(edit self) {
   edit row = @row[..@rows.roster.members.size]
-  for i, slack in @slacks {
-    row[@rows.roster.places[@members.by_clade[@ancestors[i]]]] = slack
+  for i, slack in @found.slacks {
+    row[@rows.roster.places[@members.by_clade[@found.ancestors[i]]]] = slack
   }
 
   slacks.put(row[root_length_place + 1..], edit @slack_scale, edit @first_half)
-}
-
-// Lists the ancestors and their ages, if the tree is binary and its tips are all level.
-fn Encoder.find_ages(edit self, tree: Tree) -> Bool {
-  claim if result and ages.are_in_order(tree.forks) and tree.lengths.size <= tree.clades.size {
-    ages.are_ages(@values, tree.forks, tree.lengths)
-  }
-
-  @start_ages(tree) and ages.find(tree.forks, edit @reach[..tree.clades.size], edit @values)
-}
-
-// Lists the ancestors, their ages and their slacks, if the tree is binary and nearly level.
-fn Encoder.find_rough_ages(edit self, tree: Tree, catalog: Catalog) -> Bool {
-  if not @start_ages(tree) { return false }
-
-  @is_first_lesser.clear()
-  for fork in tree.forks {
-    @is_first_lesser.push(
-      catalog.is_before(tree.clades[fork.first_child], tree.clades[fork.node - 1])
-    )
-  }
-
-  @slacks.clear()
-  @slacks.grow_to(tree.forks.size, 0)
-  slacks.find(tree.forks, @is_first_lesser, edit @reach, edit @values, edit @slacks)
-
-  // Whole lengths weren't rounded, so large slacks would mean that the trees aren't dated.
-  slacks.are_tiny(@slacks) or (@is_rounded and slacks.are_small(@slacks, @values))
-}
-
-// Lists the ancestors and makes room for their ages, if the tree is binary.
-inline fn Encoder.start_ages(edit self, tree: Tree) -> Bool {
-  if 2 * tree.forks.size + 1 != tree.clades.size { return false }
-
-  @reach.clear()
-  @reach.extend(tree.lengths)
-  @reach.grow_to(tree.clades.size, 0)
-  @values.truncate(tree.forks.size)
-  @values.grow_to(tree.forks.size, 0)
-  @ancestors.grow_to(tree.forks.size, 0)
-  for i, edit ancestor in @ancestors[..tree.forks.size] {
-    ancestor = tree.clades[tree.forks[i].node]
-  }
-
-  true
 }
 
 fn Encoder.restart_rows(edit self) {
@@ -402,7 +351,8 @@ fn Encoder.restart_rows(edit self) {
     latest
   }
 
-  usual_width = @values.sum(value => to_code(value, 0).bit_width()) / max(@values.size, 1)
+  usual_width =
+    @found.values.sum(value => to_code(value, 0).bit_width()) / max(@found.values.size, 1)
   @rows.restart(placed, min(usual_width, max_noise))
   @slack_scale = Scale {}
 }
@@ -410,18 +360,18 @@ fn Encoder.restart_rows(edit self) {
 // Puts each of `values` in its clade's place, and marks that. Members that have no place go in
 // `turnover`. Returns false if a clade isn't a member yet.
 fn Encoder.fill_row(edit self, tree: Tree) -> Bool {
-  clades = (if @kind.has_ages() { @ancestors[..] } else { tree.clades })[..@values.size]
+  clades = (if @kind.has_ages() { @found.ancestors[..] } else { tree.clades })[..@found.values.size]
   spare_place = u32(@rows.roster.members.size)
   clear_marks(edit @is_kept, @rows.roster)
   @row.grow_to(spare_place + 1, 0)
-  @places.grow_to(clades.size, 0)
+  @placeless.grow_to(clades.size, 0)
   edit row = @row[..=spare_place]
   edit is_kept = @is_kept[..=spare_place]
-  edit placeless = @places[..clades.size]
+  edit placeless = @placeless[..clades.size]
   var placeless_count = 0
   for i, clade in clades {
     place = @rows.roster.places.get(@members.by_clade[clade]) else return false
-    row[min(place, spare_place)] = @values[i]
+    row[min(place, spare_place)] = @found.values[i]
     is_kept[min(place, spare_place)] = 1
     placeless[placeless_count] = u32.wrap(i)
     placeless_count += Int(place == no_place)
@@ -436,7 +386,7 @@ fn Encoder.fill_row(edit self, tree: Tree) -> Bool {
   for i in placeless[..placeless_count] {
     member = @members.by_clade[clades[i]]
     @turnover.push(member)
-    @value_of[member] = @values[i]
+    @value_of[member] = @found.values[i]
   }
 
   true
