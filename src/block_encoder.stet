@@ -1,4 +1,5 @@
-// Codes trees as a block, one at a time. See block for the format.
+// Codes trees as a block, one at a time. See block for the format, and run_choice for how each
+// run's kind is chosen.
 import masks
 import ./bit_stream { Scale, Writer, max_noise }
 import ./bitsets { each_bit }
@@ -8,12 +9,10 @@ import ./census
 import ./members { Members }
 import ./prediction { History, to_code }
 import ./roster { Member, Roster, no_place }
-import ./row_values { RowValues, Tips }
+import ./row_values { RowValues }
 import ./rows { Rows, Steadiness }
+import ./run_choice { Chooser, RunSize }
 import ./slacks
-
-// A run ends once it has at least this many trees, and this many nodes.
-pub data RunSize { trees: Size, nodes: Size }
 
 // All of a block but its members' ids, which only the whole file's catalog can give.
 pub data Encoded {
@@ -24,47 +23,27 @@ pub data Encoded {
 }
 
 pub type Encoder {
-  full_run: RunSize,
-  dated_kind: RunKind,  // The kind of run that's tried first, where most lengths are new.
+  chooser: Chooser,
   model: Model = Model {},
   members: Members = Members.new(),
-  rows: Rows = Rows.new(),
   script: Writer = Writer.new(),
+  fingerprint: u32 = 0,  // Of all the trees as they were given, to check the counts by.
+
+  rows: Rows = Rows.new(),
+  slack_scale: Scale = Scale {},
   first_half: Writer = Writer.new(),
   second_half: Writer = Writer.new(),
   finished_rows: List<u8>,
-  slack_scale: Scale = Scale {},
-  root: CladeId = 0,     // The latest tree's.
-  fingerprint: u32 = 0,  // Of all the trees as they were given, to check the counts by.
-
-  kind: RunKind = :edits,
-  run: RunSize = RunSize { trees: 0, nodes: 0 },
-
-  // Edits give way to rows after this many trees in a row whose lengths were mostly new. It's
-  // costly to switch, so this grows each time that rows of lengths turn out to be a mistake.
-  patience: Int = 1,
-  renewed_trees: Int = 0,
-
-  // One new age changes three lengths, so a dated sample also leaves edits once they've lately
-  // taken many more bits than rows would. This adds up the excess.
-  edit_waste: Int = 0,
-
-  // Rows of ages give way to edits after a stretch in which nearly every age was steady. One
-  // repeated tree is no reason to switch, and the stretch that's needed grows with each switch.
-  calm_rows: Int = 0,
-  calm_needed: Int = 16,
-
-  row_waste: Int = 0,  // The bits that holding steady ages would lately have saved.
 
   // These are scratch space, for the tree that's being coded.
   turnover: List<Member> = [],
+  value_of: List<Int> = [],  // By member.
+  is_kept: List<u8> = [],    // By place.
   edited: List<Member> = [],
   edited_places: List<u32> = [],
-  value_of: List<Int> = [],  // By member.
   found: RowValues,
   row: List<Int> = [],
   placeless: List<u32> = [],  // The positions of the values whose members have no place yet.
-  is_kept: List<u8> = [],     // By place.
 }
 
 // The rows are written in the spare list, so that its room is used again.
@@ -76,8 +55,7 @@ pub fn Encoder.new(
   spare.clear()
   spare.reserve_exact(3 << 19)  // That's usually enough, and growing would leave copies behind.
   Encoder {
-    full_run,
-    dated_kind: if is_rounded { :rough_ages } else { :ages },
+    chooser: Chooser.new(full_run, is_rounded),
     finished_rows: spare,
     found: RowValues.new(is_rounded),
   }
@@ -86,22 +64,16 @@ pub fn Encoder.new(
 // The bytes depend only on the trees' groups and lengths, and not on their catalog's ids.
 pub fn Encoder.put(edit self, tree: Tree, catalog: Catalog) {
   @members.cover(catalog)
-  if @run.trees >= @full_run.trees and @run.nodes >= @full_run.nodes {
-    @switch_to(if @kind is :edits { :edits } else { @dated_kind })
-  }
+  if @chooser.after_full_run() is some(next) { @switch_to(next) }
+  while @prepare(tree, catalog) is some(better) { @switch_to(better) }
 
-  while (if @kind is :edits { @try_edits(tree, catalog) } else { @try_row(tree, catalog) })
-      is some(better) {
-    @switch_to(better)
-  }
-
-  @root = tree.clades[tree.clades.size - 1]
+  if @chooser.kind is :edits { @put_as_edits(tree) } else { @put_as_row(tree) }
+  @chooser.note_tree(tree)
   @fingerprint = @fingerprint +% census.fingerprint_of(tree.clades)
-  @run = RunSize { trees: @run.trees + 1, nodes: @run.nodes + tree.clades.size }
 }
 
 pub fn Encoder.finish(take self) -> Encoded {
-  @switch_to(:edits)
+  @end_run()
 
   // The counts come of the changes that were coded, so a slip in finding those stops the command.
   counts = @model.tallies.counts()
@@ -128,51 +100,65 @@ pub fn encode_members(ids: [CladeId]) -> List<u8> {
   writer.written()
 }
 
-// Ends the run, if it has any trees.
 fn Encoder.switch_to(edit self, kind: RunKind) {
-  if @run.trees > 0 {
-    @script.bit(true)
-    @script.bit(true)
-    if @kind is not :edits {
-      for half in [@first_half.written(), @second_half.written()] {
-        @script.number(edit @model.scales.half_size, u64(half.size))
-        @finished_rows.extend(half)
-      }
-
-      @first_half.clear()
-      @second_half.clear()
-    }
-  }
-
-  // A sample that has been irregular once is likely to be so again.
-  if kind is :irregular_ages { @dated_kind = kind }
-  @kind = kind
-  @run = RunSize { trees: 0, nodes: 0 }
+  @end_run()
+  @chooser.start_run(kind)
 }
 
-// Codes the tree, or else returns a kind of run that suits it better.
-fn Encoder.try_edits(edit self, tree: Tree, catalog: Catalog) -> RunKind? {
-  if @run.trees == 0 { @model.roster.restart(@latest_members()) }
-  while not @find_edits(tree) { @admit_new(tree, catalog) }
+fn Encoder.end_run(edit self) {
+  if @chooser.is_run_empty() { return }
+  @script.bit(true)
+  @script.bit(true)
+  if @chooser.kind is :edits { return }
 
-  size = tree.clades.size
-  is_renewed = 2 * (@edited.size + @turnover.size) > size
-  @renewed_trees = if is_renewed { @renewed_trees + 1 } else { 0 }
-  if @renewed_trees > @patience { return @dated_kind }
-  if @edit_waste > 16 * size * @patience {
-    @edit_waste = 0
-    if @found.find_usual_ages(tree, catalog) { return @dated_kind }
+  for half in [@first_half.written(), @second_half.written()] {
+    @script.number(edit @model.scales.half_size, u64(half.size))
+    @finished_rows.extend(half)
   }
 
-  if @model.roster.members.size + @turnover.size > size { @find_dropped(tree) }
-  if @run.trees == 0 { @script.rice(u64(Int(@kind)), 1) }
+  @first_half.clear()
+  @second_half.clear()
+}
+
+// Lays the tree out in the scratch space as its run needs it, and writes nothing. Returns another
+// kind of run, if the chooser would rather have that.
+inline fn Encoder.prepare(edit self, tree: Tree, catalog: Catalog) -> RunKind? {
+  match @chooser.kind {
+    :edits => {
+      @prepare_edits(tree, catalog)
+      edit found = @found
+      @chooser.reconsider_edits(
+        tree.clades.size,
+        @edited.size + @turnover.size,
+        () => found.find_usual_ages(tree, catalog),
+      )
+    }
+    :lengths => {
+      @found.find_lengths(tree)
+      @prepare_row(tree, catalog)
+      size = @rows.roster.members.size
+      @chooser.reconsider_lengths(@row[..size], @rows.values[..size])
+    }
+    :ages | :rough_ages | :irregular_ages => {
+      tips = @found.find_ages(tree, catalog, @chooser.kind.has_slacks())
+      better = @chooser.reconsider_ages(tree, tips)
+      if better is none { @prepare_row(tree, catalog) }
+      better
+    }
+  }
+}
+
+fn Encoder.prepare_edits(edit self, tree: Tree, catalog: Catalog) {
+  if @chooser.is_run_empty() { @model.roster.restart(@latest_members()) }
+  while not @find_edits(tree) { @admit_new(tree, catalog) }
+}
+
+inline fn Encoder.put_as_edits(edit self, tree: Tree) {
+  if @model.roster.members.size + @turnover.size > tree.clades.size { @find_dropped(tree) }
+  if @chooser.is_run_empty() { @script.rice(u64(Int(@chooser.kind)), 1) }
   start = @script.written().size
   @put_edits(@put_shape(tree))
-
-  // Where few ages change, a row takes under two bits for each node. No one tree counts for much.
-  bits = 8 * (@script.written().size - start)
-  @edit_waste = max(@edit_waste + min(bits - 2 * size, 4 * size), 0)
-  none
+  @chooser.note_edits(tree.clades.size, 8 * (@script.written().size - start))
 }
 
 // Lists the members that have come in `turnover`, and those whose lengths have changed in `edited`.
@@ -180,7 +166,7 @@ fn Encoder.try_edits(edit self, tree: Tree, catalog: Catalog) -> RunKind? {
 fn Encoder.find_edits(edit self, tree: Tree) -> Bool {
   @turnover.clear()
   @edited.clear()
-  if @run.trees > 0 and tree.revision is some(revision) {
+  if not @chooser.is_run_empty() and tree.revision is some(revision) {
     return revision.nodes.all(node => @find_edit(tree.clades[node], tree.length_or_zero(node)))
   }
 
@@ -207,7 +193,7 @@ fn Encoder.find_dropped(edit self, tree: Tree) {
   (places, by_clade) = (@model.roster.places[..], @members.by_clade[..])
   spare_place = u32(@model.roster.members.size)
   clear_marks(edit @is_kept, @model.roster)
-  if @run.trees > 0 and tree.revision is some(revision) {
+  if not @chooser.is_run_empty() and tree.revision is some(revision) {
     @is_kept.fill(1)
     for clade in revision.replaced { @is_kept[places[by_clade[clade]]] = 0 }
     for node in revision.nodes {
@@ -258,80 +244,43 @@ fn Encoder.put_length(edit self, member: Member) {
   }
 }
 
-// Codes the tree, or else returns a kind of run that suits it better.
-fn Encoder.try_row(edit self, tree: Tree, catalog: Catalog) -> RunKind? {
-  if @kind is :lengths {
-    @found.find_lengths(tree)
-  } else {
-    tips = @found.find_ages(tree, catalog, @kind.has_slacks())
-    if @better_than_ages(tree, tips) is some(better) { return better }
-  }
-
-  if @run.trees == 0 { @restart_rows() }
+inline fn Encoder.prepare_row(edit self, tree: Tree, catalog: Catalog) {
+  if @chooser.is_run_empty() { @restart_rows() }
   while not @fill_row(tree) { @admit_new(tree, catalog) }
+}
 
-  size = @rows.roster.members.size
-  if @kind is :lengths
-      and @run.trees > 0
-      and 2 * count_equal(@row[..size], @rows.values[..size]) > size {
-    @patience *= 4
-    @renewed_trees = 0
-    return :edits
-  }
-
-  if @run.trees == 0 {
-    @script.rice(u64(Int(@kind)), 1)
+inline fn Encoder.put_as_row(edit self, tree: Tree) {
+  if @chooser.is_run_empty() {
+    @script.rice(u64(Int(@chooser.kind)), 1)
     @script.rice(u64(@rows.first_noise), 5)
   }
 
   add_unmarked(@is_kept, @rows.roster, edit @turnover)
   _ = @put_shape(tree)
-  @row.grow_to(size + @turnover.size, 0)
+  @row.grow_to(@rows.roster.members.size + @turnover.size, 0)
   @rows.turn_over(@model.turnover, (move, place, member) => match move {
     :leave => @value_of[member] = @row[place]
     :enter => @row[place] = @value_of[member]
   })
 
   @put_row()
-  none
-}
-
-fn Encoder.better_than_ages(edit self, tree: Tree, tips: Tips) -> RunKind? {
-  if @calm_rows >= @calm_needed {
-    @calm_needed *= 4
-    (@calm_rows, @renewed_trees, @edit_waste) = (0, 0, 0)
-    return :edits
-  }
-
-  if tree.clades.last() != @root { return :lengths }
-
-  // An age that's steady by chance wastes less than this.
-  if @kind is not :irregular_ages and @row_waste > 64 { return :irregular_ages }
-  match tips {
-    :level => none
-    :nearly_level => if @kind.has_slacks() { none } else { :irregular_ages }
-    :unlevel => :lengths
-  }
 }
 
 fn Encoder.put_row(edit self) {
   row = @row[..@rows.roster.members.size]
   var steady = Steadiness {}
-  if @kind.has_ages() and @run.trees > 0 {
+  if @chooser.kind.has_ages() and not @chooser.is_run_empty() {
     steady = @rows.steadiness(row)
-    @calm_rows = if 16 * steady.count >= 15 * row.size { @calm_rows + 1 } else { 0 }
-
-    // Each row would also take a bit to say that it holds none.
-    @row_waste = max(@row_waste + steady.saving - 1, 0)
+    @chooser.note_ages(row.size, steady)
   }
 
-  if @kind is :irregular_ages {
+  if @chooser.kind is :irregular_ages {
     @rows.put_held(row, steady.saving > 0, edit @first_half, edit @second_half)
   } else {
     @rows.put(row, edit @first_half, edit @second_half)
   }
 
-  if @kind.has_slacks() { @put_slacks() }
+  if @chooser.kind.has_slacks() { @put_slacks() }
 }
 
 fn Encoder.put_slacks(edit self) {
@@ -345,7 +294,7 @@ fn Encoder.put_slacks(edit self) {
 
 fn Encoder.restart_rows(edit self) {
   latest = @latest_members()
-  placed = if @kind.has_ages() {
+  placed = if @chooser.kind.has_ages() {
     block.with_ages(latest, member => @members.is_ancestor(member))
   } else {
     latest
@@ -360,7 +309,9 @@ fn Encoder.restart_rows(edit self) {
 // Puts each of `values` in its clade's place, and marks that. Members that have no place go in
 // `turnover`. Returns false if a clade isn't a member yet.
 fn Encoder.fill_row(edit self, tree: Tree) -> Bool {
-  clades = (if @kind.has_ages() { @found.ancestors[..] } else { tree.clades })[..@found.values.size]
+  values = @found.values[..]
+  clades =
+    (if @chooser.kind.has_ages() { @found.ancestors[..] } else { tree.clades })[..values.size]
   spare_place = u32(@rows.roster.members.size)
   clear_marks(edit @is_kept, @rows.roster)
   @row.grow_to(spare_place + 1, 0)
@@ -371,13 +322,13 @@ fn Encoder.fill_row(edit self, tree: Tree) -> Bool {
   var placeless_count = 0
   for i, clade in clades {
     place = @rows.roster.places.get(@members.by_clade[clade]) else return false
-    row[min(place, spare_place)] = @found.values[i]
+    row[min(place, spare_place)] = values[i]
     is_kept[min(place, spare_place)] = 1
     placeless[placeless_count] = u32.wrap(i)
     placeless_count += Int(place == no_place)
   }
 
-  if @kind.has_ages() {
+  if @chooser.kind.has_ages() {
     row[root_length_place] = tree.length_or_zero(tree.clades.size - 1)
     is_kept[root_length_place] = 1
   }
@@ -386,18 +337,10 @@ fn Encoder.fill_row(edit self, tree: Tree) -> Bool {
   for i in placeless[..placeless_count] {
     member = @members.by_clade[clades[i]]
     @turnover.push(member)
-    @value_of[member] = @found.values[i]
+    @value_of[member] = values[i]
   }
 
   true
-}
-
-simd fn count_equal(first: [Int], second: [Int]) -> Size {
-  require first.size == second.size
-
-  var count = 0
-  for i, value in first { count += Int(value == second[i]) }
-  count
 }
 
 // Makes a mark for each place, and enough more to test them 64 at a time.

@@ -1,12 +1,13 @@
 // Packs a stretch of the input as one block. It reads through a buffer that's small enough to stay
 // in the processor's cache, and codes each tree as soon as it's read.
 import io
-import ./block_encoder { Encoded, Encoder, RunSize }
+import ./block_encoder { Encoded, Encoder }
 import ./decimals { Places }
 import ./files { Source }
 import ./newick
 import ./nexus { Next, Stage }
 import ./pieces { Position }
+import ./run_choice { RunSize }
 import ./scanner { margin }
 import ./tree_reader { TreeReader }
 

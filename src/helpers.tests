@@ -2,7 +2,7 @@ import ./archive
 import ./bitsets
 import ./block { RunKind }
 import ./block_decoder { Run }
-import ./block_encoder { Encoded, Encoder, RunSize }
+import ./block_encoder { Encoded, Encoder }
 import ./catalog { Catalog, CladeId }
 import ./decimals { Places }
 import ./files { Output }
@@ -10,6 +10,7 @@ import ./frequencies
 import ./newick { Parser, SyntaxError }
 import ./nexus { Stage }
 import ./packing
+import ./run_choice { RunSize }
 import ./shape_counts
 import ./tree_reader { TreeReader }
 import ./unpacking

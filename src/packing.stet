@@ -5,13 +5,13 @@
 // a pipe.
 import io
 import ./archive { Writer }
-import ./block_encoder { RunSize }
 import ./block_packer { BadTree, BlockPacker, PackedBlock }
 import ./conveyor
 import ./decimals { Places }
 import ./files { Input, Output, Source }
 import ./nexus { Stage }
 import ./pieces { Position, Splitter }
+import ./run_choice { RunSize }
 
 pub data Options {
   places: Places? = none,  // Without this, lengths have to be integers.

@@ -18,7 +18,7 @@ pub type RowValues {
 
 pub fn RowValues.new(is_rounded: Bool) -> RowValues { RowValues { is_rounded } }
 
-pub fn RowValues.find_lengths(edit self, tree: Tree) {
+pub inline fn RowValues.find_lengths(edit self, tree: Tree) {
   @values.clear()
   @values.extend(tree.lengths)
   @values.grow_to(tree.clades.size, 0)
@@ -26,7 +26,12 @@ pub fn RowValues.find_lengths(edit self, tree: Tree) {
 
 // Lists the ancestors and their ages, unless the tips are unlevel. It lists their slacks too if
 // they're wanted or needed, and then calls even level tips nearly level.
-pub fn RowValues.find_ages(edit self, tree: Tree, catalog: Catalog, wants_slacks: Bool) -> Tips {
+pub inline fn RowValues.find_ages(
+  edit self,
+  tree: Tree,
+  catalog: Catalog,
+  wants_slacks: Bool,
+) -> Tips {
   if not wants_slacks and @find_exact_ages(tree) { return :level }
   if @find_rough_ages(tree, catalog) { :nearly_level } else { :unlevel }
 }

@@ -1,9 +1,10 @@
 import ./block_decoder { Decoder }
-import ./block_encoder { RunSize, encode_members }
+import ./block_encoder { encode_members }
 import ./catalog_coding
 import ./helpers { encode_block, short_run }
 import ./memo { Memo }
 import ./model
+import ./run_choice { RunSize }
 
 // The catalog has another block's clades first, and the runs are printed from last to first.
 fn expect_round_trip(trees: [model.Node], full_run: RunSize = short_run) {
