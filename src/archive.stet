@@ -22,8 +22,8 @@ import ./catalog_coding { SortedCatalog }
 import ./census { BlockCounts }
 import ./decimals { Places }
 import ./files { Source }
+import ./format { Damaged }
 import ./memo { Memo }
-import ./range_coder { Damaged }
 import ./roster { Member }
 import ./seal { WrongFormat }
 import ./version1/block { Block }

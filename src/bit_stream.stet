@@ -3,7 +3,7 @@
 // A number is written in a Rice code. Its lowest bits are noise, and go as they are, after the rest
 // of it in unary, as that many zeros and a one. If that would be too long, the code is sixteen
 // zeros, the number's width and then its bits.
-import ./range_coder { Damaged }
+import ./format { Damaged }
 
 part bit_codes, proofs/bit_stream
 

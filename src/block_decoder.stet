@@ -4,9 +4,9 @@ import ./block { Model, RunKind }
 import ./catalog { CladeId }
 import ./catalog_coding { SortedCatalog }
 import ./census { BlockCounts }
+import ./format { Damaged }
 import ./id_set { IdSet }
 import ./prediction { History, from_code }
-import ./range_coder { Damaged }
 import ./references
 import ./roster { Member, no_place }
 

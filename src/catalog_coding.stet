@@ -8,8 +8,9 @@
 // A clade's parts are earlier clades, and its bitset is their union. Two ids take far less room
 // than a bit for every species would.
 import ./catalog { Catalog, CladeId, Listing }
+import ./format { Damaged }
 import ./newick
-import ./range_coder { Damaged, Decoder, Encoder, NumberOdds }
+import ./range_coder { Decoder, Encoder, NumberOdds }
 
 type Model {
   clade_count: NumberOdds = NumberOdds {},

@@ -1,6 +1,6 @@
 // Sets the counts that a catalog states against the trees that its file really has.
 import ./catalog { Catalog, CladeId }
-import ./range_coder { Damaged }
+import ./format { Damaged }
 
 // How many of one block's trees have each of its clades. The ids are the sorted catalog's.
 pub type BlockCounts = List<(CladeId, Size)>

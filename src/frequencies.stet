@@ -2,9 +2,9 @@
 import ./archive { Archive }
 import ./bitsets { Id, Table, each_bit }
 import ./files { Output }
+import ./format { Damaged }
 import ./groups { Groups }
 import ./printing
-import ./range_coder { Damaged }
 
 // Lists every clade, without these species. If there are none, it reads only the catalog.
 pub fn write_clades(packed: Archive, without: [List<u8>], output: Output) {

@@ -1,7 +1,7 @@
 import random
+import ./format { Damaged }
 import ./helpers { clades_without, open, pack }
 import ./model
-import ./range_coder { Damaged }
 import ./version1/writer
 
 // Looks for each group in each of ten trees.

@@ -6,11 +6,11 @@ import ./archive { Archive }
 import ./block_packer { BadTree }
 import ./decimals { Places }
 import ./files { Kind, OtherKind, Output, SameFile }
+import ./format { Damaged }
 import ./frequencies
 import ./groups { NoSuchSpecies }
 import ./packing { NoTrees, Options, Totals }
 import ./pieces { Position }
-import ./range_coder { Damaged }
 import ./seal { WrongFormat }
 import ./shape_counts
 import ./unpacking

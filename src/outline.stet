@@ -4,9 +4,9 @@
 // to be a sorted one, so that's the order of their lowest species. The nodes that have the same
 // lowest species form a *spine*, in which each is the first child of the one above.
 import ./catalog { Catalog, CladeId }
+import ./format { Damaged }
 import ./id_set { IdSet }
 import ./memo { Memo }
-import ./range_coder { Damaged }
 
 const no_node = u32.max_value()
 

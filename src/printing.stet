@@ -6,11 +6,11 @@
 import ./catalog { Catalog, CladeId }
 import ./decimals { Places }
 import ./digits { Digits, max_digits }
+import ./format { Damaged }
 import ./id_set { IdSet }
 import ./newick
 import ./outline { Outline }
 import ./page { Page }
-import ./range_coder { Damaged }
 
 const max_lead = 16
 const max_label = 32

@@ -4,8 +4,7 @@
 // the fraction lies in, and a word is written whenever the range's 64 bits have shrunk to 32.
 part range_reading, proofs/range_coder
 
-// No encoder wrote these bytes.
-pub data Damaged {}
+import ./format { Damaged }
 
 pub type BitCount = Int where 0 <= it <= 64
 

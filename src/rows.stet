@@ -9,8 +9,8 @@
 // with a count and a set of places that are *held*. Each of those is predicted by its last value,
 // with no noise, and isn't added to its clade's past.
 import ./bit_stream { Noise, Reader, Writer, max_noise }
+import ./format { Damaged }
 import ./prediction { from_code, to_code }
-import ./range_coder { Damaged }
 import ./roster { Member, Move, Roster }
 
 // An average moves by 1/2^rate of each miss. The rate grows from 0 as a clade is seen more often.

@@ -5,10 +5,10 @@ import ./block { root_length_place }
 import ./block_decoder { Run, Step }
 import ./catalog { Catalog, CladeId }
 import ./decimals { Places }
+import ./format { Damaged }
 import ./outline { Outline }
 import ./page { Page }
 import ./printing { Printer }
-import ./range_coder { Damaged }
 import ./roster { Member }
 import ./rows { Rows }
 import ./slacks

@@ -4,7 +4,7 @@ import crc
 import io
 import ./checksums
 import ./files { Source }
-import ./range_coder { Damaged }
+import ./format { Damaged }
 
 pub const magic = "TPAK"
 pub const latest_version: u8 = 5

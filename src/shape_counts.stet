@@ -5,11 +5,11 @@ import ./catalog { CladeId }
 import ./census { BlockCounts, Census }
 import ./conveyor
 import ./files { Output }
+import ./format { Damaged }
 import ./frequencies { RowStart }
 import ./id_set { IdSet }
 import ./page { Page }
 import ./printing { Printer }
-import ./range_coder { Damaged }
 import ./roster { Member }
 import ./shape_keys { Shapes, Table }
 

@@ -8,9 +8,9 @@
 import ./ages { age_at, are_in_order }
 import ./bit_stream { Reader, Scale, Writer }
 import ./catalog { Catalog, CladeId, Fork }
+import ./format { Damaged }
 import ./outline { Outline }
 import ./prediction { from_code, to_code }
-import ./range_coder { Damaged }
 
 // Whether the branch to each of a fork's children is as long as the fork is older than it, once the
 // slack is added for the child that isn't the lesser.

@@ -10,9 +10,10 @@
 import ../catalog { Catalog, CladeId }
 import ../catalog_coding { SortedCatalog }
 import ../census { BlockCounts }
+import ../format { Damaged }
 import ../page { Page }
 import ../printing { Printer }
-import ../range_coder { Damaged, NumberOdds }
+import ../range_coder { NumberOdds }
 import ../tallies { Tallies }
 import ./length_coding
 import ./shape_coding

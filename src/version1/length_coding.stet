@@ -3,8 +3,9 @@
 // A clade's first length is coded as it is. After that, one bit says whether it repeats its last
 // length, and if it doesn't, a number says how far it is from the prediction.
 import ../catalog { CladeId }
+import ../format { Damaged }
 import ../prediction { History, from_code, to_code }
-import ../range_coder { Damaged, NumberOdds, Odds }
+import ../range_coder { NumberOdds, Odds }
 
 // What the encoder and the decoder both know.
 pub data Model {

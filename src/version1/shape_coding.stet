@@ -7,7 +7,8 @@
 // A set is coded by halving the range of ids, and saying which halves have members. Each clade and
 // each halving has its own odds, so the clades that often come and go are the cheapest.
 import ../catalog { CladeId }
-import ../range_coder { Damaged, NumberOdds, Odds }
+import ../format { Damaged }
+import ../range_coder { NumberOdds, Odds }
 import ./window { Change, Window }
 
 // What the encoder and the decoder both know.
