@@ -1,16 +1,13 @@
 // The packed file:
 //
-//   5 bytes  "TPAK", and the version of the format
-//   1 byte   in versions 3 and 5, how many decimal places the lengths have
+//   5 bytes  "TPAK", and the number of the format's version (see format)
+//   1 byte   how many decimal places the lengths have, if the version has places
 //   blocks   for each, a varint of how many trees it has, and then the block (see block)
 //   1 byte   0
 //   catalog  see catalog_coding
 //   4 bytes  the CRC-32 of everything before it, lowest byte first
 //
 // The catalog comes last, so that a sample can be packed in one pass, from a pipe into a pipe.
-// A sample of integers is written as version 4, and one that was given places as version 5. The
-// earlier ones are still read. Versions 2 and 3 are those two without runs of irregular ages, and
-// version 1 differs from 2 only inside its blocks.
 import crc
 import cursor
 import io
@@ -22,7 +19,7 @@ import ./catalog_coding { SortedCatalog }
 import ./census { BlockCounts }
 import ./decimals { Places }
 import ./files { Source }
-import ./format { Damaged }
+import ./format { Damaged, Version }
 import ./memo { Memo }
 import ./roster { Member }
 import ./seal { WrongFormat }
@@ -37,12 +34,9 @@ pub type Writer {
 }
 
 pub fn Writer.new(places: Places?) -> Writer {
-  version_and_places: List<u8> = if places is some(count) { [5, u8(count)] } else { [4] }
-  Writer {
-    catalog: Catalog.new(),
-    unions: Memo.new(),
-    pending: concat([seal.magic, version_and_places]),
-  }
+  var header = concat([seal.magic, [Version.current(places is not none).number]])
+  if places is some(count) { header.push(u8(count)) }
+  Writer { catalog: Catalog.new(), unions: Memo.new(), pending: header }
 }
 
 pub fn Writer.add<E>(edit self, encoded: Encoded, write: fn([u8]) fails E) fails E {
@@ -71,15 +65,16 @@ fn Writer.hand_out<E>(edit self, bytes: [u8], write: fn([u8]) fails E) fails E {
 
 pub data Archive {
   file: Source,
-  version: u8,
+  version: Version,
   places: Places,
   tree_count: Size,
   sorted: SortedCatalog,
   blocks: List<Extent>,
 }
 
-// Where a block's three streams are in the file.
-pub data Extent { tree_count: Size, members: Span, shapes: Span, values: Span }
+// Where a block's three streams are in the file. Version 1 has its shapes in place of the script,
+// and its lengths in place of the rows.
+pub data Extent { tree_count: Size, members: Span, script: Span, rows: Span }
 pub data Span { at: Size, size: Size }
 
 // Checks the whole file against its checksum, and decodes the catalog but none of the trees.
@@ -97,7 +92,7 @@ pub fn open(take file: Source) -> Archive fails WrongFormat | Damaged | io.Error
     size: file.size() - seal.header_size - seal.checksum_size,
   }
 
-  places = if version is 3 | 5 { read_places(file, edit rest) } else { 0 }
+  places = if version.has_places { read_places(file, edit rest) } else { 0 }
   var blocks = List<Extent>(), tree_count: Size = 0
   while read_extent(file, edit rest) is some(next) {
     tree_count = Size.of(tree_count + next.tree_count) else fail Damaged {}
@@ -117,8 +112,8 @@ fn read_extent(file: Source, edit rest: Span) -> Extent? {
   if tree_count == 0 { return none }
 
   members = skip_stream(file, edit rest)
-  shapes = skip_stream(file, edit rest)
-  Extent { tree_count, members, shapes, values: skip_stream(file, edit rest) }
+  script = skip_stream(file, edit rest)
+  Extent { tree_count, members, script, rows: skip_stream(file, edit rest) }
 }
 
 fn skip_stream(file: Source, edit rest: Span) -> Span {
@@ -150,22 +145,22 @@ pub fn Archive.decoder(self, extent: Extent) -> Decoder fails Damaged | io.Error
 }
 
 fn Archive.decoder_with(self, extent: Extent, take members: List<CladeId>) -> Decoder {
-  Decoder.new(extent.tree_count, members, @bytes(extent.shapes), extent.values.size)
+  Decoder.new(extent.tree_count, members, @bytes(extent.script), extent.rows.size)
 }
 
 pub fn Archive.version1_block(self, extent: Extent) -> Block fails io.Error {
   Block {
     tree_count: extent.tree_count,
     members: @bytes(extent.members),
-    shapes: @bytes(extent.shapes),
-    lengths: @bytes(extent.values),
+    shapes: @bytes(extent.script),
+    lengths: @bytes(extent.rows),
   }
 }
 
 // Returns the id in the sorted catalog for each of a block's members.
 pub fn Archive.members(self, extent: Extent) -> List<CladeId> fails Damaged | io.Error {
   bytes = @bytes(extent.members)
-  if @version == 1 { return block.decode_members(bytes, @sorted) }
+  if not @version.has_runs { return block.decode_members(bytes, @sorted) }
   block_decoder.decode_members(bytes, @sorted)
 }
 
@@ -177,7 +172,7 @@ pub inline fn Archive.each_turnover<E>(
   members: [CladeId],
   visit: fn([Member]) fails E,
 ) -> BlockCounts fails E | Damaged | io.Error {
-  if @version == 1 { return @version1_block(extent).each_turnover(members, visit) }
+  if not @version.has_runs { return @version1_block(extent).each_turnover(members, visit) }
 
   var decoder = @decoder_with(extent, members), run = Run {}
   while decoder.next(edit run) {

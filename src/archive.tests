@@ -171,7 +171,7 @@ fn expect_forgeries_are_harmless(file: [u8]) {
 const version1_empty: [u8] = embed "../test/golden/version1_empty.tpak"
 const version2_empty: [u8] = embed "../test/golden/version2_empty.tpak"
 
-test "a file of no trees that either version wrote still opens" {
+test "a file of no trees that version 1 or 2 wrote still opens" {
   file = each(version1_empty, version2_empty)
   expect unpack(file) == ""
   expect answer(:clades, helpers.open(file)) == "trees\tfrequency\tclade\n"

@@ -20,7 +20,7 @@ fn miscounted(file: [u8], wrong: Int, error: Int) -> List<u8> {
     )
   }
 
-  last = packed.blocks[packed.blocks.size - 1].values
+  last = packed.blocks[packed.blocks.size - 1].rows
   var forged = concat([file[..=last.at + last.size], catalog_coding.encode(catalog)])
   forged.put_le32(crc.crc32(0, forged))
   forged

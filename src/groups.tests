@@ -39,7 +39,7 @@ fn expect_table(trees: [model.Node], without: [Text], block_size: Size) {
   expect clades_without(without, open(early)) == expected
 }
 
-test "each group is listed once, with its exact count and in its place, from either version" (
+test "each group is listed once, with its exact count and in its place, also from version 1" (
   seed: Int,
   size: u8,
   block_size: u16,

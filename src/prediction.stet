@@ -1,8 +1,8 @@
 // Predicts a branch's length from the past of the clade below it.
 //
 // Floats only steer the prediction. A decoder repeats the same steps and gets the same bits, and
-// the difference from the prediction is an integer, so no length is ever rounded. Both versions of
-// the format depend on every step.
+// the difference from the prediction is an integer, so no length is ever rounded. Every version of
+// the format depends on every step.
 import ./range_coder { BitCount }
 
 // A clade's averages weigh about this many of its latest lengths.

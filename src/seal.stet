@@ -4,10 +4,9 @@ import crc
 import io
 import ./checksums
 import ./files { Source }
-import ./format { Damaged }
+import ./format { Damaged, Version }
 
 pub const magic = "TPAK"
-pub const latest_version: u8 = 5
 pub const header_size = magic.size + 1
 pub const checksum_size = 4
 
@@ -17,12 +16,13 @@ pub type WrongFormat = not_packed | unknown_version(u8)
 
 // Checks the whole file against its checksum, and returns its version. A file that's larger than
 // one part is added up on all cores, and isn't held in memory.
-pub fn check(file: Source, part_size: Size = 1 << 20) -> u8 fails WrongFormat | Damaged | io.Error {
+pub fn check(file: Source, part_size: Size = 1 << 20) -> Version
+    fails WrongFormat | Damaged | io.Error {
   require part_size >= header_size + checksum_size
 
   // Whatever its size, a file passes only if it's sealed, and a sealed one isn't called damaged.
   claim every contents: List<u8> {
-    if succeeds and file.holds(contents) { is_sealed(contents) and result == contents[4] }
+    if succeeds and file.holds(contents) { is_sealed(contents) and result.number == contents[4] }
   }
 
   claim every contents: List<u8> {
@@ -42,10 +42,10 @@ pub fn check(file: Source, part_size: Size = 1 << 20) -> u8 fails WrongFormat | 
   version
 }
 
-fn check_whole(file: [u8]) -> u8 fails WrongFormat | Damaged {
+fn check_whole(file: [u8]) -> Version fails WrongFormat | Damaged {
   claim never panics
   claim succeeds == is_sealed(file)
-  claim if succeeds { result == file[4] }
+  claim if succeeds { result.number == file[4] }
 
   version = check_header(file)
   end = file.size - checksum_size
@@ -53,15 +53,14 @@ fn check_whole(file: [u8]) -> u8 fails WrongFormat | Damaged {
   version
 }
 
-fn check_header(start: [u8]) -> u8 fails WrongFormat | Damaged {
+fn check_header(start: [u8]) -> Version fails WrongFormat | Damaged {
   claim succeeds == has_header(start)
-  claim if succeeds { result == start[4] }
+  claim if succeeds { result.number == start[4] }
 
   if not start.starts_with(magic) { fail WrongFormat.not_packed }
   if start.size < header_size + checksum_size { fail Damaged {} }
-  version = start[magic.size]
-  if not 1 <= version <= latest_version { fail WrongFormat.unknown_version(version) }
-  version
+  number = start[magic.size]
+  Version.numbered(number) else fail WrongFormat.unknown_version(number)
 }
 
 spec fn has_header(file: [u8]) -> Bool {

@@ -7,9 +7,11 @@ import ./files { Output }
 import ./page { Page }
 import ./run_printing { RunPrinter }
 
-// A tray has one run, or a whole block of version 1.
+// A tray has one run, whose rows are at this span, or else a whole block of version 1.
+type Job = run(Span) | version1_block(Extent)
+
 data Tray {
-  extent: Extent? = none,
+  job: Job? = none,
   run: Run = Run {},
   page: Page = Page {},
   counts: BlockCounts = [],  // This is empty unless the tray has the end of a block.
@@ -46,14 +48,17 @@ pub fn unpack(packed: Archive, output: Output) {
 type Progress { next_block: Size = 0, decoder: Decoder? = none }
 
 fn Progress.load(edit self, packed: Archive, edit tray: Tray) -> Bool {
-  while not (edit @decoder is some(decoder) and decoder.next(edit tray.run)) {
-    extent = packed.blocks.get(@next_block) else return false
-    @next_block += 1
-    if packed.version == 1 { break }
-    @decoder = packed.decoder(extent)
+  if not packed.version.has_runs {
+    tray.job = :version1_block(@take_block(packed) else return false)
+    return true
   }
 
-  tray.extent = packed.blocks[@next_block - 1]
+  while not (edit @decoder is some(decoder) and decoder.next(edit tray.run)) {
+    @decoder = packed.decoder(@take_block(packed) else return false)
+  }
+
+  rows = packed.blocks[@next_block - 1].rows
+  tray.job = :run(Span { at: rows.at + tray.run.rows_at, size: tray.run.half_sizes.sum() })
   tray.counts = if @decoder is some(decoder) and decoder.trees_left == 0 {
     decoder.counts()
   } else {
@@ -63,14 +68,18 @@ fn Progress.load(edit self, packed: Archive, edit tray: Tray) -> Bool {
   true
 }
 
-fn print(packed: Archive, edit printer: RunPrinter, edit tray: Tray) {
-  extent = tray.extent else panic("the tray was loaded")
-  tray.page.clear()
-  if packed.version == 1 {
-    tray.counts = packed.version1_block(extent).unpack(packed.sorted, edit tray.page)
-    return
-  }
+fn Progress.take_block(edit self, packed: Archive) -> Extent? {
+  extent = try packed.blocks.get(@next_block)
+  @next_block += 1
+  extent
+}
 
-  rows = Span { at: extent.values.at + tray.run.rows_at, size: tray.run.half_sizes.sum() }
-  printer.print(tray.run, packed.bytes(rows), edit tray.page)
+fn print(packed: Archive, edit printer: RunPrinter, edit tray: Tray) {
+  job = tray.job else panic("the tray was loaded")
+  tray.page.clear()
+  match job {
+    :run(rows) => printer.print(tray.run, packed.bytes(rows), edit tray.page)
+    :version1_block(extent) =>
+      tray.counts = packed.version1_block(extent).unpack(packed.sorted, edit tray.page)
+  }
 }
