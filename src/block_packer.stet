@@ -16,15 +16,29 @@ const max_kept_words = 1 << 19
 
 pub data BadTree { position: Position, problem: newick.Problem }
 
-pub data PackedBlock {
-  encoded: Encoded = Encoded {},
-  end: Size = 0,
-  text_size: Size = 0,
-  end_position: Position = Position {},  // This counts from the block's start.
-  end_stage: Stage = :opening,
+// What was found in some of the input, for the summary.
+pub data Findings {
+  text_size: Int = 0,
+  tree_count: Int = 0,
   annotation_count: Int = 0,
   rounded_count: Int = 0,
   looks_unrooted: Bool = true,  // Whether every root has three or more children.
+}
+
+pub fn Findings.add(edit self, more: Findings) {
+  @text_size += more.text_size
+  @tree_count += more.tree_count
+  @annotation_count += more.annotation_count
+  @rounded_count += more.rounded_count
+  @looks_unrooted = @looks_unrooted and more.looks_unrooted
+}
+
+pub data PackedBlock {
+  encoded: Encoded = Encoded {},
+  end: Size = 0,
+  end_position: Position = Position {},  // This counts from the block's start.
+  end_stage: Stage = :opening,
+  findings: Findings = Findings {},
 }
 
 pub type BlockPacker { reader: TreeReader, buffer: Buffer, full_run: RunSize, places: Places? }
@@ -78,15 +92,21 @@ pub fn BlockPacker.pack(
     if next is :nothing or buffer.offset() >= limit { break }
   }
 
-  block = PackedBlock {
-    encoded: encoder.finish(),
-    end: buffer.offset(),
+  encoded = encoder.finish()
+  findings = Findings {
     text_size: buffer.offset() - text_start,
-    end_position: position,
-    end_stage: stage,
+    tree_count: encoded.tree_count,
     annotation_count: @reader.take_annotation_count(),
     rounded_count: @reader.take_rounded_count(),
     looks_unrooted,
+  }
+
+  block = PackedBlock {
+    encoded,
+    end: buffer.offset(),
+    end_position: position,
+    end_stage: stage,
+    findings,
   }
 
   sets = @reader.catalog.sets

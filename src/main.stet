@@ -110,16 +110,20 @@ fn pack(names: Files, places: Places?) {
 }
 
 fn summary(totals: Totals) -> Text {
-  trees = totals.trees.with_noun("tree", "trees")
-  clades = totals.clades.with_noun("clade", "clades")
-  sizes = "{totals.text_size.with_commas()} -> {totals.packed_size.with_commas()} bytes"
-  var text = "{trees}, {totals.species.with_commas()} species, {clades}: {sizes}"
-  if totals.annotations > 0 {
-    text += "\ncomments and labels of ancestors left out: {totals.annotations.with_commas()}"
+  found = totals.findings
+  trees = found.tree_count.with_noun("tree", "trees")
+  clades = totals.clade_count.with_noun("clade", "clades")
+  sizes = "{found.text_size.with_commas()} -> {totals.packed_size.with_commas()} bytes"
+  var text = "{trees}, {totals.species_count.with_commas()} species, {clades}: {sizes}"
+  if found.annotation_count > 0 {
+    text += "\ncomments and labels of ancestors left out: {found.annotation_count.with_commas()}"
   }
 
-  if totals.rounded > 0 { text += "\nlengths rounded: {totals.rounded.with_commas()}" }
-  if totals.looks_unrooted {
+  if found.rounded_count > 0 {
+    text += "\nlengths rounded: {found.rounded_count.with_commas()}"
+  }
+
+  if found.looks_unrooted {
     text += "\nevery root has three or more children: are these trees unrooted?"
   }
 

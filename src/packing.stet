@@ -5,7 +5,7 @@
 // a pipe.
 import io
 import ./archive { Writer }
-import ./block_packer { BadTree, BlockPacker, PackedBlock }
+import ./block_packer { BadTree, BlockPacker, Findings, PackedBlock }
 import ./conveyor
 import ./decimals { Places }
 import ./files { Input, Output, Source }
@@ -24,16 +24,7 @@ pub data Options {
   run: RunSize = RunSize { trees: 32, nodes: 40_000 },
 }
 
-pub data Totals {
-  trees: Int = 0,
-  species: Int = 0,
-  clades: Int = 0,
-  annotations: Int = 0,
-  rounded: Int = 0,
-  looks_unrooted: Bool = true,
-  text_size: Int = 0,
-  packed_size: Int = 0,
-}
+pub data Totals { findings: Findings, species_count: Int, clade_count: Int, packed_size: Int }
 
 pub data NoTrees {
   end: Position? = none,  // Where the input ends, if it's NEXUS.
@@ -101,7 +92,7 @@ pub fn pack_file(file: Source, options: Options, output: Output, report: concurr
           progress.finish(write)
         })
 
-        report(progress.totals)
+        report(progress.totals())
       },
     )
   }
@@ -142,7 +133,7 @@ fn pack_stream(options: Options, output: Output, report: concurrent fn(Totals)) 
           progress.finish(write)
         })
 
-        report(progress.totals)
+        report(progress.totals())
       },
     )
   }
@@ -202,7 +193,7 @@ type Progress {
   writer: Writer,
   position: Position = Position {},
   stage: Stage = :opening,
-  totals: Totals = Totals {},
+  findings: Findings = Findings {},
 }
 
 fn Progress.new(options: Options) -> Progress { Progress { writer: Writer.new(options.places) } }
@@ -228,21 +219,23 @@ fn Progress.add(
   @writer.add(tray.block.encoded, write)
   @position = @position.then(tray.block.end_position)
   @stage = tray.block.end_stage
-  @totals.trees += tray.block.encoded.tree_count
-  @totals.annotations += tray.block.annotation_count
-  @totals.rounded += tray.block.rounded_count
-  @totals.looks_unrooted = @totals.looks_unrooted and tray.block.looks_unrooted
-  @totals.text_size += tray.block.text_size
+  @findings.add(tray.block.findings)
 }
 
 fn Progress.finish(edit self, write: fn([u8]) fails io.Error) {
   // The writer holds its header back until the first tree, so nothing has been written.
-  if @totals.trees == 0 {
+  if @findings.tree_count == 0 {
     fail NoTrees { end: if @stage is :opening | :newick { none } else { @position } }
   }
 
   @writer.finish(write)
-  @totals.species = @writer.catalog.species_count()
-  @totals.clades = @writer.catalog.clades.size
-  @totals.packed_size = @writer.size
+}
+
+fn Progress.totals(self) -> Totals {
+  Totals {
+    findings: @findings,
+    species_count: @writer.catalog.species_count(),
+    clade_count: @writer.catalog.clades.size,
+    packed_size: @writer.size,
+  }
 }

@@ -216,7 +216,7 @@ test "one root with two children, in any block, shows that the trees are rooted"
   options = Options { block: each(1, 30, 1000) }
   with Stdout = helpers.Printed {} {
     pack_file(:memory(text.bytes), options, Output {}, totals => {
-      expect totals.looks_unrooted == (pair_at == 4)
+      expect totals.findings.looks_unrooted == (pair_at == 4)
     })
   }
 }
