@@ -33,7 +33,7 @@ pub fn pack(
 pub fn pack_with(text: [u8], options: packing.Options) -> List<u8> {
   var printed = Printed {}
   with Stdout = edit printed {
-    packing.pack_file(:memory(text), options, Output {}, _ => {})
+    packing.pack(:seekable(:memory(text)), options, Output {}, _ => {})
   }
 
   printed.bytes

@@ -30,113 +30,99 @@ pub data NoTrees {
   end: Position? = none,  // Where the input ends, if it's NEXUS.
 }
 
-data Tray {
-  number: Size = 0,
-  piece: List<u8> = [],     // The block's text, if the input has to be read in order.
-  start: Size? = none,      // Where the block starts in the file or the piece, if it was packed.
+// One block's packing. Its offsets count from the start of the file, or else of the tray's piece.
+data Job {
+  from: Size = 0,           // The block before it ends with the first command that reaches this.
+  limit: Size = 0,          // This one ends with the first that reaches this.
+  start: Size? = none,      // Where it was taken to start, if it has been packed.
   stage: Stage = :opening,  // The stage that it was taken to start at.
   block: PackedBlock = PackedBlock {},
 }
 
+data Tray {
+  job: Job = Job {},
+  piece: List<u8> = [],  // The block's text, if the input has to be read in order.
+}
+
 locked port Trays = conveyor.Belt<Tray>
 
-// A reader can't be shared, so the driver takes it from here.
-locked port Handover = Held { take_reader }
+// Cuts the input into jobs. A file's are just offsets, since any core can read it.
+type Cutter = file(size: Size, usual_stage: Stage) | stream(io.Reader, Splitter)
 
-type Held { reader: io.Reader? }
+// A reader can't be shared, so the driver takes the cutter from here.
+locked port Handover = Held { take_cutter }
 
-fn Held.take_reader(edit self) -> io.Reader? { @reader.take() }
+type Held { cutter: Cutter? }
+
+fn Held.take_cutter(edit self) -> Cutter? { @cutter.take() }
 
 // Calls `report` once the output is complete.
 pub fn pack(take input: Input, options: Options, output: Output, report: concurrent fn(Totals)) {
-  match take input {
-    :seekable(file) => pack_file(file, options, output, report)
-    :stream(reader) => with Handover = Held { reader } { pack_stream(options, output, report) }
+  (cutter, file): (Cutter, Source?) = match take input {
+    :seekable(source) => (:file(source.size(), guess_stage(source, options)), source)
+    :stream(reader) => (:stream(reader, Splitter.new(options.block)), none)
   }
-}
 
-pub fn pack_file(file: Source, options: Options, output: Output, report: concurrent fn(Totals)) {
-  block_count = file.size().ceil_div(options.block)
-  usual_stage = guess_stage(file, options)
-  with Trays = conveyor.new<Tray>() {
+  with Trays = conveyor.new<Tray>(), Handover = Held { cutter } {
     conveyor.with_workers(
       Trays,
-      block_count,
+      file?.size().ceil_div(options.block) else Int.max_value(),
       () => options.new_packer(),
-      (edit packer, edit tray) => {
-        tray.stage = if tray.number == 0 { :opening } else { usual_stage }
-        tray.start = guess_start(file, tray.number * options.block, tray.stage, options)
-        try_to_pack(file, (tray.number + 1) * options.block, options, edit packer, edit tray)
-      },
-      () => {
-        var progress = Progress.new(options), offset: Size = 0
-        output.save(write => {
-          conveyor.run(
-            Trays,
-            Tray {},
-            1,
-            (number, edit tray) => {
-              tray.number = number
-              number < block_count
-            },
-            (edit tray) => {
-              limit = (tray.number + 1) * options.block
-
-              // The last block ran right past this one.
-              if offset >= min(limit, file.size()) { return }
-              progress.add(file, offset, limit, options, edit tray, write)
-              offset = tray.block.end
-            },
-          )
-
-          progress.finish(write)
-        })
-
-        report(progress.totals())
-      },
+      (edit packer, edit tray) => tray.with_text(file, (text, edit job) => {
+        try_to_pack(text, options, edit packer, edit job)
+      }),
+      () => report(drive(file, options, output)),
     )
   }
 }
 
-fn pack_stream(options: Options, output: Output, report: concurrent fn(Totals)) {
-  with Trays = conveyor.new<Tray>() {
-    conveyor.with_workers(
+// Hands the jobs out, and writes their blocks in order.
+fn drive(file: Source?, options: Options, output: Output) -> Totals {
+  var cutter = Handover.take_cutter() else panic("there is one driver")
+  var progress = Progress.new(options)
+  output.save(write => {
+    conveyor.run(
       Trays,
-      Int.max_value(),
-      () => options.new_packer(),
-      (edit packer, edit tray) => {
-        tray.start = 0
-        piece = Source.memory(tray.piece.take())
-        try_to_pack(piece, piece.size(), options, edit packer, edit tray)
-        if take piece is :memory(text) { tray.piece = text }
-      },
-      () => {
-        var progress = Progress.new(options), splitter = Splitter.new(options.block)
-        var reader = Handover.take_reader() else panic("there is one driver")
-        output.save(write => {
-          conveyor.run(
-            Trays,
-            Tray {},
-            0,
-            (number, edit tray) => {
-              tray.number = number
-              tray.stage = splitter.stage
-              splitter.next(edit tray.piece, (edit text) => files.read_more(edit reader, edit text))
-            },
-            (edit tray) => {
-              piece = Source.memory(tray.piece.take())
-              progress.add(piece, 0, piece.size(), options, edit tray, write)
-              if take piece is :memory(text) { tray.piece = text }
-            },
-          )
-
-          progress.finish(write)
-        })
-
-        report(progress.totals())
-      },
+      Tray {},
+      if file is none { 0 } else { 1 },  // A spare tray for a stream would hold a block of text.
+      (number, edit tray) => cutter.load(number, options, edit tray),
+      (edit tray) => tray.with_text(file, (text, edit job) => {
+        progress.add(text, options, edit job, write)
+      }),
     )
+
+    progress.finish(write)
+  })
+
+  progress.totals()
+}
+
+// Puts the job of this number on the tray. Returns false if the input has ended.
+fn Cutter.load(edit self, number: Size, options: Options, edit tray: Tray) -> Bool {
+  edit job = tray.job
+  match edit self {
+    :file(size, usual_stage) => {
+      job.stage = if number == 0 { :opening } else { usual_stage }
+      (job.from, job.limit) = (number * options.block, (number + 1) * options.block)
+      job.from < size
+    }
+    :stream(reader, splitter) => {
+      job.stage = splitter.stage
+      has_piece =
+        splitter.next(edit tray.piece, (edit text) => files.read_more(edit reader, edit text))
+      (job.from, job.limit) = (0, tray.piece.size)
+      has_piece
+    }
   }
+}
+
+// Passes on the job with its text, which is the file if there is one, and otherwise the piece.
+fn Tray.with_text<E>(edit self, file: Source?, work: fn(Source, edit Job) fails E) fails E {
+  if file is some(whole) { return work(whole, edit @job) }
+
+  piece = Source.memory(@piece.take())
+  work(piece, edit @job)
+  if take piece is :memory(text) { @piece = text }
 }
 
 fn Options.new_packer(self) -> BlockPacker { BlockPacker.new(@read, @run, @places) }
@@ -173,24 +159,20 @@ fn guess_start(file: Source, offset: Size, stage: Stage, options: Options) -> Si
 }
 
 // A bad tree is left for the driver to find again, since it may only come of a wrong guess.
-fn try_to_pack(
-  source: Source,
-  limit: Size,
-  options: Options,
-  edit packer: BlockPacker,
-  edit tray: Tray,
-) {
-  start = tray.start else return
-  if start >= limit { return }
+fn try_to_pack(text: Source, options: Options, edit packer: BlockPacker, edit job: Job) {
+  job.start = guess_start(text, job.from, job.stage, options)
+  start = job.start else return
+  if start >= job.limit { return }
 
-  packer.pack(source, start, limit, tray.stage, edit tray.block) catch BadTree(_) {
-    tray.start = none
+  packer.pack(text, start, job.limit, job.stage, edit job.block) catch BadTree(_) {
+    job.start = none
     packer = options.new_packer()
   }
 }
 
 type Progress {
   writer: Writer,
+  end: Size = 0,  // The last block's.
   position: Position = Position {},
   stage: Stage = :opening,
   findings: Findings = Findings {},
@@ -198,28 +180,30 @@ type Progress {
 
 fn Progress.new(options: Options) -> Progress { Progress { writer: Writer.new(options.places) } }
 
-// Writes the tray's block, after packing it again if it doesn't begin at `start`, or at the stage
-// that has been reached.
+// Writes the job's block, after packing it again if it doesn't begin at the place or the stage that
+// has been reached.
 fn Progress.add(
   edit self,
-  source: Source,
-  start: Size,
-  limit: Size,
+  text: Source,
   options: Options,
-  edit tray: Tray,
+  edit job: Job,
   write: fn([u8]) fails io.Error,
 ) {
-  if tray.start != start or tray.stage != @stage {
+  start = if job.from == 0 { 0 } else { @end }
+  if start >= min(job.limit, text.size()) { return }  // The last block ran right past this one.
+
+  if job.start != start or job.stage != @stage {
     var packer = options.new_packer()
-    packer.pack(source, start, limit, @stage, edit tray.block) catch BadTree(bad) {
+    packer.pack(text, start, job.limit, @stage, edit job.block) catch BadTree(bad) {
       fail BadTree { ..bad, position: @position.then(bad.position) }
     }
   }
 
-  @writer.add(tray.block.encoded, write)
-  @position = @position.then(tray.block.end_position)
-  @stage = tray.block.end_stage
-  @findings.add(tray.block.findings)
+  @writer.add(job.block.encoded, write)
+  @end = job.block.end
+  @position = @position.then(job.block.end_position)
+  @stage = job.block.end_stage
+  @findings.add(job.block.findings)
 }
 
 fn Progress.finish(edit self, write: fn([u8]) fails io.Error) {

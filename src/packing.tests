@@ -215,7 +215,7 @@ test "one root with two children, in any block, shows that the trees are rooted"
   text = "#NEXUS begin trees;{trees.map(tree => "tree t={tree}").join("")}end;begin x;end;"
   options = Options { block: each(1, 30, 1000) }
   with Stdout = helpers.Printed {} {
-    pack_file(:memory(text.bytes), options, Output {}, totals => {
+    pack(:seekable(:memory(text.bytes)), options, Output {}, totals => {
       expect totals.findings.looks_unrooted == (pair_at == 4)
     })
   }
