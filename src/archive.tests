@@ -1,7 +1,7 @@
 import random
 import ./block_packer { BadTree }
 import ./groups { NoSuchSpecies }
-import ./helpers { answer, clades_without, pack }
+import ./helpers { answer, pack }
 import ./model
 import ./packing { NoTrees, Options }
 import ./pieces { Position }
@@ -75,23 +75,6 @@ test "other files and other versions are told apart from damage" {
   expect helpers.open(pack("a;", 1).repeat(2)) fails Damaged {}
 }
 
-test "a forged file with a good checksum is refused, or else gives well-formed trees" {
-  file = pack(small_sample, 60, places: each(none, 2))
-  for at in seal.header_size..file.size - seal.checksum_size {
-    for change in 1..256 by 7 {
-      var forged = copy file[..file.size - seal.checksum_size]
-      forged[at] ^= u8(change)
-      forged.put_le32(crc.crc32(0, forged))
-      _ = answer(:clades, helpers.open(forged)) catch Damaged {} { "" }
-      _ = clades_without(["d"], helpers.open(forged)) catch Damaged {} | NoSuchSpecies { .. } { "" }
-      _ = answer(:shapes, helpers.open(forged)) catch Damaged {} { "" }
-      text = unpack(forged) catch Damaged {} { continue }
-      places = helpers.open(forged).places
-      expect unpack(pack(text, 60, places: if places > 0 { places } else { none })) == text
-    }
-  }
-}
-
 const version1_trees: [u8] = embed "../test/golden/version1.nwk"
 const version1_file: [u8] = embed "../test/golden/version1.tpak"
 
@@ -133,41 +116,6 @@ test "files that versions 4 and 5 wrote, with irregular ages, still give their t
   expect helpers.pack_with(version4_trees, Options { places: 0 }) == version5_file
 }
 
-test "a forged file with over 18 places is refused" {
-  var forged = copy version3_file[..version3_file.size - seal.checksum_size]
-  forged[seal.header_size] = 19
-  forged.put_le32(crc.crc32(0, forged))
-  expect helpers.open(forged) fails Damaged {}
-}
-
-test "a forged run of rough ages is refused, or else gives well-formed trees" {
-  text = List
-    .filled_by(6, i => "((a:{100 * i},b:{100 * i + i % 3}):{50 + i},c:{101 * i + 49});")
-    .join("")
-  expect_forgeries_are_harmless(pack(text + "(a:90,(b:8,c:9):81);", 1000, places: 0))
-}
-
-test "so is one of irregular ages" {
-  text = [1, 2, 3, 4, 4, 5, 5]
-    .map(i => "((a:{1000 * i},b:{1000 * i + i % 2}):{50 + i},c:{1001 * i + 50});")
-    .join("")
-  file = helpers.pack_with(text + "(a:90,(b:8,c:9):81);", Options {})
-  expect helpers.run_kinds(helpers.open(file)).has(:irregular_ages)
-  expect_forgeries_are_harmless(file)
-}
-
-fn expect_forgeries_are_harmless(file: [u8]) {
-  for at in seal.header_size..file.size - seal.checksum_size {
-    for bit in 0..8 {
-      var forged = copy file[..file.size - seal.checksum_size]
-      forged[at] ^= u8(1) << bit
-      forged.put_le32(crc.crc32(0, forged))
-      trees = unpack(forged) catch Damaged {} { continue }
-      expect unpack(pack(trees, 1000, places: helpers.open(forged).places)) == trees
-    }
-  }
-}
-
 const version1_empty: [u8] = embed "../test/golden/version1_empty.tpak"
 const version2_empty: [u8] = embed "../test/golden/version2_empty.tpak"
 
@@ -176,5 +124,57 @@ test "a file of no trees that version 1 or 2 wrote still opens" {
   expect unpack(file) == ""
   expect answer(:clades, helpers.open(file)) == "trees\tfrequency\tclade\n"
   expect answer(:shapes, helpers.open(file)) == "trees\tfrequency\tshape\n"
-  expect clades_without(["a"], helpers.open(file)) fails NoSuchSpecies { .. }
+  expect answer(:clades, helpers.open(file), without: ["a"]) fails NoSuchSpecies { .. }
+}
+
+// Flips these bits of one byte, and mends the checksum.
+fn forgery(file: [u8], at: Int, bits: Int) -> List<u8> {
+  var contents = copy file[..file.size - seal.checksum_size]
+  contents[at] ^= u8(bits)
+  helpers.sealed(contents)
+}
+
+test "a forged file with over 18 places is refused" {
+  places = version3_file[seal.header_size]
+  expect helpers.open(forgery(version3_file, seal.header_size, places ^ 19)) fails Damaged {}
+}
+
+// Tries each change at each byte. No command may panic, and any trees that come out have to come
+// back when they're packed again, in blocks of this size.
+fn expect_forgeries_are_harmless(file: [u8], changes: [Int], block_size: Size) {
+  for at in seal.header_size..file.size - seal.checksum_size {
+    for bits in changes {
+      packed = helpers.open(forgery(file, at, bits)) catch Damaged {} { continue }
+      _ = answer(:clades, packed) catch Damaged {} { "" }
+      _ = answer(:clades, packed, without: ["d"]) catch Damaged {} | NoSuchSpecies { .. } { "" }
+      _ = answer(:shapes, packed) catch Damaged {} { "" }
+      text = answer(:unpack, packed) catch Damaged {} { continue }
+      expect unpack(pack(text, block_size, places: packed.places)) == text
+      if packed.places == 0 { expect unpack(pack(text, block_size)) == text }
+    }
+  }
+}
+
+const single_bits = [1, 2, 4, 8, 16, 32, 64, 128]
+
+test "a forged file with a good checksum is refused, or else gives well-formed trees" {
+  file = pack(small_sample, 60, places: each(none, 2))
+  expect_forgeries_are_harmless(file, List.filled_by(37, i => 1 + 7 * i), 60)
+}
+
+test "a forged run of rough ages is refused, or else gives well-formed trees" {
+  text = List
+    .filled_by(6, i => "((a:{100 * i},b:{100 * i + i % 3}):{50 + i},d:{101 * i + 49});")
+    .join("")
+  file = pack(text + "(a:90,(b:8,d:9):81);", 1000, places: 0)
+  expect_forgeries_are_harmless(file, single_bits, 1000)
+}
+
+test "a forged run of irregular ages is refused, or else gives well-formed trees" {
+  text = [1, 2, 3, 4, 4, 5, 5]
+    .map(i => "((a:{1000 * i},b:{1000 * i + i % 2}):{50 + i},d:{1001 * i + 50});")
+    .join("")
+  file = helpers.pack_with(text + "(a:90,(b:8,d:9):81);", Options {})
+  expect helpers.run_kinds(helpers.open(file)).has(:irregular_ages)
+  expect_forgeries_are_harmless(file, single_bits, 1000)
 }

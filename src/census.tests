@@ -1,4 +1,3 @@
-import crc
 import ./catalog_coding
 import ./helpers { Query, answer, open }
 import ./version1/writer
@@ -21,9 +20,7 @@ fn miscounted(file: [u8], wrong: Int, error: Int) -> List<u8> {
   }
 
   last = packed.blocks[packed.blocks.size - 1].rows
-  var forged = concat([file[..=last.at + last.size], catalog_coding.encode(catalog)])
-  forged.put_le32(crc.crc32(0, forged))
-  forged
+  helpers.sealed(concat([file[..=last.at + last.size], catalog_coding.encode(catalog)]))
 }
 
 fn ask(query: Query, file: [u8]) -> Text { answer(query, open(file)) }

@@ -1,4 +1,3 @@
-import crc
 import ./catalog { Catalog }
 import ./catalog_coding
 import ./seal
@@ -79,9 +78,7 @@ test "so is each half, and the counts on either side of it, however many trees t
 test "a forged file that has a clade but no trees is refused" {
   var catalog = Catalog.new()
   _ = catalog.leaf("a")
-  var forged = concat([seal.magic, [2, 0], catalog_coding.encode(catalog)])
-  forged.put_le32(crc.crc32(0, forged))
-  packed = open(forged)
+  packed = open(helpers.sealed(concat([seal.magic, [2, 0], catalog_coding.encode(catalog)])))
   expect answer(:clades, packed) fails Damaged {}
-  expect helpers.clades_without(["a"], packed) fails Damaged {}
+  expect answer(:clades, packed, without: ["a"]) fails Damaged {}
 }

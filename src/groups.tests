@@ -1,6 +1,6 @@
 import random
 import ./format { Damaged }
-import ./helpers { clades_without, open, pack }
+import ./helpers { answer, open, pack }
 import ./model
 import ./version1/writer
 
@@ -33,10 +33,10 @@ fn some_species(trees: [model.Node], seed: Int) -> List<Text> {
 
 fn expect_table(trees: [model.Node], without: [Text], block_size: Size) {
   expected = plain_table(trees, without)
-  expect clades_without(without, open(pack(model.text_of(trees), block_size))) == expected
+  expect answer(:clades, open(pack(model.text_of(trees), block_size)), without) == expected
 
   early = writer.pack([trees[..3], trees[3..]].map(part => model.text_of(part)))
-  expect clades_without(without, open(early)) == expected
+  expect answer(:clades, open(early), without) == expected
 }
 
 test "each group is listed once, with its exact count and in its place, also from version 1" (
@@ -66,7 +66,7 @@ test "so it is in every kind of run" (seed: Int, size: u8, search: model.Search)
 test "a group takes the place of its earliest clade, even if that's its largest" {
   text = "((a:1,c:1,x:1):1,b:1);((a:1,b:1):1,c:1);((a:1,b:1):1,c:1);((a:1,c:1):1,b:1);"
   file = each(pack(text, 1), pack(text, 1000), writer.pack([text]))
-  expect clades_without(["x"], open(file)).lines().last_items(2)
+  expect answer(:clades, open(file), without: ["x"]).lines().last_items(2)
     == ["2\t0.500000\ta,c", "2\t0.500000\ta,b"]
 }
 
@@ -74,5 +74,5 @@ test "a file whose counts aren't those of its trees is refused" {
   file = pack("((a:1,b:1):1,c:1);(a:1,(b:1,c:1):1);", 1000)
   var packed = open(file)
   packed.sorted.catalog.tally(3, 1)
-  expect clades_without(["c"], packed) fails Damaged {}
+  expect answer(:clades, packed, without: ["c"]) fails Damaged {}
 }

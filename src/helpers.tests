@@ -1,3 +1,4 @@
+import crc
 import ./archive
 import ./bitsets
 import ./block { RunKind }
@@ -66,6 +67,9 @@ pub Printed is Stdout {
   }
 }
 
+// Puts a good checksum on the end of a made-up file.
+pub fn sealed(contents: [u8]) -> List<u8> { concat([contents, crc.crc32(0, contents).le_bytes()]) }
+
 pub fn open(file: [u8]) -> archive.Archive { archive.open(:memory(file)) }
 
 // Lists the kinds of run in the first block.
@@ -77,23 +81,15 @@ pub fn run_kinds(packed: archive.Archive) -> List<RunKind> {
 
 pub type Query = unpack | clades | shapes
 
-pub fn answer(query: Query, packed: archive.Archive) -> Text {
+// Only `clades` leaves species out.
+pub fn answer(query: Query, packed: archive.Archive, without: [Text] = []) -> Text {
   var printed = Printed {}
   with Stdout = edit printed {
     match query {
       :unpack => unpacking.unpack(packed, Output {})
-      :clades => frequencies.write_clades(packed, [], Output {})
+      :clades => frequencies.write_clades(packed, without.map(name => name.bytes.list()), Output {})
       :shapes => shape_counts.write(packed, Output {})
     }
-  }
-
-  printed.bytes.utf8_lossy()
-}
-
-pub fn clades_without(names: [Text], packed: archive.Archive) -> Text {
-  var printed = Printed {}
-  with Stdout = edit printed {
-    frequencies.write_clades(packed, names.map(name => name.bytes.list()), Output {})
   }
 
   printed.bytes.utf8_lossy()

@@ -1,8 +1,6 @@
-fn sealed(body: [u8]) -> List<u8> {
-  var file = concat([magic, [5], body])
-  file.put_le32(crc.crc32(0, file))
-  file
-}
+import ./helpers
+
+fn file_with(body: [u8]) -> List<u8> { helpers.sealed(concat([magic, [Version.v5.number], body])) }
 
 test "adding up in parts gives the checksum of the whole" (bytes: List<u8>, part_size: u8) {
   expect checksum_in_parts(:memory(bytes), bytes.size, 1 + Int(part_size) % 20)
@@ -15,7 +13,7 @@ test "so it does when a part takes several reads" {
 }
 
 test "a changed byte is noticed in any part" {
-  file = sealed("a body that fills several parts")
+  file = file_with("a body that fills several parts")
   expect check(:memory(file), 9) == :v5
   for at in 0..file.size {
     var damaged = copy file
@@ -25,7 +23,7 @@ test "a changed byte is noticed in any part" {
 }
 
 test "a file of more than a mebibyte is refused if a byte at either end of any part has changed" {
-  var file = sealed("not all the same".bytes.repeat(140_000))
+  var file = file_with("not all the same".bytes.repeat(140_000))
   expect check(:memory(file)) == :v5
   file[each(5, (1 << 20) - 1, 1 << 20, 2 << 20, file.size - 5, file.size - 1)] ^= 1
   expect check(:memory(file)) fails Damaged {}

@@ -1,5 +1,4 @@
 // Version 1 is no longer written. Its encoder is kept here, to make files for the tests to open.
-import crc
 import cursor
 import leb128
 import ../catalog { Catalog, CladeId }
@@ -24,8 +23,7 @@ pub fn pack(texts: [Text]) -> List<u8> {
 
   file.push(0)
   file.append(catalog_coding.encode(catalog))
-  file.put_le32(crc.crc32(0, file))
-  file
+  helpers.sealed(file)
 }
 
 // Adds the clades and counts of another catalog, and returns the id here for each id there.
