@@ -5,17 +5,18 @@ import ./helpers { answer, pack }
 import ./model
 import ./packing { NoTrees, Options }
 import ./pieces { Position }
+import ./samples
 import ./version1/writer
 
 fn unpack(file: [u8]) -> Text { answer(:unpack, open(:memory(file))) }
 
 test "every tree comes back, in the standard order" (seed: Int, size: u8, piece_size: u16) {
-  trees = model.sample(seed, 1 + Int(size) % 70, 10)
+  trees = samples.sample(seed, 1 + Int(size) % 70, 10)
   expect unpack(pack(model.text_of(trees), piece_size)) == model.standard_text_of(trees)
 }
 
 test "a block of more trees than the window holds" {
-  trees = model.sample(each(1, 2, 3), 9, 300)
+  trees = samples.sample(each(1, 2, 3), 9, 300)
   expect unpack(pack(model.text_of(trees), 1 << 20)) == model.standard_text_of(trees)
 }
 
@@ -28,8 +29,8 @@ test "neither the order of children nor the size of the reads changes a byte" (
   piece_size: u16,
 ) {
   var rng = random.new(seed)
-  trees = model.sample(seed, 12, 15)
-  shuffled = trees.map(tree => tree.shuffled(edit rng))
+  trees = samples.sample(seed, 12, 15)
+  shuffled = samples.shuffled(trees, edit rng)
   expect pack(model.text_of(trees), piece_size, 1)
     == pack(model.text_of(shuffled), piece_size, 4000)
 }

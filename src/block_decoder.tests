@@ -1,5 +1,6 @@
 import ./helpers { open, pack }
 import ./model
+import ./samples
 
 // What a packed file says of one tree's shape.
 data Choice { age: Int, clade_count: Int }
@@ -55,25 +56,25 @@ fn expect_cheapest(trees: [model.Node], block_size: Size = 1 << 30) {
 
 test "each tree of a packed file names the recent tree that needs the fewest changes" (
   seed: Int,
-  search: model.Search,
+  search: samples.Search,
   block_size: u16,
 ) {
-  trees = model.search_sample(seed, 7, 30, search) + model.sample(seed, 6, 12)
+  trees = samples.search_sample(seed, 7, 30, search) + samples.sample(seed, 6, 12)
   expect_cheapest(trees, 500 + Int(block_size))
 }
 
 test "so it does after the seats have been freed several times" {
-  search = model.Search { is_dated: true, renews: each(model.Renewal.all), shuffles: false }
-  expect_cheapest(model.search_sample(1, 8, 200, search))
+  search = samples.Search { is_dated: true, renews: each(samples.Renewal.all), shuffles: false }
+  expect_cheapest(samples.search_sample(1, 8, 200, search))
 }
 
 test "and when species come and go, in trees that take more than a word of seats" {
-  expect_cheapest(model.sample(1, 50, 80))
+  expect_cheapest(samples.sample(1, 50, 80))
 }
 
 test "a packed tree can name the 64th tree back, and not the 65th" {
   between = each(63, 64)
-  (rare, usual) = (model.sample(1, 5, 1), model.sample(2, 5, 1))
+  (rare, usual) = (samples.sample(1, 5, 1), samples.sample(2, 5, 1))
   found = choices(rare + usual.repeat(between) + rare, 1 << 30)[0][between + 1]
   expect (found == Choice { age: 63, clade_count: 0 }) == (between == 63)
   expect between == 63 or found.age == 0

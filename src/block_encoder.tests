@@ -8,19 +8,20 @@ import ./helpers { encode_block }
 import ./model
 import ./newick
 import ./packing
+import ./samples
 
 test "neither the order of children nor the catalog's ids changes a byte" (
   seed: Int,
-  search: model.Search,
+  search: samples.Search,
 ) {
   var rng = random.new(seed)
-  trees = model.search_sample(seed, 9, 14, search) + model.sample(seed, 6, 6)
-  shuffled = trees.map(tree => tree.shuffled(edit rng))
+  trees = samples.search_sample(seed, 9, 14, search) + samples.sample(seed, 6, 6)
+  shuffled = samples.shuffled(trees, edit rng)
   expect encode_block(model.text_of(trees)) == encode_block(model.text_of(shuffled))
 }
 
-test "each member is counted in just the trees that have it" (seed: Int, search: model.Search) {
-  trees = model.search_sample(seed, 9, 14, search) + model.sample(seed, 6, 6)
+test "each member is counted in just the trees that have it" (seed: Int, search: samples.Search) {
+  trees = samples.search_sample(seed, 9, 14, search) + samples.sample(seed, 6, 6)
   var expected = Map<List<Text>, Int>(), found = Map<List<Text>, Int>()
   for group in trees.flat_map(tree => tree.groups()) { expected.increment(group) }
 
@@ -35,8 +36,8 @@ test "each member is counted in just the trees that have it" (seed: Int, search:
 }
 
 test "only trees whose lengths are mostly new are coded as rows" (seed: Int, is_dated: Bool) {
-  renews = each(model.Renewal.one, model.Renewal.every_one)
-  trees = model.search_sample(seed, 30, 6, model.Search { is_dated, renews, shuffles: false })
+  renews = each(samples.Renewal.one, samples.Renewal.every_one)
+  trees = samples.search_sample(seed, 30, 6, samples.Search { is_dated, renews, shuffles: false })
   expect encode_block(model.text_of(trees)).rows.is_empty() == (renews == :one)
 }
 
@@ -53,7 +54,9 @@ fn with_oddity(trees: [model.Node], oddity: Oddity, edit rng: random.Rng) -> Lis
       odd.insert(at, trees[at])
     }
     :stretch_of_repeats => for at in reverse start..start + tenth { odd.insert(at, trees[at]) }
-    :raised_lengths => for at in start % 100..trees.size by 100 { odd[at].raise_a_length(edit rng) }
+    :raised_lengths => for at in start % 100..trees.size by 100 {
+      samples.raise_a_length(edit odd[at], edit rng)
+    }
     :chance_of_change(_) => {}
   }
 
@@ -69,10 +72,10 @@ test "odd trees, or ages that don't all change, add at most a quarter to a dated
   set_time_limit(120s)
   var rng = random.new(seed)
   (species_count, spread) = (6 + rng.below(10), 100 << rng.below(30))
-  dating = model.Dating { spread, drifts, is_rounded: lengths is :rounded }
+  dating = samples.Dating { spread, drifts, is_rounded: lengths is :rounded }
   percent = if oddity is :chance_of_change(given) { given } else { 100 }
-  usual = model.redated_sample(seed, species_count, 200, dating)
-  changing = model.redated_sample(seed, species_count, 200, model.Dating { ..dating, percent })
+  usual = samples.redated_sample(seed, species_count, 200, dating)
+  changing = samples.redated_sample(seed, species_count, 200, samples.Dating { ..dating, percent })
   odd = with_oddity(changing, oddity, edit rng)
 
   options = packing.Options { places: if lengths is :whole { none } else { 0 } }
@@ -87,9 +90,9 @@ test "irregular trees come back as their shapes change, and their children's ord
   run_size: u8,
 ) {
   var rng = random.new(seed), trees = List<model.Node>()
-  for tree in model.dated_sample(seed, 2 + rng.below(10), 12, 10.pow(rng.below(16))) {
+  for tree in samples.dated_sample(seed, 2 + rng.below(10), 12, 10.pow(rng.below(16))) {
     var odd = copy tree
-    if rng.chance(0.2) { odd.raise_a_length(edit rng) }
+    if rng.chance(0.2) { samples.raise_a_length(edit odd, edit rng) }
     trees += List.filled(if rng.chance(0.1) { 20 } else { 1 + rng.below(2) }, odd)
   }
 
@@ -97,12 +100,12 @@ test "irregular trees come back as their shapes change, and their children's ord
   file = helpers.pack_with(model.text_of(trees, places else 0), options)
   expect helpers.answer(:unpack, helpers.open(file)) == model.standard_text_of(trees, places else 0)
 
-  shuffled = trees.map(tree => tree.shuffled(edit rng))
+  shuffled = samples.shuffled(trees, edit rng)
   expect helpers.pack_with(model.text_of(shuffled, places else 0), options) == file
 }
 
 test "a dated sample goes back to edits when it settles, and to ages when it stirs" {
-  trees = model.dated_sample(1, 30, 20, 1_000_000)
+  trees = samples.dated_sample(1, 30, 20, 1_000_000)
   text = model.text_of(trees + [trees[19]].repeat(40) + trees)
   expect helpers.run_kinds(helpers.open(helpers.pack_with(text, packing.Options {})))
     == [:edits, :ages, :irregular_ages, :edits, :irregular_ages]

@@ -1,5 +1,6 @@
 import ./helpers { names_in, read_sample }
 import ./model as plain
+import ./samples
 
 fn rows(catalog: Catalog) -> List<(Int, Text)> {
   List.filled_by(catalog.clades.size, id => {
@@ -12,7 +13,7 @@ test "decoding undoes encoding, and sorts species by name and the rest by size" 
   seed: Int,
   extra_species: u8,
 ) {
-  trees = plain.sample(seed, 1 + Int(extra_species) % 80, 5)
+  trees = samples.sample(seed, 1 + Int(extra_species) % 80, 5)
   original = read_sample(plain.text_of(trees)).catalog
   expect rows(decode(encode(original), 5).catalog)
     == rows(original).sorted_by(((size, row)) => (size, if size == 1 { row[..] } else { "" }))

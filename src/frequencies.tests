@@ -1,5 +1,6 @@
 import ./catalog { Catalog }
 import ./catalog_coding
+import ./samples
 import ./seal
 import ./helpers { answer, open, pack }
 import ./model
@@ -12,7 +13,7 @@ test "each clade is listed once, with its exact count, even if the trees are tak
   size: u8,
   piece_size: u16,
 ) {
-  trees = model.sample(seed, 1 + Int(size) % 70, 10)
+  trees = samples.sample(seed, 1 + Int(size) % 70, 10)
   var counts = Map<List<Text>, Int>()
   for group in trees.flat_map(tree => tree.groups()) { counts.increment(group) }
   rows = counts.into_list()
@@ -25,7 +26,7 @@ test "each clade is listed once, with its exact count, even if the trees are tak
 }
 
 test "each shape is listed once, with its exact count" (seed: Int, size: u8, piece_size: u16) {
-  trees = model.sample(seed, 1 + Int(size) % 70, 10)
+  trees = samples.sample(seed, 1 + Int(size) % 70, 10)
   var counts = Map<Text, Int>()
   for tree in trees {
     counts.increment(model.standard_text_of([tree.without_lengths()]))

@@ -2,6 +2,7 @@ import random
 import ./format { Damaged }
 import ./helpers { answer, open, pack }
 import ./model
+import ./samples
 import ./version1/writer
 
 // Looks for each group in each of ten trees.
@@ -44,7 +45,7 @@ test "each group is listed once, with its exact count and in its place, also fro
   size: u8,
   block_size: u16,
 ) {
-  trees = model.with_confusing_names(model.sample(seed, 1 + Int(size) % 70, 10), seed)
+  trees = samples.with_confusing_names(samples.sample(seed, 1 + Int(size) % 70, 10), seed)
   expect_table(trees, some_species(trees, seed), block_size)
 }
 
@@ -53,12 +54,12 @@ test "so it is for unrelated trees of a few species, where many groups tie" (
   block_size: u8,
 ) {
   var rng = random.new(seed)
-  trees = List.filled_by(10, _ => model.sample(rng.below(1 << 40), 6, 1)[0])
+  trees = List.filled_by(10, _ => samples.sample(rng.below(1 << 40), 6, 1)[0])
   expect_table(trees, some_species(trees, seed), 4 * Int(block_size))
 }
 
-test "so it is in every kind of run" (seed: Int, size: u8, search: model.Search) {
-  trees = model.search_sample(seed, 2 + Int(size) % 20, 10, search)
+test "so it is in every kind of run" (seed: Int, size: u8, search: samples.Search) {
+  trees = samples.search_sample(seed, 2 + Int(size) % 20, 10, search)
   expect_table(trees, some_species(trees, seed), 1 << 20)
 }
 

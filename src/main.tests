@@ -6,7 +6,7 @@ import server/scenarios {
   write_file,
 }
 import ./helpers
-import ./model
+import ./verdicts
 
 const trees = "(c:4,(b:2,a:1):3);\n((a:1,b:2):3,c:5);\n(a:1,(c:2,b:2):7);\n"
 const standard_trees = "((a:1,b:2):3,c:4);\n((a:1,b:2):3,c:5);\n(a:1,(b:2,c:2):7);\n"
@@ -537,7 +537,7 @@ test "pack warns just when every root has three or more children" (roots: Roots)
 }
 
 // The input is named, and then piped. A refusal has to leave every kind of output alone.
-fn expect_verdict(input: model.Input) {
+fn expect_verdict(input: verdicts.Input) {
   write_file("given", input.text())
   for (command, piped) in [("pack given", ""), ("pack", input.text())] {
     message = match input.verdict() {
@@ -560,14 +560,15 @@ fn expect_verdict(input: model.Input) {
   }
 }
 
-test "an input's trees come back, or else it's refused and nothing is written" (input: model.Input)
-    with scenarios {
+test "an input's trees come back, or else it's refused and nothing is written" (
+  input: verdicts.Input,
+) with scenarios {
   with_tool(() => expect_verdict(input))
 }
 
 test "so it is with every input of one part or none" with scenarios {
-  parts = [each(model.Part.all)][..each(0, 1)].list()
-  input = model.Input { has_byte_order_mark: each(false, true), parts }
+  parts = [each(verdicts.Part.all)][..each(0, 1)].list()
+  input = verdicts.Input { has_byte_order_mark: each(false, true), parts }
   with_tool(() => expect_verdict(input))
 }
 

@@ -3,6 +3,8 @@ import system { FakeStdin }
 import ./helpers { answer, open }
 import ./model
 import ./newick
+import ./samples
+import ./verdicts
 
 fn repack(text: [u8], block_size: Size, read_size: Size) -> Text {
   answer(:unpack, open(helpers.pack(text, block_size, read_size)))
@@ -10,22 +12,22 @@ fn repack(text: [u8], block_size: Size, read_size: Size) -> Text {
 
 test "a search's trees come back, however the input is cut" (
   seed: Int,
-  search: model.Search,
+  search: samples.Search,
   block_size: u16,
   read_size: u8,
 ) {
-  trees = model.search_sample(seed, 6, 16, search)
+  trees = samples.search_sample(seed, 6, 16, search)
   expect repack(model.text_of(trees), 100 + Int(block_size) % 2000, 1 + Int(read_size))
     == model.standard_text_of(trees)
 }
 
 test "so do trees with decimal lengths" (
   seed: Int,
-  search: model.Search,
+  search: samples.Search,
   places: Places,
   block_size: u16,
 ) {
-  trees = model.search_sample(seed, 6, 16, search) + model.sample(seed, 6, 4)
+  trees = samples.search_sample(seed, 6, 16, search) + samples.sample(seed, 6, 4)
   file = helpers.pack(model.text_of(trees, places), 100 + Int(block_size) % 4000, places: places)
   expect answer(:unpack, open(file)) == model.standard_text_of(trees, places)
 }
@@ -37,10 +39,10 @@ test "a whole number is scaled too, in trees that the scanner could read" {
 
 test "every species keeps its name in every command's answer, however alike the names are" (
   seed: Int,
-  search: model.Search,
+  search: samples.Search,
 ) {
-  trees = model.with_confusing_names(
-    model.search_sample(seed, 16, 8, search) + model.sample(seed, 6, 3),
+  trees = samples.with_confusing_names(
+    samples.search_sample(seed, 16, 8, search) + samples.sample(seed, 6, 3),
     seed,
   )
 
@@ -82,15 +84,15 @@ test "a NEXUS file with no trees is refused where it ends" {
 
 test "trees that are read as revisions are packed as they would be if read whole" (
   seed: Int,
-  search: model.Search,
+  search: samples.Search,
 ) {
   var rng = random.new(seed)
-  trees = model.search_sample(seed, 12, 16, model.Search { ..search, shuffles: false })
-  shuffled = trees.map(tree => tree.shuffled(edit rng))
+  trees = samples.search_sample(seed, 12, 16, samples.Search { ..search, shuffles: false })
+  shuffled = samples.shuffled(trees, edit rng)
   expect helpers.pack(model.text_of(trees), 3000) == helpers.pack(model.text_of(shuffled), 3000)
 }
 
-fn verdict_on(input: model.Input, block_size: Size, read_size: Size) -> model.Verdict {
+fn verdict_on(input: verdicts.Input, block_size: Size, read_size: Size) -> verdicts.Verdict {
   trees = repack(input.text(), block_size, read_size) catch e {
     return match e {
       NoTrees(_) => :no_trees
@@ -103,19 +105,25 @@ fn verdict_on(input: model.Input, block_size: Size, read_size: Size) -> model.Ve
   :trees(trees)
 }
 
-fn expect_verdict(input: model.Input) {
+fn expect_verdict(input: verdicts.Input) {
   for (block_size, read_size) in [(1, 1), (3, 500), (7, 2), (20, 9), (1000, 500)] {
     expect verdict_on(input, block_size, read_size) == input.verdict()
   }
 }
 
-test "whether an input is refused doesn't depend on how it's cut" (input: model.Input) {
+test "whether an input is refused doesn't depend on how it's cut" (input: verdicts.Input) {
   expect_verdict(input)
 }
 
 test "any two parts are judged rightly once the scanner has taken over" {
-  parts: List<model.Part> = [:tree, :tree, each(model.Part.all), each(model.Part.all), :tree]
-  expect_verdict(model.Input { has_byte_order_mark: false, parts })
+  parts: List<verdicts.Part> = [
+    :tree,
+    :tree,
+    each(verdicts.Part.all),
+    each(verdicts.Part.all),
+    :tree,
+  ]
+  expect_verdict(verdicts.Input { has_byte_order_mark: false, parts })
 }
 
 fn small_options(block_size: u16, places: Places?) -> Options {
@@ -133,17 +141,17 @@ fn pack_piped(text: [u8], options: Options) -> List<u8> {
 
 test "NEXUS gives the same answers as Newick does, whatever its table and however it's cut" (
   seed: Int,
-  search: model.Search,
+  search: samples.Search,
   places: Places?,
   block_size: u16,
 ) {
   var rng = random.new(seed)
-  trees = model.with_confusing_names(
-    model.search_sample(seed, 5, 5, search) + model.sample(seed, 4, 3),
+  trees = samples.with_confusing_names(
+    samples.search_sample(seed, 5, 5, search) + samples.sample(seed, 4, 3),
     seed,
   )
-  text =
-    (if rng.chance(0.2) { "\u{feff}" } else { "" }) + model.nexus_of(trees, places else 0, edit rng)
+  text = (if rng.chance(0.2) { "\u{feff}" } else { "" })
+    + samples.nexus_of(trees, places else 0, edit rng)
   file = helpers.pack_with(text, small_options(block_size, places))
   expect pack_piped(text, small_options(block_size, places)) == file
   expect answer(:unpack, open(file)) == model.standard_text_of(trees, places else 0)
@@ -178,7 +186,7 @@ test "a spoiled NEXUS file has the same trees or the same refusal, however it's 
   block_size: u16,
 ) {
   var rng = random.new(seed)
-  var text = model.nexus_of(model.sample(seed, 3, 4), 1, edit rng).into_bytes()
+  var text = samples.nexus_of(samples.sample(seed, 3, 4), 1, edit rng).into_bytes()
   insertions = [
     "'", "[", "]", ";", "\n", "[&U]", ";end;", ";end;begin trees;", ";end;begin x;", ";endblock;",
     " begin trees;",

@@ -1,6 +1,7 @@
 import ./catalog_coding
 import ./helpers { read_sample }
 import ./model
+import ./samples
 
 fn reprint(text: Str) -> Text {
   sample = read_sample(text)
@@ -26,12 +27,12 @@ test reprint {
 }
 
 test "trees are printed as the model prints them" (seed: Int, extra_species: u8) {
-  trees = model.sample(seed, 1 + Int(extra_species), 4)
+  trees = samples.sample(seed, 1 + Int(extra_species), 4)
   expect reprint(model.text_of(trees)) == model.standard_text_of(trees)
 }
 
-test "so are the binary trees of a search" (seed: Int, size: u8, search: model.Search) {
-  trees = model.search_sample(seed, 2 + Int(size) % 40, 12, search)
+test "so are the binary trees of a search" (seed: Int, size: u8, search: samples.Search) {
+  trees = samples.search_sample(seed, 2 + Int(size) % 40, 12, search)
   expect reprint(model.text_of(trees)) == model.standard_text_of(trees)
 }
 

@@ -5,6 +5,7 @@ import ./helpers { encode_block, short_run }
 import ./memo { Memo }
 import ./model
 import ./run_choice { RunSize }
+import ./samples
 
 // The catalog has another block's clades first, and the runs are printed from last to first.
 fn expect_round_trip(trees: [model.Node], full_run: RunSize = short_run) {
@@ -32,30 +33,30 @@ fn expect_round_trip(trees: [model.Node], full_run: RunSize = short_run) {
 }
 
 test "any trees come back" (seed: Int, size: u8) {
-  expect_round_trip(model.sample(seed, 1 + Int(size) % 70, 12))
+  expect_round_trip(samples.sample(seed, 1 + Int(size) % 70, 12))
 }
 
 test "the trees of one search after another come back" (
   seed: Int,
   size: u8,
-  first: model.Search,
-  second: model.Search,
+  first: samples.Search,
+  second: samples.Search,
 ) {
   species_count = 2 + Int(size) % 12
   expect_round_trip(
-    model.search_sample(seed, species_count, 14, first)
-      + model.search_sample(~seed, species_count + Int(size) / 128, 14, second)
+    samples.search_sample(seed, species_count, 14, first)
+      + samples.search_sample(~seed, species_count + Int(size) / 128, 14, second)
   )
 }
 
 test "a run of more trees than there are references" {
-  search = model.Search {
+  search = samples.Search {
     is_dated: each(false, true),
-    renews: each(model.Renewal.all),
+    renews: each(samples.Renewal.all),
     shuffles: false,
   }
 
-  expect_round_trip(model.search_sample(1, 12, 200, search), RunSize { trees: 150, nodes: 1 })
+  expect_round_trip(samples.search_sample(1, 12, 200, search), RunSize { trees: 150, nodes: 1 })
 }
 
 test "tips that are level only because their sums wrap" {

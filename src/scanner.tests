@@ -1,6 +1,7 @@
 import random
 import ./helpers
 import ./model
+import ./samples
 
 // A scanner and a parser that share a catalog, so that they give the same ids.
 type Pair { scanner: Scanner, catalog: Catalog }
@@ -38,10 +39,10 @@ fn Pair.scans(edit self, text: [u8]) -> Bool {
 test "the trees of a search are all scanned, once the first has named the species" (
   seed: Int,
   size: u8,
-  search: model.Search,
+  search: samples.Search,
 ) {
   var pair = Pair.new()
-  for i, tree in model.search_sample(seed, 2 + Int(size) % 80, 8, search) {
+  for i, tree in samples.search_sample(seed, 2 + Int(size) % 80, 8, search) {
     expect pair.scans(model.text_of([tree])) == (i > 0)
   }
 }

@@ -2,6 +2,7 @@ import random
 import ./helpers { answer, open }
 import ./model
 import ./packing
+import ./samples
 
 fn pack(trees: [model.Node], places: Int) -> List<u8> {
   helpers.pack(model.text_of(trees, places), 1 << 20, 4000, places)
@@ -13,13 +14,14 @@ test "nearly level trees come back exactly, and the order of their children chan
   jitter: u8,
 ) {
   var rng = random.new(seed)
-  trees = model.dated_sample(seed, 2 + Int(size) % 20, 14, 10.pow(1 + rng.below(16))).map(tree => {
-    tree.jittered(edit rng, if rng.chance(0.2) { 0 } else { Int(jitter) % 8 })
-  })
+  trees = samples.dated_sample(seed, 2 + Int(size) % 20, 14, 10.pow(1 + rng.below(16)))
+    .map(tree => {
+      samples.jittered(tree, edit rng, if rng.chance(0.2) { 0 } else { Int(jitter) % 8 })
+    })
 
   file = pack(trees, 2)
   expect answer(:unpack, open(file)) == model.standard_text_of(trees, 2)
-  expect pack(trees.map(tree => tree.shuffled(edit rng)), 2) == file
+  expect pack(samples.shuffled(trees, edit rng), 2) == file
 }
 
 test "so they do where an age or a slack wraps" {
@@ -38,17 +40,17 @@ fn last_kind(trees: [model.Node]) -> Text {
 
 test "only trees that are nearly level are coded with slacks" (seed: Int) {
   var rng = random.new(seed)
-  level = model.dated_sample(seed, 30, 6, 100_000)
+  level = samples.dated_sample(seed, 30, 6, 100_000)
   expect last_kind(level) == "rough_ages"
-  expect last_kind(level.map(tree => tree.jittered(edit rng, 5))) == "rough_ages"
-  expect last_kind(level.map(tree => tree.jittered(edit rng, 50_000))) == "lengths"
+  expect last_kind(level.map(tree => samples.jittered(tree, edit rng, 5))) == "rough_ages"
+  expect last_kind(level.map(tree => samples.jittered(tree, edit rng, 50_000))) == "lengths"
 }
 
 test "tips that are a few units out of level cost at most a quarter more" {
   var rng = random.new(1)
-  level = model.dated_sample(1, 40, 100, 1_000_000)
+  level = samples.dated_sample(1, 40, 100, 1_000_000)
   jitter = each(0, 1, 3)
-  rough = model.text_of(level.map(tree => tree.jittered(edit rng, jitter)))
+  rough = model.text_of(level.map(tree => samples.jittered(tree, edit rng, jitter)))
   level_size = helpers.pack_with(model.text_of(level), packing.Options {}).size
   expect 4 * helpers.pack_with(rough, packing.Options { places: 0 }).size <= 5 * level_size
 }
