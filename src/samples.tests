@@ -129,7 +129,8 @@ pub fn search_sample(seed: Int, species_count: Int, tree_count: Int, search: Sea
   List.filled_by(tree_count, _ => {
     for _ in 0..rng.below(3) { tree.swap_neighbors(edit rng) }
     if search.renews == :every_one or (search.renews == :sometimes_all and rng.chance(0.7)) {
-      _ = tree.renew_all(edit rng, search.is_dated and rng.chance(0.97))
+      lengths: Lengths = if search.is_dated and rng.chance(0.97) { :exact } else { :unrelated }
+      _ = tree.date(edit rng, lengths, (oldest, edit drawn) => oldest + drawn.below(1_000_000))
     } else {
       tree.renew_one(edit rng)
     }
@@ -155,13 +156,25 @@ fn Node.renew_one(edit self, edit rng: random.Rng) {
   if @length is not none { @length = rng.below(10.pow(1 + rng.below(8))) }
 }
 
-// Returns the node's age, which in a dated tree is its distance from each of its tips.
-fn Node.renew_all(edit self, edit rng: random.Rng, is_dated: Bool) -> Int {
-  if @children.is_empty() { return 0 }
-  ages = List.filled_by(2, i => @children[i].renew_all(edit rng, is_dated))
-  age = max(ages[0], ages[1]) + rng.below(1_000_000)
-  for i in 0..2 {
-    @children[i].length = if is_dated { age - ages[i] } else { rng.below(20_000) }
+// How a branch's length follows from the ages at its ends.
+type Lengths = exact | rounded_from_tenths | unrelated
+
+// Gives each ancestor an age, after its children, and each branch below it a length. `age_over` is
+// told the age of the oldest child, and a tip's is 0. Returns this node's age.
+fn Node.date(
+  edit self,
+  edit rng: random.Rng,
+  lengths: Lengths,
+  age_over: fn(Int, edit random.Rng) -> Int,
+) -> Int {
+  ages = List.filled_by(@children.size, i => @children[i].date(edit rng, lengths, age_over))
+  age = age_over(ages.max() else return 0, edit rng)
+  for i, edit child in @children {
+    child.length = match lengths {
+      :exact => age - ages[i]
+      :rounded_from_tenths => (age - ages[i] + 5) / 10
+      :unrelated => rng.below(20_000)
+    }
   }
 
   age
@@ -172,15 +185,11 @@ pub fn dated_sample(seed: Int, species_count: Int, tree_count: Int, length: Int)
   var rng = random.new(seed)
   search = Search { is_dated: false, renews: :one, shuffles: true }
   var trees = search_sample(seed, species_count, tree_count, search)
-  for edit tree in trees { _ = tree.redate(edit rng, length) }
-  trees
-}
+  for edit tree in trees {
+    _ = tree.date(edit rng, :exact, (oldest, edit drawn) => oldest + drawn.below(2 * length))
+  }
 
-fn Node.redate(edit self, edit rng: random.Rng, length: Int) -> Int {
-  ages = List.filled_by(@children.size, i => @children[i].redate(edit rng, length))
-  age = (ages.max() else return 0) + rng.below(2 * length)
-  for i, edit child in @children { child.length = age - ages[i] }
-  age
+  trees
 }
 
 // How a search's ages go from one tree to the next.
@@ -213,17 +222,12 @@ pub fn redated_sample(
     }
 
     var unused = ages.reversed()
-    _ = tree.take_ages(edit unused)
+    _ = tree.date(edit rng, :rounded_from_tenths, (_, edit _) => {
+      unused.pop() else panic("each ancestor has an age")
+    })
+
     copy tree
   })
-}
-
-fn Node.take_ages(edit self, edit unused: List<Int>) -> Int {
-  if @children.is_empty() { return 0 }
-  ages = List.filled_by(@children.size, i => @children[i].take_ages(edit unused))
-  age = unused.pop() else panic("each ancestor has an age")
-  for i, edit child in @children { child.length = (age - ages[i] + 5) / 10 }
-  age
 }
 
 pub fn raise_a_length(edit node: Node, edit rng: random.Rng) {
