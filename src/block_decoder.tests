@@ -63,12 +63,12 @@ test "each tree of a packed file names the recent tree that needs the fewest cha
   expect_cheapest(trees, 500 + Int(block_size))
 }
 
-test "so it does after the seats have been freed several times" {
+test "the cheapest reference is named after the seats have been freed several times" {
   search = samples.Search { is_dated: true, renews: each(samples.Renewal.all), shuffles: false }
   expect_cheapest(samples.search_sample(1, 8, 200, search))
 }
 
-test "and when species come and go, in trees that take more than a word of seats" {
+test "the cheapest reference is named as species come and go, with more than a word of seats" {
   expect_cheapest(samples.sample(1, 50, 80))
 }
 

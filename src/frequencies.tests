@@ -61,12 +61,12 @@ test "every frequency of a small sample is rounded as it would be by hand" {
   expect_frequencies(List.filled_by(total + 1, count => count), total)
 }
 
-test "so is any frequency of any sample" (first: Size, second: Size) {
+test "any frequency of any sample is rounded as it would be by hand" (first: Size, second: Size) {
   (count, total) = (min(first, second), max(max(first, second), 1))
   expect_frequencies([count, count, total, 0, count], total)
 }
 
-test "so is each half, and the counts on either side of it, however many trees there are" (
+test "each half, and the counts beside it, are rounded as by hand, however many trees there are" (
   drawn: u32,
 ) {
   halves = 2 * (Int(drawn) % 1_000_000) + 1

@@ -49,7 +49,7 @@ test "each group is listed once, with its exact count and in its place, also fro
   expect_table(trees, some_species(trees, seed), block_size)
 }
 
-test "so it is for unrelated trees of a few species, where many groups tie" (
+test "groups have their counts and places in unrelated trees of a few species, where many tie" (
   seed: Int,
   block_size: u8,
 ) {
@@ -58,7 +58,11 @@ test "so it is for unrelated trees of a few species, where many groups tie" (
   expect_table(trees, some_species(trees, seed), 4 * Int(block_size))
 }
 
-test "so it is in every kind of run" (seed: Int, size: u8, search: samples.Search) {
+test "groups have their counts and places in every kind of run" (
+  seed: Int,
+  size: u8,
+  search: samples.Search,
+) {
   trees = samples.search_sample(seed, 2 + Int(size) % 20, 10, search)
   expect_table(trees, some_species(trees, seed), 1 << 20)
 }

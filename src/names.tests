@@ -26,7 +26,7 @@ test "a name isn't taken for one that it begins, or that begins it" {
   }
 }
 
-test "nor for one that differs in any one bit" {
+test "a name isn't taken for one that differs in any one bit" {
   kept = letters[..each(1..=letters.size)]
   names = crowded_with(kept)
   for at in 0..kept.size {

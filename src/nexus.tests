@@ -102,7 +102,7 @@ test "a weight counts in just the places where [&U] does" {
     == refusal("{before}[&U]{after}").map(_ => "[&W 2]{after}")
 }
 
-test "a comment outside such a block can, and a block's own name may start with 'trees'" {
+test "a comment between blocks may say 'begin trees', and a block's name may start with 'trees'" {
   expect refusal("[…]begin a;end;[…]…[…]tree t=a;end;[…]begin trees2;end;[…]") is none
 }
 

@@ -21,7 +21,7 @@ test "a search's trees come back, however the input is cut" (
     == model.standard_text_of(trees)
 }
 
-test "so do trees with decimal lengths" (
+test "trees with decimal lengths come back, however the input is cut" (
   seed: Int,
   search: samples.Search,
   places: Places,

@@ -31,7 +31,11 @@ test "trees are printed as the model prints them" (seed: Int, extra_species: u8)
   expect reprint(model.text_of(trees)) == model.standard_text_of(trees)
 }
 
-test "so are the binary trees of a search" (seed: Int, size: u8, search: samples.Search) {
+test "the binary trees of a search are printed as the model prints them" (
+  seed: Int,
+  size: u8,
+  search: samples.Search,
+) {
   trees = samples.search_sample(seed, 2 + Int(size) % 40, 12, search)
   expect reprint(model.text_of(trees)) == model.standard_text_of(trees)
 }

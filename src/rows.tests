@@ -40,7 +40,7 @@ test "any values come back, as clades come and go" (trees: List<([Bool; 5], [Int
   )
 }
 
-test "so they do where some are held" (trees: List<([Bool; 5], [Int?; 5], [Bool; 5])>) {
+test "any values come back where some are held" (trees: List<([Bool; 5], [Int?; 5], [Bool; 5])>) {
   members = List.filled_by(5, member => u32(member))
   var values = [0; 5]
   steps = trees.map(((flips, news, nudges)) => {

@@ -128,7 +128,7 @@ test "text that spells a quoted name is read as the parser reads it, whatever by
   }
 }
 
-test "so is text with quotes, comments, marks or whole branches in it" {
+test "a name with quotes, comments, marks or whole branches in it is read as the parser reads it" {
   bits = ["", " ", "'", "[x]", "[&U]", "(", ")", ",", ":1", ";"]
   (before, after) = (bits[each(0..bits.size)], bits[each(0..bits.size)])
   expect_no_false_name("{before}a{after}")

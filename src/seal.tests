@@ -7,7 +7,7 @@ test "adding up in parts gives the checksum of the whole" (bytes: List<u8>, part
     == crc.crc32(0, bytes)
 }
 
-test "so it does when a part takes several reads" {
+test "parts that take several reads add up to the checksum of the whole" {
   bytes = "not all the same".bytes.repeat(40_001)
   expect checksum_in_parts(:memory(bytes), bytes.size, 300_000) == crc.crc32(0, bytes)
 }

@@ -24,7 +24,7 @@ test "nearly level trees come back exactly, and the order of their children chan
   expect pack(samples.shuffled(trees, edit rng), 2) == file
 }
 
-test "so they do where an age or a slack wraps" {
+test "nearly level trees come back where an age or a slack wraps" {
   (low, high) = (Int.min_value(), Int.max_value())
   text = List
     .filled_by(8, i => "(((a:{high - i},b:{low + i}):{5 + i},c:{low + 3}):{high - i},d:{i}):{i};\n")

@@ -56,7 +56,7 @@ test "a file from BEAST is packed as it comes" with scenarios {
   })
 }
 
-test "so is one from a run of MrBayes that was stopped" with scenarios {
+test "a file from a run of MrBayes that was stopped is packed as it comes" with scenarios {
   given = """
     #NEXUS
     [ID: 9409050143]

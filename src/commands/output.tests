@@ -44,7 +44,7 @@ fn expect_kind_is_kept(had: [u8]) {
   }
 }
 
-test "that refusal comes first, whatever the input is" with scenarios {
+test "an output of the other kind is refused first, whatever the input is" with scenarios {
   given = each("", "(a:1,b);", "[&U]a;", "TPAK")
   with_tool(() => {
     expect run_command("pack -o in", input: given) == refusal(2, not_packed)

@@ -102,7 +102,8 @@ test "an input's trees come back, or else it's refused and nothing is written" (
   with_tool(() => expect_verdict(input))
 }
 
-test "so it is with every input of one part or none" with scenarios {
+test "every input of one part or none comes back, or is refused with nothing written"
+    with scenarios {
   parts = [each(verdicts.Part.all)][..each(0, 1)].list()
   input = verdicts.Input { has_byte_order_mark: each(false, true), parts }
   with_tool(() => expect_verdict(input))
