@@ -98,8 +98,8 @@ A *block* is the trees in about 16 MiB of input, and the *catalog* is the packed
 ### Proved
 
 - **A packed file with a wrong checksum is refused** before anything is printed, so long as nobody is
-  writing to it. A file with the right header and checksum passes, and fails once any one byte has
-  changed. Wider damage is only tested.
+  writing to it. A file with the right header and checksum passes that check, and fails it once any one
+  byte has changed. Wider damage is only tested.
 - **Each clade is stored once,** and an ancestor's clade has just its children's species. The caches of
   earlier clades are only tested, and so is refusing a tree that has a species twice.
 - **A block's counts are exact,** given the clades that come and go between its trees, and each is
@@ -154,9 +154,10 @@ A *block* is the trees in about 16 MiB of input, and the *catalog* is the packed
   to its own input or replaces a file of the other kind, and no answer mixes two versions of an input.
 - A file that was forged to have a good checksum doesn't make the program panic.
 - The bounds on size that are given below hold on the samples that were tried. None is proved.
-- Saved files of all five versions still give their trees, and `pack` still writes the same bytes for
-  one small sample and four large ones. Those of versions 1 and 2 have up to three blocks and 1,130
-  species. Of the earlier versions, only 2 is tried with 87,000 clades or over 1 MiB.
+- Saved files of all five versions of the format still give their trees. Those of versions 1 and 2 have
+  up to three blocks and 1,130 species. Version 2 is also tried with 87,000 clades and at over 1 MiB,
+  but version 1 isn't.
+- `pack` still writes the same bytes for one small sample and four large ones.
 
 Times and memory were measured by hand.
 
